@@ -1,0 +1,146 @@
+// Measurements of one run of the wrench. Nothing here decides whether a run is good.
+import ./limits { Angle, Degrees, NewtonMeters, Torque }
+
+// The angle grows as the bolt is tightened, and may start anywhere.
+pub data Sample { angle: Angle, torque: Torque }
+
+// Returns the position of the sample at which the bolt seats.
+pub fn find_seat(samples: [Sample], seat_torque: Torque) -> Size? {
+  claim (result is none) == every sample in samples { sample.torque < seat_torque }
+  claim if result is some(seat) {
+    seat < samples.size
+      and samples[seat].torque >= seat_torque
+      and every i in 0..seat { samples[i].torque < seat_torque }
+  }
+
+  samples.find_where(sample => sample.torque >= seat_torque)
+}
+
+pub fn peak_torque(samples: [Sample]) -> Torque {
+  require samples.size > 0
+  claim every sample in samples { sample.torque <= result }
+  claim any sample in samples { sample.torque == result }
+
+  var peak = samples[0].torque
+  for sample in samples { peak = max(peak, sample.torque) }
+  peak
+}
+
+pub fn furthest_angle(samples: [Sample]) -> Angle {
+  require samples.size > 0
+  claim every sample in samples { sample.angle <= result }
+  claim any sample in samples { sample.angle == result }
+
+  var furthest = samples[0].angle
+  for sample in samples { furthest = max(furthest, sample.angle) }
+  furthest
+}
+
+// Returns the most that the wrench turned back from an angle that it had reached.
+pub fn longest_reversal(samples: [Sample]) -> Degrees {
+  require samples.size > 0
+  claim every j in 0..samples.size {
+    every i in 0..j { samples[i].angle - samples[j].angle <= result }
+  }
+
+  var furthest = samples[0].angle, longest: Degrees = 0
+  for at, sample in samples {
+    invariant every i in 0..at { samples[i].angle <= furthest }
+    invariant every j in 0..at {
+      every i in 0..j { samples[i].angle - samples[j].angle <= longest }
+    }
+
+    furthest = max(furthest, sample.angle)
+    longest = max(longest, furthest - sample.angle)
+  }
+
+  longest
+}
+
+// Returns the widest step forward from one sample to the next.
+pub fn widest_step(samples: [Sample]) -> Degrees {
+  claim every i in 1..samples.size { samples[i].angle - samples[i - 1].angle <= result }
+
+  var widest: Degrees = 0
+  for i in 1..samples.size {
+    widest = max(widest, samples[i].angle - samples[i - 1].angle)
+  }
+
+  widest
+}
+
+// Returns the most torque that it took to turn as far as this angle.
+pub fn drag_up_to(samples: [Sample], angle: Degrees) -> Torque {
+  claim every sample in samples {
+    if sample.angle <= angle { sample.torque <= result }
+  }
+
+  var drag: Torque = 0
+  for sample in samples {
+    if sample.angle <= angle { drag = max(drag, sample.torque) }
+  }
+
+  drag
+}
+
+// Says whether the torque never drops more than `fall` from the curve's peak, once the bolt has
+// turned more than `play` beyond it.
+pub spec fn holds_after_peak(samples: [Sample], play: Degrees, fall: NewtonMeters) -> Bool {
+  every peak in 0..samples.size {
+    if is_first_peak(samples, peak) {
+      every i in peak + 1..samples.size {
+        if samples[i].angle - samples[peak].angle > play {
+          samples[peak].torque - samples[i].torque <= fall
+        }
+      }
+    }
+  }
+}
+
+spec fn is_first_peak(samples: [Sample], peak: Int) -> Bool {
+  0 <= peak < samples.size
+    and (every i in 0..peak { samples[i].torque < samples[peak].torque })
+    and every i in 0..samples.size { samples[i].torque <= samples[peak].torque }
+}
+
+// Returns the furthest that the torque fell below its highest so far. A fall within `play` of that
+// high point doesn't count, since it's the wrench pausing or letting go.
+pub fn deepest_fall(samples: [Sample], play: Degrees) -> NewtonMeters {
+  require samples.size > 0
+  claim holds_after_peak(samples, play, result)
+
+  var high = 0, deepest: NewtonMeters = 0
+  for at in 1..samples.size {
+    invariant 0 <= high < at and is_first_peak(samples[..at], high)
+    invariant every i in high + 1..at {
+      if samples[i].angle - samples[high].angle > play {
+        samples[high].torque - samples[i].torque <= deepest
+      }
+    }
+
+    if samples[at].torque > samples[high].torque {
+      high = at
+    } else if samples[at].angle - samples[high].angle > play {
+      deepest = max(deepest, samples[high].torque - samples[at].torque)
+    }
+  }
+
+  deepest
+}
+
+// Returns the torque that each degree added over the last quarter of a rise, rounded down. It's
+// none if the rise didn't turn at all.
+pub fn final_slope(rise: [Sample]) -> NewtonMeters? {
+  require rise.size > 0
+
+  end = furthest_angle(rise)
+  length = end - rise[0].angle
+  if length == 0 { return none }
+
+  // This is a high point and not one sample's torque, so that a pause can't pass for a climb.
+  last_before = rise.find_last_where(sample => (end - sample.angle) * 4 >= length)
+    else panic("the first sample is before the last quarter")
+  gain = peak_torque(rise) - peak_torque(rise[..last_before + 1])
+  span = end - rise[last_before].angle
+  NewtonMeters.units(gain.units * 100 / span.units)
+}

@@ -1,6 +1,23 @@
 // Curves and limits that several modules' tests share.
 import ./curve { Sample }
-import ./limits { Angle, Torque }
+import ./limits { Angle, Limits, Torque }
+
+pub const m10 = Limits {
+  seat_torque: 8,
+  target_torque: 45,
+  max_torque: 52,
+  min_rundown: 540,
+  max_rundown: 1440,
+  max_drag: 4,
+  seating_angle: 30,
+  min_rise: 40,
+  max_rise: 80,
+  max_fall: 4,
+  min_final_slope: 0.2,
+  rehit_angle: 15,
+  play: 2,
+  max_step: 10,
+}
 
 // Returns a sample for each degree along the straight lines through these (angle, torque) corners.
 pub fn through(corners: [(Int, Int)]) -> List<Sample> {

@@ -40,7 +40,8 @@ pub data Limits {
 }
   where 0 < seat_torque < target_torque <= max_torque,
     "needs 0 < seat_torque < target_torque <= max_torque",
-    rehit_angle < min_rundown <= max_rundown, "needs rehit_angle < min_rundown <= max_rundown",
+    rehit_angle + play < min_rundown <= max_rundown,
+    "needs rehit_angle + play < min_rundown <= max_rundown",
     play < min_rise <= max_rise, "needs play < min_rise <= max_rise",
     max_drag < seat_torque, "needs max_drag < seat_torque",
     seating_angle < min_rundown, "needs seating_angle < min_rundown",

@@ -1,0 +1,129 @@
+// Compares a run's curve with the engineer's limits, and names its shape.
+import ./curve { Sample }
+import ./limits { Degrees, Limits }
+
+pub table Shape | label: Str          | meaning: Str {
+  good          | "Good"              | "It ran down, seated and rose within the limits."
+  loosened      | "Loosened"          | "The wrench turned the bolt backward."
+  idle          | "Barely turned"     | "The wrench ran, but did nothing to the bolt."
+  unseated      | "Not seated"        | "The wrench stopped before the bolt seated."
+  already_tight | "Already tight"     | "This bolt had been tightened before."
+  overturned    | "Tightened twice"   | "The bolt was already tight, and was forced further."
+  crossed       | "Crossed thread"    | "The bolt dragged or bound before it could seat."
+  stripped      | "Stripped thread"   | "The bolt kept turning, but the torque gave way."
+  late_seat     | "Seated late"       | "The rundown was too long. Is it the right bolt?"
+  soft          | "Rise too soft"     | "It turned too far after it seated."
+  stiff         | "Rise too stiff"    | "It turned too little after it seated."
+  under_torque  | "Under torque"      | "The wrench stopped short of the target."
+  over_torque   | "Over torque"       | "The torque went past its limit."
+  reversed      | "Changed direction" | "The wrench turned both ways in one run."
+  bad_data      | "Bad data"          | "Samples were missing or couldn't be read."
+}
+
+// What has to be true of a curve that earns a pass, in terms of its samples alone.
+pub spec fn is_sound(limits: Limits, samples: [Sample]) -> Bool {
+  (any seat in 0..samples.size { seats_soundly_at(limits, samples, seat) })
+    and (any sample in samples { sample.torque >= limits.target_torque })
+    and (every sample in samples { sample.torque <= limits.max_torque })
+    and (every i in 1..samples.size { samples[i].angle - samples[i - 1].angle <= limits.max_step })
+    and not turns_back(limits, samples)
+}
+
+spec fn seats_soundly_at(limits: Limits, samples: [Sample], seat: Int) -> Bool {
+  0 <= seat < samples.size
+    and samples[seat].torque >= limits.seat_torque
+    and (every i in 0..seat { samples[i].torque < limits.seat_torque })
+    and limits.min_rundown <= samples[seat].angle - samples[0].angle <= limits.max_rundown
+    and (every sample in samples[..seat] {
+      if sample.angle <= samples[seat].angle - limits.seating_angle {
+        sample.torque <= limits.max_drag
+      }
+    })
+    and (any sample in samples[seat..] { sample.angle - samples[seat].angle >= limits.min_rise })
+    and (every sample in samples[seat..] { sample.angle - samples[seat].angle <= limits.max_rise })
+    and curve.holds_after_peak(samples[seat..], limits.play, limits.max_fall)
+}
+
+// Says whether the wrench ever went backward by more than its play.
+pub spec fn turns_back(limits: Limits, samples: [Sample]) -> Bool {
+  any j in 0..samples.size {
+    any i in 0..j { samples[i].angle - samples[j].angle > limits.play }
+  }
+}
+
+// Says whether the torque was there from the start, as it is on a bolt that's already tight.
+pub spec fn starts_tight(limits: Limits, samples: [Sample]) -> Bool {
+  any sample in samples {
+    sample.torque >= limits.seat_torque and sample.angle - samples[0].angle <= limits.rehit_angle
+  }
+}
+
+pub fn judge(limits: Limits, samples: [Sample]) -> Shape {
+  claim if result is :good { is_sound(limits, samples) }
+  claim if turns_back(limits, samples) { result is :loosened | :reversed }
+  claim if starts_tight(limits, samples) { result is not :good }
+
+  // A run that's called harmless never goes past the torque limit, or turns the bolt far.
+  claim if result is :idle | :already_tight {
+    every sample in samples {
+      sample.torque <= limits.max_torque and sample.angle - samples[0].angle <= limits.rehit_angle
+    }
+  }
+
+  if samples.is_empty() { return :bad_data }
+  turn = curve.furthest_angle(samples) - samples[0].angle
+  if pulls_backward(limits, samples) {
+    return if turn <= limits.rehit_angle { :loosened } else { :reversed }
+  }
+
+  if curve.widest_step(samples) > limits.max_step { return :bad_data }
+  seat = curve.find_seat(samples, limits.seat_torque) else return judge_unseated(limits, turn)
+
+  rundown = samples[seat].angle - samples[0].angle
+  if rundown <= limits.rehit_angle { return judge_second_hit(limits, samples[seat..], turn) }
+
+  drag = curve.drag_up_to(samples[..seat], samples[seat].angle - limits.seating_angle)
+  if rundown < limits.min_rundown or drag > limits.max_drag { return :crossed }
+
+  rise = judge_rise(limits, samples[seat..])
+  if rise is :good and rundown > limits.max_rundown { :late_seat } else { rise }
+}
+
+// A tight bolt can be cracked loose in less than the wrench's play, so torque counts too.
+fn pulls_backward(limits: Limits, samples: [Sample]) -> Bool {
+  require samples.size > 0
+
+  curve.longest_reversal(samples) > limits.play
+    or samples[samples.size - 1].angle < samples[0].angle
+    or samples.any(sample => sample.torque <= -limits.seat_torque)
+}
+
+// A bolt that spins for longer than any rundown has no thread left to grip.
+fn judge_unseated(limits: Limits, turn: Degrees) -> Shape {
+  if turn > limits.max_rundown { return :stripped }
+  if turn > limits.rehit_angle { :unseated } else { :idle }
+}
+
+fn judge_second_hit(limits: Limits, rise: [Sample], turn: Degrees) -> Shape {
+  require rise.size > 0
+
+  if curve.deepest_fall(rise, limits.play) > limits.max_fall { return :stripped }
+  if turn > limits.rehit_angle or curve.peak_torque(rise) > limits.max_torque { return :overturned }
+  :already_tight
+}
+
+// The rise begins with the sample at which the bolt seats.
+fn judge_rise(limits: Limits, rise: [Sample]) -> Shape {
+  require rise.size > 0
+
+  // A thread that's giving way flattens the curve before it makes it fall.
+  is_flattening = curve.final_slope(rise) is some(slope) and slope < limits.min_final_slope
+  if is_flattening or curve.deepest_fall(rise, limits.play) > limits.max_fall { return :stripped }
+
+  peak = curve.peak_torque(rise)
+  length = curve.furthest_angle(rise) - rise[0].angle
+  if peak > limits.max_torque { return :over_torque }
+  if length > limits.max_rise { return :soft }
+  if peak < limits.target_torque { return :under_torque }
+  if length < limits.min_rise { :stiff } else { :good }
+}

@@ -1,0 +1,84 @@
+import ./fixtures { m10, through }
+
+fn shape_of(corners: [(Int, Int)]) -> Shape { judge(m10, through(corners)) }
+
+// A free rundown that seats at this angle, and then these corners, whose angles count from there.
+fn seated_at(seat: Int, rise: [(Int, Int)]) -> Shape {
+  start: List<(Int, Int)> = [(0, 1), (seat - 10, 1), (seat, 8)]
+  shape_of(start + rise.map(((angle, torque)) => (seat + angle, torque)))
+}
+
+test "a bolt that runs down, seats and rises is good" {
+  expect seated_at(900, [(60, 47)]) == :good
+  expect seated_at(900, [(60, 47), (58, 0)]) == :good
+  expect seated_at(900, [(30, 27), (30, 0), (31, 28), (60, 47)]) == :good
+  expect shape_of([(-5000, 1), (-4110, 1), (-4100, 8), (-4040, 47)]) == :good
+}
+
+test "each limit is itself allowed, and the next value isn't" {
+  expect seated_at(each(540, 1440), [(each(40, 80), each(45, 52))]) == :good
+  expect seated_at(539, [(60, 47)]) == :crossed
+  expect seated_at(1441, [(60, 47)]) == :late_seat
+  expect seated_at(900, [(39, 47)]) == :stiff
+  expect seated_at(900, [(81, 47)]) == :soft
+  expect seated_at(900, [(60, 44)]) == :under_torque
+  expect seated_at(900, [(60, 53)]) == :over_torque
+}
+
+test "a crossed thread fails though it reaches the target" {
+  expect shape_of([(0, 1), (120, 2), (420, 47)]) == :crossed
+  expect shape_of([(0, 1), (400, 5), (890, 1), (900, 8), (960, 47)]) == :crossed
+  expect shape_of([(0, 1), (400, 4), (890, 1), (900, 8), (960, 47)]) == :good
+}
+
+test "a stripped thread fails though it reaches the target" {
+  expect seated_at(900, [(60, 47), (75, 20)]) == :stripped
+  expect seated_at(900, [(20, 30), (25, 25), (60, 47)]) == :stripped
+  expect seated_at(900, [(20, 30), (25, 26), (60, 47)]) == :good
+}
+
+test "a rise that flattens out is stripping, even inside the limits for torque and angle" {
+  expect seated_at(900, [(60, 44), (80, 47)]) == :stripped
+  expect seated_at(900, [(60, 43), (80, 47)]) == :good
+}
+
+test "a bolt that never seats is idle, unfinished or spinning" {
+  expect shape_of([(0, 0)]) == :idle
+  expect shape_of([(0, 0), (15, 1)]) == :idle
+  expect shape_of([(0, 0), (each(16, 1440), 1)]) == :unseated
+  expect shape_of([(0, 0), (1441, 1)]) == :stripped
+}
+
+test "a second hit is harmless only if it leaves the bolt as it was" {
+  expect shape_of([(0, 0), (5, 47), (4, 0)]) == :already_tight
+  expect shape_of([(0, 0), (15, 52)]) == :already_tight
+  expect shape_of([(0, 0), (16, 47)]) == :overturned
+  expect shape_of([(0, 0), (5, 53)]) == :overturned
+  expect shape_of([(0, 0), (5, 47), (12, 10)]) == :stripped
+}
+
+test "a loosening is known by its angle or its torque" {
+  expect shape_of([(0, 0), (-4, each(-40, 40)), (-700, 0)]) == :loosened
+  expect shape_of([(0, 0), (-1, 0)]) == :loosened
+  expect shape_of([(0, 0), (0, -8), (0, 0)]) == :loosened
+}
+
+test "a good tightening that's then backed off isn't good" {
+  expect seated_at(900, [(60, 47), (57, 0)]) == :reversed
+  expect seated_at(900, [(60, 47), (59, -30)]) == :reversed
+}
+
+test "a gap could hide a fault, so it's bad data" {
+  rest = through([(500, 1), (890, 1), (900, 8), (960, 47)])
+  expect judge(m10, through([(0, 1), (490, 1)]) + rest) == :good
+  expect judge(m10, through([(0, 1), (489, 1)]) + rest) == :bad_data
+  expect judge(m10, []) == :bad_data
+}
+
+type Rundown = Int where 540 <= it <= 1440
+type Rise = Int where 40 <= it <= 80
+type Peak = Int where 45 <= it <= 52
+
+test "every straight rise within the limits is good" (rundown: Rundown, rise: Rise, peak: Peak) {
+  expect seated_at(rundown, [(rise, peak)]) == :good
+}

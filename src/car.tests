@@ -1,0 +1,48 @@
+fn car_after(runs: [(Size, Shape)]) -> Car {
+  var car = Car.new("A", 2)
+  for (bolt, shape) in runs { _ = car.record(bolt, shape) }
+  car
+}
+
+test "a car is complete when every bolt has passed" {
+  expect not car_after([(0, :good)]).is_complete()
+  expect car_after([(1, :good), (0, :good)]).is_complete()
+}
+
+test "two good curves on one bolt count once" {
+  var car = car_after([(0, :good)])
+  expect car.record(0, :good) == :already_tight
+  expect car.bolts == [:passed, :waiting] and not car.is_complete()
+}
+
+test "a second hit leaves a pass alone, unless it forces the bolt" {
+  expect car_after([(0, :good), (0, each(Shape.already_tight, Shape.idle))]).bolts[0] == :passed
+  expect car_after([(0, :good), (0, :overturned)]).bolts[0] == :failed(:overturned)
+}
+
+test "a bolt that's tight without a pass needs rework" {
+  expect car_after([(0, :good), (1, :already_tight)]).bolts == [:passed, :failed(:already_tight)]
+}
+
+test "loosening withdraws a pass, which can be earned again" {
+  expect car_after([(0, :good), (1, :good), (0, :loosened)]).bolts == [:loose, :passed]
+  expect car_after([(0, :good), (1, :good), (0, :loosened), (0, :good)]).is_complete()
+}
+
+test "a bad joint keeps its fault until it's loosened" {
+  again = each(Shape.good, Shape.already_tight, Shape.overturned, Shape.unseated)
+  expect car_after([(0, :crossed), (0, again)]).bolts[0] == :failed(:crossed)
+  expect car_after([(0, :crossed), (0, :stripped)]).bolts[0] == :failed(:stripped)
+  expect car_after([(0, :crossed), (0, :loosened), (0, :good)]).bolts[0] == :passed
+}
+
+test "a bolt that never seated can simply be run again" {
+  expect car_after([(0, :unseated), (0, :good)]).bolts[0] == :passed
+}
+
+test "a car on hold is never complete" {
+  var car = car_after([(0, :good), (1, :good)])
+  car.put_on_hold("first")
+  car.put_on_hold("second")
+  expect not car.is_complete() and car.hold == "first"
+}

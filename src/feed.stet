@@ -1,0 +1,45 @@
+// The lines that the wrench's controller writes.
+import ./curve { Sample }
+import ./limits { Angle, Degrees, NewtonMeters, Torque }
+
+pub type Event = car(id: Text) | run(bolt: Text) | sample(Sample) | end | comment | unreadable
+
+pub fn parse(line: [u8]) -> Event {
+  if line.trim().is_empty() or line.trim().starts_with("#") { return :comment }
+  text = line.utf8() else return :unreadable
+  if text.chars.any(char => char.is_unsafe_to_print() and not char.is_space()) {
+    return :unreadable
+  }
+
+  match text.words().list() {
+    ["car", id] => :car(id)
+    ["run", bolt] => :run(bolt)
+    ["end"] => :end
+    [angle, torque] => :sample(parse_sample(angle, torque) else return :unreadable)
+    else => :unreadable
+  }
+}
+
+// Both numbers are rounded to hundredths.
+fn parse_sample(angle: Str, torque: Str) -> Sample? {
+  Sample {
+    angle: try Angle.of(try Degrees.from_float(try angle.to_float(), :half_even)),
+    torque: try Torque.of(try NewtonMeters.from_float(try torque.to_float(), :half_even)),
+  }
+}
+
+expect parse("car WVW123") == :car("WVW123")
+expect parse("  run\tA1 \r") == :run("A1")
+expect parse("end") == :end
+expect parse("-12.5 3.14159") == :sample(Sample { angle: -12.5, torque: 3.14 })
+expect parse(each("", " \r", "# shift change")) == :comment
+
+expect parse(each("car", "car A B", "end 1", "1", "1 2 3", "1 nan", "1e9 1", "1 1e7"))
+  == :unreadable
+
+expect parse("car A\x00\x00") == :unreadable
+expect parse(['c', 'a', 'r', ' ', 0xff]) == :unreadable
+
+test "every sample reads back exactly" (sample: Sample) {
+  expect parse("{sample.angle} {sample.torque}") == :sample(sample)
+}

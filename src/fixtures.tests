@@ -39,3 +39,23 @@ pub fn through(corners: [(Int, Int)]) -> List<Sample> {
 
   samples
 }
+
+// These corners suit the example plan's A bolts, and `good_b` suits its B bolts.
+pub const good_a: List<(Int, Int)> = [(0, 1), (800, 2), (820, 15), (900, 95)]
+pub const good_b: List<(Int, Int)> = [(0, 1), (590, 1), (600, 8), (660, 47)]
+pub const crossed: List<(Int, Int)> = [(0, 1), (100, 2), (400, 95)]
+pub const second_hit: List<(Int, Int)> = [(0, 0), (5, 47)]
+pub const loosening: List<(Int, Int)> = [(0, 0), (-4, -40), (-90, 0)]
+
+// Returns the feed's lines for one run.
+pub fn run_on(bolt: Str, corners: [(Int, Int)]) -> Text {
+  samples = through(corners).map(sample => "{sample.angle} {sample.torque}\n").join("")
+  "run {bolt}\n{samples}end\n"
+}
+
+// Returns a good run on each of these bolts, such as "A1 B2".
+pub fn good_runs(bolts: Str) -> Text {
+  bolts.words().map(bolt => run_on(bolt, if bolt.starts_with("A") { good_a } else { good_b })).join("")
+}
+
+pub fn complete_car(id: Str) -> Text { "car {id}\n" + good_runs("A1 A2 A3 A4 B1 B2 B3 B4") }

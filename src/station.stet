@@ -1,0 +1,143 @@
+// All that the station knows. It follows from the plan and the feed's lines alone, so reading the
+// feed again after a restart brings back the same screen.
+import ./car { Car }
+import ./curve { Sample }
+import ./feed { Event }
+import ./plan { Plan }
+import ./shape { Shape }
+
+// One pull of the trigger. `bolt` is a position in the plan.
+pub data Run { bolt: Size, samples: List<Sample> = [], is_damaged: Bool = false }
+
+pub data JudgedRun { run: Run, shape: Shape }
+
+pub type Station {
+  pub readonly plan: Plan,
+  pub readonly car: Car? = none,
+  // The run that's under way.
+  pub readonly run: Run? = none,
+  pub readonly newest: JudgedRun? = none,
+  // The last run on each bolt since this car arrived.
+  pub readonly runs_by_bolt: Map<Size, JudgedRun> = Map(),
+  pub readonly departed: Map<Text, Car> = Map(),
+  // The departed cars that weren't complete, in the order that they left.
+  pub readonly unfinished_ids: List<Text> = [],
+  pub readonly last_problem: Text? = none,
+  line_count: Int = 0,
+}
+  // Every car has exactly the plan's number of bolts.
+  claim if @car is some(current) { current.bolts.size == @plan.bolts.size }
+  claim every id, other in @departed { other.id == id and other.bolts.size == @plan.bolts.size }
+  claim if @run is some(running) { running.bolt < @plan.bolts.size }
+
+pub fn Station.new(take plan: Plan) -> Station { Station { plan } }
+
+// A run that's under way may yet turn out to be a loosening.
+pub fn Station.is_complete(self) -> Bool {
+  claim result
+    == (@car is some(current)
+      and current.accepted() == @plan.bolts.size
+      and current.hold is none
+      and @run is none)
+
+  @run is none and @car is some(current) and current.is_complete()
+}
+
+pub fn Station.read_line(edit self, line: [u8]) {
+  @line_count += 1
+  @apply(feed.parse(line))
+}
+
+fn Station.apply(edit self, event: Event) {
+  // A bolt gains a pass only at the end of a sound, undamaged run on it, while it was free.
+  claim if old @car is some(before) and @car is some(after) and after.id == before.id {
+    every bolt in 0..after.bolts.size {
+      if after.bolts[bolt] is :passed and before.bolts[bolt] is not :passed {
+        event is :end
+          and old @run is some(run)
+          and run.bolt == bolt
+          and not run.is_damaged
+          and not before.bolts[bolt].is_tight()
+          and shape.is_sound(@plan.bolts[bolt].limits, run.samples)
+          and not shape.starts_tight(@plan.bolts[bolt].limits, run.samples)
+      }
+    }
+  }
+
+  // A bolt that was turned backward has no pass once that run has ended.
+  claim if event is :end and old @run is some(run) and @car is some(after) {
+    if shape.turns_back(@plan.bolts[run.bolt].limits, run.samples) {
+      after.bolts[run.bolt] is not :passed
+    }
+  }
+
+  // A car that the station hasn't seen before starts with no passes.
+  claim if @car is some(after) and old @car?.id != after.id and not (old @departed).has(after.id) {
+    after.accepted() == 0
+  }
+
+  match event {
+    :car(id) => @arrive(id)
+    :run(name) => @start_run(name)
+    :sample(sample) => {
+      edit run = @run else return @lose_track("a sample came outside any run")
+      run.samples.push(sample)
+    }
+    :end => @finish_run(@run.take() else return @lose_track("a run ended that never began"))
+    :comment => {}
+    :unreadable => {
+      edit run = @run else return @lose_track("it can't be read")
+      run.is_damaged = true
+    }
+  }
+}
+
+// A second scan of the same car changes nothing, and a car that comes back carries on as it left.
+fn Station.arrive(edit self, id: Str) {
+  if @car is some(current) and current.id == id { return }
+  @abandon_run()
+  if @car.take() is some(leaving) {
+    if not leaving.is_complete() { @unfinished_ids.push(leaving.id) }
+    @departed[leaving.id] = leaving
+  }
+
+  @runs_by_bolt.clear()
+  if @departed.swap_remove(id) is some(returning) {
+    @unfinished_ids.retain(other => other != id)
+    @car = returning
+  } else {
+    @car = Car.new(id, @plan.bolts.size)
+  }
+}
+
+fn Station.start_run(edit self, name: Str) {
+  @abandon_run()
+  bolt = @plan.find_bolt(name) else return @lose_track("the plan has no bolt {name}")
+  @run = Run { bolt }
+}
+
+fn Station.finish_run(edit self, take run: Run) {
+  require run.bolt < @plan.bolts.size
+
+  limits = @plan.bolts[run.bolt].limits
+  var found: Shape = if run.is_damaged { :bad_data } else { shape.judge(limits, run.samples) }
+  if edit @car is some(current) { found = current.record(run.bolt, found) }
+
+  judged = JudgedRun { run, shape: found }
+  @runs_by_bolt[run.bolt] = judged
+  @newest = judged
+}
+
+// If a run has no end, lines were lost, and they may have held other runs.
+fn Station.abandon_run(edit self) {
+  run = @run.take() else return
+  @finish_run(Run { ..run, is_damaged: true })
+  @lose_track("the run before it never ended")
+}
+
+// Any bolt may have been loosened, or the next car may have arrived unseen.
+fn Station.lose_track(edit self, reason: Str) {
+  problem = "Feed line {@line_count}: {reason}"
+  if edit @car is some(current) { current.put_on_hold(problem) }
+  @last_problem = problem
+}

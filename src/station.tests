@@ -1,0 +1,99 @@
+import ./fixtures { complete_car, crossed, good_a, good_runs, loosening, run_on, second_hit }
+
+fn after(lines: Str) -> Station {
+  var station = Station.new(Plan.example())
+  for line in lines.lines() { station.read_line(line) }
+  station
+}
+
+fn Station.current(self) -> Car { @car else panic("there's no car") }
+
+test "eight good runs on eight bolts complete the car" {
+  expect after(complete_car("V1")).is_complete()
+  expect not after("car V1\n" + good_runs("A1 A2 A3 A4 B1 B2 B3 B3")).is_complete()
+}
+
+test "each bolt is judged by its own limits" {
+  expect after("car V1\n" + run_on("B1", good_a)).current().bolts[4] == :failed(:over_torque)
+}
+
+test "a second hit is caught even if the wrench says that it's on the next bolt" {
+  station = after("car V1\n" + good_runs("B1") + run_on("B2", second_hit))
+  expect station.current().accepted() == 1 and station.newest?.shape == :already_tight
+}
+
+test "a car stops being complete as soon as the wrench runs again" {
+  expect not after(complete_car("V1") + "run A1\n").is_complete()
+  expect after(complete_car("V1") + run_on("A1", second_hit)).is_complete()
+  expect after(complete_car("V1") + run_on("A1", loosening)).current().accepted() == 7
+}
+
+test "a run before any car is judged, but counts for nothing" {
+  expect after(good_runs("A1")).newest?.shape == :good
+  expect after(good_runs("A1") + "car V1\n").current().accepted() == 0
+}
+
+test "scanning a car twice doesn't reset it, even during a run" {
+  station = after("car V1\n" + good_runs("A1 A2").replace("run A2\n", "run A2\ncar V1\n"))
+  expect station.current().accepted() == 2 and station.departed.is_empty()
+}
+
+test "a car that leaves unfinished is listed until it comes back" {
+  left = "car V1\n" + good_runs("A1") + run_on("A2", crossed) + complete_car("V2") + "car V3\n"
+  expect after(left).unfinished_ids == ["V1"] and after(left).runs_by_bolt.is_empty()
+
+  back = after(left + "car V1\n")
+  expect back.current().bolts[..3] == [:passed, :failed(:crossed), :waiting]
+  expect back.unfinished_ids == ["V3"]
+}
+
+test "a garbled sample costs just that bolt its pass" {
+  station = after(complete_car("V1") + run_on("A1", second_hit).replace("end", "5 4?\nend"))
+  expect station.current().bolts[0] == :failed(:bad_data) and station.current().hold is none
+}
+
+test "trouble that could concern any bolt puts the car on hold" {
+  station = after(complete_car("V1") + each("c@r V2\n", "1 2\n", "end\n", "run Z9\n"))
+  expect station.current().hold is not none and not station.is_complete()
+}
+
+test "a hold names its line, and stays with its own car" {
+  station = after("car V1\n\nrun Z9\n0 0\nend\n" + complete_car("V2"))
+  expect station.departed.get("V1")?.hold == "Feed line 3: the plan has no bolt Z9"
+  expect station.is_complete()
+}
+
+test "a good curve that never ends earns no pass" {
+  station =
+    after("car V1\n" + good_runs("A1").replace("end\n", "") + each("run A2\n", "car V2\ncar V1\n"))
+  expect station.current().bolts[0] == :failed(:bad_data) and station.current().hold is not none
+}
+
+// The model below is written from the rules in NOTES.md. It has two cars with two bolts left each.
+type Work = tighten | cross | hit_again | loosen
+data Step { is_second_car: Bool, is_second_bolt: Bool, work: Work }
+
+test "the station agrees with a plain account of the bolts" (steps: List<Step>) {
+  rest = good_runs("A3 A4 B1 B2 B3 B4")
+  var station = after("car V1\n{rest}car V2\n{rest}")
+  var tight = Set<(Str, Str)>(), passes = Set<(Str, Str)>()
+  for step in steps {
+    id: Str = if step.is_second_car { "V2" } else { "V1" }
+    bolt: Str = if step.is_second_bolt { "A2" } else { "A1" }
+    corners = match step.work {
+      :tighten => good_a
+      :cross => crossed
+      :hit_again => second_hit
+      :loosen => loosening
+    }
+
+    for line in "car {id}\n{run_on(bolt, corners)}".lines() { station.read_line(line) }
+
+    if step.work is :tighten and not tight.has((id, bolt)) { passes.add((id, bolt)) }
+    if step.work is :cross | :loosen { passes.swap_remove((id, bolt)) }
+    if step.work is :loosen { tight.swap_remove((id, bolt)) } else { tight.add((id, bolt)) }
+
+    expected = 6 + passes.count(pass => pass.0 == id)
+    expect station.current().accepted() == expected and station.is_complete() == (expected == 8)
+  }
+}

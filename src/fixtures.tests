@@ -55,7 +55,9 @@ pub fn run_on(bolt: Str, corners: [(Int, Int)]) -> Text {
 
 // Returns a good run on each of these bolts, such as "A1 B2".
 pub fn good_runs(bolts: Str) -> Text {
-  bolts.words().map(bolt => run_on(bolt, if bolt.starts_with("A") { good_a } else { good_b })).join("")
+  bolts.words()
+    .map(bolt => run_on(bolt, if bolt.starts_with("A") { good_a } else { good_b }))
+    .join("")
 }
 
 pub fn complete_car(id: Str) -> Text { "car {id}\n" + good_runs("A1 A2 A3 A4 B1 B2 B3 B4") }

@@ -5,6 +5,7 @@ import ./curve { Sample }
 import ./feed { Event }
 import ./plan { Plan }
 import ./shape { Shape }
+import ./trends { History }
 
 // One pull of the trigger. `bolt` is a position in the plan.
 pub data Run { bolt: Size, samples: List<Sample> = [], is_damaged: Bool = false }
@@ -22,6 +23,7 @@ pub type Station {
   pub readonly departed: Map<Text, Car> = Map(),
   // The departed cars that weren't complete, in the order that they left.
   pub readonly unfinished_ids: List<Text> = [],
+  pub readonly history: History = History.new(),
   pub readonly last_problem: Text? = none,
   line_count: Int = 0,
 }
@@ -122,6 +124,7 @@ fn Station.finish_run(edit self, take run: Run) {
   limits = @plan.bolts[run.bolt].limits
   var found: Shape = if run.is_damaged { :bad_data } else { shape.judge(limits, run.samples) }
   if edit @car is some(current) { found = current.record(run.bolt, found) }
+  @history.add(run.bolt, found, limits, run.samples)
 
   judged = JudgedRun { run, shape: found }
   @runs_by_bolt[run.bolt] = judged

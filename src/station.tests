@@ -69,6 +69,12 @@ test "a good curve that never ends earns no pass" {
   expect station.current().bolts[0] == :failed(:bad_data) and station.current().hold is not none
 }
 
+test "trends carry on from car to car" {
+  lines = [1, 2, 3, 4].map(n => "car V{n}\n" + run_on("A3", crossed)).join("")
+  trend = after(complete_car("V") + lines).history.trends()[0]
+  expect trend.pattern == :fault(:crossed) and trend.is_rising() and trend.usual_bolt == 2
+}
+
 // The model below is written from the rules in NOTES.md. It has two cars with two bolts left each.
 type Work = tighten | cross | hit_again | loosen
 data Step { is_second_car: Bool, is_second_bolt: Bool, work: Work }

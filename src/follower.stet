@@ -1,0 +1,62 @@
+// Follows the feed's file as it grows, and hands its lines to the station.
+import io
+import ./station { Station }
+
+// A long backlog is read in pieces of this size, so that the screen still responds.
+const piece_bytes = 1 << 20
+const remembered_bytes = 4096
+
+pub type Link = catching_up | live | lost(reason: Text)
+
+pub type Follower {
+  file: io.Stat? = none,
+  offset: Size = 0,
+  // The bytes just before `offset`. If they change, the file has been rewritten.
+  remembered: List<u8> = [],
+  // The start of a line whose end hasn't been written yet.
+  unfinished_line: List<u8> = [],
+}
+
+pub fn Follower.new() -> Follower { Follower {} }
+
+// Reads what has been added. If the file has been replaced or cut, the station starts afresh from
+// its first line, as it would after a restart.
+pub fn Follower.poll(edit self, path: Path, edit station: Station) -> Link {
+  @read_piece(path, edit station) catch e { :lost(e.unquoted()) }
+}
+
+fn Follower.read_piece(edit self, path: Path, edit station: Station) -> Link {
+  file = io.open(path)
+  stat = file.stat()
+  if stat.kind is not :file { fail file.error(:not_file) }
+  if not @is_continued_by(file, stat) {
+    self = Follower { file: stat }
+    station = Station.new(station.plan)
+  }
+
+  piece =
+    file.read_exact(@offset, min(stat.size - @offset, piece_bytes)) else fail file.error(:changed)
+  @offset += piece.size
+  @remembered = (@remembered + piece.last_items(remembered_bytes)).last_items(remembered_bytes)
+  @pass_lines(piece, edit station)
+  if @offset < stat.size { :catching_up } else { :live }
+}
+
+fn Follower.is_continued_by(self, file: io.File, stat: io.Stat) -> Bool {
+  @file is some(known)
+    and known.is_same_file(stat)
+    and stat.size >= @offset
+    and file.read_exact(@offset - @remembered.size, @remembered.size) == @remembered
+}
+
+fn Follower.pass_lines(edit self, piece: [u8], edit station: Station) {
+  var rest = piece
+  while rest.cut('\n') is (line_end, some(after)) {
+    @unfinished_line.extend(line_end)
+    station.read_line(@unfinished_line)
+    @unfinished_line.clear()
+    rest = after
+  }
+
+  @unfinished_line.extend(rest)
+}

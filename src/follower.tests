@@ -1,0 +1,56 @@
+import system { FakeDisk }
+import ./fixtures { complete_car, good_runs }
+import ./plan { Plan }
+
+with Fs, Disk, FileInfo, FileControl = FakeDisk.new()
+
+type Rig { follower: Follower = Follower.new(), station: Station = Station.new(Plan.example()) }
+
+fn Rig.poll(edit self) -> Link { @follower.poll("feed", edit @station) }
+
+// Writes the file in place, so that it's still the same file, and then polls.
+fn Rig.see(edit self, contents: Str) -> Link {
+  Fs.files["feed"] = copy contents.bytes
+  @poll()
+}
+
+test "it doesn't matter where a write is cut" (cut: u16) {
+  lines = ("car V1\n" + good_runs("B1")).replace("\n", "\r\n")
+  var rig = Rig {}
+  expect rig.see(lines[..cut % lines.size]) == :live and rig.station.newest is none
+  expect rig.see(lines) == :live and rig.poll() == :live
+  expect rig.station.car?.accepted() == 1 and rig.station.last_problem is none
+}
+
+test "a long backlog is read in pieces" {
+  var rig = Rig {}
+  expect rig.see("#\n".repeat(piece_bytes / 2) + "car V1\n") == :catching_up
+  expect rig.poll() == :live and rig.station.car?.id == "V1"
+}
+
+test "a file that's cut or rewritten is read from its start" {
+  var rig = Rig {}
+  _ = rig.see(complete_car("V1"))
+  expect rig.see("car V2\n" + "#\n".repeat(each(0, 100_000))) == :live
+  expect rig.station.car?.id == "V2" and rig.station.departed.is_empty()
+}
+
+test "another file is read from its start, even if it ends the same" {
+  var rig = Rig {}
+  _ = rig.see(complete_car("V1"))
+  Fs.files["new"] = copy complete_car("V2").bytes
+  io.rename("new", "feed")
+  expect rig.poll() == :live and rig.station.car?.id == "V2"
+}
+
+test "a file that's missing is waited for" {
+  var rig = Rig {}
+  expect rig.poll() == :lost("feed: no such file or folder")
+  expect rig.see("car V1\n") == :live and rig.station.car?.id == "V1"
+}
+
+test "a folder isn't a feed" {
+  var rig = Rig {}
+  io.make_folders("feed")
+  expect rig.poll() is :lost(_)
+}

@@ -1,0 +1,68 @@
+// The strip across the top, which says from a distance whether the car may leave.
+import extra/term_ui as ui
+import extra/tui { Color, Frame, Style }
+import ./app { App, Status }
+
+data Message { headline: Str, detail: Text, color: Color }
+
+fn message(app: App) -> Message {
+  match app.status() {
+    :feed_lost(reason) => Message { headline: "FEED LOST", detail: reason, color: :magenta }
+    :catching_up => Message { headline: "CATCHING UP", detail: "Reading the feed", color: :white }
+    :no_car => Message {
+      headline: "NO CAR",
+      detail: app.station.last_problem else "Nothing counts until a car is scanned",
+      color: :white,
+    }
+    :on_hold(reason) => Message { headline: "HOLD: CHECK BY HAND", detail: reason, color: :magenta }
+    :rework => Message { headline: "REWORK", detail: "Don't let this car leave", color: :red }
+    :in_progress => Message { headline: "IN PROGRESS", detail: "Not ready to leave", color: :cyan }
+    :complete => Message { headline: "COMPLETE", detail: "Every bolt has passed", color: :green }
+  }
+}
+
+// Each row of a glyph is two pixels high.
+table glyph(char: Char) -> Str {
+  '0'  => "▄▄▄,█ █,█▄█"
+  '1'  => " ▄ ,▀█ ,▄█▄"
+  '2'  => "▄▄▄,▄▄█,█▄▄"
+  '3'  => "▄▄▄, ▄█,▄▄█"
+  '4'  => "▄ ▄,█▄█,  █"
+  '5'  => "▄▄▄,█▄▄,▄▄█"
+  '6'  => "▄▄▄,█▄▄,█▄█"
+  '7'  => "▄▄▄,  █,  █"
+  '8'  => "▄▄▄,█▄█,█▄█"
+  '9'  => "▄▄▄,█▄█,▄▄█"
+  else => "  ▄, ▄▀,▄▀ "
+}
+
+const glyph_columns = 4
+
+pub fn show(app: App) {
+  ui.canvas(height: :fixed(4), (edit frame) => draw(edit frame, app))
+}
+
+fn draw(edit frame: Frame, app: App) {
+  shown = message(app)
+  style = Style { color: :black, background: shown.color }
+  for row in 0..frame.rows { frame.put(0, row, " ".repeat(frame.columns), style) }
+
+  var text_column = 2, headline = Text(shown.headline)
+  if app.station.car is some(car) {
+    count = "{car.accepted()}/{car.bolts.size}"
+    draw_large(edit frame, count, style)
+    text_column += count.size * glyph_columns + 2
+    headline.add("   Car {car.id}   {car.accepted()} of {car.bolts.size} passed")
+  }
+
+  frame.put(text_column, 1, headline, Style { ..style, bold: true })
+  frame.put(text_column, 2, shown.detail, style)
+}
+
+fn draw_large(edit frame: Frame, text: Str, style: Style) {
+  for at, char in text.char_list() {
+    for row, pixels in glyph(char).split(',').list() {
+      frame.put(2 + at * glyph_columns, row, pixels, style)
+    }
+  }
+}

@@ -1,0 +1,24 @@
+// Helpers for tests that look at the screen.
+import extra/term_ui as ui
+import extra/tui { Frame }
+import ./app { App }
+import ./plan { Plan }
+import ./view
+
+pub fn app_after(lines: Str) -> App {
+  var app = App { ..App.new(Plan.example()), link: :live }
+  for line in lines.lines() { app.station.read_line(line) }
+  app
+}
+
+pub fn render(edit app: App, keys: Str = "", size: (Int, Int) = (80, 24)) -> Frame {
+  var session = ui.Session.new(size)
+  session.send_keys(keys)
+  session.render((edit provider) => with ui.View = edit provider { view.show(edit app) })
+}
+
+// Returns the text on the screen after these lines of the feed, and then these keys.
+pub fn screen_after(lines: Str, keys: Str = "") -> Text {
+  var app = app_after(lines)
+  render(edit app, keys).text()
+}

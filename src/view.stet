@@ -1,14 +1,55 @@
 // What the screen shows, and what each key does.
 import extra/term_ui as ui
-import extra/tui { Style }
+import extra/tui { Color, Style }
 import ./app { App }
 import ./banner
+import ./curve
+import ./limits { Limits }
+import ./plot
+import ./shape { Shape }
+import ./station { Run }
 
 // This runs again after every key or timer, so change the state only inside a handler.
 pub fn show(edit app: App) {
   ui.label(" {app.station.plan.station}", style: Style { bold: true })
   banner.show(app)
-  ui.spacer()
+  curve_panel(app)
   if ui.is_pressed(:char('q'), help: "quit") { ui.quit() }
   ui.key_help()
+}
+
+table shape_color(found: Shape) -> Color {
+  :good => :green
+  :loosened or :idle or :unseated or :already_tight => :yellow
+  else  => :red
+}
+
+fn curve_panel(app: App) {
+  if app.station.run is some(run) { return run_panel(app, run, none) }
+  if app.station.newest is some(judged) { return run_panel(app, judged.run, judged.shape) }
+  ui.panel("Curve", width: :fill, height: :fill, () => ui.text("Waiting for the wrench."))
+}
+
+// A run that's under way has no shape yet.
+fn run_panel(app: App, run: Run, found: Shape?) {
+  bolt = app.station.plan.bolts[run.bolt]
+  limits = bolt.limits
+  style = Style { color: found.map(shape_color) else :usual, bold: true }
+  peak = if run.samples.is_empty() { "" } else { ", peak {curve.peak_torque(run.samples)} Nm" }
+  ui.panel("{bolt.name}: {bolt.joint}", width: :fill, height: :fill, () => {
+    ui.label("{found?.label else "Running"}{peak}", style: style)
+    ui.label(found?.meaning else "")
+    ui.canvas((edit frame) => plot.draw(edit frame, limits, run.samples, style))
+    ui.label(describe_limits(limits), style: Style { color: :cyan })
+  })
+}
+
+fn describe_limits(limits: Limits) -> Text {
+  torque = describe_range(limits.target_torque.text(), limits.max_torque.text())
+  rise = describe_range(limits.min_rise.text(), limits.max_rise.text())
+  "Needs {torque} Nm after a rise of {rise}°"
+}
+
+fn describe_range(low: Str, high: Str) -> Text {
+  "{low.without_trailing_zeros()}-{high.without_trailing_zeros()}"
 }

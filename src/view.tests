@@ -20,3 +20,14 @@ test "a car isn't called complete unless the feed is up to date" {
   var app = App { ..app_after(complete_car("V1")), link: each(:catching_up, :lost("gone")) }
   expect not render(edit app).text().contains("COMPLETE")
 }
+
+test "the newest curve is shown with its verdict and its limits" {
+  screen = screen_after("car V1\n" + good_runs("B1") + run_on("A2", crossed))
+  expect screen.contains("A2: M12 body mount") and screen.contains("Crossed thread, peak 95.00 Nm")
+  expect screen.contains("Needs 90-104 Nm after a rise of 60-110°")
+}
+
+test "a curve is drawn while the wrench is still running" {
+  expect screen_after("run B1\n").contains("Running")
+  expect screen_after("run B1\n0 1\n9 2\n").contains("rundown 9°")
+}

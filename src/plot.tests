@@ -1,0 +1,36 @@
+import ./fixtures { good_b, loosening, m10, through }
+
+fn drawn(samples: [Sample], size: (Int, Int) = (44, 10)) -> Text {
+  var frame = Frame.new(size)
+  draw(edit frame, m10, samples, Style { bold: true })
+  frame.text()
+}
+
+test "a good curve ends inside the box" {
+  picture: List<Str> = [
+    "  52                    ⠈        ⡏⠉⠉⠉⡀⠉⠉⠉⢹",
+    "  45 ⠂ ⠂ ⠂ ⠂ ⠂ ⠂ ⠂ ⠂ ⠂ ⠂⠈⠂ ⠂ ⠂ ⠂ ⠓⠒⣠⠜⠁⠒⠒⠒⠚ ⠂",
+    "                        ⠈        ⢠⠖⠁",
+    "                        ⠈      ⢀⠖⠁",
+    "                        ⠈    ⢀⠔⠁",
+    "                        ⠈  ⢀⡔⠉",
+    "                        ⠈⢀⡴⠁",
+    "   8 ⠄ ⠄ ⠄ ⠄ ⠄ ⠄ ⠄ ⠄ ⠄ ⢀⡴⠃ ⠄ ⠄ ⠄ ⠄ ⠄ ⠄ ⠄ ⠄ ⠄",
+    "   0 ⠤⠤⠤⠤⠤⠤⠤⠤⠤⠤⠤⠤⠤⠤⠤⠤⠤⠴⠋⠈",
+    "  Nm rundown 600°       ▲ seat, rise 60°",
+  ]
+  expect drawn(through(good_b)).lines() == picture
+}
+
+test "a loosening says how far it went" {
+  expect drawn(through(loosening)).contains("◀ 90° backward")
+}
+
+test "a bolt that hasn't seated has only a rundown" {
+  picture = drawn(through([(100, 1), (400, 1)]))
+  expect picture.contains("rundown 300°") and not picture.contains("seat")
+}
+
+test "any samples can be drawn at any size" (samples: List<Sample>, columns: u8, rows: u8) {
+  expect drawn(samples, (columns, rows % 40)) succeeds
+}

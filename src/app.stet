@@ -3,9 +3,40 @@ import ./follower { Link }
 import ./plan { Plan }
 import ./station { Station }
 
-pub data App { station: Station, link: Link = :catching_up }
+pub data App { station: Station, link: Link = :catching_up, selected: Selection? = none }
+
+// A bolt that a viewer has picked, to see its last curve. The choice lapses when the wrench next
+// starts, so that a screen that's left alone goes back to the newest curve.
+pub data Selection { bolt: Size, runs_started: Int }
 
 pub fn App.new(take plan: Plan) -> App { App { station: Station.new(plan) } }
+
+pub fn App.selected_bolt(self) -> Size? {
+  selection = try @selected
+  if selection.runs_started == @station.runs_started { selection.bolt } else { none }
+}
+
+// Says whether the wrench has yet to run since this car arrived.
+pub fn App.is_car_untouched(self) -> Bool {
+  @station.run is none and @station.runs_by_bolt.is_empty()
+}
+
+// The bolt of this car whose curve is on the screen.
+pub fn App.picked_bolt(self) -> Size? {
+  if @is_car_untouched() { return @selected_bolt() }
+  @selected_bolt() else @station.run?.bolt else @station.newest?.run.bolt
+}
+
+// Moves the selection by this many bolts, and goes around at the ends.
+pub fn App.select_next(edit self, step: Int) {
+  bolt = if @picked_bolt() is some(from) {
+    (from + step).floor_mod(@station.plan.bolts.size)
+  } else {
+    0
+  }
+
+  @selected = Selection { bolt, runs_started: @station.runs_started }
+}
 
 // What the banner tells the line about the car.
 pub type Status =

@@ -17,6 +17,7 @@ pub type Station {
   pub readonly car: Car? = none,
   // The run that's under way.
   pub readonly run: Run? = none,
+  pub readonly runs_started: Int = 0,
   pub readonly newest: JudgedRun? = none,
   // The last run on each bolt since this car arrived.
   pub readonly runs_by_bolt: Map<Size, JudgedRun> = Map(),
@@ -116,6 +117,7 @@ fn Station.start_run(edit self, name: Str) {
   @abandon_run()
   bolt = @plan.find_bolt(name) else return @lose_track("the plan has no bolt {name}")
   @run = Run { bolt }
+  @runs_started += 1
 }
 
 fn Station.finish_run(edit self, take run: Run) {

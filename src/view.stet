@@ -3,6 +3,7 @@ import extra/term_ui as ui
 import extra/tui { Color, Style }
 import ./app { App }
 import ./banner
+import ./bolts
 import ./curve
 import ./limits { Limits }
 import ./plot
@@ -13,7 +14,11 @@ import ./station { Run }
 pub fn show(edit app: App) {
   ui.label(" {app.station.plan.station}", style: Style { bold: true })
   banner.show(app)
-  curve_panel(app)
+  ui.row(height: :fill, () => {
+    curve_panel(app)
+    bolts.show(edit app)
+  })
+
   if ui.is_pressed(:char('q'), help: "quit") { ui.quit() }
   ui.key_help()
 }
@@ -25,9 +30,19 @@ table shape_color(found: Shape) -> Color {
 }
 
 fn curve_panel(app: App) {
+  if app.selected_bolt() is some(bolt) and app.station.run?.bolt != bolt {
+    judged = app.station.runs_by_bolt.get(bolt)
+      else return empty_panel(app.station.plan.bolts[bolt].name, "No curve since this car arrived.")
+    return run_panel(app, judged.run, judged.shape)
+  }
+
   if app.station.run is some(run) { return run_panel(app, run, none) }
   if app.station.newest is some(judged) { return run_panel(app, judged.run, judged.shape) }
-  ui.panel("Curve", width: :fill, height: :fill, () => ui.text("Waiting for the wrench."))
+  empty_panel("Curve", "Waiting for the wrench.")
+}
+
+fn empty_panel(title: Str, message: Str) {
+  ui.panel(title, width: :fill, height: :fill, () => ui.text(message))
 }
 
 // A run that's under way has no shape yet.
@@ -36,7 +51,8 @@ fn run_panel(app: App, run: Run, found: Shape?) {
   limits = bolt.limits
   style = Style { color: found.map(shape_color) else :usual, bold: true }
   peak = if run.samples.is_empty() { "" } else { ", peak {curve.peak_torque(run.samples)} Nm" }
-  ui.panel("{bolt.name}: {bolt.joint}", width: :fill, height: :fill, () => {
+  owner = if app.is_car_untouched() { ", before this car" } else { "" }
+  ui.panel("{bolt.name}: {bolt.joint}{owner}", width: :fill, height: :fill, () => {
     ui.label("{found?.label else "Running"}{peak}", style: style)
     ui.label(found?.meaning else "")
     ui.canvas((edit frame) => plot.draw(edit frame, limits, run.samples, style))

@@ -31,3 +31,40 @@ test "a curve is drawn while the wrench is still running" {
   expect screen_after("run B1\n").contains("Running")
   expect screen_after("run B1\n0 1\n9 2\n").contains("rundown 9°")
 }
+
+const left = "\x1b[D"
+const right = "\x1b[C"
+
+fn mixed_car() -> Text {
+  "car V1\n" + good_runs("A1 B1") + run_on("B1", loosening) + run_on("A2", crossed)
+}
+
+test "the diagram marks each bolt, and the list says which need rework" {
+  screen = screen_after(mixed_car())
+  expect screen.contains("│ ✓A1    ○B1 ·B2    ✗A2◀ │")
+  expect screen.contains("A2 Crossed thread") and screen.contains("B1 Loose")
+  expect screen.contains("To do: A3 A4 B2 B3 B4")
+}
+
+test "the arrows show each bolt's last curve, and Esc goes back to the newest" {
+  expect screen_after(mixed_car(), left).contains("Good, peak 95.00 Nm")
+  expect screen_after(mixed_car(), left + left).contains("·B4◀")
+  expect screen_after(mixed_car(), right).contains("No curve since this car arrived.")
+  expect screen_after(mixed_car(), left + "\x1b").contains("Crossed thread, peak")
+}
+
+test "a new run takes the screen back from a bolt that was picked" {
+  var app = app_after(mixed_car())
+  _ = render(edit app, left)
+  app.station.read_line("run B4")
+  expect render(edit app).text().contains("B4: M10 rack clamp")
+}
+
+test "a bolt that's picked during a run on it shows that run" {
+  expect screen_after(mixed_car() + "run A3\n", left + right).contains("Running")
+}
+
+test "the last car's curve isn't passed off as the new car's" {
+  screen = screen_after(mixed_car() + "car V2\n")
+  expect screen.contains("A2: M12 body mount, before this car") and not screen.contains("◀")
+}

@@ -1,0 +1,76 @@
+// The current car's bolt diagram, and the list of its bolts that need rework.
+import extra/term_ui as ui
+import extra/tui { Frame, Style }
+import ./app { App }
+import ./car { Bolt }
+
+// Each state has its own mark, so that the diagram can be read without color.
+data Look { mark: Str, style: Style }
+
+table look(bolt: Bolt) -> Look {
+  :waiting   => Look { mark: "·", style: Style {} }
+  :loose     => Look { mark: "○", style: Style { color: :black, background: :yellow } }
+  :passed    => Look { mark: "✓", style: Style { color: :black, background: :green } }
+  :failed(_) => Look { mark: "✗", style: Style { color: :black, background: :red } }
+}
+
+// Says what's wrong with a bolt, unless nothing is.
+pub fn problem(bolt: Bolt) -> Str? {
+  match bolt {
+    :waiting => "Not tightened"
+    :loose => "Loose"
+    :passed => none
+    :failed(fault) => fault.label
+  }
+}
+
+const min_columns = 26
+const border_columns = 4
+
+pub fn show(edit app: App) {
+  plan = app.station.plan
+  columns = max(plan.diagram.map(line => tui.display_width(line)).max() else 0, min_columns)
+  rows = plan.diagram.size
+  ui.column(width: :fixed(columns + border_columns), height: :fill, () => {
+    ui.panel("Bolts", padding: (1, 0), () => {
+      ui.canvas(height: :fixed(rows), (edit frame) => draw_diagram(edit frame, app))
+    })
+
+    ui.panel("Rework", height: :fill, padding: (1, 0), () => rework_list(app))
+  })
+
+  if ui.is_pressed(:left) { app.select_next(-1) }
+  if ui.is_pressed(:right, help: "pick a bolt") { app.select_next(1) }
+  if app.selected_bolt() is not none and ui.is_pressed(:escape, help: "newest") {
+    app.selected = none
+  }
+}
+
+fn draw_diagram(edit frame: Frame, app: App) {
+  for row, line in app.station.plan.diagram { frame.put(0, row, line, Style { dim: true }) }
+  for at, planned in app.station.plan.bolts {
+    shown = look(if app.station.car is some(car) { car.bolts[at] } else { :waiting })
+    is_picked = app.picked_bolt() == at
+    label = "{shown.mark}{planned.name}{if is_picked { "◀" } else { " " }}"
+    style = Style { ..shown.style, bold: is_picked }
+    frame.put(planned.place.column, planned.place.row, label, style)
+  }
+}
+
+// Bolts that simply haven't been reached aren't rework, so they come last, on one line.
+fn rework_list(app: App) {
+  car = app.station.car else return
+  var waiting = List<Str>()
+  for at, bolt in car.bolts {
+    name = app.station.plan.bolts[at].name
+    if bolt is :waiting { waiting.push(app.station.plan.bolts[at].name) }
+    if bolt.needs_rework() and problem(bolt) is some(label) {
+      ui.label("{name} {label}", style: Style { color: look(bolt).style.background, bold: true })
+    }
+  }
+
+  if car.bolts.any(bolt => bolt is :failed(_)) { ui.text("Loosen each ✗ and redo it.") }
+  if not waiting.is_empty() {
+    ui.text("To do: {waiting.join(" ")}", style: Style { dim: true })
+  }
+}

@@ -3,7 +3,19 @@ import ./follower { Link }
 import ./plan { Plan }
 import ./station { Station }
 
-pub data App { station: Station, link: Link = :catching_up, selected: Selection? = none }
+pub table Page | key: Char | title: Str {
+  station      | '1'       | "Station"
+  trends       | '2'       | "Trends"
+  unfinished   | '3'       | "Unfinished"
+}
+
+pub data App {
+  station: Station,
+  link: Link = :catching_up,
+  page: Page = :station,
+  selected: Selection? = none,
+  selected_trend: Size = 0,
+}
 
 // A bolt that a viewer has picked, to see its last curve. The choice lapses when the wrench next
 // starts, so that a screen that's left alone goes back to the newest curve.

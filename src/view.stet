@@ -1,26 +1,49 @@
 // What the screen shows, and what each key does.
 import extra/term_ui as ui
 import extra/tui { Color, Style }
-import ./app { App }
+import ./app { App, Page }
 import ./banner
 import ./bolts
 import ./curve
 import ./limits { Limits }
 import ./plot
+import ./reports
 import ./shape { Shape }
 import ./station { Run }
 
 // This runs again after every key or timer, so change the state only inside a handler.
 pub fn show(edit app: App) {
-  ui.label(" {app.station.plan.station}", style: Style { bold: true })
+  header(edit app)
   banner.show(app)
+  match app.page {
+    :station => station_page(edit app)
+    :trends => reports.trends_page(app.station, edit app.selected_trend)
+    :unfinished => reports.unfinished_page(app.station)
+  }
+
+  if ui.is_pressed(:char('q'), help: "quit") { ui.quit() }
+  ui.key_help()
+}
+
+fn header(edit app: App) {
+  ui.row(() => {
+    ui.label(" {app.station.plan.station}", style: Style { bold: true }, width: :fill)
+    for page in Page.all {
+      count = app.station.unfinished_ids.size
+      badge = if page is :unfinished and count > 0 { " ({count})" } else { "" }
+      ui.label(" {page.key} {page.title}{badge} ", style: Style { reverse: page == app.page })
+      if ui.is_pressed(:char(page.key)) { app.page = page }
+    }
+  })
+}
+
+fn station_page(edit app: App) {
   ui.row(height: :fill, () => {
     curve_panel(app)
     bolts.show(edit app)
   })
 
-  if ui.is_pressed(:char('q'), help: "quit") { ui.quit() }
-  ui.key_help()
+  reports.rising_line(app.station)
 }
 
 table shape_color(found: Shape) -> Color {

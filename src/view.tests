@@ -68,3 +68,18 @@ test "the last car's curve isn't passed off as the new car's" {
   screen = screen_after(mixed_car() + "car V2\n")
   expect screen.contains("A2: M12 body mount, before this car") and not screen.contains("◀")
 }
+
+test "any keys, on a screen of any size, leave the car as it was" (
+  choices: List<u8>,
+  size: (u8, u8),
+) {
+  var app = app_after(mixed_car() + "car V2\ncar V1\n")
+  var session = ui.Session.new((size.0, size.1 % 50))
+  before = app.station.car
+  for choice in choices.first_items(20) {
+    _ = session.render((edit provider) => with ui.View = edit provider { show(edit app) })
+    expect app.station.car == before
+    events = session.active_events()
+    session.send_event(events[choice % events.size])
+  }
+}

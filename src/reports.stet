@@ -1,0 +1,87 @@
+// What supervisors see beyond the current car: the trends, and the cars that left unfinished.
+import extra/term_ui as ui
+import extra/tui { Style }
+import ./bolts
+import ./station { Station }
+import ./trends { Trend }
+
+const alert_style = Style { color: :yellow, bold: true }
+
+// One line for the main page, which is blank if no shape is rising.
+pub fn rising_line(station: Station) {
+  rising = station.history.trends().filter(trend => trend.is_rising()).map(trend => {
+    "{trend.pattern.label()} {trend.earlier}→{trend.recent} (most on {usual_bolt(station, trend)})"
+  })
+
+  ui.label(
+    if rising.is_empty() { "" } else { " ▲ Rising: {rising.join("; ")}" },
+    style: alert_style,
+  )
+}
+
+fn usual_bolt(station: Station, trend: Trend) -> Str { station.plan.bolts[trend.usual_bolt].name }
+
+const bar_count = 20
+const tightenings_per_bar = 2 * trends.window / bar_count
+
+const trend_columns = [
+  ui.TableColumn { title: "Shape", width: :fixed(18) },
+  ui.TableColumn { title: "Before", width: :fixed(6), align: :right },
+  ui.TableColumn { title: "Now", width: :fixed(4), align: :right },
+  ui.TableColumn { title: "", width: :fixed(8) },
+  ui.TableColumn { title: "Oldest to newest", width: :fixed(bar_count) },
+  ui.TableColumn { title: "Most on" },
+]
+
+pub fn trends_page(station: Station, edit selected: Size) {
+  found = station.history.trends()
+  compared = station.history.compared()
+  title = "The last {compared.with_noun("tightening", "tightenings")}, and the {compared} before"
+  ui.panel(title, height: :fill, padding: (1, 0), () => {
+    if found.is_empty() { return ui.text("No faults, and no curves near a limit.") }
+    selected = ui.table_list("trends", trend_columns, found.size, selected, (row, column) => {
+      trend_cell(station, found[row], column)
+    })
+  })
+}
+
+fn trend_cell(station: Station, trend: Trend, column: Size) {
+  style = if trend.is_rising() { alert_style } else { Style {} }
+  match column {
+    0 => ui.label(trend.pattern.label(), style: style)
+    1 => ui.label("{trend.earlier}", style: style, align: :right)
+    2 => ui.label("{trend.recent}", style: style, align: :right)
+    3 => ui.label(if trend.is_rising() { "▲ rising" } else { "" }, style: style)
+    4 => ui.sparkline(bars(trend), style: style)
+    else => ui.label(usual_bolt(station, trend), style: style)
+  }
+}
+
+fn bars(trend: Trend) -> List<Size> {
+  List.filled_by(bar_count, bar => {
+    trend.ages.count(age => age / tightenings_per_bar == bar_count - 1 - bar)
+  })
+}
+
+// The newest is first.
+pub fn unfinished_page(station: Station) {
+  ids = station.unfinished_ids
+  title = "{ids.size} of {station.departed.size.with_noun("car", "cars")} left unfinished"
+  ui.panel(title, height: :fill, padding: (1, 0), () => {
+    ui.scroll_list("unfinished", ids.size, row => unfinished_car(station, ids[ids.size - 1 - row]))
+  })
+}
+
+fn unfinished_car(station: Station, id: Str) {
+  car = station.departed.get(id) else panic("an unfinished car has departed")
+  var problems = List<Text>()
+  if car.hold is some(reason) { problems.push("On hold ({reason})") }
+  for at, bolt in car.bolts {
+    if bolts.problem(bolt) is some(label) { problems.push("{station.plan.bolts[at].name} {label}") }
+  }
+
+  ui.styled_text([
+    tui.Run { text: "{id}  {car.accepted()}/{car.bolts.size}  ", style: Style { bold: true } },
+    tui.Run { text: problems.join(", ") },
+  ])
+}

@@ -4,6 +4,14 @@ import ./limits { Angle, Degrees, NewtonMeters, Torque }
 // The angle grows as the bolt is tightened, and may start anywhere.
 pub data Sample { angle: Angle, torque: Torque }
 
+// Rounds both numbers to hundredths. Returns none if either is out of range.
+pub fn Sample.rounded(angle: F64, torque: F64) -> Sample? {
+  Sample {
+    angle: try Angle.of(try Degrees.from_float(angle, :half_even)),
+    torque: try Torque.of(try NewtonMeters.from_float(torque, :half_even)),
+  }
+}
+
 // Returns the position of the sample at which the bolt seats.
 pub fn find_seat(samples: [Sample], seat_torque: Torque) -> Size? {
   claim (result is none) == every sample in samples { sample.torque < seat_torque }

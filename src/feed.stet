@@ -1,6 +1,5 @@
 // The lines that the wrench's controller writes.
 import ./curve { Sample }
-import ./limits { Angle, Degrees, NewtonMeters, Torque }
 
 pub type Event = car(id: Text) | run(bolt: Text) | sample(Sample) | end | comment | unreadable
 
@@ -20,12 +19,8 @@ pub fn parse(line: [u8]) -> Event {
   }
 }
 
-// Both numbers are rounded to hundredths.
 fn parse_sample(angle: Str, torque: Str) -> Sample? {
-  Sample {
-    angle: try Angle.of(try Degrees.from_float(try angle.to_float(), :half_even)),
-    torque: try Torque.of(try NewtonMeters.from_float(try torque.to_float(), :half_even)),
-  }
+  Sample.rounded(try angle.to_float(), try torque.to_float())
 }
 
 expect parse("car WVW123") == :car("WVW123")

@@ -1,4 +1,5 @@
 // tight watch PLAN FEED
+// tight demo
 //
 // Shows an assembly station's tightenings on the terminal until the user quits.
 import cli
@@ -8,6 +9,7 @@ import system
 import terminal
 import extra/term_ui as ui
 import ./app { App }
+import ./demo { Demo }
 import ./follower { Follower }
 import ./plan { Plan }
 import ./view
@@ -17,6 +19,7 @@ data Options { command: Command }
 
 type Command =
   | watch(plan: cli.File, feed: cli.File)  // follow a wrench's FEED, with the limits in PLAN
+  | demo                                   // try the display with a pretend wrench
 
 Options is cli.Cli { command as "COMMAND" }
 
@@ -57,9 +60,19 @@ fn watch(plan_path: Path, feed_path: Path) -> u8 {
   })
 }
 
+fn run_demo() -> u8 {
+  var app = App { ..App.new(Plan.example()), link: :live }
+  var line = Demo.start(edit app.station)
+  run_on_screen((edit provider) => with ui.View = edit provider {
+    view.show(edit app)
+    line.show(edit app)
+  })
+}
+
 fn main() -> u8 {
   options = cli.read<Options>("tight") catch e { return cli.report(e) }
   match options.command {
     :watch(plan_file, feed_file) => watch(plan_file.path(), feed_file.path())
+    :demo => run_demo()
   }
 }

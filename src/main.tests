@@ -65,3 +65,13 @@ test "it says why it can't start" with scenarios {
     expect no_terminal.exit_code == 1 and no_terminal.stderr.contains("can't use the terminal")
   })
 }
+
+test "the demo needs no files" with scenarios {
+  scenarios.run(main, autostart: false, () => {
+    display = start_command("demo", has_terminal: true)
+    display.type_text("txt")
+    expect shows(display, "A2 Crossed thread")
+    display.type_text("q")
+    expect display.wait_for_exit(1s) == 0
+  })
+}

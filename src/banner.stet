@@ -15,10 +15,24 @@ fn message(app: App) -> Message {
       color: :white,
     }
     :on_hold(reason) => Message { headline: "HOLD: CHECK BY HAND", detail: reason, color: :magenta }
-    :rework => Message { headline: "REWORK", detail: "Don't let this car leave", color: :red }
+    :rework => Message {
+      headline: "REWORK",
+      detail: "Before it leaves, redo {rework_names(app).join(" ")}",
+      color: :red,
+    }
     :in_progress => Message { headline: "IN PROGRESS", detail: "Not ready to leave", color: :cyan }
     :complete => Message { headline: "COMPLETE", detail: "Every bolt has passed", color: :green }
   }
+}
+
+fn rework_names(app: App) -> List<Text> {
+  car = app.station.car else return []
+  var names = List<Text>()
+  for at, bolt in car.bolts {
+    if bolt.needs_rework() { names.push(app.station.plan.bolts[at].name) }
+  }
+
+  names
 }
 
 // Each row of a glyph is two pixels high.

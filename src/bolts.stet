@@ -36,11 +36,16 @@ pub fn show(edit app: App) {
       ui.canvas(height: :fixed(rows), (edit frame) => draw_diagram(edit frame, app))
     })
 
-    ui.panel("Rework", height: :fill, padding: (1, 0), () => rework_list(app))
+    ui.panel(
+      "Rework",
+      height: :fill,
+      padding: (1, 0),
+      () => ui.scroll("rework", () => rework_list(app)),
+    )
   })
 
-  if ui.is_pressed(:left) { app.select_next(-1) }
-  if ui.is_pressed(:right, help: "pick a bolt") { app.select_next(1) }
+  if ui.is_pressed(:left, help: "previous bolt") { app.select_next(-1) }
+  if ui.is_pressed(:right, help: "next bolt") { app.select_next(1) }
   if app.selected_bolt() is not none and ui.is_pressed(:escape, help: "newest") {
     app.selected = none
   }
@@ -60,16 +65,16 @@ fn draw_diagram(edit frame: Frame, app: App) {
 // Bolts that simply haven't been reached aren't rework, so they come last, on one line.
 fn rework_list(app: App) {
   car = app.station.car else return
-  var waiting = List<Str>()
+  var waiting = List<Text>()
   for at, bolt in car.bolts {
     name = app.station.plan.bolts[at].name
-    if bolt is :waiting { waiting.push(app.station.plan.bolts[at].name) }
+    if bolt is :waiting { waiting.push(name) }
     if bolt.needs_rework() and problem(bolt) is some(label) {
       ui.label("{name} {label}", style: Style { color: look(bolt).style.background, bold: true })
     }
   }
 
-  if car.bolts.any(bolt => bolt is :failed(_)) { ui.text("Loosen each ✗ and redo it.") }
+  if car.bolts.any(bolt => bolt is :failed(_)) { ui.text("Loosen, fix, redo each ✗") }
   if not waiting.is_empty() {
     ui.text("To do: {waiting.join(" ")}", style: Style { dim: true })
   }

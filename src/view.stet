@@ -73,7 +73,8 @@ fn run_panel(app: App, run: Run, found: Shape?) {
   bolt = app.station.plan.bolts[run.bolt]
   limits = bolt.limits
   style = Style { color: found.map(shape_color) else :usual, bold: true }
-  peak = if run.samples.is_empty() { "" } else { ", peak {curve.peak_torque(run.samples)} Nm" }
+  has_peak = not run.samples.is_empty() and found != :loosened
+  peak = if has_peak { ", peak {curve.peak_torque(run.samples)} Nm" } else { "" }
   owner = if app.is_car_untouched() { ", before this car" } else { "" }
   ui.panel("{bolt.name}: {bolt.joint}{owner}", width: :fill, height: :fill, () => {
     ui.label("{found?.label else "Running"}{peak}", style: style)

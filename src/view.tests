@@ -83,3 +83,14 @@ test "any keys, on a screen of any size, leave the car as it was" (
     session.send_event(events[choice % events.size])
   }
 }
+
+test "the banner names the rework, and a list that doesn't fit scrolls" {
+  lines = "car V1\n" + "A1 A2 A3 A4 B1 B2 B3 B4".words().map(bolt => run_on(bolt, crossed)).join("")
+  expect screen_after(lines).contains("Before it leaves, redo A1 A2 A3 A4 B1 B2 B3 B4")
+  expect not screen_after(lines).contains("B4 Crossed")
+  expect screen_after(lines, "\x1b[B\x1b[B").contains("B4 Crossed")
+}
+
+test "a loosening has no peak to show" {
+  expect not screen_after(run_on("A1", loosening)).contains("peak")
+}

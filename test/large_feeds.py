@@ -1,0 +1,74 @@
+#!/usr/bin/env python3
+"""Runs the built program, $PROGRAM, on very large feeds, and waits for the right screen."""
+import fcntl
+import json
+import os
+import pty
+import select
+import struct
+import subprocess
+import termios
+import time
+
+BOLTS = [f"B{n}" for n in range(8)]
+LIMITS = dict(
+    seat_torque=8, target_torque=45, max_torque=52, min_rundown=540, max_rundown=1440, max_drag=4,
+    seating_angle=30, min_rise=40, max_rise=80, max_fall=4, min_final_slope=0.2, rehit_angle=15,
+    play=2, max_step=10,
+)
+
+
+def good_samples(count):
+    """A curve that seats at 600 degrees, and reaches 47 Nm at 660."""
+    angles = (660 * n / count for n in range(count + 1))
+    return "".join(f"{angle:.2f} {max(1, 8 + (angle - 600) * 0.65):.2f}\n" for angle in angles)
+
+
+def expect_screen(name, pieces, expected):
+    with open("feed", "w") as feed:
+        feed.writelines(pieces)
+
+    keyboard, terminal = pty.openpty()
+    fcntl.ioctl(terminal, termios.TIOCSWINSZ, struct.pack("4H", 24, 80, 0, 0))
+    started = time.monotonic()
+    program = subprocess.Popen(
+        [os.environ["PROGRAM"], "watch", "plan.json", "feed"], stdin=terminal, stdout=terminal
+    )
+    os.close(terminal)
+    try:
+        output = b""
+        while expected not in output:
+            assert time.monotonic() - started < 120, (name, output[-2000:])
+            if select.select([keyboard], [], [], 1)[0]:
+                output = output[-2000:] + os.read(keyboard, 65536)
+
+        os.write(keyboard, b"q")
+        try:
+            while os.read(keyboard, 65536):
+                pass
+        except OSError:
+            pass  # On Linux, this is how a read says that the program has closed the terminal.
+        assert program.wait() == 0
+    finally:
+        program.kill()
+    print(f"{name}: {os.path.getsize('feed') >> 20} MB in {time.monotonic() - started:.1f} s")
+
+
+with open("plan.json", "w") as plan:
+    joint = dict(name="M10", bolts=BOLTS, limits=LIMITS)
+    json.dump(dict(station="S", diagram=[f"[{bolt}]" for bolt in BOLTS], joints=[joint]), plan)
+
+samples = good_samples(660)
+runs = "".join(f"run {bolt}\n{samples}end\n" for bolt in BOLTS)
+expect_screen("a day of cars", (f"car V{n}\n{runs}" for n in range(1000)), b"COMPLETE   Car V999")
+expect_screen(
+    "many unfinished cars",
+    [*(f"car V{n}\n" for n in range(200_000)), runs],
+    b"COMPLETE   Car V199999",
+)
+expect_screen(
+    "one huge run",
+    ["car V\nrun B0\n", good_samples(1_000_000), "end\n"],
+    b"IN PROGRESS   Car V   1 of 8",
+)
+expect_screen("one huge line", ["car V\n", "x " * 10_000_000, "\n"], b"HOLD")

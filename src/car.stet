@@ -1,4 +1,6 @@
 // The bolts of one car, and how each run of the wrench changes them.
+must only panic explicitly
+
 import ./shape { Shape }
 
 pub type Bolt =

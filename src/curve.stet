@@ -1,4 +1,6 @@
 // Measurements of one run of the wrench. Nothing here decides whether a run is good.
+must only panic explicitly
+
 import ./limits { Angle, Degrees, NewtonMeters, Torque }
 
 // The angle grows as the bolt is tightened, and may start anywhere.

@@ -1,4 +1,6 @@
 // The lines that the wrench's controller writes.
+must only panic explicitly
+
 import ./curve { Sample }
 
 pub type Event = car(id: Text) | run(bolt: Text) | sample(Sample) | end | comment | unreadable

@@ -66,7 +66,8 @@ fn bars(trend: Trend) -> List<Size> {
 // The newest is first.
 pub fn unfinished_page(station: Station) {
   ids = station.unfinished_ids
-  title = "{ids.size} of {station.departed.size.with_noun("car", "cars")} left unfinished"
+  title =
+    "{ids.size.with_commas()} of {station.departed.size.with_noun("car", "cars")} left unfinished"
   ui.panel(title, height: :fill, padding: (1, 0), () => {
     ui.scroll_list("unfinished", ids.size, row => unfinished_car(station, ids[ids.size - 1 - row]))
   })

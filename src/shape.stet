@@ -1,4 +1,6 @@
 // Compares a run's curve with the engineer's limits, and names its shape.
+must only panic explicitly
+
 import ./curve { Sample }
 import ./limits { Degrees, Limits }
 

@@ -1,5 +1,7 @@
 // All that the station knows. It follows from the plan and the feed's lines alone, so reading the
 // feed again after a restart brings back the same screen.
+must only panic explicitly
+
 import ./car { Car }
 import ./curve { Sample }
 import ./feed { Event }

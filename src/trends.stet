@@ -1,4 +1,6 @@
 // Finds the shapes that are becoming more common, across all cars.
+must only panic explicitly
+
 import ./curve { Sample }
 import ./limits { Limits }
 import ./shape { Shape }
@@ -66,7 +68,9 @@ pub fn History.trends(self) -> List<Trend> {
     .sorted_by(trend => (not trend.is_rising(), -trend.recent))
 }
 
-fn History.at_age(self, age: Size) -> Tightening { @tightenings[@tightenings.size - 1 - age] }
+fn History.at_age(self, age: Size) -> Tightening {
+  @tightenings.get(@tightenings.size - 1 - age) else panic("ages come from this history")
+}
 
 fn History.trend(self, pattern: Pattern, ages: [Size]) -> Trend {
   bolts = ages.map(age => @at_age(age).bolt)
@@ -83,6 +87,6 @@ fn History.trend(self, pattern: Pattern, ages: [Size]) -> Trend {
 // If nothing has changed, the difference between two counts has a standard deviation of about the
 // root of their sum. Asking for two of those keeps chance from raising most false alarms.
 pub fn Trend.is_rising(self) -> Bool {
-  growth = @recent - @earlier
+  growth: i128 = @recent - @earlier
   growth > 0 and growth * growth >= 4 * (@recent + @earlier)
 }

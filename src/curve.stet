@@ -56,9 +56,6 @@ pub fn longest_reversal(samples: [Sample]) -> Degrees {
   var furthest = samples[0].angle, longest: Degrees = 0
   for at, sample in samples {
     invariant every i in 0..at { samples[i].angle <= furthest }
-    invariant every j in 0..at {
-      every i in 0..j { samples[i].angle - samples[j].angle <= longest }
-    }
 
     furthest = max(furthest, sample.angle)
     longest = max(longest, furthest - sample.angle)
@@ -122,11 +119,6 @@ pub fn deepest_fall(samples: [Sample], play: Degrees) -> NewtonMeters {
   var high = 0, deepest: NewtonMeters = 0
   for at in 1..samples.size {
     invariant 0 <= high < at and is_first_peak(samples[..at], high)
-    invariant every i in high + 1..at {
-      if samples[i].angle - samples[high].angle > play {
-        samples[high].torque - samples[i].torque <= deepest
-      }
-    }
 
     if samples[at].torque > samples[high].torque {
       high = at

@@ -6,6 +6,8 @@
   the curve if that name is wrong, but it's the named bolt that is sent for rework.
 - **What does a real controller send?** SPEC.md names no protocol, so the station follows a plain
   text file, which an adapter for the plant's wrench would append to.
+- **Should a silent controller raise an alarm?** The feed has no heartbeat, so a dead controller
+  looks like a quiet line, and the screen keeps showing the last car under its own id.
 - **Does a second hit cost a good bolt its pass?** We say no, unless it turns the bolt further,
   passes the torque limit or shows a fault.
 - **May a supervisor overrule the station?** We say no. No key passes a bolt or clears a hold.
@@ -19,3 +21,26 @@
 5. Work on one bolt never changes another bolt, or another car.
 6. Lost or garbled data never earns a pass, and the screen doesn't say that a car is complete while
    the station can't tell.
+
+## Other rules
+- A good curve on a bolt that's already tight is reported as a second hit, and changes nothing.
+- A second hit on a bolt that has no pass fails it, since nobody saw how it was tightened.
+- A bolt that never seated is just loose, and can be run again without loosening. If it had a pass,
+  it fails instead.
+- A run that turns no further than `rehit_angle` and never seats changes nothing.
+- A run also counts as going backward if it ends behind where it began, or pulls backward with
+  `seat_torque`. If it went forward by more than `rehit_angle` too, it fails the bolt.
+- An unreadable line inside a run fails that bolt. The whole car is put on hold by an unreadable
+  line elsewhere, a sample or an `end` outside a run, an unknown bolt, or a run that never ends. A
+  hold stays with that car for good.
+- Runs before the first car are drawn and go into the trends, but count for no car.
+- Scanning the current car again does nothing. A car that comes back carries on as it left.
+- If the feed is replaced or cut, the station forgets everything and reads the new file, so rotate
+  it between shifts. A feed that's missing is waited for. It has to be a file, and not a pipe.
+- The plan is read once, at the start. After a restart with a new plan, the whole feed is judged by
+  the new limits.
+- Samples are rounded to hundredths. One beyond a million Nm or 100 million degrees is unreadable.
+- Trends compare the last 100 tightenings with the 100 before, or half with half until there are 200.
+  A shape is rising if its count grew by at least twice the square root of the two counts' sum, as
+  from 0 to 4 or from 1 to 7. Good rises in the outer tenth of their allowed angles are tracked too.
+- The exit code is 2 for a bad command line or plan, 1 with no terminal, and 130 after Ctrl-C.

@@ -94,3 +94,10 @@ test "the banner names the rework, and a list that doesn't fit scrolls" {
 test "a loosening has no peak to show" {
   expect not screen_after(run_on("A1", loosening)).contains("peak")
 }
+
+const example_feed: [u8] = embed "../examples/feed.txt"
+
+test "the example feed shows what README.md says" {
+  screen = screen_after(example_feed.utf8_lossy())
+  expect screen.contains("1 of 8 passed") and screen.contains("B2 Crossed thread")
+}

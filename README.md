@@ -61,8 +61,8 @@ Start from [examples/plan.json](examples/plan.json). It has a diagram, with each
 
 - A bolt gains a pass only when a run on it ends, with no garbled line, and only if that run kept to
   its limits for torque, rundown, drag, rise, falling from the peak, turning back and gaps.
-- It never gains one if it has been tightened since it was last loosened, or if the curve shows that
-  it was tight from the start.
+- It never gains one if it has passed or failed since it was last loosened, or if the curve shows
+  that it was tight from the start.
 - After a run that turns a bolt backward by more than the wrench's play, that bolt has no pass.
 - Recording a run changes no other bolt of the car, and a car that's new starts with no passes.
 - The status is complete exactly when every bolt in the plan has a pass, the car isn't on hold, the

@@ -1,16 +1,7 @@
 # Notes
 
 ## Open questions
-- **How does the station know which bolt the wrench is on?** SPEC.md doesn't say. We assume that the
-  wrench's controller names it, as one with a position arm does. A second hit is still caught from
-  the curve if that name is wrong, but it's the named bolt that is sent for rework.
-- **What does a real controller send?** SPEC.md names no protocol, so the station follows a plain
-  text file, which an adapter for the plant's wrench would append to.
-- **Should a silent controller raise an alarm?** The feed has no heartbeat, so a dead controller
-  looks like a quiet line, and the screen keeps showing the last car under its own id.
-- **Does a second hit cost a good bolt its pass?** We say no, unless it turns the bolt further,
-  passes the torque limit or shows a fault.
-- **May a supervisor overrule the station?** We say no. No key passes a bolt or clears a hold.
+None.
 
 ## Rules that must always hold
 1. Reaching the target torque is never enough. A bolt passes only if it ran down freely, seated, and
@@ -23,6 +14,14 @@
    the station can't tell.
 
 ## Other rules
+- The wrench's controller names the bolt, as one with a position arm does. A second hit is still
+  caught from the curve if that name is wrong, but it's the named bolt that is sent for rework.
+- The station reads only its own text feed. A plant's wrench needs an adapter that appends to it.
+- A silent controller raises no alarm. The feed has no heartbeat, so a dead controller looks like a
+  quiet line, and the screen keeps showing the last car under its own id.
+- A supervisor can't overrule the station. No key passes a bolt or clears a hold.
+- A second hit doesn't cost a good bolt its pass, unless it turns the bolt further, passes the torque
+  limit or shows a fault.
 - A good curve on a bolt that's already tight is reported as a second hit, and changes nothing.
 - A second hit on a bolt that has no pass fails it, since nobody saw how it was tightened.
 - A bolt that never seated is just loose, and can be run again without loosening. If it had a pass,

@@ -47,6 +47,16 @@ pub const crossed: List<(Int, Int)> = [(0, 1), (100, 2), (400, 95)]
 pub const second_hit: List<(Int, Int)> = [(0, 0), (5, 47)]
 pub const loosening: List<(Int, Int)> = [(0, 0), (-4, -40), (-90, 0)]
 
+// A free pull on a B bolt that seats at this angle, and rises well.
+pub fn finish(seat: Int) -> List<(Int, Int)> {
+  [(0, 0), (10, 1), (seat - 30, 1), (seat, 8), (seat + 60, 48)]
+}
+
+// Returns the feed's lines for a run with just these samples, such as "0 0, 1.5 47".
+pub fn sparse_run_on(bolt: Str, samples: Str) -> Text {
+  "run {bolt}\n{samples.replace(", ", "\n")}\nend\n"
+}
+
 // Returns the feed's lines for one run.
 pub fn run_on(bolt: Str, corners: [(Int, Int)]) -> Text {
   samples = through(corners).map(sample => "{sample.angle} {sample.torque}\n").join("")

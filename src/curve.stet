@@ -52,6 +52,9 @@ pub fn longest_reversal(samples: [Sample]) -> Degrees {
   claim every j in 0..samples.size {
     every i in 0..j { samples[i].angle - samples[j].angle <= result }
   }
+  claim result == 0 or any j in 0..samples.size {
+    any i in 0..j { samples[i].angle - samples[j].angle == result }
+  }
 
   var furthest = samples[0].angle, longest: Degrees = 0
   for at, sample in samples {

@@ -1,6 +1,7 @@
 // Letting go of the trigger doesn't change a verdict. These tests go from the feed to the screen.
 import ./car { Bolt }
 import ./fixtures { finish, run_on, sparse_run_on }
+import ./limits { Degrees, NewtonMeters }
 import ./screens { app_after, screen_after }
 import ./shape { Shape }
 
@@ -37,4 +38,19 @@ test "going back with force, or by more than the play, is a loosening" {
 
 test "going back by just the play, with no force, keeps the pass" {
   expect outcome(on_b1(finish(990)) + sparse_run_on("B1", "0 0, -2 0")) == (:idle, :passed)
+}
+
+type Nudge = Degrees where 0 <= it <= 3
+type SpringBack = Degrees where 0 <= it <= 2
+type Force = NewtonMeters where 0 <= it <= 60
+
+test "springing back within the play changes no verdict, and isn't drawn as backward" (
+  turn: Nudge,
+  force: Force,
+  back: SpringBack,
+) {
+  before = each("", on_b1(finish(990)), on_b1(finish(200)))
+  sprung = before + sparse_run_on("B1", "0 0, {turn} {force}, {turn - back} 0")
+  expect outcome(sprung) == outcome(before + sparse_run_on("B1", "0 0, {turn} {force}"))
+  expect not screen(sprung).contains("backward")
 }

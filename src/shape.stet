@@ -53,6 +53,17 @@ pub spec fn turns_back(limits: Limits, samples: [Sample]) -> Bool {
   }
 }
 
+// Says whether a run went backward, as opposed to the wrench just springing back.
+pub spec fn goes_backward(limits: Limits, samples: [Sample]) -> Bool {
+  turns_back(limits, samples)
+    or (any sample in samples { sample.torque <= -limits.seat_torque })
+    or any sample in samples {
+      samples[samples.size - 1].angle < samples[0].angle
+        and sample.angle < samples[0].angle
+        and sample.torque.abs() >= limits.seat_torque
+    }
+}
+
 // Says whether the torque was there from the start, as it is on a bolt that's already tight.
 pub spec fn starts_tight(limits: Limits, samples: [Sample]) -> Bool {
   any sample in samples {
@@ -62,7 +73,7 @@ pub spec fn starts_tight(limits: Limits, samples: [Sample]) -> Bool {
 
 pub fn judge(limits: Limits, samples: [Sample]) -> Shape {
   claim if result is :good { is_sound(limits, samples) }
-  claim if turns_back(limits, samples) { result is :loosened | :reversed }
+  claim (result is :loosened | :reversed) == goes_backward(limits, samples)
   claim if starts_tight(limits, samples) { result is not :good }
 
   // A run that's called harmless never goes past the torque limit, or turns the bolt far.

@@ -69,10 +69,13 @@ fn Station.apply(edit self, event: Event) {
     }
   }
 
-  // A bolt that was turned backward has no pass once that run has ended.
+  // A bolt that was turned backward has no pass once that run has ended, and no other run frees a
+  // tight one.
   claim if event is :end and old @run is some(run) and @car is some(after) {
-    if shape.turns_back(@plan.bolts[run.bolt].limits, run.samples) {
+    if shape.goes_backward(@plan.bolts[run.bolt].limits, run.samples) {
       after.bolts[run.bolt] is not :passed
+    } else if old @car is some(before) and before.bolts[run.bolt].is_tight() {
+      after.bolts[run.bolt].is_tight()
     }
   }
 

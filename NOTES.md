@@ -27,8 +27,11 @@ None.
 - A bolt that never seated is just loose, and can be run again without loosening. If it had a pass,
   it fails instead.
 - A run that turns no further than `rehit_angle` and never seats changes nothing.
-- A run also counts as going backward if it ends behind where it began, or pulls backward with
-  `seat_torque`. If it went forward by more than `rehit_angle` too, it fails the bolt.
+- A run goes backward exactly when it turns back by more than `play` from an angle that it had
+  reached, or pulls backward with `seat_torque`, or ends behind its start and has `seat_torque` in
+  either direction somewhere behind its start. If it went forward by more than `rehit_angle` too, it
+  fails the bolt. Any other run is judged, drawn and labelled as a forward one.
+- A run that goes backward is drawn as backward only if it ends behind its start.
 - An unreadable line inside a run fails that bolt. The whole car is put on hold by an unreadable
   line elsewhere, a sample or an `end` outside a run, an unknown bolt, or a run that never ends. A
   hold stays with that car for good.

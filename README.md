@@ -63,7 +63,8 @@ Start from [examples/plan.json](examples/plan.json). It has a diagram, with each
   its limits for torque, rundown, drag, rise, falling from the peak, turning back and gaps.
 - It never gains one if it has passed or failed since it was last loosened, or if the curve shows
   that it was tight from the start.
-- After a run that turns a bolt backward by more than the wrench's play, that bolt has no pass.
+- After a run that goes backward, that bolt has no pass. That's one that turns back by more than the
+  wrench's play, or with force (NOTES.md has the exact rule). No other run makes a tight bolt loose.
 - Recording a run changes no other bolt of the car, and a car that's new starts with no passes.
 - The status is complete exactly when every bolt in the plan has a pass, the car isn't on hold, the
   wrench isn't running, and the last look at the feed reached its end.
@@ -71,6 +72,6 @@ Start from [examples/plan.json](examples/plan.json). It has a diagram, with each
 ## What's only tested
 
 That good curves do pass, which name a fault gets, the final slope, dips before the peak, and
-loosenings that are smaller than the play. So are reading the plan and the feed, gathering a run's
+that a harmless second hit keeps its pass. So are reading the plan and the feed, gathering a run's
 samples, when a car is put on hold, cars that leave and come back, the trends, the demo and all of
 the drawing. The curves in the tests are made up, and none came from a real wrench.

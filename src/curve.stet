@@ -52,6 +52,7 @@ pub fn longest_reversal(samples: [Sample]) -> Degrees {
   claim every j in 0..samples.size {
     every i in 0..j { samples[i].angle - samples[j].angle <= result }
   }
+
   claim result == 0 or any j in 0..samples.size {
     any i in 0..j { samples[i].angle - samples[j].angle == result }
   }
@@ -59,6 +60,10 @@ pub fn longest_reversal(samples: [Sample]) -> Degrees {
   var furthest = samples[0].angle, longest: Degrees = 0
   for at, sample in samples {
     invariant every i in 0..at { samples[i].angle <= furthest }
+    invariant furthest == samples[0].angle or any i in 0..at { samples[i].angle == furthest }
+    invariant longest == 0 or any j in 0..at {
+      any i in 0..j { samples[i].angle - samples[j].angle == longest }
+    }
 
     furthest = max(furthest, sample.angle)
     longest = max(longest, furthest - sample.angle)

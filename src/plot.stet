@@ -4,6 +4,7 @@ import extra/tui { Frame, Style }
 import ./curve { Sample }
 import ./dots { Dots }
 import ./limits { Degrees, Limits, NewtonMeters }
+import ./shape
 
 const label_columns = 5
 const guide_style = Style { dim: true }
@@ -56,7 +57,7 @@ fn fit_axes(limits: Limits, samples: [Sample], seat: Sample?, dots: Dots) -> Axe
     height: dots.height(),
   }
 
-  if is_backward(samples) { return evenly }
+  if is_backward(limits, samples) { return evenly }
 
   // A rundown that's too short starts partway across, so that what's missing can be seen.
   seated_at = seat?.angle else max(furthest, least + limits.min_rundown)
@@ -69,14 +70,17 @@ fn fit_axes(limits: Limits, samples: [Sample], seat: Sample?, dots: Dots) -> Axe
   }
 }
 
-fn is_backward(samples: [Sample]) -> Bool {
-  samples is [first, .., last] and last.angle < first.angle
+// A run that went backward but ended ahead of its start still has a rundown and a rise to show.
+fn is_backward(limits: Limits, samples: [Sample]) -> Bool {
+  samples is [first, .., last]
+    and last.angle < first.angle
+    and shape.pulls_backward(limits, samples)
 }
 
 pub fn draw(edit frame: Frame, limits: Limits, samples: [Sample], style: Style) {
   if samples.is_empty() or frame.columns <= label_columns or frame.rows < 2 { return }
   var dots = Dots.new(frame.columns - label_columns, frame.rows - 1)
-  seat = if is_backward(samples) {
+  seat = if is_backward(limits, samples) {
     none
   } else {
     curve.find_seat(samples, limits.seat_torque).map(at => samples[at])
@@ -93,7 +97,7 @@ pub fn draw(edit frame: Frame, limits: Limits, samples: [Sample], style: Style) 
 
   dots.put(edit frame, label_columns)
   label_torques(edit frame, axes, limits)
-  label_angles(edit frame, axes, samples, seat)
+  label_angles(edit frame, axes, limits, samples, seat)
 }
 
 // The box is where a good rise has to end.
@@ -121,11 +125,11 @@ fn label_torques(edit frame: Frame, axes: Axes, limits: Limits) {
   frame.put(2, frame.rows - 1, "Nm", guide_style)
 }
 
-fn label_angles(edit frame: Frame, axes: Axes, samples: [Sample], seat: Sample?) {
+fn label_angles(edit frame: Frame, axes: Axes, limits: Limits, samples: [Sample], seat: Sample?) {
   require samples.size > 0
 
   (row, start) = (frame.rows - 1, samples[0].angle)
-  if is_backward(samples) {
+  if is_backward(limits, samples) {
     back = start - samples[samples.size - 1].angle
     return frame.put(label_columns, row, "◀ {whole_degrees(back)} backward", Style {})
   }

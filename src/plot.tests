@@ -26,6 +26,11 @@ test "a loosening says how far it went" {
   expect drawn(through(loosening)).contains("◀ 90° backward")
 }
 
+test "a tightening that's then backed off still shows its rundown and rise" {
+  picture = drawn(through(good_b + [(650, 0)]))
+  expect picture.contains("rundown 600°") and picture.contains("rise 60°")
+}
+
 test "a bolt that hasn't seated has only a rundown" {
   picture = drawn(through([(100, 1), (400, 1)]))
   expect picture.contains("rundown 300°") and not picture.contains("seat")

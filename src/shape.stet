@@ -103,12 +103,14 @@ pub fn judge(limits: Limits, samples: [Sample]) -> Shape {
 }
 
 // A tight bolt can be cracked loose in less than the wrench's play, so torque counts too.
-fn pulls_backward(limits: Limits, samples: [Sample]) -> Bool {
+pub fn pulls_backward(limits: Limits, samples: [Sample]) -> Bool {
   require samples.size > 0
 
+  start = samples[0].angle
   curve.longest_reversal(samples) > limits.play
-    or samples[samples.size - 1].angle < samples[0].angle
     or samples.any(sample => sample.torque <= -limits.seat_torque)
+    or (samples[samples.size - 1].angle < start
+      and samples.any(sample => sample.angle < start and sample.torque >= limits.seat_torque))
 }
 
 // A bolt that spins for longer than any rundown has no thread left to grip.

@@ -59,8 +59,16 @@ test "a second hit is harmless only if it leaves the bolt as it was" {
 
 test "a loosening is known by its angle or its torque" {
   expect shape_of([(0, 0), (-4, each(-40, 40)), (-700, 0)]) == :loosened
-  expect shape_of([(0, 0), (-1, 0)]) == :loosened
+  expect shape_of([(0, 0), (-3, 0)]) == :loosened
+  expect shape_of([(0, 0), (-1, 8), (-1, 0)]) == :loosened
   expect shape_of([(0, 0), (0, -8), (0, 0)]) == :loosened
+}
+
+test "a run within the play is forward, unless it ends behind its start and used force there" {
+  expect shape_of([(0, 0), (-1, 0)]) == :idle
+  expect shape_of([(0, 0), (-1, each(-7, 7)), (-1, 0)]) == :idle
+  expect shape_of([(0, 47), (-1, 0)]) == :already_tight
+  expect shape_of([(0, 0), (-1, 47), (0, 0)]) == :already_tight
 }
 
 test "a good tightening that's then backed off isn't good" {

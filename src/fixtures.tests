@@ -47,6 +47,9 @@ pub const crossed: List<(Int, Int)> = [(0, 1), (100, 2), (400, 95)]
 pub const second_hit: List<(Int, Int)> = [(0, 0), (5, 47)]
 pub const loosening: List<(Int, Int)> = [(0, 0), (-4, -40), (-90, 0)]
 
+// A free pull that's let go at this angle.
+pub fn stop(angle: Int) -> List<(Int, Int)> { [(0, 0), (10, 1), (angle, 1)] }
+
 // A free pull on a B bolt that seats at this angle, and rises well.
 pub fn finish(seat: Int) -> List<(Int, Int)> {
   [(0, 0), (10, 1), (seat - 30, 1), (seat, 8), (seat + 60, 48)]

@@ -1,6 +1,6 @@
 // Letting go of the trigger doesn't change a verdict. These tests go from the feed to the screen.
 import ./car { Bolt }
-import ./fixtures { finish, run_on, sparse_run_on }
+import ./fixtures { finish, good_runs, run_on, second_hit, sparse_run_on, stop }
 import ./limits { Degrees, NewtonMeters }
 import ./screens { app_after, screen_after }
 import ./shape { Shape }
@@ -16,6 +16,50 @@ fn outcome(lines: Str) -> (Shape, Bolt) {
 }
 
 fn screen(lines: Str) -> Text { screen_after("car V1\n{lines}") }
+
+const dragging: List<(Int, Int)> = [(0, 0), (20, 7), (300, 7)]
+const loosen: List<(Int, Int)> = [(0, 0), (-5, -36), (-60, -1), (-900, -1)]
+
+test "a bolt that dragged in an earlier pull is crossed, until it's loosened" {
+  expect outcome(on_b1(dragging)) is (:unseated, :loose)
+  lines = on_b1(dragging) + on_b1(finish(690))
+  expect outcome(lines) == (:crossed, :failed(:crossed))
+  expect outcome(lines + on_b1(loosen) + on_b1(finish(690))) == (:good, :passed)
+}
+
+test "a free rundown passes in any number of pulls, whatever comes between them" {
+  elsewhere = good_runs("B2") + "car V2\ncar V1\n"
+  shifted = stop(300).map(((angle, torque)) => (angle + 5000, torque))
+  earlier = each(on_b1(stop(600)), on_b1(stop(300)) + elsewhere + on_b1(shifted))
+  expect outcome(earlier + on_b1(finish(390))) == (:good, :passed)
+  expect screen(earlier + on_b1(finish(390))).contains("rundown 990°")
+}
+
+test "the whole rundown is held to its least and greatest angles" {
+  expect outcome(on_b1(stop(300)) + on_b1(finish(240))).0 == :good
+  expect outcome(on_b1(stop(300)) + on_b1(finish(239))).0 == :crossed
+  expect outcome(on_b1(stop(900)) + on_b1(finish(540))).0 == :good
+  expect outcome(on_b1(stop(900)) + on_b1(finish(541))).0 == :late_seat
+  expect outcome(on_b1(stop(900)) + on_b1(stop(540))).0 == :unseated
+  expect outcome(on_b1(stop(900)) + on_b1(stop(541))).0 == :stripped
+}
+
+test "a pull doesn't count for another bolt or car, or after a loosening" {
+  expect outcome(on_b1(stop(600)) + run_on("B2", finish(390))).0 == :crossed
+  expect outcome(on_b1(stop(600)) + "car V2\n" + on_b1(finish(390))).0 == :crossed
+  expect outcome(on_b1(stop(600)) + on_b1(loosen) + on_b1(finish(390))).0 == :crossed
+}
+
+test "a pull that seats at once is a second hit, even after a free rundown" {
+  lines = on_b1(stop(600)) + on_b1(second_hit)
+  expect outcome(lines) == (:already_tight, :failed(:already_tight))
+  expect screen(lines).contains("0 of 8 passed")
+}
+
+test "the seating angle can reach back into an earlier pull" {
+  earlier = on_b1([(0, 0), (10, 1), (960, 1), (970, 5)])
+  expect outcome(earlier + on_b1([(0, 0), (1, 5), (20, 8), (80, 48)])) == (:good, :passed)
+}
 
 test "a second hit that springs back behind its start keeps the pass" {
   lines = on_b1(finish(990)) + sparse_run_on("B1", "0 0, 1.5 47, -0.1 0")

@@ -61,9 +61,11 @@ pub fn sparse_run_on(bolt: Str, samples: Str) -> Text {
 }
 
 // Returns the feed's lines for one run.
-pub fn run_on(bolt: Str, corners: [(Int, Int)]) -> Text {
-  samples = through(corners).map(sample => "{sample.angle} {sample.torque}\n").join("")
-  "run {bolt}\n{samples}end\n"
+pub fn run_on(bolt: Str, corners: [(Int, Int)]) -> Text { sampled_run_on(bolt, through(corners)) }
+
+pub fn sampled_run_on(bolt: Str, samples: [Sample]) -> Text {
+  lines = samples.map(sample => "{sample.angle} {sample.torque}\n").join("")
+  "run {bolt}\n{lines}end\n"
 }
 
 // Returns a good run on each of these bolts, such as "A1 B2".

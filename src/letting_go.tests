@@ -1,7 +1,10 @@
 // Letting go of the trigger doesn't change a verdict. These tests go from the feed to the screen.
 import ./car { Bolt }
-import ./fixtures { finish, good_runs, run_on, second_hit, sparse_run_on, stop }
-import ./limits { Degrees, NewtonMeters }
+import ./curve { Sample }
+import ./fixtures {
+  finish, good_runs, run_on, sampled_run_on, second_hit, sparse_run_on, stop, through,
+}
+import ./limits { Angle, Degrees, NewtonMeters, Torque }
 import ./screens { app_after, screen_after }
 import ./shape { Shape }
 
@@ -59,6 +62,56 @@ test "a pull that seats at once is a second hit, even after a free rundown" {
 test "the seating angle can reach back into an earlier pull" {
   earlier = on_b1([(0, 0), (10, 1), (960, 1), (970, 5)])
   expect outcome(earlier + on_b1([(0, 0), (1, 5), (20, 8), (80, 48)])) == (:good, :passed)
+}
+
+// What happens between one pull and the next.
+type Interruption = nothing | blip | other_bolt | other_car
+
+fn lines_of(interruption: Interruption) -> Text {
+  match interruption {
+    :nothing => ""
+    :blip => on_b1([(0, 0), (15, 7)])
+    :other_bolt => run_on("B2", dragging)
+    :other_car => "car V2\n{on_b1(dragging)}car V1\n"
+  }
+}
+
+type Seat = Int where 520 <= it <= 1456
+type Lead = Int where 2 <= it <= 500
+type Bump = Int where 3 <= it <= 7
+
+// Each pull turns further than rehit_angle, or it would be a blip or a second hit.
+type Pull = Int where 16 <= it <= 1440
+
+// The operator lets go this far before the previous cut, counting back from the seat.
+data Cut { pull: Pull, shift: i16, interruption: Interruption }
+type Cuts = List<Cut> where it.size <= 6
+
+test "a curve gets the same verdict and rundown, wherever it's cut into pulls" (
+  seat: Seat,
+  lead: Lead,
+  bump: Bump,
+  cuts: Cuts,
+) {
+  // There's a sample at each degree, and one of them, `lead` before the seat, may drag.
+  var whole = through([(0, 1), (seat - 1, 1), (seat, 8), (seat + 60, 48)])
+  whole[seat - lead].torque = Torque(bump)
+
+  var later = "", start = seat, end = whole.size - 1
+  for cut in cuts {
+    if start - cut.pull < 16 { continue }
+    start -= cut.pull
+    pull = whole[start..end + 1].map(sample => {
+      Sample { ..sample, angle: Angle(sample.angle + Degrees(cut.shift)) }
+    })
+
+    later = lines_of(cut.interruption) + sampled_run_on("B1", pull) + later
+    end = start
+  }
+
+  lines = sampled_run_on("B1", whole[..end + 1]) + later
+  expect outcome(lines) == outcome(sampled_run_on("B1", whole))
+  expect screen(lines).contains("rundown {seat}°")
 }
 
 test "a second hit that springs back behind its start keeps the pass" {

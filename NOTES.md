@@ -1,7 +1,11 @@
 # Notes
 
 ## Open questions
-None.
+- **Should drag in a Barely turned run count?** The ticket says that such a run adds nothing to the
+  rundown, so we ignore its torque as well as its angle. A bolt that's nudged through a tight spot
+  in pulls of `rehit_angle` or less can therefore still pass.
+- **Is a last pull a second hit if it seats just beyond `rehit_angle`, and slips back inside it with
+  `seat_torque`?** We say yes, to keep rule 2: where it would have been Good, it's Tightened twice.
 
 ## Rules that must always hold
 1. Reaching the target torque is never enough. A bolt passes only if it ran down freely, seated, and
@@ -9,9 +13,11 @@ None.
 2. Tightening a bolt that's already tight never advances the count.
 3. Loosening a bolt withdraws its pass.
 4. A car is complete only when every bolt in the plan has a pass, each counted once.
-5. Work on one bolt never changes another bolt, or another car.
+5. Work on one bolt never changes another bolt or another car, or counts for one.
 6. Lost or garbled data never earns a pass, and the screen doesn't say that a car is complete while
    the station can't tell.
+7. Letting go of the trigger never earns a pass for a bolt that dragged, or ran down too little or
+   too far, over its whole rundown.
 
 ## Other rules
 - The wrench's controller names the bolt, as one with a position arm does. A second hit is still
@@ -26,7 +32,18 @@ None.
 - A second hit on a bolt that has no pass fails it, since nobody saw how it was tightened.
 - A bolt that never seated is just loose, and can be run again without loosening. If it had a pass,
   it fails instead.
-- A run that turns no further than `rehit_angle` and never seats changes nothing.
+- When a Not seated run leaves a bolt loose, the next forward run on that bolt of that car carries on
+  from it, however many such pulls there are. Each adds its furthest angle less its first. Other
+  work in between, or the car leaving and coming back, loses nothing.
+- The whole rundown is held to `min_rundown`, `max_rundown` and `max_drag`, and only its last
+  `seating_angle` is spared from `max_drag`. A pull that would be Not seated is Stripped thread if
+  the whole is now beyond `max_rundown`.
+- Any loosening starts the rundown afresh, and forgets its drag.
+- A pull that seats within `rehit_angle` of its own start is a second hit, and the rise must come in
+  one pull. Each pull is counted in the trends under the name that it got.
+- The rundown figure under the plot is the whole, but earlier pulls aren't drawn.
+- A forward run that turns no further than `rehit_angle` and never seats changes nothing. It neither
+  adds to a rundown nor ends it.
 - A run goes backward exactly when it turns back by more than `play` from an angle that it had
   reached, or pulls backward with `seat_torque`, or ends behind its start and has `seat_torque` in
   either direction somewhere behind its start. If it went forward by more than `rehit_angle` too, it
@@ -35,7 +52,8 @@ None.
 - An unreadable line inside a run fails that bolt. The whole car is put on hold by an unreadable
   line elsewhere, a sample or an `end` outside a run, an unknown bolt, or a run that never ends. A
   hold stays with that car for good.
-- Runs before the first car are drawn and go into the trends, but count for no car.
+- Runs before the first car are drawn and go into the trends, but count for no car, and carry
+  nothing from pull to pull.
 - Scanning the current car again does nothing. A car that comes back carries on as it left.
 - If the feed is replaced or cut, the station forgets everything and reads the new file, so rotate
   it between shifts. A feed that's missing is waited for. It has to be a file, and not a pipe.

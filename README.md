@@ -25,6 +25,11 @@ row. The last command shows a car with B1 passed and B2 crossed. Use a terminal 
 In the diagram, ✓ has passed, ✗ has failed, ○ is loose and · hasn't been touched. A failed bolt has
 to be loosened before it can pass. In the plot, a good rise ends inside the box.
 
+The operator may let go during the rundown and pull again. The pulls on a bolt are added up and
+judged as one rundown, but the rise has to come in one pull. A loosening starts the rundown afresh,
+so back a bolt all the way out: one that's backed off only a little has too short a rundown
+afterward, and shows Crossed thread.
+
 ## The feed
 
 The wrench's controller appends lines to a file, which the display follows and never writes. After
@@ -48,7 +53,7 @@ Start from [examples/plan.json](examples/plan.json). It has a diagram, with each
 |-|-|-|
 | `seat_torque` | The bolt seats when the torque first reaches this. The rundown is before that, and the rise after | Not seated |
 | `target_torque`, `max_torque` | Where the peak must be | Under torque, Over torque |
-| `min_rundown`, `max_rundown` | How far it turns before it seats | Crossed, Seated late (Stripped if it never seats) |
+| `min_rundown`, `max_rundown` | How far it turns before it seats, over all its pulls | Crossed, Seated late (Stripped if it never seats) |
 | `max_drag`, `seating_angle` | The most torque in the rundown, apart from that many degrees at its end | Crossed |
 | `min_rise`, `max_rise` | How far it turns after it seats | Too stiff, Too soft |
 | `max_fall` | How far the torque may fall while the bolt still turns | Stripped |
@@ -60,18 +65,24 @@ Start from [examples/plan.json](examples/plan.json). It has a diagram, with each
 ## What's proved
 
 - A bolt gains a pass only when a run on it ends, with no garbled line, and only if that run kept to
-  its limits for torque, rundown, drag, rise, falling from the peak, turning back and gaps.
+  its limits for torque, rundown, drag, rise, falling from the peak, turning back and gaps. The
+  rundown and the drag include the earlier pulls that the bolt carries.
+- When a pull ends and its bolt is still free, its turning and drag are added to what the bolt
+  carries. The exceptions are a loosening, which clears that, and a run that barely turned, which
+  leaves it as it was.
 - It never gains one if it has passed or failed since it was last loosened, or if the curve shows
   that it was tight from the start.
-- After a run that goes backward, that bolt has no pass. That's one that turns back by more than the
-  wrench's play, or with force (NOTES.md has the exact rule). No other run makes a tight bolt loose.
-- Recording a run changes no other bolt of the car, and a car that's new starts with no passes.
+- When a run that went backward ends, that bolt has no pass. That's one that turned back by more than
+  the wrench's play, or with force (NOTES.md has the exact rule). The end of any other run leaves a
+  tight bolt tight.
+- Recording a run changes no other bolt of the car, and a car that's new starts with no passes and
+  carries nothing.
 - The status is complete exactly when every bolt in the plan has a pass, the car isn't on hold, the
   wrench isn't running, and the last look at the feed reached its end.
 
 ## What's only tested
 
-That good curves do pass, which name a fault gets, the final slope, dips before the peak, and
-that a harmless second hit keeps its pass. So are reading the plan and the feed, gathering a run's
-samples, when a car is put on hold, cars that leave and come back, the trends, the demo and all of
-the drawing. The curves in the tests are made up, and none came from a real wrench.
+That good curves do pass, in one pull or several, which name a fault gets, the final slope, dips
+before the peak, and that a harmless second hit keeps its pass. So are reading the plan and the feed,
+gathering a run's samples, when a car is put on hold, cars that leave and come back, the trends, the
+demo and all of the drawing. The curves in the tests are made up, and none came from a real wrench.

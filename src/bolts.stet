@@ -9,7 +9,7 @@ data Look { mark: Str, style: Style }
 
 table look(bolt: Bolt) -> Look {
   :waiting   => Look { mark: "·", style: Style {} }
-  :loose     => Look { mark: "○", style: Style { color: :black, background: :yellow } }
+  :loose(_)  => Look { mark: "○", style: Style { color: :black, background: :yellow } }
   :passed    => Look { mark: "✓", style: Style { color: :black, background: :green } }
   :failed(_) => Look { mark: "✗", style: Style { color: :black, background: :red } }
 }
@@ -18,7 +18,7 @@ table look(bolt: Bolt) -> Look {
 pub fn problem(bolt: Bolt) -> Str? {
   match bolt {
     :waiting => "Not tightened"
-    :loose => "Loose"
+    :loose(_) => "Loose"
     :passed => none
     :failed(fault) => fault.label
   }

@@ -1,12 +1,13 @@
 // The bolts of one car, and how each run of the wrench changes them.
 must only panic explicitly
 
+import ./rundown { Rundown }
 import ./shape { Shape }
 
 pub type Bolt =
   | waiting
-  // It has been worked on, and is free to be tightened.
-  | loose
+  // It has been worked on, and is free to be tightened. The next run carries on from this rundown.
+  | loose(Rundown)
   | passed
   // It has to be loosened before it can pass.
   | failed(Shape)
@@ -14,17 +15,21 @@ pub type Bolt =
 // Says whether the bolt has been tightened, well or badly, since it was last loosened.
 pub fn Bolt.is_tight(self) -> Bool { self is :passed | :failed(_) }
 
-pub fn Bolt.needs_rework(self) -> Bool { self is :loose | :failed(_) }
+pub fn Bolt.needs_rework(self) -> Bool { self is :loose(_) | :failed(_) }
 
-table bolt_after(bolt: Bolt, shape: Shape) -> Bolt {
-  _                  | :loosened               => :loose
-  _                  | :idle                   => bolt
-  :waiting or :loose | :good                   => :passed
-  :waiting or :loose | :unseated               => :loose
-  :passed            | :good or :already_tight => bolt
+pub fn Bolt.rundown(self) -> Rundown {
+  if self is :loose(so_far) { so_far } else { Rundown {} }
+}
+
+table bolt_after(bolt: Bolt, whole: Rundown, shape: Shape) -> Bolt {
+  _                     | _ | :loosened               => :loose(Rundown {})
+  _                     | _ | :idle                   => bolt
+  :waiting or :loose(_) | _ | :good                   => :passed
+  :waiting or :loose(_) | _ | :unseated               => :loose(whole)
+  :passed               | _ | :good or :already_tight => bolt
   // Hitting a bad joint again mustn't hide what was wrong with it.
-  :failed(_)         | :good or :already_tight or :overturned or :unseated => bolt
-  _                  | _                       => :failed(shape)
+  :failed(_)            | _ | :good or :already_tight or :overturned or :unseated => bolt
+  _                     | _ | _                       => :failed(shape)
 }
 
 pub type Car {
@@ -50,15 +55,15 @@ pub fn Car.is_complete(self) -> Bool {
 }
 
 // Records a run on one bolt. Returns the shape to report, which is a second hit if the curve was
-// good but the bolt was known to be tight.
-pub fn Car.record(edit self, bolt: Size, shape: Shape) -> Shape {
+// good but the bolt was known to be tight. If the run leaves the bolt unseated, it keeps `whole`.
+pub fn Car.record(edit self, bolt: Size, shape: Shape, whole: Rundown) -> Shape {
   require bolt < @bolts.size
 
   claim @id == old @id and @hold == old @hold and @bolts.size == old @bolts.size
   claim every other in 0..@bolts.size { other == bolt or @bolts[other] == (old @bolts)[other] }
 
   // The count goes up only for a good curve on a free bolt, and then by one.
-  claim if shape is :good and (old @bolts)[bolt] is :waiting | :loose {
+  claim if shape is :good and (old @bolts)[bolt] is :waiting | :loose(_) {
     @bolts[bolt] is :passed and @accepted() == old @accepted() + 1
   } else {
     @accepted() <= old @accepted()
@@ -76,7 +81,7 @@ pub fn Car.record(edit self, bolt: Size, shape: Shape) -> Shape {
   }
 
   was_tight = @bolts[bolt].is_tight()
-  @bolts[bolt] = bolt_after(@bolts[bolt], shape)
+  @bolts[bolt] = bolt_after(@bolts[bolt], whole, shape)
   if was_tight and shape is :good { :already_tight } else { shape }
 }
 

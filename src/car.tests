@@ -1,6 +1,6 @@
 fn car_after(runs: [(Size, Shape)]) -> Car {
   var car = Car.new("A", 2)
-  for (bolt, shape) in runs { _ = car.record(bolt, shape) }
+  for (bolt, shape) in runs { _ = car.record(bolt, shape, Rundown {}) }
   car
 }
 
@@ -11,7 +11,7 @@ test "a car is complete when every bolt has passed" {
 
 test "two good curves on one bolt count once" {
   var car = car_after([(0, :good)])
-  expect car.record(0, :good) == :already_tight
+  expect car.record(0, :good, Rundown {}) == :already_tight
   expect car.bolts == [:passed, :waiting] and not car.is_complete()
 }
 
@@ -25,7 +25,7 @@ test "a bolt that's tight without a pass needs rework" {
 }
 
 test "loosening withdraws a pass, which can be earned again" {
-  expect car_after([(0, :good), (1, :good), (0, :loosened)]).bolts == [:loose, :passed]
+  expect car_after([(0, :good), (1, :good), (0, :loosened)]).bolts == [:loose(Rundown {}), :passed]
   expect car_after([(0, :good), (1, :good), (0, :loosened), (0, :good)]).is_complete()
 }
 

@@ -24,7 +24,7 @@ const dragging: List<(Int, Int)> = [(0, 0), (20, 7), (300, 7)]
 const loosen: List<(Int, Int)> = [(0, 0), (-5, -36), (-60, -1), (-900, -1)]
 
 test "a bolt that dragged in an earlier pull is crossed, until it's loosened" {
-  expect outcome(on_b1(dragging)) is (:unseated, :loose)
+  expect outcome(on_b1(dragging)) is (:unseated, :loose(_))
   lines = on_b1(dragging) + on_b1(finish(690))
   expect outcome(lines) == (:crossed, :failed(:crossed))
   expect outcome(lines + on_b1(loosen) + on_b1(finish(690))) == (:good, :passed)
@@ -62,6 +62,66 @@ test "a pull that seats at once is a second hit, even after a free rundown" {
 test "the seating angle can reach back into an earlier pull" {
   earlier = on_b1([(0, 0), (10, 1), (960, 1), (970, 5)])
   expect outcome(earlier + on_b1([(0, 0), (1, 5), (20, 8), (80, 48)])) == (:good, :passed)
+}
+
+test "an earlier pull's drag is spared only within the seating angle of the whole" {
+  earlier = on_b1([(0, 0), (10, 1), (959, 1), (960, 5), (961, 1), (970, 1)])
+  expect outcome(earlier + on_b1([(0, 0), (19, 8), (79, 48)])).0 == :good
+  expect outcome(earlier + on_b1([(0, 0), (20, 8), (80, 48)])).0 == :crossed
+}
+
+test "a pull adds its furthest angle, though the wrench springs back" {
+  expect screen(on_b1(stop(300) + [(298, 0)]) + on_b1(finish(240))).contains("rundown 540°")
+}
+
+test "a blip neither adds to a rundown nor ends it" {
+  blip = each(on_b1(stop(15)), sparse_run_on("B1", "0 0, -0.01 0"))
+  expect outcome(on_b1(stop(1440)) + blip).0 == :idle
+  expect screen(on_b1(stop(1440)) + blip).contains("rundown 1440°")
+  expect outcome(on_b1(stop(900)) + blip + on_b1(finish(540))) == (:good, :passed)
+}
+
+test "nothing is carried before the first car, or on a bolt that's tight" {
+  before = each("", "car V1\n" + on_b1(finish(990)), "car V1\n" + on_b1(finish(200)))
+  expect screen_after(before + on_b1(stop(600)) + on_b1(finish(390))).contains("rundown 390°")
+  expect screen_after(on_b1(stop(600)) + "car V1\n" + on_b1(finish(390))).contains("B1 Crossed")
+}
+
+test "a garbled pull fails the bolt, so its drag can't go unseen" {
+  garbled = on_b1(stop(100)).replace("end", "5 4?\nend")
+  expect outcome(on_b1(stop(300)) + garbled + on_b1(finish(690))).1 == :failed(:bad_data)
+}
+
+test "the rise has to come in one pull" {
+  lines = on_b1(stop(600)) + on_b1([(0, 0), (360, 1), (390, 8), (420, 28)])
+  expect outcome(lines).0 == :under_torque
+  expect outcome(lines + on_b1([(0, 0), (1, 28), (30, 48)])).1 == :failed(:under_torque)
+}
+
+test "a last pull doesn't pass if it's ever tight within rehit_angle of its own start" {
+  earlier = on_b1(stop(600))
+  expect outcome(earlier + on_b1([(0, 0), (15, 8), (75, 48)])).0 == :overturned
+  expect outcome(earlier + on_b1([(0, 0), (16, 8), (76, 48)])).0 == :good
+  expect outcome(earlier + on_b1([(0, 0), (16, 8), (15, 8), (76, 48)])).0 == :overturned
+  expect outcome(earlier + on_b1([(0, 0), (17, 8), (16, 8), (77, 48)])).0 == :good
+}
+
+test "the whole rundown is shown while the wrench runs, and when the bolt is picked later" {
+  expect screen(on_b1(stop(600)) + on_b1(stop(90)).replace("end\n", "")).contains("rundown 690°")
+  lines = "car V1\n" + on_b1(stop(600)) + on_b1(finish(390)) + good_runs("B2")
+  expect screen_after(lines, "\x1b[D").contains("rundown 990°")
+}
+
+test "a run that changes direction doesn't carry on from earlier pulls" {
+  lines = on_b1(stop(600)) + on_b1(stop(100) + [(50, 1)])
+  expect outcome(lines) == (:reversed, :failed(:reversed))
+  expect screen(lines).contains("rundown 100°")
+}
+
+test "each pull is counted in the trends under its own name" {
+  lines = "car V1\n" + on_b1(dragging) + on_b1(stop(300)) + on_b1(finish(390))
+  counts = app_after(lines).station.history.trends().map(trend => (trend.pattern, trend.ages.size))
+  expect counts == [(:fault(:crossed), 1), (:fault(:unseated), 2)]
 }
 
 // What happens between one pull and the next.
@@ -129,7 +189,7 @@ test "a blip that ends behind its start leaves a fault on the rework list" {
 test "going back with force, or by more than the play, is a loosening" {
   samples = each("0 0, -1.5 40, -1.5 0", "0 0, -1.5 -40, -1.5 0", "0 0, -2.01 0")
   lines = on_b1(finish(990)) + sparse_run_on("B1", samples)
-  expect outcome(lines) is (:loosened, :loose)
+  expect outcome(lines) is (:loosened, :loose(_))
   expect screen(lines).contains("◀ 2° backward")
 }
 

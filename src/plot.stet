@@ -4,6 +4,7 @@ import extra/tui { Frame, Style }
 import ./curve { Sample }
 import ./dots { Dots }
 import ./limits { Degrees, Limits, NewtonMeters }
+import ./rundown { Rundown }
 import ./shape
 
 const label_columns = 5
@@ -59,7 +60,7 @@ fn fit_axes(limits: Limits, samples: [Sample], seat: Sample?, dots: Dots) -> Axe
 
   if is_backward(limits, samples) { return evenly }
 
-  // A rundown that's too short starts partway across, so that what's missing can be seen.
+  // A short pull starts partway across, so that what's missing or was turned earlier can be seen.
   seated_at = seat?.angle else max(furthest, least + limits.min_rundown)
   knee = seated_at - limits.seating_angle
   Axes {
@@ -77,7 +78,7 @@ fn is_backward(limits: Limits, samples: [Sample]) -> Bool {
     and shape.pulls_backward(limits, samples)
 }
 
-pub fn draw(edit frame: Frame, limits: Limits, samples: [Sample], style: Style) {
+pub fn draw(edit frame: Frame, limits: Limits, earlier: Rundown, samples: [Sample], style: Style) {
   if samples.is_empty() or frame.columns <= label_columns or frame.rows < 2 { return }
   var dots = Dots.new(frame.columns - label_columns, frame.rows - 1)
   seat = if is_backward(limits, samples) {
@@ -97,7 +98,7 @@ pub fn draw(edit frame: Frame, limits: Limits, samples: [Sample], style: Style) 
 
   dots.put(edit frame, label_columns)
   label_torques(edit frame, axes, limits)
-  label_angles(edit frame, axes, limits, samples, seat)
+  label_angles(edit frame, axes, limits, earlier, samples, seat)
 }
 
 // The box is where a good rise has to end.
@@ -125,7 +126,14 @@ fn label_torques(edit frame: Frame, axes: Axes, limits: Limits) {
   frame.put(2, frame.rows - 1, "Nm", guide_style)
 }
 
-fn label_angles(edit frame: Frame, axes: Axes, limits: Limits, samples: [Sample], seat: Sample?) {
+fn label_angles(
+  edit frame: Frame,
+  axes: Axes,
+  limits: Limits,
+  earlier: Rundown,
+  samples: [Sample],
+  seat: Sample?,
+) {
   require samples.size > 0
 
   (row, start) = (frame.rows - 1, samples[0].angle)
@@ -135,11 +143,21 @@ fn label_angles(edit frame: Frame, axes: Axes, limits: Limits, samples: [Sample]
   }
 
   furthest = curve.furthest_angle(samples)
-  rundown = (seat?.angle else furthest) - start
-  frame.put(label_columns, row, "rundown {whole_degrees(rundown)}", Style {})
+  turned = rundown_figure(limits, earlier, samples, seat)
+  frame.put(label_columns, row, "rundown {whole_degrees(turned)}", Style {})
   seated_at = seat?.angle else return
   rise = "▲ seat, rise {whole_degrees(furthest - seated_at)}"
   frame.put(label_columns + axes.x(seated_at) / 2, row, rise, Style {})
+}
+
+// A run shows its own angle if there are no earlier pulls, or if it goes backward and so doesn't
+// carry on from them. One that barely turns adds nothing to them.
+fn rundown_figure(limits: Limits, earlier: Rundown, samples: [Sample], seat: Sample?) -> Degrees {
+  require samples.size > 0
+
+  own = (seat?.angle else curve.furthest_angle(samples)) - samples[0].angle
+  if earlier.turned == 0 or shape.pulls_backward(limits, samples) { return own }
+  if seat is none and own <= limits.rehit_angle { earlier.turned } else { earlier.turned + own }
 }
 
 fn whole_degrees(angle: Degrees) -> Text { "{angle.to_int(:half_even)}°" }

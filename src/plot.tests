@@ -2,7 +2,7 @@ import ./fixtures { good_b, loosening, m10, through }
 
 fn drawn(samples: [Sample], size: (Int, Int) = (44, 10)) -> Text {
   var frame = Frame.new(size)
-  draw(edit frame, m10, samples, Style { bold: true })
+  draw(edit frame, m10, Rundown {}, samples, Style { bold: true })
   frame.text()
 }
 

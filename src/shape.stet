@@ -3,6 +3,7 @@ must only panic explicitly
 
 import ./curve { Sample }
 import ./limits { Degrees, Limits }
+import ./rundown { Rundown }
 
 pub table Shape | label: Str          | meaning: Str {
   good          | "Good"              | "It ran down, seated and rose within the limits."
@@ -22,20 +23,25 @@ pub table Shape | label: Str          | meaning: Str {
   bad_data      | "Bad data"          | "Samples were missing or couldn't be read."
 }
 
-// What has to be true of a curve that earns a pass, in terms of its samples alone.
-pub spec fn is_sound(limits: Limits, samples: [Sample]) -> Bool {
-  (any seat in 0..samples.size { seats_soundly_at(limits, samples, seat) })
+// What has to be true of a curve that earns a pass, given its samples and the earlier pulls.
+pub spec fn is_sound(limits: Limits, earlier: Rundown, samples: [Sample]) -> Bool {
+  (any seat in 0..samples.size { seats_soundly_at(limits, earlier, samples, seat) })
     and (any sample in samples { sample.torque >= limits.target_torque })
     and (every sample in samples { sample.torque <= limits.max_torque })
     and (every i in 1..samples.size { samples[i].angle - samples[i - 1].angle <= limits.max_step })
     and not turns_back(limits, samples)
 }
 
-spec fn seats_soundly_at(limits: Limits, samples: [Sample], seat: Int) -> Bool {
+spec fn seats_soundly_at(limits: Limits, earlier: Rundown, samples: [Sample], seat: Int) -> Bool {
   0 <= seat < samples.size
     and samples[seat].torque >= limits.seat_torque
     and (every i in 0..seat { samples[i].torque < limits.seat_torque })
-    and limits.min_rundown <= samples[seat].angle - samples[0].angle <= limits.max_rundown
+    and limits.min_rundown
+      <= earlier.turned + samples[seat].angle - samples[0].angle
+      <= limits.max_rundown
+    and (if earlier.first_drag is some(at) {
+      earlier.turned + samples[seat].angle - samples[0].angle - at < limits.seating_angle
+    })
     and (every sample in samples[..seat] {
       if sample.angle <= samples[seat].angle - limits.seating_angle {
         sample.torque <= limits.max_drag
@@ -71,8 +77,9 @@ pub spec fn starts_tight(limits: Limits, samples: [Sample]) -> Bool {
   }
 }
 
-pub fn judge(limits: Limits, samples: [Sample]) -> Shape {
-  claim if result is :good { is_sound(limits, samples) }
+// `earlier` is the part of the rundown that was done before this run.
+pub fn judge(limits: Limits, earlier: Rundown, samples: [Sample]) -> Shape {
+  claim if result is :good { is_sound(limits, earlier, samples) }
   claim (result is :loosened | :reversed) == goes_backward(limits, samples)
   claim if starts_tight(limits, samples) { result is not :good }
 
@@ -90,16 +97,24 @@ pub fn judge(limits: Limits, samples: [Sample]) -> Shape {
   }
 
   if curve.widest_step(samples) > limits.max_step { return :bad_data }
-  seat = curve.find_seat(samples, limits.seat_torque) else return judge_unseated(limits, turn)
+  seat =
+    curve.find_seat(samples, limits.seat_torque) else return judge_unseated(limits, earlier, turn)
 
-  rundown = samples[seat].angle - samples[0].angle
-  if rundown <= limits.rehit_angle { return judge_second_hit(limits, samples[seat..], turn) }
+  to_seat = samples[seat].angle - samples[0].angle
+  if to_seat <= limits.rehit_angle { return judge_second_hit(limits, samples[seat..], turn) }
 
+  rundown = earlier.turned + to_seat
   drag = curve.drag_up_to(samples[..seat], samples[seat].angle - limits.seating_angle)
   if rundown < limits.min_rundown or drag > limits.max_drag { return :crossed }
+  if earlier.drags_by(rundown - limits.seating_angle) { return :crossed }
 
   rise = judge_rise(limits, samples[seat..])
-  if rise is :good and rundown > limits.max_rundown { :late_seat } else { rise }
+  if rise is not :good { return rise }
+  if rundown > limits.max_rundown { return :late_seat }
+
+  // A last pull can seat just beyond `rehit_angle`, and slip back inside it while it's still tight.
+  early_torque = curve.drag_up_to(samples[seat..], samples[0].angle + limits.rehit_angle)
+  if early_torque >= limits.seat_torque { :overturned } else { :good }
 }
 
 // A tight bolt can be cracked loose in less than the wrench's play, so torque counts too.
@@ -114,9 +129,9 @@ pub fn pulls_backward(limits: Limits, samples: [Sample]) -> Bool {
 }
 
 // A bolt that spins for longer than any rundown has no thread left to grip.
-fn judge_unseated(limits: Limits, turn: Degrees) -> Shape {
-  if turn > limits.max_rundown { return :stripped }
-  if turn > limits.rehit_angle { :unseated } else { :idle }
+fn judge_unseated(limits: Limits, earlier: Rundown, turn: Degrees) -> Shape {
+  if turn <= limits.rehit_angle { return :idle }
+  if turn > limits.max_rundown - earlier.turned { :stripped } else { :unseated }
 }
 
 fn judge_second_hit(limits: Limits, rise: [Sample], turn: Degrees) -> Shape {

@@ -1,6 +1,6 @@
 import ./fixtures { m10, through }
 
-fn shape_of(corners: [(Int, Int)]) -> Shape { judge(m10, through(corners)) }
+fn shape_of(corners: [(Int, Int)]) -> Shape { judge(m10, Rundown {}, through(corners)) }
 
 // A free rundown that seats at this angle, and then these corners, whose angles count from there.
 fn seated_at(seat: Int, rise: [(Int, Int)]) -> Shape {
@@ -78,15 +78,15 @@ test "a good tightening that's then backed off isn't good" {
 
 test "a gap could hide a fault, so it's bad data" {
   rest = through([(500, 1), (890, 1), (900, 8), (960, 47)])
-  expect judge(m10, through([(0, 1), (490, 1)]) + rest) == :good
-  expect judge(m10, through([(0, 1), (489, 1)]) + rest) == :bad_data
-  expect judge(m10, []) == :bad_data
+  expect judge(m10, Rundown {}, through([(0, 1), (490, 1)]) + rest) == :good
+  expect judge(m10, Rundown {}, through([(0, 1), (489, 1)]) + rest) == :bad_data
+  expect judge(m10, Rundown {}, []) == :bad_data
 }
 
-type Rundown = Int where 540 <= it <= 1440
+type Seat = Int where 540 <= it <= 1440
 type Rise = Int where 40 <= it <= 80
 type Peak = Int where 45 <= it <= 52
 
-test "every straight rise within the limits is good" (rundown: Rundown, rise: Rise, peak: Peak) {
+test "every straight rise within the limits is good" (rundown: Seat, rise: Rise, peak: Peak) {
   expect seated_at(rundown, [(rise, peak)]) == :good
 }

@@ -6,13 +6,14 @@ import ./car { Car }
 import ./curve { Sample }
 import ./feed { Event }
 import ./plan { Plan }
+import ./rundown { Rundown }
 import ./shape { Shape }
 import ./trends { History }
 
 // One pull of the trigger. `bolt` is a position in the plan.
 pub data Run { bolt: Size, samples: List<Sample> = [], is_damaged: Bool = false }
 
-pub data JudgedRun { run: Run, shape: Shape }
+pub data JudgedRun { run: Run, earlier: Rundown, shape: Shape }
 
 pub type Station {
   pub readonly plan: Plan,
@@ -48,6 +49,13 @@ pub fn Station.is_complete(self) -> Bool {
   @run is none and @car is some(current) and current.is_complete()
 }
 
+// What the next run on this bolt carries on from.
+pub fn Station.rundown_of(self, bolt: Size) -> Rundown {
+  require bolt < @plan.bolts.size
+
+  if @car is some(current) { current.bolts[bolt].rundown() } else { Rundown {} }
+}
+
 pub fn Station.read_line(edit self, line: [u8]) {
   @line_count += 1
   @apply(feed.parse(line))
@@ -63,7 +71,7 @@ fn Station.apply(edit self, event: Event) {
           and run.bolt == bolt
           and not run.is_damaged
           and not before.bolts[bolt].is_tight()
-          and shape.is_sound(@plan.bolts[bolt].limits, run.samples)
+          and shape.is_sound(@plan.bolts[bolt].limits, before.bolts[bolt].rundown(), run.samples)
           and not shape.starts_tight(@plan.bolts[bolt].limits, run.samples)
       }
     }
@@ -79,9 +87,36 @@ fn Station.apply(edit self, event: Event) {
     }
   }
 
-  // A car that the station hasn't seen before starts with no passes.
+  // A run that leaves its bolt free adds to the rundown, unless it loosened or barely turned it.
+  claim if event is :end
+      and old @run is some(run)
+      and old @car is some(before)
+      and @car is some(after) {
+    limits = @plan.bolts[run.bolt].limits
+    (earlier, whole) = (before.bolts[run.bolt].rundown(), after.bolts[run.bolt].rundown())
+    if not after.bolts[run.bolt].is_tight() {
+      if shape.goes_backward(limits, run.samples) {
+        whole == Rundown {}
+      } else if run.samples.any(
+        sample => sample.angle - run.samples[0].angle > limits.rehit_angle
+      ) {
+        rundown.adds_up(limits, earlier, run.samples, whole)
+      } else {
+        whole == earlier
+      }
+    }
+  }
+
+  // Nothing but a run on a bolt changes it, or its rundown.
+  claim if old @car is some(before) and @car is some(after) and after.id == before.id {
+    every bolt in 0..after.bolts.size {
+      old @run?.bolt == bolt or after.bolts[bolt] == before.bolts[bolt]
+    }
+  }
+
+  // A car that the station hasn't seen before starts with no passes, and no turning.
   claim if @car is some(after) and old @car?.id != after.id and not (old @departed).has(after.id) {
-    after.accepted() == 0
+    after.accepted() == 0 and every bolt in after.bolts { bolt is :waiting }
   }
 
   match event {
@@ -129,11 +164,18 @@ fn Station.finish_run(edit self, take run: Run) {
   require run.bolt < @plan.bolts.size
 
   limits = @plan.bolts[run.bolt].limits
-  var found: Shape = if run.is_damaged { :bad_data } else { shape.judge(limits, run.samples) }
-  if edit @car is some(current) { found = current.record(run.bolt, found) }
+  earlier = @rundown_of(run.bolt)
+  var found: Shape = if run.is_damaged {
+    :bad_data
+  } else {
+    shape.judge(limits, earlier, run.samples)
+  }
+
+  whole = if found is :unseated { earlier.with_pull(limits, run.samples) } else { earlier }
+  if edit @car is some(current) { found = current.record(run.bolt, found, whole) }
   @history.add(run.bolt, found, limits, run.samples)
 
-  judged = JudgedRun { run, shape: found }
+  judged = JudgedRun { run, earlier, shape: found }
   @runs_by_bolt[run.bolt] = judged
   @newest = judged
 }

@@ -8,6 +8,7 @@ import ./curve
 import ./limits { Limits }
 import ./plot
 import ./reports
+import ./rundown { Rundown }
 import ./shape { Shape }
 import ./station { Run }
 
@@ -56,11 +57,17 @@ fn curve_panel(app: App) {
   if app.selected_bolt() is some(bolt) and app.station.run?.bolt != bolt {
     judged = app.station.runs_by_bolt.get(bolt)
       else return empty_panel(app.station.plan.bolts[bolt].name, "No curve since this car arrived.")
-    return run_panel(app, judged.run, judged.shape)
+    return run_panel(app, judged.run, judged.earlier, judged.shape)
   }
 
-  if app.station.run is some(run) { return run_panel(app, run, none) }
-  if app.station.newest is some(judged) { return run_panel(app, judged.run, judged.shape) }
+  if app.station.run is some(run) {
+    return run_panel(app, run, app.station.rundown_of(run.bolt), none)
+  }
+
+  if app.station.newest is some(judged) {
+    return run_panel(app, judged.run, judged.earlier, judged.shape)
+  }
+
   empty_panel("Curve", "Waiting for the wrench.")
 }
 
@@ -69,7 +76,7 @@ fn empty_panel(title: Str, message: Str) {
 }
 
 // A run that's under way has no shape yet.
-fn run_panel(app: App, run: Run, found: Shape?) {
+fn run_panel(app: App, run: Run, earlier: Rundown, found: Shape?) {
   bolt = app.station.plan.bolts[run.bolt]
   limits = bolt.limits
   style = Style { color: found.map(shape_color) else :usual, bold: true }
@@ -79,7 +86,7 @@ fn run_panel(app: App, run: Run, found: Shape?) {
   ui.panel("{bolt.name}: {bolt.joint}{owner}", width: :fill, height: :fill, () => {
     ui.label("{found?.label else "Running"}{peak}", style: style)
     ui.label(found?.meaning else "")
-    ui.canvas((edit frame) => plot.draw(edit frame, limits, run.samples, style))
+    ui.canvas((edit frame) => plot.draw(edit frame, limits, earlier, run.samples, style))
     ui.label(describe_limits(limits), style: Style { color: :cyan })
   })
 }

@@ -1,4 +1,5 @@
 import ./plan { Plan }
+import ./rundown { Rundown }
 import ./shape { Shape }
 
 table expected_shape(work: Work) -> Shape {
@@ -17,7 +18,7 @@ test "the station recognizes each kind of work through the noise" (
   limits = Plan.example().bolts[bolt % 8].limits
   var rng = random.new(seed)
   samples = make_run(work, limits, edit rng)
-  expect shape.judge(limits, samples) == expected_shape(work)
+  expect shape.judge(limits, Rundown {}, samples) == expected_shape(work)
 
   // A wrench that only watched its target would pass every one of these.
   expect work is :loosen or curve.peak_torque(samples) >= limits.target_torque

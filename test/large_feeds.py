@@ -71,4 +71,15 @@ expect_screen(
     ["car V\nrun B0\n", good_samples(1_000_000), "end\n"],
     b"IN PROGRESS   Car V   1 of 8",
 )
+expect_screen(
+    "the longest rundown, in 89 pulls",
+    [
+        "car V\n",
+        *["run B0\n" + "".join(f"{n / 1000} 1\n" for n in range(16_001)) + "end\n"] * 88,
+        "run B0\n0 1\n10 1\n20 1\n30 1\n",
+        *(f"{32 + n} {8 + n * 0.65:.2f}\n" for n in range(61)),
+        "end\n",
+    ],
+    b"IN PROGRESS   Car V   1 of 8",
+)
 expect_screen("one huge line", ["car V\n", "x " * 10_000_000, "\n"], b"HOLD")

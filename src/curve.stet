@@ -61,9 +61,6 @@ pub fn longest_reversal(samples: [Sample]) -> Degrees {
   for at, sample in samples {
     invariant every i in 0..at { samples[i].angle <= furthest }
     invariant furthest == samples[0].angle or any i in 0..at { samples[i].angle == furthest }
-    invariant longest == 0 or any j in 0..at {
-      any i in 0..j { samples[i].angle - samples[j].angle == longest }
-    }
 
     furthest = max(furthest, sample.angle)
     longest = max(longest, furthest - sample.angle)

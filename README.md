@@ -28,7 +28,8 @@ to be loosened before it can pass. In the plot, a good rise ends inside the box.
 The operator may let go during the rundown and pull again. The pulls on a bolt are added up and
 judged as one rundown, but the rise has to come in one pull. A loosening starts the rundown afresh,
 so back a bolt all the way out: one that's backed off only a little has too short a rundown
-afterward, and shows Crossed thread.
+afterward, and shows Crossed thread. A pull that shows Barely turned adds neither its angle nor its
+drag.
 
 ## The feed
 
@@ -67,11 +68,11 @@ Start from [examples/plan.json](examples/plan.json). It has a diagram, with each
 - A bolt gains a pass only when a run on it ends, with no garbled line, and only if that run kept to
   its limits for torque, rundown, drag, rise, falling from the peak, turning back and gaps. The
   rundown and the drag include the earlier pulls that the bolt carries.
+- It never gains one if it has passed or failed since it was last loosened, or if the curve shows
+  that it was tight from the start.
 - When a pull ends and its bolt is still free, its turning and drag are added to what the bolt
   carries. The exceptions are a loosening, which clears that, and a run that barely turned, which
   leaves it as it was.
-- It never gains one if it has passed or failed since it was last loosened, or if the curve shows
-  that it was tight from the start.
 - When a run that went backward ends, that bolt has no pass. That's one that turned back by more than
   the wrench's play, or with force (NOTES.md has the exact rule). The end of any other run leaves a
   tight bolt tight.

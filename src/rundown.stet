@@ -22,10 +22,10 @@ pub spec fn adds_up(limits: Limits, earlier: Rundown, samples: [Sample], whole: 
     and (every sample in samples {
       earlier.turned + sample.angle - samples[0].angle <= whole.turned
     })
-    and (if earlier.first_drag is some(at) { whole.drags_by(at) })
+    and (if earlier.first_drag is some(before) { whole.first_drag is some(at) and at <= before })
     and every sample in samples {
       if sample.torque > limits.max_drag {
-        whole.drags_by(earlier.turned + sample.angle - samples[0].angle)
+        whole.first_drag is some(at) and at <= earlier.turned + sample.angle - samples[0].angle
       }
     }
 }

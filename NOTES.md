@@ -38,6 +38,8 @@
 - The whole rundown is held to `min_rundown`, `max_rundown` and `max_drag`, and only its last
   `seating_angle` is spared from `max_drag`. A pull that would be Not seated is Stripped thread if
   the whole is now beyond `max_rundown`.
+- The last quarter of a rise begins when the wrench first gets there, though it may spring back out
+  of it. Its slope is from the highest torque before then, to the peak.
 - Any loosening starts the rundown afresh, and forgets its drag.
 - A pull that seats within `rehit_angle` of its own start is a second hit, and the rise must come in
   one pull. Each pull is counted in the trends under the name that it got.

@@ -144,10 +144,12 @@ pub fn final_slope(rise: [Sample]) -> NewtonMeters? {
   length = end - rise[0].angle
   if length == 0 { return none }
 
+  // The quarter begins when the wrench first gets there, though it may spring back out of it.
+  quarter = rise.find_where(sample => (end - sample.angle) * 4 < length)
+    else panic("the furthest sample is in the last quarter")
+
   // This is a high point and not one sample's torque, so that a pause can't pass for a climb.
-  last_before = rise.find_last_where(sample => (end - sample.angle) * 4 >= length)
-    else panic("the first sample is before the last quarter")
-  gain = peak_torque(rise) - peak_torque(rise[..last_before + 1])
-  span = end - rise[last_before].angle
+  gain = peak_torque(rise) - peak_torque(rise[..quarter])
+  span = end - rise[quarter - 1].angle
   NewtonMeters.units(gain.units * 100 / span.units)
 }

@@ -35,3 +35,8 @@ test "the final slope covers the last quarter of the rise" {
 test "a pause before the last quarter doesn't pass for a climb" {
   expect final_slope(through([(0, 8), (60, 44), (60, 0), (61, 44), (80, 45)])) == 0.05
 }
+
+test "springing back out of the last quarter doesn't hide the climb" {
+  expect final_slope(through([(0, 8), (8, 48), (6, 0)])) == 5
+  expect final_slope(through([(0, 8), (62, 39), (60, 0), (62, 39), (80, 48)])) == 0.5
+}

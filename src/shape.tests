@@ -90,3 +90,15 @@ type Peak = Int where 45 <= it <= 52
 test "every straight rise within the limits is good" (rundown: Seat, rise: Rise, peak: Peak) {
   expect seated_at(rundown, [(rise, peak)]) == :good
 }
+
+// On a hard joint, the wrench's play can be a quarter of the whole rise.
+const hard_joint = Limits { ..m10, min_rise: 6, max_rise: 12, max_step: 5 }
+
+test "springing back out of the last quarter of the rise isn't stripping" {
+  rise: List<(Int, Int)> = [(0, 1), (590, 1), (600, 8), (608, 47)]
+  expect judge(hard_joint, Rundown {}, through(rise)) == :good
+  expect judge(hard_joint, Rundown {}, through(rise + [(606, 0)])) == :good
+
+  flat: List<(Int, Int)> = [(0, 1), (590, 1), (600, 8), (606, 47), (608, 47), (606, 0)]
+  expect judge(hard_joint, Rundown {}, through(flat)) == :stripped
+}

@@ -1,7 +1,7 @@
 // Measurements of one run of the wrench. Nothing here decides whether a run is good.
 must only panic explicitly
 
-import ./limits { Angle, Degrees, NewtonMeters, Torque }
+import ./limits { Angle, Degrees, NewtonMeters, Torque, TorqueLimit }
 
 // The angle grows as the bolt is tightened, and may start anywhere.
 pub data Sample { angle: Angle, torque: Torque }
@@ -115,15 +115,51 @@ spec fn is_first_peak(samples: [Sample], peak: Int) -> Bool {
     and every i in 0..samples.size { samples[i].torque <= samples[peak].torque }
 }
 
+// Says whether the torque ever drops more than `fall` below its highest so far, once the bolt has
+// turned more than `play` beyond that high point. That covers dips before the peak too.
+pub spec fn gives_way(samples: [Sample], play: Degrees, fall: NewtonMeters) -> Bool {
+  any at in 0..samples.size {
+    any high in 0..at {
+      is_high_point(samples, high, at)
+        and samples[at].angle - samples[high].angle > play
+        and samples[high].torque - samples[at].torque > fall
+    }
+  }
+}
+
+// Says whether `high` is the first sample to have the most torque of those before `end`.
+pub spec fn is_high_point(samples: [Sample], high: Int, end: Int) -> Bool {
+  0 <= high < end <= samples.size
+    and (every i in 0..high { samples[i].torque < samples[high].torque })
+    and every i in 0..end { samples[i].torque <= samples[high].torque }
+}
+
 // Returns the furthest that the torque fell below its highest so far. A fall within `play` of that
 // high point doesn't count, since it's the wrench pausing or letting go.
 pub fn deepest_fall(samples: [Sample], play: Degrees) -> NewtonMeters {
   require samples.size > 0
   claim holds_after_peak(samples, play, result)
+  claim every fall: TorqueLimit { (result > fall) == gives_way(samples, play, fall) }
 
   var high = 0, deepest: NewtonMeters = 0
   for at in 1..samples.size {
     invariant 0 <= high < at and is_first_peak(samples[..at], high)
+    invariant is_high_point(samples, high, at)
+    invariant every i in 0..at {
+      every top in 0..i {
+        if is_high_point(samples, top, i) and samples[i].angle - samples[top].angle > play {
+          samples[top].torque - samples[i].torque <= deepest
+        }
+      }
+    }
+
+    invariant deepest == 0 or any i in 0..at {
+      any top in 0..i {
+        is_high_point(samples, top, i)
+          and samples[i].angle - samples[top].angle > play
+          and samples[top].torque - samples[i].torque == deepest
+      }
+    }
 
     if samples[at].torque > samples[high].torque {
       high = at
@@ -135,10 +171,39 @@ pub fn deepest_fall(samples: [Sample], play: Degrees) -> NewtonMeters {
   deepest
 }
 
+// Says whether the torque grows by less than `slope` for each degree, from the sample before the
+// last quarter of the rise to its furthest angle. What counts is the highest torque so far.
+pub spec fn flattens(rise: [Sample], slope: NewtonMeters) -> Bool {
+  any end in 0..rise.size {
+    any quarter in 1..rise.size {
+      starts_last_quarter(rise, quarter, end) and any high in 0..quarter {
+        every sample in rise {
+          (sample.torque.units - rise[high].torque.units) * 100
+            < slope.units * (rise[end].angle.units - rise[quarter - 1].angle.units)
+        }
+      }
+    }
+  }
+}
+
+// Says whether `end` is the furthest sample, and `quarter` the first that's over 3/4 of the way.
+spec fn starts_last_quarter(rise: [Sample], quarter: Int, end: Int) -> Bool {
+  0 < quarter < rise.size
+    and 0 <= end < rise.size
+    and (every sample in rise { sample.angle <= rise[end].angle })
+    and 4 * (rise[quarter].angle - rise[0].angle) > 3 * (rise[end].angle - rise[0].angle)
+    and every i in 0..quarter {
+      4 * (rise[i].angle - rise[0].angle) <= 3 * (rise[end].angle - rise[0].angle)
+    }
+}
+
 // Returns the torque that each degree added over the last quarter of a rise, rounded down. It's
 // none if the rise didn't turn at all.
 pub fn final_slope(rise: [Sample]) -> NewtonMeters? {
   require rise.size > 0
+  claim every least: TorqueLimit {
+    (result is some(slope) and slope < least) == flattens(rise, least)
+  }
 
   end = furthest_angle(rise)
   length = end - rise[0].angle

@@ -50,6 +50,8 @@ spec fn seats_soundly_at(limits: Limits, earlier: Rundown, samples: [Sample], se
     and (any sample in samples[seat..] { sample.angle - samples[seat].angle >= limits.min_rise })
     and (every sample in samples[seat..] { sample.angle - samples[seat].angle <= limits.max_rise })
     and curve.holds_after_peak(samples[seat..], limits.play, limits.max_fall)
+    and not curve.gives_way(samples[seat..], limits.play, limits.max_fall)
+    and not curve.flattens(samples[seat..], limits.min_final_slope)
 }
 
 // Says whether the wrench ever went backward by more than its play.

@@ -72,6 +72,8 @@ pub fn longest_reversal(samples: [Sample]) -> Degrees {
 // Returns the widest step forward from one sample to the next.
 pub fn widest_step(samples: [Sample]) -> Degrees {
   claim every i in 1..samples.size { samples[i].angle - samples[i - 1].angle <= result }
+  claim result == 0
+    or any i in 1..samples.size { samples[i].angle - samples[i - 1].angle == result }
 
   var widest: Degrees = 0
   for i in 1..samples.size {
@@ -86,6 +88,8 @@ pub fn drag_up_to(samples: [Sample], angle: Degrees) -> Torque {
   claim every sample in samples {
     if sample.angle <= angle { sample.torque <= result }
   }
+
+  claim result == 0 or any sample in samples { sample.angle <= angle and sample.torque == result }
 
   var drag: Torque = 0
   for sample in samples {

@@ -32,10 +32,14 @@ pub spec fn is_sound(limits: Limits, earlier: Rundown, samples: [Sample]) -> Boo
     and not turns_back(limits, samples)
 }
 
-spec fn seats_soundly_at(limits: Limits, earlier: Rundown, samples: [Sample], seat: Int) -> Bool {
+spec fn seats_at(limits: Limits, samples: [Sample], seat: Int) -> Bool {
   0 <= seat < samples.size
     and samples[seat].torque >= limits.seat_torque
-    and (every i in 0..seat { samples[i].torque < limits.seat_torque })
+    and every i in 0..seat { samples[i].torque < limits.seat_torque }
+}
+
+spec fn seats_soundly_at(limits: Limits, earlier: Rundown, samples: [Sample], seat: Int) -> Bool {
+  seats_at(limits, samples, seat)
     and limits.min_rundown
       <= earlier.turned + samples[seat].angle - samples[0].angle
       <= limits.max_rundown
@@ -79,10 +83,63 @@ pub spec fn starts_tight(limits: Limits, samples: [Sample]) -> Bool {
   }
 }
 
+// Says whether a run has to pass, if its bolt is free.
+pub spec fn earns_pass(limits: Limits, earlier: Rundown, samples: [Sample]) -> Bool {
+  is_sound(limits, earlier, samples)
+    and not goes_backward(limits, samples)
+    and not starts_tight(limits, samples)
+}
+
+// Says whether a run is only part of a rundown, which the next run can carry on from.
+pub spec fn is_free_pull(limits: Limits, earlier: Rundown, samples: [Sample]) -> Bool {
+  is_forward_run(limits, samples)
+    and (every sample in samples { sample.torque < limits.seat_torque })
+    and not stays_within(samples, limits.rehit_angle)
+    and every sample in samples {
+      earlier.turned + sample.angle - samples[0].angle <= limits.max_rundown
+    }
+}
+
+// Says whether the wrench barely turned, and never reached the seating torque.
+pub spec fn is_blip(limits: Limits, samples: [Sample]) -> Bool {
+  is_forward_run(limits, samples)
+    and (every sample in samples { sample.torque < limits.seat_torque })
+    and stays_within(samples, limits.rehit_angle)
+}
+
+// Says whether the wrench hit a tight bolt, and left it as it was.
+pub spec fn is_harmless_hit(limits: Limits, samples: [Sample]) -> Bool {
+  is_forward_run(limits, samples)
+    and stays_within(samples, limits.rehit_angle)
+    and (every sample in samples { sample.torque <= limits.max_torque })
+    and any seat in 0..samples.size {
+      seats_at(limits, samples, seat)
+        and not curve.gives_way(samples[seat..], limits.play, limits.max_fall)
+    }
+}
+
+// Says whether a run has samples, with no gap between them, and doesn't go backward.
+spec fn is_forward_run(limits: Limits, samples: [Sample]) -> Bool {
+  samples.size > 0
+    and (every i in 1..samples.size { samples[i].angle - samples[i - 1].angle <= limits.max_step })
+    and not goes_backward(limits, samples)
+}
+
+spec fn stays_within(samples: [Sample], turn: Degrees) -> Bool {
+  every sample in samples { sample.angle - samples[0].angle <= turn }
+}
+
 // `earlier` is the part of the rundown that was done before this run.
 pub fn judge(limits: Limits, earlier: Rundown, samples: [Sample]) -> Shape {
-  claim if result is :good { is_sound(limits, earlier, samples) }
+  // These are all the shapes that don't fail a bolt, apart from a loosening.
+  claim (result is :good) == earns_pass(limits, earlier, samples)
+  claim (result is :unseated) == is_free_pull(limits, earlier, samples)
+  claim (result is :idle) == is_blip(limits, samples)
+  claim (result is :already_tight) == is_harmless_hit(limits, samples)
+
   claim (result is :loosened | :reversed) == goes_backward(limits, samples)
+  claim (result is :loosened)
+    == (goes_backward(limits, samples) and stays_within(samples, limits.rehit_angle))
   claim if starts_tight(limits, samples) { result is not :good }
 
   // A run that's called harmless never goes past the torque limit, or turns the bolt far.

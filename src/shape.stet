@@ -40,22 +40,31 @@ spec fn seats_at(limits: Limits, samples: [Sample], seat: Int) -> Bool {
 
 spec fn seats_soundly_at(limits: Limits, earlier: Rundown, samples: [Sample], seat: Int) -> Bool {
   seats_at(limits, samples, seat)
-    and limits.min_rundown
-      <= earlier.turned + samples[seat].angle - samples[0].angle
-      <= limits.max_rundown
-    and (if earlier.first_drag is some(at) {
-      earlier.turned + samples[seat].angle - samples[0].angle - at < limits.seating_angle
-    })
-    and (every sample in samples[..seat] {
-      if sample.angle <= samples[seat].angle - limits.seating_angle {
-        sample.torque <= limits.max_drag
-      }
-    })
+    and runs_down_freely(limits, earlier, samples, seat)
+    and earlier.turned + samples[seat].angle - samples[0].angle <= limits.max_rundown
     and (any sample in samples[seat..] { sample.angle - samples[seat].angle >= limits.min_rise })
     and (every sample in samples[seat..] { sample.angle - samples[seat].angle <= limits.max_rise })
     and curve.holds_after_peak(samples[seat..], limits.play, limits.max_fall)
-    and not curve.gives_way(samples[seat..], limits.play, limits.max_fall)
-    and not curve.flattens(samples[seat..], limits.min_final_slope)
+    and not is_stripping(limits, samples[seat..])
+}
+
+// Says whether the whole rundown was long enough, and had no drag before its `seating_angle`.
+spec fn runs_down_freely(limits: Limits, earlier: Rundown, samples: [Sample], seat: Int) -> Bool {
+  0 <= seat < samples.size
+    and limits.min_rundown <= earlier.turned + samples[seat].angle - samples[0].angle
+    and (if earlier.first_drag is some(at) {
+      earlier.turned + samples[seat].angle - samples[0].angle - at < limits.seating_angle
+    })
+    and every sample in samples[..seat] {
+      if sample.angle <= samples[seat].angle - limits.seating_angle {
+        sample.torque <= limits.max_drag
+      }
+    }
+}
+
+spec fn is_stripping(limits: Limits, rise: [Sample]) -> Bool {
+  curve.gives_way(rise, limits.play, limits.max_fall)
+    or curve.flattens(rise, limits.min_final_slope)
 }
 
 // Says whether the wrench ever went backward by more than its play.
@@ -129,6 +138,27 @@ spec fn stays_within(samples: [Sample], turn: Degrees) -> Bool {
   every sample in samples { sample.angle - samples[0].angle <= turn }
 }
 
+// Says whether this name is true of a tightening that's neither crossed nor stripped.
+spec fn describes_rise(
+  limits: Limits,
+  earlier: Rundown,
+  samples: [Sample],
+  seat: Int,
+  name: Shape,
+) -> Bool {
+  0 <= seat < samples.size and match name {
+    :over_torque => any sample in samples { sample.torque > limits.max_torque }
+    :under_torque => every sample in samples { sample.torque < limits.target_torque }
+    :soft => not stays_within(samples[seat..], limits.max_rise)
+    :stiff => every sample in samples[seat..] {
+      sample.angle - samples[seat].angle < limits.min_rise
+    }
+    :late_seat => earlier.turned + samples[seat].angle - samples[0].angle > limits.max_rundown
+    :overturned => starts_tight(limits, samples)
+    else => name is :good
+  }
+}
+
 // `earlier` is the part of the rundown that was done before this run.
 pub fn judge(limits: Limits, earlier: Rundown, samples: [Sample]) -> Shape {
   // These are all the shapes that don't fail a bolt, apart from a loosening.
@@ -146,6 +176,34 @@ pub fn judge(limits: Limits, earlier: Rundown, samples: [Sample]) -> Shape {
   claim if result is :idle | :already_tight {
     every sample in samples {
       sample.torque <= limits.max_torque and sample.angle - samples[0].angle <= limits.rehit_angle
+    }
+  }
+
+  // A tightening that seats gets the name of what's wrong with it, and its thread comes first.
+  claim every seat in 0..samples.size {
+    if is_forward_run(limits, samples)
+        and seats_at(limits, samples, seat)
+        and samples[seat].angle - samples[0].angle > limits.rehit_angle {
+      if not runs_down_freely(limits, earlier, samples, seat) {
+        result is :crossed
+      } else if is_stripping(limits, samples[seat..]) {
+        result is :stripped
+      } else {
+        describes_rise(limits, earlier, samples, seat, result)
+      }
+    }
+  }
+
+  // A run that seats at once is a second hit, or it has stripped the thread.
+  claim every seat in 0..samples.size {
+    if is_forward_run(limits, samples)
+        and seats_at(limits, samples, seat)
+        and samples[seat].angle - samples[0].angle <= limits.rehit_angle {
+      if curve.gives_way(samples[seat..], limits.play, limits.max_fall) {
+        result is :stripped
+      } else {
+        result is :already_tight | :overturned
+      }
     }
   }
 

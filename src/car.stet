@@ -18,6 +18,12 @@ pub fn Bolt.is_tight(self) -> Bool { self is :passed | :failed(_) }
 pub fn Bolt.needs_rework(self) -> Bool { self is :loose(_) | :failed(_) }
 
 pub fn Bolt.rundown(self) -> Rundown {
+  claim if self is :loose(so_far) {
+    result == so_far
+  } else {
+    result.turned == 0 and result.first_drag is none
+  }
+
   if self is :loose(so_far) { so_far } else { Rundown {} }
 }
 

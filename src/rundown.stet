@@ -14,7 +14,8 @@ pub data Rundown {
 
 pub fn Rundown.drags_by(self, angle: Degrees) -> Bool { @first_drag is some(at) and at <= angle }
 
-// Says whether `whole` has all the turning of `earlier` and these samples, and forgets no drag.
+// Says whether `whole` has all the turning of `earlier` and these samples, and neither forgets
+// nor invents any drag.
 pub spec fn adds_up(limits: Limits, earlier: Rundown, samples: [Sample], whole: Rundown) -> Bool {
   (any sample in samples {
     earlier.turned + sample.angle - samples[0].angle == whole.turned
@@ -23,11 +24,16 @@ pub spec fn adds_up(limits: Limits, earlier: Rundown, samples: [Sample], whole: 
       earlier.turned + sample.angle - samples[0].angle <= whole.turned
     })
     and (if earlier.first_drag is some(before) { whole.first_drag is some(at) and at <= before })
-    and every sample in samples {
+    and (every sample in samples {
       if sample.torque > limits.max_drag {
         whole.first_drag is some(at) and at <= earlier.turned + sample.angle - samples[0].angle
       }
-    }
+    })
+    and (whole.first_drag == earlier.first_drag or any sample in samples {
+      sample.torque > limits.max_drag
+        and whole.first_drag is some(at)
+        and at == earlier.turned + sample.angle - samples[0].angle
+    })
 }
 
 pub fn Rundown.with_pull(self, limits: Limits, samples: [Sample]) -> Rundown {

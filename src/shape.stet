@@ -127,6 +127,11 @@ pub spec fn is_harmless_hit(limits: Limits, samples: [Sample]) -> Bool {
     }
 }
 
+// Says whether a run went backward, without tightening the bolt as well.
+pub spec fn is_loosening(limits: Limits, samples: [Sample]) -> Bool {
+  goes_backward(limits, samples) and stays_within(samples, limits.rehit_angle)
+}
+
 // Says whether a run has samples, with no gap between them, and doesn't go backward.
 spec fn is_forward_run(limits: Limits, samples: [Sample]) -> Bool {
   samples.size > 0
@@ -168,8 +173,7 @@ pub fn judge(limits: Limits, earlier: Rundown, samples: [Sample]) -> Shape {
   claim (result is :already_tight) == is_harmless_hit(limits, samples)
 
   claim (result is :loosened | :reversed) == goes_backward(limits, samples)
-  claim (result is :loosened)
-    == (goes_backward(limits, samples) and stays_within(samples, limits.rehit_angle))
+  claim (result is :loosened) == is_loosening(limits, samples)
   claim if starts_tight(limits, samples) { result is not :good }
 
   // A run that's called harmless never goes past the torque limit, or turns the bolt far.

@@ -2,9 +2,10 @@
 // feed again after a restart brings back the same screen.
 must only panic explicitly
 
-import ./car { Car }
+import ./car { Bolt, Car }
 import ./curve { Sample }
-import ./feed { Event }
+import ./feed
+import ./limits { Limits }
 import ./plan { Plan }
 import ./rundown { Rundown }
 import ./shape { Shape }
@@ -56,12 +57,31 @@ pub fn Station.rundown_of(self, bolt: Size) -> Rundown {
   if @car is some(current) { current.bolts[bolt].rundown() } else { Rundown {} }
 }
 
-pub fn Station.read_line(edit self, line: [u8]) {
-  @line_count += 1
-  @apply(feed.parse(line))
+// Says whether this run may take a bolt from one state to the other.
+spec fn is_outcome(limits: Limits, before: Bolt, run: Run, after: Bolt) -> Bool {
+  if run.is_damaged { return after == :failed(:bad_data) }
+  if shape.is_loosening(limits, run.samples) { return after == :loose(Rundown {}) }
+  if shape.is_blip(limits, run.samples) { return after == before }
+
+  earlier = before.rundown()
+  if shape.earns_pass(limits, earlier, run.samples) {
+    return after == if before is :failed(_) { before } else { :passed }
+  }
+
+  if before is :waiting | :loose(_) and shape.is_free_pull(limits, earlier, run.samples) {
+    return after is :loose(whole) and rundown.adds_up(limits, earlier, run.samples, whole)
+  }
+
+  if before is :passed | :failed(_) and shape.is_harmless_hit(limits, run.samples) {
+    return after == before
+  }
+
+  after is :failed(_)
 }
 
-fn Station.apply(edit self, event: Event) {
+pub fn Station.read_line(edit self, line: [u8]) {
+  spec event = feed.parse(line)
+
   // A bolt gains a pass only at the end of a sound, undamaged run on it, while it was free.
   claim if old @car is some(before) and @car is some(after) and after.id == before.id {
     every bolt in 0..after.bolts.size {
@@ -75,6 +95,18 @@ fn Station.apply(edit self, event: Event) {
           and not shape.starts_tight(@plan.bolts[bolt].limits, run.samples)
       }
     }
+  }
+
+  // The end of a run does to its bolt just what the curve has earned.
+  claim if event is :end and old @run is some(run) and old @car is some(before) {
+    @car is some(after)
+      and after.id == before.id
+      and is_outcome(
+        @plan.bolts[run.bolt].limits,
+        before.bolts[run.bolt],
+        run,
+        after.bolts[run.bolt],
+      )
   }
 
   // A bolt that was turned backward has no pass once that run has ended, and no other run frees a
@@ -119,7 +151,8 @@ fn Station.apply(edit self, event: Event) {
     after.accepted() == 0 and every bolt in after.bolts { bolt is :waiting }
   }
 
-  match event {
+  @line_count += 1
+  match feed.parse(line) {
     :car(id) => @arrive(id)
     :run(name) => @start_run(name)
     :sample(sample) => {

@@ -32,7 +32,7 @@ pub spec fn is_sound(limits: Limits, earlier: Rundown, samples: [Sample]) -> Boo
     and not turns_back(limits, samples)
 }
 
-spec fn seats_at(limits: Limits, samples: [Sample], seat: Int) -> Bool {
+pub spec fn seats_at(limits: Limits, samples: [Sample], seat: Int) -> Bool {
   0 <= seat < samples.size
     and samples[seat].torque >= limits.seat_torque
     and every i in 0..seat { samples[i].torque < limits.seat_torque }

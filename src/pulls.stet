@@ -1,0 +1,63 @@
+// A proof that a rundown is judged as a whole, however many pulls it took (rule 7 in NOTES.md).
+import ./curve { Sample }
+import ./limits { Degrees, Limits }
+import ./rundown { Rundown }
+import ./shape
+
+// Says whether `carried` has what a fresh bolt carried before each of these pulls, and after the
+// last. Station.read_line proves each of these steps.
+spec fn is_carried(limits: Limits, pulls: [List<Sample>], carried: [Rundown]) -> Bool {
+  carried.size == pulls.size + 1 and carried[0] == Rundown {} and every at in 0..pulls.size {
+    rundown.adds_up(limits, carried[at], pulls[at], carried[at + 1])
+  }
+}
+
+// Says whether any sample of the first `count` pulls dragged, up to this angle of the whole.
+spec fn dragged_by(
+  limits: Limits,
+  pulls: [List<Sample>],
+  carried: [Rundown],
+  count: Int,
+  angle: Degrees,
+) -> Bool {
+  count <= pulls.size < carried.size and any at in 0..count {
+    any sample in pulls[at] {
+      sample.torque > limits.max_drag
+        and carried[at].turned + sample.angle - pulls[at][0].angle <= angle
+    }
+  }
+}
+
+// The last pull is good exactly when it's sound, given how far the others turned, and none of their
+// samples dragged before the last `seating_angle` of the whole.
+pub proof fn pulls_are_judged_as_one(
+  limits: Limits,
+  pulls: [List<Sample>],
+  carried: [Rundown],
+  last: [Sample],
+  seat: Size,
+) {
+  require is_carried(limits, pulls, carried) and shape.seats_at(limits, last, seat)
+
+  spec earlier = carried[pulls.size]
+  spec free_until = earlier.turned + last[seat].angle - last[0].angle - limits.seating_angle
+  claim (shape.judge(limits, earlier, last) is :good)
+    == (shape.earns_pass(limits, Rundown { turned: earlier.turned }, last)
+      and not dragged_by(limits, pulls, carried, pulls.size, free_until))
+
+  carries_all_drag(limits, pulls, carried, pulls.size, free_until)
+}
+
+proof fn carries_all_drag(
+  limits: Limits,
+  pulls: [List<Sample>],
+  carried: [Rundown],
+  count: Size,
+  angle: Degrees,
+) {
+  require is_carried(limits, pulls, carried) and count <= pulls.size
+  claim (carried[count].first_drag is some(at) and at <= angle)
+    == dragged_by(limits, pulls, carried, count, angle)
+
+  if count > 0 { carries_all_drag(limits, pulls, carried, count - 1, angle) }
+}

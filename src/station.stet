@@ -4,7 +4,7 @@ must only panic explicitly
 
 import ./car { Bolt, Car }
 import ./curve { Sample }
-import ./feed
+import ./feed { Event }
 import ./limits { Limits }
 import ./plan { Plan }
 import ./rundown { Rundown }
@@ -36,8 +36,23 @@ pub type Station {
   claim if @car is some(current) { current.bolts.size == @plan.bolts.size }
   claim every id, other in @departed { other.id == id and other.bolts.size == @plan.bolts.size }
   claim if @run is some(running) { running.bolt < @plan.bolts.size }
+  // A car is either here or has left.
+  claim if @car is some(current) { not @departed.has(current.id) }
+  // The unfinished list has each car that left on hold or short of a pass, once, and no other.
+  claim every id, other in @departed {
+    @unfinished_ids.has(id)
+      == (other.hold is not none or any bolt in other.bolts { bolt is not :passed })
+  }
+  claim every id in @unfinished_ids { @departed.has(id) and @unfinished_ids.count_of(id) == 1 }
 
-pub fn Station.new(take plan: Plan) -> Station { Station { plan } }
+pub fn Station.new(take plan: Plan) -> Station {
+  claim result.plan == plan
+    and result.car is none
+    and result.run is none
+    and result.departed.is_empty()
+
+  Station { plan }
+}
 
 // A run that's under way may yet turn out to be a loosening.
 pub fn Station.is_complete(self) -> Bool {
@@ -55,6 +70,16 @@ pub fn Station.rundown_of(self, bolt: Size) -> Rundown {
   require bolt < @plan.bolts.size
 
   if @car is some(current) { current.bolts[bolt].rundown() } else { Rundown {} }
+}
+
+// The car with this id, whether it's here or has left.
+spec fn Station.known_car(self, id: Text) -> Car? {
+  if @car is some(current) and current.id == id { current } else { @departed.get(id) }
+}
+
+// Says whether this line begins another run or another car, so that a run under way has no end.
+spec fn Station.is_interrupted_by(self, event: Event) -> Bool {
+  @run is not none and (event is :run(_) or (event is :car(id) and @car?.id != id))
 }
 
 // Says whether this run may take a bolt from one state to the other.
@@ -143,6 +168,33 @@ pub fn Station.read_line(edit self, line: [u8]) {
   claim if old @car is some(before) and @car is some(after) and after.id == before.id {
     every bolt in 0..after.bolts.size {
       old @run?.bolt == bolt or after.bolts[bolt] == before.bolts[bolt]
+    }
+  }
+
+  // Only a scan changes which car is here, and the plan never changes.
+  claim @car?.id == if event is :car(id) { some(id) } else { old @car?.id }
+  claim @plan == old @plan
+
+  // Every other car is just as it left, even as it comes back. Only a scan adds a car.
+  claim every id: Text {
+    if (old self).known_car(id) is some(before) {
+      old @car?.id == id or @known_car(id) == before
+    } else {
+      (@known_car(id) is not none) == (event == :car(id))
+    }
+  }
+
+  // Apart from the end of a run, no line changes the bolts of the car that was here, even as it
+  // leaves. But a run that's cut off fails its bolt.
+  claim if event is not :end or old @run is none {
+    if old @car is some(before) {
+      @known_car(before.id) is some(after) and every bolt in 0..before.bolts.size {
+        if (old self).is_interrupted_by(event) and old @run?.bolt == bolt {
+          after.bolts[bolt] == :failed(:bad_data)
+        } else {
+          after.bolts[bolt] == before.bolts[bolt]
+        }
+      }
     }
   }
 

@@ -20,6 +20,10 @@ pub type Plan {
 }
   // Otherwise a car would be complete with no work done.
   claim @bolts.size > 0
+  // Otherwise the feed couldn't say which bolt it meant.
+  claim every j in 0..@bolts.size {
+    every i in 0..j { @bolts[i].name != @bolts[j].name }
+  }
 
 pub data BadPlan { reason: Text }
 
@@ -67,6 +71,7 @@ fn find_places(diagram: [Text]) -> Map<Text, Place> {
 
 pub fn Plan.find_bolt(self, name: Str) -> Size? {
   claim if result is some(bolt) { bolt < @bolts.size and @bolts[bolt].name == name }
+  claim (result is none) == every bolt in @bolts { bolt.name != name }
 
   @bolts.find_where(bolt => bolt.name == name)
 }

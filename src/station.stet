@@ -44,6 +44,8 @@ pub type Station {
       == (other.hold is not none or any bolt in other.bolts { bolt is not :passed })
   }
   claim every id in @unfinished_ids { @departed.has(id) and @unfinished_ids.count_of(id) == 1 }
+  // No method forgets a car, lifts its hold or changes the reason.
+  claim every method { keeps_holds(old self, self) }
 
 pub fn Station.new(take plan: Plan) -> Station {
   claim result.plan == plan
@@ -77,9 +79,26 @@ spec fn Station.known_car(self, id: Text) -> Car? {
   if @car is some(current) and current.id == id { current } else { @departed.get(id) }
 }
 
+spec fn keeps_holds(before: Station, after: Station) -> Bool {
+  every id: Text {
+    if before.known_car(id) is some(was) {
+      after.known_car(id) is some(now) and (was.hold is none or now.hold == was.hold)
+    }
+  }
+}
+
 // Says whether this line begins another run or another car, so that a run under way has no end.
 spec fn Station.is_interrupted_by(self, event: Event) -> Bool {
   @run is not none and (event is :run(_) or (event is :car(id) and @car?.id != id))
+}
+
+// Says whether this line shows that lines were lost, or could have been about any bolt.
+spec fn Station.is_lost_by(self, event: Event) -> Bool {
+  @is_interrupted_by(event) or match event {
+    :unreadable | :sample(_) | :end => @run is none
+    :run(name) => every bolt in @plan.bolts { bolt.name != name }
+    :car(_) | :comment => false
+  }
 }
 
 // Says whether this run may take a bolt from one state to the other.
@@ -198,9 +217,15 @@ pub fn Station.read_line(edit self, line: [u8]) {
     }
   }
 
-  // A car that the station hasn't seen before starts with no passes, and no turning.
+  // The car that was here goes on hold exactly when the station loses track, even as it leaves.
+  claim if old @car is some(before) {
+    @known_car(before.id) is some(after)
+      and (after.hold is not none) == (before.hold is not none or (old self).is_lost_by(event))
+  }
+
+  // A car that the station hasn't seen before starts with no passes, no turning and no hold.
   claim if @car is some(after) and old @car?.id != after.id and not (old @departed).has(after.id) {
-    after.accepted() == 0 and every bolt in after.bolts { bolt is :waiting }
+    after.accepted() == 0 and after.hold is none and every bolt in after.bolts { bolt is :waiting }
   }
 
   @line_count += 1

@@ -2,10 +2,40 @@
 must only panic explicitly
 
 import ./curve { Sample }
+import ./limits { Degrees, NewtonMeters }
 
 pub type Event = car(id: Text) | run(bolt: Text) | sample(Sample) | end | comment | unreadable
 
+spec fn spells(words: [Str], event: Event) -> Bool {
+  match event {
+    :car(id) => words.size == 2 and words[0] == "car" and words[1] == id
+    :run(bolt) => words.size == 2 and words[0] == "run" and words[1] == bolt
+    :end => words.size == 1 and words[0] == "end"
+    :sample(sample) => words.size == 2
+      and words[0].to_float() is some(angle)
+      and words[1].to_float() is some(torque)
+      and Degrees.from_float(angle, :half_even) is some(a)
+      and a == sample.angle
+      and NewtonMeters.from_float(torque, :half_even) is some(t)
+      and t == sample.torque
+    :comment | :unreadable => false
+  }
+}
+
 pub fn parse(line: [u8]) -> Event {
+  // Only a blank line or a comment is skipped. Any other is unreadable, unless it has just the
+  // words of its event.
+  claim (result is :comment) == (line.trim().size == 0 or line.trim()[0] == '#')
+  claim if result is not :comment | :unreadable {
+    line.utf8() is some(text) and spells(text.words().list(), result)
+  }
+
+  // A printable line that spells an event is never called unreadable.
+  claim if result is :unreadable and line.utf8() is some(text) {
+    text.chars.any(char => char.is_unsafe_to_print() and not char.is_space())
+      or every event: Event { not spells(text.words().list(), event) }
+  }
+
   if line.trim().is_empty() or line.trim().starts_with("#") { return :comment }
   text = line.utf8() else return :unreadable
   if text.chars.any(char => char.is_unsafe_to_print() and not char.is_space()) {

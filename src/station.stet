@@ -101,6 +101,30 @@ spec fn Station.is_lost_by(self, event: Event) -> Bool {
   }
 }
 
+// Says whether `after` is the run that's under way once this line has been read.
+spec fn Station.gathers(self, event: Event, after: Run?) -> Bool {
+  if event is :run(name) {
+    if after is some(run) {
+      return @plan.bolts.get(run.bolt)?.name == name
+        and run.samples.size == 0
+        and not run.is_damaged
+    }
+
+    return every bolt in @plan.bolts { bolt.name != name }
+  }
+
+  before = @run else return after is none
+  if event is :end or @is_interrupted_by(event) { return after is none }
+  after is some(run)
+    and run.bolt == before.bolt
+    and run.is_damaged == (before.is_damaged or event is :unreadable)
+    and if event is :sample(sample) {
+      run.samples == before.samples + [sample]
+    } else {
+      run.samples == before.samples
+    }
+}
+
 // Says whether this run may take a bolt from one state to the other.
 spec fn is_outcome(limits: Limits, before: Bolt, run: Run, after: Bolt) -> Bool {
   if run.is_damaged { return after == :failed(:bad_data) }
@@ -125,6 +149,9 @@ spec fn is_outcome(limits: Limits, before: Bolt, run: Run, after: Bolt) -> Bool 
 
 pub fn Station.read_line(edit self, line: [u8]) {
   spec event = feed.parse(line)
+
+  // A run has the feed's samples, all of them and in order, and a garbled line marks it for good.
+  claim (old self).gathers(event, @run)
 
   // A bolt gains a pass only at the end of a sound, undamaged run on it, while it was free.
   claim if old @car is some(before) and @car is some(after) and after.id == before.id {
@@ -151,6 +178,17 @@ pub fn Station.read_line(edit self, line: [u8]) {
         run,
         after.bolts[run.bolt],
       )
+  }
+
+  // The run that ended is the one that's shown, and it's called good only if it earned a pass.
+  claim if event is :end and old @run is some(run) {
+    @newest is some(judged)
+      and judged.run == run
+      and @runs_by_bolt.get(run.bolt) == judged
+      and if old @car is some(before) and @car is some(after) {
+        (judged.shape is :good)
+          == (before.bolts[run.bolt] is not :passed and after.bolts[run.bolt] is :passed)
+      }
   }
 
   // A bolt that was turned backward has no pass once that run has ended, and no other run frees a

@@ -59,6 +59,8 @@
 - Scanning the current car again does nothing. A car that comes back carries on as it left.
 - If the feed is replaced or cut, the station forgets everything and reads the new file, so rotate
   it between shifts. A feed that's missing is waited for. It has to be a file, and not a pipe.
+- A line counts once its line break is written. While the feed ends partway through one that isn't
+  blank or a comment, a car that would be COMPLETE shows CATCHING UP.
 - The plan is read once, at the start. After a restart with a new plan, the whole feed is judged by
   the new limits.
 - Samples are rounded to hundredths. One beyond a million Nm or 100 million degrees is unreadable.

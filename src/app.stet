@@ -66,11 +66,16 @@ pub fn App.status(self) -> Status {
   match @link {
     :lost(reason) => return :feed_lost(reason)
     :catching_up => return :catching_up
-    :live => {}
+    :mid_line | :live => {}
   }
 
   car = @station.car else return :no_car
   if car.hold is some(reason) { return :on_hold(reason) }
-  if @station.is_complete() { return :complete }
+
+  // Half a line may be the start of a loosening, or of the next car.
+  if @station.is_complete() {
+    return if @link is :live { :complete } else { :catching_up }
+  }
+
   if car.bolts.any(bolt => bolt.needs_rework()) { :rework } else { :in_progress }
 }

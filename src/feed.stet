@@ -36,7 +36,7 @@ pub fn parse(line: [u8]) -> Event {
       or every event: Event { not spells(text.words().list(), event) }
   }
 
-  if line.trim().is_empty() or line.trim().starts_with("#") { return :comment }
+  if is_skipped(line) { return :comment }
   text = line.utf8() else return :unreadable
   if text.chars.any(char => char.is_unsafe_to_print() and not char.is_space()) {
     return :unreadable
@@ -50,6 +50,8 @@ pub fn parse(line: [u8]) -> Event {
     else => :unreadable
   }
 }
+
+pub fn is_skipped(line: [u8]) -> Bool { line.trim().is_empty() or line.trim().starts_with("#") }
 
 fn parse_sample(angle: Str, torque: Str) -> Sample? {
   Sample.rounded(try angle.to_float(), try torque.to_float())

@@ -1,12 +1,18 @@
 // Follows the feed's file as it grows, and hands its lines to the station.
 import io
+import ./feed
 import ./station { Station }
 
 // A long backlog is read in pieces of this size, so that the screen still responds.
 const piece_bytes = 1 << 20
 const remembered_bytes = 4096
 
-pub type Link = catching_up | live | lost(reason: Text)
+pub type Link =
+  | catching_up
+  // The file ends partway through a line, so the controller has begun to say something more.
+  | mid_line
+  | live
+  | lost(reason: Text)
 
 pub type Follower {
   file: io.Stat? = none,
@@ -39,7 +45,8 @@ fn Follower.read_piece(edit self, path: Path, edit station: Station) -> Link {
   @offset += piece.size
   @remembered = (@remembered + piece.last_items(remembered_bytes)).last_items(remembered_bytes)
   @pass_lines(piece, edit station)
-  if @offset < stat.size { :catching_up } else { :live }
+  if @offset < stat.size { return :catching_up }
+  if feed.is_skipped(@unfinished_line) { :live } else { :mid_line }
 }
 
 fn Follower.is_continued_by(self, file: io.File, stat: io.Stat) -> Bool {

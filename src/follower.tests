@@ -17,7 +17,10 @@ fn Rig.see(edit self, contents: Str) -> Link {
 test "it doesn't matter where a write is cut" (cut: u16) {
   lines = ("car V1\n" + good_runs("B1")).replace("\n", "\r\n")
   var rig = Rig {}
-  expect rig.see(lines[..cut % lines.size]) == :live and rig.station.newest is none
+  written = lines[..cut % lines.size]
+  is_between_lines = written.is_empty() or written.ends_with("\n")
+  expect rig.see(written) == if is_between_lines { :live } else { :mid_line }
+  expect rig.station.newest is none
   expect rig.see(lines) == :live and rig.poll() == :live
   expect rig.station.car?.accepted() == 1 and rig.station.last_problem is none
 }

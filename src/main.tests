@@ -33,6 +33,22 @@ test "it waits for the feed, follows it, and says when it's gone" with scenarios
   })
 }
 
+test "a car isn't called complete while the feed stops partway through a line" with scenarios {
+  // The last is what a power cut can leave in place of the newest lines.
+  torn = each("run A1", "car V2", "\x00".repeat(100))
+  scenarios.run(main, autostart: false, () => {
+    write_file("feed", complete_car("V1"))
+    display = start_watching()
+    expect shows(display, "COMPLETE")
+    write_file("feed", complete_car("V1") + torn)
+    expect shows(display, "CATCHING UP   Car V1   8 of 8")
+    write_file("feed", complete_car("V1") + "# a comment that isn't finished")
+    expect shows(display, "COMPLETE")
+    display.type_text("q")
+    expect display.wait_for_exit(1s) == 0
+  })
+}
+
 test "a second display, or a restarted one, shows the same car" with scenarios {
   scenarios.run(main, autostart: false, () => {
     write_file("feed", complete_car("V1") + run_on("B2", loosening))

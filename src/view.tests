@@ -17,8 +17,17 @@ test "the banner explains trouble with the feed" {
 }
 
 test "a car isn't called complete unless the feed is up to date" {
-  var app = App { ..app_after(complete_car("V1")), link: each(:catching_up, :lost("gone")) }
+  var app = App {
+    ..app_after(complete_car("V1")),
+    link: each(:catching_up, :mid_line, :lost("gone")),
+  }
+
   expect not render(edit app).text().contains("COMPLETE")
+}
+
+test "half a line doesn't disturb the banner of a car that isn't complete" {
+  var app = App { ..app_after("car V1\n" + run_on("A1", crossed) + "run A2\n"), link: :mid_line }
+  expect render(edit app).text().contains("REWORK   Car V1")
 }
 
 test "the newest curve is shown with its verdict and its limits" {

@@ -22,12 +22,42 @@ pub type Follower {
   // The start of a line whose end hasn't been written yet.
   unfinished_line: List<u8> = [],
 }
+  claim not @unfinished_line.has('\n')
 
-pub fn Follower.new() -> Follower { Follower {} }
+pub fn Follower.new() -> Follower {
+  claim result.offset == 0 and result.unfinished_line.is_empty()
+
+  Follower {}
+}
+
+// Says whether the station has had every whole line before `offset` in this file, once and in
+// order.
+spec fn Follower.is_in_step(self, station: Station, contents: [u8]) -> Bool {
+  @offset <= contents.size and station.transcript + @unfinished_line == contents[..@offset]
+}
 
 // Reads what has been added. If the file has been replaced or cut, the station starts afresh from
 // its first line, as it would after a restart.
 pub fn Follower.poll(edit self, path: Path, edit station: Station) -> Link {
+  claim never uses files except [files.read]
+  claim before Station.read_line(_, line) { not line.has('\n') }
+
+  // It stays in step with a file that only grows, even if a read fails, and gets in step with one
+  // that it sees is new. Seeing that is only tested.
+  claim every contents: List<u8> {
+    if io.holds(path.display(), contents)
+        and ((old self).is_in_step(old station, contents)
+          or Follower.is_continued_by returned false) {
+      @is_in_step(station, contents)
+    }
+  }
+
+  // The link is live only if the file was read to its end, and no line but a comment was left over.
+  claim if result is :live {
+    (last io.File.stat returned stat and @offset == stat.size)
+      and feed.parse(@unfinished_line) is :comment
+  }
+
   @read_piece(path, edit station) catch e { :lost(e.unquoted()) }
 }
 
@@ -57,8 +87,15 @@ fn Follower.is_continued_by(self, file: io.File, stat: io.Stat) -> Bool {
 }
 
 fn Follower.pass_lines(edit self, piece: [u8], edit station: Station) {
+  claim station.transcript + @unfinished_line
+    == old station.transcript + old @unfinished_line + piece
+
   var rest = piece
   while rest.cut('\n') is (line_end, some(after)) {
+    invariant station.transcript + @unfinished_line + rest
+      == old station.transcript + old @unfinished_line + piece
+    invariant not @unfinished_line.has('\n')
+
     @unfinished_line.extend(line_end)
     station.read_line(@unfinished_line)
     @unfinished_line.clear()

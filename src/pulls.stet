@@ -5,7 +5,7 @@ import ./rundown { Rundown }
 import ./shape
 
 // Says whether `carried` has what a fresh bolt carried before each of these pulls, and after the
-// last. Station.read_line proves each of these steps.
+// last. Station.apply proves each of these steps.
 spec fn is_carried(limits: Limits, pulls: [List<Sample>], carried: [Rundown]) -> Bool {
   carried.size == pulls.size + 1 and carried[0] == Rundown {} and every at in 0..pulls.size {
     rundown.adds_up(limits, carried[at], pulls[at], carried[at + 1])

@@ -31,6 +31,8 @@ pub type Station {
   pub readonly history: History = History.new(),
   pub readonly last_problem: Text? = none,
   line_count: Int = 0,
+  // Every line that has been read, each with a line break after it.
+  pub readonly transcript: ProofOnly<List<u8>> = proof_only([]),
 }
   // Every car has exactly the plan's number of bolts.
   claim if @car is some(current) { current.bolts.size == @plan.bolts.size }
@@ -52,6 +54,7 @@ pub fn Station.new(take plan: Plan) -> Station {
     and result.car is none
     and result.run is none
     and result.departed.is_empty()
+    and result.transcript.size == 0
 
   Station { plan }
 }
@@ -148,7 +151,29 @@ spec fn is_outcome(limits: Limits, before: Bolt, run: Run, after: Bolt) -> Bool 
 }
 
 pub fn Station.read_line(edit self, line: [u8]) {
-  spec event = feed.parse(line)
+  // Apart from noting the line, it does just what `apply` does with the line's event.
+  claim @transcript == old @transcript + line + ['\n']
+  claim identical(
+    self,
+    Station { ..old self, line_count: @line_count, transcript: @transcript }.applied(
+      feed.parse(line)
+    ),
+  )
+
+  @line_count += 1
+  @transcript = proof_only(@transcript + line + ['\n'])
+  @apply(feed.parse(line))
+}
+
+// A claim can't edit a station, so it calls this.
+fn Station.applied(self, event: Event) -> Station {
+  var next = copy self
+  next.apply(event)
+  next
+}
+
+fn Station.apply(edit self, event: Event) {
+  claim @transcript == old @transcript and @line_count == old @line_count
 
   // A run has the feed's samples, all of them and in order, and a garbled line marks it for good.
   claim (old self).gathers(event, @run)
@@ -266,8 +291,7 @@ pub fn Station.read_line(edit self, line: [u8]) {
     after.accepted() == 0 and after.hold is none and every bolt in after.bolts { bolt is :waiting }
   }
 
-  @line_count += 1
-  match feed.parse(line) {
+  match event {
     :car(id) => @arrive(id)
     :run(name) => @start_run(name)
     :sample(sample) => {

@@ -60,8 +60,23 @@ pub type Status =
   | in_progress
   | complete
 
+// Says whether this is the status to show.
+pub spec fn is_true_of(status: Status, link: Link, station: Station) -> Bool {
+  if link is :lost(reason) { return status == :feed_lost(reason) }
+  if link is :catching_up { return status is :catching_up }
+  car = station.car else return status is :no_car
+  if car.hold is some(reason) { return status == :on_hold(reason) }
+  if any bolt in car.bolts { bolt is :loose(_) | :failed(_) } { return status is :rework }
+  if station.run is not none or any bolt in car.bolts { bolt is :waiting } {
+    return status is :in_progress
+  }
+
+  if link is :live { status is :complete } else { status is :catching_up }
+}
+
 pub fn App.status(self) -> Status {
   claim (result is :complete) == (@link is :live and @station.is_complete())
+  claim is_true_of(result, @link, @station)
 
   match @link {
     :lost(reason) => return :feed_lost(reason)

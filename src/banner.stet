@@ -5,7 +5,30 @@ import ./app { App, Status }
 
 data Message { headline: Str, detail: Text, color: Color }
 
+// Says whether the station can vouch for the car, without going by its status.
+spec fn may_leave(app: App) -> Bool {
+  app.link is :live
+    and app.station.run is none
+    and app.station.car is some(car)
+    and car.hold is none
+    and car.bolts.size == app.station.plan.bolts.size
+    and every bolt in car.bolts { bolt is :passed }
+}
+
 fn message(app: App) -> Message {
+  claim (result.headline == "COMPLETE") == may_leave(app)
+  claim (result.color is :green) == may_leave(app)
+  claim match app.status() {
+    :feed_lost(reason) => result.headline == "FEED LOST" and result.detail == reason
+    :catching_up => result.headline == "CATCHING UP"
+    :no_car => result.headline == "NO CAR"
+    :on_hold(reason) => result.headline == "HOLD: CHECK BY HAND" and result.detail == reason
+    :rework => result.headline == "REWORK"
+      and result.detail == "Before it leaves, redo {rework_names(app).join(" ")}"
+    :in_progress => result.headline == "IN PROGRESS"
+    :complete => result.headline == "COMPLETE"
+  }
+
   match app.status() {
     :feed_lost(reason) => Message { headline: "FEED LOST", detail: reason, color: :magenta }
     :catching_up => Message { headline: "CATCHING UP", detail: "Reading the feed", color: :white }
@@ -26,6 +49,13 @@ fn message(app: App) -> Message {
 }
 
 fn rework_names(app: App) -> List<Text> {
+  claim if app.station.car is some(car) {
+    result
+      == range_list(0, car.bolts.size)
+        .filter(at => car.bolts[at] is :loose(_) | :failed(_))
+        .map(at => app.station.plan.bolts[at].name)
+  }
+
   car = app.station.car else return []
   var names = List<Text>()
   for at, bolt in car.bolts {
@@ -57,6 +87,21 @@ pub fn show(app: App) {
 }
 
 fn draw(edit frame: Frame, app: App) {
+  // Every part of the banner has the message's color.
+  claim before Frame.put(_, _, _, _, style) { style.background == message(app).color }
+
+  // The words are the message's, and the count is of the bolts that have passed, out of the plan's.
+  claim any Frame.put(_, _, row, text, _) returned _ { row == 2 and text == message(app).detail }
+  claim if app.station.car is some(car) {
+    passes = car.bolts.count(bolt => bolt is :passed)
+    required = app.station.plan.bolts.size
+    (any Frame.put(_, _, row, text, _) returned _ {
+      row == 1 and text == "{message(app).headline}   Car {car.id}   {passes} of {required} passed"
+    }) and any draw_large(_, text, _) returned _ { text == "{passes}/{required}" }
+  } else {
+    any Frame.put(_, _, row, text, _) returned _ { row == 1 and text == message(app).headline }
+  }
+
   shown = message(app)
   style = Style { color: :black, background: shown.color }
   for row in 0..frame.rows { frame.put(0, row, " ".repeat(frame.columns), style) }

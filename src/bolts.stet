@@ -3,6 +3,7 @@ import extra/term_ui as ui
 import extra/tui { Frame, Style }
 import ./app { App }
 import ./car { Bolt }
+import ./station { Station }
 
 // Each state has its own mark, so that the diagram can be read without color.
 data Look { mark: Str, style: Style }
@@ -16,6 +17,8 @@ table look(bolt: Bolt) -> Look {
 
 // Says what's wrong with a bolt, unless nothing is.
 pub fn problem(bolt: Bolt) -> Str? {
+  claim (result is none) == (bolt is :passed)
+
   match bolt {
     :waiting => "Not tightened"
     :loose(_) => "Loose"
@@ -51,7 +54,39 @@ pub fn show(edit app: App) {
   }
 }
 
+// Says whether this is a bolt's name with the mark that README.md gives its state, in its own
+// place.
+spec fn marks_bolt(station: Station, at: Int, place: (Int, Int), label: Str, style: Style) -> Bool {
+  planned = station.plan.bolts.get(at) else return false
+  bolt: Bolt = station.car?.bolts.get(at) else :waiting
+  mark: Str = match bolt {
+    :passed => "✓"
+    :failed(_) => "✗"
+    :loose(_) => "○"
+    :waiting => "·"
+  }
+
+  place.0 == planned.place.column
+    and place.1 == planned.place.row
+    and (label == "{mark}{planned.name} " or label == "{mark}{planned.name}◀")
+    and (style.background is :green) == (bolt is :passed)
+}
+
 fn draw_diagram(edit frame: Frame, app: App) {
+  // Each bolt gets its own mark, and nothing else is drawn but the plan's diagram.
+  claim every at in 0..app.station.plan.bolts.size {
+    any Frame.put(_, column, row, label, style) returned _ {
+      marks_bolt(app.station, at, (column, row), label, style)
+    }
+  }
+
+  claim before Frame.put(_, column, row, text, style) {
+    (column == 0 and app.station.plan.diagram.get(row) == text)
+      or any at in 0..app.station.plan.bolts.size {
+        marks_bolt(app.station, at, (column, row), text, style)
+      }
+  }
+
   for row, line in app.station.plan.diagram { frame.put(0, row, line, Style { dim: true }) }
   for at, planned in app.station.plan.bolts {
     shown = look(if app.station.car is some(car) { car.bolts[at] } else { :waiting })

@@ -1,0 +1,140 @@
+// Plays a shift into the feed's file, and compares the screen with a plain account of it, which is
+// written from README.md and NOTES.md. This covers the wiring and the layout, where the proofs
+// stop.
+import system { FakeDisk }
+import ./app { App }
+import ./fixtures { sparse_run_on }
+import ./follower { Follower }
+import ./plan { Plan }
+import ./screens { render }
+
+with Fs, Disk, FileInfo, FileControl = FakeDisk.new()
+
+// With two bolts and short curves, a few random steps are enough to complete a car.
+const two_bolts = `{"station": "S", "diagram": ["[L] [R]"], "joints": [{"name": "J",`
+  + `"bolts": ["L", "R"], "limits": {"seat_torque": 8, "target_torque": 45, "max_torque": 52,`
+  + `"min_rundown": 100, "max_rundown": 200, "max_drag": 4, "seating_angle": 10, "min_rise": 50,`
+  + `"max_rise": 60, "max_fall": 4, "min_final_slope": 0.2, "rehit_angle": 15, "play": 2,`
+  + `"max_step": 50}}]}`
+
+table Work  | samples: Str                  | turn: Int {
+  tighten   | "0 1, 50 1, 100 8, 150 47"    | 100
+  finish    | "0 1, 50 8, 100 47"           | 50
+  free_pull | "0 1, 50 1"                   | 50
+  drag      | "0 1, 25 6, 50 1"             | 50
+  blip      | "0 0, 5 1"                    | 0
+  hit_again | "0 0, 5 47"                   | 0
+  loosen    | "0 0, -4 -40, -150 0"         | 0
+  garble    | "0 1, 50 1, ?, 100 8, 150 47" | 0
+}
+
+type CarId = v1 | v2 | v3
+type Side = left | right
+type Trouble = garbage | stray_sample | stray_end | unknown_bolt | endless_run(Side)
+type Step = scan(CarId) | work(Side, Work) | redo(Side) | redo_both | trouble(Trouble)
+type Steps = List<Step> where it.size <= 12
+
+fn Side.label(self) -> Str {
+  if self is :left { "L" } else { "R" }
+}
+
+fn lines_of(step: Step) -> Text {
+  match step {
+    :scan(id) => "car {id}\n"
+    :work(side, work) => sparse_run_on(side.label(), work.samples)
+    :redo(side) => lines_of(:work(side, :loosen)) + lines_of(:work(side, :tighten))
+    :redo_both => lines_of(:redo(:left)) + lines_of(:redo(:right))
+    :trouble(:garbage) => "c@r\n"
+    :trouble(:stray_sample) => "1 2\n"
+    :trouble(:stray_end) => "end\n"
+    :trouble(:unknown_bolt) => "run Z\n"
+    :trouble(:endless_run(side)) => "run {side.label()}\n" + lines_of(:work(side, :blip))
+  }
+}
+
+data ModelBolt { mark: Char = '·', turned: Int = 0, has_dragged: Bool = false }
+data ModelCar { id: CarId, bolts: List<ModelBolt>, is_held: Bool = false }
+
+fn ModelBolt.after(self, work: Work) -> ModelBolt {
+  (turned, failed) = (@turned + work.turn, ModelBolt { mark: '✗' })
+  is_free = @mark is '·' | '○'
+  match work {
+    :loosen => ModelBolt { mark: '○' }
+    :blip => self
+    :garble => failed
+    :hit_again => if @mark == '✓' { self } else { failed }
+    :free_pull | :drag if is_free and turned <= 200 => {
+      ModelBolt { mark: '○', turned, has_dragged: @has_dragged or work is :drag }
+    }
+    :free_pull | :drag => failed
+    :tighten | :finish => {
+      is_good = 100 <= turned <= 200 and not @has_dragged
+      if is_good and @mark != '✗' { ModelBolt { mark: '✓' } } else { failed }
+    }
+  }
+}
+
+fn ModelCar.passes(self) -> Int { @bolts.count(bolt => bolt.mark == '✓') }
+
+fn ModelCar.headline(self) -> Str {
+  if @is_held { return "HOLD: CHECK BY HAND" }
+  if @bolts.any(bolt => bolt.mark is '○' | '✗') { return "REWORK" }
+  if @passes() == 2 { "COMPLETE" } else { "IN PROGRESS" }
+}
+
+// The cars are in the order that they last arrived, so the last is at the station.
+fn take_step(edit cars: List<ModelCar>, step: Step) {
+  here = cars.size - 1
+  match step {
+    :scan(id) => {
+      car = cars.first_where(each => each.id == id)
+        else ModelCar { id, bolts: [ModelBolt {}, ModelBolt {}] }
+      cars = cars.filter(each => each.id != id) + [car]
+    }
+    :work(side, work) => cars[here].bolts[Int(side)] = cars[here].bolts[Int(side)].after(work)
+    :redo(side) => cars[here].bolts[Int(side)] = ModelBolt { mark: '✓' }
+    :redo_both => for edit bolt in cars[here].bolts { bolt = ModelBolt { mark: '✓' } }
+    :trouble(trouble) => {
+      cars[here].is_held = true
+      if trouble is :endless_run(side) { cars[here].bolts[Int(side)] = ModelBolt { mark: '✗' } }
+    }
+  }
+}
+
+fn expect_screens(edit app: App, cars: [ModelCar]) {
+  here = cars[cars.size - 1]
+  screen = render(edit app, "1").text().replace("◀", " ")
+  expect screen.lines()[2]
+    .ends_with(" {here.headline()}   Car {here.id}   {here.passes()} of 2 passed")
+  expect screen.contains("COMPLETE") == (here.passes() == 2 and not here.is_held)
+  expect screen.contains("│ {here.bolts[0].mark}L  {here.bolts[1].mark}R ")
+
+  unfinished = cars[..cars.size - 1].filter(car => car.is_held or car.passes() < 2).reversed()
+  listed = render(edit app, "3").text().lines().filter(line => line.starts_with("│ v"))
+  expect listed.size == unfinished.size
+  for at, car in unfinished {
+    expect listed[at].starts_with("│ {car.id}  {car.passes()}/2")
+    expect listed[at].contains("On hold") == car.is_held
+  }
+}
+
+test "the screen agrees with a plain account of the shift, wherever its writes are cut" (
+  steps: Steps,
+  cut: u8,
+) {
+  var app = App.new(Plan.from_json(two_bolts)), follower = Follower.new(), cars = List<ModelCar>()
+  var written = ""
+  for step in [Step.scan(:v1)] + steps {
+    lines = lines_of(step)
+    begun = lines[..1 + cut % (lines.size - 1)]
+    Fs.files["feed"] = concat([written, begun])
+    app.link = follower.poll("feed", edit app.station)
+    if not begun.ends_with("\n") { expect not render(edit app).text().contains("COMPLETE") }
+
+    written += lines
+    Fs.files["feed"] = copy written.bytes
+    app.link = follower.poll("feed", edit app.station)
+    take_step(edit cars, step)
+    expect_screens(edit app, cars)
+  }
+}

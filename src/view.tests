@@ -110,3 +110,16 @@ test "the example feed shows what README.md says" {
   screen = screen_after(example_feed.utf8_lossy())
   expect screen.contains("1 of 8 passed") and screen.contains("B2 Crossed thread")
 }
+
+test "every bolt's mark is on the screen, in place of its name in the plan's diagram" {
+  lines = "car V1\n" + good_runs("A1 A4 B2") + run_on("B3", crossed) + run_on("A2", loosening)
+  diagram: List<Str> = [
+    "│ ✓A1    ·B1 ✓B2    ○A2◀ │",
+    "╰─╮    ╭──────────╮    ╭─╯",
+    "╭─╯    ╰──────────╯    ╰─╮",
+    "│ ·A3    ✗B3 ·B4    ✓A4  │",
+  ]
+  for row, line in diagram {
+    expect screen_after(lines).lines()[7 + row].ends_with("│ {line} │")
+  }
+}

@@ -57,3 +57,29 @@ test "a folder isn't a feed" {
   io.make_folders("feed")
   expect rig.poll() is :lost(_)
 }
+
+test "whichever reads fail, no line is lost or read twice, and the link isn't live too soon" {
+  runs = ["car V1\n", good_runs("B1"), good_runs("B2"), good_runs("B3")]
+  var rig = Rig {}
+  simulate(
+    () => for count in 1..=runs.size {
+      link = rig.see(runs[..count].join(""))
+      expect link is :lost(_) or (link == :live and rig.station.car?.accepted() == count - 1)
+    }
+  )
+
+  expect rig.poll() == :live and rig.station.car?.accepted() == 3
+  expect rig.station.runs_started == 3 and rig.station.last_problem is none
+}
+
+test "a line that spans two pieces of a backlog is read whole" {
+  var rig = Rig {}
+  expect rig.see("#\n".repeat(piece_bytes / 2 - 2) + "car V1\n") == :catching_up
+  expect rig.poll() == :live and rig.station.car?.id == "V1" and rig.station.last_problem is none
+}
+
+test "half a line of the old file isn't joined to the new one" {
+  var rig = Rig {}
+  expect rig.see("car V1\nrun A") == :mid_line
+  expect rig.see("car V2\n") == :live and rig.station.car?.id == "V2"
+}

@@ -36,3 +36,11 @@ test "the banner stays on every page, and 1 goes back" {
   expect screen_after(worsening_shift(), each("2", "3")).contains("REWORK   Car V4")
   expect screen_after(worsening_shift(), each("21", "31")).contains("✗B2")
 }
+
+test "good rises that drift toward a limit are named on the main page" {
+  (rise, name) = each((41, "nearly stiff"), (79, "nearly soft"))
+  drifting = [1, 2, 3, 4].map(
+    n => "car V{n}\n" + run_on("B2", [(0, 1), (590, 1), (600, 8), (600 + rise, 47)])
+  )
+  expect screen_after(complete_car("V0") + drifting.join("")).contains("Rising: Good, {name} 0→4")
+}

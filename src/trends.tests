@@ -50,3 +50,31 @@ test "a good rise near either limit is a pattern of its own" {
   rises = [43, 44, 76, 77].map(rise => near_limit(m10, through([(0, 8), (rise, 47)])))
   expect rises == [some(:nearly_stiff), none, none, some(:nearly_soft)]
 }
+
+type Kind = good | crossed | soft | loosened
+type Repeats = Int where 1 <= it <= 80
+type Groups = List<(Repeats, Bool, Kind)> where it.size <= 8
+
+test "the trends agree with a plain count of the last tightenings" (groups: Groups) {
+  var runs = List<(Int, Size, Shape)>(), all = List<(Size, Shape)>()
+  for (count, is_second_bolt, kind) in groups {
+    bolt: Size = if is_second_bolt { 1 } else { 0 }
+    found = Shape.from_name(kind.name) else panic("each kind is a shape")
+    runs.push((count, bolt, found))
+    if kind is not :loosened { all += List.filled(count, (bolt, found)) }
+  }
+
+  (kept, side) = (all.last_items(200), min(all.size / 2, 100))
+  trends = history_of(runs).trends()
+  expect trends.size == [Shape.crossed, :soft].count(fault => kept.any(run => run.1 == fault))
+  for trend in trends {
+    :fault(fault) = trend.pattern else panic("no good curve here is near a limit")
+    recent = kept.last_items(side).count(run => run.1 == fault)
+    earlier = kept.last_items(2 * side).count(run => run.1 == fault) - recent
+    expect trend.recent == recent and trend.earlier == earlier
+    expect trend.is_rising()
+      == (recent > 0 and F64(recent - earlier) >= 2.0 * F64(recent + earlier).sqrt())
+    expect 2 * kept.count(run => run == (trend.usual_bolt, fault))
+      >= kept.count(run => run.1 == fault)
+  }
+}

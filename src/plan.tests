@@ -41,3 +41,25 @@ test "a limit that's missing, misspelled or at odds with another is refused" {
 test "a limit that's given twice is refused" {
   expect refusal(`"play": 2`, `"play": 2, "play": 3`).contains("play")
 }
+
+test "each rule between the limits refuses the first value that breaks it" {
+  (name, usual, allowed, refused) = each(
+    ("seat_torque", "8", "44.99", "45"),
+    ("max_torque", "52", "45", "44.99"),
+    ("rehit_angle", "15", "537.99", "538"),
+    ("max_rundown", "1440", "540", "539.99"),
+    ("play", "2", "39.99", "40"),
+    ("max_rise", "80", "40", "39.99"),
+    ("max_drag", "4", "7.99", "8"),
+    ("seating_angle", "30", "539.99", "540"),
+    ("max_step", "10", "40", "40.01"),
+    ("max_step", "10", "0.01", "0"),
+  )
+  expect refusal("\"{name}\": {usual}", "\"{name}\": {allowed}") == "accepted"
+  expect refusal("\"{name}\": {usual}", "\"{name}\": {refused}").contains(name)
+}
+
+test "a bolt's place counts the columns that the diagram takes on the screen" {
+  plan = Plan.from_json(example_source.replace("│ [A1]", each("車[A1]", "e\u{301} [A1]")))
+  expect plan.bolts[0].place.column == 2
+}

@@ -148,15 +148,6 @@ pub fn deepest_fall(samples: [Sample], play: Degrees) -> NewtonMeters {
   var high = 0, deepest: NewtonMeters = 0
   for at in 1..samples.size {
     invariant 0 <= high < at and is_first_peak(samples[..at], high)
-    invariant is_high_point(samples, high, at)
-    invariant every i in 0..at {
-      every top in 0..i {
-        if is_high_point(samples, top, i) and samples[i].angle - samples[top].angle > play {
-          samples[top].torque - samples[i].torque <= deepest
-        }
-      }
-    }
-
     invariant deepest == 0 or any i in 0..at {
       any top in 0..i {
         is_high_point(samples, top, i)

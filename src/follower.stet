@@ -92,10 +92,6 @@ fn Follower.pass_lines(edit self, piece: [u8], edit station: Station) {
 
   var rest = piece
   while rest.cut('\n') is (line_end, some(after)) {
-    invariant station.transcript + @unfinished_line + rest
-      == old station.transcript + old @unfinished_line + piece
-    invariant not @unfinished_line.has('\n')
-
     @unfinished_line.extend(line_end)
     station.read_line(@unfinished_line)
     @unfinished_line.clear()

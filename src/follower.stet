@@ -52,11 +52,18 @@ pub fn Follower.poll(edit self, path: Path, edit station: Station) -> Link {
     }
   }
 
-  // The link is live only if the file was read to its end, and no line but a comment was left over.
-  claim if result is :live {
-    (last io.File.stat returned stat and @offset == stat.size)
-      and feed.parse(@unfinished_line) is :comment
+  // Unless it fails, it reads a whole piece or gets to the file's end. The link is live exactly
+  // when it's at the end, and no line but a comment is left over.
+  claim (result is :lost(_)) == (Follower.read_piece failed _)
+  claim if result is not :lost(_) {
+    start = if Follower.is_continued_by returned true { old @offset } else { 0 }
+    last io.File.stat returned stat
+      and @offset == min(start + piece_bytes, stat.size)
+      and (result is :catching_up) == (@offset < stat.size)
+      and (result is :live) == (@offset == stat.size and feed.parse(@unfinished_line) is :comment)
   }
+
+  claim station.plan == old station.plan
 
   @read_piece(path, edit station) catch e { :lost(e.unquoted()) }
 }

@@ -6,6 +6,11 @@
   in pulls of `rehit_angle` or less can therefore still pass.
 - **Is a last pull a second hit if it seats just beyond `rehit_angle`, and slips back inside it with
   `seat_torque`?** We say yes, to keep rule 2: where it would have been Good, it's Tightened twice.
+- **Should an unreadable line inside a run put the car on hold?** Today it only fails that bolt. But
+  if the damage swallowed an `end`, a `car` and a `run`, the next car's work would count for this
+  one, against rules 5 and 6. A hold would stop that, at the price of one for every garbled sample.
+- **Is it stripping if the wrench turns more than `play` past its peak, and then lets go?** We say
+  yes, since the station can't tell that drop from a thread giving way.
 
 ## Rules that must always hold
 1. Reaching the target torque is never enough. A bolt passes only if it ran down freely, seated, and
@@ -59,6 +64,8 @@
 - Scanning the current car again does nothing. A car that comes back carries on as it left.
 - If the feed is replaced or cut, the station forgets everything and reads the new file, so rotate
   it between shifts. A feed that's missing is waited for. It has to be a file, and not a pipe.
+- A feed that's rewritten in place is noticed only if it's shorter than what was read, or the last
+  4,096 bytes that were read have changed.
 - A line counts once its line break is written. While the feed ends partway through one that isn't
   blank or a comment, a car that would be COMPLETE shows CATCHING UP.
 - The plan is read once, at the start. After a restart with a new plan, the whole feed is judged by

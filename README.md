@@ -43,7 +43,7 @@ a restart it reads the file again, so nothing is lost.
 | `612.5 21.3` | A sample: the angle in degrees, which falls when loosening, and the torque in Nm |
 | `end` | The wrench has stopped |
 
-Blank lines, and those that begin with `#`, are skipped.
+Blank lines, and those that begin with `#`, are skipped. Every line needs its line break.
 
 ## The plan
 
@@ -65,25 +65,59 @@ Start from [examples/plan.json](examples/plan.json). It has a diagram, with each
 
 ## What's proved
 
-- A bolt gains a pass only when a run on it ends, with no garbled line, and only if that run kept to
-  its limits for torque, rundown, drag, rise, falling from the peak, turning back and gaps. The
-  rundown and the drag include the earlier pulls that the bolt carries.
-- It never gains one if it has passed or failed since it was last loosened, or if the curve shows
-  that it was tight from the start.
-- When a pull ends and its bolt is still free, its turning and drag are added to what the bolt
-  carries. The exceptions are a loosening, which clears that, and a run that barely turned, which
-  leaves it as it was.
-- When a run that went backward ends, that bolt has no pass. That's one that turned back by more than
-  the wrench's play, or with force (NOTES.md has the exact rule). The end of any other run leaves a
-  tight bolt tight.
-- Recording a run changes no other bolt of the car, and a car that's new starts with no passes and
-  carries nothing.
-- The status is complete exactly when every bolt in the plan has a pass, the car isn't on hold, the
-  wrench isn't running, and the last look at the feed reached its end.
+**From the file to a run** (follower.stet, feed.stet)
+- While the feed's file only grows, the station gets each whole line once and in order, even if
+  reads fail. Each look that doesn't fail reads another megabyte, or gets to the end.
+- Only blank lines and comments are skipped. Any other line is read as what its words say. It's
+  called unreadable only if it isn't printable, or isn't one of the four kinds.
+- A run has all the samples between its `run` and its `end`, in order, and no others. An unreadable
+  line in between fails its bolt, and so does a run that's cut off by another run or car.
+
+**The verdict** (shape.stet, curve.stet, pulls.stet, harm.stet)
+- A curve is good exactly when it keeps to every limit in the table above, doesn't go backward, and
+  wasn't tight from the start. That includes dips before the peak, and the final slope.
+- That holds for a rundown in any number of pulls: their turning is added up, and drag in any of
+  them counts unless it's in the last `seating_angle` of the whole. Barely turned runs aren't pulls.
+- A seated bolt that loses more than `max_fall` and turns on beyond the play never passes, whatever
+  it reaches afterward. Nor does one that turns a quarter of `max_rise` past its peak, unless
+  `min_final_slope` is 0.
+- A forward run with no gaps that seats beyond `rehit_angle` is Crossed thread exactly when its
+  rundown was short or dragged, and otherwise Stripped thread exactly when its rise fell or
+  flattened. Any other fault that it's given is one that it has.
+
+**Bolts and cars** (station.stet, car.stet)
+- A bolt gains a pass exactly when an ungarbled run on it ends with a good curve, and it hasn't
+  passed or failed since it was last loosened.
+- A run that went backward leaves its bolt with no pass (NOTES.md has the exact rule), and no other
+  run frees a tight bolt. A loosening clears the rundown, and a Not seated pull on a free bolt adds
+  to it and leaves it loose. A run that barely turned, or a harmless second hit on a tight bolt,
+  leaves it as it was. Apart from those, a run without a good curve fails the bolt.
+- No line changes another bolt or another car. A new car starts with nothing, and one that comes
+  back has the bolts, rundowns and hold that it left with.
+- A car that has left is in the unfinished list, once, exactly when it's on hold or short of a pass.
+- A car goes on hold in just the cases that NOTES.md lists. No later line lifts the hold, or changes
+  its reason.
+
+**The screen** (app.stet, banner.stet, bolts.stet)
+- The banner's headline is COMPLETE, and it's green, exactly when every bolt in the plan has a pass,
+  the car isn't on hold, the wrench isn't running, and the last look at the feed reached its end
+  with nothing but a comment half written.
+- The other headlines follow from the feed, the hold and the bolts, and REWORK names just the loose
+  and failed ones. The count is of the current car's passes, out of the plan's bolts.
+- The diagram has each bolt's own mark and name, at the place that the plan holds for it.
 
 ## What's only tested
 
-That good curves do pass, in one pull or several, which name a fault gets, the final slope, dips
-before the peak, and that a harmless second hit keeps its pass. So are reading the plan and the feed,
-gathering a run's samples, when a car is put on hold, cars that leave and come back, the trends, the
-demo and all of the drawing. The curves in the tests are made up, and none came from a real wrench.
+- The proofs about the screen stop at the text and colors that are put on a canvas. The layout, what
+  a small terminal cuts off, the shapes of the large digits, the plot, the rework list, the other
+  two pages and the keys are only tested. So is main's loop, which joins the feed to the screen.
+- Noticing that the feed was replaced or cut.
+- Reading the plan, which gives each bolt its limits and its place. It's proved to have a bolt and
+  no name twice, and the rules between its limits are checked when it's read.
+- The name of a fault in a run that never seats or has a gap, and which name a rise with several
+  faults gets.
+- The order of the unfinished list, the trends, and the demo.
+
+src/shift.tests plays random shifts from the file to the screen, against a plain account of the rules.
+The curves in the tests are made up, and none came from a real wrench. No proof says that the
+engineer's limits are the right ones.

@@ -1,6 +1,8 @@
 // Damage to the feed never makes a car complete (rules 5 and 6 in NOTES.md).
-import ./fixtures { good_runs, loosening, run_on }
+import ./fixtures { good_runs, loosening, run_on, sparse_run_on, two_bolts }
+import ./plan { Plan }
 import ./screens { screen_after }
+import ./station { Station }
 
 // Joins two parts of a feed, with zeros over the last lines of one and the first lines of the
 // other.
@@ -20,4 +22,48 @@ test "a car isn't completed by the next one's work, if damage in a run hid the s
   lines = damaged_between("car V1\n" + good_runs("B1"), "car V2\n" + good_runs("B1"))
   expect screen_after(lines + redo_b1() + good_runs("A1 A2 A3 A4 B2 B3 B4"))
     .contains("HOLD: CHECK BY HAND   Car V1")
+}
+
+// Returns each thing that can come next at a station with the two bolts. The scan is of a new car.
+// What damage can do to one that comes back is a question in NOTES.md.
+fn any_step(new_car: Str) -> Text {
+  each("car {new_car}\n", tighten("L"), tighten("R"), loosen("L"), loosen("R"))
+}
+
+fn tighten(bolt: Str) -> Text { sparse_run_on(bolt, "0 1, 50 1, 100 8, 150 47") }
+
+fn loosen(bolt: Str) -> Text { sparse_run_on(bolt, "0 0, -4 -40, -150 0") }
+
+// Returns the car that's complete after each line, if there is one, by where that line ends.
+fn complete_cars(plan: Plan, lines: Str) -> Map<Int, Text> {
+  var station = Station.new(plan), complete = Map<Int, Text>(), at = 0
+  for line in lines.lines() {
+    station.read_line(line)
+    at += line.size + 1
+    if station.is_complete() and station.car is some(car) { complete[at] = car.id }
+  }
+
+  complete
+}
+
+test "wherever zeros cover the feed, a car is complete only when it would be without them" {
+  plan = Plan.from_json(two_bolts)
+  redone = each("L", "R")
+  lines = "car V1\n"
+    + tighten("L")
+    + tighten("R")
+    + any_step("V2")
+    + any_step("V3")
+    + loosen(redone)
+    + tighten(redone)
+  truth = complete_cars(plan, lines)
+
+  // The zeros run from the last character of any line to the last character of any other.
+  ends = List.filled_by(lines.size, at => at).filter(at => lines[at] == '\n')
+  for i, first in ends {
+    for last in ends[i..] {
+      damaged = lines[..first - 1] + "\x00".repeat(last - first + 1) + lines[last..]
+      for at, id in complete_cars(plan, damaged) { expect truth.get(at) == id }
+    }
+  }
 }

@@ -19,6 +19,13 @@ pub const m10 = Limits {
   max_step: 10,
 }
 
+// With two bolts and short curves, a few random steps are enough to complete a car.
+pub const two_bolts = `{"station": "S", "diagram": ["[L] [R]"], "joints": [{"name": "J",`
+  + `"bolts": ["L", "R"], "limits": {"seat_torque": 8, "target_torque": 45, "max_torque": 52,`
+  + `"min_rundown": 100, "max_rundown": 200, "max_drag": 4, "seating_angle": 10, "min_rise": 50,`
+  + `"max_rise": 60, "max_fall": 4, "min_final_slope": 0.2, "rehit_angle": 15, "play": 2,`
+  + `"max_step": 50}}]}`
+
 // Returns a sample for each degree along the straight lines through these (angle, torque) corners.
 pub fn through(corners: [(Int, Int)]) -> List<Sample> {
   var samples = List<Sample>()

@@ -3,19 +3,12 @@
 // stop.
 import system { FakeDisk }
 import ./app { App }
-import ./fixtures { sparse_run_on }
+import ./fixtures { sparse_run_on, two_bolts }
 import ./follower { Follower }
 import ./plan { Plan }
 import ./screens { render }
 
 with Fs, Disk, FileInfo, FileControl = FakeDisk.new()
-
-// With two bolts and short curves, a few random steps are enough to complete a car.
-const two_bolts = `{"station": "S", "diagram": ["[L] [R]"], "joints": [{"name": "J",`
-  + `"bolts": ["L", "R"], "limits": {"seat_torque": 8, "target_torque": 45, "max_torque": 52,`
-  + `"min_rundown": 100, "max_rundown": 200, "max_drag": 4, "seating_angle": 10, "min_rise": 50,`
-  + `"max_rise": 60, "max_fall": 4, "min_final_slope": 0.2, "rehit_angle": 15, "play": 2,`
-  + `"max_step": 50}}]}`
 
 table Work  | samples: Str                  | turn: Int {
   tighten   | "0 1, 50 1, 100 8, 150 47"    | 100

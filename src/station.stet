@@ -286,6 +286,9 @@ fn Station.apply(edit self, event: Event) {
       and (after.hold is not none) == (before.hold is not none or (old self).is_lost_by(event))
   }
 
+  // A line that can't be read may have been any number of lines, about any bolt or the next car.
+  claim if event is :unreadable and @car is some(after) { after.hold is not none }
+
   // A car that the station hasn't seen before starts with no passes, no turning and no hold.
   claim if @car is some(after) and old @car?.id != after.id and not (old @departed).has(after.id) {
     after.accepted() == 0 and after.hold is none and every bolt in after.bolts { bolt is :waiting }

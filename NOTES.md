@@ -6,9 +6,6 @@
   in pulls of `rehit_angle` or less can therefore still pass.
 - **Is a last pull a second hit if it seats just beyond `rehit_angle`, and slips back inside it with
   `seat_torque`?** We say yes, to keep rule 2: where it would have been Good, it's Tightened twice.
-- **Should an unreadable line inside a run put the car on hold?** Today it only fails that bolt. But
-  if the damage swallowed an `end`, a `car` and a `run`, the next car's work would count for this
-  one, against rules 5 and 6. A hold would stop that, at the price of one for every garbled sample.
 - **Is it stripping if the wrench turns more than `play` past its peak, and then lets go?** We say
   yes, since the station can't tell that drop from a thread giving way.
 
@@ -56,9 +53,9 @@
   either direction somewhere behind its start. If it went forward by more than `rehit_angle` too, it
   fails the bolt. Any other run is judged, drawn and labelled as a forward one.
 - A run that goes backward is drawn as backward only if it ends behind its start.
-- An unreadable line inside a run fails that bolt. The whole car is put on hold by an unreadable
-  line elsewhere, a sample or an `end` outside a run, an unknown bolt, or a run that never ends. A
-  hold stays with that car for good.
+- The car is put on hold by any unreadable line, a sample or an `end` outside a run, an unknown bolt,
+  or a run that never ends. A hold stays with that car for good. An unreadable line inside a run
+  also fails that bolt.
 - Runs before the first car are drawn and go into the trends, but count for no car, and carry
   nothing from pull to pull.
 - Scanning the current car again does nothing. A car that comes back carries on as it left.

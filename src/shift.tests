@@ -84,7 +84,10 @@ fn take_step(edit cars: List<ModelCar>, step: Step) {
         else ModelCar { id, bolts: [ModelBolt {}, ModelBolt {}] }
       cars = cars.filter(each => each.id != id) + [car]
     }
-    :work(side, work) => cars[here].bolts[Int(side)] = cars[here].bolts[Int(side)].after(work)
+    :work(side, work) => {
+      cars[here].bolts[Int(side)] = cars[here].bolts[Int(side)].after(work)
+      if work is :garble { cars[here].is_held = true }
+    }
     :redo(side) => cars[here].bolts[Int(side)] = ModelBolt { mark: '✓' }
     :redo_both => for edit bolt in cars[here].bolts { bolt = ModelBolt { mark: '✓' } }
     :trouble(trouble) => {

@@ -98,7 +98,8 @@ spec fn Station.is_interrupted_by(self, event: Event) -> Bool {
 // Says whether this line shows that lines were lost, or could have been about any bolt.
 spec fn Station.is_lost_by(self, event: Event) -> Bool {
   @is_interrupted_by(event) or match event {
-    :unreadable | :sample(_) | :end => @run is none
+    :unreadable => true
+    :sample(_) | :end => @run is none
     :run(name) => every bolt in @plan.bolts { bolt.name != name }
     :car(_) | :comment => false
   }
@@ -304,8 +305,8 @@ fn Station.apply(edit self, event: Event) {
     :end => @finish_run(@run.take() else return @lose_track("a run ended that never began"))
     :comment => {}
     :unreadable => {
-      edit run = @run else return @lose_track("it can't be read")
-      run.is_damaged = true
+      @lose_track("it can't be read")
+      if edit @run is some(run) { run.is_damaged = true }
     }
   }
 }

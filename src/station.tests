@@ -47,9 +47,10 @@ test "a car that leaves unfinished is listed until it comes back" {
   expect back.unfinished_ids == ["V3"]
 }
 
-test "a garbled sample costs just that bolt its pass" {
+test "a garbled sample fails its bolt, and puts the car on hold" {
   station = after(complete_car("V1") + run_on("A1", second_hit).replace("end", "5 4?\nend"))
-  expect station.current().bolts[0] == :failed(:bad_data) and station.current().hold is none
+  expect station.current().bolts[0] == :failed(:bad_data) and station.current().accepted() == 7
+  expect station.current().hold is not none
 }
 
 test "trouble that could concern any bolt puts the car on hold" {

@@ -1,5 +1,5 @@
 // Damage to the feed never makes a car complete (rules 5 and 6 in NOTES.md).
-import ./fixtures { good_runs, loosening, run_on, sparse_run_on, two_bolts }
+import ./fixtures { complete_car, good_runs, loosening, run_on, sparse_run_on, two_bolts }
 import ./plan { Plan }
 import ./screens { screen_after }
 import ./station { Station }
@@ -66,4 +66,9 @@ test "wherever zeros cover the feed, a car is complete only when it would be wit
       for at, id in complete_cars(plan, damaged) { expect truth.get(at) == id }
     }
   }
+}
+
+test "zeros that begin in a comment aren't skipped with it" {
+  torn = "# shift ch" + "\x00".repeat(4096) + "# restarted\n"
+  expect screen_after(complete_car("V1") + torn).contains("HOLD")
 }

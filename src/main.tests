@@ -34,8 +34,8 @@ test "it waits for the feed, follows it, and says when it's gone" with scenarios
 }
 
 test "a car isn't called complete while the feed stops partway through a line" with scenarios {
-  // The last is what a power cut can leave in place of the newest lines.
-  torn = each("run A1", "car V2", "\x00".repeat(100))
+  // Zeros are what a power cut can leave in place of the newest lines.
+  torn = each("run A1", "car V2", "\x00".repeat(100), "# shift ch" + "\x00".repeat(100))
   scenarios.run(main, autostart: false, () => {
     write_file("feed", complete_car("V1"))
     display = start_watching()

@@ -27,7 +27,7 @@ test "a car isn't completed by the next one's work, if damage in a run hid the s
 // Returns each thing that can come next at a station with the two bolts. The scan is of a new car.
 // What damage can do to one that comes back is a question in NOTES.md.
 fn any_step(new_car: Str) -> Text {
-  each("car {new_car}\n", tighten("L"), tighten("R"), loosen("L"), loosen("R"))
+  each("car {new_car}\n", "# a note\n", tighten("L"), tighten("R"), loosen("L"), loosen("R"))
 }
 
 fn tighten(bolt: Str) -> Text { sparse_run_on(bolt, "0 1, 50 1, 100 8, 150 47") }

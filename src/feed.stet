@@ -30,6 +30,9 @@ pub fn parse(line: [u8]) -> Event {
     line.utf8() is some(text) and spells(text.words().list(), result)
   }
 
+  // Zeros stand where data was lost, so they're never overlooked, wherever they are in a line.
+  claim if line.has(0) { result is :unreadable }
+
   // A printable line that spells an event is never called unreadable.
   claim if result is :unreadable and line.utf8() is some(text) {
     text.chars.any(char => char.is_unsafe_to_print() and not char.is_space())

@@ -43,7 +43,8 @@ a restart it reads the file again, so nothing is lost.
 | `612.5 21.3` | A sample: the angle in degrees, which falls when loosening, and the torque in Nm |
 | `end` | The wrench has stopped |
 
-Blank lines, and those that begin with `#`, are skipped. Every line needs its line break.
+Blank lines, and those that begin with `#`, are skipped. Every line needs its line break. A line
+that can't be read puts the car on hold, and so does a zero byte, even in a comment.
 
 ## The plan
 

@@ -25,7 +25,8 @@ spec fn spells(words: [Str], event: Event) -> Bool {
 pub fn parse(line: [u8]) -> Event {
   // Only a blank line or a comment is skipped. Any other is unreadable, unless it has just the
   // words of its event.
-  claim (result is :comment) == (line.trim().size == 0 or line.trim()[0] == '#')
+  claim (result is :comment)
+    == ((line.trim().size == 0 or line.trim()[0] == '#') and not line.has(0))
   claim if result is not :comment | :unreadable {
     line.utf8() is some(text) and spells(text.words().list(), result)
   }
@@ -54,7 +55,10 @@ pub fn parse(line: [u8]) -> Event {
   }
 }
 
-pub fn is_skipped(line: [u8]) -> Bool { line.trim().is_empty() or line.trim().starts_with("#") }
+// A comment may be in any encoding, so only zeros show that it's damaged.
+pub fn is_skipped(line: [u8]) -> Bool {
+  (line.trim().is_empty() or line.trim().starts_with("#")) and not line.has(0)
+}
 
 fn parse_sample(angle: Str, torque: Str) -> Sample? {
   Sample.rounded(try angle.to_float(), try torque.to_float())
@@ -69,7 +73,8 @@ expect parse(each("", " \r", "# shift change")) == :comment
 expect parse(each("car", "car A B", "end 1", "1", "1 2 3", "1 nan", "1e9 1", "1 1e7"))
   == :unreadable
 
-expect parse("car A\x00\x00") == :unreadable
+expect parse(['#', '4', '5', 0xb0]) == :comment
+expect parse(each("car A\x00\x00", "\x00", "# shift\x00")) == :unreadable
 expect parse(['c', 'a', 'r', ' ', 0xff]) == :unreadable
 
 test "every sample reads back exactly" (sample: Sample) {

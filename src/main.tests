@@ -1,7 +1,7 @@
 // These tests run the real main on a simulated machine, so waiting takes no time.
 import extra/tui
 import server/scenarios { HostProcess, becomes_true, run_command, start_command, write_file }
-import ./fixtures { complete_car, loosening, run_on }
+import ./fixtures { complete_car, crossed, good_runs, loosening, run_on }
 
 const example_plan: [u8] = embed "../examples/plan.json"
 
@@ -44,6 +44,23 @@ test "a car isn't called complete while the feed stops partway through a line" w
     expect shows(display, "CATCHING UP   Car V1   8 of 8")
     write_file("feed", complete_car("V1") + "# a comment that isn't finished")
     expect shows(display, "COMPLETE")
+    display.type_text("q")
+    expect display.wait_for_exit(1s) == 0
+  })
+}
+
+test "a bolt that was picked doesn't hide the newest curve after the feed is replaced"
+    with scenarios {
+  scenarios.run(main, autostart: false, () => {
+    write_file("feed", "car V1\n" + good_runs("A1 A2"))
+    display = start_watching()
+    expect shows(display, "A2: M12")
+    display.type_text("\x1b[D")
+    expect shows(display, "A1: M12")
+    write_file("feed", "car V2\n" + good_runs("B1"))
+    expect shows(display, "B1: M10")
+    write_file("feed", "car V2\n" + good_runs("B1") + run_on("B2", crossed))
+    expect shows(display, "Crossed thread, peak")
     display.type_text("q")
     expect display.wait_for_exit(1s) == 0
   })

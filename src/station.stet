@@ -21,6 +21,7 @@ pub type Station {
   pub readonly car: Car? = none,
   // The run that's under way.
   pub readonly run: Run? = none,
+  // This counts on when the feed is replaced, so that no two runs have the same number.
   pub readonly runs_started: Int = 0,
   pub readonly newest: JudgedRun? = none,
   // The last run on each bolt since this car arrived.
@@ -49,14 +50,14 @@ pub type Station {
   // No method forgets a car, lifts its hold or changes the reason.
   claim every method { keeps_holds(old self, self) }
 
-pub fn Station.new(take plan: Plan) -> Station {
+pub fn Station.new(take plan: Plan, runs_started: Int = 0) -> Station {
   claim result.plan == plan
     and result.car is none
     and result.run is none
     and result.departed.is_empty()
     and result.transcript.size == 0
 
-  Station { plan }
+  Station { plan, runs_started }
 }
 
 // A run that's under way may yet turn out to be a loosening.

@@ -1,4 +1,4 @@
-import ./fixtures { complete_car, good_runs }
+import ./fixtures { complete_car, good_runs, numbered_plan, run_on, second_hit }
 import ./screens { app_after, render, screen_after }
 
 test "each large digit looks like itself" {
@@ -28,4 +28,15 @@ test "the whole strip turns green for a complete car, on every page, and not whi
     expect row.sum(run => run.text.char_count()) == 80
     expect row.all(run => run.style.background == color)
   }
+}
+
+test "a list of rework that doesn't fit says so, and doesn't end in part of a name" {
+  lines = "car V1\n" + List.filled_by(15, at => run_on("B{at + 10}", second_hit)).join("")
+  var app = app_after(lines, numbered_plan(24, per_row: 6))
+  expect render(edit app).text().lines()[3].ends_with("redo B10 B11 B12 B13 B14 B15 B16 B17 B18 …")
+}
+
+test "a count that doesn't fit isn't cut down to another number" {
+  var app = app_after("car WVWZZZ1JZXW000001-REWORK1\nend\n", numbered_plan(12, per_row: 6))
+  expect render(edit app).text().lines()[2].ends_with("Car WVWZZZ1JZXW000001-REWORK1   0 of …")
 }

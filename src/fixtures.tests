@@ -1,6 +1,8 @@
 // Curves and limits that several modules' tests share.
+import json
 import ./curve { Sample }
 import ./limits { Angle, Limits, Torque }
+import ./plan { Plan }
 
 pub const m10 = Limits {
   seat_torque: 8,
@@ -25,6 +27,16 @@ pub const two_bolts = `{"station": "S", "diagram": ["[L] [R]"], "joints": [{"nam
   + `"min_rundown": 100, "max_rundown": 200, "max_drag": 4, "seating_angle": 10, "min_rise": 50,`
   + `"max_rise": 60, "max_fall": 4, "min_final_slope": 0.2, "rehit_angle": 15, "play": 2,`
   + `"max_step": 50}}]}`
+
+// Returns a plan of M10 bolts that are named B1, B2 and so on.
+pub fn numbered_plan(count: Size, per_row: Size) -> Plan {
+  bolts = List.filled_by(count, at => "B{at + 1}")
+  diagram = bolts.map(bolt => "[{bolt}]").chunks(per_row).map(row => row.join(" "))
+  joint = "\{\"name\": \"M10\", \"bolts\": {json.encode(bolts)}, \"limits\": {json.encode(m10)}}"
+  Plan.from_json(
+    "\{\"station\": \"S\", \"diagram\": {json.encode(diagram)}, \"joints\": [{joint}]}"
+  )
+}
 
 // Returns a sample for each degree along the straight lines through these (angle, torque) corners.
 pub fn through(corners: [(Int, Int)]) -> List<Sample> {

@@ -39,3 +39,8 @@ test "a bolt that hasn't seated has only a rundown" {
 test "any samples can be drawn at any size" (samples: List<Sample>, columns: u8, rows: u8) {
   expect drawn(samples, (columns, rows % 40)) succeeds
 }
+
+test "in a narrow plot, the rise's figure doesn't cover the rundown's" {
+  picture = drawn(through([(0, 1), (1190, 1), (1200, 8), (1260, 47), (1500, 10)]), (35, 10))
+  expect picture.contains("rundown 1200°") and picture.contains("rise 300°")
+}

@@ -5,8 +5,8 @@ import ./app { App }
 import ./plan { Plan }
 import ./view
 
-pub fn app_after(lines: Str) -> App {
-  var app = App { ..App.new(Plan.example()), link: :live }
+pub fn app_after(lines: Str, plan: Plan = Plan.example()) -> App {
+  var app = App { ..App.new(plan), link: :live }
   for line in lines.lines() { app.station.read_line(line) }
   app
 }

@@ -2,6 +2,7 @@
 import extra/term_ui as ui
 import extra/tui { Color, Frame, Style }
 import ./app { App, Status }
+import ./words
 
 data Message { headline: Str, detail: Text, color: Color }
 
@@ -91,15 +92,15 @@ fn draw(edit frame: Frame, app: App) {
   claim before Frame.put(_, _, _, _, style) { style.background == message(app).color }
 
   // The words are the message's, and the count is of the bolts that have passed, out of the plan's.
-  claim any Frame.put(_, _, row, text, _) returned _ { row == 2 and text == message(app).detail }
+  claim any words.put(_, _, row, text, _) returned _ { row == 2 and text == message(app).detail }
   claim if app.station.car is some(car) {
     passes = car.bolts.count(bolt => bolt is :passed)
     required = app.station.plan.bolts.size
-    (any Frame.put(_, _, row, text, _) returned _ {
+    (any words.put(_, _, row, text, _) returned _ {
       row == 1 and text == "{message(app).headline}   Car {car.id}   {passes} of {required} passed"
     }) and any draw_large(_, text, _) returned _ { text == "{passes}/{required}" }
   } else {
-    any Frame.put(_, _, row, text, _) returned _ { row == 1 and text == message(app).headline }
+    any words.put(_, _, row, text, _) returned _ { row == 1 and text == message(app).headline }
   }
 
   shown = message(app)
@@ -114,8 +115,8 @@ fn draw(edit frame: Frame, app: App) {
     headline.add("   Car {car.id}   {car.accepted()} of {car.bolts.size} passed")
   }
 
-  frame.put(text_column, 1, headline, Style { ..style, bold: true })
-  frame.put(text_column, 2, shown.detail, style)
+  words.put(edit frame, text_column, 1, headline, Style { ..style, bold: true })
+  words.put(edit frame, text_column, 2, shown.detail, style)
 }
 
 fn draw_large(edit frame: Frame, text: Str, style: Style) {

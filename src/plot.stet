@@ -6,6 +6,7 @@ import ./dots { Dots }
 import ./limits { Degrees, Limits, NewtonMeters }
 import ./rundown { Rundown }
 import ./shape
+import ./words
 
 const label_columns = 5
 const guide_style = Style { dim: true }
@@ -139,15 +140,20 @@ fn label_angles(
   (row, start) = (frame.rows - 1, samples[0].angle)
   if is_backward(limits, samples) {
     back = start - samples[samples.size - 1].angle
-    return frame.put(label_columns, row, "◀ {whole_degrees(back)} backward", Style {})
+    return words.put(edit frame, label_columns, row, "◀ {whole_degrees(back)} backward", Style {})
   }
 
-  furthest = curve.furthest_angle(samples)
-  turned = rundown_figure(limits, earlier, samples, seat)
-  frame.put(label_columns, row, "rundown {whole_degrees(turned)}", Style {})
-  seated_at = seat?.angle else return
-  rise = "▲ seat, rise {whole_degrees(furthest - seated_at)}"
-  frame.put(label_columns + axes.x(seated_at) / 2, row, rise, Style {})
+  rundown = "rundown {whole_degrees(rundown_figure(limits, earlier, samples, seat))}"
+  seated_at = seat?.angle else return words.put(edit frame, label_columns, row, rundown, Style {})
+  rise = "rise {whole_degrees(curve.furthest_angle(samples) - seated_at)}"
+
+  // The mark has to be under the seat, so it's left out if the figures have no room around it.
+  seat_column = axes.x(seated_at) / 2
+  marked = rundown.pad_end(seat_column) + "▲ seat, {rise}"
+  has_room =
+    rundown.char_count() < seat_column and label_columns + marked.char_count() <= frame.columns
+  figures = if has_room { marked } else { "{rundown}, {rise}" }
+  words.put(edit frame, label_columns, row, figures, Style {})
 }
 
 // A run shows its own angle if there are no earlier pulls, or if it goes backward and so doesn't

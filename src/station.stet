@@ -218,6 +218,28 @@ fn Station.apply(edit self, event: Event) {
       }
   }
 
+  // It's shown with the rundown that it was judged by, and under its curve's name. A good curve on
+  // a tight bolt is the exception.
+  claim if event is :end and old @run is some(run) and @newest is some(judged) {
+    judged.earlier == (old self).rundown_of(run.bolt)
+      and if run.is_damaged {
+        judged.shape is :bad_data
+      } else {
+        found = shape.judge(@plan.bolts[run.bolt].limits, judged.earlier, run.samples)
+        judged.shape == found or (found is :good and judged.shape is :already_tight)
+      }
+  }
+
+  // A failed bolt has the fault that this run is shown with, or the one that it had already.
+  claim if event is :end
+      and old @run is some(run)
+      and old @car is some(before)
+      and @car is some(after) {
+    if after.bolts[run.bolt] is :failed(fault) {
+      @newest?.shape == fault or before.bolts[run.bolt] == :failed(fault)
+    }
+  }
+
   // A bolt that was turned backward has no pass once that run has ended, and no other run frees a
   // tight one.
   claim if event is :end and old @run is some(run) and @car is some(after) {

@@ -1,13 +1,34 @@
 # Notes
 
 ## Open questions
-- **Should drag in a Barely turned run count?** The ticket says that such a run adds nothing to the
-  rundown, so we ignore its torque as well as its angle. A bolt that's nudged through a tight spot
-  in pulls of `rehit_angle` or less can therefore still pass.
+The examples are on B1 of the example plan. Each says what the station does today.
+
+- **Can the controller number its lines?** Lines that vanish without a trace can't be detected, which
+  limits rules 5 and 6. If they run from the middle of one run to the middle of another, that bolt
+  shows Bad data or Changed direction at most, and a loosening or a scan among them goes unseen. So
+  does a line that's joined to a half-written comment. Numbers would show all of those. Short of
+  that, a gap wider than `max_step` could hold the car.
+- **Should a car that comes back be held if the station lost track while it was away?** It comes back
+  as it left. So if its return scan is garbled, and a bolt is loosened, the other car is held, and
+  this one shows COMPLETE when it's scanned again. A hold would stop that, but would also hold
+  returning cars that nobody touched.
+- **Should a Barely turned run count toward `max_drag` and `max_rundown`?** The owner's rule is that
+  it adds nothing, which leaves a hole in rule 7. Twenty nudges of 15° at 7 Nm and then a good curve
+  pass, where the same 300° in one pull is Crossed thread. Counting their drag would stop that.
+- **Should a slight loosening forget drag?** Any loosening does. A bolt that drags for 300°, is
+  backed off 3° and then runs a good curve passes. The drag could be kept until it's backed out.
+- **Should second hits add up?** Each is judged alone, and needn't reach the target. A bolt keeps its
+  pass through twenty hits that each turn 15° at 46 Nm, or one that turns 14° at only 9 Nm. The
+  alternative is a limit on their total angle, and a least slope.
+- **Where does a rise end, if the wrench coasts as it lets go?** At its furthest angle. So 2° of
+  coasting passes a rise of 38°, fails one of 79°, and shows Stripped thread where a good rise is
+  only 6°. Turning more than `play` past the peak and then letting go is Stripped thread too, since
+  the station can't tell it from a thread giving way. The rise could end where the torque drops.
 - **Is a last pull a second hit if it seats just beyond `rehit_angle`, and slips back inside it with
   `seat_torque`?** We say yes, to keep rule 2: where it would have been Good, it's Tightened twice.
-- **Is it stripping if the wrench turns more than `play` past its peak, and then lets go?** We say
-  yes, since the station can't tell that drop from a thread giving way.
+- **Is the feed ever rewritten in place, or replaced with a car at the station?** We assume not. An
+  edit in place can go unseen until a restart, and a new feed forgets that car's hold and drag (see
+  below). The station could check the whole file, and carry its cars over to the next one.
 
 ## Rules that must always hold
 1. Reaching the target torque is never enough. A bolt passes only if it ran down freely, seated, and
@@ -67,6 +88,8 @@
   blank or a comment, a car that would be COMPLETE shows CATCHING UP.
 - The plan is read once, at the start. After a restart with a new plan, the whole feed is judged by
   the new limits.
+- Text that doesn't fit in the banner or under the plot is cut between words, and ends in an
+  ellipsis.
 - Samples are rounded to hundredths. One beyond a million Nm or 100 million degrees is unreadable.
 - Trends compare the last 100 tightenings with the 100 before, or half with half until there are 200.
   A shape is rising if its count grew by at least twice the square root of the two counts' sum, as

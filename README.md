@@ -14,6 +14,8 @@ becoming more common.
 
 The demo has a pretend wrench, which works by itself until you press one of the keys on its bottom
 row. The last command shows a car with B1 passed and B2 crossed. Use a terminal of at least 80 by 24.
+A diagram that's larger than the example's 26 by 6 takes its room from the plot and the rework list,
+so give it a terminal that's as much larger.
 
 | Key | What it does |
 |-|-|
@@ -68,9 +70,11 @@ Start from [examples/plan.json](examples/plan.json). It has a diagram, with each
 
 **From the file to a run** (follower.stet, feed.stet)
 - While the feed's file only grows, the station gets each whole line once and in order, even if
-  reads fail. Each look that doesn't fail reads another megabyte, or gets to the end.
-- Only blank lines and comments are skipped. Any other line is read as what its words say. It's
-  called unreadable only if it isn't printable, or isn't one of the four kinds.
+  reads fail. Each look that doesn't fail reads a megabyte, or gets to the end. That it carries on
+  from the last look, and doesn't start again as for a new file, is only tested.
+- Only blank lines and comments are skipped, and no line with a zero byte is. Any other line is read
+  as what its words say. It's called unreadable only if it isn't printable, or isn't one of the four
+  kinds.
 - A run has all the samples between its `run` and its `end`, in order, and no others. An unreadable
   line in between fails its bolt, and so does a run that's cut off by another run or car.
 
@@ -93,11 +97,14 @@ Start from [examples/plan.json](examples/plan.json). It has a diagram, with each
   run frees a tight bolt. A loosening clears the rundown, and a Not seated pull on a free bolt adds
   to it and leaves it loose. A run that barely turned, or a harmless second hit on a tight bolt,
   leaves it as it was. Apart from those, a run without a good curve fails the bolt.
+- A run that ends is given its curve's verdict, except that a garbled one is Bad data, and a good
+  curve on a tight bolt is Already tight. A bolt that it leaves failed has that fault, or the one
+  that it had before.
 - No line changes another bolt or another car. A new car starts with nothing, and one that comes
   back has the bolts, rundowns and hold that it left with.
 - A car that has left is in the unfinished list, once, exactly when it's on hold or short of a pass.
-- A car goes on hold in just the cases that NOTES.md lists. No later line lifts the hold, or changes
-  its reason.
+- A car goes on hold in just the cases that NOTES.md lists, which include any unreadable line. No
+  later line lifts the hold, or changes its reason.
 
 **The screen** (app.stet, banner.stet, bolts.stet)
 - The banner's headline is COMPLETE, and it's green, exactly when every bolt in the plan has a pass,
@@ -109,10 +116,10 @@ Start from [examples/plan.json](examples/plan.json). It has a diagram, with each
 
 ## What's only tested
 
-- The proofs about the screen stop at the text and colors that are put on a canvas. The layout, what
-  a small terminal cuts off, the shapes of the large digits, the plot, the rework list, the other
-  two pages and the keys are only tested. So is main's loop, which joins the feed to the screen.
-- Noticing that the feed was replaced or cut.
+- The proofs about the screen stop at the text and colors that are put on a canvas. The layout, how
+  text that doesn't fit is shortened, the shapes of the large digits, the plot, the rework list, the
+  other two pages and the keys are only tested. So is main's loop, which joins the feed to the screen.
+- Telling a feed that has grown from one that was replaced or cut.
 - Reading the plan, which gives each bolt its limits and its place. It's proved to have a bolt and
   no name twice, and the rules between its limits are checked when it's read.
 - The name of a fault in a run that never seats or has a gap, and which name a rise with several
@@ -120,5 +127,7 @@ Start from [examples/plan.json](examples/plan.json). It has a diagram, with each
 - The order of the unfinished list, the trends, and the demo.
 
 src/shift.tests plays random shifts from the file to the screen, against a plain account of the rules.
+src/damage.tests covers stretches of a feed with zeros, and checks that no car is complete by mistake.
+The proofs are about the lines that are in the file, so they can't show that none went missing.
 The curves in the tests are made up, and none came from a real wrench. No proof says that the
 engineer's limits are the right ones.

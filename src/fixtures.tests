@@ -82,6 +82,8 @@ pub fn sparse_run_on(bolt: Str, samples: Str) -> Text {
 // Returns the feed's lines for one run.
 pub fn run_on(bolt: Str, corners: [(Int, Int)]) -> Text { sampled_run_on(bolt, through(corners)) }
 
+pub fn on_b1(corners: [(Int, Int)]) -> Text { run_on("B1", corners) }
+
 pub fn sampled_run_on(bolt: Str, samples: [Sample]) -> Text {
   lines = samples.map(sample => "{sample.angle} {sample.torque}\n").join("")
   "run {bolt}\n{lines}end\n"

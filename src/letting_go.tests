@@ -1,24 +1,10 @@
 // Letting go of the trigger doesn't change a verdict. These tests go from the feed to the screen.
-import ./car { Bolt }
 import ./curve { Sample }
 import ./fixtures {
-  finish, good_runs, run_on, sampled_run_on, second_hit, sparse_run_on, stop, through,
+  finish, good_runs, on_b1, run_on, sampled_run_on, second_hit, sparse_run_on, stop, through,
 }
 import ./limits { Angle, Degrees, NewtonMeters, Torque }
-import ./screens { app_after, screen_after }
-import ./shape { Shape }
-
-fn on_b1(corners: [(Int, Int)]) -> Text { run_on("B1", corners) }
-
-// Returns the last run's shape, and the state of B1, after these lines on a new car.
-fn outcome(lines: Str) -> (Shape, Bolt) {
-  station = app_after("car V1\n{lines}").station
-  newest = station.newest else panic("there's no run")
-  car = station.car else panic("there's no car")
-  (newest.shape, car.bolts[4])
-}
-
-fn screen(lines: Str) -> Text { screen_after("car V1\n{lines}") }
+import ./screens { app_after, outcome, screen, screen_after }
 
 const dragging: List<(Int, Int)> = [(0, 0), (20, 7), (300, 7)]
 const loosen: List<(Int, Int)> = [(0, 0), (-5, -36), (-60, -1), (-900, -1)]

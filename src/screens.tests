@@ -2,7 +2,9 @@
 import extra/term_ui as ui
 import extra/tui { Frame }
 import ./app { App }
+import ./car { Bolt }
 import ./plan { Plan }
+import ./shape { Shape }
 import ./view
 
 pub fn app_after(lines: Str, plan: Plan = Plan.example()) -> App {
@@ -21,4 +23,15 @@ pub fn render(edit app: App, keys: Str = "", size: (Int, Int) = (80, 24)) -> Fra
 pub fn screen_after(lines: Str, keys: Str = "") -> Text {
   var app = app_after(lines)
   render(edit app, keys).text()
+}
+
+// Returns the text on the screen after these lines on a new car.
+pub fn screen(lines: Str) -> Text { screen_after("car V1\n{lines}") }
+
+// Returns the last run's shape, and the state of B1, after these lines on a new car.
+pub fn outcome(lines: Str) -> (Shape, Bolt) {
+  station = app_after("car V1\n{lines}").station
+  newest = station.newest else panic("there's no run")
+  car = station.car else panic("there's no car")
+  (newest.shape, car.bolts[4])
 }

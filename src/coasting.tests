@@ -1,6 +1,7 @@
 // Coasting as the wrench lets go isn't part of the rise. These tests go from the feed to the
 // screen.
-import ./fixtures { on_b1, through }
+import ./fixtures { on_b1 }
+import ./limits { Degrees, NewtonMeters }
 import ./plan { Plan }
 import ./screens { app_after, outcome, render, screen }
 
@@ -40,4 +41,31 @@ test "coasting doesn't flatten the short rise of a hard joint" {
   var app = app_after("car V1\n" + seated([(996, 48), (998, 0)]), Plan.from_json(hard_joints))
   shown = render(edit app).text()
   expect shown.contains("Good, peak") and shown.contains("rise 6°")
+}
+
+type Rise = Int where 36 <= it <= 84
+type Peak = Int where 44 <= it <= 53
+type Knee = Int where 30 <= it <= 43
+type Coast = Degrees where 0 <= it <= 2
+type Drop = NewtonMeters where 4.01 <= it <= 44
+type Coasting = List<(Coast, Drop)> where 1 <= it.size <= 4
+
+test "coasting changes no verdict, figure or trend, even if the wrench then takes hold again" (
+  rise: Rise,
+  knee: Knee,
+  peak: Peak,
+  coasting: Coasting,
+  takes_hold: Bool,
+) {
+  // The knee makes some of these rises flatten out.
+  end = 990 + rise
+  plain = seated([(end - 20, knee), (end, peak)])
+  var tail =
+    coasting.map(((coast, drop)) => { "{Degrees(end) + coast} {NewtonMeters(peak) - drop}\n" })
+
+  if takes_hold { tail.push("{end} {peak}\n") }
+  coasted = plain.replace("end\n", tail.join("") + "end\n")
+  expect outcome(coasted) == outcome(plain)
+  expect screen(coasted).contains("rise {rise}°")
+  expect app_after(coasted).station.history.trends() == app_after(plain).station.history.trends()
 }

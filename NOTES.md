@@ -20,10 +20,6 @@ The examples are on B1 of the example plan. Each says what the station does toda
 - **Should second hits add up?** Each is judged alone, and needn't reach the target. A bolt keeps its
   pass through twenty hits that each turn 15° at 46 Nm, or one that turns 14° at only 9 Nm. The
   alternative is a limit on their total angle, and a least slope.
-- **Where does a rise end, if the wrench coasts as it lets go?** At its furthest angle. So 2° of
-  coasting passes a rise of 38°, fails one of 79°, and shows Stripped thread where a good rise is
-  only 6°. Turning more than `play` past the peak and then letting go is Stripped thread too, since
-  the station can't tell it from a thread giving way. The rise could end where the torque drops.
 - **Is a last pull a second hit if it seats just beyond `rehit_angle`, and slips back inside it with
   `seat_torque`?** We say yes, to keep rule 2: where it would have been Good, it's Tightened twice.
 - **Is the feed ever rewritten in place, or replaced with a car at the station?** We assume not. An
@@ -41,6 +37,7 @@ The examples are on B1 of the example plan. Each says what the station does toda
    the station can't tell.
 7. Letting go of the trigger never earns a pass for a bolt that dragged, or ran down too little or
    too far, over its whole rundown.
+8. Coasting after the torque has dropped never counts as rise.
 
 ## Other rules
 - The wrench's controller names the bolt, as one with a position arm does. A second hit is still
@@ -61,6 +58,11 @@ The examples are on B1 of the example plan. Each says what the station does toda
 - The whole rundown is held to `min_rundown`, `max_rundown` and `max_drag`, and only its last
   `seating_angle` is spared from `max_drag`. A pull that would be Not seated is Stripped thread if
   the whole is now beyond `max_rundown`.
+- A rise ends with the last sample whose torque is no more than `max_fall` below the peak. Later
+  samples don't count toward its angle, its final slope, its figure under the plot or the trends.
+  Nor does earlier coasting, at more than `max_fall` below the highest torque so far, if the wrench
+  springs back and takes hold again. They count for all else, so letting go more than `play` past
+  the peak is Stripped thread.
 - The last quarter of a rise begins when the wrench first gets there, though it may spring back out
   of it. Its slope is from the highest torque before then, to the peak.
 - Any loosening starts the rundown afresh, and forgets its drag.

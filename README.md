@@ -59,7 +59,7 @@ Start from [examples/plan.json](examples/plan.json). It has a diagram, with each
 | `target_torque`, `max_torque` | Where the peak must be | Under torque, Over torque |
 | `min_rundown`, `max_rundown` | How far it turns before it seats, over all its pulls | Crossed, Seated late (Stripped if it never seats) |
 | `max_drag`, `seating_angle` | The most torque in the rundown, apart from that many degrees at its end | Crossed |
-| `min_rise`, `max_rise` | How far it turns after it seats | Too stiff, Too soft |
+| `min_rise`, `max_rise` | How far it turns after it seats, apart from coasting once the torque has dropped by more than `max_fall` | Too stiff, Too soft |
 | `max_fall` | How far the torque may fall while the bolt still turns | Stripped |
 | `min_final_slope` | The least Nm per degree in the last quarter of the rise | Stripped |
 | `rehit_angle` | A bolt that seats within this angle was already tight | Already tight, Tightened twice |
@@ -85,7 +85,9 @@ Start from [examples/plan.json](examples/plan.json). It has a diagram, with each
   them counts unless it's in the last `seating_angle` of the whole. Barely turned runs aren't pulls.
 - A seated bolt that loses more than `max_fall` and turns on beyond the play never passes, whatever
   it reaches afterward. Nor does one that turns a quarter of `max_rise` past its peak, unless
-  `min_final_slope` is 0.
+  `min_final_slope` is 0, or that was just the wrench coasting within its play.
+- Samples after the torque has dropped for good change neither a rise's angle nor whether it
+  flattens.
 - A forward run with no gaps that seats beyond `rehit_angle` is Crossed thread exactly when its
   rundown was short or dragged, and otherwise Stripped thread exactly when its rise fell or
   flattened. Any other fault that it's given is one that it has.

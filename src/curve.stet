@@ -166,11 +166,46 @@ pub fn deepest_fall(samples: [Sample], play: Degrees) -> NewtonMeters {
   deepest
 }
 
+// Says whether the torque at this sample is more than `fall` below an earlier one's.
+pub spec fn has_dropped(rise: [Sample], fall: NewtonMeters, at: Int) -> Bool {
+  0 <= at < rise.size and any i in 0..at { rise[i].torque - rise[at].torque > fall }
+}
+
+// Says whether `end` is the furthest sample at which the torque hasn't dropped.
+pub spec fn ends_at(rise: [Sample], fall: NewtonMeters, end: Int) -> Bool {
+  0 <= end < rise.size and not has_dropped(rise, fall, end) and every at in 0..rise.size {
+    has_dropped(rise, fall, at) or rise[at].angle <= rise[end].angle
+  }
+}
+
+// Returns how far a bolt turned after it seated. Once the torque is more than `fall` below its
+// highest so far, the wrench is only coasting, so that doesn't count.
+pub fn rise_angle(rise: [Sample], fall: TorqueLimit) -> Degrees {
+  require rise.size > 0
+  claim any end in 0..rise.size {
+    ends_at(rise, fall, end) and result == rise[end].angle - rise[0].angle
+  }
+
+  var high = 0, end = 0
+  for at in 1..rise.size {
+    invariant 0 <= high < at and every i in 0..at { rise[i].torque <= rise[high].torque }
+    invariant 0 <= end < at and not has_dropped(rise, fall, end)
+    invariant every i in 0..at {
+      has_dropped(rise, fall, i) or rise[i].angle <= rise[end].angle
+    }
+
+    if rise[at].torque > rise[high].torque { high = at }
+    if rise[high].torque - rise[at].torque <= fall and rise[at].angle > rise[end].angle { end = at }
+  }
+
+  rise[end].angle - rise[0].angle
+}
+
 // Says whether the torque grows by less than `slope` for each degree, from the sample before the
-// last quarter of the rise to its furthest angle. What counts is the highest torque so far.
-pub spec fn flattens(rise: [Sample], slope: NewtonMeters) -> Bool {
+// last quarter of the rise to its end. What counts is the highest torque so far.
+pub spec fn flattens(rise: [Sample], fall: NewtonMeters, slope: NewtonMeters) -> Bool {
   any end in 0..rise.size {
-    any quarter in 1..rise.size {
+    ends_at(rise, fall, end) and any quarter in 1..rise.size {
       starts_last_quarter(rise, quarter, end) and any high in 0..quarter {
         every sample in rise {
           (sample.torque.units - rise[high].torque.units) * 100
@@ -181,11 +216,11 @@ pub spec fn flattens(rise: [Sample], slope: NewtonMeters) -> Bool {
   }
 }
 
-// Says whether `end` is the furthest sample, and `quarter` the first that's over 3/4 of the way.
+// Says whether `quarter` is the first sample that's over 3/4 of the way to `end`.
 spec fn starts_last_quarter(rise: [Sample], quarter: Int, end: Int) -> Bool {
   0 < quarter < rise.size
     and 0 <= end < rise.size
-    and (every sample in rise { sample.angle <= rise[end].angle })
+    and rise[0].angle < rise[end].angle
     and 4 * (rise[quarter].angle - rise[0].angle) > 3 * (rise[end].angle - rise[0].angle)
     and every i in 0..quarter {
       4 * (rise[i].angle - rise[0].angle) <= 3 * (rise[end].angle - rise[0].angle)
@@ -194,19 +229,19 @@ spec fn starts_last_quarter(rise: [Sample], quarter: Int, end: Int) -> Bool {
 
 // Returns the torque that each degree added over the last quarter of a rise, rounded down. It's
 // none if the rise didn't turn at all.
-pub fn final_slope(rise: [Sample]) -> NewtonMeters? {
+pub fn final_slope(rise: [Sample], fall: TorqueLimit) -> NewtonMeters? {
   require rise.size > 0
   claim every least: TorqueLimit {
-    (result is some(slope) and slope < least) == flattens(rise, least)
+    (result is some(slope) and slope < least) == flattens(rise, fall, least)
   }
 
-  end = furthest_angle(rise)
-  length = end - rise[0].angle
+  length = rise_angle(rise, fall)
+  end = rise[0].angle + length
   if length == 0 { return none }
 
   // The quarter begins when the wrench first gets there, though it may spring back out of it.
   quarter = rise.find_where(sample => (end - sample.angle) * 4 < length)
-    else panic("the furthest sample is in the last quarter")
+    else panic("the rise ends in its last quarter")
 
   // This is a high point and not one sample's torque, so that a pause can't pass for a climb.
   gain = peak_torque(rise) - peak_torque(rise[..quarter])

@@ -1,6 +1,6 @@
 // Joints that must never pass, described without the rules that the station judges them by.
 import ./curve { Sample }
-import ./limits { Limits }
+import ./limits { Limits, TorqueLimit }
 import ./rundown { Rundown }
 import ./shape
 
@@ -31,7 +31,8 @@ pub proof fn a_thread_that_slips_never_passes(
   prove curve.gives_way(rise, limits.play, limits.max_fall)
 }
 
-// The bolt turned on for a quarter of the longest rise, and got no tighter.
+// The bolt turned on for a quarter of the longest rise, and got no tighter. It wasn't just the
+// wrench coasting, since the torque held, or it turned further than the play.
 pub proof fn a_thread_that_yields_never_passes(
   limits: Limits,
   earlier: Rundown,
@@ -45,5 +46,34 @@ pub proof fn a_thread_that_yields_never_passes(
     4 * (samples[later].angle - samples[i].angle) >= limits.max_rise
   }
 
+  require samples[peak].torque - samples[later].torque <= limits.max_fall
+    or every i in 0..=peak { samples[later].angle - samples[i].angle > limits.play }
+
   claim shape.judge(limits, earlier, samples) is not :good
+
+  seat = curve.find_seat(samples, limits.seat_torque) else return
+  rise = samples[seat..]
+  if samples[peak].torque - samples[later].torque > limits.max_fall {
+    high = rise.find_where(sample => sample.torque == samples[peak].torque) else return
+    prove curve.is_high_point(rise, high, later - seat)
+    prove curve.gives_way(rise, limits.play, limits.max_fall)
+  } else {
+    prove not curve.has_dropped(rise, limits.max_fall, later - seat)
+    length = curve.rise_angle(rise, limits.max_fall)
+    prove length >= rise[later - seat].angle - rise[0].angle
+    slope = curve.final_slope(rise, limits.max_fall)
+    prove length > limits.max_rise or slope == 0
+  }
+}
+
+// The wrench let go, and turned on with much less torque than it had reached.
+pub proof fn coasting_never_counts_as_rise(limits: Limits, rise: [Sample], peak: Size, end: Size) {
+  require peak < end <= rise.size
+  require every sample in rise[end..] { rise[peak].torque - sample.torque > limits.max_fall }
+
+  spec fall = limits.max_fall
+  claim curve.rise_angle(rise, fall) == curve.rise_angle(rise[..end], fall)
+  claim every least: TorqueLimit {
+    curve.flattens(rise, fall, least) == curve.flattens(rise[..end], fall, least)
+  }
 }

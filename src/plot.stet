@@ -79,15 +79,18 @@ fn is_backward(limits: Limits, samples: [Sample]) -> Bool {
     and shape.pulls_backward(limits, samples)
 }
 
+// Returns the samples from the seat on, which is none of them if there's no seat to show.
+fn rise_of(limits: Limits, samples: [Sample]) -> [Sample] {
+  if is_backward(limits, samples) { return [] }
+  seat = curve.find_seat(samples, limits.seat_torque) else return []
+  samples[seat..]
+}
+
 pub fn draw(edit frame: Frame, limits: Limits, earlier: Rundown, samples: [Sample], style: Style) {
   if samples.is_empty() or frame.columns <= label_columns or frame.rows < 2 { return }
   var dots = Dots.new(frame.columns - label_columns, frame.rows - 1)
-  seat = if is_backward(limits, samples) {
-    none
-  } else {
-    curve.find_seat(samples, limits.seat_torque).map(at => samples[at])
-  }
-
+  rise = rise_of(limits, samples)
+  seat = rise.first()
   axes = fit_axes(limits, samples, seat, dots)
   draw_guides(edit dots, axes, limits, seat)
   var previous = (axes.x(samples[0].angle), axes.y(samples[0].torque))
@@ -99,7 +102,7 @@ pub fn draw(edit frame: Frame, limits: Limits, earlier: Rundown, samples: [Sampl
 
   dots.put(edit frame, label_columns)
   label_torques(edit frame, axes, limits)
-  label_angles(edit frame, axes, limits, earlier, samples, seat)
+  label_angles(edit frame, axes, limits, earlier, samples, rise)
 }
 
 // The box is where a good rise has to end.
@@ -133,11 +136,11 @@ fn label_angles(
   limits: Limits,
   earlier: Rundown,
   samples: [Sample],
-  seat: Sample?,
+  rise: [Sample],
 ) {
   require samples.size > 0
 
-  (row, start) = (frame.rows - 1, samples[0].angle)
+  (row, start, seat) = (frame.rows - 1, samples[0].angle, rise.first())
   if is_backward(limits, samples) {
     back = start - samples[samples.size - 1].angle
     return words.put(edit frame, label_columns, row, "◀ {whole_degrees(back)} backward", Style {})
@@ -145,14 +148,14 @@ fn label_angles(
 
   rundown = "rundown {whole_degrees(rundown_figure(limits, earlier, samples, seat))}"
   seated_at = seat?.angle else return words.put(edit frame, label_columns, row, rundown, Style {})
-  rise = "rise {whole_degrees(curve.furthest_angle(samples) - seated_at)}"
+  risen = "rise {whole_degrees(curve.rise_angle(rise, limits.max_fall))}"
 
   // The mark has to be under the seat, so it's left out if the figures have no room around it.
   seat_column = axes.x(seated_at) / 2
-  marked = rundown.pad_end(seat_column) + "▲ seat, {rise}"
+  marked = rundown.pad_end(seat_column) + "▲ seat, {risen}"
   has_room =
     rundown.char_count() < seat_column and label_columns + marked.char_count() <= frame.columns
-  figures = if has_room { marked } else { "{rundown}, {rise}" }
+  figures = if has_room { marked } else { "{rundown}, {risen}" }
   words.put(edit frame, label_columns, row, figures, Style {})
 }
 

@@ -41,6 +41,6 @@ test "any samples can be drawn at any size" (samples: List<Sample>, columns: u8,
 }
 
 test "in a narrow plot, the rise's figure doesn't cover the rundown's" {
-  picture = drawn(through([(0, 1), (1190, 1), (1200, 8), (1260, 47), (1500, 10)]), (35, 10))
+  picture = drawn(through([(0, 1), (1190, 1), (1200, 8), (1260, 47), (1500, 43)]), (35, 10))
   expect picture.contains("rundown 1200°") and picture.contains("rise 300°")
 }

@@ -42,8 +42,8 @@ spec fn seats_soundly_at(limits: Limits, earlier: Rundown, samples: [Sample], se
   seats_at(limits, samples, seat)
     and runs_down_freely(limits, earlier, samples, seat)
     and earlier.turned + samples[seat].angle - samples[0].angle <= limits.max_rundown
-    and (any sample in samples[seat..] { sample.angle - samples[seat].angle >= limits.min_rise })
-    and (every sample in samples[seat..] { sample.angle - samples[seat].angle <= limits.max_rise })
+    and not rises_less_than(limits, samples[seat..], limits.min_rise)
+    and not rises_more_than(limits, samples[seat..], limits.max_rise)
     and curve.holds_after_peak(samples[seat..], limits.play, limits.max_fall)
     and not is_stripping(limits, samples[seat..])
 }
@@ -62,9 +62,22 @@ spec fn runs_down_freely(limits: Limits, earlier: Rundown, samples: [Sample], se
     }
 }
 
+// Neither of these counts the wrench's coasting.
+spec fn rises_less_than(limits: Limits, rise: [Sample], angle: Degrees) -> Bool {
+  every at in 0..rise.size {
+    curve.has_dropped(rise, limits.max_fall, at) or rise[at].angle - rise[0].angle < angle
+  }
+}
+
+spec fn rises_more_than(limits: Limits, rise: [Sample], angle: Degrees) -> Bool {
+  any at in 0..rise.size {
+    not curve.has_dropped(rise, limits.max_fall, at) and rise[at].angle - rise[0].angle > angle
+  }
+}
+
 spec fn is_stripping(limits: Limits, rise: [Sample]) -> Bool {
   curve.gives_way(rise, limits.play, limits.max_fall)
-    or curve.flattens(rise, limits.min_final_slope)
+    or curve.flattens(rise, limits.max_fall, limits.min_final_slope)
 }
 
 // Says whether the wrench ever went backward by more than its play.
@@ -154,10 +167,8 @@ spec fn describes_rise(
   0 <= seat < samples.size and match name {
     :over_torque => any sample in samples { sample.torque > limits.max_torque }
     :under_torque => every sample in samples { sample.torque < limits.target_torque }
-    :soft => not stays_within(samples[seat..], limits.max_rise)
-    :stiff => every sample in samples[seat..] {
-      sample.angle - samples[seat].angle < limits.min_rise
-    }
+    :soft => rises_more_than(limits, samples[seat..], limits.max_rise)
+    :stiff => rises_less_than(limits, samples[seat..], limits.min_rise)
     :late_seat => earlier.turned + samples[seat].angle - samples[0].angle > limits.max_rundown
     :overturned => starts_tight(limits, samples)
     else => name is :good
@@ -268,11 +279,12 @@ fn judge_rise(limits: Limits, rise: [Sample]) -> Shape {
   require rise.size > 0
 
   // A thread that's giving way flattens the curve before it makes it fall.
-  is_flattening = curve.final_slope(rise) is some(slope) and slope < limits.min_final_slope
+  is_flattening =
+    curve.final_slope(rise, limits.max_fall) is some(slope) and slope < limits.min_final_slope
   if is_flattening or curve.deepest_fall(rise, limits.play) > limits.max_fall { return :stripped }
 
   peak = curve.peak_torque(rise)
-  length = curve.furthest_angle(rise) - rise[0].angle
+  length = curve.rise_angle(rise, limits.max_fall)
   if peak > limits.max_torque { return :over_torque }
   if length > limits.max_rise { return :soft }
   if peak < limits.target_torque { return :under_torque }

@@ -45,7 +45,7 @@ pub fn History.add(edit self, bolt: Size, found: Shape, limits: Limits, samples:
 // A good rise is near a limit if it ends in the outer tenth of the angles that are allowed.
 fn near_limit(limits: Limits, samples: [Sample]) -> Pattern? {
   seat = curve.find_seat(samples, limits.seat_torque) else panic("a good curve has a seat")
-  rise = curve.furthest_angle(samples[seat..]) - samples[seat].angle
+  rise = curve.rise_angle(samples[seat..], limits.max_fall)
   allowed = limits.max_rise - limits.min_rise
   if (limits.max_rise - rise) * 10 < allowed { return :nearly_soft }
   if (rise - limits.min_rise) * 10 < allowed { :nearly_stiff } else { none }

@@ -74,6 +74,9 @@ pub fn finish(seat: Int) -> List<(Int, Int)> {
   [(0, 0), (10, 1), (seat - 30, 1), (seat, 8), (seat + 60, 48)]
 }
 
+// Backs a free bolt off by this angle.
+pub fn back(angle: Int) -> List<(Int, Int)> { [(0, 0), (-1, -1), (-angle, -1)] }
+
 // Returns the feed's lines for a run with just these samples, such as "0 0, 1.5 47".
 pub fn sparse_run_on(bolt: Str, samples: Str) -> Text {
   "run {bolt}\n{samples.replace(", ", "\n")}\nend\n"

@@ -1,6 +1,8 @@
 // Second hits on a bolt that has passed. These tests go from the feed to the screen.
+import ./bolts
 import ./fixtures { back, finish, on_b1, stop }
 import ./screens { outcome, screen }
+import ./shape { Shape }
 
 fn hit(angle: Int) -> Text { on_b1([(0, 0), (1, 46), (angle, 46)]) }
 
@@ -40,4 +42,38 @@ test "a second hit's coasting isn't rise, but it adds to the total" {
 test "a weak second hit doesn't hide why a bolt failed" {
   lines = on_b1(finish(200)) + on_b1([(0, 0), (1, 9), (14, 9)]).repeat(each(1, 2))
   expect outcome(lines).0 == :already_tight and screen(lines).contains("B1 Crossed thread")
+}
+
+type Turn = Int where 1 <= it <= 9
+type Force = Int where 43 <= it <= 47
+type Step = hit(Turn, Force) | blip | good_curve | other_bolt | other_car | redo
+type Steps = List<Step> where it.size <= 10
+
+fn lines_of(step: Step) -> Text {
+  match step {
+    :hit(turn, force) => on_b1([(500, 0), (501, force), (500 + turn, force)])
+    :blip => on_b1(stop(15))
+    :good_curve => passed()
+    :other_bolt => (passed() + hit(15)).replace("B1", "B2")
+    :other_car => "car V2\n{passed()}{hit(15)}car V1\n"
+    :redo => on_b1(back(1100)) + passed()
+  }
+}
+
+test "a bolt keeps its pass just while its second hits are firm, and within rehit_angle in all" (
+  steps: Steps,
+) {
+  var lines = passed(), total = 0, fault: Shape? = none
+  for step in steps {
+    if step is :redo { (total, fault) = (0, none) }
+    if step is :hit(turn, force) and fault is none {
+      total += turn
+      if force < 45 and turn - 1 > 2 { fault = :under_torque }
+      if total > 15 { fault = :overturned }
+    }
+
+    lines += lines_of(step)
+    bolt = outcome(lines).1
+    expect if fault is some(name) { bolt == :failed(name) } else { bolts.problem(bolt) is none }
+  }
 }

@@ -17,9 +17,6 @@ The examples are on B1 of the example plan. Each says what the station does toda
   pass, where the same 300° in one pull is Crossed thread. Counting their drag would stop that.
 - **Should a slight loosening forget drag?** Any loosening does. A bolt that drags for 300°, is
   backed off 3° and then runs a good curve passes. The drag could be kept until it's backed out.
-- **Should second hits add up?** Each is judged alone, and needn't reach the target. A bolt keeps its
-  pass through twenty hits that each turn 15° at 46 Nm, or one that turns 14° at only 9 Nm. The
-  alternative is a limit on their total angle, and a least slope.
 - **Is a last pull a second hit if it seats just beyond `rehit_angle`, and slips back inside it with
   `seat_torque`?** We say yes, to keep rule 2: where it would have been Good, it's Tightened twice.
 - **Is the feed ever rewritten in place, or replaced with a car at the station?** We assume not. An
@@ -38,6 +35,7 @@ The examples are on B1 of the example plan. Each says what the station does toda
 7. Letting go of the trigger never earns a pass for a bolt that dragged, or ran down too little or
    too far, over its whole rundown.
 8. Coasting after the torque has dropped never counts as rise.
+9. No bolt keeps its pass once second hits have turned it more than `rehit_angle` in all.
 
 ## Other rules
 - The wrench's controller names the bolt, as one with a position arm does. A second hit is still
@@ -46,8 +44,12 @@ The examples are on B1 of the example plan. Each says what the station does toda
 - A silent controller raises no alarm. The feed has no heartbeat, so a dead controller looks like a
   quiet line, and the screen keeps showing the last car under its own id.
 - A supervisor can't overrule the station. No key passes a bolt or clears a hold.
-- A second hit doesn't cost a good bolt its pass, unless it turns the bolt further, passes the torque
-  limit or shows a fault.
+- A second hit costs a good bolt its pass if it passes the torque limit, shows a fault, or takes the
+  total of its second hits beyond `rehit_angle`, which is Tightened twice. Each adds its furthest
+  angle less its first. The total lasts until the bolt is loosened, even if the car leaves and comes
+  back. Barely turned runs and whole good curves add nothing to it.
+- Otherwise, a second hit on a passed bolt is Under torque, and fails it, if its rise is longer than
+  `play` and it never reaches `target_torque`.
 - A good curve on a bolt that's already tight is reported as a second hit, and changes nothing.
 - A second hit on a bolt that has no pass fails it, since nobody saw how it was tightened.
 - A bolt that never seated is just loose, and can be run again without loosening. If it had a pass,

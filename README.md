@@ -62,7 +62,7 @@ Start from [examples/plan.json](examples/plan.json). It has a diagram, with each
 | `min_rise`, `max_rise` | How far it turns after it seats, apart from coasting once the torque has dropped by more than `max_fall` | Too stiff, Too soft |
 | `max_fall` | How far the torque may fall while the bolt still turns | Stripped |
 | `min_final_slope` | The least Nm per degree in the last quarter of the rise | Stripped |
-| `rehit_angle` | A bolt that seats within this angle was already tight | Already tight, Tightened twice |
+| `rehit_angle` | A bolt that seats within this angle was already tight. It's also how far second hits may turn a passed bolt, in all | Already tight, Tightened twice |
 | `play` | How far the wrench may spring back or coast as it lets go | Loosened, Changed direction |
 | `max_step` | The widest angle between two samples | Bad data |
 
@@ -97,13 +97,17 @@ Start from [examples/plan.json](examples/plan.json). It has a diagram, with each
   passed or failed since it was last loosened.
 - A run that went backward leaves its bolt with no pass (NOTES.md has the exact rule), and no other
   run frees a tight bolt. A loosening clears the rundown, and a Not seated pull on a free bolt adds
-  to it and leaves it loose. A run that barely turned, or a harmless second hit on a tight bolt,
-  leaves it as it was. Apart from those, a run without a good curve fails the bolt.
+  to it and leaves it loose. A run that barely turned, or a harmless second hit on a failed bolt,
+  leaves it as it was. Apart from those and the next, a run without a good curve fails the bolt.
+- A second hit that's harmless by itself adds to a passed bolt's total. The bolt keeps its pass
+  exactly when that's within `rehit_angle`, and the hit reached the target or rose no more than
+  `play`. So no series of runs leaves it a pass once second hits have turned it further in all.
 - A run that ends is given its curve's verdict, except that a garbled one is Bad data, and a good
-  curve on a tight bolt is Already tight. A bolt that it leaves failed has that fault, or the one
-  that it had before.
+  curve on a tight bolt is Already tight. A second hit that costs a pass is Tightened twice or Under
+  torque, as NOTES.md says. A bolt that a run leaves failed has that run's fault, or the one that it
+  had before.
 - No line changes another bolt or another car. A new car starts with nothing, and one that comes
-  back has the bolts, rundowns and hold that it left with.
+  back has the bolts, rundowns, second hits and hold that it left with.
 - A car that has left is in the unfinished list, once, exactly when it's on hold or short of a pass.
 - A car goes on hold in just the cases that NOTES.md lists, which include any unreadable line. No
   later line lifts the hold, or changes its reason.

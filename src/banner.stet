@@ -13,7 +13,7 @@ spec fn may_leave(app: App) -> Bool {
     and app.station.car is some(car)
     and car.hold is none
     and car.bolts.size == app.station.plan.bolts.size
-    and every bolt in car.bolts { bolt is :passed }
+    and every bolt in car.bolts { bolt is :passed(_) }
 }
 
 fn message(app: App) -> Message {
@@ -94,7 +94,7 @@ fn draw(edit frame: Frame, app: App) {
   // The words are the message's, and the count is of the bolts that have passed, out of the plan's.
   claim any words.put(_, _, row, text, _) returned _ { row == 2 and text == message(app).detail }
   claim if app.station.car is some(car) {
-    passes = car.bolts.count(bolt => bolt is :passed)
+    passes = car.bolts.count(bolt => bolt is :passed(_))
     required = app.station.plan.bolts.size
     (any words.put(_, _, row, text, _) returned _ {
       row == 1 and text == "{message(app).headline}   Car {car.id}   {passes} of {required} passed"

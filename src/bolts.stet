@@ -11,18 +11,18 @@ data Look { mark: Str, style: Style }
 table look(bolt: Bolt) -> Look {
   :waiting   => Look { mark: "·", style: Style {} }
   :loose(_)  => Look { mark: "○", style: Style { color: :black, background: :yellow } }
-  :passed    => Look { mark: "✓", style: Style { color: :black, background: :green } }
+  :passed(_) => Look { mark: "✓", style: Style { color: :black, background: :green } }
   :failed(_) => Look { mark: "✗", style: Style { color: :black, background: :red } }
 }
 
 // Says what's wrong with a bolt, unless nothing is.
 pub fn problem(bolt: Bolt) -> Str? {
-  claim (result is none) == (bolt is :passed)
+  claim (result is none) == (bolt is :passed(_))
 
   match bolt {
     :waiting => "Not tightened"
     :loose(_) => "Loose"
-    :passed => none
+    :passed(_) => none
     :failed(fault) => fault.label
   }
 }
@@ -60,7 +60,7 @@ spec fn marks_bolt(station: Station, at: Int, place: (Int, Int), label: Str, sty
   planned = station.plan.bolts.get(at) else return false
   bolt: Bolt = station.car?.bolts.get(at) else :waiting
   mark: Str = match bolt {
-    :passed => "✓"
+    :passed(_) => "✓"
     :failed(_) => "✗"
     :loose(_) => "○"
     :waiting => "·"
@@ -69,7 +69,7 @@ spec fn marks_bolt(station: Station, at: Int, place: (Int, Int), label: Str, sty
   place.0 == planned.place.column
     and place.1 == planned.place.row
     and (label == "{mark}{planned.name} " or label == "{mark}{planned.name}◀")
-    and (style.background is :green) == (bolt is :passed)
+    and (style.background is :green) == (bolt is :passed(_))
 }
 
 fn draw_diagram(edit frame: Frame, app: App) {

@@ -1,6 +1,8 @@
 // The bolts of one car, and how each run of the wrench changes them.
 must only panic explicitly
 
+import ./curve { Sample }
+import ./limits { AngleLimit, Limits }
 import ./rundown { Rundown }
 import ./shape { Shape }
 
@@ -8,12 +10,13 @@ pub type Bolt =
   | waiting
   // It has been worked on, and is free to be tightened. The next run carries on from this rundown.
   | loose(Rundown)
-  | passed
+  // Second hits have turned it this far in all, since it passed.
+  | passed(AngleLimit)
   // It has to be loosened before it can pass.
   | failed(Shape)
 
 // Says whether the bolt has been tightened, well or badly, since it was last loosened.
-pub fn Bolt.is_tight(self) -> Bool { self is :passed | :failed(_) }
+pub fn Bolt.is_tight(self) -> Bool { self is :passed(_) | :failed(_) }
 
 pub fn Bolt.needs_rework(self) -> Bool { self is :loose(_) | :failed(_) }
 
@@ -27,15 +30,32 @@ pub fn Bolt.rundown(self) -> Rundown {
   if self is :loose(so_far) { so_far } else { Rundown {} }
 }
 
-table bolt_after(bolt: Bolt, whole: Rundown, shape: Shape) -> Bolt {
-  _                     | _ | :loosened               => :loose(Rundown {})
-  _                     | _ | :idle                   => bolt
-  :waiting or :loose(_) | _ | :good                   => :passed
-  :waiting or :loose(_) | _ | :unseated               => :loose(whole)
-  :passed               | _ | :good or :already_tight => bolt
+// Names a run on this bolt, given all that the bolt has been through.
+pub fn Bolt.judge(self, limits: Limits, samples: [Sample]) -> Shape {
+  // Only a second hit on a pass can get another name than its curve's.
+  claim result == shape.judge(limits, @rundown(), samples)
+    or (self is :passed(_)
+      and shape.is_harmless_hit(limits, samples)
+      and result is :overturned | :under_torque)
+
+  found = shape.judge(limits, @rundown(), samples)
+  if found is :already_tight and self is :passed(rehit) {
+    return shape.judge_hit_on_pass(limits, rehit, samples)
+  }
+
+  found
+}
+
+table bolt_after(bolt: Bolt, whole: Rundown, rehit: AngleLimit, shape: Shape) -> Bolt {
+  _                     | _ | _ | :loosened      => :loose(Rundown {})
+  _                     | _ | _ | :idle          => bolt
+  :waiting or :loose(_) | _ | _ | :good          => :passed(0)
+  :waiting or :loose(_) | _ | _ | :unseated      => :loose(whole)
+  :passed(_)            | _ | _ | :good          => bolt
+  :passed(_)            | _ | _ | :already_tight => :passed(rehit)
   // Hitting a bad joint again mustn't hide what was wrong with it.
-  :failed(_)            | _ | :good or :already_tight or :overturned or :unseated => bolt
-  _                     | _ | _                       => :failed(shape)
+  :failed(_)            | _ | _ | :good or :already_tight or :overturned or :unseated => bolt
+  _                     | _ | _ | _              => :failed(shape)
 }
 
 pub type Car {
@@ -52,17 +72,18 @@ pub fn Car.new(id: Str, required: Size) -> Car {
   Car { id, bolts: List.filled(required, Bolt.waiting) }
 }
 
-pub fn Car.accepted(self) -> Size { @bolts.count(bolt => bolt is :passed) }
+pub fn Car.accepted(self) -> Size { @bolts.count(bolt => bolt is :passed(_)) }
 
 pub fn Car.is_complete(self) -> Bool {
-  claim result == (@hold is none and every bolt in @bolts { bolt is :passed })
+  claim result == (@hold is none and every bolt in @bolts { bolt is :passed(_) })
 
   @hold is none and @accepted() == @bolts.size
 }
 
 // Records a run on one bolt. Returns the shape to report, which is a second hit if the curve was
-// good but the bolt was known to be tight. If the run leaves the bolt unseated, it keeps `whole`.
-pub fn Car.record(edit self, bolt: Size, shape: Shape, whole: Rundown) -> Shape {
+// good but the bolt was known to be tight. A bolt that's left free keeps `whole`, and one
+// whose pass survives a second hit keeps `rehit`.
+pub fn Car.record(edit self, bolt: Size, shape: Shape, whole: Rundown, rehit: AngleLimit) -> Shape {
   require bolt < @bolts.size
 
   claim @id == old @id and @hold == old @hold and @bolts.size == old @bolts.size
@@ -70,14 +91,14 @@ pub fn Car.record(edit self, bolt: Size, shape: Shape, whole: Rundown) -> Shape 
 
   // The count goes up only for a good curve on a free bolt, and then by one.
   claim if shape is :good and (old @bolts)[bolt] is :waiting | :loose(_) {
-    @bolts[bolt] is :passed and @accepted() == old @accepted() + 1
+    @bolts[bolt] is :passed(_) and @accepted() == old @accepted() + 1
   } else {
     @accepted() <= old @accepted()
   }
 
   // A pass survives nothing but a harmless run.
-  claim if @bolts[bolt] is :passed { shape is :good | :idle | :already_tight }
-  claim if shape is :loosened and (old @bolts)[bolt] is :passed {
+  claim if @bolts[bolt] is :passed(_) { shape is :good | :idle | :already_tight }
+  claim if shape is :loosened and (old @bolts)[bolt] is :passed(_) {
     @accepted() == old @accepted() - 1
   }
 
@@ -87,7 +108,7 @@ pub fn Car.record(edit self, bolt: Size, shape: Shape, whole: Rundown) -> Shape 
   }
 
   was_tight = @bolts[bolt].is_tight()
-  @bolts[bolt] = bolt_after(@bolts[bolt], whole, shape)
+  @bolts[bolt] = bolt_after(@bolts[bolt], whole, rehit, shape)
   if was_tight and shape is :good { :already_tight } else { shape }
 }
 

@@ -1,6 +1,6 @@
 fn car_after(runs: [(Size, Shape)]) -> Car {
   var car = Car.new("A", 2)
-  for (bolt, shape) in runs { _ = car.record(bolt, shape, Rundown {}) }
+  for (bolt, shape) in runs { _ = car.record(bolt, shape, Rundown {}, 0) }
   car
 }
 
@@ -11,21 +11,22 @@ test "a car is complete when every bolt has passed" {
 
 test "two good curves on one bolt count once" {
   var car = car_after([(0, :good)])
-  expect car.record(0, :good, Rundown {}) == :already_tight
-  expect car.bolts == [:passed, :waiting] and not car.is_complete()
+  expect car.record(0, :good, Rundown {}, 0) == :already_tight
+  expect car.bolts == [:passed(0), :waiting] and not car.is_complete()
 }
 
 test "a second hit leaves a pass alone, unless it forces the bolt" {
-  expect car_after([(0, :good), (0, each(Shape.already_tight, Shape.idle))]).bolts[0] == :passed
+  expect car_after([(0, :good), (0, each(Shape.already_tight, Shape.idle))]).bolts[0] == :passed(0)
   expect car_after([(0, :good), (0, :overturned)]).bolts[0] == :failed(:overturned)
 }
 
 test "a bolt that's tight without a pass needs rework" {
-  expect car_after([(0, :good), (1, :already_tight)]).bolts == [:passed, :failed(:already_tight)]
+  expect car_after([(0, :good), (1, :already_tight)]).bolts == [:passed(0), :failed(:already_tight)]
 }
 
 test "loosening withdraws a pass, which can be earned again" {
-  expect car_after([(0, :good), (1, :good), (0, :loosened)]).bolts == [:loose(Rundown {}), :passed]
+  expect car_after([(0, :good), (1, :good), (0, :loosened)]).bolts
+    == [:loose(Rundown {}), :passed(0)]
   expect car_after([(0, :good), (1, :good), (0, :loosened), (0, :good)]).is_complete()
 }
 
@@ -33,11 +34,11 @@ test "a bad joint keeps its fault until it's loosened" {
   again = each(Shape.good, Shape.already_tight, Shape.overturned, Shape.unseated)
   expect car_after([(0, :crossed), (0, again)]).bolts[0] == :failed(:crossed)
   expect car_after([(0, :crossed), (0, :stripped)]).bolts[0] == :failed(:stripped)
-  expect car_after([(0, :crossed), (0, :loosened), (0, :good)]).bolts[0] == :passed
+  expect car_after([(0, :crossed), (0, :loosened), (0, :good)]).bolts[0] == :passed(0)
 }
 
 test "a bolt that never seated can simply be run again" {
-  expect car_after([(0, :unseated), (0, :good)]).bolts[0] == :passed
+  expect car_after([(0, :unseated), (0, :good)]).bolts[0] == :passed(0)
 }
 
 test "a car on hold is never complete" {

@@ -46,6 +46,13 @@ pub fn furthest_angle(samples: [Sample]) -> Angle {
   furthest
 }
 
+// Returns how far a run got beyond its first angle.
+pub fn turn(samples: [Sample]) -> Degrees {
+  require samples.size > 0
+
+  furthest_angle(samples) - samples[0].angle
+}
+
 // Returns the most that the wrench turned back from an angle that it had reached.
 pub fn longest_reversal(samples: [Sample]) -> Degrees {
   require samples.size > 0

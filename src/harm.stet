@@ -1,8 +1,10 @@
 // Joints that must never pass, described without the rules that the station judges them by.
+import ./car { Bolt }
 import ./curve { Sample }
 import ./limits { Limits, TorqueLimit }
 import ./rundown { Rundown }
 import ./shape
+import ./station { Run }
 
 // The bolt held some torque, and then turned on with much less. It may recover and reach any peak.
 pub proof fn a_thread_that_slips_never_passes(
@@ -75,5 +77,27 @@ pub proof fn coasting_never_counts_as_rise(limits: Limits, rise: [Sample], peak:
   claim curve.rise_angle(rise, fall) == curve.rise_angle(rise[..end], fall)
   claim every least: TorqueLimit {
     curve.flattens(rise, fall, least) == curve.flattens(rise[..end], fall, least)
+  }
+}
+
+// Returns how far the second hits among these runs turned their bolt, in hundredths of a degree.
+spec fn turned_by_hits(limits: Limits, runs: [Run]) -> Int {
+  last = runs.last() else return 0
+  turned_by_hits(limits, runs[..runs.size - 1])
+    + if shape.starts_tight(limits, last.samples) { curve.turn(last.samples).units } else { 0 }
+}
+
+// A bolt had a pass before each of these runs, and after the last. Station.apply proves each step.
+pub proof fn second_hits_never_add_up_beyond_the_limit(limits: Limits, runs: [Run], bolts: [Bolt]) {
+  require bolts.size == runs.size + 1 and every bolt in bolts { bolt is :passed(_) }
+  require every at in 0..runs.size {
+    station.is_outcome(limits, bolts[at], runs[at], bolts[at + 1])
+  }
+
+  claim turned_by_hits(limits, runs) <= limits.rehit_angle.units
+  claim bolts[runs.size] is :passed(total) and turned_by_hits(limits, runs) <= total.units
+
+  if runs.size > 0 {
+    second_hits_never_add_up_beyond_the_limit(limits, runs[..runs.size - 1], bolts[..runs.size])
   }
 }

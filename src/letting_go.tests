@@ -13,14 +13,14 @@ test "a bolt that dragged in an earlier pull is crossed, until it's loosened" {
   expect outcome(on_b1(dragging)) is (:unseated, :loose(_))
   lines = on_b1(dragging) + on_b1(finish(690))
   expect outcome(lines) == (:crossed, :failed(:crossed))
-  expect outcome(lines + on_b1(loosen) + on_b1(finish(690))) == (:good, :passed)
+  expect outcome(lines + on_b1(loosen) + on_b1(finish(690))) == (:good, :passed(0))
 }
 
 test "a free rundown passes in any number of pulls, whatever comes between them" {
   elsewhere = good_runs("B2") + "car V2\ncar V1\n"
   shifted = stop(300).map(((angle, torque)) => (angle + 5000, torque))
   earlier = each(on_b1(stop(600)), on_b1(stop(300)) + elsewhere + on_b1(shifted))
-  expect outcome(earlier + on_b1(finish(390))) == (:good, :passed)
+  expect outcome(earlier + on_b1(finish(390))) == (:good, :passed(0))
   expect screen(earlier + on_b1(finish(390))).contains("rundown 990°")
 }
 
@@ -47,7 +47,7 @@ test "a pull that seats at once is a second hit, even after a free rundown" {
 
 test "the seating angle can reach back into an earlier pull" {
   earlier = on_b1([(0, 0), (10, 1), (960, 1), (970, 5)])
-  expect outcome(earlier + on_b1([(0, 0), (1, 5), (20, 8), (80, 48)])) == (:good, :passed)
+  expect outcome(earlier + on_b1([(0, 0), (1, 5), (20, 8), (80, 48)])) == (:good, :passed(0))
 }
 
 test "an earlier pull's drag is spared only within the seating angle of the whole" {
@@ -64,7 +64,7 @@ test "a blip neither adds to a rundown nor ends it" {
   blip = each(on_b1(stop(15)), sparse_run_on("B1", "0 0, -0.01 0"))
   expect outcome(on_b1(stop(1440)) + blip).0 == :idle
   expect screen(on_b1(stop(1440)) + blip).contains("rundown 1440°")
-  expect outcome(on_b1(stop(900)) + blip + on_b1(finish(540))) == (:good, :passed)
+  expect outcome(on_b1(stop(900)) + blip + on_b1(finish(540))) == (:good, :passed(0))
 }
 
 test "nothing is carried before the first car, or on a bolt that's tight" {
@@ -162,7 +162,7 @@ test "a curve gets the same verdict and rundown, wherever it's cut into pulls" (
 
 test "a second hit that springs back behind its start keeps the pass" {
   lines = on_b1(finish(990)) + sparse_run_on("B1", "0 0, 1.5 47, -0.1 0")
-  expect outcome(lines) == (:already_tight, :passed)
+  expect outcome(lines) == (:already_tight, :passed(1.5))
   expect not screen(lines).contains("backward")
 }
 
@@ -180,7 +180,7 @@ test "going back with force, or by more than the play, is a loosening" {
 }
 
 test "going back by just the play, with no force, keeps the pass" {
-  expect outcome(on_b1(finish(990)) + sparse_run_on("B1", "0 0, -2 0")) == (:idle, :passed)
+  expect outcome(on_b1(finish(990)) + sparse_run_on("B1", "0 0, -2 0")) == (:idle, :passed(0))
 }
 
 type Nudge = Degrees where 0 <= it <= 3

@@ -38,7 +38,7 @@ pub spec fn adds_up(limits: Limits, earlier: Rundown, samples: [Sample], whole: 
 
 pub fn Rundown.with_pull(self, limits: Limits, samples: [Sample]) -> Rundown {
   require samples.size > 0
-  require @turned + curve.furthest_angle(samples) - samples[0].angle <= limits.max_rundown
+  require @turned + curve.turn(samples) <= limits.max_rundown
   claim adds_up(limits, self, samples, result)
 
   offset = @turned - samples[0].angle

@@ -1,6 +1,6 @@
 // Second hits on a bolt that has passed. These tests go from the feed to the screen.
-import ./bolts
 import ./fixtures { back, finish, on_b1, stop }
+import ./limits { AngleLimit }
 import ./screens { outcome, screen }
 import ./shape { Shape }
 
@@ -74,6 +74,6 @@ test "a bolt keeps its pass just while its second hits are firm, and within rehi
 
     lines += lines_of(step)
     bolt = outcome(lines).1
-    expect if fault is some(name) { bolt == :failed(name) } else { bolts.problem(bolt) is none }
+    expect bolt == if fault is some(name) { :failed(name) } else { :passed(AngleLimit(total)) }
   }
 }

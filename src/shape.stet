@@ -2,7 +2,7 @@
 must only panic explicitly
 
 import ./curve { Sample }
-import ./limits { Degrees, Limits }
+import ./limits { AngleLimit, Degrees, Limits }
 import ./rundown { Rundown }
 
 pub table Shape | label: Str          | meaning: Str {
@@ -129,7 +129,7 @@ pub spec fn is_blip(limits: Limits, samples: [Sample]) -> Bool {
     and stays_within(samples, limits.rehit_angle)
 }
 
-// Says whether the wrench hit a tight bolt, and left it as it was.
+// Says whether the wrench hit a tight bolt, and neither forced it far nor stripped it.
 pub spec fn is_harmless_hit(limits: Limits, samples: [Sample]) -> Bool {
   is_forward_run(limits, samples)
     and stays_within(samples, limits.rehit_angle)
@@ -137,6 +137,14 @@ pub spec fn is_harmless_hit(limits: Limits, samples: [Sample]) -> Bool {
     and any seat in 0..samples.size {
       seats_at(limits, samples, seat)
         and not curve.gives_way(samples[seat..], limits.play, limits.max_fall)
+    }
+}
+
+// Says whether a seated bolt turned on beyond the play, and never reached the target.
+pub spec fn is_weak_hit(limits: Limits, samples: [Sample]) -> Bool {
+  (every sample in samples { sample.torque < limits.target_torque })
+    and any seat in 0..samples.size {
+      seats_at(limits, samples, seat) and rises_more_than(limits, samples[seat..], limits.play)
     }
 }
 
@@ -152,7 +160,7 @@ spec fn is_forward_run(limits: Limits, samples: [Sample]) -> Bool {
     and not goes_backward(limits, samples)
 }
 
-spec fn stays_within(samples: [Sample], turn: Degrees) -> Bool {
+pub spec fn stays_within(samples: [Sample], turn: Degrees) -> Bool {
   every sample in samples { sample.angle - samples[0].angle <= turn }
 }
 
@@ -223,7 +231,7 @@ pub fn judge(limits: Limits, earlier: Rundown, samples: [Sample]) -> Shape {
   }
 
   if samples.is_empty() { return :bad_data }
-  turn = curve.furthest_angle(samples) - samples[0].angle
+  turn = curve.turn(samples)
   if pulls_backward(limits, samples) {
     return if turn <= limits.rehit_angle { :loosened } else { :reversed }
   }
@@ -271,6 +279,25 @@ fn judge_second_hit(limits: Limits, rise: [Sample], turn: Degrees) -> Shape {
 
   if curve.deepest_fall(rise, limits.play) > limits.max_fall { return :stripped }
   if turn > limits.rehit_angle or curve.peak_torque(rise) > limits.max_torque { return :overturned }
+  :already_tight
+}
+
+// Judges a run that would be Already tight, on a bolt that has a pass to lose. Its earlier second
+// hits have turned it by `rehit` in all.
+pub fn judge_hit_on_pass(limits: Limits, rehit: AngleLimit, samples: [Sample]) -> Shape {
+  require samples.size > 0
+  claim if not stays_within(samples, limits.rehit_angle - rehit) {
+    result is :overturned
+  } else if is_weak_hit(limits, samples) {
+    result is :under_torque
+  } else {
+    result is :already_tight
+  }
+
+  if rehit + curve.turn(samples) > limits.rehit_angle { return :overturned }
+  seat = curve.find_seat(samples, limits.seat_torque) else panic("a second hit seats")
+  has_risen = curve.rise_angle(samples[seat..], limits.max_fall) > limits.play
+  if has_risen and curve.peak_torque(samples) < limits.target_torque { return :under_torque }
   :already_tight
 }
 

@@ -45,7 +45,7 @@ fn lines_of(step: Step) -> Text {
   }
 }
 
-data ModelBolt { mark: Char = '·', turned: Int = 0, has_dragged: Bool = false }
+data ModelBolt { mark: Char = '·', turned: Int = 0, has_dragged: Bool = false, hits: Int = 0 }
 data ModelCar { id: CarId, bolts: List<ModelBolt>, is_held: Bool = false }
 
 fn ModelBolt.after(self, work: Work) -> ModelBolt {
@@ -55,14 +55,18 @@ fn ModelBolt.after(self, work: Work) -> ModelBolt {
     :loosen => ModelBolt { mark: '○' }
     :blip => self
     :garble => failed
-    :hit_again => if @mark == '✓' { self } else { failed }
+    :hit_again => if @mark == '✓' and @hits < 3 {
+      ModelBolt { ..self, hits: @hits + 1 }
+    } else {
+      failed
+    }
     :free_pull | :drag if is_free and turned <= 200 => {
       ModelBolt { mark: '○', turned, has_dragged: @has_dragged or work is :drag }
     }
     :free_pull | :drag => failed
     :tighten | :finish => {
       is_good = 100 <= turned <= 200 and not @has_dragged
-      if is_good and @mark != '✗' { ModelBolt { mark: '✓' } } else { failed }
+      if is_good and @mark != '✗' { ModelBolt { mark: '✓', hits: @hits } } else { failed }
     }
   }
 }

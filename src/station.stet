@@ -5,7 +5,7 @@ must only panic explicitly
 import ./car { Bolt, Car }
 import ./curve { Sample }
 import ./feed { Event }
-import ./limits { Limits }
+import ./limits { AngleLimit, Limits }
 import ./plan { Plan }
 import ./rundown { Rundown }
 import ./shape { Shape }
@@ -44,7 +44,7 @@ pub type Station {
   // The unfinished list has each car that left on hold or short of a pass, once, and no other.
   claim every id, other in @departed {
     @unfinished_ids.has(id)
-      == (other.hold is not none or any bolt in other.bolts { bolt is not :passed })
+      == (other.hold is not none or any bolt in other.bolts { bolt is not :passed(_) })
   }
   claim every id in @unfinished_ids { @departed.has(id) and @unfinished_ids.count_of(id) == 1 }
   // No method forgets a car, lifts its hold or changes the reason.
@@ -71,11 +71,11 @@ pub fn Station.is_complete(self) -> Bool {
   @run is none and @car is some(current) and current.is_complete()
 }
 
-// What the next run on this bolt carries on from.
-pub fn Station.rundown_of(self, bolt: Size) -> Rundown {
+// The state that the next run will find this bolt in. Nothing is carried before the first car.
+pub fn Station.bolt_at(self, bolt: Size) -> Bolt {
   require bolt < @plan.bolts.size
 
-  if @car is some(current) { current.bolts[bolt].rundown() } else { Rundown {} }
+  if @car is some(current) { current.bolts[bolt] } else { :waiting }
 }
 
 // The car with this id, whether it's here or has left.
@@ -131,22 +131,30 @@ spec fn Station.gathers(self, event: Event, after: Run?) -> Bool {
 }
 
 // Says whether this run may take a bolt from one state to the other.
-spec fn is_outcome(limits: Limits, before: Bolt, run: Run, after: Bolt) -> Bool {
+pub spec fn is_outcome(limits: Limits, before: Bolt, run: Run, after: Bolt) -> Bool {
   if run.is_damaged { return after == :failed(:bad_data) }
   if shape.is_loosening(limits, run.samples) { return after == :loose(Rundown {}) }
   if shape.is_blip(limits, run.samples) { return after == before }
 
   earlier = before.rundown()
   if shape.earns_pass(limits, earlier, run.samples) {
-    return after == if before is :failed(_) { before } else { :passed }
+    return after == if before is :passed(_) | :failed(_) { before } else { :passed(0) }
   }
 
   if before is :waiting | :loose(_) and shape.is_free_pull(limits, earlier, run.samples) {
     return after is :loose(whole) and rundown.adds_up(limits, earlier, run.samples, whole)
   }
 
-  if before is :passed | :failed(_) and shape.is_harmless_hit(limits, run.samples) {
-    return after == before
+  if before is :failed(_) and shape.is_harmless_hit(limits, run.samples) { return after == before }
+  if before is :passed(rehit) and shape.is_harmless_hit(limits, run.samples) {
+    if not shape.stays_within(run.samples, limits.rehit_angle - rehit) {
+      return after == :failed(:overturned)
+    }
+
+    if shape.is_weak_hit(limits, run.samples) { return after == :failed(:under_torque) }
+    return after is :passed(total)
+      and shape.stays_within(run.samples, total - rehit)
+      and any sample in run.samples { sample.angle - run.samples[0].angle == total - rehit }
   }
 
   after is :failed(_)
@@ -183,7 +191,7 @@ fn Station.apply(edit self, event: Event) {
   // A bolt gains a pass only at the end of a sound, undamaged run on it, while it was free.
   claim if old @car is some(before) and @car is some(after) and after.id == before.id {
     every bolt in 0..after.bolts.size {
-      if after.bolts[bolt] is :passed and before.bolts[bolt] is not :passed {
+      if after.bolts[bolt] is :passed(_) and before.bolts[bolt] is not :passed(_) {
         event is :end
           and old @run is some(run)
           and run.bolt == bolt
@@ -214,18 +222,18 @@ fn Station.apply(edit self, event: Event) {
       and @runs_by_bolt.get(run.bolt) == judged
       and if old @car is some(before) and @car is some(after) {
         (judged.shape is :good)
-          == (before.bolts[run.bolt] is not :passed and after.bolts[run.bolt] is :passed)
+          == (before.bolts[run.bolt] is not :passed(_) and after.bolts[run.bolt] is :passed(_))
       }
   }
 
   // It's shown with the rundown that it was judged by, and under its curve's name. A good curve on
   // a tight bolt is the exception.
   claim if event is :end and old @run is some(run) and @newest is some(judged) {
-    judged.earlier == (old self).rundown_of(run.bolt)
+    judged.earlier == (old self).bolt_at(run.bolt).rundown()
       and if run.is_damaged {
         judged.shape is :bad_data
       } else {
-        found = shape.judge(@plan.bolts[run.bolt].limits, judged.earlier, run.samples)
+        found = (old self).bolt_at(run.bolt).judge(@plan.bolts[run.bolt].limits, run.samples)
         judged.shape == found or (found is :good and judged.shape is :already_tight)
       }
   }
@@ -244,7 +252,7 @@ fn Station.apply(edit self, event: Event) {
   // tight one.
   claim if event is :end and old @run is some(run) and @car is some(after) {
     if shape.goes_backward(@plan.bolts[run.bolt].limits, run.samples) {
-      after.bolts[run.bolt] is not :passed
+      after.bolts[run.bolt] is not :passed(_)
     } else if old @car is some(before) and before.bolts[run.bolt].is_tight() {
       after.bolts[run.bolt].is_tight()
     }
@@ -363,15 +371,17 @@ fn Station.finish_run(edit self, take run: Run) {
   require run.bolt < @plan.bolts.size
 
   limits = @plan.bolts[run.bolt].limits
-  earlier = @rundown_of(run.bolt)
-  var found: Shape = if run.is_damaged {
-    :bad_data
+  before = @bolt_at(run.bolt)
+  earlier = before.rundown()
+  var found: Shape = if run.is_damaged { :bad_data } else { before.judge(limits, run.samples) }
+  whole = if found is :unseated { earlier.with_pull(limits, run.samples) } else { earlier }
+  rehit: AngleLimit = if found is :already_tight and before is :passed(so_far) {
+    so_far + curve.turn(run.samples)
   } else {
-    shape.judge(limits, earlier, run.samples)
+    0
   }
 
-  whole = if found is :unseated { earlier.with_pull(limits, run.samples) } else { earlier }
-  if edit @car is some(current) { found = current.record(run.bolt, found, whole) }
+  if edit @car is some(current) { found = current.record(run.bolt, found, whole, rehit) }
   @history.add(run.bolt, found, limits, run.samples)
 
   judged = JudgedRun { run, earlier, shape: found }

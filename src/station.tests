@@ -1,5 +1,8 @@
 import ./fixtures { complete_car, crossed, good_a, good_runs, loosening, run_on, second_hit }
 
+// This one reaches the A bolts' target.
+const second_hit_a: List<(Int, Int)> = [(0, 0), (5, 95)]
+
 fn after(lines: Str) -> Station {
   var station = Station.new(Plan.example())
   for line in lines.lines() { station.read_line(line) }
@@ -24,7 +27,7 @@ test "a second hit is caught even if the wrench says that it's on the next bolt"
 
 test "a car stops being complete as soon as the wrench runs again" {
   expect not after(complete_car("V1") + "run A1\n").is_complete()
-  expect after(complete_car("V1") + run_on("A1", second_hit)).is_complete()
+  expect after(complete_car("V1") + run_on("A1", second_hit_a)).is_complete()
   expect after(complete_car("V1") + run_on("A1", loosening)).current().accepted() == 7
 }
 
@@ -43,7 +46,7 @@ test "a car that leaves unfinished is listed until it comes back" {
   expect after(left).unfinished_ids == ["V1"] and after(left).runs_by_bolt.is_empty()
 
   back = after(left + "car V1\n")
-  expect back.current().bolts[..3] == [:passed, :failed(:crossed), :waiting]
+  expect back.current().bolts[..3] == [:passed(0), :failed(:crossed), :waiting]
   expect back.unfinished_ids == ["V3"]
 }
 
@@ -83,21 +86,23 @@ data Step { is_second_car: Bool, is_second_bolt: Bool, work: Work }
 test "the station agrees with a plain account of the bolts" (steps: List<Step>) {
   rest = good_runs("A3 A4 B1 B2 B3 B4")
   var station = after("car V1\n{rest}car V2\n{rest}")
-  var tight = Set<(Str, Str)>(), passes = Set<(Str, Str)>()
+  var tight = Set<(Str, Str)>(), passes = Set<(Str, Str)>(), hits = Map<(Str, Str), Int>()
   for step in steps {
     id: Str = if step.is_second_car { "V2" } else { "V1" }
     bolt: Str = if step.is_second_bolt { "A2" } else { "A1" }
     corners = match step.work {
       :tighten => good_a
       :cross => crossed
-      :hit_again => second_hit
+      :hit_again => second_hit_a
       :loosen => loosening
     }
 
     for line in "car {id}\n{run_on(bolt, corners)}".lines() { station.read_line(line) }
 
     if step.work is :tighten and not tight.has((id, bolt)) { passes.add((id, bolt)) }
-    if step.work is :cross | :loosen { passes.swap_remove((id, bolt)) }
+    if step.work is :hit_again { hits.increment((id, bolt)) }
+    if step.work is :cross | :loosen or hits.get((id, bolt)) == 4 { passes.swap_remove((id, bolt)) }
+    if step.work is :loosen { hits[(id, bolt)] = 0 }
     if step.work is :loosen { tight.swap_remove((id, bolt)) } else { tight.add((id, bolt)) }
 
     expected = 6 + passes.count(pass => pass.0 == id)

@@ -61,7 +61,7 @@ fn curve_panel(app: App) {
   }
 
   if app.station.run is some(run) {
-    return run_panel(app, run, app.station.rundown_of(run.bolt), none)
+    return run_panel(app, run, app.station.bolt_at(run.bolt).rundown(), none)
   }
 
   if app.station.newest is some(judged) {

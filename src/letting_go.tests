@@ -116,7 +116,7 @@ type Interruption = nothing | blip | other_bolt | other_car
 fn lines_of(interruption: Interruption) -> Text {
   match interruption {
     :nothing => ""
-    :blip => on_b1([(0, 0), (15, 7)])
+    :blip => on_b1([(0, 0)])
     :other_bolt => run_on("B2", dragging)
     :other_car => "car V2\n{on_b1(dragging)}car V1\n"
   }
@@ -126,11 +126,10 @@ type Seat = Int where 520 <= it <= 1456
 type Lead = Int where 2 <= it <= 500
 type Bump = Int where 3 <= it <= 7
 
-// Each pull turns further than rehit_angle, or it would be a blip or a second hit.
-type Pull = Int where 16 <= it <= 1440
+type Pull = Int where 1 <= it <= 1440
 
 // The operator lets go this far before the previous cut, counting back from the seat.
-data Cut { pull: Pull, shift: i16, interruption: Interruption }
+data Cut { pull: Pull, is_nudge: Bool, shift: i16, interruption: Interruption }
 type Cuts = List<Cut> where it.size <= 6
 
 test "a curve gets the same verdict and rundown, wherever it's cut into pulls" (
@@ -145,8 +144,10 @@ test "a curve gets the same verdict and rundown, wherever it's cut into pulls" (
 
   var later = "", start = seat, end = whole.size - 1
   for cut in cuts {
-    if start - cut.pull < 16 { continue }
-    start -= cut.pull
+    // The last pull turns further than rehit_angle before it seats, or it would be a second hit.
+    length = if cut.is_nudge { cut.pull % 16 } else { cut.pull }
+    if length > start or (start == seat and length < 16) { continue }
+    start -= length
     pull = whole[start..end + 1].map(sample => {
       Sample { ..sample, angle: Angle(sample.angle + Degrees(cut.shift)) }
     })

@@ -12,9 +12,6 @@ The examples are on B1 of the example plan. Each says what the station does toda
   as it left. So if its return scan is garbled, and a bolt is loosened, the other car is held, and
   this one shows COMPLETE when it's scanned again. A hold would stop that, but would also hold
   returning cars that nobody touched.
-- **Should a Barely turned run count toward `max_drag` and `max_rundown`?** The owner's rule is that
-  it adds nothing, which leaves a hole in rule 7. Twenty nudges of 15° at 7 Nm and then a good curve
-  pass, where the same 300° in one pull is Crossed thread. Counting their drag would stop that.
 - **Should a slight loosening forget drag?** Any loosening does. A bolt that drags for 300°, is
   backed off 3° and then runs a good curve passes. The drag could be kept until it's backed out.
 - **Is a last pull a second hit if it seats just beyond `rehit_angle`, and slips back inside it with
@@ -58,8 +55,8 @@ The examples are on B1 of the example plan. Each says what the station does toda
   from it, however many such pulls there are. Each adds its furthest angle less its first. Other
   work in between, or the car leaving and coming back, loses nothing.
 - The whole rundown is held to `min_rundown`, `max_rundown` and `max_drag`, and only its last
-  `seating_angle` is spared from `max_drag`. A pull that would be Not seated is Stripped thread if
-  the whole is now beyond `max_rundown`.
+  `seating_angle` is spared from `max_drag`. A pull that would be Not seated or Barely turned is
+  Stripped thread if the whole is now beyond `max_rundown`.
 - A rise ends with the last sample whose torque is no more than `max_fall` below the peak. Later
   samples don't count toward its angle, its final slope, its figure under the plot or the trends.
   Nor does earlier coasting, at more than `max_fall` below the highest torque so far, if the wrench
@@ -71,8 +68,9 @@ The examples are on B1 of the example plan. Each says what the station does toda
 - A pull that seats within `rehit_angle` of its own start is a second hit, and the rise must come in
   one pull. Each pull is counted in the trends under the name that it got.
 - The rundown figure under the plot is the whole, but earlier pulls aren't drawn.
-- A forward run that turns no further than `rehit_angle` and never seats changes nothing. It neither
-  adds to a rundown nor ends it.
+- A forward run that turns no further than `rehit_angle` and never seats is Barely turned. On a loose
+  or untouched bolt it's a pull, whose angle and drag count, but it leaves the bolt's mark as it was.
+  On a passed or failed bolt it changes nothing. The trends leave it out.
 - A run goes backward exactly when it turns back by more than `play` from an angle that it had
   reached, or pulls backward with `seat_torque`, or ends behind its start and has `seat_torque` in
   either direction somewhere behind its start. If it went forward by more than `rehit_angle` too, it

@@ -30,8 +30,7 @@ to be loosened before it can pass. In the plot, a good rise ends inside the box.
 The operator may let go during the rundown and pull again. The pulls on a bolt are added up and
 judged as one rundown, but the rise has to come in one pull. A loosening starts the rundown afresh,
 so back a bolt all the way out: one that's backed off only a little has too short a rundown
-afterward, and shows Crossed thread. A pull that shows Barely turned adds neither its angle nor its
-drag.
+afterward, and shows Crossed thread. A pull that shows Barely turned counts too.
 
 ## The feed
 
@@ -82,7 +81,8 @@ Start from [examples/plan.json](examples/plan.json). It has a diagram, with each
 - A curve is good exactly when it keeps to every limit in the table above, doesn't go backward, and
   wasn't tight from the start. That includes dips before the peak, and the final slope.
 - That holds for a rundown in any number of pulls: their turning is added up, and drag in any of
-  them counts unless it's in the last `seating_angle` of the whole. Barely turned runs aren't pulls.
+  them counts unless it's in the last `seating_angle` of the whole. Barely turned runs are pulls too.
+  A forward run with no gaps that never seats is Stripped thread exactly when the whole is too long.
 - A seated bolt that loses more than `max_fall` and turns on beyond the play never passes, whatever
   it reaches afterward. Nor does one that turns a quarter of `max_rise` past its peak, unless
   `min_final_slope` is 0, or that was just the wrench coasting within its play.
@@ -97,8 +97,9 @@ Start from [examples/plan.json](examples/plan.json). It has a diagram, with each
   passed or failed since it was last loosened.
 - A run that went backward leaves its bolt with no pass (NOTES.md has the exact rule), and no other
   run frees a tight bolt. A loosening clears the rundown, and a Not seated pull on a free bolt adds
-  to it and leaves it loose. A run that barely turned, or a harmless second hit on a failed bolt,
-  leaves it as it was. Apart from those and the next, a run without a good curve fails the bolt.
+  to it and leaves it loose. A run that barely turned adds to a free bolt's rundown and leaves its
+  mark alone, and changes nothing on a tight one. Nor does a harmless second hit on a failed bolt.
+  Apart from those and the next, a run without a good curve fails the bolt.
 - A second hit that's harmless by itself adds to a passed bolt's total. The bolt keeps its pass
   exactly when that's within `rehit_angle`, and the hit reached the target or rose no more than
   `play`. So no series of runs leaves it a pass once second hits have turned it further in all.
@@ -128,7 +129,7 @@ Start from [examples/plan.json](examples/plan.json). It has a diagram, with each
 - Telling a feed that has grown from one that was replaced or cut.
 - Reading the plan, which gives each bolt its limits and its place. It's proved to have a bolt and
   no name twice, and the rules between its limits are checked when it's read.
-- The name of a fault in a run that never seats or has a gap, and which name a rise with several
+- The name of a fault in a run that has a gap, and which name a rise with several
   faults gets.
 - The order of the unfinished list, the trends, and the demo.
 

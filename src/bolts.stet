@@ -2,17 +2,17 @@
 import extra/term_ui as ui
 import extra/tui { Frame, Style }
 import ./app { App }
-import ./car { Bolt }
+import ./car { Bolt, untouched }
 import ./station { Station }
 
 // Each state has its own mark, so that the diagram can be read without color.
 data Look { mark: Str, style: Style }
 
 table look(bolt: Bolt) -> Look {
-  :waiting   => Look { mark: "·", style: Style {} }
-  :loose(_)  => Look { mark: "○", style: Style { color: :black, background: :yellow } }
-  :passed(_) => Look { mark: "✓", style: Style { color: :black, background: :green } }
-  :failed(_) => Look { mark: "✗", style: Style { color: :black, background: :red } }
+  :waiting(_) => Look { mark: "·", style: Style {} }
+  :loose(_)   => Look { mark: "○", style: Style { color: :black, background: :yellow } }
+  :passed(_)  => Look { mark: "✓", style: Style { color: :black, background: :green } }
+  :failed(_)  => Look { mark: "✗", style: Style { color: :black, background: :red } }
 }
 
 // Says what's wrong with a bolt, unless nothing is.
@@ -20,7 +20,7 @@ pub fn problem(bolt: Bolt) -> Str? {
   claim (result is none) == (bolt is :passed(_))
 
   match bolt {
-    :waiting => "Not tightened"
+    :waiting(_) => "Not tightened"
     :loose(_) => "Loose"
     :passed(_) => none
     :failed(fault) => fault.label
@@ -58,12 +58,12 @@ pub fn show(edit app: App) {
 // place.
 spec fn marks_bolt(station: Station, at: Int, place: (Int, Int), label: Str, style: Style) -> Bool {
   planned = station.plan.bolts.get(at) else return false
-  bolt: Bolt = station.car?.bolts.get(at) else :waiting
+  bolt: Bolt = station.car?.bolts.get(at) else untouched
   mark: Str = match bolt {
     :passed(_) => "✓"
     :failed(_) => "✗"
     :loose(_) => "○"
-    :waiting => "·"
+    :waiting(_) => "·"
   }
 
   place.0 == planned.place.column
@@ -89,7 +89,7 @@ fn draw_diagram(edit frame: Frame, app: App) {
 
   for row, line in app.station.plan.diagram { frame.put(0, row, line, Style { dim: true }) }
   for at, planned in app.station.plan.bolts {
-    shown = look(if app.station.car is some(car) { car.bolts[at] } else { :waiting })
+    shown = look(if app.station.car is some(car) { car.bolts[at] } else { untouched })
     is_picked = app.picked_bolt() == at
     label = "{shown.mark}{planned.name}{if is_picked { "◀" } else { " " }}"
     style = Style { ..shown.style, bold: is_picked }
@@ -103,7 +103,7 @@ fn rework_list(app: App) {
   var waiting = List<Text>()
   for at, bolt in car.bolts {
     name = app.station.plan.bolts[at].name
-    if bolt is :waiting { waiting.push(name) }
+    if bolt is :waiting(_) { waiting.push(name) }
     if bolt.needs_rework() and problem(bolt) is some(label) {
       ui.label("{name} {label}", style: Style { color: look(bolt).style.background, bold: true })
     }

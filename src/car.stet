@@ -7,7 +7,8 @@ import ./rundown { Rundown }
 import ./shape { Shape }
 
 pub type Bolt =
-  | waiting
+  // It shows as untouched, though nudges may have begun its rundown.
+  | waiting(Rundown)
   // It has been worked on, and is free to be tightened. The next run carries on from this rundown.
   | loose(Rundown)
   // Second hits have turned it this far in all, since it passed.
@@ -15,19 +16,21 @@ pub type Bolt =
   // It has to be loosened before it can pass.
   | failed(Shape)
 
+pub const untouched: Bolt = :waiting(Rundown {})
+
 // Says whether the bolt has been tightened, well or badly, since it was last loosened.
 pub fn Bolt.is_tight(self) -> Bool { self is :passed(_) | :failed(_) }
 
 pub fn Bolt.needs_rework(self) -> Bool { self is :loose(_) | :failed(_) }
 
 pub fn Bolt.rundown(self) -> Rundown {
-  claim if self is :loose(so_far) {
+  claim if self is :waiting(so_far) | :loose(so_far) {
     result == so_far
   } else {
     result.turned == 0 and result.first_drag is none
   }
 
-  if self is :loose(so_far) { so_far } else { Rundown {} }
+  if self is :waiting(so_far) | :loose(so_far) { so_far } else { Rundown {} }
 }
 
 // Names a run on this bolt, given all that the bolt has been through.
@@ -47,15 +50,15 @@ pub fn Bolt.judge(self, limits: Limits, samples: [Sample]) -> Shape {
 }
 
 table bolt_after(bolt: Bolt, whole: Rundown, rehit: AngleLimit, shape: Shape) -> Bolt {
-  _                     | _ | _ | :loosened      => :loose(Rundown {})
-  _                     | _ | _ | :idle          => bolt
-  :waiting or :loose(_) | _ | _ | :good          => :passed(0)
-  :waiting or :loose(_) | _ | _ | :unseated      => :loose(whole)
-  :passed(_)            | _ | _ | :good          => bolt
-  :passed(_)            | _ | _ | :already_tight => :passed(rehit)
+  _                        | _ | _ | :loosened          => :loose(Rundown {})
+  :waiting(_)              | _ | _ | :idle              => :waiting(whole)
+  :waiting(_) or :loose(_) | _ | _ | :idle or :unseated => :loose(whole)
+  :waiting(_) or :loose(_) | _ | _ | :good              => :passed(0)
+  :passed(_)               | _ | _ | :idle or :good     => bolt
+  :passed(_)               | _ | _ | :already_tight     => :passed(rehit)
   // Hitting a bad joint again mustn't hide what was wrong with it.
-  :failed(_)            | _ | _ | :good or :already_tight or :overturned or :unseated => bolt
-  _                     | _ | _ | _              => :failed(shape)
+  :failed(_)               | _ | _ | :idle or :good or :already_tight or :overturned or :unseated => bolt
+  _                        | _ | _ | _                  => :failed(shape)
 }
 
 pub type Car {
@@ -69,7 +72,7 @@ pub type Car {
 pub fn Car.new(id: Str, required: Size) -> Car {
   claim result.bolts.size == required and result.accepted() == 0
 
-  Car { id, bolts: List.filled(required, Bolt.waiting) }
+  Car { id, bolts: List.filled(required, untouched) }
 }
 
 pub fn Car.accepted(self) -> Size { @bolts.count(bolt => bolt is :passed(_)) }
@@ -90,7 +93,7 @@ pub fn Car.record(edit self, bolt: Size, shape: Shape, whole: Rundown, rehit: An
   claim every other in 0..@bolts.size { other == bolt or @bolts[other] == (old @bolts)[other] }
 
   // The count goes up only for a good curve on a free bolt, and then by one.
-  claim if shape is :good and (old @bolts)[bolt] is :waiting | :loose(_) {
+  claim if shape is :good and (old @bolts)[bolt] is :waiting(_) | :loose(_) {
     @bolts[bolt] is :passed(_) and @accepted() == old @accepted() + 1
   } else {
     @accepted() <= old @accepted()

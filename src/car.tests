@@ -12,7 +12,7 @@ test "a car is complete when every bolt has passed" {
 test "two good curves on one bolt count once" {
   var car = car_after([(0, :good)])
   expect car.record(0, :good, Rundown {}, 0) == :already_tight
-  expect car.bolts == [:passed(0), :waiting] and not car.is_complete()
+  expect car.bolts == [:passed(0), :waiting(Rundown {})] and not car.is_complete()
 }
 
 test "a second hit leaves a pass alone, unless it forces the bolt" {

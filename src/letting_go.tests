@@ -60,8 +60,8 @@ test "a pull adds its furthest angle, though the wrench springs back" {
   expect screen(on_b1(stop(300) + [(298, 0)]) + on_b1(finish(240))).contains("rundown 540°")
 }
 
-test "a blip neither adds to a rundown nor ends it" {
-  blip = each(on_b1(stop(15)), sparse_run_on("B1", "0 0, -0.01 0"))
+test "a blip that gets nowhere neither adds to a rundown nor ends it" {
+  blip = each(on_b1([(0, 0)]), sparse_run_on("B1", "0 0, -0.01 0"))
   expect outcome(on_b1(stop(1440)) + blip).0 == :idle
   expect screen(on_b1(stop(1440)) + blip).contains("rundown 1440°")
   expect outcome(on_b1(stop(900)) + blip + on_b1(finish(540))) == (:good, :passed(0))

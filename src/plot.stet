@@ -159,14 +159,12 @@ fn label_angles(
   words.put(edit frame, label_columns, row, figures, Style {})
 }
 
-// A run shows its own angle if there are no earlier pulls, or if it goes backward and so doesn't
-// carry on from them. One that barely turns adds nothing to them.
+// A run that goes backward doesn't carry on from earlier pulls, so it shows its own angle.
 fn rundown_figure(limits: Limits, earlier: Rundown, samples: [Sample], seat: Sample?) -> Degrees {
   require samples.size > 0
 
   own = (seat?.angle else curve.furthest_angle(samples)) - samples[0].angle
-  if earlier.turned == 0 or shape.pulls_backward(limits, samples) { return own }
-  if seat is none and own <= limits.rehit_angle { earlier.turned } else { earlier.turned + own }
+  if shape.pulls_backward(limits, samples) { own } else { earlier.turned + own }
 }
 
 fn whole_degrees(angle: Degrees) -> Text { "{angle.to_int(:half_even)}°" }

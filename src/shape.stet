@@ -8,7 +8,7 @@ import ./rundown { Rundown }
 pub table Shape | label: Str          | meaning: Str {
   good          | "Good"              | "It ran down, seated and rose within the limits."
   loosened      | "Loosened"          | "The wrench turned the bolt backward."
-  idle          | "Barely turned"     | "The wrench ran, but did nothing to the bolt."
+  idle          | "Barely turned"     | "The wrench ran, but hardly moved the bolt."
   unseated      | "Not seated"        | "The wrench stopped before the bolt seated."
   already_tight | "Already tight"     | "This bolt had been tightened before."
   overturned    | "Tightened twice"   | "The bolt was already tight, and was forced further."
@@ -113,20 +113,19 @@ pub spec fn earns_pass(limits: Limits, earlier: Rundown, samples: [Sample]) -> B
 }
 
 // Says whether a run is only part of a rundown, which the next run can carry on from.
-pub spec fn is_free_pull(limits: Limits, earlier: Rundown, samples: [Sample]) -> Bool {
+spec fn is_pull(limits: Limits, earlier: Rundown, samples: [Sample]) -> Bool {
   is_forward_run(limits, samples)
     and (every sample in samples { sample.torque < limits.seat_torque })
-    and not stays_within(samples, limits.rehit_angle)
-    and every sample in samples {
-      earlier.turned + sample.angle - samples[0].angle <= limits.max_rundown
-    }
+    and stays_within(samples, limits.max_rundown - earlier.turned)
 }
 
-// Says whether the wrench barely turned, and never reached the seating torque.
-pub spec fn is_blip(limits: Limits, samples: [Sample]) -> Bool {
-  is_forward_run(limits, samples)
-    and (every sample in samples { sample.torque < limits.seat_torque })
-    and stays_within(samples, limits.rehit_angle)
+pub spec fn is_free_pull(limits: Limits, earlier: Rundown, samples: [Sample]) -> Bool {
+  is_pull(limits, earlier, samples) and not stays_within(samples, limits.rehit_angle)
+}
+
+// Says whether a pull barely turned.
+pub spec fn is_blip(limits: Limits, earlier: Rundown, samples: [Sample]) -> Bool {
+  is_pull(limits, earlier, samples) and stays_within(samples, limits.rehit_angle)
 }
 
 // Says whether the wrench hit a tight bolt, and neither forced it far nor stripped it.
@@ -188,7 +187,7 @@ pub fn judge(limits: Limits, earlier: Rundown, samples: [Sample]) -> Shape {
   // These are all the shapes that don't fail a bolt, apart from a loosening.
   claim (result is :good) == earns_pass(limits, earlier, samples)
   claim (result is :unseated) == is_free_pull(limits, earlier, samples)
-  claim (result is :idle) == is_blip(limits, samples)
+  claim (result is :idle) == is_blip(limits, earlier, samples)
   claim (result is :already_tight) == is_harmless_hit(limits, samples)
 
   claim (result is :loosened | :reversed) == goes_backward(limits, samples)
@@ -215,6 +214,12 @@ pub fn judge(limits: Limits, earlier: Rundown, samples: [Sample]) -> Shape {
         describes_rise(limits, earlier, samples, seat, result)
       }
     }
+  }
+
+  // A run that never seats, however short, is a stripped thread once the whole is too long.
+  claim if is_forward_run(limits, samples)
+      and every sample in samples { sample.torque < limits.seat_torque } {
+    (result is :stripped) != stays_within(samples, limits.max_rundown - earlier.turned)
   }
 
   // A run that seats at once is a second hit, or it has stripped the thread.
@@ -270,8 +275,8 @@ pub fn pulls_backward(limits: Limits, samples: [Sample]) -> Bool {
 
 // A bolt that spins for longer than any rundown has no thread left to grip.
 fn judge_unseated(limits: Limits, earlier: Rundown, turn: Degrees) -> Shape {
-  if turn <= limits.rehit_angle { return :idle }
-  if turn > limits.max_rundown - earlier.turned { :stripped } else { :unseated }
+  if turn > limits.max_rundown - earlier.turned { return :stripped }
+  if turn <= limits.rehit_angle { :idle } else { :unseated }
 }
 
 fn judge_second_hit(limits: Limits, rise: [Sample], turn: Degrees) -> Shape {

@@ -15,7 +15,8 @@ table Work  | samples: Str                  | turn: Int {
   finish    | "0 1, 50 8, 100 47"           | 50
   free_pull | "0 1, 50 1"                   | 50
   drag      | "0 1, 25 6, 50 1"             | 50
-  blip      | "0 0, 5 1"                    | 0
+  blip      | "0 0, 5 1"                    | 5
+  drag_blip | "0 0, 5 6, 15 6"              | 15
   hit_again | "0 0, 5 47"                   | 0
   loosen    | "0 0, -4 -40, -150 0"         | 0
   garble    | "0 1, 50 1, ?, 100 8, 150 47" | 0
@@ -53,7 +54,10 @@ fn ModelBolt.after(self, work: Work) -> ModelBolt {
   is_free = @mark is '·' | '○'
   match work {
     :loosen => ModelBolt { mark: '○' }
-    :blip => self
+    :blip | :drag_blip if not is_free => self
+    :blip | :drag_blip if turned <= 200 => {
+      ModelBolt { ..self, turned, has_dragged: @has_dragged or work is :drag_blip }
+    }
     :garble => failed
     :hit_again => if @mark == '✓' and @hits < 3 {
       ModelBolt { ..self, hits: @hits + 1 }
@@ -63,7 +67,7 @@ fn ModelBolt.after(self, work: Work) -> ModelBolt {
     :free_pull | :drag if is_free and turned <= 200 => {
       ModelBolt { mark: '○', turned, has_dragged: @has_dragged or work is :drag }
     }
-    :free_pull | :drag => failed
+    :blip | :drag_blip | :free_pull | :drag => failed
     :tighten | :finish => {
       is_good = 100 <= turned <= 200 and not @has_dragged
       if is_good and @mark != '✗' { ModelBolt { mark: '✓', hits: @hits } } else { failed }

@@ -75,7 +75,7 @@ pub fn Station.is_complete(self) -> Bool {
 pub fn Station.bolt_at(self, bolt: Size) -> Bolt {
   require bolt < @plan.bolts.size
 
-  if @car is some(current) { current.bolts[bolt] } else { :waiting }
+  if @car is some(current) { current.bolts[bolt] } else { car.untouched }
 }
 
 // The car with this id, whether it's here or has left.
@@ -134,14 +134,22 @@ spec fn Station.gathers(self, event: Event, after: Run?) -> Bool {
 pub spec fn is_outcome(limits: Limits, before: Bolt, run: Run, after: Bolt) -> Bool {
   if run.is_damaged { return after == :failed(:bad_data) }
   if shape.is_loosening(limits, run.samples) { return after == :loose(Rundown {}) }
-  if shape.is_blip(limits, run.samples) { return after == before }
 
   earlier = before.rundown()
+  if shape.is_blip(limits, earlier, run.samples) {
+    return match (before, after) {
+      (:waiting(_), :waiting(whole)) | (:loose(_), :loose(whole)) => {
+        rundown.adds_up(limits, earlier, run.samples, whole)
+      }
+      else => before.is_tight() and after == before
+    }
+  }
+
   if shape.earns_pass(limits, earlier, run.samples) {
     return after == if before is :passed(_) | :failed(_) { before } else { :passed(0) }
   }
 
-  if before is :waiting | :loose(_) and shape.is_free_pull(limits, earlier, run.samples) {
+  if before is :waiting(_) | :loose(_) and shape.is_free_pull(limits, earlier, run.samples) {
     return after is :loose(whole) and rundown.adds_up(limits, earlier, run.samples, whole)
   }
 
@@ -258,7 +266,7 @@ fn Station.apply(edit self, event: Event) {
     }
   }
 
-  // A run that leaves its bolt free adds to the rundown, unless it loosened or barely turned it.
+  // A run that leaves its bolt free adds to the rundown, unless it loosened it.
   claim if event is :end
       and old @run is some(run)
       and old @car is some(before)
@@ -268,12 +276,8 @@ fn Station.apply(edit self, event: Event) {
     if not after.bolts[run.bolt].is_tight() {
       if shape.goes_backward(limits, run.samples) {
         whole == Rundown {}
-      } else if run.samples.any(
-        sample => sample.angle - run.samples[0].angle > limits.rehit_angle
-      ) {
-        rundown.adds_up(limits, earlier, run.samples, whole)
       } else {
-        whole == earlier
+        rundown.adds_up(limits, earlier, run.samples, whole)
       }
     }
   }
@@ -323,7 +327,9 @@ fn Station.apply(edit self, event: Event) {
 
   // A car that the station hasn't seen before starts with no passes, no turning and no hold.
   claim if @car is some(after) and old @car?.id != after.id and not (old @departed).has(after.id) {
-    after.accepted() == 0 and after.hold is none and every bolt in after.bolts { bolt is :waiting }
+    after.accepted() == 0
+      and after.hold is none
+      and every bolt in after.bolts { bolt == :waiting(Rundown {}) }
   }
 
   match event {
@@ -374,7 +380,7 @@ fn Station.finish_run(edit self, take run: Run) {
   before = @bolt_at(run.bolt)
   earlier = before.rundown()
   var found: Shape = if run.is_damaged { :bad_data } else { before.judge(limits, run.samples) }
-  whole = if found is :unseated { earlier.with_pull(limits, run.samples) } else { earlier }
+  whole = if found is :unseated | :idle { earlier.with_pull(limits, run.samples) } else { earlier }
   rehit: AngleLimit = if found is :already_tight and before is :passed(so_far) {
     so_far + curve.turn(run.samples)
   } else {

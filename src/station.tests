@@ -46,7 +46,7 @@ test "a car that leaves unfinished is listed until it comes back" {
   expect after(left).unfinished_ids == ["V1"] and after(left).runs_by_bolt.is_empty()
 
   back = after(left + "car V1\n")
-  expect back.current().bolts[..3] == [:passed(0), :failed(:crossed), :waiting]
+  expect back.current().bolts[..3] == [:passed(0), :failed(:crossed), :waiting(Rundown {})]
   expect back.unfinished_ids == ["V3"]
 }
 

@@ -66,6 +66,9 @@ pub const crossed: List<(Int, Int)> = [(0, 1), (100, 2), (400, 95)]
 pub const second_hit: List<(Int, Int)> = [(0, 0), (5, 47)]
 pub const loosening: List<(Int, Int)> = [(0, 0), (-4, -40), (-90, 0)]
 
+// Its torque is first above a B bolt's max_drag at 12 degrees.
+pub const dragging: List<(Int, Int)> = [(0, 0), (20, 7), (300, 7)]
+
 // A free pull that's let go at this angle.
 pub fn stop(angle: Int) -> List<(Int, Int)> { [(0, 0), (10, 1), (angle, 1)] }
 

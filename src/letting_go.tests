@@ -1,12 +1,12 @@
 // Letting go of the trigger doesn't change a verdict. These tests go from the feed to the screen.
 import ./curve { Sample }
 import ./fixtures {
-  finish, good_runs, on_b1, run_on, sampled_run_on, second_hit, sparse_run_on, stop, through,
+  dragging, finish, good_runs, on_b1, run_on, sampled_run_on, second_hit, sparse_run_on, stop,
+  through,
 }
 import ./limits { Angle, Degrees, NewtonMeters, Torque }
 import ./screens { app_after, outcome, screen, screen_after }
 
-const dragging: List<(Int, Int)> = [(0, 0), (20, 7), (300, 7)]
 const loosen: List<(Int, Int)> = [(0, 0), (-5, -36), (-60, -1), (-900, -1)]
 
 test "a bolt that dragged in an earlier pull is crossed, until it's loosened" {

@@ -1,5 +1,7 @@
 // Backing off a bolt that hasn't seated. These tests go from the feed to the screen.
-import ./fixtures { back, dragging, finish, on_b1, sparse_run_on, stop }
+import ./curve { Sample }
+import ./fixtures { back, dragging, finish, on_b1, sampled_run_on, sparse_run_on, stop, through }
+import ./limits { Degrees }
 import ./screens { outcome, screen }
 
 fn expect_good(lines: Str, rundown: Int) {
@@ -58,4 +60,68 @@ test "a gap could hide drag, so a loosening that has one adds nothing to a pass"
   gap = sparse_run_on("B1", "0 0, 14 1, 11 0")
   expect outcome(on_b1(stop(300)) + gap) == (:bad_data, :failed(:bad_data))
   expect outcome(on_b1(finish(990)) + gap) is (:loosened, :loose(_))
+}
+
+// The wrench turns to each of these angles, from where the run starts, and drags on the way or not.
+type Reach = Int where -400 <= it <= 400
+type Wiggle = Int where -20 <= it <= 15
+type Move = turn(Reach, Bool) | nudge(Wiggle, Bool) | rock(Wiggle, Wiggle, Bool)
+type Moves = List<Move> where it.size <= 8
+
+// Only turning forward drags.
+fn samples_of(move: Move) -> List<Sample> {
+  (angles, drags): (List<Int>, Bool) = match move {
+    :turn(to, drags) => ([0, to], drags)
+    :nudge(to, drags) => ([0, to], drags)
+    :rock(first, then, drags) => ([0, first, then], drags)
+  }
+
+  var samples = through(angles.map(angle => (angle, 1)))
+  for at in 1..samples.size {
+    if drags and samples[at].angle > samples[at - 1].angle { samples[at].torque = 6 }
+  }
+
+  samples
+}
+
+// A plain account of the bolt, which remembers every angle at which it dragged.
+data Thread { depth: Degrees = 0, drags: List<Degrees> = [], is_stripped: Bool = false }
+
+fn Thread.follow(edit self, samples: [Sample]) {
+  (furthest, last) = (curve.furthest_angle(samples), samples[samples.size - 1].angle)
+  is_loosening = curve.longest_reversal(samples) > 2
+  is_backing_off = is_loosening and last < 0
+  @is_stripped = not is_backing_off and @depth + furthest > 1440
+  @drags += samples.filter(sample => sample.torque > 4).map(sample => @depth + sample.angle)
+
+  // Going back within the play is just the wrench springing back.
+  depth = max(@depth + if is_loosening { last } else { furthest }, 0)
+  if is_backing_off { @drags.retain(angle => depth > 0 and angle < depth) }
+  @depth = depth
+}
+
+type Depth = Int where 0 <= it <= 1440
+type Seat = Int where 41 <= it <= 900
+
+test "however a bolt is nudged and backed off, it's judged by its depth and the drag that's left" (
+  start: Depth,
+  moves: Moves,
+  seat: Seat,
+) {
+  var lines = "", thread = Thread {}
+  for samples in [through([(0, 1), (start, 1)])] + moves.map(samples_of) {
+    lines += sampled_run_on("B1", samples)
+    thread.follow(samples)
+    if thread.is_stripped {
+      expect outcome(lines) == (:stripped, :failed(:stripped))
+      return
+    }
+  }
+
+  whole = thread.depth + Degrees(seat)
+  is_crossed = whole < 540 or thread.drags.any(angle => angle <= whole - 30)
+  lines += on_b1(finish(seat))
+  expect outcome(lines).0
+    == if is_crossed { :crossed } else if whole > 1440 { :late_seat } else { :good }
+  expect screen(lines).contains("rundown {whole.to_int(:half_even)}°")
 }

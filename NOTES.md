@@ -12,8 +12,12 @@ The examples are on B1 of the example plan. Each says what the station does toda
   as it left. So if its return scan is garbled, and a bolt is loosened, the other car is held, and
   this one shows COMPLETE when it's scanned again. A hold would stop that, but would also hold
   returning cars that nobody touched.
-- **Should a slight loosening forget drag?** Any loosening does. A bolt that drags for 300°, is
-  backed off 3° and then runs a good curve passes. The drag could be kept until it's backed out.
+- **What angle does a Loosened run add, if it doesn't end behind its start?** Its last less its
+  first, so (0, 0) (14, 1) (11, 0) adds 11°. A pull would add its furthest, 14°, but then rocking a
+  bolt to and fro would make up for a short rundown, against rule 10. Its furthest angle is still
+  what's held to `max_rundown`, and shown under its plot.
+- **Is such a run still Loosened if it has a gap wider than `max_step`?** We say no, to keep rule 6,
+  since it would add turning whose drag nobody saw. On a loose or untouched bolt it's Bad data.
 - **Is a last pull a second hit if it seats just beyond `rehit_angle`, and slips back inside it with
   `seat_torque`?** We say yes, to keep rule 2: where it would have been Good, it's Tightened twice.
 - **Is the feed ever rewritten in place, or replaced with a car at the station?** We assume not. An
@@ -33,6 +37,8 @@ The examples are on B1 of the example plan. Each says what the station does toda
    too far, over its whole rundown.
 8. Coasting after the torque has dropped never counts as rise.
 9. No bolt keeps its pass once second hits have turned it more than `rehit_angle` in all.
+10. Nudging or backing off a loose bolt never hides drag that wasn't backed over, or a rundown
+    that's too short or too long.
 
 ## Other rules
 - The wrench's controller names the bolt, as one with a position arm does. A second hit is still
@@ -64,7 +70,12 @@ The examples are on B1 of the example plan. Each says what the station does toda
   the peak is Stripped thread.
 - The last quarter of a rise begins when the wrench first gets there, though it may spring back out
   of it. Its slope is from the highest torque before then, to the peak.
-- Any loosening starts the rundown afresh, and forgets its drag.
+- On a loose or untouched bolt, a Loosened run takes its first angle less its last off the rundown,
+  down to zero. Drag at or beyond the new end is forgotten, and earlier drag is kept, including the
+  run's own if it came forward again. At zero, all is forgotten.
+- One that doesn't end behind its start adds its angle and drag instead. It's Stripped thread beyond
+  `max_rundown`, and otherwise still Loosened, unless it has a gap.
+- Loosening a passed or failed bolt starts its rundown afresh.
 - A pull that seats within `rehit_angle` of its own start is a second hit, and the rise must come in
   one pull. Each pull is counted in the trends under the name that it got.
 - The rundown figure under the plot is the whole, but earlier pulls aren't drawn.

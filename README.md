@@ -28,9 +28,10 @@ In the diagram, ✓ has passed, ✗ has failed, ○ is loose and · hasn't been 
 to be loosened before it can pass. In the plot, a good rise ends inside the box.
 
 The operator may let go during the rundown and pull again. The pulls on a bolt are added up and
-judged as one rundown, but the rise has to come in one pull. A loosening starts the rundown afresh,
-so back a bolt all the way out: one that's backed off only a little has too short a rundown
-afterward, and shows Crossed thread. A pull that shows Barely turned counts too.
+judged as one rundown, even those that show Barely turned, but the rise has to come in one pull.
+Backing off a loose bolt takes that angle off its rundown, and forgets only the drag that it backs
+over. Loosening a passed or failed bolt starts the rundown afresh, so back it all the way out: one
+that's backed off only a little has too short a rundown afterward, and shows Crossed thread.
 
 ## The feed
 
@@ -81,8 +82,9 @@ Start from [examples/plan.json](examples/plan.json). It has a diagram, with each
 - A curve is good exactly when it keeps to every limit in the table above, doesn't go backward, and
   wasn't tight from the start. That includes dips before the peak, and the final slope.
 - That holds for a rundown in any number of pulls: their turning is added up, and drag in any of
-  them counts unless it's in the last `seating_angle` of the whole. Barely turned runs are pulls too.
-  A forward run with no gaps that never seats is Stripped thread exactly when the whole is too long.
+  them counts unless it was backed over, or is in the last `seating_angle` of the whole. Barely
+  turned runs are pulls too.
+- A forward run with no gaps that never seats is Stripped thread exactly when the whole is too long.
 - A seated bolt that loses more than `max_fall` and turns on beyond the play never passes, whatever
   it reaches afterward. Nor does one that turns a quarter of `max_rise` past its peak, unless
   `min_final_slope` is 0, or that was just the wrench coasting within its play.
@@ -96,17 +98,20 @@ Start from [examples/plan.json](examples/plan.json). It has a diagram, with each
 - A bolt gains a pass exactly when an ungarbled run on it ends with a good curve, and it hasn't
   passed or failed since it was last loosened.
 - A run that went backward leaves its bolt with no pass (NOTES.md has the exact rule), and no other
-  run frees a tight bolt. A loosening clears the rundown, and a Not seated pull on a free bolt adds
-  to it and leaves it loose. A run that barely turned adds to a free bolt's rundown and leaves its
-  mark alone, and changes nothing on a tight one. Nor does a harmless second hit on a failed bolt.
-  Apart from those and the next, a run without a good curve fails the bolt.
+  run frees a tight bolt. A loosening clears a tight bolt's rundown. It moves a free bolt's by its
+  last angle less its first, down to zero, and forgets just the drag that it backed over. But if it
+  doesn't end behind its start, a gap or going beyond `max_rundown` fails a free bolt.
+- A Not seated pull on a free bolt adds to its rundown and leaves it loose. One that barely turned
+  adds to it and leaves the mark alone, and changes nothing on a tight bolt. Nor does a harmless
+  second hit on a failed bolt. Apart from these and the next, a run without a good curve fails the
+  bolt.
 - A second hit that's harmless by itself adds to a passed bolt's total. The bolt keeps its pass
   exactly when that's within `rehit_angle`, and the hit reached the target or rose no more than
   `play`. So no series of runs leaves it a pass once second hits have turned it further in all.
 - A run that ends is given its curve's verdict, except that a garbled one is Bad data, and a good
   curve on a tight bolt is Already tight. A second hit that costs a pass is Tightened twice or Under
-  torque, as NOTES.md says. A bolt that a run leaves failed has that run's fault, or the one that it
-  had before.
+  torque, and a loosening that fails a free bolt is Stripped thread or Bad data, as NOTES.md says. A
+  bolt that a run leaves failed has that run's fault, or the one that it had before.
 - No line changes another bolt or another car. A new car starts with nothing, and one that comes
   back has the bolts, rundowns, second hits and hold that it left with.
 - A car that has left is in the unfinished list, once, exactly when it's on hold or short of a pass.

@@ -35,22 +35,27 @@ pub fn Bolt.rundown(self) -> Rundown {
 
 // Names a run on this bolt, given all that the bolt has been through.
 pub fn Bolt.judge(self, limits: Limits, samples: [Sample]) -> Shape {
-  // Only a second hit on a pass can get another name than its curve's.
+  // Only a second hit on a pass, or a free bolt's loosening, can be renamed, and only as a fault.
   claim result == shape.judge(limits, @rundown(), samples)
     or (self is :passed(_)
       and shape.is_harmless_hit(limits, samples)
       and result is :overturned | :under_torque)
+    or (not @is_tight() and shape.is_loosening(limits, samples) and result is :stripped | :bad_data)
 
   found = shape.judge(limits, @rundown(), samples)
   if found is :already_tight and self is :passed(rehit) {
     return shape.judge_hit_on_pass(limits, rehit, samples)
   }
 
+  if found is :loosened and not @is_tight() {
+    return shape.judge_free_loosening(limits, @rundown(), samples)
+  }
+
   found
 }
 
 table bolt_after(bolt: Bolt, whole: Rundown, rehit: AngleLimit, shape: Shape) -> Bolt {
-  _                        | _ | _ | :loosened          => :loose(Rundown {})
+  _                        | _ | _ | :loosened          => :loose(whole)
   :waiting(_)              | _ | _ | :idle              => :waiting(whole)
   :waiting(_) or :loose(_) | _ | _ | :idle or :unseated => :loose(whole)
   :waiting(_) or :loose(_) | _ | _ | :good              => :passed(0)

@@ -53,6 +53,13 @@ pub fn turn(samples: [Sample]) -> Degrees {
   furthest_angle(samples) - samples[0].angle
 }
 
+// Returns how far a run ended ahead of its first angle, which is negative if it ended behind.
+pub fn net_turn(samples: [Sample]) -> Degrees {
+  require samples.size > 0
+
+  samples[samples.size - 1].angle - samples[0].angle
+}
+
 // Returns the most that the wrench turned back from an angle that it had reached.
 pub fn longest_reversal(samples: [Sample]) -> Degrees {
   require samples.size > 0

@@ -140,9 +140,9 @@ fn label_angles(
 ) {
   require samples.size > 0
 
-  (row, start, seat) = (frame.rows - 1, samples[0].angle, rise.first())
+  (row, seat) = (frame.rows - 1, rise.first())
   if is_backward(limits, samples) {
-    back = start - samples[samples.size - 1].angle
+    back = -curve.net_turn(samples)
     return words.put(edit frame, label_columns, row, "◀ {whole_degrees(back)} backward", Style {})
   }
 
@@ -159,12 +159,13 @@ fn label_angles(
   words.put(edit frame, label_columns, row, figures, Style {})
 }
 
-// A run that goes backward doesn't carry on from earlier pulls, so it shows its own angle.
+// A run that changes direction doesn't carry on from earlier pulls, so it shows its own angle.
 fn rundown_figure(limits: Limits, earlier: Rundown, samples: [Sample], seat: Sample?) -> Degrees {
   require samples.size > 0
 
   own = (seat?.angle else curve.furthest_angle(samples)) - samples[0].angle
-  if shape.pulls_backward(limits, samples) { own } else { earlier.turned + own }
+  is_reversed = shape.pulls_backward(limits, samples) and curve.turn(samples) > limits.rehit_angle
+  if is_reversed { own } else { earlier.turned + own }
 }
 
 fn whole_degrees(angle: Degrees) -> Text { "{angle.to_int(:half_even)}°" }

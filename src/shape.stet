@@ -28,7 +28,7 @@ pub spec fn is_sound(limits: Limits, earlier: Rundown, samples: [Sample]) -> Boo
   (any seat in 0..samples.size { seats_soundly_at(limits, earlier, samples, seat) })
     and (any sample in samples { sample.torque >= limits.target_torque })
     and (every sample in samples { sample.torque <= limits.max_torque })
-    and (every i in 1..samples.size { samples[i].angle - samples[i - 1].angle <= limits.max_step })
+    and has_no_gap(limits, samples)
     and not turns_back(limits, samples)
 }
 
@@ -154,9 +154,11 @@ pub spec fn is_loosening(limits: Limits, samples: [Sample]) -> Bool {
 
 // Says whether a run has samples, with no gap between them, and doesn't go backward.
 spec fn is_forward_run(limits: Limits, samples: [Sample]) -> Bool {
-  samples.size > 0
-    and (every i in 1..samples.size { samples[i].angle - samples[i - 1].angle <= limits.max_step })
-    and not goes_backward(limits, samples)
+  samples.size > 0 and has_no_gap(limits, samples) and not goes_backward(limits, samples)
+}
+
+pub spec fn has_no_gap(limits: Limits, samples: [Sample]) -> Bool {
+  every i in 1..samples.size { samples[i].angle - samples[i - 1].angle <= limits.max_step }
 }
 
 pub spec fn stays_within(samples: [Sample], turn: Degrees) -> Bool {
@@ -285,6 +287,16 @@ fn judge_second_hit(limits: Limits, rise: [Sample], turn: Degrees) -> Shape {
   if curve.deepest_fall(rise, limits.play) > limits.max_fall { return :stripped }
   if turn > limits.rehit_angle or curve.peak_torque(rise) > limits.max_torque { return :overturned }
   :already_tight
+}
+
+// Judges a run that would be Loosened, on a bolt that's free. Unless it ends behind its start, it
+// adds to the rundown, and so is held to the same limits as a pull.
+pub fn judge_free_loosening(limits: Limits, earlier: Rundown, samples: [Sample]) -> Shape {
+  require samples.size > 0
+
+  if curve.net_turn(samples) < 0 { return :loosened }
+  if curve.widest_step(samples) > limits.max_step { return :bad_data }
+  if curve.turn(samples) > limits.max_rundown - earlier.turned { :stripped } else { :loosened }
 }
 
 // Judges a run that would be Already tight, on a bolt that has a pass to lose. Its earlier second

@@ -18,7 +18,8 @@ table Work  | samples: Str                  | turn: Int {
   blip      | "0 0, 5 1"                    | 5
   drag_blip | "0 0, 5 6, 15 6"              | 15
   hit_again | "0 0, 5 47"                   | 0
-  loosen    | "0 0, -4 -40, -150 0"         | 0
+  loosen    | "0 0, -4 -40, -200 0"         | -200
+  back_off  | "0 0, -4 -1, -25 -1"          | -25
   garble    | "0 1, 50 1, ?, 100 8, 150 47" | 0
 }
 
@@ -46,30 +47,32 @@ fn lines_of(step: Step) -> Text {
   }
 }
 
-data ModelBolt { mark: Char = '·', turned: Int = 0, has_dragged: Bool = false, hits: Int = 0 }
+data ModelBolt { mark: Char = '·', turned: Int = 0, drags: List<Int> = [], hits: Int = 0 }
 data ModelCar { id: CarId, bolts: List<ModelBolt>, is_held: Bool = false }
 
 fn ModelBolt.after(self, work: Work) -> ModelBolt {
   (turned, failed) = (@turned + work.turn, ModelBolt { mark: '✗' })
   is_free = @mark is '·' | '○'
+  var drags = copy @drags
+  if work is :drag | :drag_blip {
+    drags.push(@turned + if work is :drag { 25 } else { 5 })
+  }
+
   match work {
-    :loosen => ModelBolt { mark: '○' }
+    :loosen | :back_off if not is_free or turned <= 0 => ModelBolt { mark: '○' }
+    :loosen | :back_off => ModelBolt { mark: '○', turned, drags: @drags.filter(at => at < turned) }
     :blip | :drag_blip if not is_free => self
-    :blip | :drag_blip if turned <= 200 => {
-      ModelBolt { ..self, turned, has_dragged: @has_dragged or work is :drag_blip }
-    }
+    :blip | :drag_blip if turned <= 200 => { ModelBolt { ..self, turned, drags } }
     :garble => failed
     :hit_again => if @mark == '✓' and @hits < 3 {
       ModelBolt { ..self, hits: @hits + 1 }
     } else {
       failed
     }
-    :free_pull | :drag if is_free and turned <= 200 => {
-      ModelBolt { mark: '○', turned, has_dragged: @has_dragged or work is :drag }
-    }
+    :free_pull | :drag if is_free and turned <= 200 => { ModelBolt { mark: '○', turned, drags } }
     :blip | :drag_blip | :free_pull | :drag => failed
     :tighten | :finish => {
-      is_good = 100 <= turned <= 200 and not @has_dragged
+      is_good = 100 <= turned <= 200 and @drags.is_empty()
       if is_good and @mark != '✗' { ModelBolt { mark: '✓', hits: @hits } } else { failed }
     }
   }

@@ -133,9 +133,20 @@ spec fn Station.gathers(self, event: Event, after: Run?) -> Bool {
 // Says whether this run may take a bolt from one state to the other.
 pub spec fn is_outcome(limits: Limits, before: Bolt, run: Run, after: Bolt) -> Bool {
   if run.is_damaged { return after == :failed(:bad_data) }
-  if shape.is_loosening(limits, run.samples) { return after == :loose(Rundown {}) }
 
   earlier = before.rundown()
+  if shape.is_loosening(limits, run.samples) {
+    if before.is_tight() { return after == :loose(Rundown {}) }
+    if not rundown.ends_behind(run.samples) {
+      if not shape.has_no_gap(limits, run.samples) { return after == :failed(:bad_data) }
+      if not shape.stays_within(run.samples, limits.max_rundown - earlier.turned) {
+        return after == :failed(:stripped)
+      }
+    }
+
+    return after is :loose(whole) and rundown.backs_off(limits, earlier, run.samples, whole)
+  }
+
   if shape.is_blip(limits, earlier, run.samples) {
     return match (before, after) {
       (:waiting(_), :waiting(whole)) | (:loose(_), :loose(whole)) => {
@@ -266,7 +277,8 @@ fn Station.apply(edit self, event: Event) {
     }
   }
 
-  // A run that leaves its bolt free adds to the rundown, unless it loosened it.
+  // A run that leaves its bolt free adds to the rundown or backs it off. A tight bolt's starts
+  // afresh.
   claim if event is :end
       and old @run is some(run)
       and old @car is some(before)
@@ -274,8 +286,10 @@ fn Station.apply(edit self, event: Event) {
     limits = @plan.bolts[run.bolt].limits
     (earlier, whole) = (before.bolts[run.bolt].rundown(), after.bolts[run.bolt].rundown())
     if not after.bolts[run.bolt].is_tight() {
-      if shape.goes_backward(limits, run.samples) {
+      if before.bolts[run.bolt].is_tight() {
         whole == Rundown {}
+      } else if shape.goes_backward(limits, run.samples) {
+        rundown.backs_off(limits, earlier, run.samples, whole)
       } else {
         rundown.adds_up(limits, earlier, run.samples, whole)
       }
@@ -380,7 +394,12 @@ fn Station.finish_run(edit self, take run: Run) {
   before = @bolt_at(run.bolt)
   earlier = before.rundown()
   var found: Shape = if run.is_damaged { :bad_data } else { before.judge(limits, run.samples) }
-  whole = if found is :unseated | :idle { earlier.with_pull(limits, run.samples) } else { earlier }
+  whole = match found {
+    :unseated | :idle => earlier.with_pull(limits, run.samples)
+    :loosened if not before.is_tight() => earlier.with_loosening(limits, run.samples)
+    else => earlier
+  }
+
   rehit: AngleLimit = if found is :already_tight and before is :passed(so_far) {
     so_far + curve.turn(run.samples)
   } else {

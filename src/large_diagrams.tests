@@ -1,0 +1,44 @@
+// A diagram is shown whole, or the screen says that it doesn't fit.
+import ./app { App }
+import ./fixtures { finish, run_on }
+import ./plan { Plan }
+import ./screens { app_after, render }
+
+const example_plan: [u8] = embed "../examples/plan.json"
+
+// Returns a car with B3 crossed, whose diagram is the example's with more rows and columns.
+fn enlarged(rows: Size, columns: Size) -> App {
+  source = example_plan.utf8_lossy()
+    .replace(`[A2] │",`, `[A2] │",` + `"│",`.repeat(rows))
+    .replace("[B4]", " ".repeat(columns) + "[B4]")
+  app_after("car V1\n" + run_on("B3", finish(200)), Plan.from_json(source))
+}
+
+// Returns the size that the screen asks for, if it says that the diagram doesn't fit.
+fn size_asked(screen: Str) -> (Int, Int)? {
+  if not screen.contains("The diagram doesn't fit.") { return none }
+  words = screen.words().list()
+  at = words.find("by") else panic("it gives no size: {screen}")
+  (try words[at - 1].to_int(), try words[at + 1].trim_suffix(".").to_int())
+}
+
+fn shows_every_bolt(screen: Str) -> Bool {
+  "·A1 ·A2 ·A3 ·A4 ·B1 ·B2 ✗B3 ·B4".words().all(bolt => screen.contains(bolt))
+}
+
+fn expect_the_rest_in_view(screen: Str) {
+  expect screen.contains("B3 Crossed thread")
+  expect screen.contains("  45 ") and screen.contains("Nm rundown 200°")
+  expect screen.lines().last() == "left previous bolt  right next bolt  q quit"
+}
+
+test "a diagram that's too tall or too wide says what size it needs" {
+  var app = each(enlarged(14, 0), enlarged(0, 60))
+  small = render(edit app).text()
+  expect_the_rest_in_view(small)
+
+  size = size_asked(small) else panic("there's no notice: {small}")
+  large = render(edit app, size: size).text()
+  expect_the_rest_in_view(large)
+  expect shows_every_bolt(large) and not large.contains("doesn't fit")
+}

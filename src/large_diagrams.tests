@@ -42,3 +42,28 @@ test "a diagram that's too tall or too wide says what size it needs" {
   expect_the_rest_in_view(large)
   expect shows_every_bolt(large) and not large.contains("doesn't fit")
 }
+
+type Rows = Int where 0 <= it <= 30
+type Columns = Int where 0 <= it <= 80
+
+test "on any terminal from 80 by 24, every bolt shows, or else the size at which they would" (
+  diagram: (Rows, Columns),
+  spare: (Rows, Columns),
+) {
+  var app = enlarged(diagram.0, diagram.1)
+  (columns, rows) = (80 + spare.1, 24 + spare.0)
+  screen = render(edit app, size: (columns, rows)).text()
+  expect_the_rest_in_view(screen)
+  expect shows_every_bolt(screen) == (size_asked(screen) is none)
+
+  // That size is enough, and nothing less would do.
+  size = size_asked(screen) else return
+  large = render(edit app, size: size).text()
+  expect_the_rest_in_view(large)
+  expect shows_every_bolt(large) and not large.contains("doesn't fit")
+  for smaller in [(size.0 - 1, size.1), (size.0, size.1 - 1)] {
+    if smaller.0 >= 80 and smaller.1 >= 24 {
+      expect size_asked(render(edit app, size: smaller).text()) == size
+    }
+  }
+}

@@ -103,6 +103,9 @@ The examples are on B1 of the example plan. Each says what the station does toda
   the new limits.
 - Text that doesn't fit in the banner or under the plot is cut between words, and ends in an
   ellipsis.
+- The diagram fits if it leaves the plot's panel 24 columns and the rework list a row, so at 80 by 24
+  it may be 52 by 12. Otherwise none of it is drawn. The size that the notice gives is the least
+  that would do, but never under 80 by 24.
 - Samples are rounded to hundredths. One beyond a million Nm or 100 million degrees is unreadable.
 - Trends compare the last 100 tightenings with the 100 before, or half with half until there are 200.
   A shape is rising if its count grew by at least twice the square root of the two counts' sum, as

@@ -14,8 +14,8 @@ becoming more common.
 
 The demo has a pretend wrench, which works by itself until you press one of the keys on its bottom
 row. The last command shows a car with B1 passed and B2 crossed. Use a terminal of at least 80 by 24.
-A diagram that's larger than the example's 26 by 6 takes its room from the plot and the rework list,
-so give it a terminal that's as much larger.
+A diagram that's larger than the example's 26 by 6 takes its room from the plot and the rework list.
+If it doesn't fit, a notice takes its place, and gives the terminal size that it needs.
 
 | Key | What it does |
 |-|-|

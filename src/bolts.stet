@@ -3,6 +3,7 @@ import extra/term_ui as ui
 import extra/tui { Frame, Style }
 import ./app { App }
 import ./car { Bolt, untouched }
+import ./plan { Plan }
 import ./station { Station }
 
 // Each state has its own mark, so that the diagram can be read without color.
@@ -30,13 +31,28 @@ pub fn problem(bolt: Bolt) -> Str? {
 const min_columns = 26
 const border_columns = 4
 
-pub fn show(edit app: App) {
+// These are the borders of both panels, and one row of the rework list.
+const other_rows = 5
+
+// Returns the columns and rows that it takes to show the whole diagram, and the list under it.
+pub fn least_size(plan: Plan) -> (Size, Size) {
+  widest = plan.diagram.map(line => tui.display_width(line)).max() else 0
+  (max(widest, min_columns) + border_columns, plan.diagram.size + other_rows)
+}
+
+// If the diagram needs a `larger_terminal`, a notice takes its place. Part of a diagram could look
+// complete while a bolt outside it has failed.
+pub fn show(edit app: App, larger_terminal: (Size, Size)?) {
   plan = app.station.plan
-  columns = max(plan.diagram.map(line => tui.display_width(line)).max() else 0, min_columns)
-  rows = plan.diagram.size
-  ui.column(width: :fixed(columns + border_columns), height: :fill, () => {
+  width = if larger_terminal is none { least_size(plan).0 } else { min_columns + border_columns }
+  ui.column(width: :fixed(width), height: :fill, () => {
     ui.panel("Bolts", padding: (1, 0), () => {
-      ui.canvas(height: :fixed(rows), (edit frame) => draw_diagram(edit frame, app))
+      if larger_terminal is some((columns, rows)) {
+        notice = "The diagram doesn't fit.\nIt needs a terminal of\n{columns} by {rows}."
+        return ui.text(notice, style: Style { color: :yellow, bold: true })
+      }
+
+      ui.canvas(height: :fixed(plan.diagram.size), (edit frame) => draw_diagram(edit frame, app))
     })
 
     ui.panel(

@@ -1,8 +1,10 @@
 // A diagram is shown whole, or the screen says that it doesn't fit.
+import extra/term_ui as ui
 import ./app { App }
 import ./fixtures { finish, run_on }
 import ./plan { Plan }
 import ./screens { app_after, render }
+import ./view
 
 const example_plan: [u8] = embed "../examples/plan.json"
 
@@ -66,4 +68,15 @@ test "on any terminal from 80 by 24, every bolt shows, or else the size at which
       expect size_asked(render(edit app, size: smaller).text()) == size
     }
   }
+}
+
+test "the notice follows the terminal's size, and the arrows still work" {
+  var app = enlarged(14, 0), session = ui.Session.new((80, 24))
+  for size in [(80, 24), (80, 32), (80, 31)] {
+    session.resize(size)
+    frame = session.render((edit provider) => with ui.View = edit provider { view.show(edit app) })
+    expect size_asked(frame.text()) == if size.1 < 32 { some((80, 32)) } else { none }
+  }
+
+  expect render(edit app, "\x1b[C").text().contains("No curve since this car arrived.")
 }

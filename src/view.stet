@@ -6,6 +6,7 @@ import ./banner
 import ./bolts
 import ./curve
 import ./limits { Limits }
+import ./plan { Plan }
 import ./plot
 import ./reports
 import ./rundown { Rundown }
@@ -39,12 +40,25 @@ fn header(edit app: App) {
 }
 
 fn station_page(edit app: App) {
-  ui.row(height: :fill, () => {
+  ui.with_size((columns, rows) => ui.row(height: :fill, () => {
     curve_panel(app)
-    bolts.show(edit app)
-  })
+    bolts.show(edit app, terminal_needed(app.station.plan, columns, rows))
+  }))
 
   reports.rising_line(app.station)
+}
+
+const least_terminal = (80, 24)
+const least_plot_columns = 24
+
+// The header, the banner, the line of rising shapes and the key help take these.
+const other_rows = 7
+
+// Returns the terminal size to ask for, unless the diagram fits beside the plot in this much room.
+fn terminal_needed(plan: Plan, columns: Size, rows: Size) -> (Size, Size)? {
+  (width, height) = bolts.least_size(plan)
+  if width + least_plot_columns <= columns and height <= rows { return none }
+  (max(width + least_plot_columns, least_terminal.0), max(height + other_rows, least_terminal.1))
 }
 
 table shape_color(found: Shape) -> Color {

@@ -82,4 +82,20 @@ expect_screen(
     ],
     b"IN PROGRESS   Car V   1 of 8",
 )
+expect_screen(
+    "the longest rundown, in 142,000 nudges, each backed off halfway",
+    [
+        "car V\n",
+        *["run B0\n0 1\n0.02 1\nend\nrun B0\n0 -8\n-0.01 0\nend\n"] * 142_000,
+        "run B0\n0 1\n10 1\n",
+        *(f"{20 + n} {8 + n * 0.65:.2f}\n" for n in range(61)),
+        "end\n",
+    ],
+    b"IN PROGRESS   Car V   1 of 8",
+)
+expect_screen(
+    "second hits of a hundredth of a degree",
+    ["car V\n", runs, *["run B0\n0 0\n0.01 47\nend\n"] * 1501],
+    b"B0 Tightened twice",
+)
 expect_screen("one huge line", ["car V\n", "x " * 10_000_000, "\n"], b"HOLD")

@@ -3,26 +3,18 @@
 ## Open questions
 The examples are on B1 of the example plan. Each says what the station does today.
 
-- **Can the controller number its lines?** Lines that vanish without a trace can't be detected, which
-  limits rules 5 and 6. If they run from the middle of one run to the middle of another, that bolt
-  shows Bad data or Changed direction at most, and a loosening or a scan among them goes unseen. So
-  does a line that's joined to a half-written comment. Numbers would show all of those. Short of
-  that, a gap wider than `max_step` could hold the car.
-- **Should a car that comes back be held if the station lost track while it was away?** It comes back
-  as it left. So if its return scan is garbled, and a bolt is loosened, the other car is held, and
-  this one shows COMPLETE when it's scanned again. A hold would stop that, but would also hold
-  returning cars that nobody touched.
 - **What angle does a Loosened run add, if it doesn't end behind its start?** Its last less its
   first, so (0, 0) (14, 1) (11, 0) adds 11°. A pull would add its furthest, 14°, but then rocking a
   bolt to and fro would make up for a short rundown, against rule 10. Its furthest angle is still
   what's held to `max_rundown`, and shown under its plot.
 - **Is such a run still Loosened if it has a gap wider than `max_step`?** We say no, to keep rule 6,
   since it would add turning whose drag nobody saw. On a loose or untouched bolt it's Bad data.
-- **Is a last pull a second hit if it seats just beyond `rehit_angle`, and slips back inside it with
-  `seat_torque`?** We say yes, to keep rule 2: where it would have been Good, it's Tightened twice.
-- **Is the feed ever rewritten in place, or replaced with a car at the station?** We assume not. An
-  edit in place can go unseen until a restart, and a new feed forgets that car's hold and drag (see
-  below). The station could check the whole file, and carry its cars over to the next one.
+- **Can movement within `play` be the bolt's own?** We take it for the wrench's slack, which limits
+  rule 10. A nudge of 2° that springs all the way back adds 2°, as any pull would, and one that only
+  goes back 2° takes nothing off. Many of those could hide a short rundown. Counting a nudge by its
+  last angle would stop that, but could hide a long one if the wrench really did spring back.
+- **Should reaching zero forget drag from that same run?** It does, since all is forgotten at zero.
+  So if one run goes back past zero, and drags forward again to just short of it, that drag is lost.
 
 ## Rules that must always hold
 1. Reaching the target torque is never enough. A bolt passes only if it ran down freely, seated, and
@@ -55,10 +47,10 @@ The examples are on B1 of the example plan. Each says what the station does toda
   `play` and it never reaches `target_torque`.
 - A good curve on a bolt that's already tight is reported as a second hit, and changes nothing.
 - A second hit on a bolt that has no pass fails it, since nobody saw how it was tightened.
-- A bolt that never seated is just loose, and can be run again without loosening. If it had a pass,
+- A bolt that shows Not seated is just loose, and can be run again without loosening. If it had a pass,
   it fails instead.
-- When a Not seated run leaves a bolt loose, the next forward run on that bolt of that car carries on
-  from it, however many such pulls there are. Each adds its furthest angle less its first. Other
+- When a Not seated run leaves a bolt loose, the next run on that bolt of that car carries on from
+  it, however many such pulls there are. Each adds its furthest angle less its first. Other
   work in between, or the car leaving and coming back, loses nothing.
 - The whole rundown is held to `min_rundown`, `max_rundown` and `max_drag`, and only its last
   `seating_angle` is spared from `max_drag`. A pull that would be Not seated or Barely turned is
@@ -74,8 +66,10 @@ The examples are on B1 of the example plan. Each says what the station does toda
   down to zero. Drag at or beyond the new end is forgotten, and earlier drag is kept, including the
   run's own if it came forward again. At zero, all is forgotten.
 - One that doesn't end behind its start adds its angle and drag instead. It's Stripped thread beyond
-  `max_rundown`, and otherwise still Loosened, unless it has a gap.
+  `max_rundown`, and otherwise still Loosened. With a gap wider than `max_step`, it's Bad data.
 - Loosening a passed or failed bolt starts its rundown afresh.
+- A last pull that seats beyond `rehit_angle`, and slips back inside it with `seat_torque`, is
+  Tightened twice where it would have been Good.
 - A pull that seats within `rehit_angle` of its own start is a second hit, and the rise must come in
   one pull. Each pull is counted in the trends under the name that it got.
 - The rundown figure under the plot is the whole, but earlier pulls aren't drawn.
@@ -92,7 +86,8 @@ The examples are on B1 of the example plan. Each says what the station does toda
   also fails that bolt.
 - Runs before the first car are drawn and go into the trends, but count for no car, and carry
   nothing from pull to pull.
-- Scanning the current car again does nothing. A car that comes back carries on as it left.
+- Scanning the current car again does nothing. A car that comes back carries on as it left, and
+  isn't held for what happened while it was away.
 - If the feed is replaced or cut, the station forgets everything and reads the new file, so rotate
   it between shifts. A feed that's missing is waited for. It has to be a file, and not a pipe.
 - A feed that's rewritten in place is noticed only if it's shorter than what was read, or the last

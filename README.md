@@ -48,6 +48,14 @@ a restart it reads the file again, so nothing is lost.
 Blank lines, and those that begin with `#`, are skipped. Every line needs its line break. A line
 that can't be read puts the car on hold, and so does a zero byte, even in a comment.
 
+The station has only the feed to go by, which has these limits:
+- Lines aren't numbered, so whole lines that vanish can't be detected, and may hide a loosening or a
+  scan. So may a line that's joined to a half-written comment.
+- A car that comes back isn't held for what happened while it was away. If its return scan is
+  garbled, it's the other car that is held, and work on this one goes unseen until it's scanned.
+- The feed mustn't be edited, or replaced with a car at the station. An edit can go unseen until a
+  restart, and a new feed forgets every car's hold, drag and second hits.
+
 ## The plan
 
 Start from [examples/plan.json](examples/plan.json). It has a diagram, with each bolt drawn as
@@ -109,9 +117,9 @@ Start from [examples/plan.json](examples/plan.json). It has a diagram, with each
   exactly when that's within `rehit_angle`, and the hit reached the target or rose no more than
   `play`. So no series of runs leaves it a pass once second hits have turned it further in all.
 - A run that ends is given its curve's verdict, except that a garbled one is Bad data, and a good
-  curve on a tight bolt is Already tight. A second hit that costs a pass is Tightened twice or Under
-  torque, and a loosening that fails a free bolt is Stripped thread or Bad data, as NOTES.md says. A
-  bolt that a run leaves failed has that run's fault, or the one that it had before.
+  curve on a tight bolt is Already tight. Such a second hit that costs a pass is Tightened twice or
+  Under torque, and a loosening that fails a free bolt is Stripped thread or Bad data, as NOTES.md
+  says. A bolt that a run leaves failed has that run's fault, or the one that it had before.
 - No line changes another bolt or another car. A new car starts with nothing, and one that comes
   back has the bolts, rundowns, second hits and hold that it left with.
 - A car that has left is in the unfinished list, once, exactly when it's on hold or short of a pass.
@@ -124,21 +132,22 @@ Start from [examples/plan.json](examples/plan.json). It has a diagram, with each
   with nothing but a comment half written.
 - The other headlines follow from the feed, the hold and the bolts, and REWORK names just the loose
   and failed ones. The count is of the current car's passes, out of the plan's bolts.
-- The diagram has each bolt's own mark and name, at the place that the plan holds for it.
+- The diagram, when it's shown, has each bolt's own mark and name, at the place that the plan holds for it.
 
 ## What's only tested
 
-- The proofs about the screen stop at the text and colors that are put on a canvas. The layout, how
-  text that doesn't fit is shortened, the shapes of the large digits, the plot, the rework list, the
-  other two pages and the keys are only tested. So is main's loop, which joins the feed to the screen.
+- The proofs about the screen stop at the text and colors that are put on a canvas. The layout,
+  whether the diagram fits, how text is shortened, the shapes of the large digits, the plot and its
+  figures, the rework list, the other two pages and the keys are only tested. So is main's loop,
+  which joins the feed to the screen.
 - Telling a feed that has grown from one that was replaced or cut.
 - Reading the plan, which gives each bolt its limits and its place. It's proved to have a bolt and
   no name twice, and the rules between its limits are checked when it's read.
-- The name of a fault in a run that has a gap, and which name a rise with several
-  faults gets.
+- The name of a fault in a forward run that has a gap, and which name a rise with several faults gets.
 - The order of the unfinished list, the trends, and the demo.
 
 src/shift.tests plays random shifts from the file to the screen, against a plain account of the rules.
+src/backing_off.tests and src/second_hits.tests do the same for small movements of one bolt.
 src/damage.tests covers stretches of a feed with zeros, and checks that no car is complete by mistake.
 The proofs are about the lines that are in the file, so they can't show that none went missing.
 The curves in the tests are made up, and none came from a real wrench. No proof says that the

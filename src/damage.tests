@@ -25,7 +25,7 @@ test "a car isn't completed by the next one's work, if damage in a run hid the s
 }
 
 // Returns each thing that can come next at a station with the two bolts. The scan is of a new car.
-// What damage can do to one that comes back is a question in NOTES.md.
+// What damage can do to one that comes back is a limit that README.md gives.
 fn any_step(new_car: Str) -> Text {
   each("car {new_car}\n", "# a note\n", tighten("L"), tighten("R"), loosen("L"), loosen("R"))
 }

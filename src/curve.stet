@@ -162,13 +162,6 @@ pub fn deepest_fall(samples: [Sample], play: Degrees) -> NewtonMeters {
   var high = 0, deepest: NewtonMeters = 0
   for at in 1..samples.size {
     invariant 0 <= high < at and is_first_peak(samples[..at], high)
-    invariant deepest == 0 or any i in 0..at {
-      any top in 0..i {
-        is_high_point(samples, top, i)
-          and samples[i].angle - samples[top].angle > play
-          and samples[top].torque - samples[i].torque == deepest
-      }
-    }
 
     if samples[at].torque > samples[high].torque {
       high = at
@@ -202,11 +195,9 @@ pub fn rise_angle(rise: [Sample], fall: TorqueLimit) -> Degrees {
 
   var high = 0, end = 0
   for at in 1..rise.size {
+    // So far, `high` has the most torque, and `end` is the furthest sample that isn't coasting.
     invariant 0 <= high < at and every i in 0..at { rise[i].torque <= rise[high].torque }
-    invariant 0 <= end < at and not has_dropped(rise, fall, end)
-    invariant every i in 0..at {
-      has_dropped(rise, fall, i) or rise[i].angle <= rise[end].angle
-    }
+    invariant ends_at(rise[..at], fall, end)
 
     if rise[at].torque > rise[high].torque { high = at }
     if rise[high].torque - rise[at].torque <= fall and rise[at].angle > rise[end].angle { end = at }

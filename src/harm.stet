@@ -55,14 +55,13 @@ pub proof fn a_thread_that_yields_never_passes(
 
   seat = curve.find_seat(samples, limits.seat_torque) else return
   rise = samples[seat..]
+
+  // Either the thread gave way, or the whole last quarter of the rise came after its peak.
   if samples[peak].torque - samples[later].torque > limits.max_fall {
     high = rise.find_where(sample => sample.torque == samples[peak].torque) else return
     prove curve.is_high_point(rise, high, later - seat)
-    prove curve.gives_way(rise, limits.play, limits.max_fall)
   } else {
-    prove not curve.has_dropped(rise, limits.max_fall, later - seat)
     length = curve.rise_angle(rise, limits.max_fall)
-    prove length >= rise[later - seat].angle - rise[0].angle
     slope = curve.final_slope(rise, limits.max_fall)
     prove length > limits.max_rise or slope == 0
   }

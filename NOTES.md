@@ -1,20 +1,12 @@
 # Notes
 
 ## Open questions
-The examples are on B1 of the example plan. Each says what the station does today.
+Each says what the station does today.
 
-- **What angle does a Loosened run add, if it doesn't end behind its start?** Its last less its
-  first, so (0, 0) (14, 1) (11, 0) adds 11°. A pull would add its furthest, 14°, but then rocking a
-  bolt to and fro would make up for a short rundown, against rule 10. Its furthest angle is still
-  what's held to `max_rundown`, and shown under its plot.
-- **Is such a run still Loosened if it has a gap wider than `max_step`?** We say no, to keep rule 6,
-  since it would add turning whose drag nobody saw. On a loose or untouched bolt it's Bad data.
-- **Can movement within `play` be the bolt's own?** We take it for the wrench's slack, which limits
-  rule 10. A nudge of 2° that springs all the way back adds 2°, as any pull would, and one that only
-  goes back 2° takes nothing off. Many of those could hide a short rundown. Counting a nudge by its
-  last angle would stop that, but could hide a long one if the wrench really did spring back.
-- **Should reaching zero forget drag from that same run?** It does, since all is forgotten at zero.
-  So if one run goes back past zero, and drags forward again to just short of it, that drag is lost.
+- **Is a car that left complete still Complete while the feed is lost or being caught up with?** We
+  say yes, since the ticket ties only the car at the station to the banner. Lines that haven't been
+  read could bring it back and loosen a bolt, but the banner above the list says that the feed is
+  behind. `report` always reads to the end first.
 
 ## Rules that must always hold
 1. Reaching the target torque is never enough. A bolt passes only if it ran down freely, seated, and
@@ -30,7 +22,10 @@ The examples are on B1 of the example plan. Each says what the station does toda
 8. Coasting after the torque has dropped never counts as rise.
 9. No bolt keeps its pass once second hits have turned it more than `rehit_angle` in all.
 10. Nudging or backing off a loose bolt never hides drag that wasn't backed over, or a rundown
-    that's too short or too long.
+    that's too short or too long, apart from the two limits on small movements in README.md.
+11. A car's record has every run made on that car, once, in order and as it was judged then, and
+    none from another car.
+12. No list, record or report calls a car complete unless the station does.
 
 ## Other rules
 - The wrench's controller names the bolt, as one with a position arm does. A second hit is still
@@ -65,8 +60,10 @@ The examples are on B1 of the example plan. Each says what the station does toda
 - On a loose or untouched bolt, a Loosened run takes its first angle less its last off the rundown,
   down to zero. Drag at or beyond the new end is forgotten, and earlier drag is kept, including the
   run's own if it came forward again. At zero, all is forgotten.
-- One that doesn't end behind its start adds its angle and drag instead. It's Stripped thread beyond
-  `max_rundown`, and otherwise still Loosened. With a gap wider than `max_step`, it's Bad data.
+- One that doesn't end behind its start adds its drag instead, and its last angle less its first, so
+  that rocking a bolt can't make up for a short rundown. Its furthest angle is what's shown under its
+  plot, and makes it Stripped thread beyond `max_rundown`. With a gap wider than `max_step` it's Bad
+  data, since nobody saw that drag. Otherwise it's still Loosened.
 - Loosening a passed or failed bolt starts its rundown afresh.
 - A last pull that seats beyond `rehit_angle`, and slips back inside it with `seat_torque`, is
   Tightened twice where it would have been Good.
@@ -105,4 +102,20 @@ The examples are on B1 of the example plan. Each says what the station does toda
 - Trends compare the last 100 tightenings with the 100 before, or half with half until there are 200.
   A shape is rising if its count grew by at least twice the square root of the two counts' sum, as
   from 0 to 4 or from 1 to 7. Good rises in the outer tenth of their allowed angles are tracked too.
-- The exit code is 2 for a bad command line or plan, 1 with no terminal, and 130 after Ctrl-C.
+- A run joins its car's record when it ends or is cut off, so one that's under way isn't there yet.
+  One that's cut off belongs to the car that it began on.
+- A car is Complete after rework if any of its runs left a bolt ✗. Loosening a good bolt and
+  tightening it again isn't rework.
+- The car at the station is Unfinished, even with every pass, unless it's on hold or the banner says
+  COMPLETE. Any other car stands as it left.
+- Only a forward run that isn't Bad data, and seats beyond `rehit_angle`, has figures and names the
+  limits that it broke. That includes a whole curve on a bolt that was already tight.
+- A car arrives anew each time that it comes back. Its curves are dropped if it's complete when 500
+  other cars have arrived since, and stay dropped if it comes back. Its later curves are kept.
+- A list's pick starts on its first car, once any backlog has been read, and stays with that car. If
+  the car leaves the Unfinished page, a row says so, and Enter still opens it. A search that leaves
+  it out moves the pick to the first match.
+- A page's key starts that page afresh, with no search and no open record. Replacing the feed closes
+  the record and forgets the pick, but a search goes on.
+- The display's exit code is 2 for a bad command line or plan, 1 with no terminal, and 130 after
+  Ctrl-C. `report` also exits with 2 if it can't read all of the feed, or can't write the record.

@@ -33,6 +33,12 @@ Backing off a loose bolt takes that angle off its rundown, and forgets only the 
 over. Loosening a passed or failed bolt starts the rundown afresh, so back it all the way out: one
 that's backed off only a little has too short a rundown afterward, and shows Crossed thread.
 
+Small movements have two limits, and either could let a bad bolt pass:
+- Movement within `play` is taken for the wrench's slack. A nudge of 2° that springs all the way back
+  adds 2°, and one that only goes back 2° takes nothing off, so many of them can hide a short rundown.
+- A bolt that's backed off to zero forgets all its drag, even that run's own. So if one run goes back
+  past zero, and drags forward again to just short of it, that drag is lost.
+
 ## The feed
 
 The wrench's controller appends lines to a file, which the display follows and never writes. After

@@ -91,7 +91,7 @@ pub fn Rundown.with_loosening(self, limits: Limits, samples: [Sample]) -> Rundow
 }
 
 // Adds the drag of a run that carries on from here, but not its turning.
-fn Rundown.with_drag(self, limits: Limits, samples: [Sample]) -> Rundown {
+pub fn Rundown.with_drag(self, limits: Limits, samples: [Sample]) -> Rundown {
   require samples.size > 0
   claim has_drag(limits, self, samples, result, false)
 

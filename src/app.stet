@@ -36,7 +36,7 @@ pub fn App.is_car_untouched(self) -> Bool {
 // The bolt of this car whose curve is on the screen.
 pub fn App.picked_bolt(self) -> Size? {
   if @is_car_untouched() { return @selected_bolt() }
-  @selected_bolt() else @station.run?.bolt else @station.newest?.run.bolt
+  @selected_bolt() else @station.run?.bolt else @station.newest?.bolt
 }
 
 // Moves the selection by this many bolts, and goes around at the ends.

@@ -5,6 +5,8 @@ must only panic explicitly
 import ./car { Bolt, Car }
 import ./curve { Sample }
 import ./feed { Event }
+import ./figures
+import ./judged { JudgedRun }
 import ./limits { AngleLimit, Limits }
 import ./plan { Plan }
 import ./rundown { Rundown }
@@ -13,8 +15,6 @@ import ./trends { History }
 
 // One pull of the trigger. `bolt` is a position in the plan.
 pub data Run { bolt: Size, samples: List<Sample> = [], is_damaged: Bool = false }
-
-pub data JudgedRun { run: Run, earlier: Rundown, shape: Shape }
 
 pub type Station {
   pub readonly plan: Plan,
@@ -236,24 +236,25 @@ fn Station.apply(edit self, event: Event) {
 
   // The run that ended is the one that's shown, and it's called good only if it earned a pass.
   claim if event is :end and old @run is some(run) {
-    @newest is some(judged)
-      and judged.run == run
-      and @runs_by_bolt.get(run.bolt) == judged
+    @newest is some(ended)
+      and ended.bolt == run.bolt
+      and ended.samples == run.samples
+      and @runs_by_bolt.get(run.bolt) == ended
       and if old @car is some(before) and @car is some(after) {
-        (judged.shape is :good)
+        (ended.shape is :good)
           == (before.bolts[run.bolt] is not :passed(_) and after.bolts[run.bolt] is :passed(_))
       }
   }
 
   // It's shown with the rundown that it was judged by, and under its curve's name. A good curve on
   // a tight bolt is the exception.
-  claim if event is :end and old @run is some(run) and @newest is some(judged) {
-    judged.earlier == (old self).bolt_at(run.bolt).rundown()
+  claim if event is :end and old @run is some(run) and @newest is some(ended) {
+    ended.earlier == (old self).bolt_at(run.bolt).rundown()
       and if run.is_damaged {
-        judged.shape is :bad_data
+        ended.shape is :bad_data
       } else {
         found = (old self).bolt_at(run.bolt).judge(@plan.bolts[run.bolt].limits, run.samples)
-        judged.shape == found or (found is :good and judged.shape is :already_tight)
+        ended.shape == found or (found is :good and ended.shape is :already_tight)
       }
   }
 
@@ -409,9 +410,17 @@ fn Station.finish_run(edit self, take run: Run) {
   if edit @car is some(current) { found = current.record(run.bolt, found, whole, rehit) }
   @history.add(run.bolt, found, limits, run.samples)
 
-  judged = JudgedRun { run, earlier, shape: found }
-  @runs_by_bolt[run.bolt] = judged
-  @newest = judged
+  ended = JudgedRun {
+    bolt: run.bolt,
+    shape: found,
+    peak: judged.peak_of(found, run.samples),
+    figures: if found is :bad_data { none } else { figures.measure(limits, earlier, run.samples) },
+    earlier,
+    samples: take run.samples,
+  }
+
+  @runs_by_bolt[ended.bolt] = ended
+  @newest = ended
 }
 
 // If a run has no end, lines were lost, and they may have held other runs.

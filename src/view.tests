@@ -1,4 +1,4 @@
-import ./fixtures { complete_car, crossed, good_runs, loosening, run_on }
+import ./fixtures { complete_car, crossed, dragging, finish, good_runs, loosening, on_b1, run_on }
 import ./screens { app_after, render, screen_after }
 
 test "the banner says whether the car may leave" {
@@ -122,4 +122,23 @@ test "every bolt's mark is on the screen, in place of its name in the plan's dia
   for row, line in diagram {
     expect screen_after(lines).lines()[7 + row].ends_with("│ {line} │")
   }
+}
+
+test "the broken limits are named, even if the curve that's drawn is perfect" {
+  expect screen_after("car V1\n" + on_b1(dragging) + on_b1(finish(690)))
+    .contains("It breaks max_drag at 12.00")
+  expect not screen_after("car V1\n" + on_b1(each(dragging, finish(690)))).contains("breaks")
+}
+
+test "a long list of broken limits is shown whole" {
+  screen =
+    screen_after(on_b1([(0, 0), (20, 7), (199, 7), (200, 8), (220, 30), (225, 20), (300, 30)]))
+  for word in "target_torque min_rundown max_drag 12.00 max_rise max_fall min_final_slope".words() {
+    expect screen.contains(word)
+  }
+}
+
+test "Bad data names no limits, since its samples can't be trusted" {
+  screen = screen_after(on_b1(finish(200)).replace("end", "?\nend"))
+  expect screen.contains("Bad data, peak 48.00 Nm") and not screen.contains("breaks")
 }

@@ -1,0 +1,57 @@
+// The panel that shows one run: its verdict, its curve and its limits.
+import extra/term_ui as ui
+import extra/tui { Color, Style }
+import ./curve { Sample }
+import ./judged { JudgedRun }
+import ./limits { Limits }
+import ./plan { PlannedBolt }
+import ./plot
+import ./rundown { Rundown }
+import ./shape { Shape }
+
+table shape_color(found: Shape) -> Color {
+  :good => :green
+  :loosened or :idle or :unseated or :already_tight => :yellow
+  else  => :red
+}
+
+pub fn show_empty(title: Str, message: Str) {
+  ui.panel(title, width: :fill, height: :fill, () => ui.text(message))
+}
+
+pub fn show_running(bolt: PlannedBolt, earlier: Rundown, samples: [Sample]) {
+  style = Style { bold: true }
+  bolt_panel(bolt, "", () => {
+    ui.label(judged.heading("Running", judged.peak_of(none, samples)), style: style)
+    ui.label("")
+    ui.canvas((edit frame) => plot.draw(edit frame, bolt.limits, earlier, samples, style))
+  })
+}
+
+// The title ends with `whose`, which says so if the run isn't from this visit.
+pub fn show_judged(bolt: PlannedBolt, run: JudgedRun, whose: Str = "") {
+  style = Style { color: shape_color(run.shape), bold: true }
+  bolt_panel(bolt, whose, () => {
+    ui.label(run.heading(), style: style)
+    ui.label(run.shape.meaning)
+    if run.figures?.breaches() is some(breaches) { ui.text("It {breaches}", style: style) }
+    ui.canvas((edit frame) => plot.draw(edit frame, bolt.limits, run.earlier, run.samples, style))
+  })
+}
+
+fn bolt_panel(bolt: PlannedBolt, whose: Str, children: fn()) {
+  ui.panel("{bolt.name}: {bolt.joint}{whose}", width: :fill, height: :fill, () => {
+    children()
+    ui.label(describe_limits(bolt.limits), style: Style { color: :cyan })
+  })
+}
+
+fn describe_limits(limits: Limits) -> Text {
+  torque = describe_range(limits.target_torque.text(), limits.max_torque.text())
+  rise = describe_range(limits.min_rise.text(), limits.max_rise.text())
+  "Needs {torque} Nm after a rise of {rise}°"
+}
+
+fn describe_range(low: Str, high: Str) -> Text {
+  "{low.without_trailing_zeros()}-{high.without_trailing_zeros()}"
+}

@@ -1,0 +1,30 @@
+// A run that has ended, as it was judged then.
+must only panic explicitly
+
+import ./curve { Sample }
+import ./figures { Figures }
+import ./limits { Torque }
+import ./rundown { Rundown }
+import ./shape { Shape }
+
+pub data JudgedRun {
+  // This is a position in the plan.
+  bolt: Size,
+  shape: Shape,
+  peak: Torque?,
+  figures: Figures?,
+  // The earlier pulls that it was judged with.
+  earlier: Rundown,
+  samples: List<Sample>,
+}
+
+// Returns the peak to show. A loosening has none, and a run that's under way has no shape yet.
+pub fn peak_of(found: Shape?, samples: [Sample]) -> Torque? {
+  if samples.is_empty() or found == :loosened { none } else { curve.peak_torque(samples) }
+}
+
+pub fn heading(label: Str, peak: Torque?) -> Text {
+  if peak is some(torque) { "{label}, peak {torque} Nm" } else { label }
+}
+
+pub fn JudgedRun.heading(self) -> Text { heading(@shape.label, @peak) }

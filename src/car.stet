@@ -2,6 +2,7 @@
 must only panic explicitly
 
 import ./curve { Sample }
+import ./judged { JudgedRun }
 import ./limits { AngleLimit, Limits }
 import ./rundown { Rundown }
 import ./shape { Shape }
@@ -72,6 +73,8 @@ pub type Car {
   pub readonly bolts: List<Bolt>,
   // Why the station can't vouch for this car, if it has lost track of what was done to it.
   pub readonly hold: Text? = none,
+  // Every run that has ended, on any of its visits. The oldest is first.
+  pub readonly runs: List<JudgedRun> = [],
 }
 
 pub fn Car.new(id: Str, required: Size) -> Car {
@@ -119,6 +122,8 @@ pub fn Car.record(edit self, bolt: Size, shape: Shape, whole: Rundown, rehit: An
   @bolts[bolt] = bolt_after(@bolts[bolt], whole, rehit, shape)
   if was_tight and shape is :good { :already_tight } else { shape }
 }
+
+pub fn Car.keep_run(edit self, take run: JudgedRun) { @runs.push(run) }
 
 // The first reason is kept, since it says where the trouble began.
 pub fn Car.put_on_hold(edit self, reason: Str) {

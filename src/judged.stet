@@ -1,6 +1,7 @@
 // A run that has ended, as it was judged then.
 must only panic explicitly
 
+import ./car { Bolt }
 import ./curve { Sample }
 import ./figures { Figures }
 import ./limits { Torque }
@@ -10,6 +11,8 @@ import ./shape { Shape }
 pub data JudgedRun {
   // This is a position in the plan.
   bolt: Size,
+  // The state that it left that bolt in.
+  outcome: Bolt,
   shape: Shape,
   peak: Torque?,
   figures: Figures?,

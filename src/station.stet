@@ -412,6 +412,7 @@ fn Station.finish_run(edit self, take run: Run) {
 
   ended = JudgedRun {
     bolt: run.bolt,
+    outcome: @bolt_at(run.bolt),
     shape: found,
     peak: judged.peak_of(found, run.samples),
     figures: if found is :bad_data { none } else { figures.measure(limits, earlier, run.samples) },
@@ -419,6 +420,7 @@ fn Station.finish_run(edit self, take run: Run) {
     samples: take run.samples,
   }
 
+  if edit @car is some(current) { current.keep_run(ended) }
   @runs_by_bolt[ended.bolt] = ended
   @newest = ended
 }

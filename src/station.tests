@@ -79,6 +79,24 @@ test "trends carry on from car to car" {
   expect trend.pattern == :fault(:crossed) and trend.is_rising() and trend.usual_bolt == 2
 }
 
+fn runs_of(car: Car) -> List<(Int, Shape, Bolt)> {
+  car.runs.map(run => (run.bolt, run.shape, run.outcome))
+}
+
+test "a car keeps the runs of all its visits, and no others" {
+  first_visit = good_runs("A3") + "car V1\n" + run_on("A2", crossed)
+  station = after(first_visit + "car V2\n{good_runs("A1")}car V1\n" + run_on("A2", loosening))
+  expect runs_of(station.current())
+    == [(1, :crossed, :failed(:crossed)), (1, :loosened, :loose(Rundown {}))]
+  expect runs_of(station.departed["V2"]) == [(0, :good, :passed(0))]
+}
+
+test "a run that's cut off belongs to the car that it began on" {
+  station = after("run A1\ncar V1\nrun A2\ncar V2\nrun A3\n")
+  expect runs_of(station.departed["V1"]) == [(1, :bad_data, :failed(:bad_data))]
+  expect station.current().runs.is_empty()
+}
+
 // The model below is written from the rules in NOTES.md. It has two cars with two bolts left each.
 type Work = tighten | cross | hit_again | loosen
 data Step { is_second_car: Bool, is_second_bolt: Bool, work: Work }

@@ -60,9 +60,13 @@ fn show_curve(app: App) {
   station = app.station
   if app.selected_bolt() is some(bolt) and station.run?.bolt != bolt {
     planned = station.plan.bolts[bolt]
-    last = station.runs_by_bolt.get(bolt)
+    if station.runs_by_bolt.get(bolt) is some(last) {
+      return curve_panel.show_judged(planned, last)
+    }
+
+    earlier = station.car?.runs.last_where(run => run.bolt == bolt)
       else return curve_panel.show_empty(planned.name, "No curve since this car arrived.")
-    return curve_panel.show_judged(planned, last)
+    return curve_panel.show_judged(planned, earlier, ", earlier visit")
   }
 
   if station.run is some(run) {

@@ -142,3 +142,14 @@ test "Bad data names no limits, since its samples can't be trusted" {
   screen = screen_after(on_b1(finish(200)).replace("end", "?\nend"))
   expect screen.contains("Bad data, peak 48.00 Nm") and not screen.contains("breaks")
 }
+
+test "the arrows show a returning car's last curves from its earlier visits" {
+  away = "car V1\n" + on_b1(dragging) + on_b1(finish(690)) + "car V2\n" + good_runs("A1 B1")
+  screen = screen_after(away + "car V1\n", right.repeat(5))
+  expect screen.contains("B1: M10 rack clamp, earlier visit")
+  expect screen.contains("Crossed thread, peak 48.00 Nm") and screen.contains("rundown 990°")
+  expect screen_after(away + "car V1\n", right).contains("No curve since this car arrived.")
+
+  redone = screen_after(away + "car V1\n" + on_b1(loosening), left + right)
+  expect redone.contains("Loosened") and not redone.contains("earlier visit")
+}

@@ -16,6 +16,8 @@ table look(bolt: Bolt) -> Look {
   :failed(_)  => Look { mark: "✗", style: Style { color: :black, background: :red } }
 }
 
+pub fn marked(name: Str, bolt: Bolt) -> Text { "{look(bolt).mark}{name}" }
+
 // Says what's wrong with a bolt, unless nothing is.
 pub fn problem(bolt: Bolt) -> Str? {
   claim (result is none) == (bolt is :passed(_))

@@ -102,4 +102,7 @@ pub fn good_runs(bolts: Str) -> Text {
     .join("")
 }
 
+// A good run on every bolt but B1.
+pub fn the_rest() -> Text { good_runs("A1 A2 A3 A4 B2 B3 B4") }
+
 pub fn complete_car(id: Str) -> Text { "car {id}\n" + good_runs("A1 A2 A3 A4 B1 B2 B3 B4") }

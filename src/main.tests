@@ -1,7 +1,11 @@
 // These tests run the real main on a simulated machine, so waiting takes no time.
 import extra/tui
-import server/scenarios { HostProcess, becomes_true, run_command, start_command, write_file }
-import ./fixtures { complete_car, crossed, good_runs, loosening, run_on }
+import server/scenarios {
+  CommandResult, HostProcess, becomes_true, run_command, start_command, write_file,
+}
+import ./fixtures {
+  complete_car, crossed, dragging, finish, good_runs, loosening, on_b1, run_on, the_rest,
+}
 
 const example_plan: [u8] = embed "../examples/plan.json"
 
@@ -106,5 +110,61 @@ test "the demo needs no files" with scenarios {
     expect shows(display, "A2 Crossed thread")
     display.type_text("q")
     expect display.wait_for_exit(1s) == 0
+  })
+}
+
+fn report_on(id: Str, lines: Str) -> CommandResult {
+  write_file("plan.json", example_plan)
+  write_file("feed", lines)
+  run_command("report plan.json feed {id}")
+}
+
+test "it prints a car's record with no terminal" with scenarios {
+  scenarios.run(main, autostart: false, () => {
+    printed = """
+      V1 Unfinished 0/8
+      ·A1 ·A2 ·A3 ·A4 ✗B1 ·B2 ·B3 ·B4
+      ○B1 Not seated, peak 7.00 Nm
+      ✗B1 Crossed thread, peak 48.00 Nm, rundown 990.00, rise 60.00, breaks max_drag at 12.00
+      """
+    expect report_on("V1", "car V1\n" + on_b1(dragging) + on_b1(finish(690)))
+      == CommandResult { exit_code: 1, stdout: "{printed}\n" }
+  })
+}
+
+test "a report exits with 0 only if the car is complete at the end of the feed" with scenarios {
+  scenarios.run(main, autostart: false, () => {
+    lines = "car V1\n" + the_rest() + on_b1(finish(990))
+    complete = report_on("V1", lines)
+    expect complete.exit_code == 0 and complete.stdout.starts_with("V1 Complete 8/8\n")
+
+    backlog = "#".repeat(2 << 20)
+    for more in ["run B2"[..], "run B2\n", "{backlog}\nrun B2\n"] {
+      running = report_on("V1", lines + more)
+      expect running.exit_code == 1 and running.stdout.starts_with("V1 Unfinished 8/8\n")
+      expect running.stdout.lines().size == 2 + 8
+    }
+  })
+}
+
+test "a car's id may look like an option" with scenarios {
+  scenarios.run(main, autostart: false, () => {
+    expect report_on("-7x", "car -7x\n").stdout.starts_with("-7x Unfinished 0/8\n")
+  })
+}
+
+fn is_refused(ended: CommandResult, message: Str) -> Bool {
+  ended.exit_code == 2 and ended.stdout == "" and ended.stderr.contains(message)
+}
+
+test "a report on an unknown car, a missing feed or a bad plan is only a message" with scenarios {
+  scenarios.run(main, autostart: false, () => {
+    for id in ["v1", "V9", "V"] {
+      expect is_refused(report_on(id, complete_car("V1")), "the feed has no car {id}")
+    }
+
+    expect is_refused(run_command("report plan.json missing V1"), "can't read the feed")
+    expect is_refused(run_command("report missing feed V1"), "can't read the plan")
+    expect is_refused(run_command("report feed feed V1"), "the plan is wrong")
   })
 }

@@ -78,6 +78,11 @@ pub fn Station.bolt_at(self, bolt: Size) -> Bolt {
   if @car is some(current) { current.bolts[bolt] } else { car.untouched }
 }
 
+pub fn Station.find_car(self, id: Str) -> read Car? {
+  if @car is some(current) and current.id == id { return current }
+  @departed.get(id)
+}
+
 // The car with this id, whether it's here or has left.
 spec fn Station.known_car(self, id: Text) -> Car? {
   if @car is some(current) and current.id == id { current } else { @departed.get(id) }

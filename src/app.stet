@@ -7,6 +7,7 @@ pub table Page | key: Char | title: Str {
   station      | '1'       | "Station"
   trends       | '2'       | "Trends"
   unfinished   | '3'       | "Unfinished"
+  cars         | '4'       | "Cars"
 }
 
 pub data App {
@@ -15,7 +16,23 @@ pub data App {
   page: Page = :station,
   selected: Selection? = none,
   selected_trend: Size = 0,
+  browser: Browser = Browser {},
 }
+
+// Where a viewer has got to on a page that lists cars.
+pub data Browser {
+  // The feed that the pick was made in.
+  feed_number: Int = 0,
+  picked_car: Text? = none,
+}
+
+// A pick lapses when the feed is replaced, even if the new one has a car with the same id.
+pub fn App.current_browser(self) -> Browser {
+  if @browser.feed_number == @station.feed_number { return @browser }
+  Browser { feed_number: @station.feed_number }
+}
+
+pub fn App.turn_to(edit self, page: Page) { (@page, @browser) = (page, Browser {}) }
 
 // A bolt that a viewer has picked, to see its last curve. The choice lapses when the wrench next
 // starts, so that a screen that's left alone goes back to the newest curve.

@@ -24,7 +24,7 @@ test "the large count and the words are both on the screen, and neither covers t
 test "the whole strip turns green for a complete car, on every page, and not while the wrench runs" {
   (more, color) = each(("", Color.green), ("run A1\n", Color.cyan), ("end\n", Color.magenta))
   var app = app_after(complete_car("V1") + more)
-  for row in render(edit app, each("1", "2", "3")).runs()[1..5] {
+  for row in render(edit app, each("1", "2", "3", "4")).runs()[1..5] {
     expect row.sum(run => run.text.char_count()) == 80
     expect row.all(run => run.style.background == color)
   }

@@ -74,7 +74,7 @@ fn Follower.read_piece(edit self, path: Path, edit station: Station) -> Link {
   if stat.kind is not :file { fail file.error(:not_file) }
   if not @is_continued_by(file, stat) {
     self = Follower { file: stat }
-    station = Station.new(station.plan, station.runs_started)
+    station = Station.new(station.plan, station.runs_started, station.feed_number + 1)
   }
 
   piece =

@@ -1,7 +1,6 @@
-// What supervisors see beyond the current car: the trends, and the cars that left unfinished.
+// What supervisors see beyond the current car: the trends.
 import extra/term_ui as ui
 import extra/tui { Style }
-import ./bolts
 import ./station { Station }
 import ./trends { Trend }
 
@@ -61,28 +60,4 @@ fn bars(trend: Trend) -> List<Size> {
   List.filled_by(bar_count, bar => {
     trend.ages.count(age => age / tightenings_per_bar == bar_count - 1 - bar)
   })
-}
-
-// The newest is first.
-pub fn unfinished_page(station: Station) {
-  ids = station.unfinished_ids
-  title =
-    "{ids.size.with_commas()} of {station.departed.size.with_noun("car", "cars")} left unfinished"
-  ui.panel(title, height: :fill, padding: (1, 0), () => {
-    ui.scroll_list("unfinished", ids.size, row => unfinished_car(station, ids[ids.size - 1 - row]))
-  })
-}
-
-fn unfinished_car(station: Station, id: Str) {
-  car = station.departed.get(id) else panic("an unfinished car has departed")
-  var problems = List<Text>()
-  if car.hold is some(reason) { problems.push("On hold ({reason})") }
-  for at, bolt in car.bolts {
-    if bolts.problem(bolt) is some(label) { problems.push("{station.plan.bolts[at].name} {label}") }
-  }
-
-  ui.styled_text([
-    tui.Run { text: "{id}  {car.accepted()}/{car.bolts.size}  ", style: Style { bold: true } },
-    tui.Run { text: problems.join(", ") },
-  ])
 }

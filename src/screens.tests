@@ -35,3 +35,34 @@ pub fn outcome(lines: Str) -> (Shape, Bolt) {
   car = station.car else panic("there's no car")
   (newest.shape, car.bolts[4])
 }
+
+pub const up = "\x1b[A"
+pub const down = "\x1b[B"
+
+// A display that stays on while lines come and keys are pressed.
+pub data Display { app: App, session: ui.Session = ui.Session.new((80, 24)) }
+
+pub fn Display.new(lines: Str, plan: Plan = Plan.example()) -> Display {
+  Display { app: app_after(lines, plan) }
+}
+
+pub fn Display.press(edit self, keys: Str) -> Frame {
+  @session.send_keys(keys, uses_alt: false)
+  @session.render((edit provider) => with ui.View = edit provider { view.show(edit @app) })
+}
+
+pub fn Display.add(edit self, lines: Str) -> Frame {
+  for line in lines.lines() { @app.station.read_line(line) }
+  @press("")
+}
+
+// Returns the rows inside the page's panel.
+pub fn listed(frame: Frame) -> List<Text> {
+  rows = frame.text().lines().filter(line => line.starts_with("│"))
+  rows.map(row => Text(row.replace("│", "").trim())).filter(row => not row.is_empty())
+}
+
+// Returns the row that's picked. The first thing that's highlighted is the page's name.
+pub fn picked(frame: Frame) -> Text {
+  ui.highlighted_text(frame).lines()[1..].map(line => line.trim()).join(" ")
+}

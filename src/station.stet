@@ -23,10 +23,14 @@ pub type Station {
   pub readonly run: Run? = none,
   // This counts on when the feed is replaced, so that no two runs have the same number.
   pub readonly runs_started: Int = 0,
+  // This goes up when the feed is replaced.
+  pub readonly feed_number: Int = 0,
   pub readonly newest: JudgedRun? = none,
   // The last run on each bolt since this car arrived.
   pub readonly runs_by_bolt: Map<Size, JudgedRun> = Map(),
   pub readonly departed: Map<Text, Car> = Map(),
+  // Every car's id, in the order that they last arrived.
+  pub readonly arrivals: List<Text> = [],
   // The departed cars that weren't complete, in the order that they left.
   pub readonly unfinished_ids: List<Text> = [],
   pub readonly history: History = History.new(),
@@ -50,14 +54,14 @@ pub type Station {
   // No method forgets a car, lifts its hold or changes the reason.
   claim every method { keeps_holds(old self, self) }
 
-pub fn Station.new(take plan: Plan, runs_started: Int = 0) -> Station {
+pub fn Station.new(take plan: Plan, runs_started: Int = 0, feed_number: Int = 0) -> Station {
   claim result.plan == plan
     and result.car is none
     and result.run is none
     and result.departed.is_empty()
     and result.transcript.size == 0
 
-  Station { plan, runs_started }
+  Station { plan, runs_started, feed_number }
 }
 
 // A run that's under way may yet turn out to be a loosening.
@@ -380,10 +384,13 @@ fn Station.arrive(edit self, id: Str) {
   @runs_by_bolt.clear()
   if @departed.swap_remove(id) is some(returning) {
     @unfinished_ids.retain(other => other != id)
+    @arrivals.remove(@arrivals.find_last_where(other => other == id) else panic("it has arrived"))
     @car = returning
   } else {
     @car = Car.new(id, @plan.bolts.size)
   }
+
+  @arrivals.push(id)
 }
 
 fn Station.start_run(edit self, name: Str) {

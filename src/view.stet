@@ -4,6 +4,7 @@ import extra/tui { Style }
 import ./app { App, Page }
 import ./banner
 import ./bolts
+import ./car_lists
 import ./curve_panel
 import ./plan { Plan }
 import ./reports
@@ -15,7 +16,7 @@ pub fn show(edit app: App) {
   match app.page {
     :station => station_page(edit app)
     :trends => reports.trends_page(app.station, edit app.selected_trend)
-    :unfinished => reports.unfinished_page(app.station)
+    :unfinished | :cars => browse(edit app)
   }
 
   if ui.is_pressed(:char('q'), help: "quit") { ui.quit() }
@@ -29,9 +30,20 @@ fn header(edit app: App) {
       count = app.station.unfinished_ids.size
       badge = if page is :unfinished and count > 0 { " ({count})" } else { "" }
       ui.label(" {page.key} {page.title}{badge} ", style: Style { reverse: page == app.page })
-      if ui.is_pressed(:char(page.key)) { app.page = page }
+      if ui.is_pressed(:char(page.key)) { app.turn_to(page) }
     }
   })
+}
+
+fn browse(edit app: App) {
+  var browser = app.current_browser()
+  if app.page is :unfinished {
+    car_lists.unfinished_page(app, edit browser)
+  } else {
+    car_lists.cars_page(app, edit browser)
+  }
+
+  app.browser = browser
 }
 
 fn station_page(edit app: App) {

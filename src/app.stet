@@ -24,9 +24,11 @@ pub data Browser {
   // The feed that the pick was made in.
   feed_number: Int = 0,
   picked_car: Text? = none,
+  // There's one of these while that car's record is open. It's a position in the record.
+  picked_run: Size? = none,
 }
 
-// A pick lapses when the feed is replaced, even if the new one has a car with the same id.
+// Replacing the feed ends a pick and closes its record, even if the new feed has the same car.
 pub fn App.current_browser(self) -> Browser {
   if @browser.feed_number == @station.feed_number { return @browser }
   Browser { feed_number: @station.feed_number }

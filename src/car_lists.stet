@@ -51,10 +51,15 @@ fn pick_from(app: App, ids: [Text], edit browser: Browser, show_car: fn(Car)) {
   before = if position is some(at) { last_row - at } else { 0 }
   picked_row = ui.list("cars", last_row + 1, before, row => {
     id = ids.get(last_row - row) else return ui.text("The picked car is no longer in this list.")
-    show_car(app.station.find_car(id) else panic("a listed car is known"))
+    show_car(app.station.listed_car(id))
   })
 
+  is_opened = last_row >= 0 and ui.is_pressed(:enter, help: "record")
+
   // A backlog's first car is soon far from the top, so it isn't picked unless the viewer asks.
-  if app.link is :catching_up and picked_row == before { return }
+  if app.link is :catching_up and picked_row == before and not is_opened { return }
   if ids.get(last_row - picked_row) is some(id) { browser.picked_car = id }
+  if is_opened and browser.picked_car is some(id) {
+    browser.picked_run = max(app.station.listed_car(id).runs.size - 1, 0)
+  }
 }

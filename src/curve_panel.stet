@@ -30,13 +30,27 @@ pub fn show_running(bolt: PlannedBolt, earlier: Rundown, samples: [Sample]) {
 
 // The title ends with `whose`, which says so if the run isn't from this visit.
 pub fn show_judged(bolt: PlannedBolt, run: JudgedRun, whose: Str = "") {
-  style = Style { color: shape_color(run.shape), bold: true }
+  style = style_of(run)
   bolt_panel(bolt, whose, () => {
     ui.label(run.heading(), style: style)
     ui.label(run.shape.meaning)
     if run.figures?.breaches() is some(breaches) { ui.text("It {breaches}", style: style) }
-    ui.canvas((edit frame) => plot.draw(edit frame, bolt.limits, run.earlier, run.samples, style))
+    draw_curve(bolt.limits, run)
   })
+}
+
+// A record gives the rest beside this panel.
+pub fn show_recorded(bolt: PlannedBolt, run: JudgedRun) {
+  bolt_panel(bolt, "", () => {
+    ui.label(run.heading(), style: style_of(run))
+    draw_curve(bolt.limits, run)
+  })
+}
+
+fn style_of(run: JudgedRun) -> Style { Style { color: shape_color(run.shape), bold: true } }
+
+fn draw_curve(limits: Limits, run: JudgedRun) {
+  ui.canvas((edit frame) => plot.draw(edit frame, limits, run.earlier, run.samples, style_of(run)))
 }
 
 fn bolt_panel(bolt: PlannedBolt, whose: Str, children: fn()) {

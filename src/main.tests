@@ -70,6 +70,20 @@ test "a bolt that was picked doesn't hide the newest curve after the feed is rep
   })
 }
 
+test "replacing the feed closes a record, even if the new feed has the same car" with scenarios {
+  scenarios.run(main, autostart: false, () => {
+    write_file("feed", "car V1\n" + good_runs("A1 A2"))
+    display = start_watching()
+    expect shows(display, "A2: M12")
+    display.type_text("4\r")
+    expect shows(display, "Run 2 of 2")
+    write_file("feed", "car V1\n" + good_runs("B1") + "car V2\n")
+    expect shows(display, "2 cars")
+    display.type_text("q")
+    expect display.wait_for_exit(1s) == 0
+  })
+}
+
 test "a second display, or a restarted one, shows the same car" with scenarios {
   scenarios.run(main, autostart: false, () => {
     write_file("feed", complete_car("V1") + run_on("B2", loosening))

@@ -87,6 +87,10 @@ pub fn Station.find_car(self, id: Str) -> read Car? {
   @departed.get(id)
 }
 
+pub fn Station.listed_car(self, id: Str) -> read Car {
+  @find_car(id) else panic("a car that was listed is known until the feed is replaced")
+}
+
 // The car with this id, whether it's here or has left.
 spec fn Station.known_car(self, id: Text) -> Car? {
   if @car is some(current) and current.id == id { current } else { @departed.get(id) }

@@ -7,6 +7,7 @@ import ./bolts
 import ./car_lists
 import ./curve_panel
 import ./plan { Plan }
+import ./record_page
 import ./reports
 
 // This runs again after every key or timer, so change the state only inside a handler.
@@ -37,7 +38,10 @@ fn header(edit app: App) {
 
 fn browse(edit app: App) {
   var browser = app.current_browser()
-  if app.page is :unfinished {
+  if browser.picked_car is some(id) and browser.picked_run is some(run) {
+    browser.picked_run = record_page.show(app, app.station.listed_car(id), run)
+    if ui.is_pressed(:escape, help: "list") { browser.picked_run = none }
+  } else if app.page is :unfinished {
     car_lists.unfinished_page(app, edit browser)
   } else {
     car_lists.cars_page(app, edit browser)

@@ -1,0 +1,64 @@
+import ./fixtures { back, dragging, finish, good_runs, numbered_plan, on_b1, stop }
+import ./screens { Display, down, picked, up }
+
+const right = "\x1b[C"
+
+fn crossed_car() -> Text {
+  "car V1\n" + on_b1(dragging) + on_b1(finish(690)) + "car V2\n"
+}
+
+test "Enter opens a record on its newest run, the arrows draw the others, and Esc goes back" {
+  var display = Display(crossed_car())
+  opened = display.press(each("3", "4" + down) + "\r")
+  expect opened.text().lines()[5..7] == ["V1 Unfinished 0/8", "·A1 ·A2 ·A3 ·A4 ✗B1 ·B2 ·B3 ·B4"]
+  expect picked(opened)
+    == "✗B1 Crossed thread, peak 48.00 Nm rundown 990.00, rise 60.00 breaks max_drag at 12.00"
+  expect opened.text().contains("rundown 990°") and opened.text().contains("Car V2")
+
+  earlier = display.press(up)
+  expect picked(earlier) == "○B1 Not seated, peak 7.00 Nm"
+  expect earlier.text().contains("rundown 300°") and earlier.text().contains("Run 1 of 2")
+  expect picked(display.press("\x1b")).starts_with("V1 ")
+}
+
+test "a record stays open and keeps its pick, while its car comes back and is worked on" {
+  var display = Display(crossed_car())
+  _ = display.press("3\r")
+  _ = display.add(good_runs("B1") + "car V1\n")
+  screen = display.add(on_b1(back(300))).text()
+  expect screen.contains("Run 2 of 3") and screen.contains("rundown 990°")
+  expect screen.contains("·A4 ○B1 ·B2") and screen.contains("○B1 Loosened")
+
+  // The car has left the Unfinished page, and is still the one that's picked.
+  expect display.press("\x1b\r").text().contains("Run 3 of 3")
+}
+
+test "a record with no runs says so, until one ends" {
+  var display = Display("car V1\nrun B1\n0 0\n")
+  expect display.press("4\r" + up + down).text().contains("No run has ended on this car.")
+  expect picked(display.add("end\n")) == "·B1 Barely turned, peak 0.00 Nm"
+}
+
+test "Enter does nothing in an empty list" {
+  var display = Display("")
+  expect not display.press(each("3", "4") + "\r" + down + "\r").text().contains("Run")
+}
+
+type BoltCount = Int where 1 <= it <= 300
+type Length = Int where 1 <= it <= 70
+
+test "every word of a record can be read at 80 by 24" (bolts: BoltCount, length: Length) {
+  (id, unknown) = ("V".repeat(length), "Z".repeat(length))
+  worst = on_b1([(0, 0), (20, 7), (199, 7), (200, 8), (220, 30), (225, 20), (300, 30)])
+  runs = List.filled_by(8, n => on_b1(stop(20 + n) + [(50, 8), (60, 40 + n)])).join("")
+  var display = Display("car {id}\n{worst}{runs}run {unknown}\n", numbered_plan(bolts, per_row: 6))
+
+  var seen = Set<Text>()
+  for keys in ["4\r"] + List.filled(25, up + right) {
+    page = display.press(keys).text().lines()[5..].join(" ")
+    for word in page.replace("│", " ").replace("┃", " ").words() { seen.add(word.trim_suffix(",")) }
+  }
+
+  printed = record.report(display.app, display.app.station.listed_car(id))
+  for word in printed.words() { expect seen.has(word.trim_suffix(",")) }
+}

@@ -26,12 +26,17 @@ pub data Browser {
   picked_car: Text? = none,
   // There's one of these while that car's record is open. It's a position in the record.
   picked_run: Size? = none,
+  // What has been typed, if a search has begun.
+  search: Text? = none,
 }
+
+// Says whether typed characters go to the search.
+pub fn Browser.is_typing(self) -> Bool { @search is not none and @picked_run is none }
 
 // Replacing the feed ends a pick and closes its record, even if the new feed has the same car.
 pub fn App.current_browser(self) -> Browser {
   if @browser.feed_number == @station.feed_number { return @browser }
-  Browser { feed_number: @station.feed_number }
+  Browser { feed_number: @station.feed_number, search: @browser.search }
 }
 
 pub fn App.turn_to(edit self, page: Page) { (@page, @browser) = (page, Browser {}) }

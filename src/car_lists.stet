@@ -1,4 +1,5 @@
 // The two lists of cars: those that left unfinished, and all of them.
+import unicode
 import extra/term_ui as ui
 import extra/tui { Style }
 import ./app { App, Browser }
@@ -32,9 +33,38 @@ fn unfinished_car(station: Station, car: Car) {
 
 pub fn cars_page(app: App, edit browser: Browser) {
   ids = app.station.arrivals
+  if browser.search is some(typed) { return search_page(app, typed, edit browser) }
   ui.panel(ids.size.with_noun("car", "cars"), height: :fill, padding: (1, 0), () => {
     pick_from(app, ids, edit browser, car => ui.text(record.headline(app, car)))
   })
+
+  if ui.is_pressed(:char('/'), help: "search") { browser.search = "" }
+}
+
+fn search_page(app: App, typed: Str, edit browser: Browser) {
+  (all, wanted) = (app.station.arrivals, unicode.fold_simple(typed))
+  ids = all.filter(id => unicode.fold_simple(id).contains(wanted))
+  if browser.picked_car is some(id) and not ids.has(id) { browser.picked_car = none }
+  title = "{ids.size.with_commas()} of {all.size.with_noun("car", "cars")}"
+  ui.panel(title, height: :fill, padding: (1, 0), () => {
+    ui.label("Search: {typed}▏", style: Style { color: :cyan, bold: true })
+    pick_from(app, ids, edit browser, car => ui.text(record.headline(app, car)))
+  })
+
+  // These keys are taken before any shortcut, even the demo's, can see them.
+  ui.intercept_keys(event => {
+    edit search = browser.search else return false
+    match event {
+      :key(:char(char), :plain) => search.push_char(char)
+      :key(:backspace, _) => _ = search.pop()
+      :paste(text) => search.add(text.trim())
+      else => return false
+    }
+
+    true
+  })
+
+  if ui.is_pressed(:escape, help: "end the search") { browser.search = none }
 }
 
 // Lists these cars from the last to the first. The pick is an id and not a row, so it stays with

@@ -1,4 +1,4 @@
-import ./fixtures { back, complete_car, finish, on_b1, the_rest }
+import ./fixtures { back, complete_car, dragging, finish, on_b1, the_rest }
 import ./screens { Display, down, listed, picked, up }
 
 test "page 4 lists every car once, the latest to arrive first" {
@@ -38,4 +38,50 @@ test "the pick starts on the latest car once a backlog has been read" {
   expect picked(display.add("car V2\n")).starts_with("V2 ")
   expect picked(display.add("car V3\n")).starts_with("V2 ")
   expect picked(display.press("4")).starts_with("V3 ")
+}
+
+fn three_cars() -> Text {
+  "car AQ1\n" + on_b1(dragging) + on_b1(finish(690)) + "car B2\ncar cq12\n"
+}
+
+test "a search finds a car, whose record then follows the feed" {
+  var display = Display(three_cars())
+  expect listed(display.press("4/q1"))
+    == ["Search: q1▏", "cq12 Unfinished 0/8", "AQ1 Unfinished 0/8"]
+  expect not display.session.has_quit()
+  expect picked(display.press(down + "\r")).starts_with("✗B1 Crossed thread")
+  expect display.press(up).text().contains("rundown 300°")
+
+  screen = display.add(on_b1(finish(990)) + "car AQ1\n" + on_b1(back(300))).text()
+  expect screen.contains("Car AQ1") and screen.contains("Run 1 of 3")
+  expect screen.contains("rundown 300°")
+}
+
+test "Backspace widens a search, and Esc ends it but keeps the pick" {
+  var display = Display(three_cars())
+  expect listed(display.press("4/aQ1é")) == ["Search: aQ1é▏"]
+  expect listed(display.press("\r\x7f"))[1..] == ["AQ1 Unfinished 0/8"]
+  expect listed(display.press("\x7f".repeat(5))).size == 1 + 3
+
+  ended = display.press("q\x1b")
+  expect listed(ended).size == 3 and picked(ended).starts_with("AQ1 ")
+  _ = display.press("q")
+  expect display.session.has_quit()
+}
+
+test "a search takes in new cars, and outlasts a record and a new feed" {
+  var display = Display(three_cars())
+  _ = display.press("4/\x1b[200~Q1\n\x1b[201~")
+  more = display.add("car Éq1\ncar B3\n")
+  expect listed(more)[1] == "Éq1 Unfinished 0/8" and picked(more).starts_with("cq12 ")
+  expect listed(display.press("\r\x1b\x7f\x7féQ"))[1..] == ["Éq1 Unfinished 0/8"]
+
+  display.app.station = Station.new(display.app.station.plan, feed_number: 1)
+  expect listed(display.press("q")) == ["Search: éQq▏"] and not display.session.has_quit()
+}
+
+test "only page 4 has a search" {
+  var display = Display(three_cars())
+  expect not display.press(each("1", "2", "3", "4\r") + "/q").text().contains("Search")
+  expect display.session.has_quit()
 }

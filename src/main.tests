@@ -117,6 +117,17 @@ test "it says why it can't start" with scenarios {
   })
 }
 
+test "the demo's keys only narrow a search" with scenarios {
+  scenarios.run(main, autostart: false, () => {
+    display = start_command("demo", has_terminal: true)
+    display.type_text("4/txshlnaq1")
+    expect shows(display, "Search: txshlnaq1") and shows(display, "0 of 25 cars")
+    expect shows(display, "a auto on")
+    display.type_text("\x03")
+    expect display.wait_for_exit(1s) == 130
+  })
+}
+
 test "the demo needs no files" with scenarios {
   scenarios.run(main, autostart: false, () => {
     display = start_command("demo", has_terminal: true)

@@ -20,7 +20,7 @@ pub fn show(edit app: App) {
     :unfinished | :cars => browse(edit app)
   }
 
-  if ui.is_pressed(:char('q'), help: "quit") { ui.quit() }
+  if not app.browser.is_typing() and ui.is_pressed(:char('q'), help: "quit") { ui.quit() }
   ui.key_help()
 }
 

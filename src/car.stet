@@ -125,6 +125,10 @@ pub fn Car.record(edit self, bolt: Size, shape: Shape, whole: Rundown, rehit: An
 
 pub fn Car.keep_run(edit self, take run: JudgedRun) { @runs.push(run) }
 
+pub fn Car.drop_curves(edit self) {
+  for edit run in @runs { run.samples = none }
+}
+
 // The first reason is kept, since it says where the trouble began.
 pub fn Car.put_on_hold(edit self, reason: Str) {
   claim @hold is not none and @id == old @id and @bolts == old @bolts

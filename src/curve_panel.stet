@@ -50,7 +50,9 @@ pub fn show_recorded(bolt: PlannedBolt, run: JudgedRun) {
 fn style_of(run: JudgedRun) -> Style { Style { color: shape_color(run.shape), bold: true } }
 
 fn draw_curve(limits: Limits, run: JudgedRun) {
-  ui.canvas((edit frame) => plot.draw(edit frame, limits, run.earlier, run.samples, style_of(run)))
+  samples =
+    run.samples else return ui.column(height: :fill, () => ui.text("The curve is no longer kept."))
+  ui.canvas((edit frame) => plot.draw(edit frame, limits, run.earlier, samples, style_of(run)))
 }
 
 fn bolt_panel(bolt: PlannedBolt, whose: Str, children: fn()) {

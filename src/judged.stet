@@ -18,7 +18,8 @@ pub data JudgedRun {
   figures: Figures?,
   // The earlier pulls that it was judged with.
   earlier: Rundown,
-  samples: List<Sample>,
+  // This is none once the curve has been dropped to save memory.
+  samples: List<Sample>?,
 }
 
 // Returns the peak to show. A loosening has none, and a run that's under way has no shape yet.

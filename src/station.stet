@@ -13,6 +13,9 @@ import ./rundown { Rundown }
 import ./shape { Shape }
 import ./trends { History }
 
+// A complete car keeps its curves while it's one of this many latest to arrive.
+const recent_cars = 500
+
 // One pull of the trigger. `bolt` is a position in the plan.
 pub data Run { bolt: Size, samples: List<Sample> = [], is_damaged: Bool = false }
 
@@ -395,6 +398,14 @@ fn Station.arrive(edit self, id: Str) {
   }
 
   @arrivals.push(id)
+  @drop_old_curves()
+}
+
+// An arrival pushes at most one car out of the recent ones. That car can't change until it comes
+// back, so this is the only time that it needs a look.
+fn Station.drop_old_curves(edit self) {
+  id = @arrivals.get(@arrivals.size - 1 - recent_cars) else return
+  if edit @departed.get(id) is some(aged) and aged.is_complete() { aged.drop_curves() }
 }
 
 fn Station.start_run(edit self, name: Str) {

@@ -1,6 +1,7 @@
 #!/usr/bin/env python3
 """Runs the built program, $PROGRAM, on very large feeds, and waits for the right screen."""
 import fcntl
+import itertools
 import json
 import os
 import pty
@@ -10,6 +11,8 @@ import subprocess
 import termios
 import time
 
+UP = b"\x1b[A"
+REDRAW = b"\x0c"  # Without this, only the cells that have changed are sent.
 BOLTS = [f"B{n}" for n in range(8)]
 LIMITS = dict(
     seat_torque=8, target_torque=45, max_torque=52, min_rundown=540, max_rundown=1440, max_drag=4,
@@ -24,7 +27,8 @@ def good_samples(count):
     return "".join(f"{angle:.2f} {max(1, 8 + (angle - 600) * 0.65):.2f}\n" for angle in angles)
 
 
-def expect_screen(name, pieces, expected):
+def expect_screen(name, pieces, expected, then=()):
+    """`then` has keys to type afterward, each with the text to wait for."""
     with open("feed", "w") as feed:
         feed.writelines(pieces)
 
@@ -36,11 +40,13 @@ def expect_screen(name, pieces, expected):
     )
     os.close(terminal)
     try:
-        output = b""
-        while expected not in output:
-            assert time.monotonic() - started < 120, (name, output[-2000:])
-            if select.select([keyboard], [], [], 1)[0]:
-                output = output[-2000:] + os.read(keyboard, 65536)
+        for keys, text in [(b"", expected), *then]:
+            os.write(keyboard, keys + REDRAW if keys else b"")
+            output = b""
+            while text not in output:
+                assert time.monotonic() - started < 120, (name, text, output[-2000:])
+                if select.select([keyboard], [], [], 1)[0]:
+                    output = output[-2000:] + os.read(keyboard, 65536)
 
         os.write(keyboard, b"q")
         try:
@@ -54,6 +60,14 @@ def expect_screen(name, pieces, expected):
     print(f"{name}: {os.path.getsize('feed') >> 20} MB in {time.monotonic() - started:.1f} s")
 
 
+def expect_report(car, exit_code, lines):
+    started = time.monotonic()
+    command = [os.environ["PROGRAM"], "report", "plan.json", "feed", car]
+    done = subprocess.run(command, capture_output=True, encoding="utf-8", timeout=120)
+    assert (done.returncode, done.stdout.splitlines()) == (exit_code, lines), done
+    print(f"the report on {car}: {time.monotonic() - started:.1f} s")
+
+
 with open("plan.json", "w") as plan:
     joint = dict(name="M10", bolts=BOLTS, limits=LIMITS)
     json.dump(dict(station="S", diagram=[f"[{bolt}]" for bolt in BOLTS], joints=[joint]), plan)
@@ -61,10 +75,36 @@ with open("plan.json", "w") as plan:
 samples = good_samples(660)
 runs = "".join(f"run {bolt}\n{samples}end\n" for bolt in BOLTS)
 expect_screen("a day of cars", (f"car V{n}\n{runs}" for n in range(1000)), b"COMPLETE   Car V999")
+
+short = "".join(f"{n} {1 if n < 200 else 8 + (n - 200) * 0.65:.2f}\n" for n in range(261))
+expect_screen(
+    "10,000 cars",
+    itertools.chain(
+        ["car C0\n", runs.replace(f"run B1\n{samples}", f"run B1\n{short}")],
+        (f"car C{n}\n{runs}" for n in range(1, 10_000)),
+    ),
+    b"COMPLETE   Car C9999",
+    then=[
+        (b"3\r" + UP * 6, "rundown 200°".encode()),
+        (b"4/c9500\r", "rundown 600°".encode()),
+        (b"4/c1\x1b[F\r", b"C1 Complete 8/8"),
+        (UP * 7, b"The curve is no longer kept."),
+    ],
+)
+expect_report(
+    "C1",
+    0,
+    [
+        "C1 Complete 8/8",
+        " ".join(f"✓{bolt}" for bolt in BOLTS),
+        *(f"✓{bolt} Good, peak 47.00 Nm, rundown 600.00, rise 60.00" for bolt in BOLTS),
+    ],
+)
 expect_screen(
     "many unfinished cars",
     [*(f"car V{n}\n" for n in range(200_000)), runs],
     b"COMPLETE   Car V199999",
+    then=[(b"4/v123456\r", b"No run has ended")],
 )
 expect_screen(
     "one huge run",

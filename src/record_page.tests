@@ -1,5 +1,6 @@
 import ./fixtures { back, dragging, finish, good_runs, numbered_plan, on_b1, stop }
 import ./screens { Display, down, picked, up }
+import ./station { Station }
 
 const right = "\x1b[C"
 
@@ -54,11 +55,43 @@ test "every word of a record can be read at 80 by 24" (bolts: BoltCount, length:
   var display = Display("car {id}\n{worst}{runs}run {unknown}\n", numbered_plan(bolts, per_row: 6))
 
   var seen = Set<Text>()
-  for keys in ["4\r"] + List.filled(25, up + right) {
-    page = display.press(keys).text().lines()[5..].join(" ")
+  for typed in ["4\r"] + List.filled(25, up + right) {
+    page = display.press(typed).text().lines()[5..].join(" ")
     for word in page.replace("│", " ").replace("┃", " ").words() { seen.add(word.trim_suffix(",")) }
   }
 
   printed = record.report(display.app, display.app.station.listed_car(id))
   for word in printed.words() { expect seen.has(word.trim_suffix(",")) }
+}
+
+type Step = key(u8) | scan(u8) | run | new_feed
+type Steps = List<Step> where it.size <= 30
+
+const keys: List<Str> = ["3", "4", "/", "v", "1", "\x7f", "\r", "\x1b", up, down, right]
+
+test "whatever is pressed, runs and scans never move a pick or close a record" (
+  steps: Steps,
+  size: (u8, u8),
+) {
+  var display = Display("car V1\n" + on_b1(stop(20)) + "car V2\n")
+  display.session.resize((size.0, size.1 % 50))
+  _ = display.press("4")
+  for step in steps {
+    before = display.app.browser
+    match step {
+      :key(choice) => _ = display.press(keys[choice % keys.size])
+      :scan(number) => _ = display.add("car V{number % 4}\n")
+      :run => _ = display.add(on_b1(stop(20)))
+      :new_feed => {
+        station = display.app.station
+        display.app.station = Station.new(station.plan, feed_number: station.feed_number + 1)
+        _ = display.add("car V1\n")
+        expect display.app.browser.picked_run is none
+      }
+    }
+
+    if step is :scan(_) | :run and before.picked_car is not none {
+      expect display.app.browser == before
+    }
+  }
 }

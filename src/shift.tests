@@ -6,6 +6,7 @@ import ./app { App }
 import ./fixtures { sparse_run_on, two_bolts }
 import ./follower { Follower }
 import ./plan { Plan }
+import ./record
 import ./screens { render }
 
 with Fs, Disk, FileInfo, FileControl = FakeDisk.new()
@@ -48,7 +49,9 @@ fn lines_of(step: Step) -> Text {
 }
 
 data ModelBolt { mark: Char = '·', turned: Int = 0, drags: List<Int> = [], hits: Int = 0 }
-data ModelCar { id: CarId, bolts: List<ModelBolt>, is_held: Bool = false }
+
+// Each of its runs is noted as the mark that it left, and its bolt's name.
+data ModelCar { id: CarId, bolts: List<ModelBolt>, is_held: Bool = false, runs: List<Text> = [] }
 
 fn ModelBolt.after(self, work: Work) -> ModelBolt {
   (turned, failed) = (@turned + work.turn, ModelBolt { mark: '✗' })
@@ -86,6 +89,17 @@ fn ModelCar.headline(self) -> Str {
   if @passes() == 2 { "COMPLETE" } else { "IN PROGRESS" }
 }
 
+fn ModelCar.standing(self) -> Str {
+  if @is_held { return "On hold" }
+  if @passes() < 2 { return "Unfinished" }
+  if @runs.any(run => run.starts_with("✗")) { "Complete after rework" } else { "Complete" }
+}
+
+fn ModelCar.end_run(edit self, side: Side, bolt: ModelBolt) {
+  @bolts[Int(side)] = bolt
+  @runs.push("{bolt.mark}{side.label()}")
+}
+
 // The cars are in the order that they last arrived, so the last is at the station.
 fn take_step(edit cars: List<ModelCar>, step: Step) {
   here = cars.size - 1
@@ -96,14 +110,16 @@ fn take_step(edit cars: List<ModelCar>, step: Step) {
       cars = cars.filter(each => each.id != id) + [car]
     }
     :work(side, work) => {
-      cars[here].bolts[Int(side)] = cars[here].bolts[Int(side)].after(work)
+      cars[here].end_run(side, cars[here].bolts[Int(side)].after(work))
       if work is :garble { cars[here].is_held = true }
     }
-    :redo(side) => cars[here].bolts[Int(side)] = ModelBolt { mark: '✓' }
-    :redo_both => for edit bolt in cars[here].bolts { bolt = ModelBolt { mark: '✓' } }
+    :redo(side) => for mark in ['○', '✓'] { cars[here].end_run(side, ModelBolt { mark }) }
+    :redo_both => for side in Side.all { take_step(edit cars, :redo(side)) }
     :trouble(trouble) => {
       cars[here].is_held = true
-      if trouble is :endless_run(side) { cars[here].bolts[Int(side)] = ModelBolt { mark: '✗' } }
+      if trouble is :endless_run(side) {
+        for _ in 0..2 { cars[here].end_run(side, ModelBolt { mark: '✗' }) }
+      }
     }
   }
 }
@@ -125,23 +141,44 @@ fn expect_screens(edit app: App, cars: [ModelCar]) {
   }
 }
 
+// `printed` has each car's lines about its runs, as they were after the step before.
+fn expect_records(edit app: App, cars: [ModelCar], edit printed: Map<CarId, List<Text>>) {
+  headlines = cars.reversed().map(car => "{car.id} {car.standing()} {car.passes()}/2")
+  expect screens.listed(render(edit app, "4")) == headlines
+  for car in cars {
+    report = record.report(app, app.station.listed_car("{car.id}"))
+    lines = report.lines()[if car.is_held { 2 } else { 1 }..].map(line => Text(line))
+    expect lines[0] == "{car.bolts[0].mark}L {car.bolts[1].mark}R"
+    expect lines[1..].map(line => Text(line.cut(' ').0)) == car.runs
+
+    edit earlier = printed.get_or_insert(car.id, [])
+    expect lines[1..].first_items(earlier.size) == earlier
+    earlier = copy lines[1..]
+  }
+}
+
 test "the screen agrees with a plain account of the shift, wherever its writes are cut" (
   steps: Steps,
   cut: u8,
 ) {
   var app = App.new(Plan.from_json(two_bolts)), follower = Follower.new(), cars = List<ModelCar>()
-  var written = ""
+  var written = "", printed = Map<CarId, List<Text>>()
   for step in [Step.scan(:v1)] + steps {
     lines = lines_of(step)
     begun = lines[..1 + cut % (lines.size - 1)]
     Fs.files["feed"] = concat([written, begun])
     app.link = follower.poll("feed", edit app.station)
-    if not begun.ends_with("\n") { expect not render(edit app).text().contains("COMPLETE") }
+    if not begun.ends_with("\n") {
+      frame = render(edit app, "4")
+      expect not frame.text().contains("COMPLETE")
+      expect screens.listed(frame).first_items(1).all(here => not here.contains("Complete"))
+    }
 
     written += lines
     Fs.files["feed"] = copy written.bytes
     app.link = follower.poll("feed", edit app.station)
     take_step(edit cars, step)
     expect_screens(edit app, cars)
+    expect_records(edit app, cars, edit printed)
   }
 }

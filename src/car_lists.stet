@@ -56,7 +56,7 @@ fn search_page(app: App, typed: Str, edit browser: Browser) {
     edit search = browser.search else return false
     match event {
       :key(:char(char), :plain) => search.push_char(char)
-      :key(:backspace, _) => _ = search.pop()
+      :key(:backspace, _) | :key(:char('h'), :ctrl) => _ = search.pop()
       :paste(text) => search.add(text.trim())
       else => return false
     }

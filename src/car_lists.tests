@@ -60,7 +60,7 @@ test "a search finds a car, whose record then follows the feed" {
 test "Backspace widens a search, and Esc ends it but keeps the pick" {
   var display = Display(three_cars())
   expect listed(display.press("4/aQ1é")) == ["Search: aQ1é▏"]
-  expect listed(display.press("\r\x7f"))[1..] == ["AQ1 Unfinished 0/8"]
+  expect listed(display.press(each("\r\x7f", "\x08")))[1..] == ["AQ1 Unfinished 0/8"]
   expect listed(display.press("\x7f".repeat(5))).size == 1 + 3
 
   ended = display.press("q\x1b")

@@ -1,6 +1,7 @@
 // Joints that must never pass, described without the rules that the station judges them by.
 import ./car { Bolt }
 import ./curve { Sample }
+import ./figures
 import ./limits { Limits, TorqueLimit }
 import ./rundown { Rundown }
 import ./shape
@@ -98,5 +99,18 @@ pub proof fn second_hits_never_add_up_beyond_the_limit(limits: Limits, runs: [Ru
 
   if runs.size > 0 {
     second_hits_never_add_up_beyond_the_limit(limits, runs[..runs.size - 1], bolts[..runs.size])
+  }
+}
+
+// The repair bay is never sent a failed tightening with no reason, or a good one with a fault. The
+// one fault that breaks none of these limits is slipping back inside `rehit_angle`.
+pub proof fn the_verdict_and_the_broken_limits_agree(
+  limits: Limits,
+  earlier: Rundown,
+  samples: [Sample],
+) {
+  spec verdict = shape.judge(limits, earlier, samples)
+  claim if figures.measure(limits, earlier, samples) is some(found) and verdict is not :bad_data {
+    found.broken.is_empty() == (verdict is :good | :overturned)
   }
 }

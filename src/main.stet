@@ -74,6 +74,10 @@ fn watch(plan_path: Path, feed_path: Path) -> u8 {
 
 // This reads the feed just as the display does, so that the two agree about a half-written line.
 fn report(plan_path: Path, feed_path: Path, id: Str) -> u8 {
+  claim if result == 0 {
+    any record.standing(_, car) returned found { car.id == id and found.is_complete }
+  }
+
   var app = App.new(read_plan(plan_path) else return 2), follower = Follower.new()
   while app.link is :catching_up { app.link = follower.poll(feed_path, edit app.station) }
   if app.link is :lost(reason) {

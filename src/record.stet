@@ -14,6 +14,18 @@ pub table Standing | label: Str              | is_complete: Bool {
 
 // The car at the station goes by the banner, since a run or half a line may yet undo a pass.
 pub fn standing(app: App, car: Car) -> Standing {
+  claim (result is :on_hold) == (car.hold is not none)
+  claim if app.station.find_car(car.id) == car {
+    result.is_complete
+      == (car.hold is none
+        and car.bolts.size == app.station.plan.bolts.size
+        and (every bolt in car.bolts { bolt is :passed(_) })
+        and if app.station.car?.id == car.id { app.link is :live and app.station.run is none })
+  }
+
+  claim (result is :reworked)
+    == (result.is_complete and any run in car.runs { run.outcome is :failed(_) })
+
   if car.hold is not none { return :on_hold }
   is_complete = if app.station.car?.id == car.id {
     app.status() is :complete

@@ -63,13 +63,13 @@ spec fn runs_down_freely(limits: Limits, earlier: Rundown, samples: [Sample], se
 }
 
 // Neither of these counts the wrench's coasting.
-spec fn rises_less_than(limits: Limits, rise: [Sample], angle: Degrees) -> Bool {
+pub spec fn rises_less_than(limits: Limits, rise: [Sample], angle: Degrees) -> Bool {
   every at in 0..rise.size {
     curve.has_dropped(rise, limits.max_fall, at) or rise[at].angle - rise[0].angle < angle
   }
 }
 
-spec fn rises_more_than(limits: Limits, rise: [Sample], angle: Degrees) -> Bool {
+pub spec fn rises_more_than(limits: Limits, rise: [Sample], angle: Degrees) -> Bool {
   any at in 0..rise.size {
     not curve.has_dropped(rise, limits.max_fall, at) and rise[at].angle - rise[0].angle > angle
   }
@@ -153,7 +153,7 @@ pub spec fn is_loosening(limits: Limits, samples: [Sample]) -> Bool {
 }
 
 // Says whether a run has samples, with no gap between them, and doesn't go backward.
-spec fn is_forward_run(limits: Limits, samples: [Sample]) -> Bool {
+pub spec fn is_forward_run(limits: Limits, samples: [Sample]) -> Bool {
   samples.size > 0 and has_no_gap(limits, samples) and not goes_backward(limits, samples)
 }
 

@@ -54,6 +54,12 @@ pub type Station {
       == (other.hold is not none or any bolt in other.bolts { bolt is not :passed(_) })
   }
   claim every id in @unfinished_ids { @departed.has(id) and @unfinished_ids.count_of(id) == 1 }
+  // The list of arrivals has every car once, and ends with the one that's here.
+  claim every id, _ in @departed { @arrivals.has(id) }
+  claim every id in @arrivals {
+    (@departed.has(id) or @car?.id == id) and @arrivals.count_of(id) == 1
+  }
+  claim @arrivals.last() == @car?.id
   // No method forgets a car, lifts its hold or changes the reason.
   claim every method { keeps_holds(old self, self) }
 
@@ -86,6 +92,8 @@ pub fn Station.bolt_at(self, bolt: Size) -> Bolt {
 }
 
 pub fn Station.find_car(self, id: Str) -> read Car? {
+  claim result == @known_car(id)
+
   if @car is some(current) and current.id == id { return current }
   @departed.get(id)
 }
@@ -105,6 +113,22 @@ spec fn keeps_holds(before: Station, after: Station) -> Bool {
       after.known_car(id) is some(now) and (was.hold is none or now.hold == was.hold)
     }
   }
+}
+
+// Says whether a car is as it was, apart from curves that it has lost.
+spec fn has_lost_curves(before: Car, after: Car) -> Bool {
+  after.id == before.id
+    and after.bolts == before.bolts
+    and after.hold == before.hold
+    and after.runs.size == before.runs.size
+    and every at in 0..before.runs.size {
+      after.runs[at] == JudgedRun { ..before.runs[at], samples: none }
+    }
+}
+
+// Says whether 500 other cars have arrived since this one last did.
+spec fn Station.is_old(self, id: Text) -> Bool {
+  any at in 0..@arrivals.size - 500 { @arrivals[at] == id }
 }
 
 // Says whether this line begins another run or another car, so that a run under way has no end.
@@ -274,6 +298,16 @@ fn Station.apply(edit self, event: Event) {
       }
   }
 
+  // Unless it's Bad data, its figures are those of its curve, with that rundown.
+  claim if event is :end and old @run is some(run) and @newest is some(ended) {
+    ended.figures
+      == if ended.shape is :bad_data {
+        none
+      } else {
+        figures.measure(@plan.bolts[run.bolt].limits, ended.earlier, run.samples)
+      }
+  }
+
   // A failed bolt has the fault that this run is shown with, or the one that it had already.
   claim if event is :end
       and old @run is some(run)
@@ -324,10 +358,32 @@ fn Station.apply(edit self, event: Event) {
   claim @car?.id == if event is :car(id) { some(id) } else { old @car?.id }
   claim @plan == old @plan
 
-  // Every other car is just as it left, even as it comes back. Only a scan adds a car.
+  // The car that was here gains one run in its record if one ends or is cut off, and otherwise
+  // none. Its earlier runs stay as they were.
+  claim if old @car is some(before) {
+    @known_car(before.id) is some(after)
+      and if old @run is some(run) and (event is :end or (old self).is_interrupted_by(event)) {
+        @newest is some(ended)
+          and after.runs == before.runs + [ended]
+          and ended.bolt == run.bolt
+          and ended.outcome == after.bolts[run.bolt]
+          and ended.samples == run.samples
+          and (event is :end or ended.shape is :bad_data)
+      } else {
+        after.runs == before.runs
+      }
+  }
+
+  // Every other car is just as it left, even as it comes back, except that an old and complete one
+  // may lose its curves. Only a scan adds a car.
   claim every id: Text {
     if (old self).known_car(id) is some(before) {
-      old @car?.id == id or @known_car(id) == before
+      old @car?.id == id
+        or @known_car(id) == before
+        or (before.is_complete()
+          and @is_old(id)
+          and @known_car(id) is some(after)
+          and has_lost_curves(before, after))
     } else {
       (@known_car(id) is not none) == (event == :car(id))
     }
@@ -356,10 +412,11 @@ fn Station.apply(edit self, event: Event) {
   // A line that can't be read may have been any number of lines, about any bolt or the next car.
   claim if event is :unreadable and @car is some(after) { after.hold is not none }
 
-  // A car that the station hasn't seen before starts with no passes, no turning and no hold.
+  // A car that the station hasn't seen before starts with no passes, turning, hold or runs.
   claim if @car is some(after) and old @car?.id != after.id and not (old @departed).has(after.id) {
     after.accepted() == 0
       and after.hold is none
+      and after.runs.is_empty()
       and every bolt in after.bolts { bolt == :waiting(Rundown {}) }
   }
 
@@ -383,6 +440,31 @@ fn Station.apply(edit self, event: Event) {
 fn Station.arrive(edit self, id: Str) {
   if @car is some(current) and current.id == id { return }
   @abandon_run()
+  @change_car(id)
+  @drop_old_curves()
+}
+
+fn Station.change_car(edit self, id: Str) {
+  require @car?.id != id
+  claim @car is some(current) and current.id == id
+
+  // This car moves to the end of the arrivals, and the others keep their order.
+  spec before = old @arrivals
+  claim if before.find_last_where(other => other == id) is some(at) {
+    @arrivals == before[..at] + before[at + 1..] + [Text(id)]
+  } else {
+    @arrivals == before + [Text(id)]
+  }
+
+  claim if old @car is some(leaving) {
+    @arrivals.size >= 2 and @arrivals[@arrivals.size - 2] == leaving.id
+  }
+
+  claim every other: Text {
+    (other == id and (old self).known_car(other) is none)
+      or @known_car(other) == (old self).known_car(other)
+  }
+
   if @car.take() is some(leaving) {
     if not leaving.is_complete() { @unfinished_ids.push(leaving.id) }
     @departed[leaving.id] = leaving
@@ -398,13 +480,28 @@ fn Station.arrive(edit self, id: Str) {
   }
 
   @arrivals.push(id)
-  @drop_old_curves()
 }
 
 // An arrival pushes at most one car out of the recent ones. That car can't change until it comes
 // back, so this is the only time that it needs a look.
 fn Station.drop_old_curves(edit self) {
+  claim if @arrivals is [.., left, _] { @departed.get(left) == (old @departed).get(left) }
+  claim every id: Text {
+    @departed.get(id) == (old @departed).get(id)
+      or (@is_old(id)
+        and (old @departed).get(id) is some(before)
+        and before.is_complete()
+        and @departed.get(id) is some(after)
+        and has_lost_curves(before, after))
+  }
+
   id = @arrivals.get(@arrivals.size - 1 - recent_cars) else return
+  prove id != @arrivals[@arrivals.size - 2] by {
+    if id == @arrivals[@arrivals.size - 2] {
+      count_of_repeated(@arrivals, @arrivals.size - 1 - recent_cars, @arrivals.size - 2)
+    }
+  }
+
   if edit @departed.get(id) is some(aged) and aged.is_complete() { aged.drop_curves() }
 }
 

@@ -153,7 +153,7 @@ pub spec fn is_loosening(limits: Limits, samples: [Sample]) -> Bool {
 }
 
 // Says whether a run has samples, with no gap between them, and doesn't go backward.
-pub spec fn is_forward_run(limits: Limits, samples: [Sample]) -> Bool {
+spec fn is_forward_run(limits: Limits, samples: [Sample]) -> Bool {
   samples.size > 0 and has_no_gap(limits, samples) and not goes_backward(limits, samples)
 }
 

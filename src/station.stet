@@ -496,6 +496,8 @@ fn Station.drop_old_curves(edit self) {
   }
 
   id = @arrivals.get(@arrivals.size - 1 - recent_cars) else return
+
+  // No car is listed twice, so this isn't the one that has just left.
   prove id != @arrivals[@arrivals.size - 2] by {
     if id == @arrivals[@arrivals.size - 2] {
       count_of_repeated(@arrivals, @arrivals.size - 1 - recent_cars, @arrivals.size - 2)

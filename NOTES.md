@@ -112,9 +112,10 @@ Each says what the station does today.
   limits that it broke. That includes a whole curve on a bolt that was already tight.
 - A car arrives anew each time that it comes back. Its curves are dropped if it's complete when 500
   other cars have arrived since, and stay dropped if it comes back. Its later curves are kept.
-- A list's pick starts on its first car, once any backlog has been read, and stays with that car. If
-  the car leaves the Unfinished page, a row says so, and Enter still opens it. A search that leaves
-  it out moves the pick to the first match.
+- A list's pick starts on its first car, once any backlog has been read, and stays with that car. It's
+  kept in view, so the latest cars can scroll off the top of a list that's left alone. If the car
+  leaves the Unfinished page, a row says so, and Enter still opens it. A search that leaves it out
+  moves the pick to the first match.
 - A page's key starts that page afresh, with no search and no open record. Replacing the feed closes
   the record and forgets the pick, but a search goes on.
 - The display's exit code is 2 for a bad command line or plan, 1 with no terminal, and 130 after

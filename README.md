@@ -4,7 +4,7 @@ A terminal display for an assembly station. It follows a power wrench's torque a
 where each bolt seats, and compares the rise that follows with the engineer's limits. That catches
 crossed threads, stripped threads and second hits, even when the wrench reached its target. It draws
 the newest curve, fills in the car's bolt diagram, and shows what needs rework and which shapes are
-becoming more common.
+becoming more common. It keeps a record of every car, to read on the screen or to print.
 
 ## Running it
 
@@ -19,9 +19,11 @@ If it doesn't fit, a notice takes its place, and gives the terminal size that it
 
 | Key | What it does |
 |-|-|
-| 1, 2, 3 | Shows the station, the trends, or the cars that left unfinished |
-| ← → | Shows each bolt's last curve. Esc, or the next run, goes back to the newest |
-| ↑ ↓ | Scrolls a list |
+| 1, 2, 3, 4 | Shows the station, the trends, the cars that left unfinished, or every car |
+| ← → | Shows each bolt's last curve, even from an earlier visit. Esc, or the next run, goes back to the newest |
+| ↑ ↓ | Picks a car or a run, or scrolls a list |
+| Enter | Opens the record of the car that's picked. Esc goes back to the list |
+| / | On page 4, narrows the list to the ids that contain what you type, in either case. Esc ends that |
 | q | Quits |
 
 In the diagram, ✓ has passed, ✗ has failed, ○ is loose and · hasn't been touched. A failed bolt has
@@ -38,6 +40,32 @@ Small movements have two limits, and either could let a bad bolt pass:
   adds 2°, and one that only goes back 2° takes nothing off, so many of them can hide a short rundown.
 - A bolt that's backed off to zero forgets all its drag, even that run's own. So if one run goes back
   past zero, and drags forward again to just short of it, that drag is lost.
+
+## A car's record
+
+A record has the car's standing, its count of passes, any hold's reason, each bolt's mark, and every
+ended run of all its visits, oldest first. On the screen, the picked run's curve is drawn beside it,
+and ← → scroll the lines above the runs if there are more than five. To print one, with no terminal:
+
+    $ tmp/main report examples/plan.json examples/feed.txt WVW-0417
+    WVW-0417 Unfinished 1/8
+    ·A1 ·A2 ·A3 ·A4 ✓B1 ✗B2 ·B3 ·B4
+    ✓B1 Good, peak 48.00 Nm, rundown 590.00, rise 60.00
+    ✓B1 Already tight, peak 48.00 Nm
+    ✗B2 Crossed thread, peak 47.00 Nm, rundown 150.00, rise 190.00, breaks min_rundown max_drag at 110.00 max_rise
+
+The standing is On hold, Unfinished or Complete, or Complete after rework if a bolt ever failed. Each
+run has the mark that it left its bolt with. A forward run that isn't Bad data, and seats beyond
+`rehit_angle`, also has its whole rundown, its rise and every limit that it broke. `max_drag` comes
+with the least angle in the whole rundown at which its drag counts.
+
+The exit code is 0 for a complete car and 1 for any other. It's 2 for an unknown car, a bad plan or a
+feed that can't be read. The id has to be exact, and one such as `-h` needs `--` before it.
+
+Records come from the feed, so they last as long as it does. A complete car's curves are dropped once
+500 other cars have arrived, and its record then says so. Other cars keep theirs, at 16 bytes a
+sample. With about 8,000 samples a car, 10,000 cars load in about 7 seconds, and take 100 MB if
+they're complete, or 1.4 GB if none is.
 
 ## The feed
 
@@ -126,11 +154,26 @@ Start from [examples/plan.json](examples/plan.json). It has a diagram, with each
   curve on a tight bolt is Already tight. Such a second hit that costs a pass is Tightened twice or
   Under torque, and a loosening that fails a free bolt is Stripped thread or Bad data, as NOTES.md
   says. A bolt that a run leaves failed has that run's fault, or the one that it had before.
-- No line changes another bolt or another car. A new car starts with nothing, and one that comes
-  back has the bolts, rundowns, second hits and hold that it left with.
+- No line changes another bolt or another car, apart from dropping old curves. A new car starts with
+  nothing, and one that comes back has the bolts, rundowns, second hits and hold that it left with.
 - A car that has left is in the unfinished list, once, exactly when it's on hold or short of a pass.
 - A car goes on hold in just the cases that NOTES.md lists, which include any unreadable line. No
   later line lifts the hold, or changes its reason.
+
+**Records** (station.stet, figures.stet, record.stet, harm.stet, main.stet)
+- A run that ends or is cut off is added once, to the end of the record of the car that it began on,
+  with its verdict, its samples and the state that it left its bolt in. No other line adds a run.
+- A run in a record never changes, except to lose its curve. That happens only if the car is
+  complete, and 500 other cars have arrived since it last did.
+- A run that ends has figures exactly when it's forward, isn't Bad data and seats beyond
+  `rehit_angle`. They're its whole rundown and its rise, just the limits that it broke, and the least
+  angle at which its drag counts.
+- Such a curve breaks no limit exactly when, taken by itself and its earlier pulls, it's Good or
+  Tightened twice.
+- The station lists every car once, and a car that arrives goes to the latest place in that list.
+- A car's standing is complete exactly when every bolt has a pass and it isn't on hold, and, if it's
+  at the station, the banner says COMPLETE. It's after rework exactly when a run also left a bolt
+  failed. `report` exits with 0 only if that car's standing is complete.
 
 **The screen** (app.stet, banner.stet, bolts.stet)
 - The banner's headline is COMPLETE, and it's green, exactly when every bolt in the plan has a pass,
@@ -144,15 +187,17 @@ Start from [examples/plan.json](examples/plan.json). It has a diagram, with each
 
 - The proofs about the screen stop at the text and colors that are put on a canvas. The layout,
   whether the diagram fits, how text is shortened, the shapes of the large digits, the plot and its
-  figures, the rework list, the other two pages and the keys are only tested. So is main's loop,
+  figures, the rework list, the other three pages and the keys are only tested. So is main's loop,
   which joins the feed to the screen.
+- A record's words, on the screen and in the report, including a run's peak and the order of its
+  broken limits. Picks, the search, that old curves do get dropped, and that `report` reads to the end.
 - Telling a feed that has grown from one that was replaced or cut.
 - Reading the plan, which gives each bolt its limits and its place. It's proved to have a bolt and
   no name twice, and the rules between its limits are checked when it's read.
 - The name of a fault in a forward run that has a gap, and which name a rise with several faults gets.
 - The order of the unfinished list, the trends, and the demo.
 
-src/shift.tests plays random shifts from the file to the screen, against a plain account of the rules.
+src/shift.tests plays random shifts from the file to the screen and the records, against a plain account.
 src/backing_off.tests and src/second_hits.tests do the same for small movements of one bolt.
 src/damage.tests covers stretches of a feed with zeros, and checks that no car is complete by mistake.
 The proofs are about the lines that are in the file, so they can't show that none went missing.

@@ -36,12 +36,20 @@ pub fn show(app: App, car: Car, picked: Size) -> Size {
 fn summary(app: App, car: Car) {
   text = record.summary(app, car).join("\n")
   ui.with_size(height: :fit, (columns, _) => {
-    rows = tui.wrap([tui.Run { text }], max(columns, 1)).size
-    ui.scroll("summary", takes_focus: false, height: :fixed(min(rows, max_summary_rows)), () => {
-      ui.text(text, style: Style { bold: true })
-    })
+    // It's wrapped here so that its height is known. The last column is for the scroll bar.
+    rows = tui.wrap([tui.Run { text }], max(columns - 1, 1))
+    ui.scroll(
+      "summary",
+      takes_focus: false,
+      height: :fixed(min(rows.size, max_summary_rows)),
+      () => {
+        for row in rows {
+          ui.label(row.map(run => run.text).join("").trim_end(), style: Style { bold: true })
+        }
+      },
+    )
 
-    if rows > max_summary_rows {
+    if rows.size > max_summary_rows {
       if ui.is_pressed(:left, help: "back") { ui.scroll_by("summary", -1) }
       if ui.is_pressed(:right, help: "more of the summary") { ui.scroll_by("summary", 1) }
     }

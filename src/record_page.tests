@@ -95,3 +95,8 @@ test "whatever is pressed, runs and scans never move a pick or close a record" (
     }
   }
 }
+
+test "marks that just fill the screen's width are all shown" {
+  var display = Display("car V1\n", numbered_plan(18, per_row: 6))
+  expect display.press("4\r").text().contains("·B18")
+}

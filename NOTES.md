@@ -3,10 +3,12 @@
 ## Open questions
 Each says what the station does today.
 
-- **Is a car that left complete still Complete while the feed is lost or being caught up with?** We
-  say yes, since the ticket ties only the car at the station to the banner. Lines that haven't been
-  read could bring it back and loosen a bolt, but the banner above the list says that the feed is
-  behind. `report` always reads to the end first.
+- **May a kick hide a second hit, or a nudge's drag?** By the ticket alone, any number of runs that
+  each stop short of `start_angle` could force a passed bolt round, or drive a dragging one home,
+  unseen. We keep rules 2, 7, 9 and 10 instead, in the three ways that are listed under "The kick".
+  So a tap of the trigger that's let go at the top of its kick can send a sound bolt for rework.
+- **Should a kick have a greatest torque?** The ticket gives none, so even torque above `max_torque`
+  is ignored there, and a short second hit that has it doesn't cost a pass by itself.
 
 ## Rules that must always hold
 1. Reaching the target torque is never enough. A bolt passes only if it ran down freely, seated, and
@@ -27,6 +29,24 @@ Each says what the station does today.
     none from another car.
 12. No list, record or report calls a car complete unless the station does.
 
+## The kick
+- In a forward run, the samples before the first that's `start_angle` or more beyond the run's first
+  are the kick. Its torque doesn't seat the bolt, isn't drag and isn't the peak, here or in any other
+  rule. Its angle counts, and the plot draws it. Each pull has a kick of its own.
+- No torque is ignored once the wrench has turned `start_angle`, even if it springs back. With no
+  `start_angle`, none is ignored at all.
+- Whether a run goes backward, or has a gap, depends on all its samples. One that goes backward has
+  no kick.
+- A forward run that never turns `start_angle` is all kick, so it's Barely turned, and has no peak.
+- For rule 9, a Barely turned run on a passed bolt adds to its second hits if its kick reaches
+  `target_torque`, or has `seat_torque` within `play` of the run's furthest angle. It's Tightened
+  twice if that takes the total beyond `rehit_angle`.
+- For rules 7 and 10, a nudge that's all kick, and is still above `max_drag` at the furthest angle
+  that it turns to, hasn't settled. Its torque counts as drag, apart from the first `start_angle` of
+  the whole rundown.
+- For rule 2, a last pull that has `seat_torque` both at the end of its kick and in the next sample
+  is Tightened twice where it would have been Good.
+
 ## Other rules
 - The wrench's controller names the bolt, as one with a position arm does. A second hit is still
   caught from the curve if that name is wrong, but it's the named bolt that is sent for rework.
@@ -37,7 +57,7 @@ Each says what the station does today.
 - A second hit costs a good bolt its pass if it passes the torque limit, shows a fault, or takes the
   total of its second hits beyond `rehit_angle`, which is Tightened twice. Each adds its furthest
   angle less its first. The total lasts until the bolt is loosened, even if the car leaves and comes
-  back. Barely turned runs and whole good curves add nothing to it.
+  back. Whole good curves add nothing to it, and nor do Barely turned runs, unless the kick hid a hit.
 - Otherwise, a second hit on a passed bolt is Under torque, and fails it, if its rise is longer than
   `play` and it never reaches `target_torque`.
 - A good curve on a bolt that's already tight is reported as a second hit, and changes nothing.
@@ -72,7 +92,8 @@ Each says what the station does today.
 - The rundown figure under the plot is the whole, but earlier pulls aren't drawn.
 - A forward run that turns no further than `rehit_angle` and never seats is Barely turned. On a loose
   or untouched bolt it's a pull, whose angle and drag count, but it leaves the bolt's mark as it was.
-  On a passed or failed bolt it changes nothing. The trends leave it out.
+  On a passed or failed bolt it changes nothing, unless its kick hid a second hit. The trends leave
+  it out.
 - A run goes backward exactly when it turns back by more than `play` from an angle that it had
   reached, or pulls backward with `seat_torque`, or ends behind its start and has `seat_torque` in
   either direction somewhere behind its start. If it went forward by more than `rehit_angle` too, it
@@ -107,7 +128,8 @@ Each says what the station does today.
 - A car is Complete after rework if any of its runs left a bolt ✗. Loosening a good bolt and
   tightening it again isn't rework.
 - The car at the station is Unfinished, even with every pass, unless it's on hold or the banner says
-  COMPLETE. Any other car stands as it left.
+  COMPLETE. Any other car stands as it left, so one that left complete stays Complete while the feed
+  is lost or being caught up with.
 - Only a forward run that isn't Bad data, and seats beyond `rehit_angle`, has figures and names the
   limits that it broke. That includes a whole curve on a bolt that was already tight.
 - A car arrives anew each time that it comes back. Its curves are dropped if it's complete when 500

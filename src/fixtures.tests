@@ -28,6 +28,13 @@ pub const two_bolts = `{"station": "S", "diagram": ["[L] [R]"], "joints": [{"nam
   + `"max_rise": 60, "max_fall": 4, "min_final_slope": 0.2, "rehit_angle": 15, "play": 2,`
   + `"max_step": 50}}]}`
 
+const example_source: [u8] = embed "../examples/plan.json"
+
+// Returns the example plan's file, with this start_angle on the B bolts.
+pub fn with_start_angle(angle: Str) -> List<u8> {
+  example_source.replace(`"seat_torque": 8,`, "\"start_angle\": {angle}, \"seat_torque\": 8,")
+}
+
 // Returns a plan of M10 bolts that are named B1, B2 and so on.
 pub fn numbered_plan(count: Size, per_row: Size) -> Plan {
   bolts = List.filled_by(count, at => "B{at + 1}")

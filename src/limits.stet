@@ -37,6 +37,8 @@ pub data Limits {
   play: AngleLimit,
   // The widest step between two samples. A fault could hide in a wider one.
   max_step: AngleLimit,
+  // How far the wrench turns before the motor's kick has settled.
+  start_angle: AngleLimit = 0,
 }
   where 0 < seat_torque < target_torque <= max_torque,
     "needs 0 < seat_torque < target_torque <= max_torque",
@@ -45,6 +47,7 @@ pub data Limits {
     play < min_rise <= max_rise, "needs play < min_rise <= max_rise",
     max_drag < seat_torque, "needs max_drag < seat_torque",
     seating_angle < min_rundown, "needs seating_angle < min_rundown",
-    0 < max_step <= min_rise, "needs 0 < max_step <= min_rise"
+    0 < max_step <= min_rise, "needs 0 < max_step <= min_rise",
+    start_angle <= rehit_angle, "needs start_angle <= rehit_angle"
 
 pub Limits is Json

@@ -5,6 +5,7 @@ import server/scenarios {
 }
 import ./fixtures {
   complete_car, crossed, dragging, finish, good_runs, loosening, on_b1, run_on, the_rest,
+  with_start_angle,
 }
 
 const example_plan: [u8] = embed "../examples/plan.json"
@@ -191,5 +192,16 @@ test "a report on an unknown car, a missing feed or a bad plan is only a message
     expect is_refused(run_command("report plan.json missing V1"), "can't read the feed")
     expect is_refused(run_command("report missing feed V1"), "can't read the plan")
     expect is_refused(run_command("report feed feed V1"), "the plan is wrong")
+  })
+}
+
+test "a start_angle that isn't from 0 to rehit_angle is a bad plan" with scenarios {
+  scenarios.run(main, autostart: false, () => {
+    write_file("feed", complete_car("V1"))
+    for angle in ["15.01"[..], "15.001", "-1", "-0.01", "1e30", "null", "true", `"five"`] {
+      write_file("plan.json", with_start_angle(angle))
+      expect is_refused(run_command("watch plan.json feed"), "start_angle")
+      expect is_refused(run_command("report plan.json feed V1"), "start_angle")
+    }
   })
 }

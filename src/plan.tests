@@ -1,3 +1,5 @@
+import ./fixtures { with_start_angle }
+
 // Returns why the example plan is refused after this edit.
 fn refusal(from: Str, to: Str) -> Text {
   _ = Plan.from_json(example_source.replace(from, to)) catch e { return e.reason }
@@ -57,6 +59,12 @@ test "each rule between the limits refuses the first value that breaks it" {
   )
   expect refusal("\"{name}\": {usual}", "\"{name}\": {allowed}") == "accepted"
   expect refusal("\"{name}\": {usual}", "\"{name}\": {refused}").contains(name)
+}
+
+test "start_angle is 0 if it's left out, and may be as much as rehit_angle" {
+  plan = Plan.from_json(with_start_angle("15"))
+  expect plan.bolts[4].limits.start_angle == 15 and plan.bolts[0].limits.start_angle == 0
+  expect Plan.from_json(with_start_angle("0")).bolts == Plan.example().bolts
 }
 
 test "a bolt's place counts the columns that the diagram takes on the screen" {

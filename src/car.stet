@@ -3,6 +3,7 @@ must only panic explicitly
 
 import ./curve { Sample }
 import ./judged { JudgedRun }
+import ./kick
 import ./limits { AngleLimit, Limits }
 import ./rundown { Rundown }
 import ./shape { Shape }
@@ -37,15 +38,16 @@ pub fn Bolt.rundown(self) -> Rundown {
 // Names a run on this bolt, given all that the bolt has been through.
 pub fn Bolt.judge(self, limits: Limits, samples: [Sample]) -> Shape {
   // Only a second hit on a pass, or a free bolt's loosening, can be renamed, and only as a fault.
-  claim result == shape.judge(limits, @rundown(), samples)
+  claim result == shape.judge(limits, @rundown(), kick.removed(limits, samples))
     or (self is :passed(_)
-      and shape.is_harmless_hit(limits, samples)
+      and shape.is_harmless_hit(limits, kick.removed(limits, samples))
       and result is :overturned | :under_torque)
     or (not @is_tight() and shape.is_loosening(limits, samples) and result is :stripped | :bad_data)
 
-  found = shape.judge(limits, @rundown(), samples)
+  counted = kick.removed(limits, samples)
+  found = shape.judge(limits, @rundown(), counted)
   if found is :already_tight and self is :passed(rehit) {
-    return shape.judge_hit_on_pass(limits, rehit, samples)
+    return shape.judge_hit_on_pass(limits, rehit, counted)
   }
 
   if found is :loosened and not @is_tight() {

@@ -22,7 +22,7 @@ pub fn show_empty(title: Str, message: Str) {
 pub fn show_running(bolt: PlannedBolt, earlier: Rundown, samples: [Sample]) {
   style = Style { bold: true }
   bolt_panel(bolt, "", () => {
-    ui.label(judged.heading("Running", judged.peak_of(none, samples)), style: style)
+    ui.label(judged.heading("Running", judged.peak_of(bolt.limits, none, samples)), style: style)
     ui.label("")
     ui.canvas((edit frame) => plot.draw(edit frame, bolt.limits, earlier, samples, style))
   })

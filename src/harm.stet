@@ -2,6 +2,7 @@
 import ./car { Bolt }
 import ./curve { Sample }
 import ./figures
+import ./kick
 import ./limits { Limits, TorqueLimit }
 import ./rundown { Rundown }
 import ./shape
@@ -83,8 +84,9 @@ pub proof fn coasting_never_counts_as_rise(limits: Limits, rise: [Sample], peak:
 // Returns how far the second hits among these runs turned their bolt, in hundredths of a degree.
 spec fn turned_by_hits(limits: Limits, runs: [Run]) -> Int {
   last = runs.last() else return 0
+  is_hit = shape.starts_tight(limits, kick.removed(limits, last.samples))
   turned_by_hits(limits, runs[..runs.size - 1])
-    + if shape.starts_tight(limits, last.samples) { curve.turn(last.samples).units } else { 0 }
+    + if is_hit { curve.turn(last.samples).units } else { 0 }
 }
 
 // A bolt had a pass before each of these runs, and after the last. Station.apply proves each step.

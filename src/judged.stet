@@ -4,7 +4,8 @@ must only panic explicitly
 import ./car { Bolt }
 import ./curve { Sample }
 import ./figures { Figures }
-import ./limits { Torque }
+import ./kick
+import ./limits { Limits, Torque }
 import ./rundown { Rundown }
 import ./shape { Shape }
 
@@ -22,9 +23,11 @@ pub data JudgedRun {
   samples: List<Sample>?,
 }
 
-// Returns the peak to show. A loosening has none, and a run that's under way has no shape yet.
-pub fn peak_of(found: Shape?, samples: [Sample]) -> Torque? {
-  if samples.is_empty() or found == :loosened { none } else { curve.peak_torque(samples) }
+// Returns the peak to show. A loosening has none, and nor does a run that's all kick. One that's
+// under way has no shape yet.
+pub fn peak_of(limits: Limits, found: Shape?, samples: [Sample]) -> Torque? {
+  counted = samples[kick.size(limits, samples)..]
+  if counted.is_empty() or found == :loosened { none } else { curve.peak_torque(counted) }
 }
 
 pub fn heading(label: Str, peak: Torque?) -> Text {

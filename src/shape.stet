@@ -1,4 +1,5 @@
-// Compares a run's curve with the engineer's limits, and names its shape.
+// Compares a run's curve with the engineer's limits, and names its shape. The samples here are
+// those that count, so kick.stet has already taken out the torque of the motor's kick.
 must only panic explicitly
 
 import ./curve { Sample }

@@ -7,6 +7,7 @@ import ./curve { Sample }
 import ./feed { Event }
 import ./figures
 import ./judged { JudgedRun }
+import ./kick
 import ./limits { AngleLimit, Limits }
 import ./plan { Plan }
 import ./rundown { Rundown }
@@ -174,7 +175,7 @@ spec fn Station.gathers(self, event: Event, after: Run?) -> Bool {
 pub spec fn is_outcome(limits: Limits, before: Bolt, run: Run, after: Bolt) -> Bool {
   if run.is_damaged { return after == :failed(:bad_data) }
 
-  earlier = before.rundown()
+  (earlier, counted) = (before.rundown(), kick.removed(limits, run.samples))
   if shape.is_loosening(limits, run.samples) {
     if before.is_tight() { return after == :loose(Rundown {}) }
     if not rundown.ends_behind(run.samples) {
@@ -187,30 +188,30 @@ pub spec fn is_outcome(limits: Limits, before: Bolt, run: Run, after: Bolt) -> B
     return after is :loose(whole) and rundown.backs_off(limits, earlier, run.samples, whole)
   }
 
-  if shape.is_blip(limits, earlier, run.samples) {
+  if shape.is_blip(limits, earlier, counted) {
     return match (before, after) {
       (:waiting(_), :waiting(whole)) | (:loose(_), :loose(whole)) => {
-        rundown.adds_up(limits, earlier, run.samples, whole)
+        rundown.adds_up(limits, earlier, counted, whole)
       }
       else => before.is_tight() and after == before
     }
   }
 
-  if shape.earns_pass(limits, earlier, run.samples) {
+  if shape.earns_pass(limits, earlier, counted) {
     return after == if before is :passed(_) | :failed(_) { before } else { :passed(0) }
   }
 
-  if before is :waiting(_) | :loose(_) and shape.is_free_pull(limits, earlier, run.samples) {
-    return after is :loose(whole) and rundown.adds_up(limits, earlier, run.samples, whole)
+  if before is :waiting(_) | :loose(_) and shape.is_free_pull(limits, earlier, counted) {
+    return after is :loose(whole) and rundown.adds_up(limits, earlier, counted, whole)
   }
 
-  if before is :failed(_) and shape.is_harmless_hit(limits, run.samples) { return after == before }
-  if before is :passed(rehit) and shape.is_harmless_hit(limits, run.samples) {
+  if before is :failed(_) and shape.is_harmless_hit(limits, counted) { return after == before }
+  if before is :passed(rehit) and shape.is_harmless_hit(limits, counted) {
     if not shape.stays_within(run.samples, limits.rehit_angle - rehit) {
       return after == :failed(:overturned)
     }
 
-    if shape.is_weak_hit(limits, run.samples) { return after == :failed(:under_torque) }
+    if shape.is_weak_hit(limits, counted) { return after == :failed(:under_torque) }
     return after is :passed(total)
       and shape.stays_within(run.samples, total - rehit)
       and any sample in run.samples { sample.angle - run.samples[0].angle == total - rehit }
@@ -251,13 +252,18 @@ fn Station.apply(edit self, event: Event) {
   claim if old @car is some(before) and @car is some(after) and after.id == before.id {
     every bolt in 0..after.bolts.size {
       if after.bolts[bolt] is :passed(_) and before.bolts[bolt] is not :passed(_) {
+        limits = @plan.bolts[bolt].limits
         event is :end
           and old @run is some(run)
           and run.bolt == bolt
           and not run.is_damaged
           and not before.bolts[bolt].is_tight()
-          and shape.is_sound(@plan.bolts[bolt].limits, before.bolts[bolt].rundown(), run.samples)
-          and not shape.starts_tight(@plan.bolts[bolt].limits, run.samples)
+          and shape.is_sound(
+            limits,
+            before.bolts[bolt].rundown(),
+            kick.removed(limits, run.samples),
+          )
+          and not shape.starts_tight(limits, kick.removed(limits, run.samples))
       }
     }
   }
@@ -304,7 +310,8 @@ fn Station.apply(edit self, event: Event) {
       == if ended.shape is :bad_data {
         none
       } else {
-        figures.measure(@plan.bolts[run.bolt].limits, ended.earlier, run.samples)
+        limits = @plan.bolts[run.bolt].limits
+        figures.measure(limits, ended.earlier, kick.removed(limits, run.samples))
       }
   }
 
@@ -342,7 +349,7 @@ fn Station.apply(edit self, event: Event) {
       } else if shape.goes_backward(limits, run.samples) {
         rundown.backs_off(limits, earlier, run.samples, whole)
       } else {
-        rundown.adds_up(limits, earlier, run.samples, whole)
+        rundown.adds_up(limits, earlier, kick.removed(limits, run.samples), whole)
       }
     }
   }
@@ -520,9 +527,10 @@ fn Station.finish_run(edit self, take run: Run) {
   limits = @plan.bolts[run.bolt].limits
   before = @bolt_at(run.bolt)
   earlier = before.rundown()
+  counted = kick.removed(limits, run.samples)
   var found: Shape = if run.is_damaged { :bad_data } else { before.judge(limits, run.samples) }
   whole = match found {
-    :unseated | :idle => earlier.with_pull(limits, run.samples)
+    :unseated | :idle => earlier.with_pull(limits, counted)
     :loosened if not before.is_tight() => earlier.with_loosening(limits, run.samples)
     else => earlier
   }
@@ -534,14 +542,14 @@ fn Station.finish_run(edit self, take run: Run) {
   }
 
   if edit @car is some(current) { found = current.record(run.bolt, found, whole, rehit) }
-  @history.add(run.bolt, found, limits, run.samples)
+  @history.add(run.bolt, found, limits, counted)
 
   ended = JudgedRun {
     bolt: run.bolt,
     outcome: @bolt_at(run.bolt),
     shape: found,
-    peak: judged.peak_of(found, run.samples),
-    figures: if found is :bad_data { none } else { figures.measure(limits, earlier, run.samples) },
+    peak: judged.peak_of(limits, found, run.samples),
+    figures: if found is :bad_data { none } else { figures.measure(limits, earlier, counted) },
     earlier,
     samples: take run.samples,
   }

@@ -1,0 +1,47 @@
+// The motor's kick at the start of a forward run. A run is judged with that torque taken out.
+must only panic explicitly
+
+import ./curve { Sample }
+import ./limits { Degrees, Limits }
+import ./shape
+
+// Says whether the wrench had yet to turn this far, at this sample and at every earlier one.
+spec fn is_before(samples: [Sample], angle: Degrees, at: Int) -> Bool {
+  0 <= at < samples.size and every i in 0..=at { samples[i].angle - samples[0].angle < angle }
+}
+
+pub spec fn is_kick(limits: Limits, samples: [Sample], at: Int) -> Bool {
+  is_before(samples, limits.start_angle, at) and not shape.goes_backward(limits, samples)
+}
+
+// Returns how many of a run's samples are the kick.
+pub fn size(limits: Limits, samples: [Sample]) -> Size {
+  claim result <= samples.size
+  claim every at in 0..samples.size { (at < result) == is_kick(limits, samples, at) }
+
+  count = count_before(samples, limits.start_angle)
+  if count > 0 and shape.pulls_backward(limits, samples) { 0 } else { count }
+}
+
+// Returns the samples as they count, which is with no torque in the kick.
+pub fn removed(limits: Limits, samples: [Sample]) -> List<Sample> {
+  claim result.size == samples.size
+  claim every at in 0..samples.size {
+    result[at].angle == samples[at].angle
+      and result[at].torque == if is_kick(limits, samples, at) { 0 } else { samples[at].torque }
+  }
+
+  without_torque(samples, size(limits, samples))
+}
+
+fn count_before(samples: [Sample], angle: Degrees) -> Size {
+  samples.find_where(sample => sample.angle - samples[0].angle >= angle) else samples.size
+}
+
+fn without_torque(samples: [Sample], count: Size) -> List<Sample> {
+  require count <= samples.size
+
+  var counted = copy samples
+  for at in 0..count { counted[at].torque = 0 }
+  counted
+}

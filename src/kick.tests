@@ -1,0 +1,117 @@
+// The motor's kick. These tests go from the feed to the report and the screen.
+import ./app { App }
+import ./fixtures { back, finish, on_b1, run_on, sparse_run_on, stop, with_start_angle }
+import ./plan { Plan }
+import ./record
+import ./screens { app_after, render }
+
+fn kick(torque: Int) -> List<(Int, Int)> { [(0, 0), (2, torque), (4, 1)] }
+
+fn home(seat: Int) -> List<(Int, Int)> { [(seat - 30, 1), (seat, 8), (seat + 60, 48)] }
+
+const good = "✓B1 Good, peak 48.00 Nm, rundown 990.00, rise 60.00"
+const crossed = "✗B1 Crossed thread, peak 48.00 Nm, rundown 990.00, rise 60.00"
+
+fn app_with(start_angle: Str, lines: Str) -> App {
+  app_after("car V1\n{lines}", Plan.from_json(with_start_angle(start_angle)))
+}
+
+fn last_line(app: App) -> Text {
+  record.report(app, app.station.listed_car("V1")).lines().last() else panic("it has a headline")
+}
+
+// Returns the last line of the report, after these lines on a new car.
+fn answer(lines: Str, start_angle: Str = "5") -> Text { last_line(app_with(start_angle, lines)) }
+
+fn screen(lines: Str, keys: Str = "") -> Text {
+  var app = app_with("5", lines)
+  render(edit app, keys).text()
+}
+
+test "a kick doesn't seat the bolt, drag or set the peak, wherever the angles start" {
+  offset = each(0, 12345, -12345)
+  corners = (kick(each(6, 9, 60)) + home(990)).map(((angle, torque)) => (angle + offset, torque))
+  expect answer(on_b1(corners), each("5", "15")) == good
+}
+
+test "with no start_angle, a kick counts" {
+  (torque, expected) =
+    each((9, "✗B1 Stripped thread, peak 48.00 Nm"), (6, "{crossed}, breaks max_drag at 2.00"))
+  lines = on_b1(kick(torque) + home(990))
+  expect answer(lines, "0") == expected
+  expect last_line(app_after("car V1\n{lines}")) == expected
+}
+
+test "one joint's start_angle does nothing for another" {
+  expect answer(run_on("A1", kick(20) + [(1220, 1), (1260, 15), (1345, 97)]))
+    == "✗A1 Stripped thread, peak 97.00 Nm"
+}
+
+// Returns a run with these samples, and then a free rundown from 6 degrees on.
+fn starting_with(samples: Str) -> Text {
+  on_b1([(6, 1)] + home(990)).replace("run B1\n", "run B1\n{samples.replace(", ", "\n")}\n")
+}
+
+test "the sample at start_angle counts" {
+  start = "0 0, 1 3, 2 6, 3 6, 4 6, 4.99 6"
+  expect answer(starting_with("{start}, 5 4")) == good
+  expect answer(starting_with("{start}, 5 4.01")) == "{crossed}, breaks max_drag at 5.00"
+}
+
+test "torque counts if the wrench springs back inside start_angle" {
+  expect answer(starting_with("0 0, 2 9, 5 1, 4 6")) == "{crossed}, breaks max_drag at 4.00"
+}
+
+test "the kick's angle is part of the rundown" {
+  lines = on_b1(kick(9) + home(540))
+  expect answer(lines) == "✓B1 Good, peak 48.00 Nm, rundown 540.00, rise 60.00"
+  expect answer(lines.replace("\n540.00 ", "\n539.99 ").replace("\n600.00 ", "\n599.99 "))
+    == "✗B1 Crossed thread, peak 48.00 Nm, rundown 539.99, rise 60.00, breaks min_rundown"
+}
+
+test "each pull has a kick of its own" {
+  first = on_b1(kick(9) + [(600, 1)])
+  expect answer(first) == "○B1 Not seated, peak 1.00 Nm"
+  expect answer(first + on_b1(each(finish(390), kick(9) + home(390)))) == good
+}
+
+test "a run that's all kick has barely turned, and has no peak" {
+  tap = on_b1(kick(9))
+  expect answer(tap) == "·B1 Barely turned"
+  expect answer(tap + on_b1(stop(600)) + tap + tap + on_b1(kick(9) + home(378))) == good
+}
+
+test "drag after the kick counts, until the bolt is loosened" {
+  lines = on_b1(kick(9) + [(100, 1), (110, 7), (120, 1)] + home(990))
+  expect answer(lines) == "{crossed}, breaks max_drag at 106.00"
+
+  loosening = on_b1([(0, 0), (-2, -40), (-60, -1), (-1050, -1)])
+  expect answer(lines + loosening + on_b1(kick(9) + home(990))) == good
+}
+
+test "a run that goes backward has no kick" {
+  before = each("", on_b1(stop(600)), on_b1(finish(990)))
+  corners: List<(Int, Int)> = each(
+    back(90),
+    [(0, 0), (0, -8), (0, 0)],
+    [(0, 0), (-1, 8), (-1, 0)],
+    kick(7) + [(14, 1), (11, 0)],
+    kick(60) + home(990) + [(1040, 0)],
+  )
+  lines = before + on_b1(corners) + each("", on_b1(finish(690)))
+  expect answer(lines) == answer(lines, "0")
+}
+
+test "a gap in the kick is bad data" {
+  expect answer(sparse_run_on("B1", "0 0, 1 9, 12 1"), "15") == "✗B1 Bad data"
+}
+
+test "a run that's under way leaves the kick out of its peak" {
+  expect screen(on_b1(kick(9) + [(600, 1)]).replace("end\n", "")).contains("Running, peak 1.00 Nm")
+}
+
+test "the trends measure a rise from where the bolt really seated" {
+  lines = on_b1(kick(9) + home(990)) + run_on("B2", kick(9) + [(960, 1), (990, 8), (1031, 48)])
+  trends = app_with("5", lines).station.history.trends()
+  expect trends.map(trend => (trend.pattern, trend.ages)) == [(:nearly_stiff, [0])]
+}

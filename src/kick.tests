@@ -106,6 +106,12 @@ test "a gap in the kick is bad data" {
   expect answer(sparse_run_on("B1", "0 0, 1 9, 12 1"), "15") == "✗B1 Bad data"
 }
 
+test "the Station page and the record mark the seat where the bolt really seated" {
+  shown = screen(on_b1(kick(9) + home(990)), each("", "4\r"))
+  expect shown.contains("Good, peak 48.00 Nm") and shown.contains("rundown 990°")
+  expect shown.contains("rise 60°")
+}
+
 test "a run that's under way leaves the kick out of its peak" {
   expect screen(on_b1(kick(9) + [(600, 1)]).replace("end\n", "")).contains("Running, peak 1.00 Nm")
 }

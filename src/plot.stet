@@ -3,6 +3,7 @@
 import extra/tui { Frame, Style }
 import ./curve { Sample }
 import ./dots { Dots }
+import ./kick
 import ./limits { Degrees, Limits, NewtonMeters }
 import ./rundown { Rundown }
 import ./shape
@@ -82,8 +83,9 @@ fn is_backward(limits: Limits, samples: [Sample]) -> Bool {
 // Returns the samples from the seat on, which is none of them if there's no seat to show.
 fn rise_of(limits: Limits, samples: [Sample]) -> [Sample] {
   if is_backward(limits, samples) { return [] }
-  seat = curve.find_seat(samples, limits.seat_torque) else return []
-  samples[seat..]
+  counted = samples[kick.size(limits, samples)..]
+  seat = curve.find_seat(counted, limits.seat_torque) else return []
+  counted[seat..]
 }
 
 pub fn draw(edit frame: Frame, limits: Limits, earlier: Rundown, samples: [Sample], style: Style) {

@@ -1,8 +1,9 @@
 import ./fixtures { good_b, loosening, m10, through }
+import ./limits { AngleLimit }
 
-fn drawn(samples: [Sample], size: (Int, Int) = (44, 10)) -> Text {
+fn drawn(samples: [Sample], size: (Int, Int) = (44, 10), start_angle: AngleLimit = 0) -> Text {
   var frame = Frame.new(size)
-  draw(edit frame, m10, Rundown {}, samples, Style { bold: true })
+  draw(edit frame, Limits { ..m10, start_angle }, Rundown {}, samples, Style { bold: true })
   frame.text()
 }
 
@@ -22,6 +23,22 @@ test "a good curve ends inside the box" {
   expect drawn(through(good_b)).lines() == picture
 }
 
+test "a kick is drawn, but it isn't the seat" {
+  picture: List<Str> = [
+    "  52",
+    "  45 ⠂ ⠂ ⠂ ⠂ ⠂ ⠂ ⠂ ⠂ ⠂ ⠂ ⠂ ⠂ ⠂ ⠂ ⠂ ⠂ ⠂ ⠂ ⠂ ⠂",
+    "",
+    "     ⡀",
+    "     ⡇",
+    "     ⡇",
+    "     ⡇",
+    "   8 ⡇ ⠄ ⠄ ⠄ ⠄ ⠄ ⠄ ⠄ ⠄ ⠄ ⠄ ⠄ ⠄ ⠄ ⠄ ⠄ ⠄ ⠄ ⠄ ⠄",
+    "   0 ⡧⠤⠤⠤⠤⠤⠤⠤⠤⠤⠤⠤⠤⠤⠤⠤⠤⠤⠤⠤",
+    "  Nm rundown 600°",
+  ]
+  expect drawn(through([(0, 0), (2, 30), (4, 1), (600, 1)]), start_angle: 5).lines() == picture
+}
+
 test "a loosening says how far it went" {
   expect drawn(through(loosening)).contains("◀ 90° backward")
 }
@@ -37,7 +54,7 @@ test "a bolt that hasn't seated has only a rundown" {
 }
 
 test "any samples can be drawn at any size" (samples: List<Sample>, columns: u8, rows: u8) {
-  expect drawn(samples, (columns, rows % 40)) succeeds
+  expect drawn(samples, (columns, rows % 40), each(0, 15)) succeeds
 }
 
 test "in a narrow plot, the rise's figure doesn't cover the rundown's" {

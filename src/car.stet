@@ -42,12 +42,20 @@ pub fn Bolt.judge(self, limits: Limits, samples: [Sample]) -> Shape {
     or (self is :passed(_)
       and shape.is_harmless_hit(limits, kick.removed(limits, samples))
       and result is :overturned | :under_torque)
+    or (self is :passed(_)
+      and shape.is_blip(limits, @rundown(), kick.removed(limits, samples))
+      and kick.hides_hit(limits, samples)
+      and result is :overturned)
     or (not @is_tight() and shape.is_loosening(limits, samples) and result is :stripped | :bad_data)
 
   counted = kick.removed(limits, samples)
   found = shape.judge(limits, @rundown(), counted)
   if found is :already_tight and self is :passed(rehit) {
     return shape.judge_hit_on_pass(limits, rehit, counted)
+  }
+
+  if found is :idle and self is :passed(rehit) and kick.hides_hit(limits, samples) {
+    if rehit + curve.turn(samples) > limits.rehit_angle { return :overturned }
   }
 
   if found is :loosened and not @is_tight() {
@@ -58,15 +66,15 @@ pub fn Bolt.judge(self, limits: Limits, samples: [Sample]) -> Shape {
 }
 
 table bolt_after(bolt: Bolt, whole: Rundown, rehit: AngleLimit, shape: Shape) -> Bolt {
-  _                        | _ | _ | :loosened          => :loose(whole)
-  :waiting(_)              | _ | _ | :idle              => :waiting(whole)
-  :waiting(_) or :loose(_) | _ | _ | :idle or :unseated => :loose(whole)
-  :waiting(_) or :loose(_) | _ | _ | :good              => :passed(0)
-  :passed(_)               | _ | _ | :idle or :good     => bolt
-  :passed(_)               | _ | _ | :already_tight     => :passed(rehit)
+  _                        | _ | _ | :loosened               => :loose(whole)
+  :waiting(_)              | _ | _ | :idle                   => :waiting(whole)
+  :waiting(_) or :loose(_) | _ | _ | :idle or :unseated      => :loose(whole)
+  :waiting(_) or :loose(_) | _ | _ | :good                   => :passed(0)
+  :passed(_)               | _ | _ | :good                   => bolt
+  :passed(_)               | _ | _ | :idle or :already_tight => :passed(rehit)
   // Hitting a bad joint again mustn't hide what was wrong with it.
   :failed(_)               | _ | _ | :idle or :good or :already_tight or :overturned or :unseated => bolt
-  _                        | _ | _ | _                  => :failed(shape)
+  _                        | _ | _ | _                       => :failed(shape)
 }
 
 pub type Car {
@@ -95,7 +103,7 @@ pub fn Car.is_complete(self) -> Bool {
 
 // Records a run on one bolt. Returns the shape to report, which is a second hit if the curve was
 // good but the bolt was known to be tight. A bolt that's left free keeps `whole`, and one
-// whose pass survives a second hit keeps `rehit`.
+// whose pass survives a second hit or a nudge keeps `rehit`.
 pub fn Car.record(edit self, bolt: Size, shape: Shape, whole: Rundown, rehit: AngleLimit) -> Shape {
   require bolt < @bolts.size
 

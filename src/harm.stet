@@ -81,12 +81,25 @@ pub proof fn coasting_never_counts_as_rise(limits: Limits, rise: [Sample], peak:
   }
 }
 
+// Says whether a run met a tight bolt at once. Torque in the kick shows that only if the run was
+// short, and either reached the target or was still that tight when it was let go.
+spec fn is_hit(limits: Limits, samples: [Sample]) -> Bool {
+  any at in 0..samples.size {
+    samples[at].torque >= limits.seat_torque
+      and samples[at].angle - samples[0].angle <= limits.rehit_angle
+      and if kick.is_kick(limits, samples, at) {
+        shape.stays_within(samples, limits.rehit_angle)
+          and (samples[at].torque >= limits.target_torque
+            or every other in samples { other.angle - samples[at].angle <= limits.play })
+      }
+  }
+}
+
 // Returns how far the second hits among these runs turned their bolt, in hundredths of a degree.
 spec fn turned_by_hits(limits: Limits, runs: [Run]) -> Int {
   last = runs.last() else return 0
-  is_hit = shape.starts_tight(limits, kick.removed(limits, last.samples))
   turned_by_hits(limits, runs[..runs.size - 1])
-    + if is_hit { curve.turn(last.samples).units } else { 0 }
+    + if is_hit(limits, last.samples) { curve.turn(last.samples).units } else { 0 }
 }
 
 // A bolt had a pass before each of these runs, and after the last. Station.apply proves each step.

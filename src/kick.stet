@@ -34,6 +34,18 @@ pub fn removed(limits: Limits, samples: [Sample]) -> List<Sample> {
   without_torque(samples, size(limits, samples))
 }
 
+// Says whether a run that barely turned may have been a second hit, over before `start_angle`. A
+// mere kick is too weak to turn a tight bolt, and the wrench runs on beyond its play afterward.
+pub fn hides_hit(limits: Limits, samples: [Sample]) -> Bool {
+  require samples.size > 0
+
+  furthest = curve.furthest_angle(samples)
+  samples.any(sample => {
+    sample.torque >= limits.target_torque
+      or (sample.torque >= limits.seat_torque and furthest - sample.angle <= limits.play)
+  })
+}
+
 fn count_before(samples: [Sample], angle: Degrees) -> Size {
   samples.find_where(sample => sample.angle - samples[0].angle >= angle) else samples.size
 }

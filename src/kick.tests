@@ -121,3 +121,34 @@ test "the trends measure a rise from where the bolt really seated" {
   trends = app_with("5", lines).station.history.trends()
   expect trends.map(trend => (trend.pattern, trend.ages)) == [(:nearly_stiff, [0])]
 }
+
+fn passed() -> Text { on_b1(kick(9) + home(990)) }
+
+test "second hits that hide in the kick still add up" {
+  // Each turns 5 degrees. It's let go at the top, or coasts, or reaches the target and runs on.
+  corners: List<(Int, Int)> = each(
+    [(0, 0), (1, 46), (5, 46)],
+    [(0, 0), (1, 8), (3, 8), (4, 0), (5, 0)],
+    [(0, 0), (1, 45), (2, 0), (5, 0)],
+  )
+  hit = on_b1(corners)
+  for count in 1..=3 {
+    expect answer(passed() + hit.repeat(count), "15") == "✓B1 Barely turned"
+  }
+
+  expect answer(passed() + hit.repeat(4), "15") == "✗B1 Tightened twice"
+}
+
+test "hidden second hits and plain ones have one total" {
+  (hidden, plain) = (on_b1([(0, 0), (1, 40), (3, 44), (5, 0)]), on_b1([(0, 0), (1, 46), (10, 46)]))
+  expect answer(passed() + hidden + plain) == "✓B1 Already tight, peak 46.00 Nm"
+  expect answer(passed() + hidden + hidden + plain) == "✗B1 Tightened twice, peak 46.00 Nm"
+  expect answer(passed() + hidden + plain + hidden) == "✗B1 Tightened twice, peak 0.00 Nm"
+}
+
+test "a kick that settles neither adds to a passed bolt's second hits nor clears them" {
+  hit = on_b1([(0, 0), (1, 46), (15, 46)])
+  free = each(on_b1(kick(9) + [(5, 1)]), on_b1([(0, 0), (1, 44), (2, 1), (15, 1)]), passed())
+  expect answer(passed() + hit + free.repeat(5)).starts_with("✓B1")
+  expect answer(passed() + hit + free + on_b1([(0, 0), (1, 46)])) == "✗B1 Tightened twice"
+}

@@ -189,6 +189,14 @@ pub spec fn is_outcome(limits: Limits, before: Bolt, run: Run, after: Bolt) -> B
   }
 
   if shape.is_blip(limits, earlier, counted) {
+    if before is :passed(rehit) and kick.hides_hit(limits, run.samples) {
+      return if shape.stays_within(run.samples, limits.rehit_angle - rehit) {
+        adds_hit(rehit, run.samples, after)
+      } else {
+        after == :failed(:overturned)
+      }
+    }
+
     return match (before, after) {
       (:waiting(_), :waiting(whole)) | (:loose(_), :loose(whole)) => {
         rundown.adds_up(limits, earlier, counted, whole)
@@ -212,12 +220,17 @@ pub spec fn is_outcome(limits: Limits, before: Bolt, run: Run, after: Bolt) -> B
     }
 
     if shape.is_weak_hit(limits, counted) { return after == :failed(:under_torque) }
-    return after is :passed(total)
-      and shape.stays_within(run.samples, total - rehit)
-      and any sample in run.samples { sample.angle - run.samples[0].angle == total - rehit }
+    return adds_hit(rehit, run.samples, after)
   }
 
   after is :failed(_)
+}
+
+// Says whether a bolt still has its pass, with this run's turn added to its earlier second hits.
+spec fn adds_hit(rehit: AngleLimit, samples: [Sample], after: Bolt) -> Bool {
+  after is :passed(total)
+    and shape.stays_within(samples, total - rehit)
+    and any sample in samples { sample.angle - samples[0].angle == total - rehit }
 }
 
 pub fn Station.read_line(edit self, line: [u8]) {
@@ -535,10 +548,10 @@ fn Station.finish_run(edit self, take run: Run) {
     else => earlier
   }
 
-  rehit: AngleLimit = if found is :already_tight and before is :passed(so_far) {
-    so_far + curve.turn(run.samples)
-  } else {
-    0
+  rehit: AngleLimit = match (before, found) {
+    (:passed(so_far), :idle) if not kick.hides_hit(limits, run.samples) => so_far
+    (:passed(so_far), :idle | :already_tight) => so_far + curve.turn(run.samples)
+    else => 0
   }
 
   if edit @car is some(current) { found = current.record(run.bolt, found, whole, rehit) }

@@ -3,6 +3,7 @@ must only panic explicitly
 
 import ./curve { Sample }
 import ./limits { Degrees, Limits }
+import ./rundown { Rundown }
 import ./shape
 
 // Says whether the wrench had yet to turn this far, at this sample and at every earlier one.
@@ -32,6 +33,41 @@ pub fn removed(limits: Limits, samples: [Sample]) -> List<Sample> {
   }
 
   without_torque(samples, size(limits, samples))
+}
+
+// Returns the samples as they count in a rundown that carries on from `earlier`. A nudge that never
+// settles can't be told from drag, so only the start of the whole rundown is taken for its kick.
+pub fn removed_from_pull(limits: Limits, earlier: Rundown, samples: [Sample]) -> List<Sample> {
+  require samples.size > 0
+  claim result.size == samples.size
+  claim every at in 0..samples.size {
+    is_ignored = if is_unsettled(limits, samples) {
+      is_before(samples, limits.start_angle - earlier.turned, at)
+    } else {
+      is_kick(limits, samples, at)
+    }
+
+    result[at].angle == samples[at].angle
+      and result[at].torque == if is_ignored { 0 } else { samples[at].torque }
+  }
+
+  furthest = curve.furthest_angle(samples)
+  is_nudge = furthest > samples[0].angle and size(limits, samples) == samples.size
+  if is_nudge
+      and samples.any(sample => sample.angle == furthest and sample.torque > limits.max_drag) {
+    return without_torque(samples, count_before(samples, limits.start_angle - earlier.turned))
+  }
+
+  removed(limits, samples)
+}
+
+// Says whether a run turned the bolt, was all kick, and still dragged at its furthest angle.
+spec fn is_unsettled(limits: Limits, samples: [Sample]) -> Bool {
+  is_kick(limits, samples, samples.size - 1) and any top in samples {
+    top.angle > samples[0].angle
+      and top.torque > limits.max_drag
+      and every sample in samples { sample.angle <= top.angle }
+  }
 }
 
 // Says whether a run that barely turned may have been a second hit, over before `start_angle`. A

@@ -122,6 +122,22 @@ test "the trends measure a rise from where the bolt really seated" {
   expect trends.map(trend => (trend.pattern, trend.ages)) == [(:nearly_stiff, [0])]
 }
 
+test "nudges that never settle can't hide drag, beyond the start of the whole rundown" {
+  nudge = on_b1(each([(0, 0), (1, 7), (4, 7)], [(0, 0), (1, 7), (4, 7), (3, 0)]))
+  expect answer(nudge) == "·B1 Barely turned"
+  expect answer(nudge + on_b1(kick(9) + home(986))) == good
+  expect answer(nudge.repeat(75) + on_b1(finish(690))) == "{crossed}, breaks max_drag at 5.00"
+
+  lines = on_b1(stop(296)) + nudge
+  expect answer(lines + on_b1(finish(690))) == "{crossed}, breaks max_drag at 297.00"
+  expect answer(lines + on_b1(back(100)) + on_b1(finish(790))) == good
+}
+
+test "a kick isn't drag if it settles to max_drag, or doesn't turn the bolt" {
+  (tap, seat) = each(("0 0, 2 9, 4 4", 686), ("0 0, 0 9", 690))
+  expect answer(on_b1(stop(300)) + sparse_run_on("B1", tap) + on_b1(finish(seat))) == good
+}
+
 fn passed() -> Text { on_b1(kick(9) + home(990)) }
 
 test "second hits that hide in the kick still add up" {

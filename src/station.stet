@@ -199,7 +199,12 @@ pub spec fn is_outcome(limits: Limits, before: Bolt, run: Run, after: Bolt) -> B
 
     return match (before, after) {
       (:waiting(_), :waiting(whole)) | (:loose(_), :loose(whole)) => {
-        rundown.adds_up(limits, earlier, counted, whole)
+        rundown.adds_up(
+          limits,
+          earlier,
+          kick.removed_from_pull(limits, earlier, run.samples),
+          whole,
+        )
       }
       else => before.is_tight() and after == before
     }
@@ -210,7 +215,13 @@ pub spec fn is_outcome(limits: Limits, before: Bolt, run: Run, after: Bolt) -> B
   }
 
   if before is :waiting(_) | :loose(_) and shape.is_free_pull(limits, earlier, counted) {
-    return after is :loose(whole) and rundown.adds_up(limits, earlier, counted, whole)
+    return after is :loose(whole)
+      and rundown.adds_up(
+        limits,
+        earlier,
+        kick.removed_from_pull(limits, earlier, run.samples),
+        whole,
+      )
   }
 
   if before is :failed(_) and shape.is_harmless_hit(limits, counted) { return after == before }
@@ -362,7 +373,12 @@ fn Station.apply(edit self, event: Event) {
       } else if shape.goes_backward(limits, run.samples) {
         rundown.backs_off(limits, earlier, run.samples, whole)
       } else {
-        rundown.adds_up(limits, earlier, kick.removed(limits, run.samples), whole)
+        rundown.adds_up(
+          limits,
+          earlier,
+          kick.removed_from_pull(limits, earlier, run.samples),
+          whole,
+        )
       }
     }
   }
@@ -543,7 +559,8 @@ fn Station.finish_run(edit self, take run: Run) {
   counted = kick.removed(limits, run.samples)
   var found: Shape = if run.is_damaged { :bad_data } else { before.judge(limits, run.samples) }
   whole = match found {
-    :unseated | :idle => earlier.with_pull(limits, counted)
+    :unseated | :idle =>
+      earlier.with_pull(limits, kick.removed_from_pull(limits, earlier, run.samples))
     :loosened if not before.is_tight() => earlier.with_loosening(limits, run.samples)
     else => earlier
   }

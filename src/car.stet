@@ -37,7 +37,7 @@ pub fn Bolt.rundown(self) -> Rundown {
 
 // Names a run on this bolt, given all that the bolt has been through.
 pub fn Bolt.judge(self, limits: Limits, samples: [Sample]) -> Shape {
-  // Only a second hit on a pass, or a free bolt's loosening, can be renamed, and only as a fault.
+  // Only a second hit, or a free bolt's loosening, can be renamed, and only as a fault.
   claim result == shape.judge(limits, @rundown(), kick.removed(limits, samples))
     or (self is :passed(_)
       and shape.is_harmless_hit(limits, kick.removed(limits, samples))
@@ -46,10 +46,14 @@ pub fn Bolt.judge(self, limits: Limits, samples: [Sample]) -> Shape {
       and shape.is_blip(limits, @rundown(), kick.removed(limits, samples))
       and kick.hides_hit(limits, samples)
       and result is :overturned)
+    or (shape.earns_pass(limits, @rundown(), kick.removed(limits, samples))
+      and kick.runs_into_seat(limits, samples)
+      and result is :overturned)
     or (not @is_tight() and shape.is_loosening(limits, samples) and result is :stripped | :bad_data)
 
   counted = kick.removed(limits, samples)
   found = shape.judge(limits, @rundown(), counted)
+  if found is :good and kick.runs_into_seat(limits, samples) { return :overturned }
   if found is :already_tight and self is :passed(rehit) {
     return shape.judge_hit_on_pass(limits, rehit, counted)
   }

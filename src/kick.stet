@@ -82,6 +82,20 @@ pub fn hides_hit(limits: Limits, samples: [Sample]) -> Bool {
   })
 }
 
+// Says whether the torque that seats the bolt was there in the kick already. The first sample that
+// counts can be beyond `rehit_angle`, so the seat's angle may not show that the bolt was tight.
+pub fn runs_into_seat(limits: Limits, samples: [Sample]) -> Bool {
+  claim result == any at in 1..samples.size {
+    is_kick(limits, samples, at - 1)
+      and not is_kick(limits, samples, at)
+      and samples[at - 1].torque >= limits.seat_torque
+      and samples[at].torque >= limits.seat_torque
+  }
+
+  end = size(limits, samples)
+  0 < end < samples.size and min(samples[end - 1].torque, samples[end].torque) >= limits.seat_torque
+}
+
 fn count_before(samples: [Sample], angle: Degrees) -> Size {
   samples.find_where(sample => sample.angle - samples[0].angle >= angle) else samples.size
 }

@@ -168,3 +168,10 @@ test "a kick that settles neither adds to a passed bolt's second hits nor clears
   expect answer(passed() + hit + free.repeat(5)).starts_with("✓B1")
   expect answer(passed() + hit + free + on_b1([(0, 0), (1, 46)])) == "✗B1 Tightened twice"
 }
+
+test "a bolt that's tight all through the kick doesn't pass, though it seats beyond rehit_angle" {
+  (first, rise) = (on_b1(stop(974)), "16 8, 26 15, 36 22, 46 29, 56 36, 66 42, 76 48")
+  expect answer(first + sparse_run_on("B1", "0 0, 2 9, 8 7.99, {rise}"), "15") == good
+  expect answer(first + sparse_run_on("B1", "0 0, 2 9, 8 8, {rise}"), "15")
+    == "✗B1 Tightened twice, peak 48.00 Nm, rundown 990.00, rise 60.00"
+}

@@ -210,7 +210,7 @@ pub spec fn is_outcome(limits: Limits, before: Bolt, run: Run, after: Bolt) -> B
     }
   }
 
-  if shape.earns_pass(limits, earlier, counted) {
+  if shape.earns_pass(limits, earlier, counted) and not kick.runs_into_seat(limits, run.samples) {
     return after == if before is :passed(_) | :failed(_) { before } else { :passed(0) }
   }
 
@@ -288,6 +288,7 @@ fn Station.apply(edit self, event: Event) {
             kick.removed(limits, run.samples),
           )
           and not shape.starts_tight(limits, kick.removed(limits, run.samples))
+          and not kick.runs_into_seat(limits, run.samples)
       }
     }
   }

@@ -74,6 +74,11 @@ spec fn is_unsettled(limits: Limits, samples: [Sample]) -> Bool {
 // mere kick is too weak to turn a tight bolt, and the wrench runs on beyond its play afterward.
 pub fn hides_hit(limits: Limits, samples: [Sample]) -> Bool {
   require samples.size > 0
+  claim result == any held in samples {
+    held.torque >= limits.target_torque
+      or (held.torque >= limits.seat_torque
+        and every sample in samples { sample.angle - held.angle <= limits.play })
+  }
 
   furthest = curve.furthest_angle(samples)
   samples.any(sample => {
@@ -101,9 +106,9 @@ fn count_before(samples: [Sample], angle: Degrees) -> Size {
 }
 
 fn without_torque(samples: [Sample], count: Size) -> List<Sample> {
-  require count <= samples.size
-
-  var counted = copy samples
-  for at in 0..count { counted[at].torque = 0 }
-  counted
+  List.filled_by(samples.size, at => if at < count {
+    Sample { ..samples[at], torque: 0 }
+  } else {
+    samples[at]
+  })
 }

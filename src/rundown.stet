@@ -69,7 +69,7 @@ spec fn has_drag(
 
 pub fn Rundown.with_pull(self, limits: Limits, samples: [Sample]) -> Rundown {
   require samples.size > 0
-  require @turned + curve.turn(samples) <= limits.max_rundown
+  proved require @turned + curve.turn(samples) <= limits.max_rundown
   claim adds_up(limits, self, samples, result)
 
   Rundown { ..@with_drag(limits, samples), turned: @turned + curve.turn(samples) }

@@ -199,12 +199,7 @@ pub spec fn is_outcome(limits: Limits, before: Bolt, run: Run, after: Bolt) -> B
 
     return match (before, after) {
       (:waiting(_), :waiting(whole)) | (:loose(_), :loose(whole)) => {
-        rundown.adds_up(
-          limits,
-          earlier,
-          kick.removed_from_pull(limits, earlier, run.samples),
-          whole,
-        )
+        adds_pull(limits, earlier, run.samples, whole)
       }
       else => before.is_tight() and after == before
     }
@@ -215,13 +210,7 @@ pub spec fn is_outcome(limits: Limits, before: Bolt, run: Run, after: Bolt) -> B
   }
 
   if before is :waiting(_) | :loose(_) and shape.is_free_pull(limits, earlier, counted) {
-    return after is :loose(whole)
-      and rundown.adds_up(
-        limits,
-        earlier,
-        kick.removed_from_pull(limits, earlier, run.samples),
-        whole,
-      )
+    return after is :loose(whole) and adds_pull(limits, earlier, run.samples, whole)
   }
 
   if before is :failed(_) and shape.is_harmless_hit(limits, counted) { return after == before }
@@ -237,6 +226,12 @@ pub spec fn is_outcome(limits: Limits, before: Bolt, run: Run, after: Bolt) -> B
   after is :failed(_)
 }
 
+// Says whether `whole` is the rundown after this pull, with just the drag that counts.
+pub spec fn adds_pull(limits: Limits, earlier: Rundown, samples: [Sample], whole: Rundown) -> Bool {
+  samples.size > 0
+    and rundown.adds_up(limits, earlier, kick.removed_from_pull(limits, earlier, samples), whole)
+}
+
 // Says whether a bolt still has its pass, with this run's turn added to its earlier second hits.
 spec fn adds_hit(rehit: AngleLimit, samples: [Sample], after: Bolt) -> Bool {
   after is :passed(total)
@@ -247,12 +242,11 @@ spec fn adds_hit(rehit: AngleLimit, samples: [Sample], after: Bolt) -> Bool {
 pub fn Station.read_line(edit self, line: [u8]) {
   // Apart from noting the line, it does just what `apply` does with the line's event.
   claim @transcript == old @transcript + line + ['\n']
-  claim identical(
-    self,
-    Station { ..old self, line_count: @line_count, transcript: @transcript }.applied(
-      feed.parse(line)
-    ),
-  )
+  claim if Station { ..old self, line_count: @line_count, transcript: @transcript }.applied(
+    feed.parse(line)
+  ) returns next {
+    identical(self, next)
+  }
 
   @line_count += 1
   @transcript = proof_only(@transcript + line + ['\n'])
@@ -374,12 +368,7 @@ fn Station.apply(edit self, event: Event) {
       } else if shape.goes_backward(limits, run.samples) {
         rundown.backs_off(limits, earlier, run.samples, whole)
       } else {
-        rundown.adds_up(
-          limits,
-          earlier,
-          kick.removed_from_pull(limits, earlier, run.samples),
-          whole,
-        )
+        adds_pull(limits, earlier, run.samples, whole)
       }
     }
   }

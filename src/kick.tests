@@ -175,3 +175,29 @@ test "a bolt that's tight all through the kick doesn't pass, though it seats bey
   expect answer(first + sparse_run_on("B1", "0 0, 2 9, 8 8, {rise}"), "15")
     == "✗B1 Tightened twice, peak 48.00 Nm, rundown 990.00, rise 60.00"
 }
+
+type StartAngle = Int where 1 <= it <= 15
+type Jolt = Int where 0 <= it <= 60
+type Drag = Int where 0 <= it <= 5
+type Length = Int where 50 <= it <= 700
+data Pull { jolts: List<Jolt>, drag: Drag, length: Length, seats: Bool }
+type Pulls = List<Pull> where 1 <= it.size <= 4
+
+// Returns the lines of a pull whose first degrees have these torques, or none once they run out.
+fn lines_of(pull: Pull, start_angle: Size, jolts: [Jolt]) -> Text {
+  start = List.filled_by(start_angle, at => (Int(at), Int(jolts.get(at) else 0)))
+  rest: List<(Int, Int)> = if pull.seats { home(pull.length) } else { [(pull.length, 1)] }
+  on_b1(start + [(Int(start_angle), Int(pull.drag))] + rest)
+}
+
+test "pulls with any kicks get the answers that they would with no kick and no start_angle" (
+  start_angle: StartAngle,
+  pulls: Pulls,
+) {
+  var kicked = "", smooth = ""
+  for pull in pulls {
+    kicked += lines_of(pull, start_angle, pull.jolts)
+    smooth += lines_of(pull, start_angle, [])
+    expect answer(kicked, "{start_angle}") == answer(smooth, "0")
+  }
+}

@@ -68,10 +68,13 @@ def expect_report(car, exit_code, lines):
     print(f"the report on {car}: {time.monotonic() - started:.1f} s")
 
 
-with open("plan.json", "w") as plan:
-    joint = dict(name="M10", bolts=BOLTS, limits=LIMITS)
-    json.dump(dict(station="S", diagram=[f"[{bolt}]" for bolt in BOLTS], joints=[joint]), plan)
+def write_plan(limits):
+    with open("plan.json", "w") as plan:
+        joint = dict(name="M10", bolts=BOLTS, limits=limits)
+        json.dump(dict(station="S", diagram=[f"[{bolt}]" for bolt in BOLTS], joints=[joint]), plan)
 
+
+write_plan(LIMITS)
 samples = good_samples(660)
 runs = "".join(f"run {bolt}\n{samples}end\n" for bolt in BOLTS)
 expect_screen("a day of cars", (f"car V{n}\n{runs}" for n in range(1000)), b"COMPLETE   Car V999")
@@ -139,3 +142,16 @@ expect_screen(
     b"B0 Tightened twice",
 )
 expect_screen("one huge line", ["car V\n", "x " * 10_000_000, "\n"], b"HOLD")
+
+write_plan(dict(LIMITS, start_angle=15))
+expect_screen(
+    "a kick of a million samples",
+    ["car V\nrun B0\n0 0\n", "0 60\n" * 1_000_000, samples, "end\n"],
+    b"IN PROGRESS   Car V   1 of 8",
+    then=[(b"1", "rundown 600°".encode())],
+)
+expect_screen(
+    "second hits of a hundredth of a degree, each inside the kick",
+    ["car V\n", runs, *["run B0\n0 0\n0.01 47\nend\n"] * 1501],
+    b"B0 Tightened twice",
+)

@@ -106,9 +106,9 @@ fn count_before(samples: [Sample], angle: Degrees) -> Size {
 }
 
 fn without_torque(samples: [Sample], count: Size) -> List<Sample> {
-  List.filled_by(samples.size, at => if at < count {
-    Sample { ..samples[at], torque: 0 }
-  } else {
-    samples[at]
-  })
+  require count <= samples.size
+
+  var counted = copy samples
+  for at in 0..count { counted[at].torque = 0 }
+  counted
 }

@@ -6,7 +6,9 @@ Each says what the station does today.
 - **May a kick hide a second hit, or a nudge's drag?** By the ticket alone, any number of runs that
   each stop short of `start_angle` could force a passed bolt round, or drive a dragging one home,
   unseen. We keep rules 2, 7, 9 and 10 instead, in the three ways that are listed under "The kick".
-  So a tap of the trigger that's let go at the top of its kick can send a sound bolt for rework.
+  So a tap of the trigger that's let go at the top of its kick can send a sound bolt for rework. A
+  nudge whose torque is back within `max_drag` at its furthest angle is taken for a kick, though it
+  may have dragged and then coasted.
 - **Should a kick have a greatest torque?** The ticket gives none, so even torque above `max_torque`
   is ignored there, and a short second hit that has it doesn't cost a pass by itself.
 

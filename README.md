@@ -41,6 +41,12 @@ Small movements have two limits, and either could let a bad bolt pass:
 - A bolt that's backed off to zero forgets all its drag, even that run's own. So if one run goes back
   past zero, and drags forward again to just short of it, that drag is lost.
 
+The motor kicks when the trigger is pulled. If a joint has a `start_angle`, each forward run's torque
+is ignored until it has first turned that far, though the plot still draws it. A fault there that's
+gone by `start_angle` can't be told from a kick, so keep it as small as the wrench allows. A run that
+stops sooner is Barely turned, and has no peak. Such runs still can't force a passed bolt round, or
+hide drag that lasts to their furthest angle. NOTES.md has the exact rules.
+
 ## A car's record
 
 A record has the car's standing, its count of passes, any hold's reason, each bolt's mark, and every
@@ -107,6 +113,7 @@ Start from [examples/plan.json](examples/plan.json). It has a diagram, with each
 | `rehit_angle` | A bolt that seats within this angle was already tight. It's also how far second hits may turn a passed bolt, in all | Already tight, Tightened twice |
 | `play` | How far the wrench may spring back or coast as it lets go | Loosened, Changed direction |
 | `max_step` | The widest angle between two samples | Bad data |
+| `start_angle` | Until a forward run has first turned this far, its torque is the motor's kick, and isn't the seat, drag or the peak. It may be from 0 to `rehit_angle`, and is 0 if it's left out | |
 
 ## What's proved
 
@@ -119,6 +126,14 @@ Start from [examples/plan.json](examples/plan.json). It has a diagram, with each
   kinds.
 - A run has all the samples between its `run` and its `end`, in order, and no others. An unreadable
   line in between fails its bolt, and so does a run that's cut off by another run or car.
+
+**The kick** (kick.stet, station.stet, harm.stet)
+- A run is judged and measured with all its angles, and with no torque in just its kick. The rest of
+  this list speaks of a curve in that form.
+- No torque is taken out once the wrench has turned `start_angle`, or from a run that goes backward.
+  With no `start_angle`, none is taken out, and none of the kick's other rules applies.
+- A pull that moves a free bolt, and is above `max_drag` at its furthest angle, leaves that drag in
+  the rundown however short it was, once the whole has reached `start_angle`.
 
 **The verdict** (shape.stet, curve.stet, pulls.stet, harm.stet)
 - A curve is good exactly when it keeps to every limit in the table above, doesn't go backward, and
@@ -138,22 +153,27 @@ Start from [examples/plan.json](examples/plan.json). It has a diagram, with each
 
 **Bolts and cars** (station.stet, car.stet)
 - A bolt gains a pass exactly when an ungarbled run on it ends with a good curve, and it hasn't
-  passed or failed since it was last loosened.
+  passed or failed since it was last loosened, unless `seat_torque` was there on both sides of the
+  kick's end.
 - A run that went backward leaves its bolt with no pass (NOTES.md has the exact rule), and no other
   run frees a tight bolt. A loosening clears a tight bolt's rundown. It moves a free bolt's by its
   last angle less its first, down to zero, and forgets just the drag that it backed over. But if it
   doesn't end behind its start, a gap or going beyond `max_rundown` fails a free bolt.
 - A Not seated pull on a free bolt adds to its rundown and leaves it loose. One that barely turned
   adds to it and leaves the mark alone, and changes nothing on a tight bolt. Nor does a harmless
-  second hit on a failed bolt. Apart from these and the next, a run without a good curve fails the
-  bolt.
+  second hit on a failed bolt. Apart from these and the next two, a run fails the bolt if its curve
+  isn't good, or was tight on both sides of the kick's end.
 - A second hit that's harmless by itself adds to a passed bolt's total. The bolt keeps its pass
   exactly when that's within `rehit_angle`, and the hit reached the target or rose no more than
   `play`. So no series of runs leaves it a pass once second hits have turned it further in all.
+- A run that barely turned counts toward that total and its limit too, if its kick reached
+  `target_torque`, or had `seat_torque` within `play` of its furthest angle. Any other is taken for
+  a mere kick.
 - A run that ends is given its curve's verdict, except that a garbled one is Bad data, and a good
   curve on a tight bolt is Already tight. Such a second hit that costs a pass is Tightened twice or
   Under torque, and a loosening that fails a free bolt is Stripped thread or Bad data, as NOTES.md
-  says. A bolt that a run leaves failed has that run's fault, or the one that it had before.
+  says. A second hit that only its kick gives away is Tightened twice too. A bolt that a run leaves
+  failed has that run's fault, or the one that it had before.
 - No line changes another bolt or another car, apart from dropping old curves. A new car starts with
   nothing, and one that comes back has the bolts, rundowns, second hits and hold that it left with.
 - A car that has left is in the unfinished list, once, exactly when it's on hold or short of a pass.
@@ -194,11 +214,13 @@ Start from [examples/plan.json](examples/plan.json). It has a diagram, with each
 - Telling a feed that has grown from one that was replaced or cut.
 - Reading the plan, which gives each bolt its limits and its place. It's proved to have a bolt and
   no name twice, and the rules between its limits are checked when it's read.
+- That the peak, the plot's seat and the trends leave out the kick.
 - The name of a fault in a forward run that has a gap, and which name a rise with several faults gets.
 - The order of the unfinished list, the trends, and the demo.
 
 src/shift.tests plays random shifts from the file to the screen and the records, against a plain account.
 src/backing_off.tests and src/second_hits.tests do the same for small movements of one bolt.
+src/kick.tests compares pulls that have random kicks with the same pulls that have none.
 src/damage.tests covers stretches of a feed with zeros, and checks that no car is complete by mistake.
 The proofs are about the lines that are in the file, so they can't show that none went missing.
 The curves in the tests are made up, and none came from a real wrench. No proof says that the

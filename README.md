@@ -44,8 +44,15 @@ Small movements have two limits, and either could let a bad bolt pass:
 The motor kicks when the trigger is pulled. If a joint has a `start_angle`, each forward run's torque
 is ignored until it has first turned that far, though the plot still draws it. A fault there that's
 gone by `start_angle` can't be told from a kick, so keep it as small as the wrench allows. A run that
-stops sooner is Barely turned, and has no peak. Such runs still can't force a passed bolt round, or
-hide drag that lasts to their furthest angle. NOTES.md has the exact rules.
+stops sooner is Barely turned, and has no peak. NOTES.md has the exact rules.
+
+The kick has three limits, and each could let a bad bolt pass:
+- It has no greatest torque, so even torque above `max_torque` is ignored there.
+- A second hit that's over before `start_angle` is taken for Barely turned, so it doesn't fail a bolt
+  that has no pass. On a passed bolt it counts toward `rehit_angle`, but not if it stays under
+  `target_torque` and the wrench then coasts beyond `play`. Any number of those leave the pass.
+- A nudge that stops before `start_angle` has its drag counted only if that lasts to its furthest
+  angle. So nudges that each coast a little can drive a dragging bolt home.
 
 ## A car's record
 
@@ -117,6 +124,9 @@ Start from [examples/plan.json](examples/plan.json). It has a diagram, with each
 
 ## What's proved
 
+Here a bolt is *tight* if it has passed or failed since it was last loosened, and *free* otherwise.
+A *gap* is a step between samples that's wider than `max_step`.
+
 **From the file to a run** (follower.stet, feed.stet)
 - While the feed's file only grows, the station gets each whole line once and in order, even if
   reads fail. Each look that doesn't fail reads a megabyte, or gets to the end. That it carries on
@@ -128,16 +138,18 @@ Start from [examples/plan.json](examples/plan.json). It has a diagram, with each
   line in between fails its bolt, and so does a run that's cut off by another run or car.
 
 **The kick** (kick.stet, station.stet, harm.stet)
-- A run is judged and measured with all its angles, and with no torque in just its kick. The rest of
-  this list speaks of a curve in that form.
-- No torque is taken out once the wrench has turned `start_angle`, or from a run that goes backward.
-  With no `start_angle`, none is taken out, and none of the kick's other rules applies.
-- A pull that moves a free bolt, and is above `max_drag` at its furthest angle, leaves that drag in
-  the rundown however short it was, once the whole has reached `start_angle`.
+- A run is judged with all of its angles, and with its kick's torque taken as zero. **So the rules
+  below say nothing about torque in the kick,** unless they mention it. The kick's three limits,
+  under "Running it", say what that can hide.
+- No torque is ignored once the wrench has turned `start_angle`, or in a run that goes backward.
+- With no `start_angle`, no torque is ignored, and none of the kick's other rules applies.
+- If a pull moves a free bolt, and is above `max_drag` at its furthest angle, the rundown keeps that
+  drag, even in the kick. The exception is the first `start_angle` of the whole rundown.
 
 **The verdict** (shape.stet, curve.stet, pulls.stet, harm.stet)
 - A curve is good exactly when it keeps to every limit in the table above, doesn't go backward, and
-  wasn't tight from the start. That includes dips before the peak, and the final slope.
+  has no `seat_torque` in its first `rehit_angle`. That includes dips before the peak, and the final
+  slope.
 - That holds for a rundown in any number of pulls: their turning is added up, and drag in any of
   them counts unless it was backed over, or is in the last `seating_angle` of the whole. Barely
   turned runs are pulls too.
@@ -152,28 +164,30 @@ Start from [examples/plan.json](examples/plan.json). It has a diagram, with each
   flattened. Any other fault that it's given is one that it has.
 
 **Bolts and cars** (station.stet, car.stet)
-- A bolt gains a pass exactly when an ungarbled run on it ends with a good curve, and it hasn't
-  passed or failed since it was last loosened, unless `seat_torque` was there on both sides of the
-  kick's end.
-- A run that went backward leaves its bolt with no pass (NOTES.md has the exact rule), and no other
-  run frees a tight bolt. A loosening clears a tight bolt's rundown. It moves a free bolt's by its
-  last angle less its first, down to zero, and forgets just the drag that it backed over. But if it
-  doesn't end behind its start, a gap or going beyond `max_rundown` fails a free bolt.
-- A Not seated pull on a free bolt adds to its rundown and leaves it loose. One that barely turned
-  adds to it and leaves the mark alone, and changes nothing on a tight bolt. Nor does a harmless
-  second hit on a failed bolt. Apart from these and the next two, a run fails the bolt if its curve
-  isn't good, or was tight on both sides of the kick's end.
-- A second hit that's harmless by itself adds to a passed bolt's total. The bolt keeps its pass
-  exactly when that's within `rehit_angle`, and the hit reached the target or rose no more than
-  `play`. So no series of runs leaves it a pass once second hits have turned it further in all.
-- A run that barely turned counts toward that total and its limit too, if its kick reached
-  `target_torque`, or had `seat_torque` within `play` of its furthest angle. Any other is taken for
-  a mere kick.
-- A run that ends is given its curve's verdict, except that a garbled one is Bad data, and a good
-  curve on a tight bolt is Already tight. Such a second hit that costs a pass is Tightened twice or
-  Under torque, and a loosening that fails a free bolt is Stripped thread or Bad data, as NOTES.md
-  says. A second hit that only its kick gives away is Tightened twice too. A bolt that a run leaves
-  failed has that run's fault, or the one that it had before.
+- A bolt gains a pass exactly when it's free, and an ungarbled run on it ends with a good curve. The
+  exception is a run that has `seat_torque` both in its kick's last sample and in the next one. That
+  fails the bolt, as Tightened twice.
+- A run that goes backward leaves its bolt with no pass, and no other run frees a tight bolt.
+- Loosening a tight bolt clears its rundown. Loosening a free one moves its rundown by the run's last
+  angle less its first, down to zero, and forgets just the drag that it backed over. If that run
+  doesn't end behind its start, a gap or going beyond `max_rundown` fails the bolt.
+- On a free bolt, a Not seated pull adds to the rundown and leaves the bolt loose. A Barely turned
+  one adds to it and leaves the mark alone.
+- A failed bolt stays failed until it's loosened.
+- A passed bolt keeps a total of how far second hits have turned it, and never keeps its pass once
+  that's beyond `rehit_angle`. Within that, a second hit with no other fault leaves the pass exactly
+  when it reached the target, or rose no more than `play`.
+- That total leaves out two kinds of run, which change nothing on a passed bolt. One is a whole good
+  curve. The other is a Barely turned run, unless its kick reached `target_torque`, or had
+  `seat_torque` within `play` of its furthest angle.
+- Any other run whose curve isn't good fails its bolt.
+- A run that ends is named for its curve, with these exceptions:
+  - A garbled run is Bad data.
+  - A good curve on a tight bolt is Already tight.
+  - A second hit that costs a pass only by the rules above is Tightened twice or Under torque.
+  - A good curve with `seat_torque` on both sides of its kick's end may be Tightened twice, as above.
+  - A loosening that fails a free bolt is Stripped thread or Bad data.
+- A bolt that a run leaves failed has that run's fault, or the one that it had before.
 - No line changes another bolt or another car, apart from dropping old curves. A new car starts with
   nothing, and one that comes back has the bolts, rundowns, second hits and hold that it left with.
 - A car that has left is in the unfinished list, once, exactly when it's on hold or short of a pass.
@@ -222,6 +236,7 @@ src/shift.tests plays random shifts from the file to the screen and the records,
 src/backing_off.tests and src/second_hits.tests do the same for small movements of one bolt.
 src/kick.tests compares pulls that have random kicks with the same pulls that have none.
 src/damage.tests covers stretches of a feed with zeros, and checks that no car is complete by mistake.
-The proofs are about the lines that are in the file, so they can't show that none went missing.
+The proofs are about the lines that are in the file, so they can't show that none went missing. If a
+car isn't scanned, its runs go to the car before it, and the banner may still say COMPLETE.
 The curves in the tests are made up, and none came from a real wrench. No proof says that the
 engineer's limits are the right ones.

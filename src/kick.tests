@@ -2,8 +2,7 @@
 import ./app { App }
 import ./fixtures { back, finish, on_b1, run_on, sparse_run_on, stop, with_start_angle }
 import ./plan { Plan }
-import ./record
-import ./screens { app_after, render }
+import ./screens { app_after, last_reported, render }
 
 fn kick(torque: Int) -> List<(Int, Int)> { [(0, 0), (2, torque), (4, 1)] }
 
@@ -16,12 +15,10 @@ fn app_with(start_angle: Str, lines: Str) -> App {
   app_after("car V1\n{lines}", Plan.from_json(with_start_angle(start_angle)))
 }
 
-fn last_line(app: App) -> Text {
-  record.report(app, app.station.listed_car("V1")).lines().last() else panic("it has a headline")
-}
-
 // Returns the last line of the report, after these lines on a new car.
-fn answer(lines: Str, start_angle: Str = "5") -> Text { last_line(app_with(start_angle, lines)) }
+fn answer(lines: Str, start_angle: Str = "5") -> Text {
+  last_reported(app_with(start_angle, lines))
+}
 
 fn screen(lines: Str, keys: Str = "") -> Text {
   var app = app_with("5", lines)
@@ -39,7 +36,7 @@ test "with no start_angle, a kick counts" {
     each((9, "✗B1 Stripped thread, peak 48.00 Nm"), (6, "{crossed}, breaks max_drag at 2.00"))
   lines = on_b1(kick(torque) + home(990))
   expect answer(lines, "0") == expected
-  expect last_line(app_after("car V1\n{lines}")) == expected
+  expect last_reported(app_after("car V1\n{lines}")) == expected
 }
 
 test "one joint's start_angle does nothing for another" {

@@ -4,6 +4,7 @@ import extra/tui { Frame }
 import ./app { App }
 import ./car { Bolt }
 import ./plan { Plan }
+import ./record
 import ./shape { Shape }
 import ./view
 
@@ -35,6 +36,13 @@ pub fn outcome(lines: Str) -> (Shape, Bolt) {
   car = station.car else panic("there's no car")
   (newest.shape, car.bolts[4])
 }
+
+pub fn last_reported(app: App) -> Text {
+  record.report(app, app.station.listed_car("V1")).lines().last() else panic("it has a headline")
+}
+
+// Returns the last line of the report, after these lines on a new car.
+pub fn answer(lines: Str) -> Text { last_reported(app_after("car V1\n{lines}")) }
 
 pub const up = "\x1b[A"
 pub const down = "\x1b[B"

@@ -1,6 +1,6 @@
 // Backing a failed bolt out. These tests go from the feed to the report and the screen.
-import ./fixtures { back, finish, on_b1, stop }
-import ./screens { answer, screen }
+import ./fixtures { back, finish, on_b1, run_on, sparse_run_on, stop }
+import ./screens { answer, app_after, screen }
 
 const good = "✓B1 Good, peak 48.00 Nm, rundown 990.00, rise 60.00"
 
@@ -42,4 +42,53 @@ test "any loosening frees a passed bolt, which then counts as all the way out" {
   expect answer(freed) == "○B1 Loosened"
   expect answer(freed + crossed() + on_b1(back(199))) == "✗B1 Loosened"
   expect answer(freed + crossed() + on_b1(back(200))) == "○B1 Loosened"
+}
+
+type Reach = Int where -1500 <= it <= 1500
+type Seat = Int where 41 <= it <= 1500
+type Slack = Int where -3 <= it <= 3
+
+type Step =
+  | turn(Reach)
+  | tighten(Seat)
+  | rock(Reach, Reach)
+  // The wrench goes back to about where the thread begins.
+  | back_out(Slack)
+  | jump(Reach)
+  | garble(Reach)
+  | cut_off(Reach)
+  | elsewhere
+
+type Steps = List<Step> where it.size <= 10
+
+// Returns a step's lines, and how far it moves a bolt that's this far in.
+fn lines_of(step: Step, depth: Int) -> (Text, Int) {
+  match step {
+    :turn(to) => (on_b1([(700, 1), (700 + to, 1)]), to)
+    :tighten(seat) => (on_b1(finish(seat)), seat + 60)
+    :rock(first, then) => (on_b1([(0, 1), (first, 1), (then, 1)]), then)
+    :back_out(slack) => lines_of(:turn(slack - depth), depth)
+    :jump(to) => (sparse_run_on("B1", "0 1, {to} 1"), to)
+    :garble(to) => (on_b1([(0, 1), (to, 1)]).replace("end", "?\nend"), to)
+    :cut_off(to) => (on_b1([(0, 1), (to, 1)]).replace("end", "car V2\ncar V1"), to)
+    :elsewhere => (run_on("B2", back(900)) + "car V2\n{on_b1(back(900))}car V1\n", 0)
+  }
+}
+
+test "however a bolt failed, just a loosening that takes it all the way out frees it" (
+  steps: Steps,
+) {
+  var station = app_after("car V1").station, depth = 0
+  for step in steps {
+    before = station.bolt_at(4)
+    (lines, moved) = lines_of(step, depth)
+    for line in lines.lines() { station.read_line(line) }
+
+    is_loosened = step is not :elsewhere and station.newest?.shape == :loosened
+    depth = if is_loosened and before is :passed(_) { 0 } else { (depth + moved).clamp(0, 1440) }
+    if before is :failed(_) {
+      after = station.bolt_at(4)
+      expect if is_loosened and depth == 0 { after is :loose(_) } else { after is :failed(_) }
+    }
+  }
 }

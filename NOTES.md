@@ -30,6 +30,7 @@ Each says what the station does today.
 11. A car's record has every run made on that car, once, in order and as it was judged then, and
     none from another car.
 12. No list, record or report calls a car complete unless the station does.
+13. A failed bolt never passes until it has been backed all the way out.
 
 ## The kick
 - In a forward run, the samples before the first that's `start_angle` or more beyond the run's first
@@ -86,7 +87,12 @@ Each says what the station does today.
   that rocking a bolt can't make up for a short rundown. Its furthest angle is what's shown under its
   plot, and makes it Stripped thread beyond `max_rundown`. With a gap wider than `max_step` it's Bad
   data, since nobody saw that drag. Otherwise it's still Loosened.
-- Loosening a passed or failed bolt starts its rundown afresh.
+- Every run on a bolt adds its last angle less its first to how far it's in, which stays between 0
+  and `max_rundown`. That includes Bad data, and lasts if the car leaves and comes back.
+- Only a Loosened run that leaves this at 0 frees a failed bolt, and starts its rundown afresh. A
+  shorter one is still called Loosened, but the bolt keeps its fault.
+- Loosening a passed bolt frees it at once, starts its rundown afresh, and sets how far it's in to 0.
+- The demo's loosening backs a bolt all the way out.
 - A last pull that seats beyond `rehit_angle`, and slips back inside it with `seat_torque`, is
   Tightened twice where it would have been Good.
 - A pull that seats within `rehit_angle` of its own start is a second hit, and the rise must come in

@@ -22,8 +22,11 @@ test "backing off takes just its own angle off the rundown" {
   expect outcome(lines + on_b1(finish(544))).0 == :late_seat
 }
 
-test "loosening a bolt that has passed or failed starts its rundown afresh" {
-  lines = on_b1(finish(each(990, 200))) + on_b1(each(back(360), [(0, 0), (14, 7), (11, 0)]))
+test "loosening a passed bolt, or backing a failed one out, starts its rundown afresh" {
+  lines = each(
+    on_b1(finish(990)) + on_b1(each(back(360), [(0, 0), (14, 7), (11, 0)])),
+    on_b1(finish(200)) + each("", on_b1([(0, 0), (14, 7), (11, 0)])) + on_b1(back(360)),
+  )
   expect outcome(lines + on_b1(finish(360))).0 == :crossed
   expect_good(lines + on_b1(finish(540)), 540)
 }

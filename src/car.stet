@@ -15,12 +15,12 @@ pub type Bolt =
   | loose(Rundown)
   // Second hits have turned it this far in all, since it passed.
   | passed(AngleLimit)
-  // It has to be loosened before it can pass.
+  // It has to be backed all the way out before it can pass.
   | failed(Shape)
 
 pub const untouched: Bolt = :waiting(Rundown {})
 
-// Says whether the bolt has been tightened, well or badly, since it was last loosened.
+// Says whether the bolt has been tightened, well or badly, since it was last free.
 pub fn Bolt.is_tight(self) -> Bool { self is :passed(_) | :failed(_) }
 
 pub fn Bolt.needs_rework(self) -> Bool { self is :loose(_) | :failed(_) }
@@ -69,32 +69,55 @@ pub fn Bolt.judge(self, limits: Limits, samples: [Sample]) -> Shape {
   found
 }
 
-table bolt_after(bolt: Bolt, whole: Rundown, rehit: AngleLimit, shape: Shape) -> Bolt {
-  _                        | _ | _ | :loosened               => :loose(whole)
-  :waiting(_)              | _ | _ | :idle                   => :waiting(whole)
-  :waiting(_) or :loose(_) | _ | _ | :idle or :unseated      => :loose(whole)
-  :waiting(_) or :loose(_) | _ | _ | :good                   => :passed(0)
-  :passed(_)               | _ | _ | :good                   => bolt
-  :passed(_)               | _ | _ | :idle or :already_tight => :passed(rehit)
+// Returns how far the bolt is in after a run, given its depth before and the run's shape.
+pub fn Bolt.depth_after(
+  self,
+  limits: Limits,
+  depth: AngleLimit,
+  found: Shape,
+  samples: [Sample],
+) -> AngleLimit {
+  if found is :loosened and self is :passed(_) { return 0 }
+  if samples.is_empty() { return depth }
+  (depth + curve.net_turn(samples)).clamp(0, limits.max_rundown)
+}
+
+table bolt_after(
+  bolt: Bolt,
+  whole: Rundown,
+  rehit: AngleLimit,
+  is_out: Bool,
+  shape: Shape,
+) -> Bolt {
+  :failed(_)               | _ | _ | false | :loosened               => bolt
+  _                        | _ | _ | _     | :loosened               => :loose(whole)
+  :waiting(_)              | _ | _ | _     | :idle                   => :waiting(whole)
+  :waiting(_) or :loose(_) | _ | _ | _     | :idle or :unseated      => :loose(whole)
+  :waiting(_) or :loose(_) | _ | _ | _     | :good                   => :passed(0)
+  :passed(_)               | _ | _ | _     | :good                   => bolt
+  :passed(_)               | _ | _ | _     | :idle or :already_tight => :passed(rehit)
   // Hitting a bad joint again mustn't hide what was wrong with it.
-  :failed(_)               | _ | _ | :idle or :good or :already_tight or :overturned or :unseated => bolt
-  _                        | _ | _ | _                       => :failed(shape)
+  :failed(_)               | _ | _ | _     | :idle or :good or :already_tight or :overturned or :unseated => bolt
+  _                        | _ | _ | _     | _                       => :failed(shape)
 }
 
 pub type Car {
   pub readonly id: Text,
   // There's one for each bolt in the plan, in the same order.
   pub readonly bolts: List<Bolt>,
+  // How far each of those bolts is screwed in, whatever its state.
+  pub readonly depths: List<AngleLimit>,
   // Why the station can't vouch for this car, if it has lost track of what was done to it.
   pub readonly hold: Text? = none,
   // Every run that has ended, on any of its visits. The oldest is first.
   pub readonly runs: List<JudgedRun> = [],
 }
+  claim @depths.size == @bolts.size
 
 pub fn Car.new(id: Str, required: Size) -> Car {
   claim result.bolts.size == required and result.accepted() == 0
 
-  Car { id, bolts: List.filled(required, untouched) }
+  Car { id, bolts: List.filled(required, untouched), depths: List.filled(required, AngleLimit(0)) }
 }
 
 pub fn Car.accepted(self) -> Size { @bolts.count(bolt => bolt is :passed(_)) }
@@ -107,8 +130,15 @@ pub fn Car.is_complete(self) -> Bool {
 
 // Records a run on one bolt. Returns the shape to report, which is a second hit if the curve was
 // good but the bolt was known to be tight. A bolt that's left free keeps `whole`, and one
-// whose pass survives a second hit or a nudge keeps `rehit`.
-pub fn Car.record(edit self, bolt: Size, shape: Shape, whole: Rundown, rehit: AngleLimit) -> Shape {
+// whose pass survives a second hit or a nudge keeps `rehit`. The run has left it `depth` in.
+pub fn Car.record(
+  edit self,
+  bolt: Size,
+  shape: Shape,
+  whole: Rundown,
+  rehit: AngleLimit,
+  depth: AngleLimit,
+) -> Shape {
   require bolt < @bolts.size
 
   claim @id == old @id and @hold == old @hold and @bolts.size == old @bolts.size
@@ -127,13 +157,14 @@ pub fn Car.record(edit self, bolt: Size, shape: Shape, whole: Rundown, rehit: An
     @accepted() == old @accepted() - 1
   }
 
-  // A bad joint stays bad until it's loosened.
-  claim if (old @bolts)[bolt] is :failed(_) and shape is not :loosened {
+  // A bad joint stays bad until it's backed all the way out.
+  claim if (old @bolts)[bolt] is :failed(_) and (shape is not :loosened or depth > 0) {
     @bolts[bolt] is :failed(_)
   }
 
   was_tight = @bolts[bolt].is_tight()
-  @bolts[bolt] = bolt_after(@bolts[bolt], whole, rehit, shape)
+  @bolts[bolt] = bolt_after(@bolts[bolt], whole, rehit, depth == 0, shape)
+  @depths[bolt] = depth
   if was_tight and shape is :good { :already_tight } else { shape }
 }
 

@@ -1,6 +1,6 @@
 fn car_after(runs: [(Size, Shape)]) -> Car {
   var car = Car.new("A", 2)
-  for (bolt, shape) in runs { _ = car.record(bolt, shape, Rundown {}, 0) }
+  for (bolt, shape) in runs { _ = car.record(bolt, shape, Rundown {}, 0, 0) }
   car
 }
 
@@ -11,7 +11,7 @@ test "a car is complete when every bolt has passed" {
 
 test "two good curves on one bolt count once" {
   var car = car_after([(0, :good)])
-  expect car.record(0, :good, Rundown {}, 0) == :already_tight
+  expect car.record(0, :good, Rundown {}, 0, 0) == :already_tight
   expect car.bolts == [:passed(0), :waiting(Rundown {})] and not car.is_complete()
 }
 
@@ -30,7 +30,7 @@ test "loosening withdraws a pass, which can be earned again" {
   expect car_after([(0, :good), (1, :good), (0, :loosened), (0, :good)]).is_complete()
 }
 
-test "a bad joint keeps its fault until it's loosened" {
+test "a bad joint keeps its fault until it's backed out" {
   again = each(Shape.good, Shape.already_tight, Shape.overturned, Shape.unseated)
   expect car_after([(0, :crossed), (0, again)]).bolts[0] == :failed(:crossed)
   expect car_after([(0, :crossed), (0, :stripped)]).bolts[0] == :failed(:stripped)

@@ -38,6 +38,12 @@ test "each key does its work on the bolt that a person would expect" {
   expect bench.press("n").accepted() == 0
 }
 
+test "one loosening frees a failed bolt, however far in it is" {
+  var bench = Bench.new()
+  expect bench.press(each("x", "s", "thhh", "s" + "h".repeat(100))).bolts[0] is :failed(_)
+  expect bench.press("l").bolts[0] == :loose(Rundown {})
+}
+
 test "left alone, the demo finishes cars" {
   var bench = Bench.new()
   for _ in 0..3000 { bench.demo.advance(edit bench.app.station) }

@@ -3,7 +3,7 @@ import ./car { Bolt }
 import ./curve { Sample }
 import ./figures
 import ./kick
-import ./limits { Limits, TorqueLimit }
+import ./limits { AngleLimit, Limits, TorqueLimit }
 import ./rundown { Rundown }
 import ./shape
 import ./station { Run }
@@ -106,7 +106,9 @@ spec fn turned_by_hits(limits: Limits, runs: [Run]) -> Int {
 pub proof fn second_hits_never_add_up_beyond_the_limit(limits: Limits, runs: [Run], bolts: [Bolt]) {
   require bolts.size == runs.size + 1 and every bolt in bolts { bolt is :passed(_) }
   require every at in 0..runs.size {
-    station.is_outcome(limits, bolts[at], runs[at], bolts[at + 1])
+    any depth: AngleLimit {
+      station.is_outcome(limits, bolts[at], runs[at], bolts[at + 1], depth)
+    }
   }
 
   claim turned_by_hits(limits, runs) <= limits.rehit_angle.units

@@ -7,9 +7,9 @@ import ./fixtures {
 import ./limits { Angle, Degrees, NewtonMeters, Torque }
 import ./screens { app_after, outcome, screen, screen_after }
 
-const loosen: List<(Int, Int)> = [(0, 0), (-5, -36), (-60, -1), (-900, -1)]
+const loosen: List<(Int, Int)> = [(0, 0), (-5, -36), (-60, -1), (-1050, -1)]
 
-test "a bolt that dragged in an earlier pull is crossed, until it's loosened" {
+test "a bolt that dragged in an earlier pull is crossed, until it's backed out" {
   expect outcome(on_b1(dragging)) is (:unseated, :loose(_))
   lines = on_b1(dragging) + on_b1(finish(690))
   expect outcome(lines) == (:crossed, :failed(:crossed))

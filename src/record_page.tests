@@ -26,7 +26,7 @@ test "a record stays open and keeps its pick, while its car comes back and is wo
   var display = Display(crossed_car())
   _ = display.press("3\r")
   _ = display.add(good_runs("B1") + "car V1\n")
-  screen = display.add(on_b1(back(300))).text()
+  screen = display.add(on_b1(back(1050))).text()
   expect screen.contains("Run 2 of 3") and screen.contains("rundown 990°")
   expect screen.contains("·A4 ○B1 ·B2") and screen.contains("○B1 Loosened")
 

@@ -11,17 +11,17 @@ import ./screens { render }
 
 with Fs, Disk, FileInfo, FileControl = FakeDisk.new()
 
-table Work  | samples: Str                  | turn: Int {
-  tighten   | "0 1, 50 1, 100 8, 150 47"    | 100
-  finish    | "0 1, 50 8, 100 47"           | 50
-  free_pull | "0 1, 50 1"                   | 50
-  drag      | "0 1, 25 6, 50 1"             | 50
-  blip      | "0 0, 5 1"                    | 5
-  drag_blip | "0 0, 5 6, 15 6"              | 15
-  hit_again | "0 0, 5 47"                   | 0
-  loosen    | "0 0, -4 -40, -200 0"         | -200
-  back_off  | "0 0, -4 -1, -25 -1"          | -25
-  garble    | "0 1, 50 1, ?, 100 8, 150 47" | 0
+table Work  | samples: Str                  | turn: Int | last_angle: Int {
+  tighten   | "0 1, 50 1, 100 8, 150 47"    | 100       | 150
+  finish    | "0 1, 50 8, 100 47"           | 50        | 100
+  free_pull | "0 1, 50 1"                   | 50        | 50
+  drag      | "0 1, 25 6, 50 1"             | 50        | 50
+  blip      | "0 0, 5 1"                    | 5         | 5
+  drag_blip | "0 0, 5 6, 15 6"              | 15        | 15
+  hit_again | "0 0, 5 47"                   | 0         | 5
+  loosen    | "0 0, -4 -40, -200 0"         | -200      | -200
+  back_off  | "0 0, -4 -1, -25 -1"          | -25       | -25
+  garble    | "0 1, 50 1, ?, 100 8, 150 47" | 0         | 150
 }
 
 type CarId = v1 | v2 | v3
@@ -48,12 +48,25 @@ fn lines_of(step: Step) -> Text {
   }
 }
 
-data ModelBolt { mark: Char = '·', turned: Int = 0, drags: List<Int> = [], hits: Int = 0 }
+data ModelBolt {
+  mark: Char = '·',
+  turned: Int = 0,
+  drags: List<Int> = [],
+  hits: Int = 0,
+  depth: Int = 0,
+}
 
 // Each of its runs is noted as the mark that it left, and its bolt's name.
 data ModelCar { id: CarId, bolts: List<ModelBolt>, is_held: Bool = false, runs: List<Text> = [] }
 
 fn ModelBolt.after(self, work: Work) -> ModelBolt {
+  is_loosening = work is :loosen | :back_off
+  depth = if is_loosening and @mark == '✓' { 0 } else { (@depth + work.last_angle).clamp(0, 200) }
+  if is_loosening and @mark == '✗' and depth > 0 { return ModelBolt { ..self, depth } }
+  ModelBolt { ..@marked_by(work), depth }
+}
+
+fn ModelBolt.marked_by(self, work: Work) -> ModelBolt {
   (turned, failed) = (@turned + work.turn, ModelBolt { mark: '✗' })
   is_free = @mark is '·' | '○'
   var drags = copy @drags
@@ -113,12 +126,15 @@ fn take_step(edit cars: List<ModelCar>, step: Step) {
       cars[here].end_run(side, cars[here].bolts[Int(side)].after(work))
       if work is :garble { cars[here].is_held = true }
     }
-    :redo(side) => for mark in ['○', '✓'] { cars[here].end_run(side, ModelBolt { mark }) }
+    :redo(side) => for (mark, depth) in [('○', 0), ('✓', 150)] {
+      cars[here].end_run(side, ModelBolt { mark, depth })
+    }
     :redo_both => for side in Side.all { take_step(edit cars, :redo(side)) }
     :trouble(trouble) => {
       cars[here].is_held = true
       if trouble is :endless_run(side) {
-        for _ in 0..2 { cars[here].end_run(side, ModelBolt { mark: '✗' }) }
+        cut_off = ModelBolt { mark: '✗', depth: cars[here].bolts[Int(side)].depth }
+        for bolt in [cut_off, cut_off.after(:blip)] { cars[here].end_run(side, bolt) }
       }
     }
   }

@@ -120,6 +120,7 @@ spec fn keeps_holds(before: Station, after: Station) -> Bool {
 spec fn has_lost_curves(before: Car, after: Car) -> Bool {
   after.id == before.id
     and after.bolts == before.bolts
+    and after.depths == before.depths
     and after.hold == before.hold
     and after.runs.size == before.runs.size
     and every at in 0..before.runs.size {
@@ -171,12 +172,36 @@ spec fn Station.gathers(self, event: Event, after: Run?) -> Bool {
     }
 }
 
-// Says whether this run may take a bolt from one state to the other.
-pub spec fn is_outcome(limits: Limits, before: Bolt, run: Run, after: Bolt) -> Bool {
+// Says whether this run takes a bolt from one depth to the other.
+pub spec fn moves(
+  limits: Limits,
+  before: Bolt,
+  from: AngleLimit,
+  run: Run,
+  to: AngleLimit,
+) -> Bool {
+  first = run.samples.first() else return to == from
+  if before is :passed(_) and not run.is_damaged and shape.is_loosening(limits, run.samples) {
+    return to == 0
+  }
+
+  to
+    == min(max(from + run.samples[run.samples.size - 1].angle - first.angle, 0), limits.max_rundown)
+}
+
+// Says whether this run may take a bolt from one state to the other, as it leaves it `depth` in.
+pub spec fn is_outcome(
+  limits: Limits,
+  before: Bolt,
+  run: Run,
+  after: Bolt,
+  depth: AngleLimit,
+) -> Bool {
   if run.is_damaged { return after == :failed(:bad_data) }
 
   (earlier, counted) = (before.rundown(), kick.removed(limits, run.samples))
   if shape.is_loosening(limits, run.samples) {
+    if before is :failed(_) and depth > 0 { return after == before }
     if before.is_tight() { return after == :loose(Rundown {}) }
     if not rundown.ends_behind(run.samples) {
       if not shape.has_no_gap(limits, run.samples) { return after == :failed(:bad_data) }
@@ -296,7 +321,28 @@ fn Station.apply(edit self, event: Event) {
         before.bolts[run.bolt],
         run,
         after.bolts[run.bolt],
+        after.depths[run.bolt],
       )
+  }
+
+  // A run moves its own bolt in or out, even if it's cut off. Nothing else moves one.
+  claim if old @car is some(before) {
+    @known_car(before.id) is some(after) and every bolt in 0..before.bolts.size {
+      if old @run is some(run)
+          and run.bolt == bolt
+          and (event is :end or (old self).is_interrupted_by(event)) {
+        ended = Run { ..run, is_damaged: run.is_damaged or event is not :end }
+        moves(
+          @plan.bolts[bolt].limits,
+          before.bolts[bolt],
+          before.depths[bolt],
+          ended,
+          after.depths[bolt],
+        )
+      } else {
+        after.depths[bolt] == before.depths[bolt]
+      }
+    }
   }
 
   // The run that ended is the one that's shown, and it's called good only if it earned a pass.
@@ -443,6 +489,7 @@ fn Station.apply(edit self, event: Event) {
     after.accepted() == 0
       and after.hold is none
       and after.runs.is_empty()
+      and (every depth in after.depths { depth == 0 })
       and every bolt in after.bolts { bolt == :waiting(Rundown {}) }
   }
 
@@ -561,7 +608,11 @@ fn Station.finish_run(edit self, take run: Run) {
     else => 0
   }
 
-  if edit @car is some(current) { found = current.record(run.bolt, found, whole, rehit) }
+  if edit @car is some(current) {
+    depth = before.depth_after(limits, current.depths[run.bolt], found, run.samples)
+    found = current.record(run.bolt, found, whole, rehit, depth)
+  }
+
   @history.add(run.bolt, found, limits, counted)
 
   ended = JudgedRun {

@@ -1,4 +1,4 @@
-import ./fixtures { complete_car, crossed, good_a, good_runs, loosening, run_on, second_hit }
+import ./fixtures { back, complete_car, crossed, good_a, good_runs, loosening, run_on, second_hit }
 
 // This one reaches the A bolts' target.
 const second_hit_a: List<(Int, Int)> = [(0, 0), (5, 95)]
@@ -45,9 +45,9 @@ test "a car that leaves unfinished is listed until it comes back" {
   left = "car V1\n" + good_runs("A1") + run_on("A2", crossed) + complete_car("V2") + "car V3\n"
   expect after(left).unfinished_ids == ["V1"] and after(left).runs_by_bolt.is_empty()
 
-  back = after(left + "car V1\n")
-  expect back.current().bolts[..3] == [:passed(0), :failed(:crossed), :waiting(Rundown {})]
-  expect back.unfinished_ids == ["V3"]
+  returned = after(left + "car V1\n")
+  expect returned.current().bolts[..3] == [:passed(0), :failed(:crossed), :waiting(Rundown {})]
+  expect returned.unfinished_ids == ["V3"]
 }
 
 test "a garbled sample fails its bolt, and puts the car on hold" {
@@ -85,7 +85,7 @@ fn runs_of(car: Car) -> List<(Int, Shape, Bolt)> {
 
 test "a car keeps the runs of all its visits, and no others" {
   first_visit = good_runs("A3") + "car V1\n" + run_on("A2", crossed)
-  station = after(first_visit + "car V2\n{good_runs("A1")}car V1\n" + run_on("A2", loosening))
+  station = after(first_visit + "car V2\n{good_runs("A1")}car V1\n" + run_on("A2", back(400)))
   expect runs_of(station.current())
     == [(1, :crossed, :failed(:crossed)), (1, :loosened, :loose(Rundown {}))]
   expect runs_of(station.departed["V2"]) == [(0, :good, :passed(0))]
@@ -98,13 +98,14 @@ test "a run that's cut off belongs to the car that it began on" {
 }
 
 // The model below is written from the rules in NOTES.md. It has two cars with two bolts left each.
-type Work = tighten | cross | hit_again | loosen
+type Work = tighten | cross | hit_again | loosen | back_out
 data Step { is_second_car: Bool, is_second_bolt: Bool, work: Work }
 
 test "the station agrees with a plain account of the bolts" (steps: List<Step>) {
   rest = good_runs("A3 A4 B1 B2 B3 B4")
   var station = after("car V1\n{rest}car V2\n{rest}")
   var tight = Set<(Str, Str)>(), passes = Set<(Str, Str)>(), hits = Map<(Str, Str), Int>()
+  var depths = Map<(Str, Str), Int>()
   for step in steps {
     id: Str = if step.is_second_car { "V2" } else { "V1" }
     bolt: Str = if step.is_second_bolt { "A2" } else { "A1" }
@@ -113,15 +114,24 @@ test "the station agrees with a plain account of the bolts" (steps: List<Step>) 
       :cross => crossed
       :hit_again => second_hit_a
       :loosen => loosening
+      :back_out => back(1800)
     }
 
     for line in "car {id}\n{run_on(bolt, corners)}".lines() { station.read_line(line) }
 
+    is_loosened = step.work is :loosen | :back_out
+    edit depth = depths.get_or_insert((id, bolt), 0)
+    depth = (depth + corners[corners.size - 1].0).clamp(0, 1800)
+    if is_loosened and passes.has((id, bolt)) { depth = 0 }
+
     if step.work is :tighten and not tight.has((id, bolt)) { passes.add((id, bolt)) }
     if step.work is :hit_again { hits.increment((id, bolt)) }
-    if step.work is :cross | :loosen or hits.get((id, bolt)) == 4 { passes.swap_remove((id, bolt)) }
-    if step.work is :loosen { hits[(id, bolt)] = 0 }
-    if step.work is :loosen { tight.swap_remove((id, bolt)) } else { tight.add((id, bolt)) }
+    if step.work is :cross or is_loosened or hits.get((id, bolt)) == 4 {
+      passes.swap_remove((id, bolt))
+    }
+
+    if is_loosened { hits[(id, bolt)] = 0 } else { tight.add((id, bolt)) }
+    if is_loosened and depth == 0 { tight.swap_remove((id, bolt)) }
 
     expected = 6 + passes.count(pass => pass.0 == id)
     expect station.current().accepted() == expected and station.is_complete() == (expected == 8)

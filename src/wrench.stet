@@ -59,10 +59,11 @@ fn corners(work: Work, limits: Limits, edit rng: Rng) -> List<Corner> {
       Corner { angle: seat + rise * 2.4, torque: peak * 0.25, noise: drag },
     ]
     :hit_again => [Corner { angle: 6, torque: peak }]
+    // No bolt is further in than max_rundown.
     :loosen => [
       Corner { angle: -6, torque: -peak * 0.8 },
       Corner { angle: -rise, torque: -drag },
-      Corner { angle: -seat, torque: -drag / 2.0 },
+      Corner { angle: -F64(limits.max_rundown), torque: -drag / 2.0 },
     ]
   }
 }

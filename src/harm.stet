@@ -119,6 +119,47 @@ pub proof fn second_hits_never_add_up_beyond_the_limit(limits: Limits, runs: [Ru
   }
 }
 
+// Returns how far these runs turned their bolt forward in all, in hundredths of a degree.
+spec fn net_turn_of(runs: [Run]) -> Int {
+  last = runs.last() else return 0
+  net_turn_of(runs[..runs.size - 1])
+    + if last.samples.size > 0 { curve.net_turn(last.samples).units } else { 0 }
+}
+
+// A bolt had failed before each of these runs. If the last one ends that, the bolt is only loose,
+// and has been turned back by as far as it was in. That count can start partway, because a stripped
+// bolt spins without going further in. Station.apply proves each step.
+pub proof fn a_failed_bolt_is_freed_only_by_backing_out(
+  limits: Limits,
+  runs: [Run],
+  bolts: [Bolt],
+  depths: [AngleLimit],
+) {
+  require bolts.size == runs.size + 1 and depths.size == bolts.size
+  require depths[0] <= limits.max_rundown and bolts[0] is :failed(_)
+  require every at in 0..runs.size {
+    bolts[at] is :failed(_)
+      and station.moves(limits, bolts[at], depths[at], runs[at], depths[at + 1])
+      and station.is_outcome(limits, bolts[at], runs[at], bolts[at + 1], depths[at + 1])
+  }
+
+  claim bolts[runs.size] is :failed(_)
+    or (bolts[runs.size] == :loose(Rundown {}) and depths[runs.size] == 0)
+  claim any from in 0..=runs.size {
+    depths[0].units + net_turn_of(runs) - net_turn_of(runs[..from]) <= depths[runs.size].units
+  }
+
+  if runs.size > 0 {
+    last = runs.size - 1
+    a_failed_bolt_is_freed_only_by_backing_out(
+      limits,
+      runs[..last],
+      bolts[..runs.size],
+      depths[..runs.size],
+    )
+  }
+}
+
 // The repair bay is never sent a failed tightening with no reason, or a good one with a fault. The
 // one fault that breaks none of these limits is slipping back inside `rehit_angle`.
 pub proof fn the_verdict_and_the_broken_limits_agree(

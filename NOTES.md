@@ -90,7 +90,8 @@ Each says what the station does today.
 - Every run on a bolt adds its last angle less its first to how far it's in, which stays between 0
   and `max_rundown`. That includes Bad data, and lasts if the car leaves and comes back.
 - Only a Loosened run that leaves this at 0 frees a failed bolt, and starts its rundown afresh. A
-  shorter one is still called Loosened, but the bolt keeps its fault.
+  shorter one is still called Loosened, but the bolt keeps its fault, and the line under that name
+  says how many degrees are left. The rework list gives them for each failed bolt that's in at all.
 - Loosening a passed bolt frees it at once, starts its rundown afresh, and sets how far it's in to 0.
 - The demo's loosening backs a bolt all the way out.
 - A last pull that seats beyond `rehit_angle`, and slips back inside it with `seat_torque`, is

@@ -44,6 +44,18 @@ test "any loosening frees a passed bolt, which then counts as all the way out" {
   expect answer(freed + crossed() + on_b1(back(200))) == "○B1 Loosened"
 }
 
+test "the screen says how many degrees are left, under the verdict and in the rework list" {
+  (loosening, left) = each(
+    (on_b1(back(3)), "197°"),
+    (on_b1(back(100)), "100°"),
+    (on_b1(back(200)).replace("-200.00", "-199.99"), "0.01°"),
+  )
+  expect screen(crossed() + loosening).contains("│{left} left to loosen. It's still failed.")
+  later = each("", run_on("B2", finish(990)), "car V2\ncar V1\n")
+  expect screen(crossed() + loosening + later).contains("Left to loosen: B1 {left}")
+  expect not screen(crossed() + loosening + on_b1(back(200))).contains("to loosen")
+}
+
 type Reach = Int where -1500 <= it <= 1500
 type Seat = Int where 41 <= it <= 1500
 type Slack = Int where -3 <= it <= 3

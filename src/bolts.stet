@@ -5,6 +5,7 @@ import ./app { App }
 import ./car { Bolt, untouched }
 import ./plan { Plan }
 import ./station { Station }
+import ./words
 
 // Each state has its own mark, so that the diagram can be read without color.
 data Look { mark: Str, style: Style }
@@ -118,16 +119,21 @@ fn draw_diagram(edit frame: Frame, app: App) {
 // Bolts that simply haven't been reached aren't rework, so they come last, on one line.
 fn rework_list(app: App) {
   car = app.station.car else return
-  var waiting = List<Text>()
+  var waiting = List<Text>(), to_loosen = List<Text>()
   for at, bolt in car.bolts {
     name = app.station.plan.bolts[at].name
     if bolt is :waiting(_) { waiting.push(name) }
+    if bolt is :failed(_) and car.depths[at] > 0 {
+      to_loosen.push("{name} {words.degrees(car.depths[at])}")
+    }
+
     if bolt.needs_rework() and problem(bolt) is some(label) {
       ui.label("{name} {label}", style: Style { color: look(bolt).style.background, bold: true })
     }
   }
 
   if car.bolts.any(bolt => bolt is :failed(_)) { ui.text("Loosen, fix, redo each ✗") }
+  if not to_loosen.is_empty() { ui.text("Left to loosen: {to_loosen.join(", ")}") }
   if not waiting.is_empty() {
     ui.text("To do: {waiting.join(" ")}", style: Style { dim: true })
   }

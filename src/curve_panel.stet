@@ -8,6 +8,7 @@ import ./plan { PlannedBolt }
 import ./plot
 import ./rundown { Rundown }
 import ./shape { Shape }
+import ./words
 
 table shape_color(found: Shape) -> Color {
   :good => :green
@@ -33,7 +34,7 @@ pub fn show_judged(bolt: PlannedBolt, run: JudgedRun, whose: Str = "") {
   style = style_of(run)
   bolt_panel(bolt, whose, () => {
     ui.label(run.heading(), style: style)
-    ui.label(run.shape.meaning)
+    ui.label(meaning_of(run))
     if run.figures?.breaches() is some(breaches) { ui.text("It {breaches}", style: style) }
     draw_curve(bolt.limits, run)
   })
@@ -45,6 +46,14 @@ pub fn show_recorded(bolt: PlannedBolt, run: JudgedRun) {
     ui.label(run.heading(), style: style_of(run))
     draw_curve(bolt.limits, run)
   })
+}
+
+fn meaning_of(run: JudgedRun) -> Text {
+  if run.shape is :loosened and run.outcome is :failed(_) {
+    return "{words.degrees(run.depth)} left to loosen. It's still failed."
+  }
+
+  run.shape.meaning
 }
 
 fn style_of(run: JudgedRun) -> Style { Style { color: shape_color(run.shape), bold: true } }

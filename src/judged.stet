@@ -5,15 +5,16 @@ import ./car { Bolt }
 import ./curve { Sample }
 import ./figures { Figures }
 import ./kick
-import ./limits { Limits, Torque }
+import ./limits { AngleLimit, Limits, Torque }
 import ./rundown { Rundown }
 import ./shape { Shape }
 
 pub data JudgedRun {
   // This is a position in the plan.
   bolt: Size,
-  // The state that it left that bolt in.
+  // The state that it left that bolt in, and how far in.
   outcome: Bolt,
+  depth: AngleLimit,
   shape: Shape,
   peak: Torque?,
   figures: Figures?,

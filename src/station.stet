@@ -439,6 +439,7 @@ fn Station.apply(edit self, event: Event) {
           and after.runs == before.runs + [ended]
           and ended.bolt == run.bolt
           and ended.outcome == after.bolts[run.bolt]
+          and ended.depth == after.depths[run.bolt]
           and ended.samples == run.samples
           and (event is :end or ended.shape is :bad_data)
       } else {
@@ -608,6 +609,7 @@ fn Station.finish_run(edit self, take run: Run) {
     else => 0
   }
 
+  var depth: AngleLimit = 0
   if edit @car is some(current) {
     depth = before.depth_after(limits, current.depths[run.bolt], found, run.samples)
     found = current.record(run.bolt, found, whole, rehit, depth)
@@ -618,6 +620,7 @@ fn Station.finish_run(edit self, take run: Run) {
   ended = JudgedRun {
     bolt: run.bolt,
     outcome: @bolt_at(run.bolt),
+    depth,
     shape: found,
     peak: judged.peak_of(limits, found, run.samples),
     figures: if found is :bad_data { none } else { figures.measure(limits, earlier, counted) },

@@ -1,5 +1,6 @@
 // A canvas cuts text off without a sign, and part of a name or a number reads as another one.
 import extra/tui { Frame, Style }
+import ./limits { Degrees }
 
 // Writes a line of text, or as much of it as fits before the frame's right edge.
 pub fn put(edit frame: Frame, column: Int, row: Int, text: Str, style: Style) {
@@ -23,3 +24,6 @@ expect fit("redo B1 B12", 11) == "redo B1 B12"
 expect fit("redo B1 B12", each(9, 10)) == "redo B1 …"
 expect fit("feeds/line-4.txt: denied", 8) == "feeds/l…"
 expect fit("redo", each(0, -5)) == ""
+
+// This isn't rounded, since a bolt with a hundredth of a degree to go isn't out yet.
+pub fn degrees(angle: Degrees) -> Text { "{angle.text().without_trailing_zeros()}°" }

@@ -173,6 +173,25 @@ test "a bolt that's tight all through the kick doesn't pass, though it seats bey
     == "✗B1 Tightened twice, peak 48.00 Nm, rundown 990.00, rise 60.00"
 }
 
+fn hard_hit(torque: Int) -> Text { on_b1([(0, 0), (1, torque), (4, torque)]) }
+
+test "a second hit that reaches the target before start_angle is caught" {
+  expect answer(passed() + hard_hit(200)) == "✗B1 Tightened twice, peak 200.00 Nm"
+  expect answer(passed() + on_b1([(0, 0), (3, 46), (5, 0)])) == "✓B1 Already tight, peak 46.00 Nm"
+}
+
+test "such a hit on an untouched bolt fails it, and is counted in the trends" {
+  expect answer(hard_hit(46)) == "✗B1 Already tight, peak 46.00 Nm"
+  trends = app_with("5", hard_hit(46)).station.history.trends()
+  expect trends.map(trend => (trend.pattern, trend.ages)) == [(:fault(:already_tight), [0])]
+}
+
+test "a kick stays under the target" {
+  lines = on_b1(kick(45) + home(990))
+  expect answer(lines.replace("\n2.00 45.00", "\n2.00 44.99")) == good
+  expect answer(lines) == "✗B1 Stripped thread, peak 48.00 Nm"
+}
+
 type StartAngle = Int where 1 <= it <= 15
 type Jolt = Int where 0 <= it <= 60
 type Drag = Int where 0 <= it <= 5

@@ -199,6 +199,26 @@ pub proof fn no_torque_is_ignored_after_start_angle(
   claim kick.removed_from_pull(limits, earlier, samples)[at] == samples[at]
 }
 
+// A motor's kick can't tighten a bolt, so torque like this always counts. If it comes before
+// `start_angle`, all of that run's torque does.
+pub proof fn torque_at_the_target_is_never_ignored(
+  limits: Limits,
+  earlier: Rundown,
+  samples: [Sample],
+  at: Size,
+) {
+  require at < samples.size and samples[at].torque >= limits.target_torque
+
+  claim kick.size(limits, samples) <= at and kick.removed(limits, samples)[at] == samples[at]
+  claim kick.removed_from_pull(limits, earlier, samples)[at] == samples[at]
+  claim if every i in 0..=at { samples[i].angle - samples[0].angle < limits.start_angle } {
+    kick.size(limits, samples) == 0
+      and kick.removed(limits, samples) == samples
+      and kick.removed_from_pull(limits, earlier, samples) == samples
+      and not kick.runs_into_seat(limits, samples)
+  }
+}
+
 // Taking the kick out can't disguise a loosening, or make one up.
 pub proof fn the_kick_never_hides_a_loosening(limits: Limits, earlier: Rundown, samples: [Sample]) {
   require samples.size > 0

@@ -9,8 +9,6 @@ Each says what the station does today.
   So a tap of the trigger that's let go at the top of its kick can send a sound bolt for rework. A
   nudge whose torque is back within `max_drag` at its furthest angle is taken for a kick, though it
   may have dragged and then coasted.
-- **Should a kick have a greatest torque?** The ticket gives none, so even torque above `max_torque`
-  is ignored there, and a short second hit that has it doesn't cost a pass by itself.
 
 ## Rules that must always hold
 1. Reaching the target torque is never enough. A bolt passes only if it ran down freely, seated, and
@@ -31,11 +29,14 @@ Each says what the station does today.
     none from another car.
 12. No list, record or report calls a car complete unless the station does.
 13. A failed bolt never passes until it has been backed all the way out.
+14. Torque that reaches `target_torque` is never ignored as a kick.
 
 ## The kick
 - In a forward run, the samples before the first that's `start_angle` or more beyond the run's first
   are the kick. Its torque doesn't seat the bolt, isn't drag and isn't the peak, here or in any other
   rule. Its angle counts, and the plot draws it. Each pull has a kick of its own.
+- A run whose torque reaches `target_torque` in those samples has no kick. It's judged, recorded and
+  counted in the trends just as with no `start_angle`.
 - No torque is ignored once the wrench has turned `start_angle`, even if it springs back. With no
   `start_angle`, none is ignored at all.
 - Whether a run goes backward, or has a gap, depends on all its samples. One that goes backward has

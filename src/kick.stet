@@ -12,15 +12,21 @@ spec fn is_before(samples: [Sample], angle: Degrees, at: Int) -> Bool {
 }
 
 pub spec fn is_kick(limits: Limits, samples: [Sample], at: Int) -> Bool {
-  is_before(samples, limits.start_angle, at) and not shape.goes_backward(limits, samples)
+  is_before(samples, limits.start_angle, at)
+    and not shape.goes_backward(limits, samples)
+    and every i in 0..samples.size {
+      if is_before(samples, limits.start_angle, i) { samples[i].torque < limits.target_torque }
+    }
 }
 
-// Returns how many of a run's samples are the kick.
+// Returns how many of a run's samples are the kick. A start that reaches the target is a hit on a
+// tight bolt, and not a kick.
 pub fn size(limits: Limits, samples: [Sample]) -> Size {
   claim result <= samples.size
   claim every at in 0..samples.size { (at < result) == is_kick(limits, samples, at) }
 
   count = count_before(samples, limits.start_angle)
+  if samples[..count].any(sample => sample.torque >= limits.target_torque) { return 0 }
   if count > 0 and shape.pulls_backward(limits, samples) { 0 } else { count }
 }
 

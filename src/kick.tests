@@ -27,7 +27,7 @@ fn screen(lines: Str, keys: Str = "") -> Text {
 
 test "a kick doesn't seat the bolt, drag or set the peak, wherever the angles start" {
   offset = each(0, 12345, -12345)
-  corners = (kick(each(6, 9, 60)) + home(990)).map(((angle, torque)) => (angle + offset, torque))
+  corners = (kick(each(6, 9, 44)) + home(990)).map(((angle, torque)) => (angle + offset, torque))
   expect answer(on_b1(corners), each("5", "15")) == good
 }
 
@@ -138,12 +138,9 @@ test "a kick isn't drag if it settles to max_drag, or doesn't turn the bolt" {
 fn passed() -> Text { on_b1(kick(9) + home(990)) }
 
 test "second hits that hide in the kick still add up" {
-  // Each turns 5 degrees. It's let go at the top, or coasts, or reaches the target and runs on.
-  corners: List<(Int, Int)> = each(
-    [(0, 0), (1, 46), (5, 46)],
-    [(0, 0), (1, 8), (3, 8), (4, 0), (5, 0)],
-    [(0, 0), (1, 45), (2, 0), (5, 0)],
-  )
+  // Each turns 5 degrees. It's let go at the top, or coasts.
+  corners: List<(Int, Int)> =
+    each([(0, 0), (1, 44), (5, 44)], [(0, 0), (1, 8), (3, 8), (4, 0), (5, 0)])
   hit = on_b1(corners)
   for count in 1..=3 {
     expect answer(passed() + hit.repeat(count), "15") == "✓B1 Barely turned"
@@ -163,7 +160,8 @@ test "a kick that settles neither adds to a passed bolt's second hits nor clears
   hit = on_b1([(0, 0), (1, 46), (15, 46)])
   free = each(on_b1(kick(9) + [(5, 1)]), on_b1([(0, 0), (1, 44), (2, 1), (15, 1)]), passed())
   expect answer(passed() + hit + free.repeat(5)).starts_with("✓B1")
-  expect answer(passed() + hit + free + on_b1([(0, 0), (1, 46)])) == "✗B1 Tightened twice"
+  expect answer(passed() + hit + free + on_b1([(0, 0), (1, 46)]))
+    == "✗B1 Tightened twice, peak 46.00 Nm"
 }
 
 test "a bolt that's tight all through the kick doesn't pass, though it seats beyond rehit_angle" {
@@ -186,6 +184,12 @@ test "such a hit on an untouched bolt fails it, and is counted in the trends" {
   expect trends.map(trend => (trend.pattern, trend.ages)) == [(:fault(:already_tight), [0])]
 }
 
+test "such hits are judged, and add up, just as with no start_angle" {
+  hit = on_b1(each([(0, 0), (1, 46), (5, 46)], [(0, 0), (1, 45), (2, 0), (5, 0)]))
+  lines = on_b1(finish(990)) + hit.repeat(each(1..=4))
+  expect answer(lines, "15") == answer(lines, "0")
+}
+
 test "a kick stays under the target" {
   lines = on_b1(kick(45) + home(990))
   expect answer(lines.replace("\n2.00 45.00", "\n2.00 44.99")) == good
@@ -206,6 +210,7 @@ fn lines_of(pull: Pull, start_angle: Size, jolts: [Jolt]) -> Text {
   on_b1(start + [(Int(start_angle), Int(pull.drag))] + rest)
 }
 
+// A start that reaches the target isn't a kick, so that pull keeps its jolts.
 test "pulls with any kicks get the answers that they would with no kick and no start_angle" (
   start_angle: StartAngle,
   pulls: Pulls,
@@ -213,7 +218,8 @@ test "pulls with any kicks get the answers that they would with no kick and no s
   var kicked = "", smooth = ""
   for pull in pulls {
     kicked += lines_of(pull, start_angle, pull.jolts)
-    smooth += lines_of(pull, start_angle, [])
+    is_hit = pull.jolts.first_items(start_angle).any(jolt => jolt >= 45)
+    smooth += lines_of(pull, start_angle, if is_hit { pull.jolts[..] } else { [] })
     expect answer(kicked, "{start_angle}") == answer(smooth, "0")
   }
 }

@@ -146,12 +146,12 @@ expect_screen("one huge line", ["car V\n", "x " * 10_000_000, "\n"], b"HOLD")
 write_plan(dict(LIMITS, start_angle=15))
 expect_screen(
     "a kick of a million samples",
-    ["car V\nrun B0\n0 0\n", "0 60\n" * 1_000_000, samples, "end\n"],
+    ["car V\nrun B0\n0 0\n", "0 44\n" * 1_000_000, samples, "end\n"],
     b"IN PROGRESS   Car V   1 of 8",
     then=[(b"1", "rundown 600°".encode())],
 )
 expect_screen(
     "second hits of a hundredth of a degree, each inside the kick",
-    ["car V\n", runs, *["run B0\n0 0\n0.01 47\nend\n"] * 1501],
+    ["car V\n", runs, *["run B0\n0 0\n0.01 44\nend\n"] * 1501],
     b"B0 Tightened twice",
 )

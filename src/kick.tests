@@ -149,6 +149,12 @@ test "second hits that hide in the kick still add up" {
   expect answer(passed() + hit.repeat(4), "15") == "✗B1 Tightened twice"
 }
 
+test "second hits add up though they stay under the target, and then coast" {
+  hit = sparse_run_on("B1", "0 0, 1 44, 2 44, 2.5 0, 3 0, 4 0, 4.5 0")
+  expect answer(passed() + hit.repeat(3)) == "✓B1 Barely turned"
+  expect answer(passed() + hit.repeat(4)) == "✗B1 Tightened twice"
+}
+
 test "hidden second hits and plain ones have one total" {
   (hidden, plain) = (on_b1([(0, 0), (1, 40), (3, 44), (5, 0)]), on_b1([(0, 0), (1, 46), (10, 46)]))
   expect answer(passed() + hidden + plain) == "✓B1 Already tight, peak 46.00 Nm"

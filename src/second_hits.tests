@@ -1,7 +1,7 @@
 // Second hits on a bolt that has passed. These tests go from the feed to the screen.
-import ./fixtures { back, finish, on_b1, stop }
+import ./fixtures { back, finish, good_runs, on_b1, stop, the_rest }
 import ./limits { AngleLimit }
-import ./screens { outcome, screen }
+import ./screens { answer, outcome, screen }
 import ./shape { Shape }
 
 fn hit(angle: Int) -> Text { on_b1([(0, 0), (1, 46), (angle, 46)]) }
@@ -24,6 +24,19 @@ test "a blip or a whole good curve neither adds to the second hits nor clears th
   lines = passed() + hit(15) + on_b1(stop(15)) + passed()
   expect_pass_kept(lines)
   expect outcome(lines + hit(1)).0 == :overturned
+}
+
+test "runs that barely turn a passed bolt add up, whatever their torque" {
+  nudged = passed() + on_b1(stop(15))
+  expect answer(nudged) == "✓B1 Barely turned, peak 1.00 Nm"
+  expect answer(nudged + on_b1([(0, 0), (1, 1)])) == "✗B1 Tightened twice, peak 1.00 Nm"
+  expect screen(the_rest() + passed() + on_b1(stop(15)).repeat(100)).contains("REWORK")
+}
+
+test "a whole good curve fails a passed bolt, so a missed scan doesn't leave the banner green" {
+  expect answer(passed() + passed())
+    == "✗B1 Tightened twice, peak 48.00 Nm, rundown 990.00, rise 60.00"
+  expect screen(the_rest() + passed() + good_runs("A1")).contains("REWORK")
 }
 
 test "a second hit that rises beyond the play has to reach the target" {

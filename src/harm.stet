@@ -81,29 +81,19 @@ pub proof fn coasting_never_counts_as_rise(limits: Limits, rise: [Sample], peak:
   }
 }
 
-// Says whether a run met a tight bolt at once. Torque in the kick shows that only if the run was
-// short, and either reached the target or was still that tight when it was let go.
-spec fn is_hit(limits: Limits, samples: [Sample]) -> Bool {
-  any at in 0..samples.size {
-    samples[at].torque >= limits.seat_torque
-      and samples[at].angle - samples[0].angle <= limits.rehit_angle
-      and if kick.is_kick(limits, samples, at) {
-        shape.stays_within(samples, limits.rehit_angle)
-          and (samples[at].torque >= limits.target_torque
-            or every other in samples { other.angle - samples[at].angle <= limits.play })
-      }
-  }
-}
-
-// Returns how far the second hits among these runs turned their bolt, in hundredths of a degree.
-spec fn turned_by_hits(limits: Limits, runs: [Run]) -> Int {
+// Adds up how far each of these runs got beyond its start, in hundredths of a degree.
+spec fn total_turn(runs: [Run]) -> Int {
   last = runs.last() else return 0
-  turned_by_hits(limits, runs[..runs.size - 1])
-    + if is_hit(limits, last.samples) { curve.turn(last.samples).units } else { 0 }
+  total_turn(runs[..runs.size - 1])
+    + if last.samples.size > 0 { curve.turn(last.samples).units } else { 0 }
 }
 
 // A bolt had a pass before each of these runs, and after the last. Station.apply proves each step.
-pub proof fn second_hits_never_add_up_beyond_the_limit(limits: Limits, runs: [Run], bolts: [Bolt]) {
+pub proof fn a_passed_bolt_never_turns_beyond_the_limit(
+  limits: Limits,
+  runs: [Run],
+  bolts: [Bolt],
+) {
   require bolts.size == runs.size + 1 and every bolt in bolts { bolt is :passed(_) }
   require every at in 0..runs.size {
     any depth: AngleLimit {
@@ -111,11 +101,11 @@ pub proof fn second_hits_never_add_up_beyond_the_limit(limits: Limits, runs: [Ru
     }
   }
 
-  claim turned_by_hits(limits, runs) <= limits.rehit_angle.units
-  claim bolts[runs.size] is :passed(total) and turned_by_hits(limits, runs) <= total.units
+  claim total_turn(runs) <= limits.rehit_angle.units
+  claim bolts[runs.size] is :passed(total) and total_turn(runs) <= total.units
 
   if runs.size > 0 {
-    second_hits_never_add_up_beyond_the_limit(limits, runs[..runs.size - 1], bolts[..runs.size])
+    a_passed_bolt_never_turns_beyond_the_limit(limits, runs[..runs.size - 1], bolts[..runs.size])
   }
 }
 

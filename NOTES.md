@@ -1,14 +1,7 @@
 # Notes
 
 ## Open questions
-Each says what the station does today.
-
-- **May a kick hide a second hit, or a nudge's drag?** By the ticket alone, any number of runs that
-  each stop short of `start_angle` could force a passed bolt round, or drive a dragging one home,
-  unseen. We keep rules 2, 7, 9 and 10 instead, in the three ways that are listed under "The kick".
-  So a tap of the trigger that's let go at the top of its kick can send a sound bolt for rework. A
-  nudge whose torque is back within `max_drag` at its furthest angle is taken for a kick, though it
-  may have dragged and then coasted.
+There are none.
 
 ## Rules that must always hold
 1. Reaching the target torque is never enough. A bolt passes only if it ran down freely, seated, and
@@ -20,11 +13,13 @@ Each says what the station does today.
 6. Lost or garbled data never earns a pass, and the screen doesn't say that a car is complete while
    the station can't tell.
 7. Letting go of the trigger never earns a pass for a bolt that dragged, or ran down too little or
-   too far, over its whole rundown.
+   too far, over its whole rundown. The limit is drag that's gone by `start_angle`, or before a
+   nudge stops, which can't be told from a kick.
 8. Coasting after the torque has dropped never counts as rise.
-9. No bolt keeps its pass once second hits have turned it more than `rehit_angle` in all.
+9. No bolt keeps its pass once forward runs have turned it more than `rehit_angle` in all.
 10. Nudging or backing off a loose bolt never hides drag that wasn't backed over, or a rundown
-    that's too short or too long, apart from the two limits on small movements in README.md.
+    that's too short or too long, apart from the two limits on small movements in README.md, and
+    drag that's gone by `start_angle`, or before a nudge stops, which can't be told from a kick.
 11. A car's record has every run made on that car, once, in order and as it was judged then, and
     none from another car.
 12. No list, record or report calls a car complete unless the station does.
@@ -42,12 +37,9 @@ Each says what the station does today.
 - Whether a run goes backward, or has a gap, depends on all its samples. One that goes backward has
   no kick.
 - A forward run that never turns `start_angle` is all kick, so it's Barely turned, and has no peak.
-- For rule 9, a Barely turned run on a passed bolt adds to its second hits if its kick reaches
-  `target_torque`, or has `seat_torque` within `play` of the run's furthest angle. It's Tightened
-  twice if that takes the total beyond `rehit_angle`.
 - For rules 7 and 10, a nudge that's all kick, and is still above `max_drag` at the furthest angle
   that it turns to, hasn't settled. Its torque counts as drag, apart from the first `start_angle` of
-  the whole rundown.
+  the whole rundown. So a tap of the trigger can send a sound bolt for rework.
 - For rule 2, a last pull that has `seat_torque` both at the end of its kick and in the next sample
   is Tightened twice where it would have been Good.
 
@@ -61,10 +53,11 @@ Each says what the station does today.
 - A second hit costs a good bolt its pass if it passes the torque limit, shows a fault, or takes the
   total of its second hits beyond `rehit_angle`, which is Tightened twice. Each adds its furthest
   angle less its first. The total lasts until the bolt is loosened, even if the car leaves and comes
-  back. Whole good curves add nothing to it, and nor do Barely turned runs, unless the kick hid a hit.
+  back. Barely turned runs and whole good curves add to it too, whatever their torque, so a whole
+  good curve always fails a passed bolt.
 - Otherwise, a second hit on a passed bolt is Under torque, and fails it, if its rise is longer than
   `play` and it never reaches `target_torque`.
-- A good curve on a bolt that's already tight is reported as a second hit, and changes nothing.
+- A good curve on a failed bolt is Already tight, and the bolt keeps its fault.
 - A second hit on a bolt that has no pass fails it, since nobody saw how it was tightened.
 - A bolt that shows Not seated is just loose, and can be run again without loosening. If it had a pass,
   it fails instead.
@@ -102,8 +95,7 @@ Each says what the station does today.
 - The rundown figure under the plot is the whole, but earlier pulls aren't drawn.
 - A forward run that turns no further than `rehit_angle` and never seats is Barely turned. On a loose
   or untouched bolt it's a pull, whose angle and drag count, but it leaves the bolt's mark as it was.
-  On a passed or failed bolt it changes nothing, unless its kick hid a second hit. The trends leave
-  it out.
+  A failed bolt keeps its fault. The trends leave it out.
 - A run goes backward exactly when it turns back by more than `play` from an angle that it had
   reached, or pulls backward with `seat_torque`, or ends behind its start and has `seat_torque` in
   either direction somewhere behind its start. If it went forward by more than `rehit_angle` too, it

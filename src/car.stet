@@ -13,7 +13,7 @@ pub type Bolt =
   | waiting(Rundown)
   // It has been worked on, and is free to be tightened. The next run carries on from this rundown.
   | loose(Rundown)
-  // Second hits have turned it this far in all, since it passed.
+  // Later runs, which are its second hits, have turned it this far in all.
   | passed(AngleLimit)
   // It has to be backed all the way out before it can pass.
   | failed(Shape)
@@ -44,7 +44,6 @@ pub fn Bolt.judge(self, limits: Limits, samples: [Sample]) -> Shape {
       and result is :overturned | :under_torque)
     or (self is :passed(_)
       and shape.is_blip(limits, @rundown(), kick.removed(limits, samples))
-      and kick.hides_hit(limits, samples)
       and result is :overturned)
     or (shape.earns_pass(limits, @rundown(), kick.removed(limits, samples))
       and kick.runs_into_seat(limits, samples)
@@ -58,7 +57,7 @@ pub fn Bolt.judge(self, limits: Limits, samples: [Sample]) -> Shape {
     return shape.judge_hit_on_pass(limits, rehit, counted)
   }
 
-  if found is :idle and self is :passed(rehit) and kick.hides_hit(limits, samples) {
+  if found is :idle and self is :passed(rehit) {
     if rehit + curve.turn(samples) > limits.rehit_angle { return :overturned }
   }
 
@@ -94,10 +93,9 @@ table bolt_after(
   :waiting(_)              | _ | _ | _     | :idle                   => :waiting(whole)
   :waiting(_) or :loose(_) | _ | _ | _     | :idle or :unseated      => :loose(whole)
   :waiting(_) or :loose(_) | _ | _ | _     | :good                   => :passed(0)
-  :passed(_)               | _ | _ | _     | :good                   => bolt
   :passed(_)               | _ | _ | _     | :idle or :already_tight => :passed(rehit)
   // Hitting a bad joint again mustn't hide what was wrong with it.
-  :failed(_)               | _ | _ | _     | :idle or :good or :already_tight or :overturned or :unseated => bolt
+  :failed(_)               | _ | _ | _     | :idle or :already_tight or :overturned or :unseated => bolt
   _                        | _ | _ | _     | _                       => :failed(shape)
 }
 
@@ -152,7 +150,7 @@ pub fn Car.record(
   }
 
   // A pass survives nothing but a harmless run.
-  claim if @bolts[bolt] is :passed(_) { shape is :good | :idle | :already_tight }
+  claim if @bolts[bolt] is :passed(_) { result is :good | :idle | :already_tight }
   claim if shape is :loosened and (old @bolts)[bolt] is :passed(_) {
     @accepted() == old @accepted() - 1
   }
@@ -162,10 +160,16 @@ pub fn Car.record(
     @bolts[bolt] is :failed(_)
   }
 
-  was_tight = @bolts[bolt].is_tight()
-  @bolts[bolt] = bolt_after(@bolts[bolt], whole, rehit, depth == 0, shape)
+  // A whole good curve turns further than `rehit_angle`, since `min_rundown` is beyond that.
+  reported: Shape = match (@bolts[bolt], shape) {
+    (:passed(_), :good) => :overturned
+    (:failed(_), :good) => :already_tight
+    else => shape
+  }
+
+  @bolts[bolt] = bolt_after(@bolts[bolt], whole, rehit, depth == 0, reported)
   @depths[bolt] = depth
-  if was_tight and shape is :good { :already_tight } else { shape }
+  reported
 }
 
 pub fn Car.keep_run(edit self, take run: JudgedRun) { @runs.push(run) }

@@ -9,10 +9,10 @@ test "a car is complete when every bolt has passed" {
   expect car_after([(1, :good), (0, :good)]).is_complete()
 }
 
-test "two good curves on one bolt count once" {
+test "a second good curve on one bolt doesn't count, and costs the first its pass" {
   var car = car_after([(0, :good)])
-  expect car.record(0, :good, Rundown {}, 0, 0) == :already_tight
-  expect car.bolts == [:passed(0), :waiting(Rundown {})] and not car.is_complete()
+  expect car.record(0, :good, Rundown {}, 0, 0) == :overturned
+  expect car.bolts == [:failed(:overturned), :waiting(Rundown {})] and not car.is_complete()
 }
 
 test "a second hit leaves a pass alone, unless it forces the bolt" {

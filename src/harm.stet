@@ -170,7 +170,6 @@ pub proof fn no_start_angle_changes_nothing(limits: Limits, earlier: Rundown, sa
   claim kick.size(limits, samples) == 0 and kick.removed(limits, samples) == samples
   claim kick.removed_from_pull(limits, earlier, samples) == samples
   claim not kick.runs_into_seat(limits, samples)
-  claim not (shape.is_blip(limits, earlier, samples) and kick.hides_hit(limits, samples))
 }
 
 // The wrench has turned `start_angle`, at this sample or an earlier one, whatever it did in

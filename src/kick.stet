@@ -76,23 +76,6 @@ spec fn is_unsettled(limits: Limits, samples: [Sample]) -> Bool {
   }
 }
 
-// Says whether a run that barely turned may have been a second hit, over before `start_angle`. A
-// mere kick is too weak to turn a tight bolt, and the wrench runs on beyond its play afterward.
-pub fn hides_hit(limits: Limits, samples: [Sample]) -> Bool {
-  require samples.size > 0
-  claim result == any held in samples {
-    held.torque >= limits.target_torque
-      or (held.torque >= limits.seat_torque
-        and every sample in samples { sample.angle - held.angle <= limits.play })
-  }
-
-  furthest = curve.furthest_angle(samples)
-  samples.any(sample => {
-    sample.torque >= limits.target_torque
-      or (sample.torque >= limits.seat_torque and furthest - sample.angle <= limits.play)
-  })
-}
-
 // Says whether the torque that seats the bolt was there in the kick already. The first sample that
 // counts can be beyond `rehit_angle`, so the seat's angle may not show that the bolt was tight.
 pub fn runs_into_seat(limits: Limits, samples: [Sample]) -> Bool {

@@ -162,12 +162,10 @@ test "hidden second hits and plain ones have one total" {
   expect answer(passed() + hidden + plain + hidden) == "✗B1 Tightened twice, peak 0.00 Nm"
 }
 
-test "a kick that settles neither adds to a passed bolt's second hits nor clears them" {
-  hit = on_b1([(0, 0), (1, 46), (15, 46)])
-  free = each(on_b1(kick(9) + [(5, 1)]), on_b1([(0, 0), (1, 44), (2, 1), (15, 1)]), passed())
-  expect answer(passed() + hit + free.repeat(5)).starts_with("✓B1")
-  expect answer(passed() + hit + free + on_b1([(0, 0), (1, 46)]))
-    == "✗B1 Tightened twice, peak 46.00 Nm"
+test "a kick that settles adds to a passed bolt's second hits too" {
+  lines = passed() + on_b1([(0, 0), (1, 46), (10, 46)]) + on_b1(kick(each(9, 44)) + [(5, 1)])
+  expect answer(lines) == "✓B1 Barely turned, peak 1.00 Nm"
+  expect answer(lines + on_b1([(0, 0), (1, 46)])) == "✗B1 Tightened twice, peak 46.00 Nm"
 }
 
 test "a bolt that's tight all through the kick doesn't pass, though it seats beyond rehit_angle" {

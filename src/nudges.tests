@@ -24,7 +24,8 @@ test "a nudge beyond max_rundown is a stripped thread" {
   expect outcome(on_b1(stop(1426)) + on_b1(stop(15))) == (:stripped, :failed(:stripped))
 }
 
-test "nudges change nothing on a bolt that has passed or failed" {
-  before = on_b1(finish(each(990, 200)))
-  expect outcome(before + dragging_nudge().repeat(100)) == (:idle, outcome(before).1)
+test "nudges change nothing on a bolt that has failed, and soon cost one its pass" {
+  nudges = dragging_nudge().repeat(100)
+  expect outcome(on_b1(finish(200)) + nudges) == (:idle, :failed(:crossed))
+  expect outcome(on_b1(finish(990)) + nudges) == (:idle, :failed(:overturned))
 }

@@ -20,10 +20,10 @@ test "second hits add up until the bolt is loosened, even if the car leaves" {
   expect_pass_kept(lines + on_b1(back(1100)) + passed() + hit(15))
 }
 
-test "a blip or a whole good curve neither adds to the second hits nor clears them" {
-  lines = passed() + hit(15) + on_b1(stop(15)) + passed()
+test "blips and second hits have one total" {
+  lines = passed() + hit(2) + on_b1(stop(11)) + hit(2)
   expect_pass_kept(lines)
-  expect outcome(lines + hit(1)).0 == :overturned
+  expect outcome(lines + each(hit(1), on_b1([(0, 0), (1, 1)]))).0 == :overturned
 }
 
 test "runs that barely turn a passed bolt add up, whatever their torque" {
@@ -59,17 +59,17 @@ test "a weak second hit doesn't hide why a bolt failed" {
 
 type Turn = Int where 1 <= it <= 9
 type Force = Int where 43 <= it <= 47
-type Step = hit(Turn, Force) | blip | good_curve | other_bolt | other_car | redo
+type Step = hit(Turn, Force) | blip(Turn) | good_curve | other_bolt | other_car | redo
 type Steps = List<Step> where it.size <= 10
 
 fn lines_of(step: Step) -> Text {
   match step {
     :hit(turn, force) => on_b1([(500, 0), (501, force), (500 + turn, force)])
-    :blip => on_b1(stop(15))
+    :blip(turn) => on_b1([(0, 0), (turn, 1)])
     :good_curve => passed()
     :other_bolt => (passed() + hit(15)).replace("B1", "B2")
     :other_car => "car V2\n{passed()}{hit(15)}car V1\n"
-    :redo => on_b1(back(1100)) + passed()
+    :redo => on_b1(back(1440)) + passed()
   }
 }
 
@@ -79,9 +79,10 @@ test "a bolt keeps its pass just while its second hits are firm, and within rehi
   var lines = passed(), total = 0, fault: Shape? = none
   for step in steps {
     if step is :redo { (total, fault) = (0, none) }
-    if step is :hit(turn, force) and fault is none {
-      total += turn
-      if force < 45 and turn - 1 > 2 { fault = :under_torque }
+    if fault is none {
+      if step is :hit(turn, _) | :blip(turn) { total += turn }
+      if step is :good_curve { total += 1050 }
+      if step is :hit(turn, force) and force < 45 and turn - 1 > 2 { fault = :under_torque }
       if total > 15 { fault = :overturned }
     }
 

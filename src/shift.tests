@@ -68,7 +68,7 @@ fn ModelBolt.after(self, work: Work) -> ModelBolt {
 
 fn ModelBolt.marked_by(self, work: Work) -> ModelBolt {
   (turned, failed) = (@turned + work.turn, ModelBolt { mark: '✗' })
-  is_free = @mark is '·' | '○'
+  (is_free, hits) = (@mark is '·' | '○', @hits + work.last_angle)
   var drags = copy @drags
   if work is :drag | :drag_blip {
     drags.push(@turned + if work is :drag { 25 } else { 5 })
@@ -77,19 +77,15 @@ fn ModelBolt.marked_by(self, work: Work) -> ModelBolt {
   match work {
     :loosen | :back_off if not is_free or turned <= 0 => ModelBolt { mark: '○' }
     :loosen | :back_off => ModelBolt { mark: '○', turned, drags: @drags.filter(at => at < turned) }
-    :blip | :drag_blip if not is_free => self
+    :blip | :drag_blip | :hit_again if @mark == '✓' and hits <= 15 => { ModelBolt { ..self, hits } }
+    :blip | :drag_blip if not is_free => failed
     :blip | :drag_blip if turned <= 200 => { ModelBolt { ..self, turned, drags } }
-    :garble => failed
-    :hit_again => if @mark == '✓' and @hits < 3 {
-      ModelBolt { ..self, hits: @hits + 1 }
-    } else {
-      failed
-    }
+    :garble | :hit_again => failed
     :free_pull | :drag if is_free and turned <= 200 => { ModelBolt { mark: '○', turned, drags } }
     :blip | :drag_blip | :free_pull | :drag => failed
     :tighten | :finish => {
       is_good = 100 <= turned <= 200 and @drags.is_empty()
-      if is_good and @mark != '✗' { ModelBolt { mark: '✓', hits: @hits } } else { failed }
+      if is_good and is_free { ModelBolt { mark: '✓' } } else { failed }
     }
   }
 }

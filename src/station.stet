@@ -214,7 +214,7 @@ pub spec fn is_outcome(
   }
 
   if shape.is_blip(limits, earlier, counted) {
-    if before is :passed(rehit) and kick.hides_hit(limits, run.samples) {
+    if before is :passed(rehit) {
       return if shape.stays_within(run.samples, limits.rehit_angle - rehit) {
         adds_hit(rehit, run.samples, after)
       } else {
@@ -226,12 +226,13 @@ pub spec fn is_outcome(
       (:waiting(_), :waiting(whole)) | (:loose(_), :loose(whole)) => {
         adds_pull(limits, earlier, run.samples, whole)
       }
-      else => before.is_tight() and after == before
+      else => before is :failed(_) and after == before
     }
   }
 
   if shape.earns_pass(limits, earlier, counted) and not kick.runs_into_seat(limits, run.samples) {
-    return after == if before is :passed(_) | :failed(_) { before } else { :passed(0) }
+    if before is :passed(_) { return after == :failed(:overturned) }
+    return after == if before is :failed(_) { before } else { :passed(0) }
   }
 
   if before is :waiting(_) | :loose(_) and shape.is_free_pull(limits, earlier, counted) {
@@ -365,7 +366,11 @@ fn Station.apply(edit self, event: Event) {
         ended.shape is :bad_data
       } else {
         found = (old self).bolt_at(run.bolt).judge(@plan.bolts[run.bolt].limits, run.samples)
-        ended.shape == found or (found is :good and ended.shape is :already_tight)
+        match ((old self).bolt_at(run.bolt), found) {
+          (:passed(_), :good) => ended.shape is :overturned
+          (:failed(_), :good) => ended.shape is :already_tight
+          else => ended.shape == found
+        }
       }
   }
 
@@ -604,7 +609,6 @@ fn Station.finish_run(edit self, take run: Run) {
   }
 
   rehit: AngleLimit = match (before, found) {
-    (:passed(so_far), :idle) if not kick.hides_hit(limits, run.samples) => so_far
     (:passed(so_far), :idle | :already_tight) => so_far + curve.turn(run.samples)
     else => 0
   }

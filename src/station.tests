@@ -124,7 +124,10 @@ test "the station agrees with a plain account of the bolts" (steps: List<Step>) 
     depth = (depth + corners[corners.size - 1].0).clamp(0, 1800)
     if is_loosened and passes.has((id, bolt)) { depth = 0 }
 
-    if step.work is :tighten and not tight.has((id, bolt)) { passes.add((id, bolt)) }
+    if step.work is :tighten {
+      if tight.has((id, bolt)) { passes.swap_remove((id, bolt)) } else { passes.add((id, bolt)) }
+    }
+
     if step.work is :hit_again { hits.increment((id, bolt)) }
     if step.work is :cross or is_loosened or hits.get((id, bolt)) == 4 {
       passes.swap_remove((id, bolt))

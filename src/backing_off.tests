@@ -2,7 +2,7 @@
 import ./curve { Sample }
 import ./fixtures { back, dragging, finish, on_b1, sampled_run_on, sparse_run_on, stop, through }
 import ./limits { Degrees }
-import ./screens { outcome, screen }
+import ./screens { answer, outcome, screen }
 
 fn expect_good(lines: Str, rundown: Int) {
   expect outcome(lines).0 == :good and screen(lines).contains("rundown {rundown}°")
@@ -63,6 +63,23 @@ test "a gap could hide drag, so a loosening that has one adds nothing to a pass"
   gap = sparse_run_on("B1", "0 0, 14 1, 11 0")
   expect outcome(on_b1(stop(300)) + gap) == (:bad_data, :failed(:bad_data))
   expect outcome(on_b1(finish(990)) + gap) is (:loosened, :loose(_))
+}
+
+// Returns a run that goes back 300 degrees, and has one more sample, at this angle.
+fn back_300_then(angle: Str) -> Text {
+  on_b1([(0, 0), (-300, -1)]).replace("end", "{angle} 1\nend")
+}
+
+test "a forward gap is bad data, though the run ends behind its start" {
+  lines = on_b1(stop(600)) + back_300_then(each("-1", "-289.99"))
+  expect answer(lines) == "✗B1 Bad data, peak 1.00 Nm"
+  expect outcome(lines + on_b1(finish(390))).1 is :failed(_)
+}
+
+test "a forward step of just max_step isn't a gap" {
+  lines = on_b1(stop(600)) + back_300_then("-290")
+  expect answer(lines) == "○B1 Loosened"
+  expect_good(lines + on_b1(finish(680)), 990)
 }
 
 // The wrench turns to each of these angles, from where the run starts, and drags on the way or not.

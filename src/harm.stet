@@ -150,6 +150,23 @@ pub proof fn a_failed_bolt_is_freed_only_by_backing_out(
   }
 }
 
+// A free bolt turned forward between two samples, further than anyone could see what it did.
+// Whatever else that run does, nothing is built on it.
+pub proof fn unseen_turning_never_leads_to_a_pass(
+  limits: Limits,
+  before: Bolt,
+  run: Run,
+  after: Bolt,
+  depth: AngleLimit,
+  at: Size,
+) {
+  require not before.is_tight() and station.is_outcome(limits, before, run, after, depth)
+  require 0 < at < run.samples.size
+  require run.samples[at].angle - run.samples[at - 1].angle > limits.max_step
+
+  claim after is :failed(_)
+}
+
 // The repair bay is never sent a failed tightening with no reason, or a good one with a fault. The
 // one fault that breaks none of these limits is slipping back inside `rehit_angle`.
 pub proof fn the_verdict_and_the_broken_limits_agree(

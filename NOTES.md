@@ -79,8 +79,9 @@ There are none.
   run's own if it came forward again. At zero, all is forgotten.
 - One that doesn't end behind its start adds its drag instead, and its last angle less its first, so
   that rocking a bolt can't make up for a short rundown. Its furthest angle is what's shown under its
-  plot, and makes it Stripped thread beyond `max_rundown`. With a gap wider than `max_step` it's Bad
-  data, since nobody saw that drag. Otherwise it's still Loosened.
+  plot, and makes it Stripped thread beyond `max_rundown`. Otherwise it's still Loosened.
+- On a loose or untouched bolt, a run that would be Loosened is Bad data if it has a forward step
+  wider than `max_step`, wherever it ends, since nobody saw that drag.
 - Every run on a bolt adds its last angle less its first to how far it's in, which stays between 0
   and `max_rundown`. That includes Bad data, and lasts if the car leaves and comes back.
 - Only a Loosened run that leaves this at 0 frees a failed bolt, and starts its rundown afresh. A

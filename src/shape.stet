@@ -290,13 +290,13 @@ fn judge_second_hit(limits: Limits, rise: [Sample], turn: Degrees) -> Shape {
   :already_tight
 }
 
-// Judges a run that would be Loosened, on a bolt that's free. Unless it ends behind its start, it
-// adds to the rundown, and so is held to the same limits as a pull.
+// Judges a run that would be Loosened, on a bolt that's free. Its drag counts wherever it ends, so
+// a gap could hide some. Unless it ends behind its start, it also adds to the rundown's length.
 pub fn judge_free_loosening(limits: Limits, earlier: Rundown, samples: [Sample]) -> Shape {
   require samples.size > 0
 
-  if curve.net_turn(samples) < 0 { return :loosened }
   if curve.widest_step(samples) > limits.max_step { return :bad_data }
+  if curve.net_turn(samples) < 0 { return :loosened }
   if curve.turn(samples) > limits.max_rundown - earlier.turned { :stripped } else { :loosened }
 }
 

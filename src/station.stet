@@ -203,11 +203,10 @@ pub spec fn is_outcome(
   if shape.is_loosening(limits, run.samples) {
     if before is :failed(_) and depth > 0 { return after == before }
     if before.is_tight() { return after == :loose(Rundown {}) }
-    if not rundown.ends_behind(run.samples) {
-      if not shape.has_no_gap(limits, run.samples) { return after == :failed(:bad_data) }
-      if not shape.stays_within(run.samples, limits.max_rundown - earlier.turned) {
-        return after == :failed(:stripped)
-      }
+    if not shape.has_no_gap(limits, run.samples) { return after == :failed(:bad_data) }
+    if not rundown.ends_behind(run.samples)
+        and not shape.stays_within(run.samples, limits.max_rundown - earlier.turned) {
+      return after == :failed(:stripped)
     }
 
     return after is :loose(whole) and rundown.backs_off(limits, earlier, run.samples, whole)

@@ -1,5 +1,6 @@
 // Text that doesn't fit mustn't mislead, on any page.
-import ./fixtures { finish, good_runs, on_b1, stop }
+import ./app { App }
+import ./fixtures { back, finish, good_runs, on_b1, sparse_run_on, stop }
 import ./plan { Plan }
 import ./screens { app_after, render, screen_after }
 
@@ -33,4 +34,87 @@ test "the last car's curve says so, beside a wide diagram or under a long name" 
   (width, joint) = each((52, "M10 rack clamp"), (26, long_joint))
   expect screen_with(width, joint, each(soft_rise(), on_b1(finish(990))) + "car V2\n")
     .contains("before this car")
+}
+
+type Columns = Int where 10 <= it <= 120
+type Rows = Int where 8 <= it <= 30
+type Width = Int where 26 <= it <= 52
+type Padding = Int where 0 <= it <= 60
+
+// The padding moves the numbers in the plan's names, so that any of them can meet an edge.
+data Layout { columns: Columns, rows: Rows, diagram: Width, padding: Padding }
+
+fn Layout.app_after(self, lines: Str) -> App {
+  pad = "x".repeat(@padding)
+  source =
+    plan_source(@diagram, "{pad} {long_joint}").replace("Front subframe", "{pad}Line-7305 bay 9162")
+  app_after(lines, Plan.from_json(source))
+}
+
+fn Layout.screen(self, edit app: App, keys: Str) -> Text {
+  render(edit app, keys, (@columns, @rows)).text()
+}
+
+// Several faults are rising, and so the main page has a long line about them.
+fn busy_shift() -> Text {
+  faults = ["0 0, 5 47", "0 0, 5 99", "0 0, 50 1", "0 0, 10 1, 20 1"]
+  quiet = sparse_run_on("B2", "0 0, 10 1, 20 9").repeat(56)
+  rising = faults.map(samples => sparse_run_on("B3", samples).repeat(14)).join("")
+  List.filled_by(12, n => "car C{n}\n").join("") + quiet + rising + "car WVW-580417\n"
+}
+
+type Work = soft | many_breaches | eased | huge_torque | running | garbled
+
+fn lines_of(work: Work) -> Text {
+  match work {
+    :soft => soft_rise()
+    :many_breaches => on_b1([(0, 0), (20, 7), (199, 7), (200, 8), (220, 30), (225, 20), (300, 30)])
+    :eased => soft_rise() + on_b1(back(3)).replace("-3.00", "-2.75")
+    :huge_torque => sparse_run_on("B1", "0 -987654, 1 13579, 2 1")
+    :running => soft_rise().replace("end\n", "")
+    :garbled => soft_rise().replace("end", "?\nend")
+  }
+}
+
+const pages: List<Str> = ["1", "2", "3", "3\r", "4", "4\r", "4/580417"]
+
+fn numbers_in(screen: Str) -> List<Text> {
+  spaced =
+    screen.char_list().map(char => if char.is_digit() or char == '.' { "{char}" } else { " " })
+  spaced.join("").words().map(word => Text(word.trim_chars("."))).filter(word => word != "")
+}
+
+// A word that's wider than a whole paragraph runs on to the next row, so in fewer columns than
+// this, part of a number can end a row without anything being lost.
+const wraps_whole_words = 44
+
+test "every number on every page is whole, at any size" (layout: Layout, work: Work) {
+  var app = layout.app_after(busy_shift() + lines_of(work))
+  for keys in pages {
+    screen = layout.screen(edit app, keys)
+    expect not numbers_in(screen)
+      .any(number => screen.contains("{number}…") or screen.contains("{number}.…"))
+    if layout.columns < wraps_whole_words { continue }
+
+    // A small screen may ask for a larger one, and a plot's scale has more labels if it's tall.
+    whole = numbers_in(render(edit app, keys, (200, 60)).text() + " 80 24 0 8 45 52")
+    for number in numbers_in(screen) { expect whole.has(number) }
+  }
+}
+
+test "a curve that isn't from this visit says so wherever it's drawn, at any size" (
+  layout: Layout,
+) {
+  (lines, keys, notice) = each(
+    ("car V2\n", "", "before this car"),
+    ("car V2\ncar V1\n", "\x1b[C".repeat(5), "earlier visit"),
+  )
+  var app = layout.app_after("car V1\n" + on_b1(finish(990)) + lines)
+
+  // The notice may wrap, so this reads down the plot's panel.
+  rows = layout.screen(edit app, keys).lines()[5..]
+  panel = rows.map(row => Text(row.trim_prefix("│").cut_text("│").0.trim())).join(" ")
+  if panel.contains("Good") or panel.contains("Nm") {
+    expect panel.replace(" ", "").contains(notice.replace(" ", ""))
+  }
 }

@@ -117,8 +117,11 @@ There are none.
   blank or a comment, a car that would be COMPLETE shows CATCHING UP.
 - The plan is read once, at the start. After a restart with a new plan, the whole feed is judged by
   the new limits.
-- Text that doesn't fit in the banner or under the plot is cut between words, and ends in an
-  ellipsis.
+- No page cuts a number partway. A line or a title that doesn't fit is cut between words, and ends in
+  an ellipsis. A first word that's too long is split, but not in a number. In text that wraps, a word
+  that's wider than a whole row runs on to the next.
+- Wherever the Station page draws a curve from before this car, or from an earlier visit, it says so.
+  That's at the end of the plot's title, or on the row below if the title doesn't fit.
 - The diagram fits if it leaves the plot's panel 24 columns and the rework list a row, so at 80 by 24
   it may be 52 by 12. Otherwise none of it is drawn. The size that the notice gives is the least
   that would do, but never under 80 by 24.

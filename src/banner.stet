@@ -119,7 +119,9 @@ fn draw(edit frame: Frame, app: App) {
   words.put(edit frame, text_column, 2, shown.detail, style)
 }
 
+// Part of the count would read as another, so it's left out unless it all fits.
 fn draw_large(edit frame: Frame, text: Str, style: Style) {
+  if 1 + text.size * glyph_columns > frame.columns { return }
   for at, char in text.char_list() {
     for row, pixels in glyph(char).split(',').list() {
       frame.put(2 + at * glyph_columns, row, pixels, style)

@@ -12,6 +12,14 @@ test "each large digit looks like itself" {
   expect frame.text().lines() == picture
 }
 
+test "the large count is shown whole or not at all" {
+  for columns in 1..=22 {
+    var frame = Frame.new((columns, 3))
+    draw_large(edit frame, "12/24", Style {})
+    expect frame.text().is_blank() == (columns < 21)
+  }
+}
+
 test "the large count and the words are both on the screen, and neither covers the other" {
   picture: List<Str> = [
     "  ▄▄▄   ▄ ▄▄▄",

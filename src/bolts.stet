@@ -128,7 +128,7 @@ fn rework_list(app: App) {
     }
 
     if bolt.needs_rework() and problem(bolt) is some(label) {
-      ui.label("{name} {label}", style: Style { color: look(bolt).style.background, bold: true })
+      words.label("{name} {label}", style: Style { color: look(bolt).style.background, bold: true })
     }
   }
 

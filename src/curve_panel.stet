@@ -16,34 +16,32 @@ table shape_color(found: Shape) -> Color {
   else  => :red
 }
 
-pub fn show_empty(title: Str, message: Str) {
-  ui.panel(title, width: :fill, height: :fill, () => ui.text(message))
-}
+pub fn show_empty(title: Str, message: Str) { words.panel(title, _ => ui.text(message)) }
 
 pub fn show_running(bolt: PlannedBolt, earlier: Rundown, samples: [Sample]) {
   style = Style { bold: true }
-  bolt_panel(bolt, "", () => {
-    ui.label(judged.heading("Running", judged.peak_of(bolt.limits, none, samples)), style: style)
+  bolt_panel(bolt, none, () => {
+    words.label(judged.heading("Running", judged.peak_of(bolt.limits, none, samples)), style: style)
     ui.label("")
     ui.canvas((edit frame) => plot.draw(edit frame, bolt.limits, earlier, samples, style))
   })
 }
 
-// The title ends with `whose`, which says so if the run isn't from this visit.
-pub fn show_judged(bolt: PlannedBolt, run: JudgedRun, whose: Str = "") {
+// `whose` says so if the run isn't from this visit.
+pub fn show_judged(bolt: PlannedBolt, run: JudgedRun, whose: Str? = none) {
   style = style_of(run)
   bolt_panel(bolt, whose, () => {
-    ui.label(run.heading(), style: style)
-    ui.label(meaning_of(run))
-    if run.figures?.breaches() is some(breaches) { ui.text("It {breaches}", style: style) }
+    words.label(run.heading(), style: style)
+    words.label(meaning_of(run))
+    if run.figures?.breaches() is some(breaches) { words.paragraph("It {breaches}", style) }
     draw_curve(bolt.limits, run)
   })
 }
 
 // A record gives the rest beside this panel.
 pub fn show_recorded(bolt: PlannedBolt, run: JudgedRun) {
-  bolt_panel(bolt, "", () => {
-    ui.label(run.heading(), style: style_of(run))
+  bolt_panel(bolt, none, () => {
+    words.label(run.heading(), style: style_of(run))
     draw_curve(bolt.limits, run)
   })
 }
@@ -64,10 +62,16 @@ fn draw_curve(limits: Limits, run: JudgedRun) {
   ui.canvas((edit frame) => plot.draw(edit frame, limits, run.earlier, samples, style_of(run)))
 }
 
-fn bolt_panel(bolt: PlannedBolt, whose: Str, children: fn()) {
-  ui.panel("{bolt.name}: {bolt.joint}{whose}", width: :fill, height: :fill, () => {
+// The title ends with `whose`. That's the first thing to be cut, so it then gets the first row.
+fn bolt_panel(bolt: PlannedBolt, whose: Str?, children: fn()) {
+  ending = if whose is some(notice) { ", {notice}" } else { "" }
+  words.panel("{bolt.name}: {bolt.joint}{ending}", is_title_whole => {
+    if not is_title_whole and whose is some(notice) {
+      ui.text("({notice})", style: Style { bold: true })
+    }
+
     children()
-    ui.label(describe_limits(bolt.limits), style: Style { color: :cyan })
+    words.label(describe_limits(bolt.limits), style: Style { color: :cyan })
   })
 }
 

@@ -68,7 +68,8 @@ type Work = soft | many_breaches | eased | huge_torque | running | garbled
 fn lines_of(work: Work) -> Text {
   match work {
     :soft => soft_rise()
-    :many_breaches => on_b1([(0, 0), (20, 7), (199, 7), (200, 8), (220, 30), (225, 20), (300, 30)])
+    :many_breaches =>
+      on_b1([(0, 0), (20, 7), (199, 7), (200, 8), (220, 30), (225, 20), (300, 30)]).repeat(6)
     :eased => soft_rise() + on_b1(back(3)).replace("-3.00", "-2.75")
     :huge_torque => sparse_run_on("B1", "0 -987654, 1 13579, 2 1")
     :running => soft_rise().replace("end\n", "")
@@ -76,7 +77,7 @@ fn lines_of(work: Work) -> Text {
   }
 }
 
-const pages: List<Str> = ["1", "2", "3", "3\r", "4", "4\r", "4/580417"]
+const pages: List<Str> = ["1", "2", "3", "3\r", "4", "4\r", "4\r\x1b[H", "4/580417"]
 
 fn numbers_in(screen: Str) -> List<Text> {
   spaced =
@@ -91,7 +92,8 @@ const wraps_whole_words = 44
 test "every number on every page is whole, at any size" (layout: Layout, work: Work) {
   var app = layout.app_after(busy_shift() + lines_of(work))
   for keys in pages {
-    screen = layout.screen(edit app, keys)
+    // A panel with too few rows has an ellipsis by its corner, which can follow a whole title.
+    screen = layout.screen(edit app, keys).replace("…╯", "╯")
     expect not numbers_in(screen)
       .any(number => screen.contains("{number}…") or screen.contains("{number}.…"))
     if layout.columns < wraps_whole_words { continue }

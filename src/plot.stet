@@ -124,9 +124,10 @@ fn draw_guides(edit dots: Dots, axes: Axes, limits: Limits, seat: Sample?) {
 
 // Where two labels want one row, the later one gets it.
 fn label_torques(edit frame: Frame, axes: Axes, limits: Limits) {
-  for torque in [axes.bottom, axes.top, limits.seat_torque, limits.target_torque] {
+  torques = [axes.bottom, axes.top, limits.seat_torque, limits.target_torque]
+  for row, torque in Map.of(torques, each => (axes.y(each) / 4, each)) {
     label = "{torque.to_int(:half_even)}".pad_start(label_columns - 1)
-    frame.put(0, axes.y(torque) / 4, label, guide_style)
+    words.put(edit frame, 0, row, label, guide_style)
   }
 
   frame.put(2, frame.rows - 1, "Nm", guide_style)

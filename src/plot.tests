@@ -53,6 +53,12 @@ test "a bolt that hasn't seated has only a rundown" {
   expect picture.contains("rundown 300°") and not picture.contains("seat")
 }
 
+test "a long label on the scale isn't cut by the edge, or partly covered by another" {
+  expect drawn(through([(0, -987654), (1, 1)]), (6, 10)).lines()[8].starts_with("-…")
+  top_row = drawn(through([(0, -987654), (1, 13579)])).lines()[0]
+  expect top_row.starts_with("  45 ")
+}
+
 test "any samples can be drawn at any size" (samples: List<Sample>, columns: u8, rows: u8) {
   expect drawn(samples, (columns, rows % 40), each(0, 15)) succeeds
 }

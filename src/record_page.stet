@@ -5,6 +5,7 @@ import ./app { App }
 import ./car { Car }
 import ./curve_panel
 import ./record
+import ./words
 
 const max_summary_rows = 5
 
@@ -19,7 +20,7 @@ pub fn show(app: App, car: Car, picked: Size) -> Size {
   plan = app.station.plan
   var now_picked = picked
   ui.row(height: :fill, () => {
-    ui.panel("Run {picked + 1} of {car.runs.size}", width: :fill, height: :fill, () => {
+    words.panel("Run {picked + 1} of {car.runs.size}", _ => {
       now_picked = ui.list("runs", car.runs.size, picked, at => {
         show_parts(record.run_parts(plan, car.runs[at]))
       })
@@ -37,15 +38,13 @@ fn summary(app: App, car: Car) {
   text = record.summary(app, car).join("\n")
   ui.with_size(height: :fit, (columns, _) => {
     // It's wrapped here so that its height is known. The last column is for the scroll bar.
-    rows = tui.wrap([tui.Run { text }], max(columns - 1, 1))
+    rows = words.wrap(text, columns - 1)
     ui.scroll(
       "summary",
       takes_focus: false,
       height: :fixed(min(rows.size, max_summary_rows)),
       () => {
-        for row in rows {
-          ui.label(row.map(run => run.text).join("").trim_end(), style: Style { bold: true })
-        }
+        for row in rows { ui.label(row, style: Style { bold: true }) }
       },
     )
 

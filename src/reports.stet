@@ -3,6 +3,7 @@ import extra/term_ui as ui
 import extra/tui { Style }
 import ./station { Station }
 import ./trends { Trend }
+import ./words
 
 const alert_style = Style { color: :yellow, bold: true }
 
@@ -12,7 +13,7 @@ pub fn rising_line(station: Station) {
     "{trend.pattern.label()} {trend.earlier}→{trend.recent} (most on {usual_bolt(station, trend)})"
   })
 
-  ui.label(
+  words.label(
     if rising.is_empty() { "" } else { " ▲ Rising: {rising.join("; ")}" },
     style: alert_style,
   )
@@ -32,14 +33,20 @@ const trend_columns = [
   ui.TableColumn { title: "Most on" },
 ]
 
+// In fewer columns than this, the table's edge would cut through the counts.
+const room_for_counts = 34
+
 pub fn trends_page(station: Station, edit selected: Size) {
   found = station.history.trends()
   compared = station.history.compared()
   title = "The last {compared.with_noun("tightening", "tightenings")}, and the {compared} before"
-  ui.panel(title, height: :fill, padding: (1, 0), () => {
+  words.panel(title, padding: (1, 0), _ => {
     if found.is_empty() { return ui.text("No faults, and no curves near a limit.") }
-    selected = ui.table_list("trends", trend_columns, found.size, selected, (row, column) => {
-      trend_cell(station, found[row], column)
+    ui.with_size((room, _) => {
+      shown = if room < room_for_counts { trend_columns[..1] } else { trend_columns[..] }
+      selected = ui.table_list("trends", shown, found.size, selected, (row, column) => {
+        trend_cell(station, found[row], column)
+      })
     })
   })
 }
@@ -52,7 +59,7 @@ fn trend_cell(station: Station, trend: Trend, column: Size) {
     2 => ui.label("{trend.recent}", style: style, align: :right)
     3 => ui.label(if trend.is_rising() { "▲ rising" } else { "" }, style: style)
     4 => ui.sparkline(bars(trend), style: style)
-    else => ui.label(usual_bolt(station, trend), style: style)
+    else => words.label(usual_bolt(station, trend), style: style)
   }
 }
 

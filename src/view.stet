@@ -1,6 +1,6 @@
 // What the screen shows, and what each key does.
 import extra/term_ui as ui
-import extra/tui { Style }
+import extra/tui { Frame, Style }
 import ./app { App, Page }
 import ./banner
 import ./bolts
@@ -9,6 +9,7 @@ import ./curve_panel
 import ./plan { Plan }
 import ./record_page
 import ./reports
+import ./words
 
 // This runs again after every key or timer, so change the state only inside a handler.
 pub fn show(edit app: App) {
@@ -25,15 +26,27 @@ pub fn show(edit app: App) {
 }
 
 fn header(edit app: App) {
-  ui.row(() => {
-    ui.label(" {app.station.plan.station}", style: Style { bold: true }, width: :fill)
-    for page in Page.all {
-      count = app.station.unfinished_ids.size
-      badge = if page is :unfinished and count > 0 { " ({count})" } else { "" }
-      ui.label(" {page.key} {page.title}{badge} ", style: Style { reverse: page == app.page })
-      if ui.is_pressed(:char(page.key)) { app.turn_to(page) }
-    }
-  })
+  ui.canvas(height: :fixed(1), (edit frame) => draw_header(edit frame, app))
+  for page in Page.all {
+    if ui.is_pressed(:char(page.key)) { app.turn_to(page) }
+  }
+}
+
+// The station's name gets the room that the pages' names leave.
+fn draw_header(edit frame: Frame, app: App) {
+  var column = max(frame.columns - Page.all.sum(page => tab(app, page).size), 0)
+  frame.put(0, 0, words.fit(" {app.station.plan.station}", column), Style { bold: true })
+  for page in Page.all {
+    name = tab(app, page)
+    words.put(edit frame, column, 0, name, Style { reverse: page == app.page })
+    column += name.size
+  }
+}
+
+fn tab(app: App, page: Page) -> Text {
+  count = app.station.unfinished_ids.size
+  badge = if page is :unfinished and count > 0 { " ({count})" } else { "" }
+  " {page.key} {page.title}{badge} "
 }
 
 fn browse(edit app: App) {
@@ -82,7 +95,7 @@ fn show_curve(app: App) {
 
     earlier = station.car?.runs.last_where(run => run.bolt == bolt)
       else return curve_panel.show_empty(planned.name, "No curve since this car arrived.")
-    return curve_panel.show_judged(planned, earlier, ", earlier visit")
+    return curve_panel.show_judged(planned, earlier, "earlier visit")
   }
 
   if station.run is some(run) {
@@ -91,6 +104,6 @@ fn show_curve(app: App) {
   }
 
   newest = station.newest else return curve_panel.show_empty("Curve", "Waiting for the wrench.")
-  whose = if app.is_car_untouched() { ", before this car" } else { "" }
+  whose: Str? = if app.is_car_untouched() { "before this car" } else { none }
   curve_panel.show_judged(station.plan.bolts[newest.bolt], newest, whose)
 }

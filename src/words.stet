@@ -1,4 +1,6 @@
-// A canvas cuts text off without a sign, and part of a name or a number reads as another one.
+// Canvases, labels and titles cut text off anywhere, and part of a name or a number reads as
+// another one. So any line that has one, and may not fit, goes through here.
+import extra/term_ui as ui
 import extra/tui { Frame, Style }
 import ./limits { Degrees }
 
@@ -11,18 +13,56 @@ pub fn put(edit frame: Frame, column: Int, row: Int, text: Str, style: Style) {
   frame.put(column, row, fit(text, frame.columns - column), style)
 }
 
+pub fn label(text: Str, style: Style = Style {}) {
+  ui.with_size(height: :fixed(1), (columns, _) => ui.label(fit(text, columns), style: style))
+}
+
+// Wraps like `ui.text`, but if it runs out of rows, no ellipsis lands on the last digit in view.
+pub fn paragraph(text: Str, style: Style) {
+  ui.with_size(height: :fit, (columns, _) => {
+    rows = wrap(text, columns)
+    ui.canvas(height: :fixed(rows.size), (edit frame) => {
+      for at, row in rows { frame.put(0, at, row, style) }
+    })
+  })
+}
+
+pub fn wrap(text: Str, columns: Int) -> List<Text> {
+  rows = tui.wrap([tui.Run { text }], max(columns, 1))
+  rows.map(row => Text(row.map(run => run.text).join("").trim_end()))
+}
+
+// These are a panel's corners, and a space on each side of its title.
+const title_margin = 4
+
+// A panel that fills the room that it's given. `children` is told whether its title is whole.
+pub fn panel(title: Str, padding: (Size, Size) = (0, 0), children: fn(Bool)) {
+  ui.with_size((columns, _) => {
+    shown = fit(title, columns - title_margin)
+    ui.panel(shown, width: :fill, height: :fill, padding: padding, () => children(shown == title))
+  })
+}
+
+const number_chars = ascii_set("0123456789.,")
+
 // Returns as many whole words as there's room for, with an ellipsis if any are left out. Only a
-// first word that's too long is ever split.
-fn fit(text: Str, columns: Int) -> Text {
+// first word that's too long is ever split, and then not in a number.
+pub fn fit(text: Str, columns: Int) -> Text {
   if tui.display_width(text) <= columns { return text }
   shortened = tui.truncate(text, max(columns, 0))
-  (whole_words, some(_)) = shortened.cut_last(' ') else return shortened
-  "{whole_words} …"
+  kept = shortened.strip_suffix("…") else return shortened
+  if kept.cut_last(' ') is (whole_words, some(_)) and not whole_words.is_blank() {
+    return "{whole_words} …"
+  }
+
+  "{kept.trim_end_chars(number_chars)}…"
 }
 
 expect fit("redo B1 B12", 11) == "redo B1 B12"
 expect fit("redo B1 B12", each(9, 10)) == "redo B1 …"
 expect fit("feeds/line-4.txt: denied", 8) == "feeds/l…"
+expect fit("M10x1.25 clamp", each(5..=8)) == "M10x…"
+expect fit(" Subframe", 5) == " Sub…"
 expect fit("redo", each(0, -5)) == ""
 
 // This isn't rounded, since a bolt with a hundredth of a degree to go isn't out yet.

@@ -141,6 +141,17 @@ expect_screen(
     ["car V\n", runs, *["run B0\n0 0\n0.01 47\nend\n"] * 1501],
     b"B0 Tightened twice",
 )
+expect_screen(
+    "the deepest failed bolt, backed out by a hundredth of a degree at a time, but for the last",
+    [
+        "car V\nrun B0\n",
+        *(f"{n} 1\n" for n in range(1451)),
+        "end\n",
+        *["run B0\n0 -8\n-0.01 0\nend\n"] * 143_999,
+    ],
+    "Left to loosen: B0 0.01°".encode(),
+    then=[(b"1", b"B0 Stripped thread")],
+)
 expect_screen("one huge line", ["car V\n", "x " * 10_000_000, "\n"], b"HOLD")
 
 write_plan(dict(LIMITS, start_angle=15))

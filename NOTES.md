@@ -36,7 +36,8 @@ There are none.
   `start_angle`, none is ignored at all.
 - Whether a run goes backward, or has a gap, depends on all its samples. One that goes backward has
   no kick.
-- A forward run that never turns `start_angle` is all kick, so it's Barely turned, and has no peak.
+- A forward run that stays under the target, and never turns `start_angle`, is all kick. So it's
+  Barely turned, and has no peak.
 - For rules 7 and 10, a nudge that's all kick, and is still above `max_drag` at the furthest angle
   that it turns to, hasn't settled. Its torque counts as drag, apart from the first `start_angle` of
   the whole rundown. So a tap of the trigger can send a sound bolt for rework.

@@ -27,13 +27,20 @@ If it doesn't fit, a notice takes its place, and gives the terminal size that it
 | q | Quits |
 
 In the diagram, ✓ has passed, ✗ has failed, ○ is loose and · hasn't been touched. A failed bolt has
-to be loosened before it can pass. In the plot, a good rise ends inside the box.
+to be backed all the way out before it can pass, and the rework list says how many degrees are left.
+In the plot, a good rise ends inside the box.
 
 The operator may let go during the rundown and pull again. The pulls on a bolt are added up and
 judged as one rundown, even those that show Barely turned, but the rise has to come in one pull.
 Backing off a loose bolt takes that angle off its rundown, and forgets only the drag that it backs
-over. Loosening a passed or failed bolt starts the rundown afresh, so back it all the way out: one
-that's backed off only a little has too short a rundown afterward, and shows Crossed thread.
+over.
+
+Every run adds its last angle less its first to how far its bolt is in, which stays between 0 and
+`max_rundown`. A failed bolt keeps its fault until a loosening leaves that at 0, and then its rundown
+starts afresh. Any loosening frees a passed bolt, and the station takes it to be all the way out. So
+do back it out, or its next rundown will be too short. Forward runs on a passed bolt add up, whatever
+their torque, and fail it beyond `rehit_angle`. After a missed scan, the first bolt that's tightened
+again therefore shows Tightened twice, on the car before.
 
 Small movements have two limits, and either could let a bad bolt pass:
 - Movement within `play` is taken for the wrench's slack. A nudge of 2° that springs all the way back
@@ -44,13 +51,12 @@ Small movements have two limits, and either could let a bad bolt pass:
 The motor kicks when the trigger is pulled. If a joint has a `start_angle`, each forward run's torque
 is ignored until it has first turned that far, though the plot still draws it. A fault there that's
 gone by `start_angle` can't be told from a kick, so keep it as small as the wrench allows. A run that
-stops sooner is Barely turned, and has no peak. NOTES.md has the exact rules.
+stops sooner is Barely turned, and has no peak. But a run that reaches `target_torque` before
+`start_angle` has no kick, and all its torque counts. NOTES.md has the exact rules.
 
-The kick has three limits, and each could let a bad bolt pass:
-- It has no greatest torque, so even torque above `max_torque` is ignored there.
-- A second hit that's over before `start_angle` is taken for Barely turned, so it doesn't fail a bolt
-  that has no pass. On a passed bolt it counts toward `rehit_angle`, but not if it stays under
-  `target_torque` and the wrench then coasts beyond `play`. Any number of those leave the pass.
+The kick has two limits, and either could let a bad bolt pass:
+- A second hit that stays under `target_torque`, and is over before `start_angle`, is taken for Barely
+  turned. So it doesn't fail a bolt that has no pass. On a passed bolt it counts toward `rehit_angle`.
 - A nudge that stops before `start_angle` has its drag counted only if that lasts to its furthest
   angle. So nudges that each coast a little can drive a dragging bolt home.
 
@@ -101,7 +107,7 @@ The station has only the feed to go by, which has these limits:
 - A car that comes back isn't held for what happened while it was away. If its return scan is
   garbled, it's the other car that is held, and work on this one goes unseen until it's scanned.
 - The feed mustn't be edited, or replaced with a car at the station. An edit can go unseen until a
-  restart, and a new feed forgets every car's hold, drag and second hits.
+  restart, and a new feed forgets every car's hold, faults, drag and second hits.
 
 ## The plan
 
@@ -117,14 +123,14 @@ Start from [examples/plan.json](examples/plan.json). It has a diagram, with each
 | `min_rise`, `max_rise` | How far it turns after it seats, apart from coasting once the torque has dropped by more than `max_fall` | Too stiff, Too soft |
 | `max_fall` | How far the torque may fall while the bolt still turns | Stripped |
 | `min_final_slope` | The least Nm per degree in the last quarter of the rise | Stripped |
-| `rehit_angle` | A bolt that seats within this angle was already tight. It's also how far second hits may turn a passed bolt, in all | Already tight, Tightened twice |
+| `rehit_angle` | A bolt that seats within this angle was already tight. It's also how far forward runs may turn a passed bolt, in all | Already tight, Tightened twice |
 | `play` | How far the wrench may spring back or coast as it lets go | Loosened, Changed direction |
 | `max_step` | The widest angle between two samples | Bad data |
-| `start_angle` | Until a forward run has first turned this far, its torque is the motor's kick, and isn't the seat, drag or the peak. It may be from 0 to `rehit_angle`, and is 0 if it's left out | |
+| `start_angle` | Until a forward run has first turned this far, its torque is the motor's kick, and isn't the seat, drag or the peak, unless it reaches `target_torque`. It may be from 0 to `rehit_angle`, and is 0 if it's left out | |
 
 ## What's proved
 
-Here a bolt is *tight* if it has passed or failed since it was last loosened, and *free* otherwise.
+Here a bolt is *tight* if it's marked as passed or failed, and *free* otherwise.
 A *gap* is a step between samples that's wider than `max_step`.
 
 **From the file to a run** (follower.stet, feed.stet)
@@ -139,9 +145,11 @@ A *gap* is a step between samples that's wider than `max_step`.
 
 **The kick** (kick.stet, station.stet, harm.stet)
 - A run is judged with all of its angles, and with its kick's torque taken as zero. **So the rules
-  below say nothing about torque in the kick,** unless they mention it. The kick's three limits,
+  below say nothing about torque in the kick,** unless they mention it. The kick's two limits,
   under "Running it", say what that can hide.
 - No torque is ignored once the wrench has turned `start_angle`, or in a run that goes backward.
+- Torque that reaches `target_torque` is never ignored. If it comes before `start_angle`, none of that
+  run's torque is, and none of the kick's other rules applies.
 - With no `start_angle`, no torque is ignored, and none of the kick's other rules applies.
 - If a pull moves a free bolt, and is above `max_drag` at its furthest angle, the rundown keeps that
   drag, even in the kick. The exception is the first `start_angle` of the whole rundown.
@@ -168,28 +176,32 @@ A *gap* is a step between samples that's wider than `max_step`.
   exception is a run that has `seat_torque` both in its kick's last sample and in the next one. That
   fails the bolt, as Tightened twice.
 - A run that goes backward leaves its bolt with no pass, and no other run frees a tight bolt.
-- Loosening a tight bolt clears its rundown. Loosening a free one moves its rundown by the run's last
-  angle less its first, down to zero, and forgets just the drag that it backed over. If that run
-  doesn't end behind its start, a gap or going beyond `max_rundown` fails the bolt.
+- Each run that ends or is cut off moves how far its bolt is in by its last angle less its first,
+  within 0 and `max_rundown`. The exception is a passed bolt's loosening, which sets that to 0.
+- A failed bolt stays failed until a loosening leaves it at 0, and is then just loose. By then, runs
+  have turned it back by at least as far as the station had it in.
+- A loosening that frees a tight bolt clears its rundown. Loosening a free one moves its rundown by
+  the run's last angle less its first, down to zero, and forgets just the drag that it backed over.
+  If that run doesn't end behind its start, going beyond `max_rundown` fails the bolt.
+- Any run with a forward gap fails a free bolt, even a loosening.
 - On a free bolt, a Not seated pull adds to the rundown and leaves the bolt loose. A Barely turned
   one adds to it and leaves the mark alone.
-- A failed bolt stays failed until it's loosened.
-- A passed bolt keeps a total of how far second hits have turned it, and never keeps its pass once
-  that's beyond `rehit_angle`. Within that, a second hit with no other fault leaves the pass exactly
-  when it reached the target, or rose no more than `play`.
-- That total leaves out two kinds of run, which change nothing on a passed bolt. One is a whole good
-  curve. The other is a Barely turned run, unless its kick reached `target_torque`, or had
-  `seat_torque` within `play` of its furthest angle.
+- A passed bolt keeps a total of how far later runs have turned it, whatever their torque, and never
+  keeps its pass once that's beyond `rehit_angle`. Within that, a Barely turned run leaves the pass.
+  A second hit with no other fault does so exactly when it reached the target, or rose no more than
+  `play`.
 - Any other run whose curve isn't good fails its bolt.
 - A run that ends is named for its curve, with these exceptions:
   - A garbled run is Bad data.
-  - A good curve on a tight bolt is Already tight.
-  - A second hit that costs a pass only by the rules above is Tightened twice or Under torque.
+  - A good curve is Already tight on a failed bolt, and Tightened twice on a passed one.
+  - A second hit or a Barely turned run that costs a pass only by the rules above is Tightened twice
+    or Under torque.
   - A good curve with `seat_torque` on both sides of its kick's end may be Tightened twice, as above.
   - A loosening that fails a free bolt is Stripped thread or Bad data.
 - A bolt that a run leaves failed has that run's fault, or the one that it had before.
 - No line changes another bolt or another car, apart from dropping old curves. A new car starts with
-  nothing, and one that comes back has the bolts, rundowns, second hits and hold that it left with.
+  nothing, and one that comes back has the bolts, rundowns, second hits and hold that it left with,
+  and each bolt is as far in as it was.
 - A car that has left is in the unfinished list, once, exactly when it's on hold or short of a pass.
 - A car goes on hold in just the cases that NOTES.md lists, which include any unreadable line. No
   later line lifts the hold, or changes its reason.
@@ -220,9 +232,9 @@ A *gap* is a step between samples that's wider than `max_step`.
 ## What's only tested
 
 - The proofs about the screen stop at the text and colors that are put on a canvas. The layout,
-  whether the diagram fits, how text is shortened, the shapes of the large digits, the plot and its
-  figures, the rework list, the other three pages and the keys are only tested. So is main's loop,
-  which joins the feed to the screen.
+  whether the diagram fits, how text is shortened, the large digits and whether they fit, the plot
+  and its figures, the degrees left to loosen, the rework list, the other three pages and the keys are
+  only tested. So is main's loop, which joins the feed to the screen.
 - A record's words, on the screen and in the report, including a run's peak and the order of its
   broken limits. Picks, the search, that old curves do get dropped, and that `report` reads to the end.
 - Telling a feed that has grown from one that was replaced or cut.
@@ -234,9 +246,11 @@ A *gap* is a step between samples that's wider than `max_step`.
 
 src/shift.tests plays random shifts from the file to the screen and the records, against a plain account.
 src/backing_off.tests and src/second_hits.tests do the same for small movements of one bolt.
+src/backing_out.tests draws runs of every kind on a bolt that has failed.
+src/cut_text.tests looks on every page, at random sizes, for a cut number or another car's curve.
 src/kick.tests compares pulls that have random kicks with the same pulls that have none.
 src/damage.tests covers stretches of a feed with zeros, and checks that no car is complete by mistake.
 The proofs are about the lines that are in the file, so they can't show that none went missing. If a
-car isn't scanned, its runs go to the car before it, and the banner may still say COMPLETE.
+car isn't scanned, its runs go to the car before it. The banner may say COMPLETE until they begin.
 The curves in the tests are made up, and none came from a real wrench. No proof says that the
 engineer's limits are the right ones.

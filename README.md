@@ -251,6 +251,7 @@ src/cut_text.tests looks on every page, at random sizes, for a cut number or ano
 src/kick.tests compares pulls that have random kicks with the same pulls that have none.
 src/damage.tests covers stretches of a feed with zeros, and checks that no car is complete by mistake.
 The proofs are about the lines that are in the file, so they can't show that none went missing. If a
-car isn't scanned, its runs go to the car before it. The banner may say COMPLETE until they begin.
+car isn't scanned, its runs go to the car before it. The banner may say COMPLETE until one of them
+costs a bolt its pass.
 The curves in the tests are made up, and none came from a real wrench. No proof says that the
 engineer's limits are the right ones.

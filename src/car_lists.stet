@@ -14,7 +14,7 @@ pub fn unfinished_page(app: App, edit browser: Browser) {
   ids = station.unfinished_ids
   title =
     "{ids.size.with_commas()} of {station.departed.size.with_noun("car", "cars")} left unfinished"
-  words.panel(title, padding: (1, 0), _ => {
+  words.panel(title, padding: (1, 0), () => {
     pick_from(app, ids, edit browser, car => unfinished_car(station, car))
   })
 }
@@ -35,7 +35,7 @@ fn unfinished_car(station: Station, car: Car) {
 pub fn cars_page(app: App, edit browser: Browser) {
   ids = app.station.arrivals
   if browser.search is some(typed) { return search_page(app, typed, edit browser) }
-  words.panel(ids.size.with_noun("car", "cars"), padding: (1, 0), _ => {
+  words.panel(ids.size.with_noun("car", "cars"), padding: (1, 0), () => {
     pick_from(app, ids, edit browser, car => ui.text(record.headline(app, car)))
   })
 
@@ -47,7 +47,7 @@ fn search_page(app: App, typed: Str, edit browser: Browser) {
   ids = all.filter(id => unicode.fold_simple(id).contains(wanted))
   if browser.picked_car is some(id) and not ids.has(id) { browser.picked_car = none }
   title = "{ids.size.with_commas()} of {all.size.with_noun("car", "cars")}"
-  words.panel(title, padding: (1, 0), _ => {
+  words.panel(title, padding: (1, 0), () => {
     words.label("Search: {typed}▏", style: Style { color: :cyan, bold: true })
     pick_from(app, ids, edit browser, car => ui.text(record.headline(app, car)))
   })

@@ -16,7 +16,7 @@ table shape_color(found: Shape) -> Color {
   else  => :red
 }
 
-pub fn show_empty(title: Str, message: Str) { words.panel(title, _ => ui.text(message)) }
+pub fn show_empty(title: Str, message: Str) { words.panel(title, () => ui.text(message)) }
 
 pub fn show_running(bolt: PlannedBolt, earlier: Rundown, samples: [Sample]) {
   style = Style { bold: true }
@@ -62,14 +62,8 @@ fn draw_curve(limits: Limits, run: JudgedRun) {
   ui.canvas((edit frame) => plot.draw(edit frame, limits, run.earlier, samples, style_of(run)))
 }
 
-// The title ends with `whose`. That's the first thing to be cut, so it then gets the first row.
 fn bolt_panel(bolt: PlannedBolt, whose: Str?, children: fn()) {
-  ending = if whose is some(notice) { ", {notice}" } else { "" }
-  words.panel("{bolt.name}: {bolt.joint}{ending}", is_title_whole => {
-    if not is_title_whole and whose is some(notice) {
-      ui.text("({notice})", style: Style { bold: true })
-    }
-
+  words.panel("{bolt.name}: {bolt.joint}", notice: whose, () => {
     children()
     words.label(describe_limits(bolt.limits), style: Style { color: :cyan })
   })

@@ -107,6 +107,14 @@ test "every number on every page is whole, at any size" (layout: Layout, work: W
 test "a curve that isn't from this visit says so wherever it's drawn, at any size" (
   layout: Layout,
 ) {
+  expect_notice(layout)
+}
+
+test "in a panel with too few rows, that notice comes before the verdict" {
+  expect_notice(Layout { columns: each(30..50), rows: each(8..18), diagram: 26, padding: 0 })
+}
+
+fn expect_notice(layout: Layout) {
   (lines, keys, notice) = each(
     ("car V2\n", "", "before this car"),
     ("car V2\ncar V1\n", "\x1b[C".repeat(5), "earlier visit"),

@@ -20,7 +20,7 @@ pub fn show(app: App, car: Car, picked: Size) -> Size {
   plan = app.station.plan
   var now_picked = picked
   ui.row(height: :fill, () => {
-    words.panel("Run {picked + 1} of {car.runs.size}", _ => {
+    words.panel("Run {picked + 1} of {car.runs.size}", () => {
       now_picked = ui.list("runs", car.runs.size, picked, at => {
         show_parts(record.run_parts(plan, car.runs[at]))
       })

@@ -40,7 +40,7 @@ pub fn trends_page(station: Station, edit selected: Size) {
   found = station.history.trends()
   compared = station.history.compared()
   title = "The last {compared.with_noun("tightening", "tightenings")}, and the {compared} before"
-  words.panel(title, padding: (1, 0), _ => {
+  words.panel(title, padding: (1, 0), () => {
     if found.is_empty() { return ui.text("No faults, and no curves near a limit.") }
     ui.with_size((room, _) => {
       shown = if room < room_for_counts { trend_columns[..1] } else { trend_columns[..] }

@@ -32,14 +32,23 @@ pub fn wrap(text: Str, columns: Int) -> List<Text> {
   rows.map(row => Text(row.map(run => run.text).join("").trim_end()))
 }
 
-// These are a panel's corners, and a space on each side of its title.
-const title_margin = 4
+const border_columns = 2
 
-// A panel that fills the room that it's given. `children` is told whether its title is whole.
-pub fn panel(title: Str, padding: (Size, Size) = (0, 0), children: fn(Bool)) {
+// A panel that fills the room that it's given. A `notice` is never cut. It ends the title if that
+// fits, and otherwise gets the first rows.
+pub fn panel(title: Str, notice: Str? = none, padding: (Size, Size) = (0, 0), children: fn()) {
+  whole: Text = if notice is some(text) { "{title}, {text}" } else { title }
   ui.with_size((columns, _) => {
-    shown = fit(title, columns - title_margin)
-    ui.panel(shown, width: :fill, height: :fill, padding: padding, () => children(shown == title))
+    // The title has a space on each side.
+    inside = columns - border_columns
+    shown = fit(whole, inside - 2)
+    ui.panel(shown, width: :fill, height: :fill, padding: padding, () => {
+      if shown != whole and notice is some(text) {
+        for row in wrap("({text})", inside - 2 * padding.0) { label(row, Style { bold: true }) }
+      }
+
+      children()
+    })
   })
 }
 

@@ -1,5 +1,5 @@
 // A proof that a rundown is judged as a whole, however many pulls it took, and however it was
-// nudged or backed off (rules 7 and 10 in NOTES.md). Here a loosening counts as one of the pulls,
+// nudged or backed off (rule 7 in NOTES.md). Here a loosening counts as one of the pulls,
 // and each pull has its samples as they count, without the torque of its kick.
 import ./curve { Sample }
 import ./limits { Degrees, Limits }

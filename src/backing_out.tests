@@ -1,14 +1,11 @@
 // Backing a failed bolt out. These tests go from the feed to the report and the screen.
-import ./fixtures { back, finish, on_b1, run_on, sparse_run_on, stop }
+import ./fixtures { back, binds_early, finish, on_b1, run_on, sparse_run_on, stop }
 import ./screens { answer, app_after, screen }
 
 const good = "✓B1 Good, peak 48.00 Nm, rundown 990.00, rise 60.00"
 
-// It binds early, and is let go 200 degrees in.
-fn crossed() -> Text { on_b1([(0, 0), (100, 1), (110, 9), (200, 9)]) }
-
 test "a crossed bolt that's eased back and driven home doesn't pass" {
-  eased = crossed() + on_b1(back(3))
+  eased = on_b1(binds_early) + on_b1(back(3))
   expect answer(eased + on_b1(finish(793)))
     == "✗B1 Already tight, peak 48.00 Nm, rundown 793.00, rise 60.00"
   expect answer(eased) == "✗B1 Loosened" and screen(eased).contains("B1 Crossed thread")
@@ -22,7 +19,7 @@ test "a stripped bolt has to be backed out too, but never by more than max_rundo
 }
 
 test "loosenings add up to the last hundredth, even if the car leaves" {
-  eased = crossed() + on_b1(back(150)) + each("", "car V2\ncar V1\n")
+  eased = on_b1(binds_early) + on_b1(back(150)) + each("", "car V2\ncar V1\n")
   expect answer(eased + on_b1(back(50)).replace("-50.00", "-49.99")) == "✗B1 Loosened"
   expect answer(eased + on_b1(back(50))) == "○B1 Loosened"
   expect answer(eased + on_b1(back(50)) + on_b1(finish(990))) == good
@@ -30,7 +27,7 @@ test "loosenings add up to the last hundredth, even if the car leaves" {
 
 test "earlier pulls and second hits have to be backed out as well" {
   (lines, depth) = each(
-    (on_b1(stop(300)) + crossed(), 500),
+    (on_b1(stop(300)) + on_b1(binds_early), 500),
     (on_b1(finish(990)) + on_b1([(0, 0), (1, 60), (4, 60)]), 1054),
   )
   expect answer(lines + on_b1(back(depth - 1))) == "✗B1 Loosened"
@@ -40,8 +37,8 @@ test "earlier pulls and second hits have to be backed out as well" {
 test "any loosening frees a passed bolt, which then counts as all the way out" {
   freed = on_b1(finish(990)) + on_b1(back(3))
   expect answer(freed) == "○B1 Loosened"
-  expect answer(freed + crossed() + on_b1(back(199))) == "✗B1 Loosened"
-  expect answer(freed + crossed() + on_b1(back(200))) == "○B1 Loosened"
+  expect answer(freed + on_b1(binds_early) + on_b1(back(199))) == "✗B1 Loosened"
+  expect answer(freed + on_b1(binds_early) + on_b1(back(200))) == "○B1 Loosened"
 }
 
 test "the screen says how many degrees are left, under the verdict and in the rework list" {
@@ -50,10 +47,40 @@ test "the screen says how many degrees are left, under the verdict and in the re
     (on_b1(back(100)), "100°"),
     (on_b1(back(200)).replace("-200.00", "-199.99"), "0.01°"),
   )
-  expect screen(crossed() + loosening).contains("│{left} left to loosen. It's still failed.")
+  expect screen(on_b1(binds_early) + loosening)
+    .contains("│{left} left to loosen. It's still failed.")
   later = each("", run_on("B2", finish(990)), "car V2\ncar V1\n")
-  expect screen(crossed() + loosening + later).contains("Left to loosen: B1 {left}")
-  expect not screen(crossed() + loosening + on_b1(back(200))).contains("to loosen")
+  expect screen(on_b1(binds_early) + loosening + later).contains("Left to loosen: B1 {left}")
+  expect not screen(on_b1(binds_early) + loosening + on_b1(back(200))).contains("to loosen")
+}
+
+test "a run that changes direction replaces a bolt's fault, and moves it by where it ends" {
+  lines = on_b1(binds_early) + on_b1([(0, 0), (100, 1), (50, 1)])
+  expect answer(lines) == "✗B1 Changed direction, peak 1.00 Nm"
+  expect screen(lines).contains("B1 Changed direction")
+  expect screen(lines).contains("Left to loosen: B1 250°")
+}
+
+test "a loosening that has a gap still backs a failed bolt out, by where it ends" {
+  lines = on_b1(binds_early) + on_b1([(0, 0), (-300, -1)])
+  expect answer(lines.replace("-300.00 -1.00\n", "-300 -1\n-200 1\n")) == "○B1 Loosened"
+
+  short = lines.replace("-300.00 -1.00\n", "-300 -1\n-199 1\n")
+  expect answer(short) == "✗B1 Loosened" and screen(short).contains("│1° left to loosen")
+}
+
+test "a bolt that failed without going in is freed by any loosening" {
+  expect answer(on_b1([])) == "✗B1 Bad data" and not screen(on_b1([])).contains("Left to loosen")
+  expect answer(on_b1([]) + on_b1(back(3))) == "○B1 Loosened"
+}
+
+test "Not seated fails a passed bolt, leaves a failed one its fault, and turns either further in" {
+  (first, fault, left) =
+    each((finish(990), "Not seated", 1066), (binds_early, "Crossed thread", 216))
+  lines = on_b1(first) + on_b1(stop(16))
+  expect answer(lines) == "✗B1 Not seated, peak 1.00 Nm"
+  expect screen(lines).contains("B1 {fault}")
+    and screen(lines).contains("Left to loosen: B1 {left}°")
 }
 
 type Reach = Int where -1500 <= it <= 1500

@@ -76,6 +76,9 @@ pub const loosening: List<(Int, Int)> = [(0, 0), (-4, -40), (-90, 0)]
 // Its torque is first above a B bolt's max_drag at 12 degrees.
 pub const dragging: List<(Int, Int)> = [(0, 0), (20, 7), (300, 7)]
 
+// A B bolt binds early, and is let go 200 degrees in. That's a crossed thread.
+pub const binds_early: List<(Int, Int)> = [(0, 0), (100, 1), (110, 9), (200, 9)]
+
 // A free pull that's let go at this angle.
 pub fn stop(angle: Int) -> List<(Int, Int)> { [(0, 0), (10, 1), (angle, 1)] }
 

@@ -1,5 +1,5 @@
-import ./fixtures { complete_car, crossed, good_runs, run_on }
-import ./screens { screen_after }
+import ./fixtures { complete_car, crossed, finish, good_runs, on_b1, run_on, stop }
+import ./screens { app_after, listed, render, screen_after }
 
 // One good car, and then four that each leave with B2 crossed.
 fn worsening_shift() -> Text {
@@ -43,4 +43,23 @@ test "good rises that drift toward a limit are named on the main page" {
     n => "car V{n}\n" + run_on("B2", [(0, 1), (590, 1), (600, 8), (600 + rise, 47)])
   )
   expect screen_after(complete_car("V0") + drifting.join("")).contains("Rising: Good, {name} 0→4")
+}
+
+// Returns the shapes that the page lists, below its row of headings.
+fn listed_shapes(lines: Str) -> List<Text> {
+  var app = app_after(lines)
+  listed(render(edit app, "2"))[1..].map(row => Text(row.cut_text("  ").0))
+}
+
+test "a run on a tight bolt is counted under the name that it's shown with" {
+  home = on_b1(finish(990))
+  expect listed_shapes("car V1\n" + home.repeat(3)).sorted() == ["Already tight", "Tightened twice"]
+  expect listed_shapes("car V1\n" + home + on_b1(stop(15)).repeat(2)) == ["Tightened twice"]
+}
+
+test "before the first car, no bolt is known to be tight" {
+  lines = on_b1(finish(990)).repeat(2)
+  expect screen_after(lines).contains("NO CAR")
+    and screen_after(lines).contains("Good, peak 48.00 Nm")
+  expect screen_after(lines, "2").contains("No faults")
 }

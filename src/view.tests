@@ -1,4 +1,6 @@
-import ./fixtures { complete_car, crossed, dragging, finish, good_runs, loosening, on_b1, run_on }
+import ./fixtures {
+  back, binds_early, complete_car, crossed, dragging, finish, good_runs, loosening, on_b1, run_on,
+}
 import ./screens { app_after, render, screen_after }
 
 test "the banner says whether the car may leave" {
@@ -152,4 +154,18 @@ test "the arrows show a returning car's last curves from its earlier visits" {
 
   redone = screen_after(away + "car V1\n" + on_b1(loosening), left + right)
   expect redone.contains("Loosened") and not redone.contains("earlier visit")
+}
+
+test "the arrows show each bolt's last curve before the first car too" {
+  screen = screen_after(on_b1(finish(990)) + run_on("B2", binds_early), left)
+  expect screen.contains("B1: M10 rack clamp") and screen.contains("Good, peak 48.00 Nm")
+  expect not screen.contains("earlier visit")
+}
+
+test "a returning car's own curve is from before this car, until its bolt is picked" {
+  lines = "car V1\n" + on_b1(binds_early) + on_b1(back(3)) + "car V2\ncar V1\n"
+  expect screen_after(lines).contains("before this car")
+
+  screen = screen_after(lines, right.repeat(5))
+  expect screen.contains("earlier visit") and screen.contains("197° left to loosen")
 }

@@ -91,7 +91,7 @@ pub spec fn is_true_of(status: Status, link: Link, station: Station) -> Bool {
   car = station.car else return status is :no_car
   if car.hold is some(reason) { return status == :on_hold(reason) }
   if any bolt in car.bolts { bolt is :loose(_) | :failed(_) } { return status is :rework }
-  if station.run is not none or any bolt in car.bolts { bolt is :waiting(_) } {
+  if station.run is not none or any bolt in car.bolts { bolt is :untouched(_) } {
     return status is :in_progress
   }
 

@@ -19,7 +19,7 @@ test "backing off takes just its own angle off the rundown" {
   expect_good(on_b1(stop(600)) + on_b1(back(180)) + on_b1(finish(530)), 950)
   lines = on_b1(stop(900)) + on_b1(back(3))
   expect_good(lines + on_b1(finish(543)), 1440)
-  expect outcome(lines + on_b1(finish(544))).0 == :late_seat
+  expect outcome(lines + on_b1(finish(544))).0 == :seated_late
 }
 
 test "loosening a passed bolt, or backing a failed one out, starts its rundown afresh" {
@@ -85,14 +85,14 @@ test "a forward step of just max_step isn't a gap" {
 // The wrench turns to each of these angles, from where the run starts, and drags on the way or not.
 type Reach = Int where -400 <= it <= 400
 type Wiggle = Int where -20 <= it <= 15
-type Move = turn(Reach, Bool) | nudge(Wiggle, Bool) | rock(Wiggle, Wiggle, Bool)
+type Move = turn(Reach, Bool) | barely_turn(Wiggle, Bool) | rock(Wiggle, Wiggle, Bool)
 type Moves = List<Move> where it.size <= 8
 
 // Only turning forward drags.
 fn samples_of(move: Move) -> List<Sample> {
   (angles, drags): (List<Int>, Bool) = match move {
     :turn(to, drags) => ([0, to], drags)
-    :nudge(to, drags) => ([0, to], drags)
+    :barely_turn(to, drags) => ([0, to], drags)
     :rock(first, then, drags) => ([0, first, then], drags)
   }
 
@@ -123,7 +123,7 @@ fn Thread.follow(edit self, samples: [Sample]) {
 type Depth = Int where 0 <= it <= 1440
 type Seat = Int where 41 <= it <= 900
 
-test "however a bolt is nudged and backed off, it's judged by its depth and the drag that's left" (
+test "however a bolt is turned and backed off, it's judged by its depth and the drag that's left" (
   start: Depth,
   moves: Moves,
   seat: Seat,
@@ -142,6 +142,6 @@ test "however a bolt is nudged and backed off, it's judged by its depth and the 
   is_crossed = whole < 540 or thread.drags.any(angle => angle <= whole - 30)
   lines += on_b1(finish(seat))
   expect outcome(lines).0
-    == if is_crossed { :crossed } else if whole > 1440 { :late_seat } else { :good }
+    == if is_crossed { :crossed } else if whole > 1440 { :seated_late } else { :good }
   expect screen(lines).contains("rundown {whole.to_int(:half_even)}°")
 }

@@ -11,10 +11,10 @@ import ./words
 data Look { mark: Str, style: Style }
 
 table look(bolt: Bolt) -> Look {
-  :waiting(_) => Look { mark: "·", style: Style {} }
-  :loose(_)   => Look { mark: "○", style: Style { color: :black, background: :yellow } }
-  :passed(_)  => Look { mark: "✓", style: Style { color: :black, background: :green } }
-  :failed(_)  => Look { mark: "✗", style: Style { color: :black, background: :red } }
+  :untouched(_) => Look { mark: "·", style: Style {} }
+  :loose(_)     => Look { mark: "○", style: Style { color: :black, background: :yellow } }
+  :passed(_)    => Look { mark: "✓", style: Style { color: :black, background: :green } }
+  :failed(_)    => Look { mark: "✗", style: Style { color: :black, background: :red } }
 }
 
 pub fn marked(name: Str, bolt: Bolt) -> Text { "{look(bolt).mark}{name}" }
@@ -24,7 +24,7 @@ pub fn problem(bolt: Bolt) -> Str? {
   claim (result is none) == (bolt is :passed(_))
 
   match bolt {
-    :waiting(_) => "Not tightened"
+    :untouched(_) => "Not tightened"
     :loose(_) => "Loose"
     :passed(_) => none
     :failed(fault) => fault.label
@@ -82,7 +82,7 @@ spec fn marks_bolt(station: Station, at: Int, place: (Int, Int), label: Str, sty
     :passed(_) => "✓"
     :failed(_) => "✗"
     :loose(_) => "○"
-    :waiting(_) => "·"
+    :untouched(_) => "·"
   }
 
   place.0 == planned.place.column
@@ -119,10 +119,10 @@ fn draw_diagram(edit frame: Frame, app: App) {
 // Bolts that simply haven't been reached aren't rework, so they come last, on one line.
 fn rework_list(app: App) {
   car = app.station.car else return
-  var waiting = List<Text>(), to_loosen = List<Text>()
+  var to_do = List<Text>(), to_loosen = List<Text>()
   for at, bolt in car.bolts {
     name = app.station.plan.bolts[at].name
-    if bolt is :waiting(_) { waiting.push(name) }
+    if bolt is :untouched(_) { to_do.push(name) }
     if bolt is :failed(_) and car.depths[at] > 0 {
       to_loosen.push("{name} {words.degrees(car.depths[at])}")
     }
@@ -134,7 +134,7 @@ fn rework_list(app: App) {
 
   if car.bolts.any(bolt => bolt is :failed(_)) { ui.text("Loosen, fix, redo each ✗") }
   if not to_loosen.is_empty() { ui.text("Left to loosen: {to_loosen.join(", ")}") }
-  if not waiting.is_empty() {
-    ui.text("To do: {waiting.join(" ")}", style: Style { dim: true })
+  if not to_do.is_empty() {
+    ui.text("To do: {to_do.join(" ")}", style: Style { dim: true })
   }
 }

@@ -9,8 +9,8 @@ import ./rundown { Rundown }
 import ./shape { Shape }
 
 pub type Bolt =
-  // It shows as untouched, though nudges may have begun its rundown.
-  | waiting(Rundown)
+  // It shows as untouched, though Barely turned runs may have begun its rundown.
+  | untouched(Rundown)
   // It has been worked on, and is free to be tightened. The next run carries on from this rundown.
   | loose(Rundown)
   // Later runs, which are its second hits, have turned it this far in all.
@@ -18,7 +18,7 @@ pub type Bolt =
   // It has to be backed all the way out before it can pass.
   | failed(Shape)
 
-pub const untouched: Bolt = :waiting(Rundown {})
+pub const untouched: Bolt = :untouched(Rundown {})
 
 // Says whether the bolt has been tightened, well or badly, since it was last free.
 pub fn Bolt.is_tight(self) -> Bool { self is :passed(_) | :failed(_) }
@@ -26,13 +26,13 @@ pub fn Bolt.is_tight(self) -> Bool { self is :passed(_) | :failed(_) }
 pub fn Bolt.needs_rework(self) -> Bool { self is :loose(_) | :failed(_) }
 
 pub fn Bolt.rundown(self) -> Rundown {
-  claim if self is :waiting(so_far) | :loose(so_far) {
+  claim if self is :untouched(so_far) | :loose(so_far) {
     result == so_far
   } else {
     result.turned == 0 and result.first_drag is none
   }
 
-  if self is :waiting(so_far) | :loose(so_far) { so_far } else { Rundown {} }
+  if self is :untouched(so_far) | :loose(so_far) { so_far } else { Rundown {} }
 }
 
 // Names a run on this bolt, given all that the bolt has been through.
@@ -41,24 +41,24 @@ pub fn Bolt.judge(self, limits: Limits, samples: [Sample]) -> Shape {
   claim result == shape.judge(limits, @rundown(), kick.removed(limits, samples))
     or (self is :passed(_)
       and shape.is_harmless_hit(limits, kick.removed(limits, samples))
-      and result is :overturned | :under_torque)
+      and result is :tightened_twice | :under_torque)
     or (self is :passed(_)
-      and shape.is_blip(limits, @rundown(), kick.removed(limits, samples))
-      and result is :overturned)
+      and shape.barely_turns(limits, @rundown(), kick.removed(limits, samples))
+      and result is :tightened_twice)
     or (shape.earns_pass(limits, @rundown(), kick.removed(limits, samples))
       and kick.runs_into_seat(limits, samples)
-      and result is :overturned)
+      and result is :tightened_twice)
     or (not @is_tight() and shape.is_loosening(limits, samples) and result is :stripped | :bad_data)
 
   counted = kick.removed(limits, samples)
   found = shape.judge(limits, @rundown(), counted)
-  if found is :good and kick.runs_into_seat(limits, samples) { return :overturned }
+  if found is :good and kick.runs_into_seat(limits, samples) { return :tightened_twice }
   if found is :already_tight and self is :passed(rehit) {
     return shape.judge_hit_on_pass(limits, rehit, counted)
   }
 
-  if found is :idle and self is :passed(rehit) {
-    if rehit + curve.turn(samples) > limits.rehit_angle { return :overturned }
+  if found is :barely_turned and self is :passed(rehit) {
+    if rehit + curve.turn(samples) > limits.rehit_angle { return :tightened_twice }
   }
 
   if found is :loosened and not @is_tight() {
@@ -88,15 +88,15 @@ table bolt_after(
   is_out: Bool,
   shape: Shape,
 ) -> Bolt {
-  :failed(_)               | _ | _ | false | :loosened               => bolt
-  _                        | _ | _ | _     | :loosened               => :loose(whole)
-  :waiting(_)              | _ | _ | _     | :idle                   => :waiting(whole)
-  :waiting(_) or :loose(_) | _ | _ | _     | :idle or :unseated      => :loose(whole)
-  :waiting(_) or :loose(_) | _ | _ | _     | :good                   => :passed(0)
-  :passed(_)               | _ | _ | _     | :idle or :already_tight => :passed(rehit)
+  :failed(_)                 | _ | _ | false | :loosened                        => bolt
+  _                          | _ | _ | _     | :loosened                        => :loose(whole)
+  :untouched(_)              | _ | _ | _     | :barely_turned                   => :untouched(whole)
+  :untouched(_) or :loose(_) | _ | _ | _     | :barely_turned or :not_seated    => :loose(whole)
+  :untouched(_) or :loose(_) | _ | _ | _     | :good                            => :passed(0)
+  :passed(_)                 | _ | _ | _     | :barely_turned or :already_tight => :passed(rehit)
   // Hitting a bad joint again mustn't hide what was wrong with it.
-  :failed(_)               | _ | _ | _     | :idle or :already_tight or :overturned or :unseated => bolt
-  _                        | _ | _ | _     | _                       => :failed(shape)
+  :failed(_)                 | _ | _ | _     | :barely_turned or :already_tight or :tightened_twice or :not_seated => bolt
+  _                          | _ | _ | _     | _                                => :failed(shape)
 }
 
 pub type Car {
@@ -128,7 +128,8 @@ pub fn Car.is_complete(self) -> Bool {
 
 // Records a run on one bolt. Returns the shape to report, which is a second hit if the curve was
 // good but the bolt was known to be tight. A bolt that's left free keeps `whole`, and one
-// whose pass survives a second hit or a nudge keeps `rehit`. The run has left it `depth` in.
+// whose pass survives a second hit or a Barely turned run keeps `rehit`. The run has left it
+// `depth` in.
 pub fn Car.record(
   edit self,
   bolt: Size,
@@ -143,14 +144,14 @@ pub fn Car.record(
   claim every other in 0..@bolts.size { other == bolt or @bolts[other] == (old @bolts)[other] }
 
   // The count goes up only for a good curve on a free bolt, and then by one.
-  claim if shape is :good and (old @bolts)[bolt] is :waiting(_) | :loose(_) {
+  claim if shape is :good and (old @bolts)[bolt] is :untouched(_) | :loose(_) {
     @bolts[bolt] is :passed(_) and @accepted() == old @accepted() + 1
   } else {
     @accepted() <= old @accepted()
   }
 
   // A pass survives nothing but a harmless run.
-  claim if @bolts[bolt] is :passed(_) { result is :good | :idle | :already_tight }
+  claim if @bolts[bolt] is :passed(_) { result is :good | :barely_turned | :already_tight }
   claim if shape is :loosened and (old @bolts)[bolt] is :passed(_) {
     @accepted() == old @accepted() - 1
   }
@@ -162,7 +163,7 @@ pub fn Car.record(
 
   // A whole good curve turns further than `rehit_angle`, since `min_rundown` is beyond that.
   reported: Shape = match (@bolts[bolt], shape) {
-    (:passed(_), :good) => :overturned
+    (:passed(_), :good) => :tightened_twice
     (:failed(_), :good) => :already_tight
     else => shape
   }

@@ -11,13 +11,14 @@ test "a car is complete when every bolt has passed" {
 
 test "a second good curve on one bolt doesn't count, and costs the first its pass" {
   var car = car_after([(0, :good)])
-  expect car.record(0, :good, Rundown {}, 0, 0) == :overturned
-  expect car.bolts == [:failed(:overturned), :waiting(Rundown {})] and not car.is_complete()
+  expect car.record(0, :good, Rundown {}, 0, 0) == :tightened_twice
+  expect car.bolts == [:failed(:tightened_twice), :untouched(Rundown {})] and not car.is_complete()
 }
 
 test "a second hit leaves a pass alone, unless it forces the bolt" {
-  expect car_after([(0, :good), (0, each(Shape.already_tight, Shape.idle))]).bolts[0] == :passed(0)
-  expect car_after([(0, :good), (0, :overturned)]).bolts[0] == :failed(:overturned)
+  expect car_after([(0, :good), (0, each(Shape.already_tight, Shape.barely_turned))]).bolts[0]
+    == :passed(0)
+  expect car_after([(0, :good), (0, :tightened_twice)]).bolts[0] == :failed(:tightened_twice)
 }
 
 test "a bolt that's tight without a pass needs rework" {
@@ -31,14 +32,14 @@ test "loosening withdraws a pass, which can be earned again" {
 }
 
 test "a bad joint keeps its fault until it's backed out" {
-  again = each(Shape.good, Shape.already_tight, Shape.overturned, Shape.unseated)
+  again = each(Shape.good, Shape.already_tight, Shape.tightened_twice, Shape.not_seated)
   expect car_after([(0, :crossed), (0, again)]).bolts[0] == :failed(:crossed)
   expect car_after([(0, :crossed), (0, :stripped)]).bolts[0] == :failed(:stripped)
   expect car_after([(0, :crossed), (0, :loosened), (0, :good)]).bolts[0] == :passed(0)
 }
 
 test "a bolt that never seated can simply be run again" {
-  expect car_after([(0, :unseated), (0, :good)]).bolts[0] == :passed(0)
+  expect car_after([(0, :not_seated), (0, :good)]).bolts[0] == :passed(0)
 }
 
 test "a car on hold is never complete" {

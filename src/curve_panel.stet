@@ -12,7 +12,7 @@ import ./words
 
 table shape_color(found: Shape) -> Color {
   :good => :green
-  :loosened or :idle or :unseated or :already_tight => :yellow
+  :loosened or :barely_turned or :not_seated or :already_tight => :yellow
   else  => :red
 }
 

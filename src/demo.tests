@@ -29,9 +29,9 @@ test "the demo opens with a trend and an unfinished car to look at" {
 test "each key does its work on the bolt that a person would expect" {
   var bench = Bench.new()
   expect bench.press("thxs").bolts[..4]
-    == [:passed(6), :failed(:crossed), :failed(:stripped), :waiting(Rundown {})]
+    == [:passed(6), :failed(:crossed), :failed(:stripped), :untouched(Rundown {})]
   expect bench.press("lt").bolts[..4]
-    == [:passed(6), :failed(:crossed), :passed(0), :waiting(Rundown {})]
+    == [:passed(6), :failed(:crossed), :passed(0), :untouched(Rundown {})]
   bench.app.select_next(-1)
   expect bench.press("ltttttt").is_complete()
   expect bench.press("t").accepted() == 8

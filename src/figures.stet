@@ -101,7 +101,7 @@ pub fn measure(limits: Limits, earlier: Rundown, samples: [Sample]) -> Figures? 
 
   seat = try curve.find_seat(samples, limits.seat_torque)
   to_seat = samples[seat].angle - samples[0].angle
-  if to_seat <= limits.rehit_angle or shape.pulls_backward(limits, samples) { return none }
+  if to_seat <= limits.rehit_angle or shape.is_backward_run(limits, samples) { return none }
 
   rundown = earlier.turned + to_seat
   dragged = earlier.with_drag(limits, samples[..seat])

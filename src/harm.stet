@@ -176,7 +176,7 @@ pub proof fn the_verdict_and_the_broken_limits_agree(
 ) {
   spec verdict = shape.judge(limits, earlier, samples)
   claim if figures.measure(limits, earlier, samples) is some(found) and verdict is not :bad_data {
-    found.broken.is_empty() == (verdict is :good | :overturned)
+    found.broken.is_empty() == (verdict is :good | :tightened_twice)
   }
 }
 

@@ -27,7 +27,7 @@ pub fn size(limits: Limits, samples: [Sample]) -> Size {
 
   count = count_before(samples, limits.start_angle)
   if samples[..count].any(sample => sample.torque >= limits.target_torque) { return 0 }
-  if count > 0 and shape.pulls_backward(limits, samples) { 0 } else { count }
+  if count > 0 and shape.is_backward_run(limits, samples) { 0 } else { count }
 }
 
 // Returns the samples as they count, which is with no torque in the kick.
@@ -41,8 +41,8 @@ pub fn removed(limits: Limits, samples: [Sample]) -> List<Sample> {
   without_torque(samples, size(limits, samples))
 }
 
-// Returns the samples as they count in a rundown that carries on from `earlier`. A nudge that never
-// settles can't be told from drag, so only the start of the whole rundown is taken for its kick.
+// Returns the samples as they count in a rundown that carries on from `earlier`. A short pull that
+// never settles can't be told from drag, so only the whole rundown's start is taken for its kick.
 pub fn removed_from_pull(limits: Limits, earlier: Rundown, samples: [Sample]) -> List<Sample> {
   require samples.size > 0
   claim result.size == samples.size
@@ -58,8 +58,8 @@ pub fn removed_from_pull(limits: Limits, earlier: Rundown, samples: [Sample]) ->
   }
 
   furthest = curve.furthest_angle(samples)
-  is_nudge = furthest > samples[0].angle and size(limits, samples) == samples.size
-  if is_nudge
+  is_all_kick = furthest > samples[0].angle and size(limits, samples) == samples.size
+  if is_all_kick
       and samples.any(sample => sample.angle == furthest and sample.torque > limits.max_drag) {
     return without_torque(samples, count_before(samples, limits.start_angle - earlier.turned))
   }

@@ -119,13 +119,13 @@ test "the trends measure a rise from where the bolt really seated" {
   expect trends.map(trend => (trend.pattern, trend.ages)) == [(:nearly_stiff, [0])]
 }
 
-test "nudges that never settle can't hide drag, beyond the start of the whole rundown" {
-  nudge = on_b1(each([(0, 0), (1, 7), (4, 7)], [(0, 0), (1, 7), (4, 7), (3, 0)]))
-  expect answer(nudge) == "·B1 Barely turned"
-  expect answer(nudge + on_b1(kick(9) + home(986))) == good
-  expect answer(nudge.repeat(75) + on_b1(finish(690))) == "{crossed}, breaks max_drag at 5.00"
+test "Barely turned runs that never settle can't hide drag, beyond the start of the whole rundown" {
+  unsettled = on_b1(each([(0, 0), (1, 7), (4, 7)], [(0, 0), (1, 7), (4, 7), (3, 0)]))
+  expect answer(unsettled) == "·B1 Barely turned"
+  expect answer(unsettled + on_b1(kick(9) + home(986))) == good
+  expect answer(unsettled.repeat(75) + on_b1(finish(690))) == "{crossed}, breaks max_drag at 5.00"
 
-  lines = on_b1(stop(296)) + nudge
+  lines = on_b1(stop(296)) + unsettled
   expect answer(lines + on_b1(finish(690))) == "{crossed}, breaks max_drag at 297.00"
   expect answer(lines + on_b1(back(100)) + on_b1(finish(790))) == good
 }

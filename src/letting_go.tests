@@ -10,7 +10,7 @@ import ./screens { app_after, outcome, screen, screen_after }
 const loosen: List<(Int, Int)> = [(0, 0), (-5, -36), (-60, -1), (-1050, -1)]
 
 test "a bolt that dragged in an earlier pull is crossed, until it's backed out" {
-  expect outcome(on_b1(dragging)) is (:unseated, :loose(_))
+  expect outcome(on_b1(dragging)) is (:not_seated, :loose(_))
   lines = on_b1(dragging) + on_b1(finish(690))
   expect outcome(lines) == (:crossed, :failed(:crossed))
   expect outcome(lines + on_b1(loosen) + on_b1(finish(690))) == (:good, :passed(0))
@@ -28,8 +28,8 @@ test "the whole rundown is held to its least and greatest angles" {
   expect outcome(on_b1(stop(300)) + on_b1(finish(240))).0 == :good
   expect outcome(on_b1(stop(300)) + on_b1(finish(239))).0 == :crossed
   expect outcome(on_b1(stop(900)) + on_b1(finish(540))).0 == :good
-  expect outcome(on_b1(stop(900)) + on_b1(finish(541))).0 == :late_seat
-  expect outcome(on_b1(stop(900)) + on_b1(stop(540))).0 == :unseated
+  expect outcome(on_b1(stop(900)) + on_b1(finish(541))).0 == :seated_late
+  expect outcome(on_b1(stop(900)) + on_b1(stop(540))).0 == :not_seated
   expect outcome(on_b1(stop(900)) + on_b1(stop(541))).0 == :stripped
 }
 
@@ -60,11 +60,11 @@ test "a pull adds its furthest angle, though the wrench springs back" {
   expect screen(on_b1(stop(300) + [(298, 0)]) + on_b1(finish(240))).contains("rundown 540°")
 }
 
-test "a blip that gets nowhere neither adds to a rundown nor ends it" {
-  blip = each(on_b1([(0, 0)]), sparse_run_on("B1", "0 0, -0.01 0"))
-  expect outcome(on_b1(stop(1440)) + blip).0 == :idle
-  expect screen(on_b1(stop(1440)) + blip).contains("rundown 1440°")
-  expect outcome(on_b1(stop(900)) + blip + on_b1(finish(540))) == (:good, :passed(0))
+test "a Barely turned run that gets nowhere neither adds to a rundown nor ends it" {
+  barely = each(on_b1([(0, 0)]), sparse_run_on("B1", "0 0, -0.01 0"))
+  expect outcome(on_b1(stop(1440)) + barely).0 == :barely_turned
+  expect screen(on_b1(stop(1440)) + barely).contains("rundown 1440°")
+  expect outcome(on_b1(stop(900)) + barely + on_b1(finish(540))) == (:good, :passed(0))
 }
 
 test "nothing is carried before the first car, or on a bolt that's tight" {
@@ -86,9 +86,9 @@ test "the rise has to come in one pull" {
 
 test "a last pull doesn't pass if it's ever tight within rehit_angle of its own start" {
   earlier = on_b1(stop(600))
-  expect outcome(earlier + on_b1([(0, 0), (15, 8), (75, 48)])).0 == :overturned
+  expect outcome(earlier + on_b1([(0, 0), (15, 8), (75, 48)])).0 == :tightened_twice
   expect outcome(earlier + on_b1([(0, 0), (16, 8), (76, 48)])).0 == :good
-  expect outcome(earlier + on_b1([(0, 0), (16, 8), (15, 8), (76, 48)])).0 == :overturned
+  expect outcome(earlier + on_b1([(0, 0), (16, 8), (15, 8), (76, 48)])).0 == :tightened_twice
   expect outcome(earlier + on_b1([(0, 0), (17, 8), (16, 8), (77, 48)])).0 == :good
 }
 
@@ -100,23 +100,23 @@ test "the whole rundown is shown while the wrench runs, and when the bolt is pic
 
 test "a run that changes direction doesn't carry on from earlier pulls" {
   lines = on_b1(stop(600)) + on_b1(stop(100) + [(50, 1)])
-  expect outcome(lines) == (:reversed, :failed(:reversed))
+  expect outcome(lines) == (:changed_direction, :failed(:changed_direction))
   expect screen(lines).contains("rundown 100°")
 }
 
 test "each pull is counted in the trends under its own name" {
   lines = "car V1\n" + on_b1(dragging) + on_b1(stop(300)) + on_b1(finish(390))
   counts = app_after(lines).station.history.trends().map(trend => (trend.pattern, trend.ages.size))
-  expect counts == [(:fault(:crossed), 1), (:fault(:unseated), 2)]
+  expect counts == [(:fault(:crossed), 1), (:fault(:not_seated), 2)]
 }
 
 // What happens between one pull and the next.
-type Interruption = nothing | blip | other_bolt | other_car
+type Interruption = nothing | barely_turn | other_bolt | other_car
 
 fn lines_of(interruption: Interruption) -> Text {
   match interruption {
     :nothing => ""
-    :blip => on_b1([(0, 0)])
+    :barely_turn => on_b1([(0, 0)])
     :other_bolt => run_on("B2", dragging)
     :other_car => "car V2\n{on_b1(dragging)}car V1\n"
   }
@@ -129,7 +129,7 @@ type Bump = Int where 3 <= it <= 7
 type Pull = Int where 1 <= it <= 1440
 
 // The operator lets go this far before the previous cut, counting back from the seat.
-data Cut { pull: Pull, is_nudge: Bool, shift: i16, interruption: Interruption }
+data Cut { pull: Pull, barely_turns: Bool, shift: i16, interruption: Interruption }
 type Cuts = List<Cut> where it.size <= 6
 
 test "a curve gets the same verdict and rundown, wherever it's cut into pulls" (
@@ -145,7 +145,7 @@ test "a curve gets the same verdict and rundown, wherever it's cut into pulls" (
   var later = "", start = seat, end = whole.size - 1
   for cut in cuts {
     // The last pull turns further than rehit_angle before it seats, or it would be a second hit.
-    length = if cut.is_nudge { cut.pull % 16 } else { cut.pull }
+    length = if cut.barely_turns { cut.pull % 16 } else { cut.pull }
     if length > start or (start == seat and length < 16) { continue }
     start -= length
     pull = whole[start..end + 1].map(sample => {
@@ -167,9 +167,9 @@ test "a second hit that springs back behind its start keeps the pass" {
   expect not screen(lines).contains("backward")
 }
 
-test "a blip that ends behind its start leaves a fault on the rework list" {
+test "a Barely turned run that ends behind its start leaves a fault on the rework list" {
   lines = on_b1(finish(200)) + sparse_run_on("B1", "0 0, 0.02 0.1, -0.01 0")
-  expect outcome(lines) == (:idle, :failed(:crossed))
+  expect outcome(lines) == (:barely_turned, :failed(:crossed))
   expect screen(lines).contains("B1 Crossed thread")
 }
 
@@ -181,15 +181,16 @@ test "going back with force, or by more than the play, is a loosening" {
 }
 
 test "going back by just the play, with no force, keeps the pass" {
-  expect outcome(on_b1(finish(990)) + sparse_run_on("B1", "0 0, -2 0")) == (:idle, :passed(0))
+  expect outcome(on_b1(finish(990)) + sparse_run_on("B1", "0 0, -2 0"))
+    == (:barely_turned, :passed(0))
 }
 
-type Nudge = Degrees where 0 <= it <= 3
+type Turn = Degrees where 0 <= it <= 3
 type SpringBack = Degrees where 0 <= it <= 2
 type Force = NewtonMeters where 0 <= it <= 60
 
 test "springing back within the play changes no verdict, and isn't drawn as backward" (
-  turn: Nudge,
+  turn: Turn,
   force: Force,
   back: SpringBack,
 ) {

@@ -60,7 +60,7 @@ fn fit_axes(limits: Limits, samples: [Sample], seat: Sample?, dots: Dots) -> Axe
     height: dots.height(),
   }
 
-  if is_backward(limits, samples) { return evenly }
+  if is_drawn_backward(limits, samples) { return evenly }
 
   // A short pull starts partway across, so that what's missing or was turned earlier can be seen.
   seated_at = seat?.angle else max(furthest, least + limits.min_rundown)
@@ -74,15 +74,15 @@ fn fit_axes(limits: Limits, samples: [Sample], seat: Sample?, dots: Dots) -> Axe
 }
 
 // A run that went backward but ended ahead of its start still has a rundown and a rise to show.
-fn is_backward(limits: Limits, samples: [Sample]) -> Bool {
+fn is_drawn_backward(limits: Limits, samples: [Sample]) -> Bool {
   samples is [first, .., last]
     and last.angle < first.angle
-    and shape.pulls_backward(limits, samples)
+    and shape.is_backward_run(limits, samples)
 }
 
 // Returns the samples from the seat on, which is none of them if there's no seat to show.
 fn rise_of(limits: Limits, samples: [Sample]) -> [Sample] {
-  if is_backward(limits, samples) { return [] }
+  if is_drawn_backward(limits, samples) { return [] }
   counted = samples[kick.size(limits, samples)..]
   seat = curve.find_seat(counted, limits.seat_torque) else return []
   counted[seat..]
@@ -144,7 +144,7 @@ fn label_angles(
   require samples.size > 0
 
   (row, seat) = (frame.rows - 1, rise.first())
-  if is_backward(limits, samples) {
+  if is_drawn_backward(limits, samples) {
     back = -curve.net_turn(samples)
     return words.put(edit frame, label_columns, row, "◀ {whole_degrees(back)} backward", Style {})
   }
@@ -167,8 +167,9 @@ fn rundown_figure(limits: Limits, earlier: Rundown, samples: [Sample], seat: Sam
   require samples.size > 0
 
   own = (seat?.angle else curve.furthest_angle(samples)) - samples[0].angle
-  is_reversed = shape.pulls_backward(limits, samples) and curve.turn(samples) > limits.rehit_angle
-  if is_reversed { own } else { earlier.turned + own }
+  changes_direction =
+    shape.is_backward_run(limits, samples) and curve.turn(samples) > limits.rehit_angle
+  if changes_direction { own } else { earlier.turned + own }
 }
 
 fn whole_degrees(angle: Degrees) -> Text { "{angle.to_int(:half_even)}°" }

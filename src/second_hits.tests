@@ -16,20 +16,20 @@ test "second hits add up until the bolt is loosened, even if the car leaves" {
   for count in 1..=3 { expect_pass_kept(passed() + hit(5).repeat(count)) }
 
   lines = passed() + hit(5).repeat(3) + each("", "car V2\ncar V1\n") + on_b1([(0, 0), (1, 46)])
-  expect outcome(lines) == (:overturned, :failed(:overturned))
+  expect outcome(lines) == (:tightened_twice, :failed(:tightened_twice))
   expect_pass_kept(lines + on_b1(back(1100)) + passed() + hit(15))
 }
 
-test "blips and second hits have one total" {
+test "Barely turned runs and second hits have one total" {
   lines = passed() + hit(2) + on_b1(stop(11)) + hit(2)
   expect_pass_kept(lines)
-  expect outcome(lines + each(hit(1), on_b1([(0, 0), (1, 1)]))).0 == :overturned
+  expect outcome(lines + each(hit(1), on_b1([(0, 0), (1, 1)]))).0 == :tightened_twice
 }
 
 test "runs that barely turn a passed bolt add up, whatever their torque" {
-  nudged = passed() + on_b1(stop(15))
-  expect answer(nudged) == "✓B1 Barely turned, peak 1.00 Nm"
-  expect answer(nudged + on_b1([(0, 0), (1, 1)])) == "✗B1 Tightened twice, peak 1.00 Nm"
+  turned = passed() + on_b1(stop(15))
+  expect answer(turned) == "✓B1 Barely turned, peak 1.00 Nm"
+  expect answer(turned + on_b1([(0, 0), (1, 1)])) == "✗B1 Tightened twice, peak 1.00 Nm"
   expect screen(the_rest() + passed() + on_b1(stop(15)).repeat(100)).contains("REWORK")
 }
 
@@ -49,7 +49,7 @@ test "a second hit that rises beyond the play has to reach the target" {
 test "a second hit's coasting isn't rise, but it adds to the total" {
   lines = passed() + on_b1([(0, 0), (1, 40), (3, 44), (5, 0)])
   expect_pass_kept(lines + hit(10))
-  expect outcome(lines + hit(11)).0 == :overturned
+  expect outcome(lines + hit(11)).0 == :tightened_twice
 }
 
 test "a weak second hit doesn't hide why a bolt failed" {
@@ -59,13 +59,13 @@ test "a weak second hit doesn't hide why a bolt failed" {
 
 type Turn = Int where 1 <= it <= 9
 type Force = Int where 43 <= it <= 47
-type Step = hit(Turn, Force) | blip(Turn) | good_curve | other_bolt | other_car | redo
+type Step = hit(Turn, Force) | barely_turn(Turn) | good_curve | other_bolt | other_car | redo
 type Steps = List<Step> where it.size <= 10
 
 fn lines_of(step: Step) -> Text {
   match step {
     :hit(turn, force) => on_b1([(500, 0), (501, force), (500 + turn, force)])
-    :blip(turn) => on_b1([(0, 0), (turn, 1)])
+    :barely_turn(turn) => on_b1([(0, 0), (turn, 1)])
     :good_curve => passed()
     :other_bolt => (passed() + hit(15)).replace("B1", "B2")
     :other_car => "car V2\n{passed()}{hit(15)}car V1\n"
@@ -80,10 +80,10 @@ test "a bolt keeps its pass just while its second hits are firm, and within rehi
   for step in steps {
     if step is :redo { (total, fault) = (0, none) }
     if fault is none {
-      if step is :hit(turn, _) | :blip(turn) { total += turn }
+      if step is :hit(turn, _) | :barely_turn(turn) { total += turn }
       if step is :good_curve { total += 1050 }
       if step is :hit(turn, force) and force < 45 and turn - 1 > 2 { fault = :under_torque }
-      if total > 15 { fault = :overturned }
+      if total > 15 { fault = :tightened_twice }
     }
 
     lines += lines_of(step)

@@ -6,22 +6,22 @@ import ./curve { Sample }
 import ./limits { AngleLimit, Degrees, Limits }
 import ./rundown { Rundown }
 
-pub table Shape | label: Str          | meaning: Str {
-  good          | "Good"              | "It ran down, seated and rose within the limits."
-  loosened      | "Loosened"          | "The wrench turned the bolt backward."
-  idle          | "Barely turned"     | "The wrench ran, but hardly moved the bolt."
-  unseated      | "Not seated"        | "The wrench stopped before the bolt seated."
-  already_tight | "Already tight"     | "This bolt had been tightened before."
-  overturned    | "Tightened twice"   | "The bolt was already tight, and was forced further."
-  crossed       | "Crossed thread"    | "The bolt dragged or bound before it could seat."
-  stripped      | "Stripped thread"   | "The bolt kept turning, but the torque gave way."
-  late_seat     | "Seated late"       | "The rundown was too long. Is it the right bolt?"
-  soft          | "Rise too soft"     | "It turned too far after it seated."
-  stiff         | "Rise too stiff"    | "It turned too little after it seated."
-  under_torque  | "Under torque"      | "The wrench stopped short of the target."
-  over_torque   | "Over torque"       | "The torque went past its limit."
-  reversed      | "Changed direction" | "The wrench turned both ways in one run."
-  bad_data      | "Bad data"          | "Samples were missing or couldn't be read."
+pub table Shape     | label: Str          | meaning: Str {
+  good              | "Good"              | "It ran down, seated and rose within the limits."
+  loosened          | "Loosened"          | "The wrench turned the bolt backward."
+  barely_turned     | "Barely turned"     | "The wrench ran, but hardly moved the bolt."
+  not_seated        | "Not seated"        | "The wrench stopped before the bolt seated."
+  already_tight     | "Already tight"     | "This bolt had been tightened before."
+  tightened_twice   | "Tightened twice"   | "The bolt was already tight, and was forced further."
+  crossed           | "Crossed thread"    | "The bolt dragged or bound before it could seat."
+  stripped          | "Stripped thread"   | "The bolt kept turning, but the torque gave way."
+  seated_late       | "Seated late"       | "The rundown was too long. Is it the right bolt?"
+  soft              | "Rise too soft"     | "It turned too far after it seated."
+  stiff             | "Rise too stiff"    | "It turned too little after it seated."
+  under_torque      | "Under torque"      | "The wrench stopped short of the target."
+  over_torque       | "Over torque"       | "The torque went past its limit."
+  changed_direction | "Changed direction" | "The wrench turned both ways in one run."
+  bad_data          | "Bad data"          | "Samples were missing or couldn't be read."
 }
 
 // What has to be true of a curve that earns a pass, given its samples and the earlier pulls.
@@ -125,7 +125,7 @@ pub spec fn is_free_pull(limits: Limits, earlier: Rundown, samples: [Sample]) ->
 }
 
 // Says whether a pull barely turned.
-pub spec fn is_blip(limits: Limits, earlier: Rundown, samples: [Sample]) -> Bool {
+pub spec fn barely_turns(limits: Limits, earlier: Rundown, samples: [Sample]) -> Bool {
   is_pull(limits, earlier, samples) and stays_within(samples, limits.rehit_angle)
 }
 
@@ -179,8 +179,8 @@ spec fn describes_rise(
     :under_torque => every sample in samples { sample.torque < limits.target_torque }
     :soft => rises_more_than(limits, samples[seat..], limits.max_rise)
     :stiff => rises_less_than(limits, samples[seat..], limits.min_rise)
-    :late_seat => earlier.turned + samples[seat].angle - samples[0].angle > limits.max_rundown
-    :overturned => starts_tight(limits, samples)
+    :seated_late => earlier.turned + samples[seat].angle - samples[0].angle > limits.max_rundown
+    :tightened_twice => starts_tight(limits, samples)
     else => name is :good
   }
 }
@@ -189,16 +189,16 @@ spec fn describes_rise(
 pub fn judge(limits: Limits, earlier: Rundown, samples: [Sample]) -> Shape {
   // These are all the shapes that don't fail a bolt, apart from a loosening.
   claim (result is :good) == earns_pass(limits, earlier, samples)
-  claim (result is :unseated) == is_free_pull(limits, earlier, samples)
-  claim (result is :idle) == is_blip(limits, earlier, samples)
+  claim (result is :not_seated) == is_free_pull(limits, earlier, samples)
+  claim (result is :barely_turned) == barely_turns(limits, earlier, samples)
   claim (result is :already_tight) == is_harmless_hit(limits, samples)
 
-  claim (result is :loosened | :reversed) == goes_backward(limits, samples)
+  claim (result is :loosened | :changed_direction) == goes_backward(limits, samples)
   claim (result is :loosened) == is_loosening(limits, samples)
   claim if starts_tight(limits, samples) { result is not :good }
 
   // A run that's called harmless never goes past the torque limit, or turns the bolt far.
-  claim if result is :idle | :already_tight {
+  claim if result is :barely_turned | :already_tight {
     every sample in samples {
       sample.torque <= limits.max_torque and sample.angle - samples[0].angle <= limits.rehit_angle
     }
@@ -233,20 +233,20 @@ pub fn judge(limits: Limits, earlier: Rundown, samples: [Sample]) -> Shape {
       if curve.gives_way(samples[seat..], limits.play, limits.max_fall) {
         result is :stripped
       } else {
-        result is :already_tight | :overturned
+        result is :already_tight | :tightened_twice
       }
     }
   }
 
   if samples.is_empty() { return :bad_data }
   turn = curve.turn(samples)
-  if pulls_backward(limits, samples) {
-    return if turn <= limits.rehit_angle { :loosened } else { :reversed }
+  if is_backward_run(limits, samples) {
+    return if turn <= limits.rehit_angle { :loosened } else { :changed_direction }
   }
 
   if curve.widest_step(samples) > limits.max_step { return :bad_data }
   seat =
-    curve.find_seat(samples, limits.seat_torque) else return judge_unseated(limits, earlier, turn)
+    curve.find_seat(samples, limits.seat_torque) else return judge_not_seated(limits, earlier, turn)
 
   to_seat = samples[seat].angle - samples[0].angle
   if to_seat <= limits.rehit_angle { return judge_second_hit(limits, samples[seat..], turn) }
@@ -258,15 +258,15 @@ pub fn judge(limits: Limits, earlier: Rundown, samples: [Sample]) -> Shape {
 
   rise = judge_rise(limits, samples[seat..])
   if rise is not :good { return rise }
-  if rundown > limits.max_rundown { return :late_seat }
+  if rundown > limits.max_rundown { return :seated_late }
 
   // A last pull can seat just beyond `rehit_angle`, and slip back inside it while it's still tight.
   early_torque = curve.drag_up_to(samples[seat..], samples[0].angle + limits.rehit_angle)
-  if early_torque >= limits.seat_torque { :overturned } else { :good }
+  if early_torque >= limits.seat_torque { :tightened_twice } else { :good }
 }
 
 // A tight bolt can be cracked loose in less than the wrench's play, so torque counts too.
-pub fn pulls_backward(limits: Limits, samples: [Sample]) -> Bool {
+pub fn is_backward_run(limits: Limits, samples: [Sample]) -> Bool {
   require samples.size > 0
 
   start = samples[0].angle
@@ -277,16 +277,19 @@ pub fn pulls_backward(limits: Limits, samples: [Sample]) -> Bool {
 }
 
 // A bolt that spins for longer than any rundown has no thread left to grip.
-fn judge_unseated(limits: Limits, earlier: Rundown, turn: Degrees) -> Shape {
+fn judge_not_seated(limits: Limits, earlier: Rundown, turn: Degrees) -> Shape {
   if turn > limits.max_rundown - earlier.turned { return :stripped }
-  if turn <= limits.rehit_angle { :idle } else { :unseated }
+  if turn <= limits.rehit_angle { :barely_turned } else { :not_seated }
 }
 
 fn judge_second_hit(limits: Limits, rise: [Sample], turn: Degrees) -> Shape {
   require rise.size > 0
 
   if curve.deepest_fall(rise, limits.play) > limits.max_fall { return :stripped }
-  if turn > limits.rehit_angle or curve.peak_torque(rise) > limits.max_torque { return :overturned }
+  if turn > limits.rehit_angle or curve.peak_torque(rise) > limits.max_torque {
+    return :tightened_twice
+  }
+
   :already_tight
 }
 
@@ -305,14 +308,14 @@ pub fn judge_free_loosening(limits: Limits, earlier: Rundown, samples: [Sample])
 pub fn judge_hit_on_pass(limits: Limits, rehit: AngleLimit, samples: [Sample]) -> Shape {
   require samples.size > 0
   claim if not stays_within(samples, limits.rehit_angle - rehit) {
-    result is :overturned
+    result is :tightened_twice
   } else if is_weak_hit(limits, samples) {
     result is :under_torque
   } else {
     result is :already_tight
   }
 
-  if rehit + curve.turn(samples) > limits.rehit_angle { return :overturned }
+  if rehit + curve.turn(samples) > limits.rehit_angle { return :tightened_twice }
   seat = curve.find_seat(samples, limits.seat_torque) else panic("a second hit seats")
   has_risen = curve.rise_angle(samples[seat..], limits.max_fall) > limits.play
   if has_risen and curve.peak_torque(samples) < limits.target_torque { return :under_torque }

@@ -18,7 +18,7 @@ test "a bolt that runs down, seats and rises is good" {
 test "each limit is itself allowed, and the next value isn't" {
   expect seated_at(each(540, 1440), [(each(40, 80), each(45, 52))]) == :good
   expect seated_at(539, [(60, 47)]) == :crossed
-  expect seated_at(1441, [(60, 47)]) == :late_seat
+  expect seated_at(1441, [(60, 47)]) == :seated_late
   expect seated_at(900, [(39, 47)]) == :stiff
   expect seated_at(900, [(81, 47)]) == :soft
   expect seated_at(900, [(60, 44)]) == :under_torque
@@ -42,18 +42,18 @@ test "a rise that flattens out is stripping, even inside the limits for torque a
   expect seated_at(900, [(60, 43), (80, 47)]) == :good
 }
 
-test "a bolt that never seats is idle, unfinished or spinning" {
-  expect shape_of([(0, 0)]) == :idle
-  expect shape_of([(0, 0), (15, 1)]) == :idle
-  expect shape_of([(0, 0), (each(16, 1440), 1)]) == :unseated
+test "a bolt that never seats is Barely turned, Not seated or Stripped thread" {
+  expect shape_of([(0, 0)]) == :barely_turned
+  expect shape_of([(0, 0), (15, 1)]) == :barely_turned
+  expect shape_of([(0, 0), (each(16, 1440), 1)]) == :not_seated
   expect shape_of([(0, 0), (1441, 1)]) == :stripped
 }
 
 test "a second hit is harmless only if it leaves the bolt as it was" {
   expect shape_of([(0, 0), (5, 47), (4, 0)]) == :already_tight
   expect shape_of([(0, 0), (15, 52)]) == :already_tight
-  expect shape_of([(0, 0), (16, 47)]) == :overturned
-  expect shape_of([(0, 0), (5, 53)]) == :overturned
+  expect shape_of([(0, 0), (16, 47)]) == :tightened_twice
+  expect shape_of([(0, 0), (5, 53)]) == :tightened_twice
   expect shape_of([(0, 0), (5, 47), (12, 10)]) == :stripped
 }
 
@@ -65,15 +65,15 @@ test "a loosening is known by its angle or its torque" {
 }
 
 test "a run within the play is forward, unless it ends behind its start and used force there" {
-  expect shape_of([(0, 0), (-1, 0)]) == :idle
-  expect shape_of([(0, 0), (-1, each(-7, 7)), (-1, 0)]) == :idle
+  expect shape_of([(0, 0), (-1, 0)]) == :barely_turned
+  expect shape_of([(0, 0), (-1, each(-7, 7)), (-1, 0)]) == :barely_turned
   expect shape_of([(0, 47), (-1, 0)]) == :already_tight
   expect shape_of([(0, 0), (-1, 47), (0, 0)]) == :already_tight
 }
 
 test "a good tightening that's then backed off isn't good" {
-  expect seated_at(900, [(60, 47), (57, 0)]) == :reversed
-  expect seated_at(900, [(60, 47), (59, -30)]) == :reversed
+  expect seated_at(900, [(60, 47), (57, 0)]) == :changed_direction
+  expect seated_at(900, [(60, 47), (59, -30)]) == :changed_direction
 }
 
 test "a gap could hide a fault, so it's bad data" {

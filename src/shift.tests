@@ -11,17 +11,17 @@ import ./screens { render }
 
 with Fs, Disk, FileInfo, FileControl = FakeDisk.new()
 
-table Work  | samples: Str                  | turn: Int | last_angle: Int {
-  tighten   | "0 1, 50 1, 100 8, 150 47"    | 100       | 150
-  finish    | "0 1, 50 8, 100 47"           | 50        | 100
-  free_pull | "0 1, 50 1"                   | 50        | 50
-  drag      | "0 1, 25 6, 50 1"             | 50        | 50
-  blip      | "0 0, 5 1"                    | 5         | 5
-  drag_blip | "0 0, 5 6, 15 6"              | 15        | 15
-  hit_again | "0 0, 5 47"                   | 0         | 5
-  loosen    | "0 0, -4 -40, -200 0"         | -200      | -200
-  back_off  | "0 0, -4 -1, -25 -1"          | -25       | -25
-  garble    | "0 1, 50 1, ?, 100 8, 150 47" | 0         | 150
+table Work    | samples: Str                  | turn: Int | last_angle: Int {
+  tighten     | "0 1, 50 1, 100 8, 150 47"    | 100       | 150
+  finish      | "0 1, 50 8, 100 47"           | 50        | 100
+  free_pull   | "0 1, 50 1"                   | 50        | 50
+  drag        | "0 1, 25 6, 50 1"             | 50        | 50
+  barely_turn | "0 0, 5 1"                    | 5         | 5
+  drag_barely | "0 0, 5 6, 15 6"              | 15        | 15
+  hit_again   | "0 0, 5 47"                   | 0         | 5
+  loosen      | "0 0, -4 -40, -200 0"         | -200      | -200
+  back_off    | "0 0, -4 -1, -25 -1"          | -25       | -25
+  garble      | "0 1, 50 1, ?, 100 8, 150 47" | 0         | 150
 }
 
 type CarId = v1 | v2 | v3
@@ -44,7 +44,7 @@ fn lines_of(step: Step) -> Text {
     :trouble(:stray_sample) => "1 2\n"
     :trouble(:stray_end) => "end\n"
     :trouble(:unknown_bolt) => "run Z\n"
-    :trouble(:endless_run(side)) => "run {side.label()}\n" + lines_of(:work(side, :blip))
+    :trouble(:endless_run(side)) => "run {side.label()}\n" + lines_of(:work(side, :barely_turn))
   }
 }
 
@@ -70,19 +70,21 @@ fn ModelBolt.marked_by(self, work: Work) -> ModelBolt {
   (turned, failed) = (@turned + work.turn, ModelBolt { mark: '✗' })
   (is_free, hits) = (@mark is '·' | '○', @hits + work.last_angle)
   var drags = copy @drags
-  if work is :drag | :drag_blip {
+  if work is :drag | :drag_barely {
     drags.push(@turned + if work is :drag { 25 } else { 5 })
   }
 
   match work {
     :loosen | :back_off if not is_free or turned <= 0 => ModelBolt { mark: '○' }
     :loosen | :back_off => ModelBolt { mark: '○', turned, drags: @drags.filter(at => at < turned) }
-    :blip | :drag_blip | :hit_again if @mark == '✓' and hits <= 15 => { ModelBolt { ..self, hits } }
-    :blip | :drag_blip if not is_free => failed
-    :blip | :drag_blip if turned <= 200 => { ModelBolt { ..self, turned, drags } }
+    :barely_turn | :drag_barely | :hit_again if @mark == '✓' and hits <= 15 => {
+      ModelBolt { ..self, hits }
+    }
+    :barely_turn | :drag_barely if not is_free => failed
+    :barely_turn | :drag_barely if turned <= 200 => { ModelBolt { ..self, turned, drags } }
     :garble | :hit_again => failed
     :free_pull | :drag if is_free and turned <= 200 => { ModelBolt { mark: '○', turned, drags } }
-    :blip | :drag_blip | :free_pull | :drag => failed
+    :barely_turn | :drag_barely | :free_pull | :drag => failed
     :tighten | :finish => {
       is_good = 100 <= turned <= 200 and @drags.is_empty()
       if is_good and is_free { ModelBolt { mark: '✓' } } else { failed }
@@ -130,7 +132,7 @@ fn take_step(edit cars: List<ModelCar>, step: Step) {
       cars[here].is_held = true
       if trouble is :endless_run(side) {
         cut_off = ModelBolt { mark: '✗', depth: cars[here].bolts[Int(side)].depth }
-        for bolt in [cut_off, cut_off.after(:blip)] { cars[here].end_run(side, bolt) }
+        for bolt in [cut_off, cut_off.after(:barely_turn)] { cars[here].end_run(side, bolt) }
       }
     }
   }

@@ -17,7 +17,7 @@ import ./trends { History }
 // A complete car keeps its curves while it's one of this many latest to arrive.
 const recent_cars = 500
 
-// One pull of the trigger. `bolt` is a position in the plan.
+// All that the wrench did from a `run` line to its `end`. `bolt` is a position in the plan.
 pub data Run { bolt: Size, samples: List<Sample> = [], is_damaged: Bool = false }
 
 pub type Station {
@@ -212,17 +212,17 @@ pub spec fn is_outcome(
     return after is :loose(whole) and rundown.backs_off(limits, earlier, run.samples, whole)
   }
 
-  if shape.is_blip(limits, earlier, counted) {
+  if shape.barely_turns(limits, earlier, counted) {
     if before is :passed(rehit) {
       return if shape.stays_within(run.samples, limits.rehit_angle - rehit) {
         adds_hit(rehit, run.samples, after)
       } else {
-        after == :failed(:overturned)
+        after == :failed(:tightened_twice)
       }
     }
 
     return match (before, after) {
-      (:waiting(_), :waiting(whole)) | (:loose(_), :loose(whole)) => {
+      (:untouched(_), :untouched(whole)) | (:loose(_), :loose(whole)) => {
         adds_pull(limits, earlier, run.samples, whole)
       }
       else => before is :failed(_) and after == before
@@ -230,18 +230,18 @@ pub spec fn is_outcome(
   }
 
   if shape.earns_pass(limits, earlier, counted) and not kick.runs_into_seat(limits, run.samples) {
-    if before is :passed(_) { return after == :failed(:overturned) }
+    if before is :passed(_) { return after == :failed(:tightened_twice) }
     return after == if before is :failed(_) { before } else { :passed(0) }
   }
 
-  if before is :waiting(_) | :loose(_) and shape.is_free_pull(limits, earlier, counted) {
+  if before is :untouched(_) | :loose(_) and shape.is_free_pull(limits, earlier, counted) {
     return after is :loose(whole) and adds_pull(limits, earlier, run.samples, whole)
   }
 
   if before is :failed(_) and shape.is_harmless_hit(limits, counted) { return after == before }
   if before is :passed(rehit) and shape.is_harmless_hit(limits, counted) {
     if not shape.stays_within(run.samples, limits.rehit_angle - rehit) {
-      return after == :failed(:overturned)
+      return after == :failed(:tightened_twice)
     }
 
     if shape.is_weak_hit(limits, counted) { return after == :failed(:under_torque) }
@@ -366,7 +366,7 @@ fn Station.apply(edit self, event: Event) {
       } else {
         found = (old self).bolt_at(run.bolt).judge(@plan.bolts[run.bolt].limits, run.samples)
         match ((old self).bolt_at(run.bolt), found) {
-          (:passed(_), :good) => ended.shape is :overturned
+          (:passed(_), :good) => ended.shape is :tightened_twice
           (:failed(_), :good) => ended.shape is :already_tight
           else => ended.shape == found
         }
@@ -495,7 +495,7 @@ fn Station.apply(edit self, event: Event) {
       and after.hold is none
       and after.runs.is_empty()
       and (every depth in after.depths { depth == 0 })
-      and every bolt in after.bolts { bolt == :waiting(Rundown {}) }
+      and every bolt in after.bolts { bolt == :untouched(Rundown {}) }
   }
 
   match event {
@@ -601,14 +601,14 @@ fn Station.finish_run(edit self, take run: Run) {
   counted = kick.removed(limits, run.samples)
   var found: Shape = if run.is_damaged { :bad_data } else { before.judge(limits, run.samples) }
   whole = match found {
-    :unseated | :idle =>
+    :not_seated | :barely_turned =>
       earlier.with_pull(limits, kick.removed_from_pull(limits, earlier, run.samples))
     :loosened if not before.is_tight() => earlier.with_loosening(limits, run.samples)
     else => earlier
   }
 
   rehit: AngleLimit = match (before, found) {
-    (:passed(so_far), :idle | :already_tight) => so_far + curve.turn(run.samples)
+    (:passed(so_far), :barely_turned | :already_tight) => so_far + curve.turn(run.samples)
     else => 0
   }
 

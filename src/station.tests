@@ -46,7 +46,7 @@ test "a car that leaves unfinished is listed until it comes back" {
   expect after(left).unfinished_ids == ["V1"] and after(left).runs_by_bolt.is_empty()
 
   returned = after(left + "car V1\n")
-  expect returned.current().bolts[..3] == [:passed(0), :failed(:crossed), :waiting(Rundown {})]
+  expect returned.current().bolts[..3] == [:passed(0), :failed(:crossed), :untouched(Rundown {})]
   expect returned.unfinished_ids == ["V3"]
 }
 

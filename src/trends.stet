@@ -36,7 +36,7 @@ pub data Trend {
 pub fn History.new() -> History { History {} }
 
 pub fn History.add(edit self, bolt: Size, found: Shape, limits: Limits, samples: [Sample]) {
-  if found is :loosened | :idle { return }
+  if found is :loosened | :barely_turned { return }
   pattern: Pattern? = if found is :good { near_limit(limits, samples) } else { :fault(found) }
   @tightenings.push_back(Tightening { bolt, pattern })
   if @tightenings.size > 2 * window { _ = @tightenings.pop_front() }

@@ -37,7 +37,7 @@ test "a short history is compared half with half" {
 
 test "old tightenings are forgotten, and loosenings aren't counted" {
   expect history_of([(9, 0, :soft), (200, 0, :good)]).trends().is_empty()
-  expect history_of([(9, 0, :loosened), (9, 0, :idle)]).compared() == 0
+  expect history_of([(9, 0, :loosened), (9, 0, :barely_turned)]).compared() == 0
 }
 
 test "a rising shape comes before a commoner one, and names its usual bolt" {

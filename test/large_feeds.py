@@ -126,7 +126,7 @@ expect_screen(
     b"IN PROGRESS   Car V   1 of 8",
 )
 expect_screen(
-    "the longest rundown, in 142,000 nudges, each backed off halfway",
+    "the longest rundown, in 142,000 Barely turned runs, each backed off halfway",
     [
         "car V\n",
         *["run B0\n0 1\n0.02 1\nend\nrun B0\n0 -8\n-0.01 0\nend\n"] * 142_000,

@@ -32,22 +32,27 @@ pub fn problem(bolt: Bolt) -> Str? {
 }
 
 const min_columns = 26
-const border_columns = 4
+const columns_around_diagram = 4
 
 // These are the borders of both panels, and one row of the rework list.
-const other_rows = 5
+const rows_around_diagram = 5
 
 // Returns the columns and rows that it takes to show the whole diagram, and the list under it.
 pub fn least_size(plan: Plan) -> (Size, Size) {
   widest = plan.diagram.map(line => tui.display_width(line)).max() else 0
-  (max(widest, min_columns) + border_columns, plan.diagram.size + other_rows)
+  (max(widest, min_columns) + columns_around_diagram, plan.diagram.size + rows_around_diagram)
 }
 
 // If the diagram needs a `larger_terminal`, a notice takes its place. Part of a diagram could look
 // complete while a bolt outside it has failed.
 pub fn show(edit app: App, larger_terminal: (Size, Size)?) {
   plan = app.station.plan
-  width = if larger_terminal is none { least_size(plan).0 } else { min_columns + border_columns }
+  width = if larger_terminal is none {
+    least_size(plan).0
+  } else {
+    min_columns + columns_around_diagram
+  }
+
   ui.column(width: :fixed(width), height: :fill, () => {
     ui.panel("Bolts", padding: (1, 0), () => {
       if larger_terminal is some((columns, rows)) {

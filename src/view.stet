@@ -8,7 +8,7 @@ import ./car_lists
 import ./curve_panel
 import ./plan { Plan }
 import ./record_page
-import ./reports
+import ./trends_page
 import ./words
 
 // This runs again after every key or timer, so change the state only inside a handler.
@@ -17,7 +17,7 @@ pub fn show(edit app: App) {
   banner.show(app)
   match app.page {
     :station => station_page(edit app)
-    :trends => reports.trends_page(app.station, edit app.selected_trend)
+    :trends => trends_page.show(app.station, edit app.selected_trend)
     :unfinished | :cars => browse(edit app)
   }
 
@@ -69,20 +69,23 @@ fn station_page(edit app: App) {
     bolts.show(edit app, terminal_needed(app.station.plan, columns, rows))
   }))
 
-  reports.rising_line(app.station)
+  trends_page.rising_line(app.station)
 }
 
 const least_terminal = (80, 24)
 const least_plot_columns = 24
 
 // The header, the banner, the line of rising shapes and the key help take these.
-const other_rows = 7
+const rows_around_page = 7
 
 // Returns the terminal size to ask for, unless the diagram fits beside the plot in this much room.
 fn terminal_needed(plan: Plan, columns: Size, rows: Size) -> (Size, Size)? {
   (width, height) = bolts.least_size(plan)
   if width + least_plot_columns <= columns and height <= rows { return none }
-  (max(width + least_plot_columns, least_terminal.0), max(height + other_rows, least_terminal.1))
+  (
+    max(width + least_plot_columns, least_terminal.0),
+    max(height + rows_around_page, least_terminal.1),
+  )
 }
 
 fn show_curve(app: App) {

@@ -1,4 +1,4 @@
-// What supervisors see beyond the current car: the trends.
+// The Trends page, and the line about rising shapes on the Station page.
 import extra/term_ui as ui
 import extra/tui { Style }
 import ./station { Station }
@@ -36,7 +36,7 @@ const trend_columns = [
 // In fewer columns than this, the table's edge would cut through the counts.
 const room_for_counts = 34
 
-pub fn trends_page(station: Station, edit selected: Size) {
+pub fn show(station: Station, edit selected: Size) {
   found = station.history.trends()
   compared = station.history.compared()
   title = "The last {compared.with_noun("tightening", "tightenings")}, and the {compared} before"

@@ -90,8 +90,8 @@ pub spec fn is_true_of(status: Status, link: Link, station: Station) -> Bool {
   if link is :catching_up { return status is :catching_up }
   car = station.car else return status is :no_car
   if car.hold is some(reason) { return status == :on_hold(reason) }
-  if any bolt in car.bolts { bolt is :loose(_) | :failed(_) } { return status is :rework }
-  if station.run is not none or any bolt in car.bolts { bolt is :untouched(_) } {
+  if any bolt in car.bolts { bolt.state is :loose(_) | :failed(_) } { return status is :rework }
+  if station.run is not none or any bolt in car.bolts { bolt.state is :untouched(_) } {
     return status is :in_progress
   }
 

@@ -119,14 +119,14 @@ test "however a bolt failed, just a loosening that takes it all the way out free
 ) {
   var station = app_after("car V1").station, depth = 0
   for step in steps {
-    before = station.bolt_at(4)
+    before = station.bolt_at(4).state
     (lines, moved) = lines_of(step, depth)
     for line in lines.lines() { station.read_line(line) }
 
     is_loosened = step is not :elsewhere and station.newest?.shape == :loosened
     depth = if is_loosened and before is :passed(_) { 0 } else { (depth + moved).clamp(0, 1440) }
     if before is :failed(_) {
-      after = station.bolt_at(4)
+      after = station.bolt_at(4).state
       expect if is_loosened and depth == 0 { after is :loose(_) } else { after is :failed(_) }
     }
   }

@@ -13,7 +13,7 @@ spec fn may_leave(app: App) -> Bool {
     and app.station.car is some(car)
     and car.hold is none
     and car.bolts.size == app.station.plan.bolts.size
-    and every bolt in car.bolts { bolt is :passed(_) }
+    and every bolt in car.bolts { bolt.state is :passed(_) }
 }
 
 fn message(app: App) -> Message {
@@ -53,7 +53,7 @@ fn rework_names(app: App) -> List<Text> {
   claim if app.station.car is some(car) {
     result
       == range_list(0, car.bolts.size)
-        .filter(at => car.bolts[at] is :loose(_) | :failed(_))
+        .filter(at => car.bolts[at].state is :loose(_) | :failed(_))
         .map(at => app.station.plan.bolts[at].name)
   }
 
@@ -94,7 +94,7 @@ fn draw(edit frame: Frame, app: App) {
   // The words are the message's, and the count is of the bolts that have passed, out of the plan's.
   claim any words.put(_, _, row, text, _) returned _ { row == 2 and text == message(app).detail }
   claim if app.station.car is some(car) {
-    passes = car.bolts.count(bolt => bolt is :passed(_))
+    passes = car.bolts.count(bolt => bolt.state is :passed(_))
     required = app.station.plan.bolts.size
     (any words.put(_, _, row, text, _) returned _ {
       row == 1 and text == "{message(app).headline}   Car {car.id}   {passes} of {required} passed"

@@ -2,7 +2,7 @@
 import extra/term_ui as ui
 import extra/tui { Frame, Style }
 import ./app { App }
-import ./car { Bolt, untouched }
+import ./bolt { Bolt, State }
 import ./plan { Plan }
 import ./station { Station }
 import ./words
@@ -10,20 +10,20 @@ import ./words
 // Each state has its own mark, so that the diagram can be read without color.
 data Look { mark: Str, style: Style }
 
-table look(bolt: Bolt) -> Look {
+table look(state: State) -> Look {
   :untouched(_) => Look { mark: "·", style: Style {} }
   :loose(_)     => Look { mark: "○", style: Style { color: :black, background: :yellow } }
   :passed(_)    => Look { mark: "✓", style: Style { color: :black, background: :green } }
   :failed(_)    => Look { mark: "✗", style: Style { color: :black, background: :red } }
 }
 
-pub fn marked(name: Str, bolt: Bolt) -> Text { "{look(bolt).mark}{name}" }
+pub fn marked(name: Str, bolt: Bolt) -> Text { "{look(bolt.state).mark}{name}" }
 
 // Says what's wrong with a bolt, unless nothing is.
 pub fn problem(bolt: Bolt) -> Str? {
-  claim (result is none) == (bolt is :passed(_))
+  claim (result is none) == (bolt.state is :passed(_))
 
-  match bolt {
+  match bolt.state {
     :untouched(_) => "Not tightened"
     :loose(_) => "Loose"
     :passed(_) => none
@@ -82,8 +82,8 @@ pub fn show(edit app: App, larger_terminal: (Size, Size)?) {
 // place.
 spec fn marks_bolt(station: Station, at: Int, place: (Int, Int), label: Str, style: Style) -> Bool {
   planned = station.plan.bolts.get(at) else return false
-  bolt: Bolt = station.car?.bolts.get(at) else untouched
-  mark: Str = match bolt {
+  bolt: Bolt = station.car?.bolts.get(at) else Bolt {}
+  mark: Str = match bolt.state {
     :passed(_) => "✓"
     :failed(_) => "✗"
     :loose(_) => "○"
@@ -93,7 +93,7 @@ spec fn marks_bolt(station: Station, at: Int, place: (Int, Int), label: Str, sty
   place.0 == planned.place.column
     and place.1 == planned.place.row
     and (label == "{mark}{planned.name} " or label == "{mark}{planned.name}◀")
-    and (style.background is :green) == (bolt is :passed(_))
+    and (style.background is :green) == (bolt.state is :passed(_))
 }
 
 fn draw_diagram(edit frame: Frame, app: App) {
@@ -113,7 +113,7 @@ fn draw_diagram(edit frame: Frame, app: App) {
 
   for row, line in app.station.plan.diagram { frame.put(0, row, line, Style { dim: true }) }
   for at, planned in app.station.plan.bolts {
-    shown = look(if app.station.car is some(car) { car.bolts[at] } else { untouched })
+    shown = look(app.station.bolt_at(at).state)
     is_picked = app.picked_bolt() == at
     label = "{shown.mark}{planned.name}{if is_picked { "◀" } else { " " }}"
     style = Style { ..shown.style, bold: is_picked }
@@ -127,17 +127,20 @@ fn rework_list(app: App) {
   var to_do = List<Text>(), to_loosen = List<Text>()
   for at, bolt in car.bolts {
     name = app.station.plan.bolts[at].name
-    if bolt is :untouched(_) { to_do.push(name) }
-    if bolt is :failed(_) and car.depths[at] > 0 {
-      to_loosen.push("{name} {words.degrees(car.depths[at])}")
+    if bolt.state is :untouched(_) { to_do.push(name) }
+    if bolt.state is :failed(_) and bolt.depth > 0 {
+      to_loosen.push("{name} {words.degrees(bolt.depth)}")
     }
 
     if bolt.needs_rework() and problem(bolt) is some(label) {
-      words.label("{name} {label}", style: Style { color: look(bolt).style.background, bold: true })
+      words.label("{name} {label}", style: Style {
+        color: look(bolt.state).style.background,
+        bold: true,
+      })
     }
   }
 
-  if car.bolts.any(bolt => bolt is :failed(_)) { ui.text("Loosen, fix, redo each ✗") }
+  if car.bolts.any(bolt => bolt.state is :failed(_)) { ui.text("Loosen, fix, redo each ✗") }
   if not to_loosen.is_empty() { ui.text("Left to loosen: {to_loosen.join(", ")}") }
   if not to_do.is_empty() {
     ui.text("To do: {to_do.join(" ")}", style: Style { dim: true })

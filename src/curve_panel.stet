@@ -47,8 +47,8 @@ pub fn show_recorded(bolt: PlannedBolt, run: JudgedRun) {
 }
 
 fn meaning_of(run: JudgedRun) -> Text {
-  if run.shape is :loosened and run.outcome is :failed(_) {
-    return "{words.degrees(run.depth)} left to loosen. It's still failed."
+  if run.shape is :loosened and run.outcome.state is :failed(_) {
+    return "{words.degrees(run.outcome.depth)} left to loosen. It's still failed."
   }
 
   run.shape.meaning

@@ -64,7 +64,7 @@ fn Demo.finish_run(edit self, edit station: Station) {
 fn Demo.work_unaided(edit self, edit station: Station) {
   if station.car is none { return @next_car(edit station) }
   bolts = current_car(station).bolts
-  bolt = bolts.find_where(each => each is not :passed(_)) else return @next_car(edit station)
+  bolt = bolts.find_where(each => each.state is not :passed(_)) else return @next_car(edit station)
   if bolts[bolt].is_tight() {
     // Now and then, the line moves on before the rework is done.
     if @rng.chance(0.15) { return @next_car(edit station) }

@@ -1,5 +1,6 @@
 import ./plan { Plan }
 import ./rundown { Rundown }
+import ./screens { states }
 
 type Bench { app: App, demo: Demo, session: ui.Session = ui.Session.new((80, 24)) }
 
@@ -28,9 +29,9 @@ test "the demo opens with a trend and an unfinished car to look at" {
 
 test "each key does its work on the bolt that a person would expect" {
   var bench = Bench.new()
-  expect bench.press("thxs").bolts[..4]
+  expect states(bench.press("thxs"))[..4]
     == [:passed(6), :failed(:crossed), :failed(:stripped), :untouched(Rundown {})]
-  expect bench.press("lt").bolts[..4]
+  expect states(bench.press("lt"))[..4]
     == [:passed(6), :failed(:crossed), :passed(0), :untouched(Rundown {})]
   bench.app.select_next(-1)
   expect bench.press("ltttttt").is_complete()
@@ -40,8 +41,8 @@ test "each key does its work on the bolt that a person would expect" {
 
 test "one loosening frees a failed bolt, however far in it is" {
   var bench = Bench.new()
-  expect bench.press(each("x", "s", "thhh", "s" + "h".repeat(100))).bolts[0] is :failed(_)
-  expect bench.press("l").bolts[0] == :loose(Rundown {})
+  expect states(bench.press(each("x", "s", "thhh", "s" + "h".repeat(100))))[0] is :failed(_)
+  expect states(bench.press("l"))[0] == :loose(Rundown {})
 }
 
 test "left alone, the demo finishes cars" {

@@ -1,10 +1,10 @@
 // Proofs that bad joints never pass, described without the rules that the station judges them by.
-import ./car { Bolt }
+import ./bolt { Bolt, Run }
 import ./curve { Sample }
-import ./limits { AngleLimit, Limits, TorqueLimit }
+import ./limits { Limits, TorqueLimit }
 import ./rundown { Rundown }
 import ./shape
-import ./station { Run }
+import ./station
 
 // The bolt held some torque, and then turned on with much less. It may recover and reach any peak.
 pub proof fn a_thread_that_slips_never_passes(
@@ -92,15 +92,13 @@ pub proof fn a_passed_bolt_never_turns_beyond_the_limit(
   runs: [Run],
   bolts: [Bolt],
 ) {
-  require bolts.size == runs.size + 1 and every bolt in bolts { bolt is :passed(_) }
+  require bolts.size == runs.size + 1 and every bolt in bolts { bolt.state is :passed(_) }
   require every at in 0..runs.size {
-    any depth: AngleLimit {
-      station.is_outcome(limits, bolts[at], runs[at], bolts[at + 1], depth)
-    }
+    station.is_outcome(limits, bolts[at], runs[at], bolts[at + 1])
   }
 
   claim total_turn(runs) <= limits.rehit_angle.units
-  claim bolts[runs.size] is :passed(total) and total_turn(runs) <= total.units
+  claim bolts[runs.size].state is :passed(total) and total_turn(runs) <= total.units
 
   if runs.size > 0 {
     a_passed_bolt_never_turns_beyond_the_limit(limits, runs[..runs.size - 1], bolts[..runs.size])
@@ -121,30 +119,25 @@ pub proof fn a_failed_bolt_is_freed_only_by_backing_out(
   limits: Limits,
   runs: [Run],
   bolts: [Bolt],
-  depths: [AngleLimit],
 ) {
-  require bolts.size == runs.size + 1 and depths.size == bolts.size
-  require depths[0] <= limits.max_rundown and bolts[0] is :failed(_)
+  require bolts.size == runs.size + 1
+  require bolts[0].depth <= limits.max_rundown and bolts[0].state is :failed(_)
   require every at in 0..runs.size {
-    bolts[at] is :failed(_)
-      and station.moves(limits, bolts[at], depths[at], runs[at], depths[at + 1])
-      and station.is_outcome(limits, bolts[at], runs[at], bolts[at + 1], depths[at + 1])
+    bolts[at].state is :failed(_)
+      and station.moves(limits, bolts[at], runs[at], bolts[at + 1])
+      and station.is_outcome(limits, bolts[at], runs[at], bolts[at + 1])
   }
 
-  claim bolts[runs.size] is :failed(_)
-    or (bolts[runs.size] == :loose(Rundown {}) and depths[runs.size] == 0)
+  claim bolts[runs.size].state is :failed(_)
+    or (bolts[runs.size].state == :loose(Rundown {}) and bolts[runs.size].depth == 0)
   claim any from in 0..=runs.size {
-    depths[0].units + net_turn_of(runs) - net_turn_of(runs[..from]) <= depths[runs.size].units
+    bolts[0].depth.units + net_turn_of(runs) - net_turn_of(runs[..from])
+      <= bolts[runs.size].depth.units
   }
 
   if runs.size > 0 {
     last = runs.size - 1
-    a_failed_bolt_is_freed_only_by_backing_out(
-      limits,
-      runs[..last],
-      bolts[..runs.size],
-      depths[..runs.size],
-    )
+    a_failed_bolt_is_freed_only_by_backing_out(limits, runs[..last], bolts[..runs.size])
   }
 }
 
@@ -155,12 +148,11 @@ pub proof fn unseen_turning_never_leads_to_a_pass(
   before: Bolt,
   run: Run,
   after: Bolt,
-  depth: AngleLimit,
   at: Size,
 ) {
-  require not before.is_tight() and station.is_outcome(limits, before, run, after, depth)
+  require not before.is_tight() and station.is_outcome(limits, before, run, after)
   require 0 < at < run.samples.size
   require run.samples[at].angle - run.samples[at - 1].angle > limits.max_step
 
-  claim after is :failed(_)
+  claim after.state is :failed(_)
 }

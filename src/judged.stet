@@ -1,20 +1,19 @@
 // A run that has ended, as it was judged then.
 must only panic explicitly
 
-import ./car { Bolt }
+import ./bolt { Bolt }
 import ./curve { Sample }
 import ./figures { Figures }
 import ./kick
-import ./limits { AngleLimit, Limits, Torque }
+import ./limits { Limits, Torque }
 import ./rundown { Rundown }
 import ./shape { Shape }
 
 pub data JudgedRun {
   // This is a position in the plan.
   bolt: Size,
-  // The state that it left that bolt in, and how far in.
+  // That bolt, as the run left it.
   outcome: Bolt,
-  depth: AngleLimit,
   shape: Shape,
   peak: Torque?,
   figures: Figures?,

@@ -19,12 +19,12 @@ pub fn standing(app: App, car: Car) -> Standing {
     result.is_complete
       == (car.hold is none
         and car.bolts.size == app.station.plan.bolts.size
-        and (every bolt in car.bolts { bolt is :passed(_) })
+        and (every bolt in car.bolts { bolt.state is :passed(_) })
         and if app.station.car?.id == car.id { app.link is :live and app.station.run is none })
   }
 
   claim (result is :reworked)
-    == (result.is_complete and any run in car.runs { run.outcome is :failed(_) })
+    == (result.is_complete and any run in car.runs { run.outcome.state is :failed(_) })
 
   if car.hold is not none { return :on_hold }
   is_complete = if app.station.car?.id == car.id {
@@ -34,7 +34,7 @@ pub fn standing(app: App, car: Car) -> Standing {
   }
 
   if not is_complete { return :unfinished }
-  if car.runs.any(run => run.outcome is :failed(_)) { :reworked } else { :complete }
+  if car.runs.any(run => run.outcome.state is :failed(_)) { :reworked } else { :complete }
 }
 
 pub fn headline(app: App, car: Car) -> Text {

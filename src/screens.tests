@@ -2,7 +2,8 @@
 import extra/term_ui as ui
 import extra/tui { Frame }
 import ./app { App }
-import ./car { Bolt }
+import ./bolt { State }
+import ./car { Car }
 import ./plan { Plan }
 import ./record
 import ./shape { Shape }
@@ -30,12 +31,14 @@ pub fn screen_after(lines: Str, keys: Str = "") -> Text {
 pub fn screen(lines: Str) -> Text { screen_after("car V1\n{lines}") }
 
 // Returns the last run's shape, and the state of B1, after these lines on a new car.
-pub fn outcome(lines: Str) -> (Shape, Bolt) {
+pub fn outcome(lines: Str) -> (Shape, State) {
   station = app_after("car V1\n{lines}").station
   newest = station.newest else panic("there's no run")
   car = station.car else panic("there's no car")
-  (newest.shape, car.bolts[4])
+  (newest.shape, car.bolts[4].state)
 }
+
+pub fn states(car: Car) -> List<State> { car.bolts.map(bolt => bolt.state) }
 
 pub fn last_reported(app: App) -> Text {
   record.report(app, app.station.listed_car("V1")).lines().last() else panic("it has a headline")

@@ -3,7 +3,7 @@
 must only panic explicitly
 
 import ./curve { Sample }
-import ./limits { AngleLimit, Degrees, Limits }
+import ./limits { Degrees, Limits }
 import ./rundown { Rundown }
 
 pub table Shape     | label: Str          | meaning: Str {
@@ -293,33 +293,13 @@ fn judge_second_hit(limits: Limits, rise: [Sample], turn: Degrees) -> Shape {
   :already_tight
 }
 
-// Judges a run that would be Loosened, on a bolt that's free. Its drag counts wherever it ends, so
-// a gap could hide some. Unless it ends behind its start, it also adds to the rundown's length.
-pub fn judge_free_loosening(limits: Limits, earlier: Rundown, samples: [Sample]) -> Shape {
-  require samples.size > 0
+// A second hit like this has moved a joint without showing that it's still tight.
+pub fn rises_short_of_target(limits: Limits, samples: [Sample]) -> Bool {
+  claim result == is_weak_hit(limits, samples)
 
-  if curve.widest_step(samples) > limits.max_step { return :bad_data }
-  if curve.net_turn(samples) < 0 { return :loosened }
-  if curve.turn(samples) > limits.max_rundown - earlier.turned { :stripped } else { :loosened }
-}
-
-// Judges a run that would be Already tight, on a bolt that has a pass to lose. Its earlier second
-// hits have turned it by `rehit` in all.
-pub fn judge_hit_on_pass(limits: Limits, rehit: AngleLimit, samples: [Sample]) -> Shape {
-  require samples.size > 0
-  claim if not stays_within(samples, limits.rehit_angle - rehit) {
-    result is :tightened_twice
-  } else if is_weak_hit(limits, samples) {
-    result is :under_torque
-  } else {
-    result is :already_tight
-  }
-
-  if rehit + curve.turn(samples) > limits.rehit_angle { return :tightened_twice }
-  seat = curve.find_seat(samples, limits.seat_torque) else panic("a second hit seats")
-  has_risen = curve.rise_angle(samples[seat..], limits.max_fall) > limits.play
-  if has_risen and curve.peak_torque(samples) < limits.target_torque { return :under_torque }
-  :already_tight
+  seat = curve.find_seat(samples, limits.seat_torque) else return false
+  curve.rise_angle(samples[seat..], limits.max_fall) > limits.play
+    and curve.peak_torque(samples) < limits.target_torque
 }
 
 // The rise begins with the sample at which the bolt seats.

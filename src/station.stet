@@ -2,7 +2,8 @@
 // feed again after a restart brings back the same screen.
 must only panic explicitly
 
-import ./car { Bolt, Car }
+import ./bolt { Bolt, Run, State, Verdict }
+import ./car { Car }
 import ./curve { Sample }
 import ./feed { Event }
 import ./figures
@@ -16,9 +17,6 @@ import ./trends { History }
 
 // A complete car keeps its curves while it's one of this many latest to arrive.
 const recent_cars = 500
-
-// All that the wrench did from a `run` line to its `end`. `bolt` is a position in the plan.
-pub data Run { bolt: Size, samples: List<Sample> = [], is_damaged: Bool = false }
 
 pub type Station {
   pub readonly plan: Plan,
@@ -52,7 +50,7 @@ pub type Station {
   // The unfinished list has each car that left on hold or short of a pass, once, and no other.
   claim every id, other in @departed {
     @unfinished_ids.has(id)
-      == (other.hold is not none or any bolt in other.bolts { bolt is not :passed(_) })
+      == (other.hold is not none or any bolt in other.bolts { bolt.state is not :passed(_) })
   }
   claim every id in @unfinished_ids { @departed.has(id) and @unfinished_ids.count_of(id) == 1 }
   // The list of arrivals has every car once, and ends with the one that's here.
@@ -85,11 +83,11 @@ pub fn Station.is_complete(self) -> Bool {
   @run is none and @car is some(current) and current.is_complete()
 }
 
-// The state that the next run will find this bolt in. Nothing is carried before the first car.
+// Returns a bolt as the next run will find it. Nothing is carried before the first car.
 pub fn Station.bolt_at(self, bolt: Size) -> Bolt {
   require bolt < @plan.bolts.size
 
-  if @car is some(current) { current.bolts[bolt] } else { car.untouched }
+  if @car is some(current) { current.bolts[bolt] } else { Bolt {} }
 }
 
 pub fn Station.find_car(self, id: Str) -> read Car? {
@@ -120,7 +118,6 @@ spec fn keeps_holds(before: Station, after: Station) -> Bool {
 spec fn has_lost_curves(before: Car, after: Car) -> Bool {
   after.id == before.id
     and after.bolts == before.bolts
-    and after.depths == before.depths
     and after.hold == before.hold
     and after.runs.size == before.runs.size
     and every at in 0..before.runs.size {
@@ -172,83 +169,92 @@ spec fn Station.gathers(self, event: Event, after: Run?) -> Bool {
     }
 }
 
-// Says whether this run takes a bolt from one depth to the other.
-pub spec fn moves(
-  limits: Limits,
-  before: Bolt,
-  from: AngleLimit,
-  run: Run,
-  to: AngleLimit,
-) -> Bool {
-  first = run.samples.first() else return to == from
-  if before is :passed(_) and not run.is_damaged and shape.is_loosening(limits, run.samples) {
-    return to == 0
+// Says whether this run leaves a bolt as far in as `after` is.
+pub spec fn moves(limits: Limits, before: Bolt, run: Run, after: Bolt) -> Bool {
+  first = run.samples.first() else return after.depth == before.depth
+  if before.state is :passed(_) and not run.is_damaged and shape.is_loosening(limits, run.samples) {
+    return after.depth == 0
   }
 
-  to
-    == min(max(from + run.samples[run.samples.size - 1].angle - first.angle, 0), limits.max_rundown)
+  turned = run.samples[run.samples.size - 1].angle - first.angle
+  after.depth == min(max(before.depth + turned, 0), limits.max_rundown)
 }
 
-// Says whether this run may take a bolt from one state to the other, as it leaves it `depth` in.
-pub spec fn is_outcome(
-  limits: Limits,
-  before: Bolt,
-  run: Run,
-  after: Bolt,
-  depth: AngleLimit,
-) -> Bool {
-  if run.is_damaged { return after == :failed(:bad_data) }
+// Says whether this run may take a bolt from one state to the other.
+pub spec fn is_outcome(limits: Limits, before: Bolt, run: Run, after: Bolt) -> Bool {
+  (was, now) = (before.state, after.state)
+  if run.is_damaged { return now == :failed(:bad_data) }
 
   (earlier, counted) = (before.rundown(), kick.removed(limits, run.samples))
   if shape.is_loosening(limits, run.samples) {
-    if before is :failed(_) and depth > 0 { return after == before }
-    if before.is_tight() { return after == :loose(Rundown {}) }
-    if not shape.has_no_gap(limits, run.samples) { return after == :failed(:bad_data) }
+    if was is :failed(_) and after.depth > 0 { return now == was }
+    if before.is_tight() { return now == :loose(Rundown {}) }
+    if not shape.has_no_gap(limits, run.samples) { return now == :failed(:bad_data) }
     if not rundown.ends_behind(run.samples)
         and not shape.stays_within(run.samples, limits.max_rundown - earlier.turned) {
-      return after == :failed(:stripped)
+      return now == :failed(:stripped)
     }
 
-    return after is :loose(whole) and rundown.backs_off(limits, earlier, run.samples, whole)
+    return now is :loose(whole) and rundown.backs_off(limits, earlier, run.samples, whole)
   }
 
   if shape.barely_turns(limits, earlier, counted) {
-    if before is :passed(rehit) {
+    if was is :passed(rehit) {
       return if shape.stays_within(run.samples, limits.rehit_angle - rehit) {
-        adds_hit(rehit, run.samples, after)
+        adds_hit(rehit, run.samples, now)
       } else {
-        after == :failed(:tightened_twice)
+        now == :failed(:tightened_twice)
       }
     }
 
-    return match (before, after) {
+    return match (was, now) {
       (:untouched(_), :untouched(whole)) | (:loose(_), :loose(whole)) => {
         adds_pull(limits, earlier, run.samples, whole)
       }
-      else => before is :failed(_) and after == before
+      else => was is :failed(_) and now == was
     }
   }
 
   if shape.earns_pass(limits, earlier, counted) and not kick.runs_into_seat(limits, run.samples) {
-    if before is :passed(_) { return after == :failed(:tightened_twice) }
-    return after == if before is :failed(_) { before } else { :passed(0) }
+    if was is :passed(_) { return now == :failed(:tightened_twice) }
+    return now == if was is :failed(_) { was } else { :passed(0) }
   }
 
-  if before is :untouched(_) | :loose(_) and shape.is_free_pull(limits, earlier, counted) {
-    return after is :loose(whole) and adds_pull(limits, earlier, run.samples, whole)
+  if was is :untouched(_) | :loose(_) and shape.is_free_pull(limits, earlier, counted) {
+    return now is :loose(whole) and adds_pull(limits, earlier, run.samples, whole)
   }
 
-  if before is :failed(_) and shape.is_harmless_hit(limits, counted) { return after == before }
-  if before is :passed(rehit) and shape.is_harmless_hit(limits, counted) {
+  if was is :failed(_) and shape.is_harmless_hit(limits, counted) { return now == was }
+  if was is :passed(rehit) and shape.is_harmless_hit(limits, counted) {
     if not shape.stays_within(run.samples, limits.rehit_angle - rehit) {
-      return after == :failed(:tightened_twice)
+      return now == :failed(:tightened_twice)
     }
 
-    if shape.is_weak_hit(limits, counted) { return after == :failed(:under_torque) }
-    return adds_hit(rehit, run.samples, after)
+    if shape.is_weak_hit(limits, counted) { return now == :failed(:under_torque) }
+    return adds_hit(rehit, run.samples, now)
   }
 
-  after is :failed(_)
+  now is :failed(_)
+}
+
+// Says whether a run that leaves a bolt as `after` is may be shown under this name. That's its
+// curve's name, apart from the exceptions here.
+pub spec fn is_name(limits: Limits, before: Bolt, run: Run, after: Bolt, name: Shape) -> Bool {
+  if run.is_damaged { return name is :bad_data }
+
+  found = shape.judge(limits, before.rundown(), kick.removed(limits, run.samples))
+  if found is :good {
+    if before.state is :passed(_) or kick.runs_into_seat(limits, run.samples) {
+      return name is :tightened_twice
+    }
+
+    if before.state is :failed(_) { return name is :already_tight }
+  }
+
+  // A run that's harmless by itself is named for the fault, if it fails its bolt.
+  is_harmless = (before.state is :passed(_) and found is :barely_turned | :already_tight)
+    or (not before.is_tight() and found is :loosened)
+  name == if is_harmless and after.state is :failed(fault) { fault } else { found }
 }
 
 // Says whether `whole` is the rundown after this pull, with just the drag that counts.
@@ -258,7 +264,7 @@ pub spec fn adds_pull(limits: Limits, earlier: Rundown, samples: [Sample], whole
 }
 
 // Says whether a bolt still has its pass, with this run's turn added to its earlier second hits.
-spec fn adds_hit(rehit: AngleLimit, samples: [Sample], after: Bolt) -> Bool {
+spec fn adds_hit(rehit: AngleLimit, samples: [Sample], after: State) -> Bool {
   after is :passed(total)
     and shape.stays_within(samples, total - rehit)
     and any sample in samples { sample.angle - samples[0].angle == total - rehit }
@@ -294,7 +300,7 @@ fn Station.apply(edit self, event: Event) {
   // A bolt gains a pass only at the end of a sound, undamaged run on it, while it was free.
   claim if old @car is some(before) and @car is some(after) and after.id == before.id {
     every bolt in 0..after.bolts.size {
-      if after.bolts[bolt] is :passed(_) and before.bolts[bolt] is not :passed(_) {
+      if after.bolts[bolt].state is :passed(_) and before.bolts[bolt].state is not :passed(_) {
         limits = @plan.bolts[bolt].limits
         event is :end
           and old @run is some(run)
@@ -321,7 +327,6 @@ fn Station.apply(edit self, event: Event) {
         before.bolts[run.bolt],
         run,
         after.bolts[run.bolt],
-        after.depths[run.bolt],
       )
   }
 
@@ -332,15 +337,9 @@ fn Station.apply(edit self, event: Event) {
           and run.bolt == bolt
           and (event is :end or (old self).is_interrupted_by(event)) {
         ended = Run { ..run, is_damaged: run.is_damaged or event is not :end }
-        moves(
-          @plan.bolts[bolt].limits,
-          before.bolts[bolt],
-          before.depths[bolt],
-          ended,
-          after.depths[bolt],
-        )
+        moves(@plan.bolts[bolt].limits, before.bolts[bolt], ended, after.bolts[bolt])
       } else {
-        after.depths[bolt] == before.depths[bolt]
+        after.bolts[bolt].depth == before.bolts[bolt].depth
       }
     }
   }
@@ -353,7 +352,8 @@ fn Station.apply(edit self, event: Event) {
       and @runs_by_bolt.get(run.bolt) == ended
       and if old @car is some(before) and @car is some(after) {
         (ended.shape is :good)
-          == (before.bolts[run.bolt] is not :passed(_) and after.bolts[run.bolt] is :passed(_))
+          == (before.bolts[run.bolt].state is not :passed(_)
+            and after.bolts[run.bolt].state is :passed(_))
       }
   }
 
@@ -361,16 +361,13 @@ fn Station.apply(edit self, event: Event) {
   // a tight bolt is the exception.
   claim if event is :end and old @run is some(run) and @newest is some(ended) {
     ended.earlier == (old self).bolt_at(run.bolt).rundown()
-      and if run.is_damaged {
-        ended.shape is :bad_data
-      } else {
-        found = (old self).bolt_at(run.bolt).judge(@plan.bolts[run.bolt].limits, run.samples)
-        match ((old self).bolt_at(run.bolt), found) {
-          (:passed(_), :good) => ended.shape is :tightened_twice
-          (:failed(_), :good) => ended.shape is :already_tight
-          else => ended.shape == found
-        }
-      }
+      and is_name(
+        @plan.bolts[run.bolt].limits,
+        (old self).bolt_at(run.bolt),
+        run,
+        ended.outcome,
+        ended.shape,
+      )
   }
 
   // Unless it's Bad data, its figures are those of its curve, with that rundown.
@@ -389,8 +386,8 @@ fn Station.apply(edit self, event: Event) {
       and old @run is some(run)
       and old @car is some(before)
       and @car is some(after) {
-    if after.bolts[run.bolt] is :failed(fault) {
-      @newest?.shape == fault or before.bolts[run.bolt] == :failed(fault)
+    if after.bolts[run.bolt].state is :failed(fault) {
+      @newest?.shape == fault or before.bolts[run.bolt].state == :failed(fault)
     }
   }
 
@@ -398,7 +395,7 @@ fn Station.apply(edit self, event: Event) {
   // tight one.
   claim if event is :end and old @run is some(run) and @car is some(after) {
     if shape.goes_backward(@plan.bolts[run.bolt].limits, run.samples) {
-      after.bolts[run.bolt] is not :passed(_)
+      after.bolts[run.bolt].state is not :passed(_)
     } else if old @car is some(before) and before.bolts[run.bolt].is_tight() {
       after.bolts[run.bolt].is_tight()
     }
@@ -443,7 +440,6 @@ fn Station.apply(edit self, event: Event) {
           and after.runs == before.runs + [ended]
           and ended.bolt == run.bolt
           and ended.outcome == after.bolts[run.bolt]
-          and ended.depth == after.depths[run.bolt]
           and ended.samples == run.samples
           and (event is :end or ended.shape is :bad_data)
       } else {
@@ -472,7 +468,7 @@ fn Station.apply(edit self, event: Event) {
     if old @car is some(before) {
       @known_car(before.id) is some(after) and every bolt in 0..before.bolts.size {
         if (old self).is_interrupted_by(event) and old @run?.bolt == bolt {
-          after.bolts[bolt] == :failed(:bad_data)
+          after.bolts[bolt].state == :failed(:bad_data)
         } else {
           after.bolts[bolt] == before.bolts[bolt]
         }
@@ -494,8 +490,7 @@ fn Station.apply(edit self, event: Event) {
     after.accepted() == 0
       and after.hold is none
       and after.runs.is_empty()
-      and (every depth in after.depths { depth == 0 })
-      and every bolt in after.bolts { bolt == :untouched(Rundown {}) }
+      and every bolt in after.bolts { bolt.state == :untouched(Rundown {}) and bolt.depth == 0 }
   }
 
   match event {
@@ -597,33 +592,13 @@ fn Station.finish_run(edit self, take run: Run) {
 
   limits = @plan.bolts[run.bolt].limits
   before = @bolt_at(run.bolt)
-  earlier = before.rundown()
-  counted = kick.removed(limits, run.samples)
-  var found: Shape = if run.is_damaged { :bad_data } else { before.judge(limits, run.samples) }
-  whole = match found {
-    :not_seated | :barely_turned =>
-      earlier.with_pull(limits, kick.removed_from_pull(limits, earlier, run.samples))
-    :loosened if not before.is_tight() => earlier.with_loosening(limits, run.samples)
-    else => earlier
-  }
-
-  rehit: AngleLimit = match (before, found) {
-    (:passed(so_far), :barely_turned | :already_tight) => so_far + curve.turn(run.samples)
-    else => 0
-  }
-
-  var depth: AngleLimit = 0
-  if edit @car is some(current) {
-    depth = before.depth_after(limits, current.depths[run.bolt], found, run.samples)
-    found = current.record(run.bolt, found, whole, rehit, depth)
-  }
-
+  Verdict { shape: found, outcome } = before.judge(limits, run)
+  (earlier, counted) = (before.rundown(), kick.removed(limits, run.samples))
   @history.add(run.bolt, found, limits, counted)
 
   ended = JudgedRun {
     bolt: run.bolt,
-    outcome: @bolt_at(run.bolt),
-    depth,
+    outcome,
     shape: found,
     peak: judged.peak_of(limits, found, run.samples),
     figures: if found is :bad_data { none } else { figures.measure(limits, earlier, counted) },
@@ -631,7 +606,7 @@ fn Station.finish_run(edit self, take run: Run) {
     samples: take run.samples,
   }
 
-  if edit @car is some(current) { current.keep_run(ended) }
+  if edit @car is some(current) { current.add_run(ended) }
   @runs_by_bolt[ended.bolt] = ended
   @newest = ended
 }

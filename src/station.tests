@@ -1,4 +1,5 @@
 import ./fixtures { back, complete_car, crossed, good_a, good_runs, loosening, run_on, second_hit }
+import ./screens { states }
 
 // This one reaches the A bolts' target.
 const second_hit_a: List<(Int, Int)> = [(0, 0), (5, 95)]
@@ -17,7 +18,7 @@ test "eight good runs on eight bolts complete the car" {
 }
 
 test "each bolt is judged by its own limits" {
-  expect after("car V1\n" + run_on("B1", good_a)).current().bolts[4] == :failed(:over_torque)
+  expect after("car V1\n" + run_on("B1", good_a)).current().bolts[4].state == :failed(:over_torque)
 }
 
 test "a second hit is caught even if the wrench says that it's on the next bolt" {
@@ -46,13 +47,14 @@ test "a car that leaves unfinished is listed until it comes back" {
   expect after(left).unfinished_ids == ["V1"] and after(left).runs_by_bolt.is_empty()
 
   returned = after(left + "car V1\n")
-  expect returned.current().bolts[..3] == [:passed(0), :failed(:crossed), :untouched(Rundown {})]
+  expect states(returned.current())[..3] == [:passed(0), :failed(:crossed), :untouched(Rundown {})]
   expect returned.unfinished_ids == ["V3"]
 }
 
 test "a garbled sample fails its bolt, and puts the car on hold" {
   station = after(complete_car("V1") + run_on("A1", second_hit).replace("end", "5 4?\nend"))
-  expect station.current().bolts[0] == :failed(:bad_data) and station.current().accepted() == 7
+  expect station.current().bolts[0].state == :failed(:bad_data)
+    and station.current().accepted() == 7
   expect station.current().hold is not none
 }
 
@@ -70,7 +72,8 @@ test "a hold names its line, and stays with its own car" {
 test "a good curve that never ends earns no pass" {
   station =
     after("car V1\n" + good_runs("A1").replace("end\n", "") + each("run A2\n", "car V2\ncar V1\n"))
-  expect station.current().bolts[0] == :failed(:bad_data) and station.current().hold is not none
+  expect station.current().bolts[0].state == :failed(:bad_data)
+    and station.current().hold is not none
 }
 
 test "trends carry on from car to car" {
@@ -79,8 +82,8 @@ test "trends carry on from car to car" {
   expect trend.pattern == :fault(:crossed) and trend.is_rising() and trend.usual_bolt == 2
 }
 
-fn runs_of(car: Car) -> List<(Int, Shape, Bolt)> {
-  car.runs.map(run => (run.bolt, run.shape, run.outcome))
+fn runs_of(car: Car) -> List<(Int, Shape, State)> {
+  car.runs.map(run => (run.bolt, run.shape, run.outcome.state))
 }
 
 test "a car keeps the runs of all its visits, and no others" {

@@ -1,6 +1,7 @@
 // One bolt, and what a run of the wrench does to it. Only Bolt.judge decides that.
 must only panic explicitly
 
+import ./bolt_rules
 import ./curve { Sample }
 import ./kick
 import ./limits { AngleLimit, Limits }
@@ -46,14 +47,38 @@ pub fn Bolt.rundown(self) -> Rundown {
 pub data Verdict { shape: Shape, outcome: Bolt }
 
 pub fn Bolt.judge(self, limits: Limits, run: Run) -> Verdict {
-  // A pass survives nothing but a harmless run.
+  // These three are the exact rules. The rest are plainer, and don't go by them.
+  claim bolt_rules.is_outcome(limits, self, run, result.outcome)
+  claim bolt_rules.moves(limits, self, run, result.outcome)
+  claim bolt_rules.is_name(limits, self, run, result.outcome, result.shape)
+
+  // A run is called Good exactly when it gives its bolt a pass, and only a harmless one leaves it.
+  claim (result.shape is :good) == (@state is not :passed(_) and result.outcome.state is :passed(_))
   claim if result.outcome.state is :passed(_) {
     result.shape is :good | :barely_turned | :already_tight
+  }
+
+  // A failed bolt has the fault that this run is shown with, or the one that it had already.
+  claim if result.outcome.state is :failed(fault) {
+    result.shape == fault or @state == :failed(fault)
   }
 
   // A bad joint stays bad until it's backed all the way out.
   claim if @state is :failed(_) and (result.shape is not :loosened or result.outcome.depth > 0) {
     result.outcome.state is :failed(_)
+  }
+
+  // Only a run that goes backward frees a tight bolt, whose rundown then starts afresh. Any other
+  // run that leaves its bolt free adds to the rundown or backs it off.
+  claim if not result.outcome.is_tight() {
+    whole = result.outcome.rundown()
+    if @is_tight() {
+      shape.goes_backward(limits, run.samples) and whole == Rundown {}
+    } else if shape.goes_backward(limits, run.samples) {
+      rundown.backs_off(limits, @rundown(), run.samples, whole)
+    } else {
+      bolt_rules.adds_pull(limits, @rundown(), run.samples, whole)
+    }
   }
 
   samples = run.samples

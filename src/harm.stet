@@ -1,10 +1,10 @@
 // Proofs that bad joints never pass, described without the rules that the station judges them by.
 import ./bolt { Bolt, Run }
+import ./bolt_rules
 import ./curve { Sample }
 import ./limits { Limits, TorqueLimit }
 import ./rundown { Rundown }
 import ./shape
-import ./station
 
 // The bolt held some torque, and then turned on with much less. It may recover and reach any peak.
 pub proof fn a_thread_that_slips_never_passes(
@@ -86,7 +86,7 @@ spec fn total_turn(runs: [Run]) -> Int {
     + if last.samples.size > 0 { curve.turn(last.samples).units } else { 0 }
 }
 
-// A bolt had a pass before each of these runs, and after the last. Station.apply proves each step.
+// A bolt had a pass before each of these runs, and after the last. Bolt.judge proves each step.
 pub proof fn a_passed_bolt_never_turns_beyond_the_limit(
   limits: Limits,
   runs: [Run],
@@ -94,7 +94,7 @@ pub proof fn a_passed_bolt_never_turns_beyond_the_limit(
 ) {
   require bolts.size == runs.size + 1 and every bolt in bolts { bolt.state is :passed(_) }
   require every at in 0..runs.size {
-    station.is_outcome(limits, bolts[at], runs[at], bolts[at + 1])
+    bolt_rules.is_outcome(limits, bolts[at], runs[at], bolts[at + 1])
   }
 
   claim total_turn(runs) <= limits.rehit_angle.units
@@ -114,7 +114,7 @@ spec fn net_turn_of(runs: [Run]) -> Int {
 
 // A bolt had failed before each of these runs. If the last one ends that, the bolt is only loose,
 // and has been turned back by as far as it was in. That count can start partway, because a stripped
-// bolt spins without going further in. Station.apply proves each step.
+// bolt spins without going further in. Bolt.judge proves each step.
 pub proof fn a_failed_bolt_is_freed_only_by_backing_out(
   limits: Limits,
   runs: [Run],
@@ -124,8 +124,8 @@ pub proof fn a_failed_bolt_is_freed_only_by_backing_out(
   require bolts[0].depth <= limits.max_rundown and bolts[0].state is :failed(_)
   require every at in 0..runs.size {
     bolts[at].state is :failed(_)
-      and station.moves(limits, bolts[at], runs[at], bolts[at + 1])
-      and station.is_outcome(limits, bolts[at], runs[at], bolts[at + 1])
+      and bolt_rules.moves(limits, bolts[at], runs[at], bolts[at + 1])
+      and bolt_rules.is_outcome(limits, bolts[at], runs[at], bolts[at + 1])
   }
 
   claim bolts[runs.size].state is :failed(_)
@@ -150,7 +150,7 @@ pub proof fn unseen_turning_never_leads_to_a_pass(
   after: Bolt,
   at: Size,
 ) {
-  require not before.is_tight() and station.is_outcome(limits, before, run, after)
+  require not before.is_tight() and bolt_rules.is_outcome(limits, before, run, after)
   require 0 < at < run.samples.size
   require run.samples[at].angle - run.samples[at - 1].angle > limits.max_step
 

@@ -1,7 +1,7 @@
 // A run that has ended, as it was judged then.
 must only panic explicitly
 
-import ./bolt { Bolt }
+import ./bolt { Bolt, Run }
 import ./curve { Sample }
 import ./figures { Figures }
 import ./kick
@@ -21,6 +21,20 @@ pub data JudgedRun {
   earlier: Rundown,
   // This is none once the curve has been dropped to save memory.
   samples: List<Sample>?,
+}
+
+// Says whether this has the run's bolt and samples, and the rundown that it was judged with. Unless
+// it's Bad data, its figures are those of its curve, with that rundown.
+pub spec fn JudgedRun.describes(self, limits: Limits, before: Bolt, run: Run) -> Bool {
+  @bolt == run.bolt
+    and @samples == run.samples
+    and @earlier == before.rundown()
+    and @figures
+      == if @shape is :bad_data {
+        none
+      } else {
+        figures.measure(limits, @earlier, kick.removed(limits, run.samples))
+      }
 }
 
 // Returns the peak to show. A loosening has none, and nor does a run that's all kick. One that's

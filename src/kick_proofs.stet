@@ -1,10 +1,10 @@
 // Proofs that taking the kick out of a run hides no more than README.md says that it can.
+import ./bolt_rules
 import ./curve { Sample }
 import ./kick
 import ./limits { Limits }
 import ./rundown { Rundown }
 import ./shape
-import ./station
 
 // An engineer who sets no start_angle gets none of the kick's rules.
 pub proof fn no_start_angle_changes_nothing(limits: Limits, earlier: Rundown, samples: [Sample]) {
@@ -72,7 +72,8 @@ pub proof fn short_pulls_never_hide_steady_drag(
 ) {
   require top < samples.size and every sample in samples { sample.angle <= samples[top].angle }
   require samples[top].angle > samples[0].angle and samples[top].torque > limits.max_drag
-  require station.adds_pull(limits, earlier, samples, whole) and whole.turned >= limits.start_angle
+  require bolt_rules.adds_pull(limits, earlier, samples, whole)
+    and whole.turned >= limits.start_angle
 
   claim whole.drags_by(whole.turned)
 }

@@ -7,7 +7,7 @@ import ./rundown { Rundown }
 import ./shape
 
 // Says whether `carried` has what a fresh bolt carried before each of these runs, and after the
-// last. Station.apply proves each of these steps.
+// last. Bolt.judge proves each of these steps.
 spec fn is_carried(limits: Limits, runs: [List<Sample>], carried: [Rundown]) -> Bool {
   carried.size == runs.size + 1 and carried[0] == Rundown {} and every at in 0..runs.size {
     if shape.goes_backward(limits, runs[at]) {

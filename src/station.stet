@@ -2,17 +2,16 @@
 // feed again after a restart brings back the same screen.
 must only panic explicitly
 
-import ./bolt { Bolt, Run, State, Verdict }
+import ./bolt { Bolt, Run, Verdict }
+import ./bolt_rules
 import ./car { Car }
-import ./curve { Sample }
 import ./feed { Event }
 import ./figures
 import ./judged { JudgedRun }
 import ./kick
-import ./limits { AngleLimit, Limits }
 import ./plan { Plan }
 import ./rundown { Rundown }
-import ./shape { Shape }
+import ./shape
 import ./trends { History }
 
 // A complete car keeps its curves while it's one of this many latest to arrive.
@@ -74,6 +73,7 @@ pub fn Station.new(take plan: Plan, runs_started: Int = 0, feed_number: Int = 0)
 
 // A run that's under way may yet turn out to be a loosening.
 pub fn Station.is_complete(self) -> Bool {
+  // SPEC.md: A car is complete only with exactly the required number of accepted joints.
   claim result
     == (@car is some(current)
       and current.accepted() == @plan.bolts.size
@@ -135,6 +135,13 @@ spec fn Station.is_interrupted_by(self, event: Event) -> Bool {
   @run is not none and (event is :run(_) or (event is :car(id) and @car?.id != id))
 }
 
+// Returns the run that this line ends, if it ends one. A run that's cut off counts as damaged.
+spec fn Station.run_ended_by(self, event: Event) -> Run? {
+  run = try @run
+  if event is :end { return run }
+  if @is_interrupted_by(event) { Run { ..run, is_damaged: true } } else { none }
+}
+
 // Says whether this line shows that lines were lost, or could have been about any bolt.
 spec fn Station.is_lost_by(self, event: Event) -> Bool {
   @is_interrupted_by(event) or match event {
@@ -169,107 +176,6 @@ spec fn Station.gathers(self, event: Event, after: Run?) -> Bool {
     }
 }
 
-// Says whether this run leaves a bolt as far in as `after` is.
-pub spec fn moves(limits: Limits, before: Bolt, run: Run, after: Bolt) -> Bool {
-  first = run.samples.first() else return after.depth == before.depth
-  if before.state is :passed(_) and not run.is_damaged and shape.is_loosening(limits, run.samples) {
-    return after.depth == 0
-  }
-
-  turned = run.samples[run.samples.size - 1].angle - first.angle
-  after.depth == min(max(before.depth + turned, 0), limits.max_rundown)
-}
-
-// Says whether this run may take a bolt from one state to the other.
-pub spec fn is_outcome(limits: Limits, before: Bolt, run: Run, after: Bolt) -> Bool {
-  (was, now) = (before.state, after.state)
-  if run.is_damaged { return now == :failed(:bad_data) }
-
-  (earlier, counted) = (before.rundown(), kick.removed(limits, run.samples))
-  if shape.is_loosening(limits, run.samples) {
-    if was is :failed(_) and after.depth > 0 { return now == was }
-    if before.is_tight() { return now == :loose(Rundown {}) }
-    if not shape.has_no_gap(limits, run.samples) { return now == :failed(:bad_data) }
-    if not rundown.ends_behind(run.samples)
-        and not shape.stays_within(run.samples, limits.max_rundown - earlier.turned) {
-      return now == :failed(:stripped)
-    }
-
-    return now is :loose(whole) and rundown.backs_off(limits, earlier, run.samples, whole)
-  }
-
-  if shape.barely_turns(limits, earlier, counted) {
-    if was is :passed(rehit) {
-      return if shape.stays_within(run.samples, limits.rehit_angle - rehit) {
-        adds_hit(rehit, run.samples, now)
-      } else {
-        now == :failed(:tightened_twice)
-      }
-    }
-
-    return match (was, now) {
-      (:untouched(_), :untouched(whole)) | (:loose(_), :loose(whole)) => {
-        adds_pull(limits, earlier, run.samples, whole)
-      }
-      else => was is :failed(_) and now == was
-    }
-  }
-
-  if shape.earns_pass(limits, earlier, counted) and not kick.runs_into_seat(limits, run.samples) {
-    if was is :passed(_) { return now == :failed(:tightened_twice) }
-    return now == if was is :failed(_) { was } else { :passed(0) }
-  }
-
-  if was is :untouched(_) | :loose(_) and shape.is_free_pull(limits, earlier, counted) {
-    return now is :loose(whole) and adds_pull(limits, earlier, run.samples, whole)
-  }
-
-  if was is :failed(_) and shape.is_harmless_hit(limits, counted) { return now == was }
-  if was is :passed(rehit) and shape.is_harmless_hit(limits, counted) {
-    if not shape.stays_within(run.samples, limits.rehit_angle - rehit) {
-      return now == :failed(:tightened_twice)
-    }
-
-    if shape.is_weak_hit(limits, counted) { return now == :failed(:under_torque) }
-    return adds_hit(rehit, run.samples, now)
-  }
-
-  now is :failed(_)
-}
-
-// Says whether a run that leaves a bolt as `after` is may be shown under this name. That's its
-// curve's name, apart from the exceptions here.
-pub spec fn is_name(limits: Limits, before: Bolt, run: Run, after: Bolt, name: Shape) -> Bool {
-  if run.is_damaged { return name is :bad_data }
-
-  found = shape.judge(limits, before.rundown(), kick.removed(limits, run.samples))
-  if found is :good {
-    if before.state is :passed(_) or kick.runs_into_seat(limits, run.samples) {
-      return name is :tightened_twice
-    }
-
-    if before.state is :failed(_) { return name is :already_tight }
-  }
-
-  // A run that's harmless by itself is named for the fault, if it fails its bolt.
-  is_harmless = (before.state is :passed(_) and found is :barely_turned | :already_tight)
-    or (not before.is_tight() and found is :loosened)
-  name == if is_harmless and after.state is :failed(fault) { fault } else { found }
-}
-
-// Says whether `whole` is the rundown after this pull, with just the drag that counts.
-pub spec fn adds_pull(limits: Limits, earlier: Rundown, samples: [Sample], whole: Rundown) -> Bool {
-  samples.size > 0
-    and rundown.adds_up(limits, earlier, kick.removed_from_pull(limits, earlier, samples), whole)
-}
-
-// Says whether a bolt still has its pass, with this run's turn added to its earlier second hits.
-spec fn adds_hit(rehit: AngleLimit, samples: [Sample], after: State) -> Bool {
-  after is :passed(total)
-    and shape.stays_within(samples, total - rehit)
-    and any sample in samples { sample.angle - samples[0].angle == total - rehit }
-}
-
 pub fn Station.read_line(edit self, line: [u8]) {
   // Apart from noting the line, it does just what `apply` does with the line's event.
   claim @transcript == old @transcript + line + ['\n']
@@ -291,160 +197,76 @@ fn Station.applied(self, event: Event) -> Station {
   next
 }
 
+// Its claims begin with two of SPEC.md's three rules, and Station.is_complete has the other. The
+// rest say just what a line does: to the run, to the car that was here, and to the other cars.
 fn Station.apply(edit self, event: Event) {
-  claim @transcript == old @transcript and @line_count == old @line_count
+  spec ending = (old self).run_ended_by(event)
 
-  // A run has the feed's samples, all of them and in order, and a garbled line marks it for good.
+  // SPEC.md: Tightening a bolt that's already tight never advances the count, and loosening one
+  // withdraws its pass.
+  claim if ending is some(run) and old @car is some(before) {
+    @known_car(before.id) is some(after)
+      and (if before.bolts[run.bolt].is_tight() { after.accepted() <= before.accepted() })
+      and if shape.goes_backward(@plan.bolts[run.bolt].limits, run.samples) {
+        after.bolts[run.bolt].state is not :passed(_)
+      }
+  }
+
+  // SPEC.md: Reaching the target is never enough. A bolt gains a pass only at the end of a sound,
+  // undamaged run on it, while it was free.
+  claim if old @car is some(before) and @car is some(after) and after.id == before.id {
+    every at, bolt in before.bolts {
+      if after.bolts[at].state is :passed(_) and bolt.state is not :passed(_) {
+        ending is some(run)
+          and run.bolt == at
+          and bolt_rules.may_pass(@plan.bolts[at].limits, bolt, run)
+      }
+    }
+  }
+
+  // The run under way has the feed's samples, all of them and in order, and a garbled line marks it
+  // for good.
   claim (old self).gathers(event, @run)
 
-  // A bolt gains a pass only at the end of a sound, undamaged run on it, while it was free.
-  claim if old @car is some(before) and @car is some(after) and after.id == before.id {
-    every bolt in 0..after.bolts.size {
-      if after.bolts[bolt].state is :passed(_) and before.bolts[bolt].state is not :passed(_) {
-        limits = @plan.bolts[bolt].limits
-        event is :end
-          and old @run is some(run)
-          and run.bolt == bolt
-          and not run.is_damaged
-          and not before.bolts[bolt].is_tight()
-          and shape.is_sound(
-            limits,
-            before.bolts[bolt].rundown(),
-            kick.removed(limits, run.samples),
-          )
-          and not shape.starts_tight(limits, kick.removed(limits, run.samples))
-          and not kick.runs_into_seat(limits, run.samples)
-      }
-    }
-  }
-
-  // The end of a run does to its bolt just what the curve has earned.
-  claim if event is :end and old @run is some(run) and old @car is some(before) {
-    @car is some(after)
-      and after.id == before.id
-      and is_outcome(
-        @plan.bolts[run.bolt].limits,
-        before.bolts[run.bolt],
-        run,
-        after.bolts[run.bolt],
-      )
-  }
-
-  // A run moves its own bolt in or out, even if it's cut off. Nothing else moves one.
-  claim if old @car is some(before) {
-    @known_car(before.id) is some(after) and every bolt in 0..before.bolts.size {
-      if old @run is some(run)
-          and run.bolt == bolt
-          and (event is :end or (old self).is_interrupted_by(event)) {
-        ended = Run { ..run, is_damaged: run.is_damaged or event is not :end }
-        moves(@plan.bolts[bolt].limits, before.bolts[bolt], ended, after.bolts[bolt])
-      } else {
-        after.bolts[bolt].depth == before.bolts[bolt].depth
-      }
-    }
-  }
-
-  // The run that ended is the one that's shown, and it's called good only if it earned a pass.
-  claim if event is :end and old @run is some(run) {
+  // A run that ends becomes the newest, with the verdict that Bolt.judge gives it.
+  claim if ending is some(run) {
+    (limits, bolt) = (@plan.bolts[run.bolt].limits, (old self).bolt_at(run.bolt))
     @newest is some(ended)
-      and ended.bolt == run.bolt
-      and ended.samples == run.samples
-      and @runs_by_bolt.get(run.bolt) == ended
-      and if old @car is some(before) and @car is some(after) {
-        (ended.shape is :good)
-          == (before.bolts[run.bolt].state is not :passed(_)
-            and after.bolts[run.bolt].state is :passed(_))
-      }
+      and Verdict { shape: ended.shape, outcome: ended.outcome } == bolt.judge(limits, run)
+      and ended.describes(limits, bolt, run)
+      and if event is :end { @runs_by_bolt.get(run.bolt) == ended }
   }
 
-  // It's shown with the rundown that it was judged by, and under its curve's name. A good curve on
-  // a tight bolt is the exception.
-  claim if event is :end and old @run is some(run) and @newest is some(ended) {
-    ended.earlier == (old self).bolt_at(run.bolt).rundown()
-      and is_name(
-        @plan.bolts[run.bolt].limits,
-        (old self).bolt_at(run.bolt),
-        run,
-        ended.outcome,
-        ended.shape,
-      )
-  }
-
-  // Unless it's Bad data, its figures are those of its curve, with that rundown.
-  claim if event is :end and old @run is some(run) and @newest is some(ended) {
-    ended.figures
-      == if ended.shape is :bad_data {
-        none
-      } else {
-        limits = @plan.bolts[run.bolt].limits
-        figures.measure(limits, ended.earlier, kick.removed(limits, run.samples))
-      }
-  }
-
-  // A failed bolt has the fault that this run is shown with, or the one that it had already.
-  claim if event is :end
-      and old @run is some(run)
-      and old @car is some(before)
-      and @car is some(after) {
-    if after.bolts[run.bolt].state is :failed(fault) {
-      @newest?.shape == fault or before.bolts[run.bolt].state == :failed(fault)
-    }
-  }
-
-  // A bolt that was turned backward has no pass once that run has ended, and no other run frees a
-  // tight one.
-  claim if event is :end and old @run is some(run) and @car is some(after) {
-    if shape.goes_backward(@plan.bolts[run.bolt].limits, run.samples) {
-      after.bolts[run.bolt].state is not :passed(_)
-    } else if old @car is some(before) and before.bolts[run.bolt].is_tight() {
-      after.bolts[run.bolt].is_tight()
-    }
-  }
-
-  // A run that leaves its bolt free adds to the rundown or backs it off. A tight bolt's starts
-  // afresh.
-  claim if event is :end
-      and old @run is some(run)
-      and old @car is some(before)
-      and @car is some(after) {
-    limits = @plan.bolts[run.bolt].limits
-    (earlier, whole) = (before.bolts[run.bolt].rundown(), after.bolts[run.bolt].rundown())
-    if not after.bolts[run.bolt].is_tight() {
-      if before.bolts[run.bolt].is_tight() {
-        whole == Rundown {}
-      } else if shape.goes_backward(limits, run.samples) {
-        rundown.backs_off(limits, earlier, run.samples, whole)
-      } else {
-        adds_pull(limits, earlier, run.samples, whole)
-      }
-    }
-  }
-
-  // Nothing but a run on a bolt changes it, or its rundown.
-  claim if old @car is some(before) and @car is some(after) and after.id == before.id {
-    every bolt in 0..after.bolts.size {
-      old @run?.bolt == bolt or after.bolts[bolt] == before.bolts[bolt]
-    }
-  }
-
-  // Only a scan changes which car is here, and the plan never changes.
-  claim @car?.id == if event is :car(id) { some(id) } else { old @car?.id }
-  claim @plan == old @plan
-
-  // The car that was here gains one run in its record if one ends or is cut off, and otherwise
-  // none. Its earlier runs stay as they were.
+  // The car that was here gains that run in its record, and has its bolt as the run left it, even
+  // as the car leaves. Nothing else changes its bolts or its record.
   claim if old @car is some(before) {
     @known_car(before.id) is some(after)
-      and if old @run is some(run) and (event is :end or (old self).is_interrupted_by(event)) {
+      and if ending is some(run) {
         @newest is some(ended)
           and after.runs == before.runs + [ended]
-          and ended.bolt == run.bolt
-          and ended.outcome == after.bolts[run.bolt]
-          and ended.samples == run.samples
-          and (event is :end or ended.shape is :bad_data)
+          and every at, bolt in before.bolts {
+            after.bolts[at] == if at == run.bolt { ended.outcome } else { bolt }
+          }
       } else {
-        after.runs == before.runs
+        after.runs == before.runs and after.bolts == before.bolts
       }
+  }
+
+  // That car goes on hold exactly when the station loses track, even as it leaves.
+  claim if old @car is some(before) {
+    @known_car(before.id) is some(after)
+      and (after.hold is not none) == (before.hold is not none or (old self).is_lost_by(event))
+  }
+
+  // Only a scan changes which car is here.
+  claim @car?.id == if event is :car(id) { some(id) } else { old @car?.id }
+
+  // A car that the station hasn't seen before starts with no passes, turning, hold or runs.
+  claim if @car is some(after) and old @car?.id != after.id and not (old @departed).has(after.id) {
+    after.accepted() == 0
+      and after.hold is none
+      and after.runs.is_empty()
+      and every bolt in after.bolts { bolt.state == :untouched(Rundown {}) and bolt.depth == 0 }
   }
 
   // Every other car is just as it left, even as it comes back, except that an old and complete one
@@ -462,36 +284,7 @@ fn Station.apply(edit self, event: Event) {
     }
   }
 
-  // Apart from the end of a run, no line changes the bolts of the car that was here, even as it
-  // leaves. But a run that's cut off fails its bolt.
-  claim if event is not :end or old @run is none {
-    if old @car is some(before) {
-      @known_car(before.id) is some(after) and every bolt in 0..before.bolts.size {
-        if (old self).is_interrupted_by(event) and old @run?.bolt == bolt {
-          after.bolts[bolt].state == :failed(:bad_data)
-        } else {
-          after.bolts[bolt] == before.bolts[bolt]
-        }
-      }
-    }
-  }
-
-  // The car that was here goes on hold exactly when the station loses track, even as it leaves.
-  claim if old @car is some(before) {
-    @known_car(before.id) is some(after)
-      and (after.hold is not none) == (before.hold is not none or (old self).is_lost_by(event))
-  }
-
-  // A line that can't be read may have been any number of lines, about any bolt or the next car.
-  claim if event is :unreadable and @car is some(after) { after.hold is not none }
-
-  // A car that the station hasn't seen before starts with no passes, turning, hold or runs.
-  claim if @car is some(after) and old @car?.id != after.id and not (old @departed).has(after.id) {
-    after.accepted() == 0
-      and after.hold is none
-      and after.runs.is_empty()
-      and every bolt in after.bolts { bolt.state == :untouched(Rundown {}) and bolt.depth == 0 }
-  }
+  claim @plan == old @plan and @transcript == old @transcript and @line_count == old @line_count
 
   match event {
     :car(id) => @arrive(id)

@@ -1,5 +1,7 @@
+import ./bolt { State }
 import ./fixtures { back, complete_car, crossed, good_a, good_runs, loosening, run_on, second_hit }
 import ./screens { states }
+import ./shape { Shape }
 
 // This one reaches the A bolts' target.
 const second_hit_a: List<(Int, Int)> = [(0, 0), (5, 95)]

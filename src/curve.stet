@@ -113,26 +113,6 @@ pub fn drag_up_to(samples: [Sample], angle: Degrees) -> Torque {
   drag
 }
 
-// Says whether the torque never drops more than `fall` from the curve's peak, once the bolt has
-// turned more than `play` beyond it.
-pub spec fn holds_after_peak(samples: [Sample], play: Degrees, fall: NewtonMeters) -> Bool {
-  every peak in 0..samples.size {
-    if is_first_peak(samples, peak) {
-      every i in peak + 1..samples.size {
-        if samples[i].angle - samples[peak].angle > play {
-          samples[peak].torque - samples[i].torque <= fall
-        }
-      }
-    }
-  }
-}
-
-spec fn is_first_peak(samples: [Sample], peak: Int) -> Bool {
-  0 <= peak < samples.size
-    and (every i in 0..peak { samples[i].torque < samples[peak].torque })
-    and every i in 0..samples.size { samples[i].torque <= samples[peak].torque }
-}
-
 // Says whether the torque ever drops more than `fall` below its highest so far, once the bolt has
 // turned more than `play` beyond that high point. That covers dips before the peak too.
 pub spec fn gives_way(samples: [Sample], play: Degrees, fall: NewtonMeters) -> Bool {
@@ -156,12 +136,11 @@ pub spec fn is_high_point(samples: [Sample], high: Int, end: Int) -> Bool {
 // high point doesn't count, since it's the wrench pausing or letting go.
 pub fn deepest_fall(samples: [Sample], play: Degrees) -> NewtonMeters {
   require samples.size > 0
-  claim holds_after_peak(samples, play, result)
   claim every fall: TorqueLimit { (result > fall) == gives_way(samples, play, fall) }
 
   var high = 0, deepest: NewtonMeters = 0
   for at in 1..samples.size {
-    invariant 0 <= high < at and is_first_peak(samples[..at], high)
+    invariant is_high_point(samples, high, at)
 
     if samples[at].torque > samples[high].torque {
       high = at

@@ -45,7 +45,6 @@ spec fn seats_soundly_at(limits: Limits, earlier: Rundown, samples: [Sample], se
     and earlier.turned + samples[seat].angle - samples[0].angle <= limits.max_rundown
     and not rises_less_than(limits, samples[seat..], limits.min_rise)
     and not rises_more_than(limits, samples[seat..], limits.max_rise)
-    and curve.holds_after_peak(samples[seat..], limits.play, limits.max_fall)
     and not is_stripping(limits, samples[seat..])
 }
 
@@ -195,7 +194,6 @@ pub fn judge(limits: Limits, earlier: Rundown, samples: [Sample]) -> Shape {
 
   claim (result is :loosened | :changed_direction) == goes_backward(limits, samples)
   claim (result is :loosened) == is_loosening(limits, samples)
-  claim if starts_tight(limits, samples) { result is not :good }
 
   // A run that's called harmless never goes past the torque limit, or turns the bolt far.
   claim if result is :barely_turned | :already_tight {

@@ -1,6 +1,7 @@
 // The state of the interface. It's only a display, so nothing that a viewer does changes a verdict.
 import ./follower { Link }
 import ./plan { Plan }
+import ./shown_curve { ShownCurve }
 import ./station { Station }
 
 pub table Page | key: Char | title: Str {
@@ -52,20 +53,11 @@ pub fn App.selected_bolt(self) -> Size? {
   if selection.runs_started == @station.runs_started { selection.bolt } else { none }
 }
 
-// Says whether the wrench has yet to run since this car arrived.
-pub fn App.is_car_untouched(self) -> Bool {
-  @station.run is none and @station.runs_by_bolt.is_empty()
-}
-
-// The bolt of this car whose curve is on the screen.
-pub fn App.picked_bolt(self) -> Size? {
-  if @is_car_untouched() { return @selected_bolt() }
-  @selected_bolt() else @station.run?.bolt else @station.newest?.bolt
-}
+pub fn App.shown_curve(self) -> ShownCurve { shown_curve.choose(@station, @selected_bolt()) }
 
 // Moves the selection by this many bolts, and goes around at the ends.
 pub fn App.select_next(edit self, step: Int) {
-  bolt = if @picked_bolt() is some(from) {
+  bolt = if @shown_curve().bolt() is some(from) {
     (from + step).floor_mod(@station.plan.bolts.size)
   } else {
     0

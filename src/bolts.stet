@@ -45,7 +45,7 @@ pub fn least_size(plan: Plan) -> (Size, Size) {
 
 // If the diagram needs a `larger_terminal`, a notice takes its place. Part of a diagram could look
 // complete while a bolt outside it has failed.
-pub fn show(edit app: App, larger_terminal: (Size, Size)?) {
+pub fn show(edit app: App, shown_bolt: Size?, larger_terminal: (Size, Size)?) {
   plan = app.station.plan
   width = if larger_terminal is none {
     least_size(plan).0
@@ -60,7 +60,10 @@ pub fn show(edit app: App, larger_terminal: (Size, Size)?) {
         return ui.text(notice, style: Style { color: :yellow, bold: true })
       }
 
-      ui.canvas(height: :fixed(plan.diagram.size), (edit frame) => draw_diagram(edit frame, app))
+      ui.canvas(
+        height: :fixed(plan.diagram.size),
+        (edit frame) => draw_diagram(edit frame, app.station, shown_bolt),
+      )
     })
 
     ui.panel(
@@ -96,27 +99,27 @@ spec fn marks_bolt(station: Station, at: Int, place: (Int, Int), label: Str, sty
     and (style.background is :green) == (bolt.state is :passed(_))
 }
 
-fn draw_diagram(edit frame: Frame, app: App) {
+fn draw_diagram(edit frame: Frame, station: Station, shown_bolt: Size?) {
   // Each bolt gets its own mark, and nothing else is drawn but the plan's diagram.
-  claim every at in 0..app.station.plan.bolts.size {
+  claim every at in 0..station.plan.bolts.size {
     any Frame.put(_, column, row, label, style) returned _ {
-      marks_bolt(app.station, at, (column, row), label, style)
+      marks_bolt(station, at, (column, row), label, style)
     }
   }
 
   claim before Frame.put(_, column, row, text, style) {
-    (column == 0 and app.station.plan.diagram.get(row) == text)
-      or any at in 0..app.station.plan.bolts.size {
-        marks_bolt(app.station, at, (column, row), text, style)
+    (column == 0 and station.plan.diagram.get(row) == text)
+      or any at in 0..station.plan.bolts.size {
+        marks_bolt(station, at, (column, row), text, style)
       }
   }
 
-  for row, line in app.station.plan.diagram { frame.put(0, row, line, Style { dim: true }) }
-  for at, planned in app.station.plan.bolts {
-    shown = look(app.station.bolt_at(at).state)
-    is_picked = app.picked_bolt() == at
-    label = "{shown.mark}{planned.name}{if is_picked { "◀" } else { " " }}"
-    style = Style { ..shown.style, bold: is_picked }
+  for row, line in station.plan.diagram { frame.put(0, row, line, Style { dim: true }) }
+  for at, planned in station.plan.bolts {
+    bolt_look = look(station.bolt_at(at).state)
+    is_shown = shown_bolt == at
+    label = "{bolt_look.mark}{planned.name}{if is_shown { "◀" } else { " " }}"
+    style = Style { ..bolt_look.style, bold: is_shown }
     frame.put(planned.place.column, planned.place.row, label, style)
   }
 }

@@ -8,6 +8,8 @@ import ./plan { PlannedBolt }
 import ./plot
 import ./rundown { Rundown }
 import ./shape { Shape }
+import ./shown_curve { ShownCurve }
+import ./station { Station }
 import ./words
 
 table shape_color(found: Shape) -> Color {
@@ -16,9 +18,22 @@ table shape_color(found: Shape) -> Color {
   else  => :red
 }
 
+pub fn show(station: Station, shown: ShownCurve) {
+  planned = station.plan.bolts
+  match shown {
+    :nothing => show_empty("Curve", "Waiting for the wrench.")
+    :no_run_on(bolt) => show_empty(planned[bolt].name, "No curve since this car arrived.")
+    :running(run) =>
+      show_running(planned[run.bolt], station.bolt_at(run.bolt).rundown(), run.samples)
+    :this_visit(run) => show_judged(planned[run.bolt], run)
+    :earlier_visit(run) => show_judged(planned[run.bolt], run, "earlier visit")
+    :before_this_car(run) => show_judged(planned[run.bolt], run, "before this car")
+  }
+}
+
 pub fn show_empty(title: Str, message: Str) { words.panel(title, () => ui.text(message)) }
 
-pub fn show_running(bolt: PlannedBolt, earlier: Rundown, samples: [Sample]) {
+fn show_running(bolt: PlannedBolt, earlier: Rundown, samples: [Sample]) {
   style = Style { bold: true }
   bolt_panel(bolt, none, () => {
     words.label(judged.heading("Running", judged.peak_of(bolt.limits, none, samples)), style: style)
@@ -28,7 +43,7 @@ pub fn show_running(bolt: PlannedBolt, earlier: Rundown, samples: [Sample]) {
 }
 
 // `whose` says so if the run isn't from this visit.
-pub fn show_judged(bolt: PlannedBolt, run: JudgedRun, whose: Str? = none) {
+fn show_judged(bolt: PlannedBolt, run: JudgedRun, whose: Str? = none) {
   style = style_of(run)
   bolt_panel(bolt, whose, () => {
     words.label(run.heading(), style: style)

@@ -100,7 +100,8 @@ fn Demo.work_by_hand(edit self, edit app: App, work: Work) {
   @is_automatic = false
   @finish_run(edit app.station)
   free = current_car(app.station).bolts.find_where(bolt => not bolt.is_tight())
-  usual = if work is :hit_again | :loosen { app.picked_bolt() } else { free else app.picked_bolt() }
+  shown = app.shown_curve().bolt()
+  usual = if work is :hit_again | :loosen { shown } else { free else shown }
   bolt = app.selected_bolt() else usual else 0
   @begin_run(edit app.station, bolt, work)
 }

@@ -59,3 +59,12 @@ test "the record and the Station page say that a curve is no longer kept" {
   _ = display.add("car V1\n")
   expect display.press("1\x1b[C").text().contains("The curve is no longer kept.")
 }
+
+test "the newest curve is still drawn after its car's record has lost it" {
+  lines = complete("V1") + others(500)
+  expect curves_after(lines) == [false, false]
+
+  var display = Display { app: after(lines) }
+  screen = display.press("").text()
+  expect screen.contains("before this car") and screen.contains("rundown 100°")
+}

@@ -26,8 +26,12 @@ pub type Station {
   pub readonly runs_started: Int = 0,
   // This goes up when the feed is replaced.
   pub readonly feed_number: Int = 0,
+  // The last run to end, on any car or none. It's a copy for the screen, which still draws it after
+  // its car has left, and even after that car's record has lost its curves.
   pub readonly newest: JudgedRun? = none,
-  // The last run on each bolt since this car arrived.
+  // The last run on each bolt since this car arrived, or before the first car. These are copies for
+  // the screen too, since a record has no runs from before the first car, doesn't mark where a
+  // visit begins, and can be too long to search for every frame.
   pub readonly runs_by_bolt: Map<Size, JudgedRun> = Map(),
   pub readonly departed: Map<Text, Car> = Map(),
   // Every car's id, in the order that they last arrived.

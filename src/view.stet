@@ -65,8 +65,9 @@ fn browse(edit app: App) {
 
 fn station_page(edit app: App) {
   ui.with_size((columns, rows) => ui.row(height: :fill, () => {
-    show_curve(app)
-    bolts.show(edit app, terminal_needed(app.station.plan, columns, rows))
+    shown = app.shown_curve()
+    curve_panel.show(app.station, shown)
+    bolts.show(edit app, shown.bolt(), terminal_needed(app.station.plan, columns, rows))
   }))
 
   trends_page.rising_line(app.station)
@@ -86,27 +87,4 @@ fn terminal_needed(plan: Plan, columns: Size, rows: Size) -> (Size, Size)? {
     max(width + least_plot_columns, least_terminal.0),
     max(height + rows_around_page, least_terminal.1),
   )
-}
-
-fn show_curve(app: App) {
-  station = app.station
-  if app.selected_bolt() is some(bolt) and station.run?.bolt != bolt {
-    planned = station.plan.bolts[bolt]
-    if station.runs_by_bolt.get(bolt) is some(last) {
-      return curve_panel.show_judged(planned, last)
-    }
-
-    earlier = station.car?.runs.last_where(run => run.bolt == bolt)
-      else return curve_panel.show_empty(planned.name, "No curve since this car arrived.")
-    return curve_panel.show_judged(planned, earlier, "earlier visit")
-  }
-
-  if station.run is some(run) {
-    earlier = station.bolt_at(run.bolt).rundown()
-    return curve_panel.show_running(station.plan.bolts[run.bolt], earlier, run.samples)
-  }
-
-  newest = station.newest else return curve_panel.show_empty("Curve", "Waiting for the wrench.")
-  whose: Str? = if app.is_car_untouched() { "before this car" } else { none }
-  curve_panel.show_judged(station.plan.bolts[newest.bolt], newest, whose)
 }

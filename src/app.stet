@@ -15,8 +15,8 @@ pub data App {
   station: Station,
   link: Link = :catching_up,
   page: Page = :station,
-  selected: Selection? = none,
-  selected_trend: Size = 0,
+  bolt_pick: BoltPick? = none,
+  picked_trend: Size = 0,
   browser: Browser = Browser {},
 }
 
@@ -44,26 +44,26 @@ pub fn App.turn_to(edit self, page: Page) { (@page, @browser) = (page, Browser {
 
 // A bolt that a viewer has picked, to see its last curve. The choice lapses when the wrench next
 // starts, so that a screen that's left alone goes back to the newest curve.
-pub data Selection { bolt: Size, runs_started: Int }
+pub data BoltPick { bolt: Size, runs_started: Int }
 
 pub fn App.new(take plan: Plan) -> App { App { station: Station.new(plan) } }
 
-pub fn App.selected_bolt(self) -> Size? {
-  selection = try @selected
-  if selection.runs_started == @station.runs_started { selection.bolt } else { none }
+pub fn App.picked_bolt(self) -> Size? {
+  pick = try @bolt_pick
+  if pick.runs_started == @station.runs_started { pick.bolt } else { none }
 }
 
-pub fn App.shown_curve(self) -> ShownCurve { shown_curve.choose(@station, @selected_bolt()) }
+pub fn App.shown_curve(self) -> ShownCurve { shown_curve.choose(@station, @picked_bolt()) }
 
-// Moves the selection by this many bolts, and goes around at the ends.
-pub fn App.select_next(edit self, step: Int) {
+// Moves the pick by this many bolts, and goes around at the ends.
+pub fn App.pick_next(edit self, step: Int) {
   bolt = if @shown_curve().bolt() is some(from) {
     (from + step).floor_mod(@station.plan.bolts.size)
   } else {
     0
   }
 
-  @selected = Selection { bolt, runs_started: @station.runs_started }
+  @bolt_pick = BoltPick { bolt, runs_started: @station.runs_started }
 }
 
 // What the banner tells the line about the car.

@@ -25,7 +25,7 @@ test "a pick lasts until the next run, and never comes back, whatever happens to
     Fs.files["feed"] = copy written.bytes
     app.link = follower.poll("feed", edit app.station)
     is_picked = step is :pick or (is_picked and step is :new_feed(0))
-    expect (app.selected_bolt() is not none) == is_picked
+    expect (app.picked_bolt() is not none) == is_picked
     if not is_picked and written.contains(run) {
       expect render(edit app).text().contains("Already tight, peak 47.00 Nm")
     }

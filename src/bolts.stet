@@ -74,10 +74,10 @@ pub fn show(edit app: App, shown_bolt: Size?, larger_terminal: (Size, Size)?) {
     )
   })
 
-  if ui.is_pressed(:left, help: "previous bolt") { app.select_next(-1) }
-  if ui.is_pressed(:right, help: "next bolt") { app.select_next(1) }
-  if app.selected_bolt() is not none and ui.is_pressed(:escape, help: "newest") {
-    app.selected = none
+  if ui.is_pressed(:left, help: "previous bolt") { app.pick_next(-1) }
+  if ui.is_pressed(:right, help: "next bolt") { app.pick_next(1) }
+  if app.picked_bolt() is not none and ui.is_pressed(:escape, help: "newest") {
+    app.bolt_pick = none
   }
 }
 

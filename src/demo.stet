@@ -94,7 +94,7 @@ fn Demo.advance(edit self, edit station: Station) {
   }
 }
 
-// The work is done on the bolt that the viewer selected. Otherwise new work goes to the next free
+// The work is done on the bolt that the viewer picked. Otherwise new work goes to the next free
 // bolt, and a second hit or a loosening to the last one that was touched.
 fn Demo.work_by_hand(edit self, edit app: App, work: Work) {
   @is_automatic = false
@@ -102,7 +102,7 @@ fn Demo.work_by_hand(edit self, edit app: App, work: Work) {
   free = current_car(app.station).bolts.find_where(bolt => not bolt.is_tight())
   shown = app.shown_curve().bolt()
   usual = if work is :hit_again | :loosen { shown } else { free else shown }
-  bolt = app.selected_bolt() else usual else 0
+  bolt = app.picked_bolt() else usual else 0
   @begin_run(edit app.station, bolt, work)
 }
 

@@ -33,7 +33,7 @@ test "each key does its work on the bolt that a person would expect" {
     == [:passed(6), :failed(:crossed), :failed(:stripped), :untouched(Rundown {})]
   expect states(bench.press("lt"))[..4]
     == [:passed(6), :failed(:crossed), :passed(0), :untouched(Rundown {})]
-  bench.app.select_next(-1)
+  bench.app.pick_next(-1)
   expect bench.press("ltttttt").is_complete()
   expect bench.press("t").accepted() == 8
   expect bench.press("n").accepted() == 0

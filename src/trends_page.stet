@@ -36,7 +36,7 @@ const trend_columns = [
 // In fewer columns than this, the table's edge would cut through the counts.
 const room_for_counts = 34
 
-pub fn show(station: Station, edit selected: Size) {
+pub fn show(station: Station, edit picked: Size) {
   found = station.history.trends()
   compared = station.history.compared()
   title = "The last {compared.with_noun("tightening", "tightenings")}, and the {compared} before"
@@ -44,7 +44,7 @@ pub fn show(station: Station, edit selected: Size) {
     if found.is_empty() { return ui.text("No faults, and no curves near a limit.") }
     ui.with_size((room, _) => {
       shown = if room < room_for_counts { trend_columns[..1] } else { trend_columns[..] }
-      selected = ui.table_list("trends", shown, found.size, selected, (row, column) => {
+      picked = ui.table_list("trends", shown, found.size, picked, (row, column) => {
         trend_cell(station, found[row], column)
       })
     })

@@ -17,7 +17,7 @@ pub fn show(edit app: App) {
   banner.show(app)
   match app.page {
     :station => station_page(edit app)
-    :trends => trends_page.show(app.station, edit app.selected_trend)
+    :trends => trends_page.show(app.station, edit app.picked_trend)
     :unfinished | :cars => browse(edit app)
   }
 

@@ -1,7 +1,7 @@
 import system { FakeDisk }
 import ./fixtures { sparse_run_on }
 import ./follower { Follower }
-import ./screens { render }
+import ./screens { render, right }
 
 with Fs, Disk, FileInfo, FileControl = FakeDisk.new()
 
@@ -17,7 +17,7 @@ test "a pick lasts until the next run, and never comes back, whatever happens to
   run = sparse_run_on("B1", "0 0, 5 47")
   for at, step in [Step.new_feed(1)] + steps {
     match step {
-      :pick => _ = render(edit app, "\x1b[C")
+      :pick => _ = render(edit app, right)
       :run => written += run
       :new_feed(runs) => written = "car V{at}\n" + run.repeat(runs)
     }

@@ -1,8 +1,6 @@
 // Backing a failed bolt out. These tests go from the feed to the report and the screen.
-import ./fixtures { back, binds_early, finish, on_b1, run_on, sparse_run_on, stop }
-import ./screens { answer, app_after, screen }
-
-const good = "✓B1 Good, peak 48.00 Nm, rundown 990.00, rise 60.00"
+import ./fixtures { back, binds_early, finish, on_b1, run_on, sparse_run_on, stop, tighten }
+import ./screens { answer, app_after, good_answer, read_lines, screen }
 
 test "a crossed bolt that's eased back and driven home doesn't pass" {
   eased = on_b1(binds_early) + on_b1(back(3))
@@ -15,14 +13,14 @@ test "a stripped bolt has to be backed out too, but never by more than max_rundo
   (stripped, home) = (on_b1(stop(1450)), on_b1(finish(990)))
   expect answer(stripped + on_b1(back(each(3, 1439))) + home)
     == "✗B1 Already tight, peak 48.00 Nm, rundown 990.00, rise 60.00"
-  expect answer(stripped + on_b1(back(1440)) + home) == good
+  expect answer(stripped + on_b1(back(1440)) + home) == good_answer
 }
 
 test "loosenings add up to the last hundredth, even if the car leaves" {
   eased = on_b1(binds_early) + on_b1(back(150)) + each("", "car V2\ncar V1\n")
   expect answer(eased + on_b1(back(50)).replace("-50.00", "-49.99")) == "✗B1 Loosened"
   expect answer(eased + on_b1(back(50))) == "○B1 Loosened"
-  expect answer(eased + on_b1(back(50)) + on_b1(finish(990))) == good
+  expect answer(eased + on_b1(back(50)) + on_b1(finish(990))) == good_answer
 }
 
 test "earlier pulls and second hits have to be backed out as well" {
@@ -121,7 +119,7 @@ test "however a bolt failed, just a loosening that takes it all the way out free
   for step in steps {
     before = station.bolt_at(4).state
     (lines, moved) = lines_of(step, depth)
-    for line in lines.lines() { station.read_line(line) }
+    read_lines(edit station, lines)
 
     is_loosened = step is not :elsewhere and station.newest?.shape == :loosened
     depth = if is_loosened and before is :passed(_) { 0 } else { (depth + moved).clamp(0, 1440) }

@@ -1,45 +1,36 @@
 // Coasting as the wrench lets go isn't part of the rise. These tests go from the feed to the
 // screen.
-import ./fixtures { on_b1 }
+import ./fixtures { finish, on_b1 }
 import ./limits { Degrees, NewtonMeters }
-import ./plan { Plan }
-import ./screens { app_after, outcome, render, screen }
-
-const example_plan: [u8] = embed "../examples/plan.json"
-
-// A free rundown that seats at 990 degrees, and then these corners.
-fn seated(rise: [(Int, Int)]) -> Text {
-  rundown: List<(Int, Int)> = [(0, 0), (10, 1), (960, 1), (990, 8)]
-  on_b1(rundown + rise)
-}
+import ./plan { Plan, example_source }
+import ./screens { app_after, outcome, screen }
 
 test "coasting doesn't pass a rise that's too stiff" {
-  lines = seated([(1028, 48), (1030, 0)])
+  lines = on_b1(finish(990, [(38, 48), (40, 0)]))
   expect outcome(lines) == (:stiff, :failed(:stiff))
   expect screen(lines).contains("rise 38°")
 }
 
 test "coasting doesn't fail a rise that's nearly too soft" {
-  lines = seated([(1069, 48), (1071, 0)])
+  lines = on_b1(finish(990, [(79, 48), (81, 0)]))
   expect outcome(lines).0 == :good and screen(lines).contains("rise 79°")
 }
 
 test "the rise ends with the last sample that's within max_fall of the peak" {
-  lines = seated([(1029, 49), (1030, 45), (1031, 0)])
+  lines = on_b1(finish(990, [(39, 49), (40, 45), (41, 0)]))
   expect outcome(lines).0 == :good and screen(lines).contains("rise 40°")
   expect outcome(lines.replace("1030.00 45.00", "1030.00 44.99")).0 == :stiff
 }
 
 test "letting go more than the play past the peak is still a stripped thread" {
-  expect outcome(seated([(1050, 48), (1053, 0)])).0 == :stripped
+  expect outcome(on_b1(finish(990, [(60, 48), (63, 0)]))).0 == :stripped
 }
 
 test "coasting doesn't flatten the short rise of a hard joint" {
-  hard_joints = example_plan.utf8_lossy()
+  hard_joints = example_source.utf8_lossy()
     .replace(`"min_rise": 40, "max_rise": 80`, `"min_rise": 4, "max_rise": 12`)
     .replace(`"max_step": 10`, `"max_step": 4`)
-  var app = app_after("car V1\n" + seated([(996, 48), (998, 0)]), Plan.from_json(hard_joints))
-  shown = render(edit app).text()
+  shown = screen(on_b1(finish(990, [(6, 48), (8, 0)])), plan: Plan.from_json(hard_joints))
   expect shown.contains("Good, peak") and shown.contains("rise 6°")
 }
 
@@ -59,7 +50,7 @@ test "coasting changes no verdict, figure or trend, even if the wrench then take
 ) {
   // The knee makes some of these rises flatten out.
   end = 990 + rise
-  plain = seated([(end - 20, knee), (end, peak)])
+  plain = on_b1(finish(990, [(rise - 20, knee), (rise, peak)]))
   var tail =
     coasting.map(((coast, drop)) => { "{Degrees(end) + coast} {NewtonMeters(peak) - drop}\n" })
 

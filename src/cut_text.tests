@@ -1,25 +1,19 @@
 // Text that doesn't fit mustn't mislead, on any page.
 import ./app { App }
-import ./fixtures { back, finish, good_runs, on_b1, sparse_run_on, stop }
-import ./plan { Plan }
-import ./screens { app_after, render, screen_after }
+import ./fixtures { back, breaks_six_limits, finish, good_runs, on_b1, sparse_run_on }
+import ./plan { Plan, example_source }
+import ./screens { app_after, render, right, screen, screen_after }
 
-const example_plan: [u8] = embed "../examples/plan.json"
 const long_joint = "M10x1.25 steering rack clamp to subframe"
 
 // Returns the example plan's file, with a diagram this wide and this name for the B bolts' joint.
 fn plan_source(width: Int, joint: Str) -> Text {
-  example_plan.utf8_lossy()
+  example_source.utf8_lossy()
     .replace("[B4]", " ".repeat(width - 26) + "[B4]")
     .replace("M10 rack clamp", joint)
 }
 
-fn screen_with(width: Int, joint: Str, lines: Str) -> Text {
-  var app = app_after("car V1\n{lines}", Plan.from_json(plan_source(width, joint)))
-  render(edit app).text()
-}
-
-fn soft_rise() -> Text { on_b1(stop(960) + [(990, 8), (1120, 48)]) }
+fn soft_rise() -> Text { on_b1(finish(990, [(130, 48)])) }
 
 test "a record's limits are cut between words" {
   expect screen_after("car V1\n" + good_runs("A1"), "4\r")
@@ -27,13 +21,16 @@ test "a record's limits are cut between words" {
 }
 
 test "beside a wide diagram, a peak is left out and not cut short" {
-  expect screen_with(52, "M10 rack clamp", soft_rise()).contains("│Rise too soft, peak … ")
+  expect screen(soft_rise(), plan: Plan.from_json(plan_source(52, "M10 rack clamp")))
+    .contains("│Rise too soft, peak … ")
 }
 
 test "the last car's curve says so, beside a wide diagram or under a long name" {
   (width, joint) = each((52, "M10 rack clamp"), (26, long_joint))
-  expect screen_with(width, joint, each(soft_rise(), on_b1(finish(990))) + "car V2\n")
-    .contains("before this car")
+  expect screen(
+    each(soft_rise(), on_b1(finish(990))) + "car V2\n",
+    plan: Plan.from_json(plan_source(width, joint)),
+  ).contains("before this car")
 }
 
 type Columns = Int where 10 <= it <= 120
@@ -68,8 +65,7 @@ type Work = soft | many_breaches | eased | huge_torque | running | garbled
 fn lines_of(work: Work) -> Text {
   match work {
     :soft => soft_rise()
-    :many_breaches =>
-      on_b1([(0, 0), (20, 7), (199, 7), (200, 8), (220, 30), (225, 20), (300, 30)]).repeat(6)
+    :many_breaches => on_b1(breaks_six_limits).repeat(6)
     :eased => soft_rise() + on_b1(back(3)).replace("-3.00", "-2.75")
     :huge_torque => sparse_run_on("B1", "0 -987654, 1 13579, 2 1")
     :running => soft_rise().replace("end\n", "")
@@ -117,7 +113,7 @@ test "in a panel with too few rows, that notice comes before the verdict" {
 fn expect_notice(layout: Layout) {
   (lines, keys, notice) = each(
     ("car V2\n", "", "before this car"),
-    ("car V2\ncar V1\n", "\x1b[C".repeat(5), "earlier visit"),
+    ("car V2\ncar V1\n", right.repeat(5), "earlier visit"),
   )
   var app = layout.app_after("car V1\n" + on_b1(finish(990)) + lines)
 

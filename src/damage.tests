@@ -1,5 +1,5 @@
 // Damage to the feed never makes a car complete (rules 5 and 6 in NOTES.md).
-import ./fixtures { complete_car, good_runs, loosening, run_on, sparse_run_on, two_bolts }
+import ./fixtures { complete_car, good_runs, loosen, loosening, run_on, tighten, two_bolts }
 import ./plan { Plan }
 import ./screens { screen_after }
 import ./station { Station }
@@ -30,10 +30,6 @@ fn any_step(new_car: Str) -> Text {
   each("car {new_car}\n", "# a note\n", tighten("L"), tighten("R"), loosen("L"), loosen("R"))
 }
 
-fn tighten(bolt: Str) -> Text { sparse_run_on(bolt, "0 1, 50 1, 100 8, 150 47") }
-
-fn loosen(bolt: Str) -> Text { sparse_run_on(bolt, "0 0, -4 -40, -150 0") }
-
 // Returns the car that's complete after each line, if there is one, by where that line ends.
 fn complete_cars(plan: Plan, lines: Str) -> Map<Int, Text> {
   var station = Station.new(plan), complete = Map<Int, Text>(), at = 0
@@ -47,7 +43,7 @@ fn complete_cars(plan: Plan, lines: Str) -> Map<Int, Text> {
 }
 
 test "wherever zeros cover the feed, a car is complete only when it would be without them" {
-  plan = Plan.from_json(two_bolts)
+  plan = two_bolts()
   redone = each("L", "R")
   lines = "car V1\n"
     + tighten("L")

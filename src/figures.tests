@@ -1,14 +1,9 @@
-import ./fixtures { finish, loosening, m10, second_hit, stop, through }
+import ./fixtures { breaks_six_limits, finish, loosening, m10, second_hit, stop, through }
 
 // Returns the limits that a run breaks, or "" if it keeps to them all.
 fn breaches_of(corners: [(Int, Int)], earlier: Rundown = Rundown {}) -> Text {
   found = measure(m10, earlier, through(corners)) else panic("it has no figures")
   found.breaches() else ""
-}
-
-// A free rundown that seats at this angle, and then these corners, whose angles count from there.
-fn seated_at(seat: Int, rise: [(Int, Int)]) -> List<(Int, Int)> {
-  stop(seat - 30) + [(seat, 8)] + rise.map(((angle, torque)) => (seat + angle, torque))
 }
 
 test "the figures are the whole rundown, and the rise without its coasting" {
@@ -25,17 +20,17 @@ test "only a forward run that seats beyond rehit_angle has figures" {
 }
 
 test "each limit is itself allowed, and the next value is named" {
-  expect breaches_of(seated_at(each(540, 1440), [(each(40, 80), each(45, 52))])) == ""
-  expect breaches_of(seated_at(900, [(60, 44)])) == "breaks target_torque"
-  expect breaches_of(seated_at(900, [(60, 53)])) == "breaks max_torque"
+  expect breaches_of(finish(each(540, 1440), [(each(40, 80), each(45, 52))])) == ""
+  expect breaches_of(finish(900, [(60, 44)])) == "breaks target_torque"
+  expect breaches_of(finish(900, [(60, 53)])) == "breaks max_torque"
   expect breaches_of(finish(539)) == "breaks min_rundown"
   expect breaches_of(finish(1441)) == "breaks max_rundown"
-  expect breaches_of(seated_at(900, [(39, 47)])) == "breaks min_rise"
-  expect breaches_of(seated_at(900, [(81, 47)])) == "breaks max_rise"
-  expect breaches_of(seated_at(900, [(20, 30), (25, 26), (60, 47)])) == ""
-  expect breaches_of(seated_at(900, [(20, 30), (25, 25), (60, 47)])) == "breaks max_fall"
-  expect breaches_of(seated_at(900, [(60, 43), (80, 47)])) == ""
-  expect breaches_of(seated_at(900, [(60, 44), (80, 47)])) == "breaks min_final_slope"
+  expect breaches_of(finish(900, [(39, 47)])) == "breaks min_rise"
+  expect breaches_of(finish(900, [(81, 47)])) == "breaks max_rise"
+  expect breaches_of(finish(900, [(20, 30), (25, 26), (60, 47)])) == ""
+  expect breaches_of(finish(900, [(20, 30), (25, 25), (60, 47)])) == "breaks max_fall"
+  expect breaches_of(finish(900, [(60, 43), (80, 47)])) == ""
+  expect breaches_of(finish(900, [(60, 44), (80, 47)])) == "breaks min_final_slope"
 }
 
 test "drag is placed at its least angle in the whole rundown, unless that's in the seating angle" {
@@ -49,6 +44,6 @@ test "drag is placed at its least angle in the whole rundown, unless that's in t
 }
 
 test "every broken limit is named, in order" {
-  expect breaches_of([(0, 0), (20, 7), (199, 7), (200, 8), (220, 30), (225, 20), (300, 30)])
+  expect breaches_of(breaks_six_limits)
     == "breaks target_torque min_rundown max_drag at 12.00 max_rise max_fall min_final_slope"
 }

@@ -2,7 +2,7 @@
 import json
 import ./curve { Sample }
 import ./limits { Angle, Limits, Torque }
-import ./plan { Plan }
+import ./plan { Plan, example_source }
 
 pub const m10 = Limits {
   seat_torque: 8,
@@ -22,13 +22,20 @@ pub const m10 = Limits {
 }
 
 // With two bolts and short curves, a few random steps are enough to complete a car.
-pub const two_bolts = `{"station": "S", "diagram": ["[L] [R]"], "joints": [{"name": "J",`
-  + `"bolts": ["L", "R"], "limits": {"seat_torque": 8, "target_torque": 45, "max_torque": 52,`
-  + `"min_rundown": 100, "max_rundown": 200, "max_drag": 4, "seating_angle": 10, "min_rise": 50,`
-  + `"max_rise": 60, "max_fall": 4, "min_final_slope": 0.2, "rehit_angle": 15, "play": 2,`
-  + `"max_step": 50}}]}`
+pub fn two_bolts() -> Plan {
+  Plan.from_json(
+    `{"station": "S", "diagram": ["[L] [R]"], "joints": [{"name": "J",`
+      + `"bolts": ["L", "R"], "limits": {"seat_torque": 8, "target_torque": 45, "max_torque": 52,`
+      + `"min_rundown": 100, "max_rundown": 200, "max_drag": 4, "seating_angle": 10,`
+      + `"min_rise": 50, "max_rise": 60, "max_fall": 4, "min_final_slope": 0.2, "rehit_angle": 15,`
+      + `"play": 2, "max_step": 50}}]}`
+  )
+}
 
-const example_source: [u8] = embed "../examples/plan.json"
+// Returns the feed's lines for a good run on one of those two bolts.
+pub fn tighten(bolt: Str) -> Text { sparse_run_on(bolt, "0 1, 50 1, 100 8, 150 47") }
+
+pub fn loosen(bolt: Str) -> Text { sparse_run_on(bolt, "0 0, -4 -40, -150 0") }
 
 // Returns the example plan's file, with this start_angle on the B bolts.
 pub fn with_start_angle(angle: Str) -> List<u8> {
@@ -79,12 +86,33 @@ pub const dragging: List<(Int, Int)> = [(0, 0), (20, 7), (300, 7)]
 // A B bolt binds early, and is let go 200 degrees in. That's a crossed thread.
 pub const binds_early: List<(Int, Int)> = [(0, 0), (100, 1), (110, 9), (200, 9)]
 
+// On a B bolt, this breaks target_torque, min_rundown, max_drag, max_rise, max_fall and
+// min_final_slope.
+pub const breaks_six_limits: List<(Int, Int)> = [
+  (0, 0),
+  (20, 7),
+  (199, 7),
+  (200, 8),
+  (220, 30),
+  (225, 20),
+  (300, 30),
+]
+
 // A free pull that's let go at this angle.
 pub fn stop(angle: Int) -> List<(Int, Int)> { [(0, 0), (10, 1), (angle, 1)] }
 
-// A free pull on a B bolt that seats at this angle, and rises well.
-pub fn finish(seat: Int) -> List<(Int, Int)> {
-  [(0, 0), (10, 1), (seat - 30, 1), (seat, 8), (seat + 60, 48)]
+const good_rise: List<(Int, Int)> = [(60, 48)]
+
+// The end of a B bolt's rundown, and then a rise, whose angles count from the seat.
+pub fn seating(seat: Int, rise: [(Int, Int)] = good_rise) -> List<(Int, Int)> {
+  start: List<(Int, Int)> = [(seat - 30, 1), (seat, 8)]
+  start + rise.map(((angle, torque)) => (seat + angle, torque))
+}
+
+// A free pull on a B bolt that seats at this angle, and then rises.
+pub fn finish(seat: Int, rise: [(Int, Int)] = good_rise) -> List<(Int, Int)> {
+  start: List<(Int, Int)> = [(0, 0), (10, 1)]
+  start + seating(seat, rise)
 }
 
 // Backs a free bolt off by this angle.

@@ -2,15 +2,13 @@
 import extra/term_ui as ui
 import ./app { App }
 import ./fixtures { finish, run_on }
-import ./plan { Plan }
-import ./screens { app_after, render }
+import ./plan { Plan, example_source }
+import ./screens { app_after, render, right }
 import ./view
-
-const example_plan: [u8] = embed "../examples/plan.json"
 
 // Returns a car with B3 crossed, whose diagram is the example's with more rows and columns.
 fn enlarged(rows: Size, columns: Size) -> App {
-  source = example_plan.utf8_lossy()
+  source = example_source.utf8_lossy()
     .replace(`[A2] │",`, `[A2] │",` + `"│",`.repeat(rows))
     .replace("[B4]", " ".repeat(columns) + "[B4]")
   app_after("car V1\n" + run_on("B3", finish(200)), Plan.from_json(source))
@@ -78,5 +76,5 @@ test "the notice follows the terminal's size, and the arrows still work" {
     expect size_asked(frame.text()) == if size.1 < 32 { some((80, 32)) } else { none }
   }
 
-  expect render(edit app, "\x1b[C").text().contains("No curve since this car arrived.")
+  expect render(edit app, right).text().contains("No curve since this car arrived.")
 }

@@ -5,15 +5,15 @@ import ./fixtures {
   through,
 }
 import ./limits { Angle, Degrees, NewtonMeters, Torque }
-import ./screens { app_after, outcome, screen, screen_after }
+import ./screens { app_after, left, outcome, screen, screen_after }
 
-const loosen: List<(Int, Int)> = [(0, 0), (-5, -36), (-60, -1), (-1050, -1)]
+const backing_out: List<(Int, Int)> = [(0, 0), (-5, -36), (-60, -1), (-1050, -1)]
 
 test "a bolt that dragged in an earlier pull is crossed, until it's backed out" {
   expect outcome(on_b1(dragging)) is (:not_seated, :loose(_))
   lines = on_b1(dragging) + on_b1(finish(690))
   expect outcome(lines) == (:crossed, :failed(:crossed))
-  expect outcome(lines + on_b1(loosen) + on_b1(finish(690))) == (:good, :passed(0))
+  expect outcome(lines + on_b1(backing_out) + on_b1(finish(690))) == (:good, :passed(0))
 }
 
 test "a free rundown passes in any number of pulls, whatever comes between them" {
@@ -36,7 +36,7 @@ test "the whole rundown is held to its least and greatest angles" {
 test "a pull doesn't count for another bolt or car, or after a loosening" {
   expect outcome(on_b1(stop(600)) + run_on("B2", finish(390))).0 == :crossed
   expect outcome(on_b1(stop(600)) + "car V2\n" + on_b1(finish(390))).0 == :crossed
-  expect outcome(on_b1(stop(600)) + on_b1(loosen) + on_b1(finish(390))).0 == :crossed
+  expect outcome(on_b1(stop(600)) + on_b1(backing_out) + on_b1(finish(390))).0 == :crossed
 }
 
 test "a pull that seats at once is a second hit, even after a free rundown" {
@@ -95,7 +95,7 @@ test "a last pull doesn't pass if it's ever tight within rehit_angle of its own 
 test "the whole rundown is shown while the wrench runs, and when the bolt is picked later" {
   expect screen(on_b1(stop(600)) + on_b1(stop(90)).replace("end\n", "")).contains("rundown 690°")
   lines = "car V1\n" + on_b1(stop(600)) + on_b1(finish(390)) + good_runs("B2")
-  expect screen_after(lines, "\x1b[D").contains("rundown 990°")
+  expect screen_after(lines, left).contains("rundown 990°")
 }
 
 test "a run that changes direction doesn't carry on from earlier pulls" {

@@ -7,8 +7,8 @@ import ./fixtures {
   complete_car, crossed, dragging, finish, good_runs, loosening, on_b1, run_on, the_rest,
   with_start_angle,
 }
-
-const example_plan: [u8] = embed "../examples/plan.json"
+import ./plan { example_source }
+import ./screens { left }
 
 fn shows(display: HostProcess, expected: Str) -> Bool {
   becomes_true(1s, () => {
@@ -19,7 +19,7 @@ fn shows(display: HostProcess, expected: Str) -> Bool {
 }
 
 fn start_watching() -> HostProcess {
-  write_file("plan.json", example_plan)
+  write_file("plan.json", example_source)
   start_command("watch plan.json feed", has_terminal: true)
 }
 
@@ -60,7 +60,7 @@ test "a bolt that was picked doesn't hide the newest curve after the feed is rep
     write_file("feed", "car V1\n" + good_runs("A1 A2"))
     display = start_watching()
     expect shows(display, "A2: M12")
-    display.type_text("\x1b[D")
+    display.type_text(left)
     expect shows(display, "A1: M12")
     write_file("feed", "car V2\n" + good_runs("B1"))
     expect shows(display, "B1: M10")
@@ -107,12 +107,12 @@ test "it says why it can't start" with scenarios {
     missing = run_command("watch plan.json feed")
     expect missing.exit_code == 2 and missing.stderr.contains("can't read the plan")
 
-    write_file("plan.json", example_plan.replace("[A1]", "    "))
+    write_file("plan.json", example_source.replace("[A1]", "    "))
     wrong = run_command("watch plan.json feed")
     expect wrong.exit_code == 2
     expect wrong.stderr == "tight: the plan is wrong: the diagram has no [A1]\n"
 
-    write_file("plan.json", example_plan)
+    write_file("plan.json", example_source)
     no_terminal = run_command("watch plan.json feed")
     expect no_terminal.exit_code == 1 and no_terminal.stderr.contains("can't use the terminal")
   })
@@ -140,7 +140,7 @@ test "the demo needs no files" with scenarios {
 }
 
 fn report_on(id: Str, lines: Str) -> CommandResult {
-  write_file("plan.json", example_plan)
+  write_file("plan.json", example_source)
   write_file("feed", lines)
   run_command("report plan.json feed {id}")
 }

@@ -1,23 +1,15 @@
 // A curve is dropped only if its car is complete, and isn't one of the latest 500 to arrive.
-import ./app { App }
-import ./fixtures { sparse_run_on, two_bolts }
-import ./plan { Plan }
+import ./fixtures { loosen, sparse_run_on, tighten, two_bolts }
 import ./record
-import ./screens { Display, app_after, down, up }
-
-fn tighten(bolt: Str) -> Text { sparse_run_on(bolt, "0 1, 50 1, 100 8, 150 47") }
-
-fn loosen(bolt: Str) -> Text { sparse_run_on(bolt, "0 0, -4 -40, -150 0") }
+import ./screens { Display, app_after, down, right, screen_after, up }
 
 fn complete(id: Str) -> Text { "car {id}\n" + tighten("L") + tighten("R") }
 
 fn others(count: Size) -> Text { List.filled_by(count, n => "car W{n}\n").join("") }
 
-fn after(lines: Str) -> App { app_after(lines, Plan.from_json(two_bolts)) }
-
 // Says for each run of V1 whether it still has its curve.
 fn curves_after(lines: Str) -> List<Bool> {
-  after(lines).station.listed_car("V1").runs.map(run => run.samples is not none)
+  app_after(lines, two_bolts()).station.listed_car("V1").runs.map(run => run.samples is not none)
 }
 
 test "a complete car keeps its curves until 500 other cars have arrived" {
@@ -42,14 +34,15 @@ test "a car that comes back keeps its new curves" {
 
 test "nothing else is dropped" {
   reworked = "car V1\n" + sparse_run_on("L", "0 1, 50 8, 100 47") + loosen("L") + complete("V1")
-  (before, later) = (after(reworked), after(reworked + others(500)))
+  (before, later) =
+    (app_after(reworked, two_bolts()), app_after(reworked + others(500), two_bolts()))
   expect later.station.listed_car("V1").runs.all(run => run.samples is none)
   expect record.report(later, later.station.listed_car("V1"))
     == record.report(before, before.station.listed_car("V1"))
 }
 
 test "the record and the Station page say that a curve is no longer kept" {
-  var display = Display { app: after(complete("V1") + "car V2\n") }
+  var display = Display(complete("V1") + "car V2\n", two_bolts())
   expect display.press("4" + down + "\r" + up).text().contains("rundown 100°")
 
   screen = display.add(others(500)).text()
@@ -57,14 +50,13 @@ test "the record and the Station page say that a curve is no longer kept" {
   expect screen.contains("rundown 100.00, rise 50.00")
 
   _ = display.add("car V1\n")
-  expect display.press("1\x1b[C").text().contains("The curve is no longer kept.")
+  expect display.press("1" + right).text().contains("The curve is no longer kept.")
 }
 
 test "the newest curve is still drawn after its car's record has lost it" {
   lines = complete("V1") + others(500)
   expect curves_after(lines) == [false, false]
 
-  var display = Display { app: after(lines) }
-  screen = display.press("").text()
+  screen = screen_after(lines, plan: two_bolts())
   expect screen.contains("before this car") and screen.contains("rundown 100°")
 }

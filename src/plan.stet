@@ -76,7 +76,7 @@ pub fn Plan.find_bolt(self, name: Str) -> Size? {
   @bolts.find_where(bolt => bolt.name == name)
 }
 
-const example_source: [u8] = embed "../examples/plan.json"
+pub const example_source: [u8] = embed "../examples/plan.json"
 
 pub fn Plan.example() -> Plan {
   Plan.from_json(example_source) catch e { panic("the example plan is wrong: {e.reason}") }

@@ -1,8 +1,8 @@
-import ./fixtures { back, dragging, finish, good_runs, numbered_plan, on_b1, stop }
-import ./screens { Display, down, picked, up }
+import ./fixtures {
+  back, breaks_six_limits, dragging, finish, good_runs, numbered_plan, on_b1, stop,
+}
+import ./screens { Display, down, picked, right, up }
 import ./station { Station }
-
-const right = "\x1b[C"
 
 fn crossed_car() -> Text {
   "car V1\n" + on_b1(dragging) + on_b1(finish(690)) + "car V2\n"
@@ -50,7 +50,7 @@ type Length = Int where 1 <= it <= 70
 
 test "every word of a record can be read at 80 by 24" (bolts: BoltCount, length: Length) {
   (id, unknown) = ("V".repeat(length), "Z".repeat(length))
-  worst = on_b1([(0, 0), (20, 7), (199, 7), (200, 8), (220, 30), (225, 20), (300, 30)])
+  worst = on_b1(breaks_six_limits)
   runs = List.filled_by(8, n => on_b1(stop(20 + n) + [(50, 8), (60, 40 + n)])).join("")
   var display = Display("car {id}\n{worst}{runs}run {unknown}\n", numbered_plan(bolts, per_row: 6))
 

@@ -7,11 +7,16 @@ import ./car { Car }
 import ./plan { Plan }
 import ./record
 import ./shape { Shape }
+import ./station { Station }
 import ./view
+
+pub fn read_lines(edit station: Station, lines: Str) {
+  for line in lines.lines() { station.read_line(line) }
+}
 
 pub fn app_after(lines: Str, plan: Plan = Plan.example()) -> App {
   var app = App { ..App.new(plan), link: :live }
-  for line in lines.lines() { app.station.read_line(line) }
+  read_lines(edit app.station, lines)
   app
 }
 
@@ -22,13 +27,15 @@ pub fn render(edit app: App, keys: Str = "", size: (Int, Int) = (80, 24)) -> Fra
 }
 
 // Returns the text on the screen after these lines of the feed, and then these keys.
-pub fn screen_after(lines: Str, keys: Str = "") -> Text {
-  var app = app_after(lines)
+pub fn screen_after(lines: Str, keys: Str = "", plan: Plan = Plan.example()) -> Text {
+  var app = app_after(lines, plan)
   render(edit app, keys).text()
 }
 
 // Returns the text on the screen after these lines on a new car.
-pub fn screen(lines: Str) -> Text { screen_after("car V1\n{lines}") }
+pub fn screen(lines: Str, keys: Str = "", plan: Plan = Plan.example()) -> Text {
+  screen_after("car V1\n{lines}", keys, plan)
+}
 
 // Returns the last run's shape, and the state of B1, after these lines on a new car.
 pub fn outcome(lines: Str) -> (Shape, State) {
@@ -40,15 +47,19 @@ pub fn outcome(lines: Str) -> (Shape, State) {
 
 pub fn states(car: Car) -> List<State> { car.bolts.map(bolt => bolt.state) }
 
-pub fn last_reported(app: App) -> Text {
+// Returns the last line of the report, after these lines on a new car.
+pub fn answer(lines: Str, plan: Plan = Plan.example()) -> Text {
+  app = app_after("car V1\n{lines}", plan)
   record.report(app, app.station.listed_car("V1")).lines().last() else panic("it has a headline")
 }
 
-// Returns the last line of the report, after these lines on a new car.
-pub fn answer(lines: Str) -> Text { last_reported(app_after("car V1\n{lines}")) }
+// This is the answer for finish(990).
+pub const good_answer = "✓B1 Good, peak 48.00 Nm, rundown 990.00, rise 60.00"
 
 pub const up = "\x1b[A"
 pub const down = "\x1b[B"
+pub const right = "\x1b[C"
+pub const left = "\x1b[D"
 
 // A display that stays on while lines come and keys are pressed.
 pub data Display { app: App, session: ui.Session = ui.Session.new((80, 24)) }
@@ -63,7 +74,7 @@ pub fn Display.press(edit self, keys: Str) -> Frame {
 }
 
 pub fn Display.add(edit self, lines: Str) -> Frame {
-  for line in lines.lines() { @app.station.read_line(line) }
+  read_lines(edit @app.station, lines)
   @press("")
 }
 

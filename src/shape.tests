@@ -1,28 +1,22 @@
-import ./fixtures { m10, through }
+import ./fixtures { finish, m10, through }
 
 fn shape_of(corners: [(Int, Int)]) -> Shape { judge(m10, Rundown {}, through(corners)) }
 
-// A free rundown that seats at this angle, and then these corners, whose angles count from there.
-fn seated_at(seat: Int, rise: [(Int, Int)]) -> Shape {
-  start: List<(Int, Int)> = [(0, 1), (seat - 10, 1), (seat, 8)]
-  shape_of(start + rise.map(((angle, torque)) => (seat + angle, torque)))
-}
-
 test "a bolt that runs down, seats and rises is good" {
-  expect seated_at(900, [(60, 47)]) == :good
-  expect seated_at(900, [(60, 47), (58, 0)]) == :good
-  expect seated_at(900, [(30, 27), (30, 0), (31, 28), (60, 47)]) == :good
+  expect shape_of(finish(900, [(60, 47)])) == :good
+  expect shape_of(finish(900, [(60, 47), (58, 0)])) == :good
+  expect shape_of(finish(900, [(30, 27), (30, 0), (31, 28), (60, 47)])) == :good
   expect shape_of([(-5000, 1), (-4110, 1), (-4100, 8), (-4040, 47)]) == :good
 }
 
 test "each limit is itself allowed, and the next value isn't" {
-  expect seated_at(each(540, 1440), [(each(40, 80), each(45, 52))]) == :good
-  expect seated_at(539, [(60, 47)]) == :crossed
-  expect seated_at(1441, [(60, 47)]) == :seated_late
-  expect seated_at(900, [(39, 47)]) == :stiff
-  expect seated_at(900, [(81, 47)]) == :soft
-  expect seated_at(900, [(60, 44)]) == :under_torque
-  expect seated_at(900, [(60, 53)]) == :over_torque
+  expect shape_of(finish(each(540, 1440), [(each(40, 80), each(45, 52))])) == :good
+  expect shape_of(finish(539, [(60, 47)])) == :crossed
+  expect shape_of(finish(1441, [(60, 47)])) == :seated_late
+  expect shape_of(finish(900, [(39, 47)])) == :stiff
+  expect shape_of(finish(900, [(81, 47)])) == :soft
+  expect shape_of(finish(900, [(60, 44)])) == :under_torque
+  expect shape_of(finish(900, [(60, 53)])) == :over_torque
 }
 
 test "a crossed thread fails though it reaches the target" {
@@ -32,14 +26,14 @@ test "a crossed thread fails though it reaches the target" {
 }
 
 test "a stripped thread fails though it reaches the target" {
-  expect seated_at(900, [(60, 47), (75, 20)]) == :stripped
-  expect seated_at(900, [(20, 30), (25, 25), (60, 47)]) == :stripped
-  expect seated_at(900, [(20, 30), (25, 26), (60, 47)]) == :good
+  expect shape_of(finish(900, [(60, 47), (75, 20)])) == :stripped
+  expect shape_of(finish(900, [(20, 30), (25, 25), (60, 47)])) == :stripped
+  expect shape_of(finish(900, [(20, 30), (25, 26), (60, 47)])) == :good
 }
 
 test "a rise that flattens out is stripping, even inside the limits for torque and angle" {
-  expect seated_at(900, [(60, 44), (80, 47)]) == :stripped
-  expect seated_at(900, [(60, 43), (80, 47)]) == :good
+  expect shape_of(finish(900, [(60, 44), (80, 47)])) == :stripped
+  expect shape_of(finish(900, [(60, 43), (80, 47)])) == :good
 }
 
 test "a bolt that never seats is Barely turned, Not seated or Stripped thread" {
@@ -72,8 +66,8 @@ test "a run within the play is forward, unless it ends behind its start and used
 }
 
 test "a good tightening that's then backed off isn't good" {
-  expect seated_at(900, [(60, 47), (57, 0)]) == :changed_direction
-  expect seated_at(900, [(60, 47), (59, -30)]) == :changed_direction
+  expect shape_of(finish(900, [(60, 47), (57, 0)])) == :changed_direction
+  expect shape_of(finish(900, [(60, 47), (59, -30)])) == :changed_direction
 }
 
 test "a gap could hide a fault, so it's bad data" {
@@ -88,7 +82,7 @@ type Rise = Int where 40 <= it <= 80
 type Peak = Int where 45 <= it <= 52
 
 test "every straight rise within the limits is good" (rundown: Seat, rise: Rise, peak: Peak) {
-  expect seated_at(rundown, [(rise, peak)]) == :good
+  expect shape_of(finish(rundown, [(rise, peak)])) == :good
 }
 
 // On a hard joint, the wrench's play can be a quarter of the whole rise.

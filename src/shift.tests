@@ -5,9 +5,8 @@ import system { FakeDisk }
 import ./app { App }
 import ./fixtures { sparse_run_on, two_bolts }
 import ./follower { Follower }
-import ./plan { Plan }
 import ./record
-import ./screens { render }
+import ./screens { left, render, right }
 
 with Fs, Disk, FileInfo, FileControl = FakeDisk.new()
 
@@ -175,7 +174,7 @@ test "the screen agrees with a plain account of the shift, wherever its writes a
   steps: Steps,
   cut: u8,
 ) {
-  var app = App.new(Plan.from_json(two_bolts)), follower = Follower.new(), cars = List<ModelCar>()
+  var app = App.new(two_bolts()), follower = Follower.new(), cars = List<ModelCar>()
   var written = "", printed = Map<CarId, List<Text>>()
   for step in [Step.scan(:v1)] + steps {
     lines = lines_of(step)

@@ -1,4 +1,4 @@
-import ./fixtures { good_b, m10, through }
+import ./fixtures { crossed, good_b, m10, through }
 
 // Each group is a count, a bolt and a shape.
 fn history_of(groups: [(Int, Size, Shape)]) -> History {

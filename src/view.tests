@@ -1,7 +1,8 @@
 import ./fixtures {
-  back, binds_early, complete_car, crossed, dragging, finish, good_runs, loosening, on_b1, run_on,
+  back, binds_early, breaks_six_limits, complete_car, crossed, dragging, finish, good_runs,
+  loosening, on_b1, run_on,
 }
-import ./screens { app_after, render, screen_after }
+import ./screens { app_after, down, left, render, right, screen_after }
 
 test "the banner says whether the car may leave" {
   expect screen_after("").contains("NO CAR")
@@ -42,9 +43,6 @@ test "a curve is drawn while the wrench is still running" {
   expect screen_after("run B1\n").contains("Running")
   expect screen_after("run B1\n0 1\n9 2\n").contains("rundown 9°")
 }
-
-const left = "\x1b[D"
-const right = "\x1b[C"
 
 fn mixed_car() -> Text {
   "car V1\n" + good_runs("A1 B1") + run_on("B1", loosening) + run_on("A2", crossed)
@@ -99,7 +97,7 @@ test "the banner names the rework, and a list that doesn't fit scrolls" {
   lines = "car V1\n" + "A1 A2 A3 A4 B1 B2 B3 B4".words().map(bolt => run_on(bolt, crossed)).join("")
   expect screen_after(lines).contains("Before it leaves, redo A1 A2 A3 A4 B1 B2 B3 B4")
   expect not screen_after(lines).contains("B4 Crossed")
-  expect screen_after(lines, "\x1b[B\x1b[B").contains("B4 Crossed")
+  expect screen_after(lines, down + down).contains("B4 Crossed")
 }
 
 test "a loosening has no peak to show" {
@@ -133,8 +131,7 @@ test "the broken limits are named, even if the curve that's drawn is perfect" {
 }
 
 test "a long list of broken limits is shown whole" {
-  screen =
-    screen_after(on_b1([(0, 0), (20, 7), (199, 7), (200, 8), (220, 30), (225, 20), (300, 30)]))
+  screen = screen_after(on_b1(breaks_six_limits))
   for word in "target_torque min_rundown max_drag 12.00 max_rise max_fall min_final_slope".words() {
     expect screen.contains(word)
   }

@@ -1,4 +1,4 @@
-import ./fixtures { complete_car, good_runs, numbered_plan, run_on, second_hit }
+import ./fixtures { complete_car, crossed, good_runs, loosening, run_on, worsening_shift }
 import ./screens { app_after, render, screen_after }
 
 test "each large digit looks like itself" {
@@ -10,14 +10,6 @@ test "each large digit looks like itself" {
     "  █▄█ ▄█▄ █▄▄ ▄▄█   █ ▄▄█ █▄█   █ █▄█ ▄▄█ ▄▀",
   ]
   expect frame.text().lines() == picture
-}
-
-test "the large count is shown whole or not at all" {
-  for columns in 1..=22 {
-    var frame = Frame.new((columns, 3))
-    draw_large(edit frame, "12/24", Style {})
-    expect frame.text().is_blank() == (columns < 21)
-  }
 }
 
 test "the large count and the words are both on the screen, and neither covers the other" {
@@ -38,13 +30,36 @@ test "the whole strip turns green for a complete car, on every page, and not whi
   }
 }
 
-test "a list of rework that doesn't fit says so, and doesn't end in part of a name" {
-  lines = "car V1\n" + List.filled_by(15, at => run_on("B{at + 10}", second_hit)).join("")
-  var app = app_after(lines, numbered_plan(24, per_row: 6))
-  expect render(edit app).text().lines()[3].ends_with("redo B10 B11 B12 B13 B14 B15 B16 B17 B18 …")
+test "the banner says whether the car may leave" {
+  expect screen_after("").contains("NO CAR")
+  expect screen_after("car V1\n" + good_runs("A1")).contains("IN PROGRESS   Car V1   1 of 8 passed")
+  expect screen_after("car V1\n" + run_on("A1", crossed)).contains("REWORK   Car V1   0 of 8")
+  expect screen_after(complete_car("V1")).contains("COMPLETE   Car V1   8 of 8")
+  expect screen_after(complete_car("V1") + run_on("A1", loosening))
+    .contains("REWORK   Car V1   7 of")
 }
 
-test "a count that doesn't fit isn't cut down to another number" {
-  var app = app_after("car WVWZZZ1JZXW000001-REWORK1\nend\n", numbered_plan(12, per_row: 6))
-  expect render(edit app).text().lines()[2].ends_with("Car WVWZZZ1JZXW000001-REWORK1   0 of …")
+test "the banner explains trouble with the feed" {
+  expect screen_after("0,0\n").contains("Feed line 1: it can't be read")
+  screen = screen_after("car V1\nrun Z9\n")
+  expect screen.contains("HOLD") and screen.contains("Feed line 2: the plan has no bolt Z9")
+}
+
+test "a car isn't called complete unless the feed is up to date" {
+  var app = App {
+    ..app_after(complete_car("V1")),
+    link: each(:catching_up, :mid_line, :lost("gone")),
+  }
+
+  expect not render(edit app).text().contains("COMPLETE")
+}
+
+test "half a line doesn't disturb the banner of a car that isn't complete" {
+  var app = App { ..app_after("car V1\n" + run_on("A1", crossed) + "run A2\n"), link: :mid_line }
+  expect render(edit app).text().contains("REWORK   Car V1")
+}
+
+test "the banner stays on every page, and 1 goes back" {
+  expect screen_after(worsening_shift(), each("2", "3")).contains("REWORK   Car V4")
+  expect screen_after(worsening_shift(), each("21", "31")).contains("✗B2")
 }

@@ -1,5 +1,20 @@
-import ./fixtures { back, complete_car, dragging, finish, on_b1, the_rest }
-import ./screens { Display, down, listed, picked, up }
+import ./fixtures {
+  back, complete_car, crossed, dragging, finish, good_runs, on_b1, run_on, the_rest,
+}
+import ./screens { Display, down, listed, picked, screen_after, up }
+
+test "cars that left unfinished are listed with their faults, newest first" {
+  lines = "car V1\n"
+    + good_runs("A1 A2 A3 A4 B3 B4")
+    + run_on("B2", crossed)
+    + complete_car("V2")
+    + complete_car("V3")
+    + "end\ncar V4\n"
+  screen = screen_after(lines, "3")
+  expect screen.contains("3 Unfinished (2)") and screen.contains("2 of 3 cars left unfinished")
+  expect screen.lines()[6].contains("V3  8/8  On hold (Feed line ")
+  expect screen.lines()[7].contains("V1  6/8  B1 Not tightened, B2 Crossed thread")
+}
 
 test "page 4 lists every car once, the latest to arrive first" {
   away = "car V1\n" + the_rest() + on_b1(finish(200)) + "car V2\n" + on_b1(finish(990))

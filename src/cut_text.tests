@@ -1,8 +1,11 @@
 // Text that doesn't fit mustn't mislead, on any page.
 import ./app { App }
-import ./fixtures { back, breaks_six_limits, finish, good_runs, on_b1, sparse_run_on }
+import ./fixtures {
+  back, breaks_six_limits, finish, good_runs, loosening, numbered_plan, on_b1, run_on, second_hit,
+  sparse_run_on, stop, through,
+}
 import ./plan { Plan, example_source }
-import ./screens { app_after, render, right, screen, screen_after }
+import ./screens { app_after, drawn, render, right, screen, screen_after }
 
 const long_joint = "M10x1.25 steering rack clamp to subframe"
 
@@ -31,6 +34,73 @@ test "the last car's curve says so, beside a wide diagram or under a long name" 
     each(soft_rise(), on_b1(finish(990))) + "car V2\n",
     plan: Plan.from_json(plan_source(width, joint)),
   ).contains("before this car")
+}
+
+test "the large count is shown whole or not at all" {
+  passes = List.filled_by(12, at => run_on("B{at + 1}", finish(990))).join("")
+  var app = app_after("car V1\n{passes}", numbered_plan(24, per_row: 6))
+  for columns in 1..=22 {
+    banner = render(edit app, size: (columns, 24)).text().lines()[1..4]
+    expect banner.all(row => row.is_blank()) == (columns < 21)
+  }
+}
+
+test "a list of rework that doesn't fit says so, and doesn't end in part of a name" {
+  lines = "car V1\n" + List.filled_by(15, at => run_on("B{at + 10}", second_hit)).join("")
+  var app = app_after(lines, numbered_plan(24, per_row: 6))
+  expect render(edit app).text().lines()[3].ends_with("redo B10 B11 B12 B13 B14 B15 B16 B17 B18 …")
+}
+
+test "a count that doesn't fit isn't cut down to another number" {
+  var app = app_after("car WVWZZZ1JZXW000001-REWORK1\nend\n", numbered_plan(12, per_row: 6))
+  expect render(edit app).text().lines()[2].ends_with("Car WVWZZZ1JZXW000001-REWORK1   0 of …")
+}
+
+test "a long label on the scale isn't cut by the edge, or partly covered by another" {
+  expect drawn(through([(0, -987654), (1, 1)]), (6, 10)).lines()[8].starts_with("-…")
+  top_row = drawn(through([(0, -987654), (1, 13579)])).lines()[0]
+  expect top_row.starts_with("  45 ")
+}
+
+test "in a narrow plot, the rise's figure doesn't cover the rundown's" {
+  picture = drawn(through([(0, 1), (1190, 1), (1200, 8), (1260, 47), (1500, 43)]), (35, 10))
+  expect picture.contains("rundown 1200°") and picture.contains("rise 300°")
+}
+
+// The mark under the seat is only a guide, so it may be left out.
+fn words_of(row: Str) -> List<Text> {
+  row.replace("▲ seat, ", "").replace(",", "").words().map(word => Text(word))
+}
+
+fn expect_honest_part(row: Str, whole_row: Str) {
+  (shown, whole) = (words_of(row), words_of(whole_row))
+  if shown == whole { return }
+  expect shown.last() == "…" and shown.size <= whole.size
+  expect shown[..shown.size - 1] == whole[..shown.size - 1]
+}
+
+test "the banner's words are whole at any width" {
+  rework = List.filled_by(15, at => run_on("B{at + 10}", second_hit)).join("")
+  lines = "car WVWZZZ1JZXW000001\n" + each(rework, "run B100\n")
+  var app = app_after(lines, numbered_plan(24, per_row: 6))
+  whole = render(edit app, size: (200, 24)).text()
+  for columns in 40..110 {
+    screen = render(edit app, size: (columns, 24)).text()
+    for row in [2, 3] { expect_honest_part(screen.lines()[row], whole.lines()[row]) }
+  }
+}
+
+fn figures_under_plot(corners: [(Int, Int)], columns: Int) -> Text {
+  drawn(through(corners), (columns, 5)).lines()[4]
+}
+
+test "the figures under the plot are whole at any width" {
+  corners: List<(Int, Int)> =
+    each(loosening, stop(1200), stop(1190) + [(1200, 8), (1200 + each(60, 300), 47)])
+  whole = figures_under_plot(corners, 200)
+  for columns in 15..60 {
+    expect_honest_part(figures_under_plot(corners, columns), whole)
+  }
 }
 
 type Columns = Int where 10 <= it <= 120

@@ -86,6 +86,9 @@ pub const dragging: List<(Int, Int)> = [(0, 0), (20, 7), (300, 7)]
 // A B bolt binds early, and is let go 200 degrees in. That's a crossed thread.
 pub const binds_early: List<(Int, Int)> = [(0, 0), (100, 1), (110, 9), (200, 9)]
 
+// It's Barely turned, and drags for most of the way.
+pub const barely_dragging: List<(Int, Int)> = [(0, 0), (2, 7), (15, 7)]
+
 // On a B bolt, this breaks target_torque, min_rundown, max_drag, max_rise, max_fall and
 // min_final_slope.
 pub const breaks_six_limits: List<(Int, Int)> = [
@@ -144,3 +147,13 @@ pub fn good_runs(bolts: Str) -> Text {
 pub fn the_rest() -> Text { good_runs("A1 A2 A3 A4 B2 B3 B4") }
 
 pub fn complete_car(id: Str) -> Text { "car {id}\n" + good_runs("A1 A2 A3 A4 B1 B2 B3 B4") }
+
+// One good car, and then four that each leave with B2 crossed.
+pub fn worsening_shift() -> Text {
+  complete_car("V0") + [1, 2, 3, 4].map(n => "car V{n}\n" + run_on("B2", crossed)).join("")
+}
+
+// A1 has passed, B1 is loose, and the newest run crossed A2.
+pub fn mixed_car() -> Text {
+  "car V1\n" + good_runs("A1 B1") + run_on("B1", loosening) + run_on("A2", crossed)
+}

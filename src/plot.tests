@@ -1,11 +1,5 @@
-import ./fixtures { good_b, loosening, m10, through }
-import ./limits { AngleLimit }
-
-fn drawn(samples: [Sample], size: (Int, Int) = (44, 10), start_angle: AngleLimit = 0) -> Text {
-  var frame = Frame.new(size)
-  draw(edit frame, Limits { ..m10, start_angle }, Rundown {}, samples, Style { bold: true })
-  frame.text()
-}
+import ./fixtures { good_b, loosening, through }
+import ./screens { drawn }
 
 test "a good curve ends inside the box" {
   picture: List<Str> = [
@@ -53,17 +47,6 @@ test "a bolt that hasn't seated has only a rundown" {
   expect picture.contains("rundown 300°") and not picture.contains("seat")
 }
 
-test "a long label on the scale isn't cut by the edge, or partly covered by another" {
-  expect drawn(through([(0, -987654), (1, 1)]), (6, 10)).lines()[8].starts_with("-…")
-  top_row = drawn(through([(0, -987654), (1, 13579)])).lines()[0]
-  expect top_row.starts_with("  45 ")
-}
-
 test "any samples can be drawn at any size" (samples: List<Sample>, columns: u8, rows: u8) {
   expect drawn(samples, (columns, rows % 40), each(0, 15)) succeeds
-}
-
-test "in a narrow plot, the rise's figure doesn't cover the rundown's" {
-  picture = drawn(through([(0, 1), (1190, 1), (1200, 8), (1260, 47), (1500, 43)]), (35, 10))
-  expect picture.contains("rundown 1200°") and picture.contains("rise 300°")
 }

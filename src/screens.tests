@@ -1,11 +1,16 @@
 // Helpers for tests that look at the screen.
 import extra/term_ui as ui
-import extra/tui { Frame }
+import extra/tui { Frame, Style }
 import ./app { App }
 import ./bolt { State }
 import ./car { Car }
+import ./curve { Sample }
+import ./fixtures { m10 }
+import ./limits { AngleLimit, Limits }
 import ./plan { Plan }
+import ./plot
 import ./record
+import ./rundown { Rundown }
 import ./shape { Shape }
 import ./station { Station }
 import ./view
@@ -47,6 +52,11 @@ pub fn outcome(lines: Str) -> (Shape, State) {
 
 pub fn states(car: Car) -> List<State> { car.bolts.map(bolt => bolt.state) }
 
+// Expects these lines on a new car to end with a Good run, whose whole rundown is this long.
+pub fn expect_good(lines: Str, rundown: Int) {
+  expect outcome(lines).0 == :good and screen(lines).contains("rundown {rundown}°")
+}
+
 // Returns the last line of the report, after these lines on a new car.
 pub fn answer(lines: Str, plan: Plan = Plan.example()) -> Text {
   app = app_after("car V1\n{lines}", plan)
@@ -87,4 +97,11 @@ pub fn listed(frame: Frame) -> List<Text> {
 // Returns the row that's picked. The first thing that's highlighted is the page's name.
 pub fn picked(frame: Frame) -> Text {
   ui.highlighted_text(frame).lines()[1..].map(line => line.trim()).join(" ")
+}
+
+// Returns the plot of these samples, with a B bolt's limits.
+pub fn drawn(samples: [Sample], size: (Int, Int) = (44, 10), start_angle: AngleLimit = 0) -> Text {
+  var frame = Frame.new(size)
+  plot.draw(edit frame, Limits { ..m10, start_angle }, Rundown {}, samples, Style { bold: true })
+  frame.text()
 }

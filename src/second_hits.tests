@@ -1,7 +1,11 @@
-// Second hits on a bolt that has passed. These tests go from the feed to the screen.
-import ./fixtures { back, finish, good_runs, on_b1, stop, the_rest }
+// Running the wrench forward on a bolt that's already tight. These tests go from the feed to the
+// screen.
+import ./fixtures {
+  back, barely_dragging, finish, good_runs, on_b1, run_on, second_hit, sparse_run_on, stop,
+  the_rest,
+}
 import ./limits { AngleLimit }
-import ./screens { answer, outcome, screen }
+import ./screens { answer, app_after, outcome, screen }
 import ./shape { Shape }
 
 fn hit(angle: Int) -> Text { on_b1([(0, 0), (1, 46), (angle, 46)]) }
@@ -55,6 +59,37 @@ test "a second hit's coasting isn't rise, but it adds to the total" {
 test "a weak second hit doesn't hide why a bolt failed" {
   lines = on_b1(finish(200)) + on_b1([(0, 0), (1, 9), (14, 9)]).repeat(each(1, 2))
   expect outcome(lines).0 == :already_tight and screen(lines).contains("B1 Crossed thread")
+}
+
+test "a pull that seats at once is a second hit, even after a free rundown" {
+  lines = on_b1(stop(600)) + on_b1(second_hit)
+  expect outcome(lines) == (:already_tight, :failed(:already_tight))
+  expect screen(lines).contains("0 of 8 passed")
+}
+
+test "a last pull doesn't pass if it's ever tight within rehit_angle of its own start" {
+  earlier = on_b1(stop(600))
+  expect outcome(earlier + on_b1([(0, 0), (15, 8), (75, 48)])).0 == :tightened_twice
+  expect outcome(earlier + on_b1([(0, 0), (16, 8), (76, 48)])).0 == :good
+  expect outcome(earlier + on_b1([(0, 0), (16, 8), (15, 8), (76, 48)])).0 == :tightened_twice
+  expect outcome(earlier + on_b1([(0, 0), (17, 8), (16, 8), (77, 48)])).0 == :good
+}
+
+test "a second hit that springs back behind its start keeps the pass" {
+  lines = on_b1(finish(990)) + sparse_run_on("B1", "0 0, 1.5 47, -0.1 0")
+  expect outcome(lines) == (:already_tight, :passed(1.5))
+  expect not screen(lines).contains("backward")
+}
+
+test "Barely turned runs change nothing on a bolt that has failed, and soon cost one its pass" {
+  runs = on_b1(barely_dragging).repeat(100)
+  expect outcome(on_b1(finish(200)) + runs) == (:barely_turned, :failed(:crossed))
+  expect outcome(on_b1(finish(990)) + runs) == (:barely_turned, :failed(:tightened_twice))
+}
+
+test "a second hit is caught even if the wrench says that it's on the next bolt" {
+  station = app_after("car V1\n" + good_runs("B1") + run_on("B2", second_hit)).station
+  expect station.car?.accepted() == 1 and station.newest?.shape == :already_tight
 }
 
 type Turn = Int where 1 <= it <= 9

@@ -18,11 +18,6 @@ test "each bolt is judged by its own limits" {
     == :failed(:over_torque)
 }
 
-test "a second hit is caught even if the wrench says that it's on the next bolt" {
-  station = app_after("car V1\n" + good_runs("B1") + run_on("B2", second_hit)).station
-  expect station.current().accepted() == 1 and station.newest?.shape == :already_tight
-}
-
 test "a car stops being complete as soon as the wrench runs again" {
   expect not app_after(complete_car("V1") + "run A1\n").station.is_complete()
   expect app_after(complete_car("V1") + run_on("A1", second_hit_a)).station.is_complete()

@@ -1,10 +1,5 @@
-import ./fixtures { complete_car, crossed, finish, good_runs, on_b1, run_on, stop }
+import ./fixtures { complete_car, crossed, finish, on_b1, run_on, stop, worsening_shift }
 import ./screens { app_after, listed, render, screen_after }
-
-// One good car, and then four that each leave with B2 crossed.
-fn worsening_shift() -> Text {
-  complete_car("V0") + [1, 2, 3, 4].map(n => "car V{n}\n" + run_on("B2", crossed)).join("")
-}
 
 test "a rising shape is named on the main page" {
   expect screen_after(worsening_shift()).contains("▲ Rising: Crossed thread 0→4 (most on B2)")
@@ -17,24 +12,6 @@ test "the trends page compares the two halves of the history" {
   row = screen.lines().first_where(line => line.contains("Crossed")) else panic("{screen}")
   expect row.words().list().join(" ") == "│ Crossed thread 0 4 ▲ rising █ B2 │"
   expect screen_after("", "2").contains("No faults")
-}
-
-test "cars that left unfinished are listed with their faults, newest first" {
-  lines = "car V1\n"
-    + good_runs("A1 A2 A3 A4 B3 B4")
-    + run_on("B2", crossed)
-    + complete_car("V2")
-    + complete_car("V3")
-    + "end\ncar V4\n"
-  screen = screen_after(lines, "3")
-  expect screen.contains("3 Unfinished (2)") and screen.contains("2 of 3 cars left unfinished")
-  expect screen.lines()[6].contains("V3  8/8  On hold (Feed line ")
-  expect screen.lines()[7].contains("V1  6/8  B1 Not tightened, B2 Crossed thread")
-}
-
-test "the banner stays on every page, and 1 goes back" {
-  expect screen_after(worsening_shift(), each("2", "3")).contains("REWORK   Car V4")
-  expect screen_after(worsening_shift(), each("21", "31")).contains("✗B2")
 }
 
 test "good rises that drift toward a limit are named on the main page" {

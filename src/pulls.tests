@@ -1,10 +1,7 @@
-// Letting go of the trigger doesn't change a verdict. These tests go from the feed to the screen.
+// A rundown in several pulls is judged as one. These tests go from the feed to the screen.
 import ./curve { Sample }
-import ./fixtures {
-  dragging, finish, good_runs, on_b1, run_on, sampled_run_on, second_hit, sparse_run_on, stop,
-  through,
-}
-import ./limits { Angle, Degrees, NewtonMeters, Torque }
+import ./fixtures { dragging, finish, good_runs, on_b1, run_on, sampled_run_on, stop, through }
+import ./limits { Angle, Degrees, Torque }
 import ./screens { app_after, left, outcome, screen, screen_after }
 
 const backing_out: List<(Int, Int)> = [(0, 0), (-5, -36), (-60, -1), (-1050, -1)]
@@ -39,12 +36,6 @@ test "a pull doesn't count for another bolt or car, or after a loosening" {
   expect outcome(on_b1(stop(600)) + on_b1(backing_out) + on_b1(finish(390))).0 == :crossed
 }
 
-test "a pull that seats at once is a second hit, even after a free rundown" {
-  lines = on_b1(stop(600)) + on_b1(second_hit)
-  expect outcome(lines) == (:already_tight, :failed(:already_tight))
-  expect screen(lines).contains("0 of 8 passed")
-}
-
 test "the seating angle can reach back into an earlier pull" {
   earlier = on_b1([(0, 0), (10, 1), (960, 1), (970, 5)])
   expect outcome(earlier + on_b1([(0, 0), (1, 5), (20, 8), (80, 48)])) == (:good, :passed(0))
@@ -58,13 +49,6 @@ test "an earlier pull's drag is spared only within the seating angle of the whol
 
 test "a pull adds its furthest angle, though the wrench springs back" {
   expect screen(on_b1(stop(300) + [(298, 0)]) + on_b1(finish(240))).contains("rundown 540°")
-}
-
-test "a Barely turned run that gets nowhere neither adds to a rundown nor ends it" {
-  barely = each(on_b1([(0, 0)]), sparse_run_on("B1", "0 0, -0.01 0"))
-  expect outcome(on_b1(stop(1440)) + barely).0 == :barely_turned
-  expect screen(on_b1(stop(1440)) + barely).contains("rundown 1440°")
-  expect outcome(on_b1(stop(900)) + barely + on_b1(finish(540))) == (:good, :passed(0))
 }
 
 test "nothing is carried before the first car, or on a bolt that's tight" {
@@ -82,14 +66,6 @@ test "the rise has to come in one pull" {
   lines = on_b1(stop(600)) + on_b1([(0, 0), (360, 1), (390, 8), (420, 28)])
   expect outcome(lines).0 == :under_torque
   expect outcome(lines + on_b1([(0, 0), (1, 28), (30, 48)])).1 == :failed(:under_torque)
-}
-
-test "a last pull doesn't pass if it's ever tight within rehit_angle of its own start" {
-  earlier = on_b1(stop(600))
-  expect outcome(earlier + on_b1([(0, 0), (15, 8), (75, 48)])).0 == :tightened_twice
-  expect outcome(earlier + on_b1([(0, 0), (16, 8), (76, 48)])).0 == :good
-  expect outcome(earlier + on_b1([(0, 0), (16, 8), (15, 8), (76, 48)])).0 == :tightened_twice
-  expect outcome(earlier + on_b1([(0, 0), (17, 8), (16, 8), (77, 48)])).0 == :good
 }
 
 test "the whole rundown is shown while the wrench runs, and when the bolt is picked later" {
@@ -159,43 +135,4 @@ test "a curve gets the same verdict and rundown, wherever it's cut into pulls" (
   lines = sampled_run_on("B1", whole[..end + 1]) + later
   expect outcome(lines) == outcome(sampled_run_on("B1", whole))
   expect screen(lines).contains("rundown {seat}°")
-}
-
-test "a second hit that springs back behind its start keeps the pass" {
-  lines = on_b1(finish(990)) + sparse_run_on("B1", "0 0, 1.5 47, -0.1 0")
-  expect outcome(lines) == (:already_tight, :passed(1.5))
-  expect not screen(lines).contains("backward")
-}
-
-test "a Barely turned run that ends behind its start leaves a fault on the rework list" {
-  lines = on_b1(finish(200)) + sparse_run_on("B1", "0 0, 0.02 0.1, -0.01 0")
-  expect outcome(lines) == (:barely_turned, :failed(:crossed))
-  expect screen(lines).contains("B1 Crossed thread")
-}
-
-test "going back with force, or by more than the play, is a loosening" {
-  samples = each("0 0, -1.5 40, -1.5 0", "0 0, -1.5 -40, -1.5 0", "0 0, -2.01 0")
-  lines = on_b1(finish(990)) + sparse_run_on("B1", samples)
-  expect outcome(lines) is (:loosened, :loose(_))
-  expect screen(lines).contains("◀ 2° backward")
-}
-
-test "going back by just the play, with no force, keeps the pass" {
-  expect outcome(on_b1(finish(990)) + sparse_run_on("B1", "0 0, -2 0"))
-    == (:barely_turned, :passed(0))
-}
-
-type Turn = Degrees where 0 <= it <= 3
-type SpringBack = Degrees where 0 <= it <= 2
-type Force = NewtonMeters where 0 <= it <= 60
-
-test "springing back within the play changes no verdict, and isn't drawn as backward" (
-  turn: Turn,
-  force: Force,
-  back: SpringBack,
-) {
-  before = each("", on_b1(finish(990)), on_b1(finish(200)))
-  sprung = before + sparse_run_on("B1", "0 0, {turn} {force}, {turn - back} 0")
-  expect outcome(sprung) == outcome(before + sparse_run_on("B1", "0 0, {turn} {force}"))
-  expect not screen(sprung).contains("backward")
 }

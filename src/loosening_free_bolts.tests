@@ -1,12 +1,9 @@
-// Backing off a bolt that hasn't seated. These tests go from the feed to the screen.
+// Backing off a bolt that's untouched or loose, which changes its rundown. These tests go from the
+// feed to the screen.
 import ./curve { Sample }
 import ./fixtures { back, dragging, finish, on_b1, sampled_run_on, sparse_run_on, stop, through }
 import ./limits { Degrees }
-import ./screens { answer, outcome, screen }
-
-fn expect_good(lines: Str, rundown: Int) {
-  expect outcome(lines).0 == :good and screen(lines).contains("rundown {rundown}°")
-}
+import ./screens { answer, expect_good, outcome, screen }
 
 test "drag is forgotten only once it has been backed over" {
   (drag, last) = (on_b1(dragging), on_b1(finish(690)))
@@ -20,15 +17,6 @@ test "backing off takes just its own angle off the rundown" {
   lines = on_b1(stop(900)) + on_b1(back(3))
   expect_good(lines + on_b1(finish(543)), 1440)
   expect outcome(lines + on_b1(finish(544))).0 == :seated_late
-}
-
-test "loosening a passed bolt, or backing a failed one out, starts its rundown afresh" {
-  lines = each(
-    on_b1(finish(990)) + on_b1(each(back(360), [(0, 0), (14, 7), (11, 0)])),
-    on_b1(finish(200)) + each("", on_b1([(0, 0), (14, 7), (11, 0)])) + on_b1(back(360)),
-  )
-  expect outcome(lines + on_b1(finish(360))).0 == :crossed
-  expect_good(lines + on_b1(finish(540)), 540)
 }
 
 test "a loosening that doesn't end behind its start adds its drag" {
@@ -62,7 +50,6 @@ test "drag on the way forward again counts, though the run ends behind its start
 test "a gap could hide drag, so a loosening that has one adds nothing to a pass" {
   gap = sparse_run_on("B1", "0 0, 14 1, 11 0")
   expect outcome(on_b1(stop(300)) + gap) == (:bad_data, :failed(:bad_data))
-  expect outcome(on_b1(finish(990)) + gap) is (:loosened, :loose(_))
 }
 
 // Returns a run that goes back 300 degrees, and has one more sample, at this angle.

@@ -1,6 +1,7 @@
-// Backing a failed bolt out. These tests go from the feed to the report and the screen.
+// Loosening a bolt that has passed or failed, which may free it. These tests go from the feed to
+// the report and the screen.
 import ./fixtures { back, binds_early, finish, on_b1, run_on, sparse_run_on, stop, tighten }
-import ./screens { answer, app_after, good_answer, read_lines, screen }
+import ./screens { answer, app_after, expect_good, good_answer, outcome, read_lines, screen }
 
 test "a crossed bolt that's eased back and driven home doesn't pass" {
   eased = on_b1(binds_early) + on_b1(back(3))
@@ -37,6 +38,20 @@ test "any loosening frees a passed bolt, which then counts as all the way out" {
   expect answer(freed) == "○B1 Loosened"
   expect answer(freed + on_b1(binds_early) + on_b1(back(199))) == "✗B1 Loosened"
   expect answer(freed + on_b1(binds_early) + on_b1(back(200))) == "○B1 Loosened"
+}
+
+test "loosening a passed bolt, or backing a failed one out, starts its rundown afresh" {
+  lines = each(
+    on_b1(finish(990)) + on_b1(each(back(360), [(0, 0), (14, 7), (11, 0)])),
+    on_b1(finish(200)) + each("", on_b1([(0, 0), (14, 7), (11, 0)])) + on_b1(back(360)),
+  )
+  expect outcome(lines + on_b1(finish(360))).0 == :crossed
+  expect_good(lines + on_b1(finish(540)), 540)
+}
+
+test "a loosening that has a gap still frees a passed bolt" {
+  gap = sparse_run_on("B1", "0 0, 14 1, 11 0")
+  expect outcome(on_b1(finish(990)) + gap) is (:loosened, :loose(_))
 }
 
 test "the screen says how many degrees are left, under the verdict and in the rework list" {

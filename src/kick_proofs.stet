@@ -1,4 +1,4 @@
-// Proofs that taking the kick out of a run hides no more than README.md says that it can.
+// Proofs about what taking the kick out of a run can't hide.
 import ./bolt_rules
 import ./curve { Sample }
 import ./kick

@@ -1,6 +1,6 @@
 // Loosening a bolt that has passed or failed, which may free it. These tests go from the feed to
 // the report and the screen.
-import ./fixtures { back, binds_early, finish, on_b1, run_on, sparse_run_on, stop, tighten }
+import ./fixtures { back, binds_early, finish, on_b1, run_on, sparse_run_on, stop }
 import ./screens { answer, app_after, expect_good, good_answer, outcome, read_lines, screen }
 
 test "a crossed bolt that's eased back and driven home doesn't pass" {
